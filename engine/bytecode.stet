@@ -1,0 +1,75 @@
+// The programs that probes are compiled to, and the code that runs them. A program can only write
+// to its own slots, and can only jump forward.
+
+import ../assembly { Register }
+import ../events { Event }
+import ../values { Fact }
+import ../words { Operator, Width }
+import ./ledger { Reason }
+
+pub const max_steps = 256
+
+// A program can't fill more slots than it has steps, and every u8 is a slot.
+pub type Slots = [Int; max_steps]
+
+// The first u8 is the slot that the step reads or writes, apart from in `skip`.
+pub type Step =
+  | number(u8, Int)
+  | fact(u8, Fact)
+  | register(u8, Register)
+  | load(u8, Width)
+  | apply(u8, Operator, u8)
+  | apply_number(u8, Operator, Int)
+  | skip(u8)
+  | skip_if_zero(u8, u8)
+  | reject_if_zero(u8)
+
+pub type Code = List<Step> where it.size <= max_steps
+
+// If a program passes, its results are in the first slots.
+pub type Outcome = passed | rejected | dropped(Reason)
+
+pub fn run(code: Code, event: Event, edit slots: Slots) -> Outcome {
+  claim terminates
+  claim never allocates
+
+  var next = 0
+  while next < code.size {
+    step = code[next]
+    next += 1
+    match step {
+      :number(slot, number) => slots[slot] = number
+      :fact(slot, fact) => slots[slot] = read_fact(fact, event)
+      :register(slot, register) => slots[slot] = event.registers[register]
+      :load(slot, width) => {
+        slots[slot] = event.memory.load(slots[slot], width) else return :dropped(:bad_address)
+      }
+      :apply(slot, operator, other) => {
+        slots[slot] =
+          operator.apply(slots[slot], slots[other]) else return :dropped(:bad_arithmetic)
+      }
+      :apply_number(slot, operator, number) => {
+        slots[slot] = operator.apply(slots[slot], number) else return :dropped(:bad_arithmetic)
+      }
+      :skip(count) => next += count
+      :skip_if_zero(slot, count) => if slots[slot] == 0 { next += count }
+      :reject_if_zero(slot) => if slots[slot] == 0 { return :rejected }
+    }
+  }
+
+  :passed
+}
+
+inline fn read_fact(fact: Fact, event: Event) -> Int {
+  match fact {
+    :time => event.time
+    :core => event.core
+    :thread => event.thread
+    :function => event.function
+    :depth => event.depth
+    :return_value => {
+      :returned(value) = event.kind else panic("only a probe on a return reads the return value")
+      value
+    }
+  }
+}

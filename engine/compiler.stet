@@ -1,0 +1,81 @@
+// Compiles a probe's values to bytecode. Slots are used as a stack: a value is worked out in its
+// own slot, with the help of those above it.
+
+import ../values { Value }
+import ./bytecode { Code, Step, max_steps }
+import ./refusal { Refusal }
+
+pub type Edge = on_entry | on_return
+
+type Compiler { edge: Edge, steps: Code = [] }
+
+// The program rejects an event at the first filter that's false. Otherwise it leaves the results in
+// its first slots, in order.
+pub fn compile(edge: Edge, filters: [Value], results: [Value]) -> Code fails Refusal {
+  var compiler = Compiler { edge }
+  {
+    for filter in filters {
+      compiler.add_value(filter, 0)
+      compiler.add(:reject_if_zero(0))
+    }
+
+    for slot, value in results { compiler.add_value(value, slot_at(slot)) }
+  } catch TooDeep(_) {
+    fail Refusal.too_long
+  }
+
+  compiler.steps.shrink_to_fit()
+  compiler.steps
+}
+
+fn Compiler.add_value(edit self, value: Value, slot: u8) {
+  max_depth max_steps  // Each level takes at least one step.
+
+  match value {
+    :number(number) => @add(:number(slot, number))
+    :fact(fact) => {
+      if fact is :return_value and @edge is :on_entry { fail Refusal.only_on_return }
+      @add(:fact(slot, fact))
+    }
+    :register(register) => @add(:register(slot, register))
+    :load(width, address) => {
+      @add_value(address, slot)
+      @add(:load(slot, width))
+    }
+    :apply(left, operator, :number(number)) => {
+      @add_value(left, slot)
+      @add(:apply_number(slot, operator, number))
+    }
+    :apply(left, operator, right) => {
+      other = slot_at(Int(slot) + 1)
+      @add_value(left, slot)
+      @add_value(right, other)
+      @add(:apply(slot, operator, other))
+    }
+    :choose(condition, if_true, if_false) => {
+      @add_value(condition, slot)
+      branch = @add_placeholder()
+      @add_value(if_true, slot)
+      exit = @add_placeholder()
+      @steps[branch] = :skip_if_zero(slot, @steps_after(branch))
+      @add_value(if_false, slot)
+      @steps[exit] = :skip(@steps_after(exit))
+    }
+  }
+}
+
+fn Compiler.add(edit self, step: Step) fails Refusal {
+  if @steps.size == max_steps { fail :too_long }
+  @steps.push(step)
+}
+
+// Makes room for a skip whose length isn't known yet, and returns its position.
+fn Compiler.add_placeholder(edit self) -> Size fails Refusal {
+  @add(:skip(0))
+  @steps.size - 1
+}
+
+fn Compiler.steps_after(self, position: Size) -> u8 { u8(@steps.size - position - 1) }
+
+// Each slot below this one takes a step to fill, so a program that runs out of slots is too long.
+fn slot_at(position: Int) -> u8 fails Refusal { u8.of(position) else fail :too_long }
