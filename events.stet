@@ -5,6 +5,8 @@ pub module
 import ./assembly { Registers }
 import ./words { Memory }
 
+pub type Count = Int where 1 <= it < 1 << 32
+
 pub const end_of_time = 1 << 62
 
 // Cycles since the machine started.

@@ -4,10 +4,8 @@
 pub module
 
 import ./assembly { Arguments, LinkError, Operand, Program, Registers, register_count }
-import ./events { Event, Kind, Time, end_of_time }
+import ./events { Count, Event, Kind, Time, end_of_time }
 import ./words { Memory }
-
-pub type Count = Int where 1 <= it < 1 << 32
 
 pub data Options {
   cores: Count = 4,
