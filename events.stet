@@ -12,6 +12,9 @@ pub const end_of_time = 1 << 62
 // Cycles since the machine started.
 pub type Time = Int where 0 <= it <= end_of_time
 
+// What an observer has to know of a machine. An event's function is a position in `functions`.
+pub data Layout { functions: List<Text>, cores: Count }
+
 pub type Kind =
   | entered
   | returned(Int)

@@ -4,7 +4,7 @@
 pub module
 
 import ./assembly { Arguments, LinkError, Operand, Program, Registers, register_count }
-import ./events { Count, Event, Kind, Time, end_of_time }
+import ./events { Count, Event, Kind, Layout, Time, end_of_time }
 import ./words { Memory }
 
 pub data Options {
@@ -60,6 +60,10 @@ pub fn Machine.new(
     queue: Heap(),
     core_free_at: List.filled(options.cores, 0),
   }
+}
+
+pub fn Machine.layout(self) -> Layout {
+  Layout { functions: @program.names, cores: @options.cores }
 }
 
 pub type Values = List<Int> where it.size <= register_count

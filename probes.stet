@@ -2,3 +2,32 @@
 // inside a fixed memory allowance.
 
 pub module
+
+import ./engine/allowance
+import ./engine/ledger
+import ./engine/probe
+import ./engine/refusal
+import ./engine/snapshot
+import ./engine/totals
+import ./engine/tracer
+
+pub type Tracer = tracer.Tracer
+pub type Allowance = allowance.Allowance
+pub type Refusal = refusal.Refusal
+
+pub type Probe = probe.Probe
+pub type Edge = probe.Edge
+pub type Key = probe.Key
+
+pub type Snapshot = snapshot.Snapshot
+pub type Table = snapshot.Table
+pub type Row = totals.Row
+pub type Ledger = ledger.Ledger
+pub type Reason = ledger.Reason
+
+// Each of these starts a probe that counts its events, until a Probe's methods say otherwise.
+
+pub fn on_entry(function: Str) -> Probe { Probe { edge: :on_entry, function: function } }
+pub fn on_return(function: Str) -> Probe { Probe { edge: :on_return, function: function } }
+pub fn on_any_entry() -> Probe { Probe { edge: :on_entry, function: none } }
+pub fn on_any_return() -> Probe { Probe { edge: :on_return, function: none } }

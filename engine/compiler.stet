@@ -3,9 +3,8 @@
 
 import ../values { Value }
 import ./bytecode { Code, Step, max_steps }
+import ./probe { Edge }
 import ./refusal { Refusal }
-
-pub type Edge = on_entry | on_return
 
 type Compiler { edge: Edge, steps: Code = [] }
 

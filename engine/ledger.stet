@@ -4,4 +4,33 @@
 pub table Reason | explanation: Str {
   bad_address    | "read a bad address"
   bad_arithmetic | "overflowed, divided by 0 or shifted too far"
+  table_full     | "had a new key when the table was full"
+}
+
+pub type Fate = counted | dropped(Reason)
+
+// An event whose filter couldn't be worked out might have matched, so it counts as a match that was
+// dropped.
+pub type Ledger {
+  pub readonly matched: Int = 0,
+  pub readonly counted: Int = 0,
+  pub readonly dropped: Int = 0,
+  drops: [Int; Reason.all.size] = [0; Reason.all.size],
+}
+  claim @matched == @counted + @dropped
+  claim @dropped == @drops.sum()
+
+pub fn Ledger.dropped_for(self, reason: Reason) -> Int { @drops[Int(reason)] }
+
+internal fn new() -> Ledger { Ledger {} }
+
+internal fn Ledger.add(edit self, fate: Fate) {
+  @matched += 1
+  match fate {
+    :counted => @counted += 1
+    :dropped(reason) => {
+      @dropped += 1
+      @drops[Int(reason)] += 1
+    }
+  }
 }

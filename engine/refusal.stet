@@ -1,13 +1,24 @@
 import ./bytecode { max_steps }
 
 // Why a tracer wouldn't do what it was asked. It's left as it was.
-pub type Refusal = too_long | only_on_return
+pub type Refusal =
+  | too_long
+  | only_on_return
+  | unknown_function(Text)
+  | unknown_probe(Text)
+  | repeated_probe(Text)
+  | over_allowance(i128, Size)  // The bytes that were needed, and those that were free.
 
 pub Refusal is Shown {
   fn text(self) -> Text {
     match self {
       :too_long => "the probe would take more than {max_steps} steps"
       :only_on_return => "a probe on an entry can't know how the call ends"
+      :unknown_function(name) => "no function is named {name}"
+      :unknown_probe(name) => "no probe is named {name}"
+      :repeated_probe(name) => "a probe named {name} is already attached"
+      :over_allowance(needed, free) =>
+        "that needs {needed} bytes, and the allowance has {free} left"
     }
   }
 }

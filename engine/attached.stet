@@ -1,0 +1,80 @@
+// A probe that has been compiled, and what it has gathered.
+
+import ../events { Event, Layout }
+import ./bytecode { Code, Slots }
+import ./compiler
+import ./ledger { Fate, Ledger }
+import ./probe { Edge, Probe }
+import ./refusal { Refusal }
+import ./snapshot { Table }
+import ./totals { Shape, Totals }
+
+// Covers a probe's own record and the heap's bookkeeping for its lists.
+const overhead_bytes = 1024
+const step_bytes = 16
+const text_overhead_bytes = 64
+
+// All that can be known of a probe before its memory is set aside.
+internal data Plan {
+  name: Text,
+  edge: Edge,
+  function: Size?,
+  code: Code,
+  titles: List<Text>,
+  shape: Shape,
+}
+
+internal fn plan_for(name: Str, probe: Probe, layout: Layout) -> Plan fails Refusal {
+  Plan {
+    name,
+    edge: probe.edge,
+    function: if probe.function is some(wanted) { function_number(wanted, layout) } else { none },
+    code: compiler.compile(probe.edge, probe.filters, probe.keys.map(key => key.value)),
+    titles: probe.keys.map(key => key.title),
+    shape: Shape {
+      cores: layout.cores,
+      key_width: probe.keys.size,
+      max_groups: if probe.keys.is_empty() { 1 } else { probe.max_groups },
+    },
+  }
+}
+
+fn function_number(name: Str, layout: Layout) -> Size fails Refusal {
+  layout.functions.find_where(each => each == name) else fail :unknown_function(name)
+}
+
+internal fn text_bytes(text: Str) -> Int { text.size + text_overhead_bytes }
+
+internal fn Plan.bytes_needed(self, layout: Layout) -> i128 {
+  site_bytes = 8 * if @function is none { layout.functions.size } else { 1 }
+  name_bytes = text_bytes(@name) + @titles.sum(title => text_bytes(title))
+  @shape.bytes_needed() + overhead_bytes + step_bytes * @code.size + site_bytes + name_bytes
+}
+
+internal fn Plan.fires_on(self, function: Size, edge: Edge) -> Bool {
+  @edge == edge and (@function is none or @function == function)
+}
+
+internal type Attached { internal readonly plan: Plan, totals: Totals, ledger: Ledger }
+
+internal fn Attached.new(take plan: Plan) -> Attached {
+  Attached { totals: Totals(plan.shape), ledger: ledger.new(), plan }
+}
+
+internal fn Attached.fire(edit self, event: Event, edit slots: Slots) {
+  fate = match bytecode.run(@plan.code, event, edit slots) {
+    :rejected => return
+    :dropped(reason) => Fate.dropped(reason)
+    :passed => @tally(event.core, slots)
+  }
+
+  @ledger.add(fate)
+}
+
+fn Attached.tally(edit self, core: Size, results: [Int]) -> Fate {
+  if @totals.add(core, results) { :counted } else { :dropped(:table_full) }
+}
+
+internal fn Attached.table(self) -> Table {
+  Table { name: @plan.name, titles: @plan.titles, rows: @totals.rows(), ledger: @ledger }
+}

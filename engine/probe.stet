@@ -1,0 +1,31 @@
+// The description of a probe, which is built up by a chain of calls.
+
+import ../events { Count }
+import ../values { Value }
+
+pub type Edge = on_entry | on_return
+pub data Key { title: Text, value: Value }
+
+// A probe with no function fires on all of them.
+pub data Probe {
+  edge: Edge,
+  function: Text?,
+  filters: List<Value> = [],
+  keys: List<Key> = [],
+  max_groups: Count = 256,
+}
+
+// Adds a filter. They're tried in order, so an earlier one can guard a later one.
+pub fn Probe.when(take self, take condition: Value) -> Probe {
+  @filters.push(condition)
+  self
+}
+
+// Adds a grouping key. The table has a row for each combination of the keys' values.
+pub fn Probe.by(take self, title: Str, take value: Value) -> Probe {
+  @keys.push(Key { title, value })
+  self
+}
+
+// Sets how many rows the table has room for. Once it's full, events with new keys are dropped.
+pub fn Probe.room_for(take self, max_groups: Count) -> Probe { Probe { ..self, max_groups } }

@@ -1,0 +1,86 @@
+import bytes
+import probes { Refusal, Tracer, on_any_entry, on_entry, on_return }
+import probes/events { Layout }
+import probes/values { function, load, register, return_value, thread }
+import ./rig { Rig }
+
+test "a probe counts the events that pass its filters, by its keys" {
+  var rig = Rig()
+  rig.tracer.attach("all", on_entry("pay"))
+  rig.tracer.attach("large", on_entry("pay").when(register(1).above(5)).by("merchant", register(0)))
+  rig.tracer.attach("results", on_return("pay").by("small", return_value().below(8)))
+  rig.tracer.attach("calls", on_any_entry().by("function", function()))
+  rig.pay([(7, 10), (8, 10), (7, 5), (7, 10)])
+
+  expect rig.counts("all") == [[4]]
+  expect rig.counts("large") == [[7, 2], [8, 1]] and rig.table("large").ledger.matched == 3
+  expect rig.counts("results") == [[1, 3], [0, 1]]
+  expect rig.counts("calls") == [[0, 4], [1, 4]]
+  expect rig.table("all").row()?.count_by_core == [2, 2]
+}
+
+test "totals run on through a snapshot, from the moment that a probe is attached" {
+  var rig = Rig()
+  rig.pay([(7, 1)])
+  rig.tracer.attach("all", on_entry("pay"))
+  for count in 1..=3 {
+    rig.pay([(7, 1)])
+    expect rig.counts("all") == [[count]]
+  }
+}
+
+test "a bad address in a filter or a key is reported, and the program carries on" {
+  var rig = Rig()
+  rig.tracer.attach("filter", on_entry("pay").when(load(register(0)).equals(0)))
+  rig.tracer.attach("key", on_entry("pay").by("word", load(register(0))))
+  rig.pay([(4096, 1), (0, 1), (-1, 1)])
+
+  ledger = rig.table(each("filter", "key")).ledger
+  expect (ledger.matched, ledger.counted, ledger.dropped_for(:bad_address)) == (3, 1, 2)
+  expect rig.machine.status(2) == :finished(-1)
+}
+
+test "a full table still counts the keys that it has" {
+  var rig = Rig()
+  rig.tracer.attach("few", on_entry("pay").by("merchant", register(0)).room_for(2))
+  rig.pay([(1, 1), (2, 1), (3, 1), (1, 1), (3, 1)])
+  expect rig.counts("few") == [[1, 2], [2, 1]]
+  expect rig.table("few").ledger.dropped_for(:table_full) == 2
+}
+
+test "detaching returns the results and the memory, and leaves other probes working" {
+  var rig = Rig()
+  rig.tracer.attach("first", on_entry("pay").by("thread", thread()))
+  used = rig.tracer.allowance.used
+  rig.tracer.attach("second", on_return("pay").by("thread", thread()))
+  rig.pay([(7, 1)])
+  expect rig.tracer.detach("first").ledger.counted == 1
+  expect rig.tracer.allowance.used == used + "second".size - "first".size
+  rig.pay([(7, 1)])
+  expect rig.counts("second") == [[0, 2]] and rig.tracer.snapshot().tables.size == 1
+}
+
+test "a refusal changes nothing" {
+  var rig = Rig()
+  rig.tracer.attach("all", on_entry("pay"))
+  before = copy rig.tracer
+  huge = on_entry("pay").by("thread", thread()).room_for(0xffff_ffff)
+  expect rig.tracer.attach("huge", huge) fails Refusal.over_allowance(_, _)
+  expect rig.tracer.attach("all", on_return("pay")) fails Refusal.repeated_probe("all")
+  expect rig.tracer.attach("typo", on_entry("pya")) fails Refusal.unknown_function("pya")
+  expect rig.tracer.detach("typo") fails Refusal.unknown_probe("typo")
+  expect rig.tracer.snapshot() == before.snapshot()
+  expect rig.tracer.allowance.used == before.allowance.used
+}
+
+test "an allowance can be used to its last byte" {
+  layout = Layout { functions: ["pay"], cores: 2 }
+  probe = on_entry("pay").by("thread", thread())
+  var roomy = Tracer(layout, 1 << 20)
+  roomy.attach("p", probe)
+  var exact = Tracer(layout, roomy.allowance.used), short = Tracer(layout, roomy.allowance.used - 1)
+  expect exact.attach("p", probe) succeeds
+  expect short.attach("p", probe) fails Refusal.over_allowance(_, _)
+  expect Tracer(layout, 100) fails Refusal.over_allowance(_, 100)
+  expect bytes.memory_size(exact) is some(size) and size <= exact.allowance.total
+}
