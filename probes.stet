@@ -4,6 +4,7 @@
 pub module
 
 import ./engine/allowance
+import ./engine/histogram
 import ./engine/ledger
 import ./engine/probe
 import ./engine/refusal
@@ -18,10 +19,14 @@ pub type Refusal = refusal.Refusal
 pub type Probe = probe.Probe
 pub type Edge = probe.Edge
 pub type Key = probe.Key
+pub type Action = probe.Action
+pub type Scale = histogram.Scale
 
 pub type Snapshot = snapshot.Snapshot
 pub type Table = snapshot.Table
 pub type Row = totals.Row
+pub type Histogram = histogram.Histogram
+pub type Bucket = histogram.Bucket
 pub type Ledger = ledger.Ledger
 pub type Reason = ledger.Reason
 

@@ -25,16 +25,20 @@ internal data Plan {
 }
 
 internal fn plan_for(name: Str, probe: Probe, layout: Layout) -> Plan fails Refusal {
+  var results = probe.keys.map(key => key.value)
+  if probe.action is :histogram(value, _) { results.push(value) }
+
   Plan {
     name,
     edge: probe.edge,
     function: if probe.function is some(wanted) { function_number(wanted, layout) } else { none },
-    code: compiler.compile(probe.edge, probe.filters, probe.keys.map(key => key.value)),
+    code: compiler.compile(probe.edge, probe.filters, results),
     titles: probe.keys.map(key => key.title),
     shape: Shape {
       cores: layout.cores,
       key_width: probe.keys.size,
       max_groups: if probe.keys.is_empty() { 1 } else { probe.max_groups },
+      scale: if probe.action is :histogram(_, scale) { scale } else { none },
     },
   }
 }

@@ -2,9 +2,12 @@
 
 import ../events { Count }
 import ../values { Value }
+import ./histogram { Scale }
 
 pub type Edge = on_entry | on_return
 pub data Key { title: Text, value: Value }
+
+pub type Action = count | histogram(Value, Scale)
 
 // A probe with no function fires on all of them.
 pub data Probe {
@@ -13,6 +16,7 @@ pub data Probe {
   filters: List<Value> = [],
   keys: List<Key> = [],
   max_groups: Count = 256,
+  action: Action = :count,
 }
 
 // Adds a filter. They're tried in order, so an earlier one can guard a later one.
@@ -29,3 +33,8 @@ pub fn Probe.by(take self, title: Str, take value: Value) -> Probe {
 
 // Sets how many rows the table has room for. Once it's full, events with new keys are dropped.
 pub fn Probe.room_for(take self, max_groups: Count) -> Probe { Probe { ..self, max_groups } }
+
+// Keeps a histogram of a value in each row, with its exact minimum, maximum and sum.
+pub fn Probe.histogram(take self, take value: Value, scale: Scale = :powers_of_two) -> Probe {
+  Probe { ..self, action: :histogram(value, scale) }
+}

@@ -3,35 +3,68 @@
 
 import ../events { Count }
 import ./groups { Groups }
+import ./histogram { Histogram, Scale }
 
-pub data Shape { cores: Count, key_width: Size, max_groups: Count }
+// Without a scale, the events are only counted.
+pub data Shape { cores: Count, key_width: Size, max_groups: Count, scale: Scale? = none }
+
+type Summary { min: Int = Int.max_value(), max: Int = Int.min_value(), sum: i128 = 0 }
+
+const summary_bytes = 32
 
 pub type Totals {
   shape: Shape,
   groups: Groups,
-  counts: List<Int>,  // All of the first core's groups, and then the second's, and so on.
+
+  // These have a cell for each core and group: all of the first core's, then the second's, and so
+  // on. The last two are empty if there's no scale, and in `buckets` a cell is a run of counts.
+  counts: List<Int>,
+  summaries: List<Summary>,
+  buckets: List<Int>,
 }
 
 // The events that had one key.
-pub data Row { key: List<Int>, count: Int, count_by_core: List<Int> }
+pub data Row { key: List<Int>, count: Int, count_by_core: List<Int>, histogram: Histogram? = none }
 
 pub fn Shape.bytes_needed(self) -> i128 {
-  groups.bytes_needed(@key_width, @max_groups) + 8 * i128(@cores) * @max_groups
+  cell_bytes = if @scale is some(scale) { 8 + summary_bytes + 8 * scale.bucket_count() } else { 8 }
+  groups.bytes_needed(@key_width, @max_groups) + i128(@cores) * @max_groups * cell_bytes
 }
 
 pub fn Totals.new(shape: Shape) -> Totals {
+  cells = shape.cores * shape.max_groups
   Totals {
     shape,
     groups: Groups(shape.key_width, shape.max_groups),
-    counts: List.filled(shape.cores * shape.max_groups, 0),
+    counts: List.filled(cells, 0),
+    summaries: if shape.scale is none { [] } else { List.filled(cells, Summary {}) },
+    buckets: if shape.scale is some(scale) {
+      List.filled(cells * scale.bucket_count(), 0)
+    } else {
+      []
+    },
   }
 }
 
-// Adds an event, given its probe's results. Returns false if there's no room for its key.
+// Adds an event, given its probe's results, which are its key and then any histogram's value.
+// Returns false if there's no room for its key.
 pub inline fn Totals.add(edit self, core: Size, results: [Int]) -> Bool {
   group = @groups.find_or_add(results[..@shape.key_width]) else return false
-  @counts[@cell(core, group)] += 1
+  cell = @cell(core, group)
+  @counts[cell] += 1
+  if @shape.scale is some(scale) {
+    value = results[@shape.key_width]
+    @summaries[cell].merge(Summary { min: value, max: value, sum: value })
+    @buckets[cell * scale.bucket_count() + scale.bucket_of(value)] += 1
+  }
+
   true
+}
+
+inline fn Summary.merge(edit self, other: Summary) {
+  @min = min(@min, other.min)
+  @max = max(@max, other.max)
+  @sum += other.sum
 }
 
 fn Totals.cell(self, core: Size, group: Size) -> Size { core * @shape.max_groups + group }
@@ -45,5 +78,25 @@ pub fn Totals.rows(self) -> List<Row> {
 
 fn Totals.row(self, group: Size) -> Row {
   count_by_core = List.filled_by(@shape.cores, core => @counts[@cell(core, group)])
-  Row { key: copy @groups.key(group), count: count_by_core.sum(), count_by_core }
+  Row {
+    key: copy @groups.key(group),
+    count: count_by_core.sum(),
+    count_by_core,
+    histogram: @histogram(group),
+  }
+}
+
+fn Totals.histogram(self, group: Size) -> Histogram? {
+  scale = try @shape.scale
+  cells = List.filled_by(@shape.cores, core => @cell(core, group))
+  var all = Summary {}
+  for cell in cells { all.merge(@summaries[cell]) }
+
+  var histogram = Histogram { min: all.min, max: all.max, sum: all.sum, buckets: [] }
+  for position in scale.bucket_of(all.min)..=scale.bucket_of(all.max) {
+    count = cells.sum(cell => @buckets[cell * scale.bucket_count() + position])
+    histogram.buckets.push(scale.bucket(position, count))
+  }
+
+  histogram
 }

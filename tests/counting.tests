@@ -1,5 +1,5 @@
 import bytes
-import probes { Refusal, Tracer, on_any_entry, on_entry, on_return }
+import probes { Bucket, Refusal, Tracer, on_any_entry, on_entry, on_return }
 import probes/events { Layout }
 import probes/values { function, load, register, return_value, thread }
 import ./rig { Rig }
@@ -83,4 +83,28 @@ test "an allowance can be used to its last byte" {
   expect short.attach("p", probe) fails Refusal.over_allowance(_, _)
   expect Tracer(layout, 100) fails Refusal.over_allowance(_, 100)
   expect bytes.memory_size(exact) is some(size) and size <= exact.allowance.total
+}
+
+test "a histogram merges the values from every core" {
+  var rig = Rig()
+  rig.tracer.attach("work", on_entry("pay").by("merchant", register(0)).histogram(register(1)))
+  rig.pay([(7, 3), (7, 9), (8, 500), (7, 2)])
+
+  table = rig.table("work")
+  row = try table.row([7])
+  histogram = try row.histogram
+  expect row.count_by_core.all(count => count > 0)
+  expect (histogram.min, histogram.max, histogram.sum) == (2, 9, 14)
+  expect histogram.buckets == [
+    Bucket { low: 2, high: 3, count: 2 },
+    Bucket { low: 4, high: 7, count: 0 },
+    Bucket { low: 8, high: 15, count: 1 },
+  ]
+}
+
+test "a sum is exact beyond the range of an Int" {
+  var rig = Rig()
+  rig.tracer.attach("sum", on_entry("pay").histogram(register(0), :linear(0, 10, 3)))
+  rig.pay(List.filled(5, (Int.max_value(), 1)))
+  expect rig.table("sum").rows[0].histogram?.sum == 5 * i128(Int.max_value())
 }

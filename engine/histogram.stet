@@ -1,0 +1,69 @@
+// How values are sorted into buckets, and the histograms that a snapshot shows.
+
+import ../events { Count }
+
+type Step = Int where it >= 1
+
+// Every Int has a bucket in every scale.
+pub type Scale =
+  // Negative values, 0, 1, 2 to 3, 4 to 7, and so on.
+  | powers_of_two
+  // From a lowest value, with a step, and this many buckets. Two more take what's below and above.
+  | linear(Int, Step, Count)
+
+// It has the values from `low` to `high`, including both.
+pub data Bucket { low: Int, high: Int, count: Int }
+
+// The buckets run from the one that has `min` to the one that has `max`.
+pub data Histogram { min: Int, max: Int, sum: i128, buckets: List<Bucket> }
+
+// Returns a value that at least this percentage of the events didn't exceed. It's the top of a
+// bucket, or the maximum if that's lower.
+pub fn Histogram.percentile(self, percent: F64) -> Int {
+  require 0.0 <= percent <= 100.0
+
+  wanted = percent * F64(@buckets.sum(bucket => bucket.count)) / 100.0
+  var seen = 0
+  for bucket in @buckets {
+    seen += bucket.count
+    if F64(seen) >= wanted { return min(bucket.high, @max) }
+  }
+
+  @max
+}
+
+internal fn Scale.bucket_count(self) -> Size {
+  match self {
+    :powers_of_two => 65
+    :linear(_, _, count) => count + 2
+  }
+}
+
+internal inline fn Scale.bucket_of(self, value: Int) -> Size {
+  match self {
+    :powers_of_two => if value < 0 { 0 } else { value.bit_width() + 1 }
+    :linear(low, step, count) => {
+      if value < low { return 0 }
+
+      // The distance always fits in a u64, though it may not in an Int.
+      distance = u64(i128(value) - low)
+      Int(min(distance / u64(step), u64(count))) + 1
+    }
+  }
+}
+
+// A bucket must be one that some Int falls in.
+internal fn Scale.bucket(self, position: Size, count: Int) -> Bucket {
+  is_last = position + 1 == @bucket_count()
+  next = if is_last { i128.max_value() } else { @start_of(position + 1) }
+  Bucket { low: Int(@start_of(position)), high: Int(min(next - 1, Int.max_value())), count }
+}
+
+fn Scale.start_of(self, position: Size) -> i128 {
+  if position == 0 { return Int.min_value() }
+
+  match self {
+    :powers_of_two => if position == 1 { 0 } else { i128(1) << (position - 2) }
+    :linear(low, step, _) => low + i128(step) * (position - 1)
+  }
+}
