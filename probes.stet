@@ -9,10 +9,14 @@ import ./engine/ledger
 import ./engine/probe
 import ./engine/refusal
 import ./engine/snapshot
+import ./engine/threads
 import ./engine/totals
 import ./engine/tracer
 
+pub type Limit = threads.Limit
+
 pub type Tracer = tracer.Tracer
+pub type Limits = threads.Limits
 pub type Allowance = allowance.Allowance
 pub type Refusal = refusal.Refusal
 

@@ -10,6 +10,8 @@ pub type Value =
   | number(Int)
   | fact(Fact)
   | register(Register)
+  | argument(Register)
+  | elapsed
   | load(Width, Value)
   | apply(Value, Operator, Value)
   | choose(Value, Value, Value)
@@ -40,6 +42,12 @@ pub fn depth() -> Value { :fact(:depth) }
 
 // Only a probe on a return can use this.
 pub fn return_value() -> Value { :fact(:return_value) }
+
+// The cycles since this call was entered. Only a probe on a return can use this.
+pub fn elapsed() -> Value { :elapsed }
+
+// An argument as it was passed, even on a return, when its register may have been overwritten.
+pub fn argument(index: Register) -> Value { :argument(index) }
 
 // What a register holds when the probe fires.
 pub fn register(index: Register) -> Value { :register(index) }

@@ -7,6 +7,7 @@ import ./ledger { Fate, Ledger }
 import ./probe { Edge, Probe }
 import ./refusal { Refusal }
 import ./snapshot { Table }
+import ./threads { Thread }
 import ./totals { Shape, Totals }
 
 // Covers a probe's own record and the heap's bookkeeping for its lists.
@@ -59,14 +60,19 @@ internal fn Plan.fires_on(self, function: Size, edge: Edge) -> Bool {
   @edge == edge and (@function is none or @function == function)
 }
 
+// Whether calls of this function have to be remembered from their entry.
+internal fn Plan.follows(self, function: Size) -> Bool {
+  @fires_on(function, :on_return) and bytecode.needs_entry(@code)
+}
+
 internal type Attached { internal readonly plan: Plan, totals: Totals, ledger: Ledger }
 
 internal fn Attached.new(take plan: Plan) -> Attached {
   Attached { totals: Totals(plan.shape), ledger: ledger.new(), plan }
 }
 
-internal fn Attached.fire(edit self, event: Event, edit slots: Slots) {
-  fate = match bytecode.run(@plan.code, event, edit slots) {
+internal fn Attached.fire(edit self, event: Event, thread: Thread, edit slots: Slots) {
+  fate = match bytecode.run(@plan.code, event, thread, edit slots) {
     :rejected => return
     :dropped(reason) => Fate.dropped(reason)
     :passed => @tally(event.core, slots)

@@ -6,6 +6,7 @@ import ../events { Event }
 import ../values { Fact }
 import ../words { Operator, Width }
 import ./ledger { Reason }
+import ./threads { Thread }
 
 pub const max_steps = 256
 
@@ -17,6 +18,8 @@ pub type Step =
   | number(u8, Int)
   | fact(u8, Fact)
   | register(u8, Register)
+  | saved_argument(u8, Register)
+  | elapsed(u8)
   | load(u8, Width)
   | apply(u8, Operator, u8)
   | apply_number(u8, Operator, Int)
@@ -29,7 +32,12 @@ pub type Code = List<Step> where it.size <= max_steps
 // If a program passes, its results are in the first slots.
 pub type Outcome = passed | rejected | dropped(Reason)
 
-pub fn run(code: Code, event: Event, edit slots: Slots) -> Outcome {
+// Whether the program has to be told of the entry that belongs to its return.
+pub fn needs_entry(code: Code) -> Bool {
+  code.any(step => step is :saved_argument(_, _) | :elapsed(_))
+}
+
+internal fn run(code: Code, event: Event, thread: Thread, edit slots: Slots) -> Outcome {
   claim terminates
   claim never allocates
 
@@ -41,6 +49,14 @@ pub fn run(code: Code, event: Event, edit slots: Slots) -> Outcome {
       :number(slot, number) => slots[slot] = number
       :fact(slot, fact) => slots[slot] = read_fact(fact, event)
       :register(slot, register) => slots[slot] = event.registers[register]
+      :saved_argument(slot, register) => {
+        call = thread.call_ending_at(event) else return :dropped(thread.why_call_is_missing())
+        slots[slot] = call.arguments[register]
+      }
+      :elapsed(slot) => {
+        call = thread.call_ending_at(event) else return :dropped(thread.why_call_is_missing())
+        slots[slot] = event.time - call.entered_at
+      }
       :load(slot, width) => {
         slots[slot] = event.memory.load(slots[slot], width) else return :dropped(:bad_address)
       }

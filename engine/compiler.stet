@@ -37,6 +37,14 @@ fn Compiler.add_value(edit self, value: Value, slot: u8) {
       @add(:fact(slot, fact))
     }
     :register(register) => @add(:register(slot, register))
+    :argument(register) => match @edge {
+      :on_entry => @add(:register(slot, register))
+      :on_return => @add(:saved_argument(slot, register))
+    }
+    :elapsed => {
+      if @edge is :on_entry { fail Refusal.only_on_return }
+      @add(:elapsed(slot))
+    }
     :load(width, address) => {
       @add_value(address, slot)
       @add(:load(slot, width))

@@ -1,10 +1,12 @@
 import ../events { Event }
-import ../values { choose, load, number, register, return_value, time }
+import ../values { choose, elapsed, load, number, register, return_value, time }
 import ../words { Memory }
 import ./bytecode { Outcome, run }
 import ./ledger { Reason }
+import ./threads { Limits, make_threads }
 
 const registers = [0, 1, 2, 8, -1, 63, Int.max_value(), Int.min_value()]
+const arguments = [3, 4, 5, 6, 7, 8, 9, 10]
 
 // It starts at address 0, so that small generated numbers are often good addresses.
 const memory = Memory { base: 0, bytes: List.filled_by(24, i => u8(i * 11)) }
@@ -24,8 +26,11 @@ fn compiled_answer(filters: [Value], results: [Value]) -> Answer {
     memory,
   }
 
+  var thread = copy make_threads(Limits { threads: 1, open_calls: 1 })[0]
+  thread.enter(Event { ..event, kind: :entered, time: 70, registers: arguments })
+
   var slots = [77; max_steps]
-  match run(compile(:on_return, filters, results), event, edit slots) {
+  match run(compile(:on_return, filters, results), event, thread, edit slots) {
     :passed => :results(copy slots[..results.size])
     :rejected => :rejected
     :dropped(reason) => :dropped(reason)
@@ -42,6 +47,8 @@ fn plain_value(value: Value) -> Int fails Reason {
     :fact(:depth) => 5
     :fact(:return_value) => -6
     :register(index) => registers[index]
+    :argument(index) => arguments[index]
+    :elapsed => 30
     :load(width, address) => memory.load(plain_value(address), width) else fail :bad_address
     :apply(a, operator, b) =>
       operator.apply(plain_value(a), plain_value(b)) else fail :bad_arithmetic
@@ -107,6 +114,10 @@ test "a program may have 256 steps and no more" {
   expect compile(:on_entry, [], List.filled(257, time())) fails Refusal.too_long
 }
 
-test "an entry has no return value" {
-  expect compile(:on_entry, [return_value().below(0)], []) fails Refusal.only_on_return
+test "an entry has no return value or elapsed time" {
+  expect compile(
+    :on_entry,
+    [each(return_value(), elapsed()).below(0)],
+    [],
+  ) fails Refusal.only_on_return
 }

@@ -1,10 +1,13 @@
 // What became of the events that matched a probe.
 
 // Why an event was dropped.
-pub table Reason | explanation: Str {
-  bad_address    | "read a bad address"
-  bad_arithmetic | "overflowed, divided by 0 or shifted too far"
-  table_full     | "had a new key when the table was full"
+pub table Reason   | explanation: Str {
+  bad_address      | "read a bad address"
+  bad_arithmetic   | "overflowed, divided by 0 or shifted too far"
+  table_full       | "had a new key when the table was full"
+  entry_not_seen   | "returned from a call whose entry wasn't seen"
+  too_many_calls   | "had more open calls than Limits.open_calls"
+  too_many_threads | "ran on a thread beyond Limits.threads"
 }
 
 pub type Fate = counted | dropped(Reason)

@@ -4,10 +4,16 @@ import ./attached { Attached }
 import ./probe { Edge }
 
 // The probes of site n are `probes[starts[n]..starts[n + 1]]`, as positions in the tracer's list.
-internal type Sites { starts: List<Size>, probes: List<Size> }
+internal type Sites {
+  starts: List<Size>,
+  probes: List<Size>,
+  internal readonly is_followed: List<Bool>,
+}
 
 internal fn Sites.new(function_count: Size, probes: [Attached]) -> Sites {
-  var sites = Sites { starts: [0], probes: [] }
+  is_followed =
+    List.filled_by(function_count, function => probes.any(probe => probe.plan.follows(function)))
+  var sites = Sites { starts: [0], probes: [], is_followed }
   for function in 0..function_count {
     for edge in Edge.all {
       for position, probe in probes {
@@ -24,7 +30,9 @@ internal fn Sites.new(function_count: Size, probes: [Attached]) -> Sites {
 }
 
 // This leaves out `probes`, since each probe pays for its own places there.
-internal fn bytes_needed(function_count: Size) -> Int { 8 * (2 * function_count + 1) }
+internal fn bytes_needed(function_count: Size) -> Int {
+  8 * (2 * function_count + 1) + function_count
+}
 
 internal inline fn Sites.probes_at(self, function: Size, edge: Edge) -> [Size] {
   site = 2 * function + Int(edge)

@@ -7,7 +7,12 @@ import ./totals { Row }
 pub data Table { name: Text, titles: List<Text>, rows: List<Row>, ledger: Ledger }
 
 // The tables are in the order that their probes were attached.
-pub data Snapshot { tables: List<Table> }
+pub data Snapshot {
+  tables: List<Table>,
+
+  // Events that the machine had between those that the tracer was shown. They're in no ledger.
+  missed_events: Int,
+}
 
 pub fn Snapshot.table(self, name: Str) -> read Table? {
   from self

@@ -6,6 +6,7 @@ import ./probe { Edge, Probe }
 import ./refusal { Refusal }
 import ./sites { Sites }
 import ./snapshot { Snapshot, Table }
+import ./threads { Limits, Thread, make_threads }
 
 // Covers the tracer's own record, most of which is its slots.
 const overhead_bytes = 4096
@@ -16,19 +17,25 @@ pub type Tracer {
   pub readonly allowance: Allowance,
   probes: List<Attached>,
   sites: Sites,
+  threads: List<Thread>,
   slots: Slots,
+  next_sequence: Int? = none,
+  missed_events: Int = 0,
 }
 
 // The allowance is in bytes. It fails if that's too little for a tracer with no probes.
-pub fn Tracer.new(layout: Layout, allowance: Size) -> Tracer fails Refusal {
+pub fn Tracer.new(layout: Layout, allowance: Size, limits: Limits = Limits {}) -> Tracer
+    fails Refusal {
   var budget = Allowance(allowance)
   name_bytes = layout.functions.sum(name => text_bytes(name))
   budget.reserve(overhead_bytes + name_bytes + sites.bytes_needed(layout.functions.size))
+  budget.reserve(limits.bytes_needed())
   Tracer {
     layout,
     allowance: budget,
     probes: [],
     sites: Sites(layout.functions.size, []),
+    threads: make_threads(limits),
     slots: [0; max_steps],
   }
 }
@@ -61,26 +68,52 @@ fn Tracer.rewire(edit self) {
   @sites = Sites(@layout.functions.size, @probes)
 }
 
-// Fires the probes that are attached where this event happened.
+// Fires the probes that are attached where this event happened. Show the tracer each of the
+// machine's events in turn. If some are skipped, it says so, and forgets what it knew of each
+// thread.
 pub fn Tracer.observe(edit self, event: Event) {
   require event.core < @layout.cores, event.function < @layout.functions.size
   claim never allocates
   claim never frees
 
+  if @next_sequence is some(expected) and event.sequence != expected {
+    @recover_from_gap(event.sequence - expected)
+  }
+
+  @next_sequence = event.sequence + 1
+
+  // A simulator may unwind calls without returning from them, so each event first closes any that
+  // its depth shows to be over.
+  thread = min(event.thread, @threads.size - 1)
   match event.kind {
-    :entered => @fire(:on_entry, event)
-    :returned(_) => @fire(:on_return, event)
-    :thread_ended => {}
+    :entered => {
+      @threads[thread].close_from(event.depth)
+      if @sites.is_followed[event.function] { @threads[thread].enter(event) }
+      @fire(:on_entry, event, thread)
+    }
+    :returned(_) => {
+      @threads[thread].close_from(event.depth + 1)
+      @fire(:on_return, event, thread)
+      @threads[thread].close_from(event.depth)
+    }
+    :thread_ended => @threads[thread].close_from(0)
   }
 }
 
-inline fn Tracer.fire(edit self, edge: Edge, event: Event) {
+// Any call may have ended in the gap, and another just like it begun, so none can be trusted. A
+// negative gap means that the machine was put back to an earlier state.
+fn Tracer.recover_from_gap(edit self, gap: Int) {
+  if gap > 0 { @missed_events += gap }
+  for edit thread in @threads { thread.close_from(0) }
+}
+
+inline fn Tracer.fire(edit self, edge: Edge, event: Event, thread: Size) {
   for position in @sites.probes_at(event.function, edge) {
-    @probes[position].fire(event, edit @slots)
+    @probes[position].fire(event, @threads[thread], edit @slots)
   }
 }
 
 // The totals since each probe was attached. They go on running.
 pub fn Tracer.snapshot(self) -> Snapshot {
-  Snapshot { tables: @probes.map(probe => probe.table()) }
+  Snapshot { tables: @probes.map(probe => probe.table()), missed_events: @missed_events }
 }

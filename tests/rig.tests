@@ -1,6 +1,6 @@
 // A small machine and a tracer for it, used as another package would use them.
 
-import probes { Table, Tracer }
+import probes { Limits, Table, Tracer }
 import probes/assembly { Function, link }
 import probes/machine { Machine, Options }
 import probes/words { Memory }
@@ -27,9 +27,9 @@ const functions: List<Function> = [
 
 pub data Rig { machine: Machine, tracer: Tracer }
 
-pub fn Rig.new() -> Rig {
+pub fn Rig.new(limits: Limits = Limits {}) -> Rig {
   simulated = Machine(link(functions), Memory(64), Options { cores: 2, time_slice: 50 })
-  Rig { tracer: Tracer(simulated.layout(), 1 << 20), machine: simulated }
+  Rig { tracer: Tracer(simulated.layout(), 1 << 20, limits), machine: simulated }
 }
 
 pub fn Rig.run(edit self, cycles: Int = 1_000_000) {

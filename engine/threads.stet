@@ -1,0 +1,81 @@
+// What the tracer remembers about each thread.
+
+import ../assembly { Registers, register_count }
+import ../events { Event, Time }
+import ./ledger { Reason }
+
+pub type Limit = Int where 0 <= it < 1 << 32
+
+// How a tracer's memory for threads is divided. It's all set aside when the tracer is made.
+pub data Limits {
+  // Threads with lower numbers than this are remembered. The others can still be counted.
+  threads: Limit = 64,
+
+  // For each thread, how many calls can be timed at once. Only those that a probe needs take room.
+  open_calls: Limit = 32,
+}
+
+// Covers a thread's own record and the heap's bookkeeping for its lists.
+const overhead_bytes = 256
+const open_call_bytes = 96
+
+internal fn Limits.bytes_needed(self) -> i128 {
+  i128(@threads) * (overhead_bytes + open_call_bytes * @open_calls) + overhead_bytes
+}
+
+internal data OpenCall { function: Size, depth: Size, entered_at: Time, arguments: Registers }
+
+// The first `open` of the calls have been entered and haven't returned. The outermost is first.
+internal type Thread { has_room: Bool, calls: List<OpenCall>, open: Size }
+
+// There's a record for each thread within the limit, and then one with no room, for all the rest.
+internal fn make_threads(limits: Limits) -> List<Thread> {
+  blank = OpenCall { function: 0, depth: 0, entered_at: 0, arguments: [0; register_count] }
+  List.filled_by(limits.threads + 1, number => {
+    has_room = number < limits.threads
+    Thread {
+      has_room,
+      calls: List.filled(if has_room { limits.open_calls } else { 0 }, blank),
+      open: 0,
+    }
+  })
+}
+
+// If there's no room, the call isn't remembered, and a probe that needs it reports that later.
+internal inline fn Thread.enter(edit self, event: Event) {
+  if @open == @calls.size { return }
+
+  @calls[@open] = OpenCall {
+    function: event.function,
+    depth: event.depth,
+    entered_at: event.time,
+    arguments: event.registers,
+  }
+
+  @open += 1
+}
+
+// The entry that belongs to a return. Deeper calls must have been closed. Matching on the depth
+// keeps a call whose entry wasn't seen from taking that of an outer call of the same function.
+internal inline fn Thread.call_ending_at(self, event: Event) -> read OpenCall? {
+  from self
+
+  call = try @calls[..@open].last()
+  if call.depth == event.depth and call.function == event.function { call } else { none }
+}
+
+// Outer calls were there when this one began, so if they fill the list now, they filled it then.
+internal fn Thread.why_call_is_missing(self) -> Reason {
+  if not @has_room {
+    :too_many_threads
+  } else if @open == @calls.size {
+    :too_many_calls
+  } else {
+    :entry_not_seen
+  }
+}
+
+// Forgets the calls that are at this depth or deeper.
+internal inline fn Thread.close_from(edit self, depth: Int) {
+  while @open > 0 and @calls[@open - 1].depth >= depth { @open -= 1 }
+}
