@@ -12,6 +12,7 @@ pub type Value =
   | register(Register)
   | argument(Register)
   | elapsed
+  | variable(Text)
   | load(Width, Value)
   | apply(Value, Operator, Value)
   | choose(Value, Value, Value)
@@ -48,6 +49,9 @@ pub fn elapsed() -> Value { :elapsed }
 
 // An argument as it was passed, even on a return, when its register may have been overwritten.
 pub fn argument(index: Register) -> Value { :argument(index) }
+
+// This thread's value of a variable that probes share by name. It's 0 until a probe sets it.
+pub fn variable(name: Str) -> Value { :variable(name) }
 
 // What a register holds when the probe fires.
 pub fn register(index: Register) -> Value { :register(index) }

@@ -9,11 +9,12 @@ import ./refusal { Refusal }
 import ./snapshot { Table }
 import ./threads { Thread }
 import ./totals { Shape, Totals }
+import ./variables { Variable, Variables }
 
 // Covers a probe's own record and the heap's bookkeeping for its lists.
 const overhead_bytes = 1024
 const step_bytes = 16
-const text_overhead_bytes = 64
+const text_overhead_bytes = 64  // This covers the record that holds the text too.
 
 // All that can be known of a probe before its memory is set aside.
 internal data Plan {
@@ -21,19 +22,28 @@ internal data Plan {
   edge: Edge,
   function: Size?,
   code: Code,
+  variables: List<Variable>,
+  sets: Size?,  // The variable that gets the program's result.
   titles: List<Text>,
   shape: Shape,
 }
 
-internal fn plan_for(name: Str, probe: Probe, layout: Layout) -> Plan fails Refusal {
+internal fn plan_for(name: Str, probe: Probe, layout: Layout, take variables: Variables) -> Plan
+    fails Refusal {
   var results = probe.keys.map(key => key.value)
-  if probe.action is :histogram(value, _) { results.push(value) }
+  if probe.action is :histogram(value, _) | :set(_, value) { results.push(value) }
+  if probe.action is :set(_, _) and not probe.keys.is_empty() { fail :setter_has_no_table }
+
+  sets = if probe.action is :set(target, _) { some(variables.number_for(target)) } else { none }
+  code = compiler.compile(probe.edge, probe.filters, results, edit variables)
 
   Plan {
     name,
     edge: probe.edge,
     function: if probe.function is some(wanted) { function_number(wanted, layout) } else { none },
-    code: compiler.compile(probe.edge, probe.filters, results),
+    code,
+    variables: variables.into_used(),
+    sets,
     titles: probe.keys.map(key => key.title),
     shape: Shape {
       cores: layout.cores,
@@ -52,7 +62,9 @@ internal fn text_bytes(text: Str) -> Int { text.size + text_overhead_bytes }
 
 internal fn Plan.bytes_needed(self, layout: Layout) -> i128 {
   site_bytes = 8 * if @function is none { layout.functions.size } else { 1 }
-  name_bytes = text_bytes(@name) + @titles.sum(title => text_bytes(title))
+  name_bytes = text_bytes(@name)
+    + @titles.sum(title => text_bytes(title))
+    + @variables.sum(variable => text_bytes(variable.name))
   @shape.bytes_needed() + overhead_bytes + step_bytes * @code.size + site_bytes + name_bytes
 }
 
@@ -71,14 +83,23 @@ internal fn Attached.new(take plan: Plan) -> Attached {
   Attached { totals: Totals(plan.shape), ledger: ledger.new(), plan }
 }
 
-internal fn Attached.fire(edit self, event: Event, thread: Thread, edit slots: Slots) {
+internal fn Attached.fire(edit self, event: Event, edit thread: Thread, edit slots: Slots) {
   fate = match bytecode.run(@plan.code, event, thread, edit slots) {
     :rejected => return
-    :dropped(reason) => Fate.dropped(reason)
-    :passed => @tally(event.core, slots)
+    :dropped(reason) => {
+      // The old value would put later events under the wrong key.
+      if @plan.sets is some(variable) { thread.set_variable(variable, none) }
+      Fate.dropped(reason)
+    }
+    :passed => @act(event, edit thread, slots)
   }
 
   @ledger.add(fate)
+}
+
+inline fn Attached.act(edit self, event: Event, edit thread: Thread, results: [Int]) -> Fate {
+  variable = @plan.sets else return @tally(event.core, results)
+  if thread.set_variable(variable, results[0]) { :counted } else { :dropped(:too_many_threads) }
 }
 
 fn Attached.tally(edit self, core: Size, results: [Int]) -> Fate {

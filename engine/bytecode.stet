@@ -20,6 +20,7 @@ pub type Step =
   | register(u8, Register)
   | saved_argument(u8, Register)
   | elapsed(u8)
+  | variable(u8, Size)
   | load(u8, Width)
   | apply(u8, Operator, u8)
   | apply_number(u8, Operator, Int)
@@ -56,6 +57,9 @@ internal fn run(code: Code, event: Event, thread: Thread, edit slots: Slots) -> 
       :elapsed(slot) => {
         call = thread.call_ending_at(event) else return :dropped(thread.why_call_is_missing())
         slots[slot] = event.time - call.entered_at
+      }
+      :variable(slot, number) => {
+        slots[slot] = thread.variable(number) else return :dropped(thread.why_variable_is_missing())
       }
       :load(slot, width) => {
         slots[slot] = event.memory.load(slots[slot], width) else return :dropped(:bad_address)

@@ -5,13 +5,19 @@ import ../values { Value }
 import ./bytecode { Code, Step, max_steps }
 import ./probe { Edge }
 import ./refusal { Refusal }
+import ./variables { Variables }
 
-type Compiler { edge: Edge, steps: Code = [] }
+type Compiler { edge: Edge, variables: Variables, steps: Code = [] }
 
 // The program rejects an event at the first filter that's false. Otherwise it leaves the results in
 // its first slots, in order.
-pub fn compile(edge: Edge, filters: [Value], results: [Value]) -> Code fails Refusal {
-  var compiler = Compiler { edge }
+internal fn compile(
+  edge: Edge,
+  filters: [Value],
+  results: [Value],
+  edit variables: Variables,
+) -> Code fails Refusal {
+  var compiler = Compiler { edge, variables }
   {
     for filter in filters {
       compiler.add_value(filter, 0)
@@ -23,6 +29,7 @@ pub fn compile(edge: Edge, filters: [Value], results: [Value]) -> Code fails Ref
     fail Refusal.too_long
   }
 
+  variables = compiler.variables
   compiler.steps.shrink_to_fit()
   compiler.steps
 }
@@ -45,6 +52,7 @@ fn Compiler.add_value(edit self, value: Value, slot: u8) {
       if @edge is :on_entry { fail Refusal.only_on_return }
       @add(:elapsed(slot))
     }
+    :variable(name) => @add(:variable(slot, @variables.number_for(name)))
     :load(width, address) => {
       @add_value(address, slot)
       @add(:load(slot, width))

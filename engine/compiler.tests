@@ -26,11 +26,14 @@ fn compiled_answer(filters: [Value], results: [Value]) -> Answer {
     memory,
   }
 
-  var thread = copy make_threads(Limits { threads: 1, open_calls: 1 })[0]
+  var variables = Variables([], max_steps)
+  code = compile(:on_return, filters, results, edit variables)
+  var thread = copy make_threads(Limits { threads: 1, variables: variables.used.size })[0]
+  for variable in variables.used { thread.set_variable(variable.number, variable.name.size) }
   thread.enter(Event { ..event, kind: :entered, time: 70, registers: arguments })
 
   var slots = [77; max_steps]
-  match run(compile(:on_return, filters, results), event, thread, edit slots) {
+  match run(code, event, thread, edit slots) {
     :passed => :results(copy slots[..results.size])
     :rejected => :rejected
     :dropped(reason) => :dropped(reason)
@@ -49,6 +52,7 @@ fn plain_value(value: Value) -> Int fails Reason {
     :register(index) => registers[index]
     :argument(index) => arguments[index]
     :elapsed => 30
+    :variable(name) => name.size
     :load(width, address) => memory.load(plain_value(address), width) else fail :bad_address
     :apply(a, operator, b) =>
       operator.apply(plain_value(a), plain_value(b)) else fail :bad_arithmetic
@@ -100,6 +104,11 @@ test "each helper means what its name says" {
   expect compiled_answer([], tests) == :results(truths.map(truth => Int(truth)))
 }
 
+fn compile_entry(results: [Value]) -> Code {
+  var variables = Variables([], 0)
+  compile(:on_entry, [], results, edit variables)
+}
+
 fn chain(steps: Int) -> Value {
   var value = number(1)
   for _ in 1..steps { value = value.plus(1) }
@@ -110,14 +119,10 @@ test "a program may have 256 steps and no more" {
   expect compiled_answer([], [chain(256)]) == :results([256])
   expect compiled_answer([], [choose(register(0), chain(252), 7)]) == :results([7])
   expect compiled_answer([], List.filled(256, time())) == :results(List.filled(256, 100))
-  expect compile(:on_entry, [], [chain(each(257, 1000))]) fails Refusal.too_long
-  expect compile(:on_entry, [], List.filled(257, time())) fails Refusal.too_long
+  expect compile_entry([chain(each(257, 1000))]) fails Refusal.too_long
+  expect compile_entry(List.filled(257, time())) fails Refusal.too_long
 }
 
 test "an entry has no return value or elapsed time" {
-  expect compile(
-    :on_entry,
-    [each(return_value(), elapsed()).below(0)],
-    [],
-  ) fails Refusal.only_on_return
+  expect compile_entry([each(return_value(), elapsed()).below(0)]) fails Refusal.only_on_return
 }

@@ -8,6 +8,7 @@ pub table Reason   | explanation: Str {
   entry_not_seen   | "returned from a call whose entry wasn't seen"
   too_many_calls   | "had more open calls than Limits.open_calls"
   too_many_threads | "ran on a thread beyond Limits.threads"
+  unknown_variable | "read a variable whose last change was lost"
 }
 
 pub type Fate = counted | dropped(Reason)

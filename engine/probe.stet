@@ -7,7 +7,7 @@ import ./histogram { Scale }
 pub type Edge = on_entry | on_return
 pub data Key { title: Text, value: Value }
 
-pub type Action = count | histogram(Value, Scale)
+pub type Action = count | histogram(Value, Scale) | set(Text, Value)
 
 // A probe with no function fires on all of them.
 pub data Probe {
@@ -37,4 +37,10 @@ pub fn Probe.room_for(take self, max_groups: Count) -> Probe { Probe { ..self, m
 // Keeps a histogram of a value in each row, with its exact minimum, maximum and sum.
 pub fn Probe.histogram(take self, take value: Value, scale: Scale = :powers_of_two) -> Probe {
   Probe { ..self, action: :histogram(value, scale) }
+}
+
+// Sets a variable of the thread, and keeps no table. If such an event is dropped, the variable's
+// value is unknown until it's next set, and events that read it are dropped too.
+pub fn Probe.set(take self, variable: Str, take value: Value) -> Probe {
+  Probe { ..self, action: :set(variable, value) }
 }

@@ -4,6 +4,8 @@ import ./bytecode { max_steps }
 pub type Refusal =
   | too_long
   | only_on_return
+  | too_many_variables
+  | setter_has_no_table
   | unknown_function(Text)
   | unknown_probe(Text)
   | repeated_probe(Text)
@@ -14,6 +16,8 @@ pub Refusal is Shown {
     match self {
       :too_long => "the probe would take more than {max_steps} steps"
       :only_on_return => "a probe on an entry can't know how the call ends"
+      :too_many_variables => "the probes would use more variables than Limits.variables"
+      :setter_has_no_table => "a probe that sets a variable has no table, so it can't have keys"
       :unknown_function(name) => "no function is named {name}"
       :unknown_probe(name) => "no probe is named {name}"
       :repeated_probe(name) => "a probe named {name} is already attached"

@@ -13,30 +13,43 @@ pub data Limits {
 
   // For each thread, how many calls can be timed at once. Only those that a probe needs take room.
   open_calls: Limit = 32,
+
+  // How many different variables the attached probes may name.
+  variables: Limit = 8,
 }
 
 // Covers a thread's own record and the heap's bookkeeping for its lists.
 const overhead_bytes = 256
 const open_call_bytes = 96
+const variable_bytes = 16
 
 internal fn Limits.bytes_needed(self) -> i128 {
-  i128(@threads) * (overhead_bytes + open_call_bytes * @open_calls) + overhead_bytes
+  each = overhead_bytes + open_call_bytes * @open_calls + variable_bytes * @variables
+  i128(@threads) * each + overhead_bytes
 }
 
 internal data OpenCall { function: Size, depth: Size, entered_at: Time, arguments: Registers }
 
-// The first `open` of the calls have been entered and haven't returned. The outermost is first.
-internal type Thread { has_room: Bool, calls: List<OpenCall>, open: Size }
+internal type Thread {
+  has_room: Bool,
+
+  // The first `open` of these have been entered and haven't returned. The outermost is first.
+  calls: List<OpenCall>,
+  open: Size = 0,
+
+  variables: List<Int?>,  // One is none if a change to it may have been lost.
+}
 
 // There's a record for each thread within the limit, and then one with no room, for all the rest.
 internal fn make_threads(limits: Limits) -> List<Thread> {
   blank = OpenCall { function: 0, depth: 0, entered_at: 0, arguments: [0; register_count] }
   List.filled_by(limits.threads + 1, number => {
-    has_room = number < limits.threads
+    if number == limits.threads { return Thread { has_room: false, calls: [], variables: [] } }
+
     Thread {
-      has_room,
-      calls: List.filled(if has_room { limits.open_calls } else { 0 }, blank),
-      open: 0,
+      has_room: true,
+      calls: List.filled(limits.open_calls, blank),
+      variables: List.filled(limits.variables, some(0)),
     }
   })
 }
@@ -79,3 +92,19 @@ internal fn Thread.why_call_is_missing(self) -> Reason {
 internal inline fn Thread.close_from(edit self, depth: Int) {
   while @open > 0 and @calls[@open - 1].depth >= depth { @open -= 1 }
 }
+
+internal inline fn Thread.variable(self, number: Size) -> Int? {
+  if @has_room { @variables[number] } else { none }
+}
+
+internal fn Thread.why_variable_is_missing(self) -> Reason {
+  if @has_room { :unknown_variable } else { :too_many_threads }
+}
+
+// Returns false if this thread has no room for variables.
+internal inline fn Thread.set_variable(edit self, number: Size, value: Int?) -> ignorable Bool {
+  if @has_room { @variables[number] = value }
+  @has_room
+}
+
+internal fn Thread.set_all_variables(edit self, value: Int?) { @variables.fill(value) }

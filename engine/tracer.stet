@@ -7,6 +7,7 @@ import ./refusal { Refusal }
 import ./sites { Sites }
 import ./snapshot { Snapshot, Table }
 import ./threads { Limits, Thread, make_threads }
+import ./variables { Variables }
 
 // Covers the tracer's own record, most of which is its slots.
 const overhead_bytes = 4096
@@ -14,6 +15,7 @@ const overhead_bytes = 4096
 // Holds the probes for one machine, and what they've gathered.
 pub type Tracer {
   layout: Layout,
+  limits: Limits,
   pub readonly allowance: Allowance,
   probes: List<Attached>,
   sites: Sites,
@@ -32,6 +34,7 @@ pub fn Tracer.new(layout: Layout, allowance: Size, limits: Limits = Limits {}) -
   budget.reserve(limits.bytes_needed())
   Tracer {
     layout,
+    limits,
     allowance: budget,
     probes: [],
     sites: Sites(layout.functions.size, []),
@@ -44,8 +47,16 @@ pub fn Tracer.new(layout: Layout, allowance: Size, limits: Limits = Limits {}) -
 // fire in the order that they were attached.
 pub fn Tracer.attach(edit self, name: Str, probe: Probe) fails Refusal {
   if @position_of(name) is not none { fail :repeated_probe(name) }
-  plan = plan_for(name, probe, @layout)
+  in_use = @probes.flat_map(other => other.plan.variables)
+  plan = plan_for(name, probe, @layout, Variables(in_use, @limits.variables))
   @allowance.reserve(plan.bytes_needed(@layout))
+
+  // A new variable may have the number of one whose probes were detached.
+  for variable in plan.variables {
+    if in_use.has(variable) { continue }
+    for edit thread in @threads { thread.set_variable(variable.number, 0) }
+  }
+
   @probes.push(Attached(plan))
   @rewire()
 }
@@ -96,20 +107,26 @@ pub fn Tracer.observe(edit self, event: Event) {
       @fire(:on_return, event, thread)
       @threads[thread].close_from(event.depth)
     }
-    :thread_ended => @threads[thread].close_from(0)
+    :thread_ended => {
+      @threads[thread].close_from(0)
+      @threads[thread].set_all_variables(0)
+    }
   }
 }
 
-// Any call may have ended in the gap, and another just like it begun, so none can be trusted. A
-// negative gap means that the machine was put back to an earlier state.
+// Any call may have ended in the gap, and another just like it begun, and any variable may have
+// been due to change. A negative gap means that the machine was put back to an earlier state.
 fn Tracer.recover_from_gap(edit self, gap: Int) {
   if gap > 0 { @missed_events += gap }
-  for edit thread in @threads { thread.close_from(0) }
+  for edit thread in @threads {
+    thread.close_from(0)
+    thread.set_all_variables(none)
+  }
 }
 
 inline fn Tracer.fire(edit self, edge: Edge, event: Event, thread: Size) {
   for position in @sites.probes_at(event.function, edge) {
-    @probes[position].fire(event, @threads[thread], edit @slots)
+    @probes[position].fire(event, edit @threads[thread], edit @slots)
   }
 }
 

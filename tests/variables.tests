@@ -1,0 +1,76 @@
+import probes { Limits, Refusal, on_any_entry, on_entry, on_return }
+import probes/values { argument, load, number, thread, variable }
+import ./rig { Rig }
+
+test "each thread has its own value, which lasts from one probe to the next" {
+  var rig = Rig()
+  rig.tracer.attach("note", on_entry("pay").set("merchant", argument(0)))
+  rig.tracer.attach(
+    "done",
+    on_return("pay").by("thread", thread()).by("merchant", variable("merchant")),
+  )
+  rig.pay([(7, 300), (8, 200), (9, 100)])
+  expect rig.counts("done") == [[0, 7, 1], [1, 8, 1], [2, 9, 1]]
+  expect rig.table("note").rows.is_empty() and rig.table("note").ledger.counted == 3
+}
+
+test "probes fire in the order that they were attached, and a new thread starts at 0" {
+  var rig = Rig()
+  rig.tracer.attach("before", on_entry("pay").by("calls", variable("calls")))
+  rig.tracer.attach("add", on_any_entry().set("calls", variable("calls").plus(1)))
+  rig.tracer.attach("after", on_entry("look_up").by("calls", variable("calls")))
+  for _ in 0..2 { rig.pay([(7, 1)]) }
+  expect rig.counts("before") == [[0, 2]] and rig.counts("after") == [[2, 2]]
+}
+
+test "a failed change doesn't leave the old value to be counted" {
+  var rig = Rig()
+  rig.tracer.attach("start", on_entry("pay").set("owner", number(5)))
+  rig.tracer.attach("change", on_entry("look_up").set("owner", load(argument(0))))
+  rig.tracer.attach("done", on_return("pay").by("owner", variable("owner")))
+  rig.pay([(4096, 1), (0, 1)])
+  expect rig.counts("done") == [[0, 1]]
+  expect rig.table("change").ledger.dropped_for(:bad_address) == 1
+  expect rig.table("done").ledger.dropped_for(:unknown_variable) == 1
+}
+
+test "a value isn't trusted after events were missed" {
+  var rig = Rig()
+  rig.tracer.attach("note", on_entry("pay").set("merchant", argument(0)))
+  rig.tracer.attach("done", on_return("pay").by("merchant", variable("merchant")))
+  rig.pay([(7, 1)])
+  rig.machine.spawn("pay", [8, 500])
+  rig.machine.run_until(rig.machine.now + 10, _ => {})
+  rig.run()
+  expect rig.counts("done") == [[7, 1]]
+  expect rig.table("done").ledger.dropped_for(:unknown_variable) == 1
+}
+
+test "a variable's room is free, and clean, once its probes are detached" {
+  var rig = Rig(Limits { variables: 1 })
+  rig.tracer.attach("note", on_entry("pay").set("old", argument(0)))
+  rig.machine.spawn("pay", [7, 500])
+  rig.run(10)
+
+  reader = on_return("pay").by("new", variable("new"))
+  expect rig.tracer.attach("done", reader) fails Refusal.too_many_variables
+  rig.tracer.detach("note")
+  rig.tracer.attach("done", reader)
+  rig.run()
+  expect rig.counts("done") == [[0, 1]]
+}
+
+test "threads beyond the limit don't share variables" {
+  var rig = Rig(Limits { threads: 1 })
+  rig.tracer.attach("note", on_entry("pay").set("merchant", argument(0)))
+  rig.tracer.attach("done", on_return("pay").by("merchant", variable("merchant")))
+  rig.pay([(7, 1), (8, 1), (9, 1)])
+  expect rig.counts("done") == [[7, 1]]
+  expect rig.table(each("note", "done")).ledger.dropped_for(:too_many_threads) == 2
+}
+
+test "a probe can't both set a variable and have keys" {
+  var rig = Rig()
+  probe = on_entry("pay").by("thread", thread()).set("x", thread())
+  expect rig.tracer.attach("both", probe) fails Refusal.setter_has_no_table
+}
