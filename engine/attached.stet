@@ -14,6 +14,7 @@ import ./variables { Variable, Variables }
 // Covers a probe's own record and the heap's bookkeeping for its lists.
 const overhead_bytes = 1024
 const step_bytes = 16
+const place_bytes = 32          // A place in a site's list may be all that the list has.
 const text_overhead_bytes = 64  // This covers the record that holds the text too.
 
 // All that can be known of a probe before its memory is set aside.
@@ -61,20 +62,11 @@ fn function_number(name: Str, layout: Layout) -> Size fails Refusal {
 internal fn text_bytes(text: Str) -> Int { text.size + text_overhead_bytes }
 
 internal fn Plan.bytes_needed(self, layout: Layout) -> i128 {
-  site_bytes = 8 * if @function is none { layout.functions.size } else { 1 }
+  site_bytes = place_bytes * if @function is none { layout.functions.size } else { 1 }
   name_bytes = text_bytes(@name)
     + @titles.sum(title => text_bytes(title))
     + @variables.sum(variable => text_bytes(variable.name))
   @shape.bytes_needed() + overhead_bytes + step_bytes * @code.size + site_bytes + name_bytes
-}
-
-internal fn Plan.fires_on(self, function: Size, edge: Edge) -> Bool {
-  @edge == edge and (@function is none or @function == function)
-}
-
-// Whether calls of this function have to be remembered from their entry.
-internal fn Plan.follows(self, function: Size) -> Bool {
-  @fires_on(function, :on_return) and bytecode.needs_entry(@code)
 }
 
 internal type Attached { internal readonly plan: Plan, totals: Totals, ledger: Ledger }

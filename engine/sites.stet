@@ -1,40 +1,36 @@
-// Which probes fire at each function's entry and return.
+// Which probes have work to do at each function.
 
 import ./attached { Attached }
-import ./probe { Edge }
+import ./bytecode
 
-// The probes of site n are `probes[starts[n]..starts[n + 1]]`, as positions in the tracer's list.
-internal type Sites {
-  starts: List<Size>,
-  probes: List<Size>,
-  internal readonly is_followed: List<Bool>,
+// The lists have positions in the tracer's list of probes.
+internal data Site {
+  on_entry: List<Size> = [],
+  on_return: List<Size> = [],
+  is_followed: Bool = false,  // Whether a call has to be remembered from its entry.
 }
 
-internal fn Sites.new(function_count: Size, probes: [Attached]) -> Sites {
-  is_followed =
-    List.filled_by(function_count, function => probes.any(probe => probe.plan.follows(function)))
-  var sites = Sites { starts: [0], probes: [], is_followed }
-  for function in 0..function_count {
-    for edge in Edge.all {
-      for position, probe in probes {
-        if probe.plan.fires_on(function, edge) { sites.probes.push(position) }
-      }
+// This leaves out the lists' items, since each probe pays for its own places in them.
+internal const site_bytes = 80
 
-      sites.starts.push(sites.probes.size)
+// Returns a site for each function.
+internal fn make_sites(function_count: Size, probes: [Attached]) -> List<Site> {
+  var sites = List.filled(function_count, Site {})
+  for position, probe in probes {
+    plan = probe.plan
+    needs_entry = bytecode.needs_entry(plan.code)
+    (first, end) = if plan.function is some(only) { (only, only + 1) } else { (0, function_count) }
+    for edit site in sites[first..end] {
+      edit places = if plan.edge is :on_entry { site.on_entry } else { site.on_return }
+      places.push(position)
+      if needs_entry { site.is_followed = true }
     }
   }
 
-  sites.starts.shrink_to_fit()
-  sites.probes.shrink_to_fit()
+  for edit site in sites {
+    site.on_entry.shrink_to_fit()
+    site.on_return.shrink_to_fit()
+  }
+
   sites
-}
-
-// This leaves out `probes`, since each probe pays for its own places there.
-internal fn bytes_needed(function_count: Size) -> Int {
-  8 * (2 * function_count + 1) + function_count
-}
-
-internal inline fn Sites.probes_at(self, function: Size, edge: Edge) -> [Size] {
-  site = 2 * function + Int(edge)
-  @probes[@starts[site]..@starts[site + 1]]
 }

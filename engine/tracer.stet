@@ -4,7 +4,7 @@ import ./attached { Attached, plan_for, text_bytes }
 import ./bytecode { Slots, max_steps }
 import ./probe { Edge, Probe }
 import ./refusal { Refusal }
-import ./sites { Sites }
+import ./sites { Site, make_sites, site_bytes }
 import ./snapshot { Snapshot, Table }
 import ./threads { Limits, Thread, make_threads }
 import ./variables { Variables }
@@ -18,7 +18,7 @@ pub type Tracer {
   limits: Limits,
   pub readonly allowance: Allowance,
   probes: List<Attached>,
-  sites: Sites,
+  sites: List<Site>,
   threads: List<Thread>,
   slots: Slots,
   next_sequence: Int? = none,
@@ -30,14 +30,14 @@ pub fn Tracer.new(layout: Layout, allowance: Size, limits: Limits = Limits {}) -
     fails Refusal {
   var budget = Allowance(allowance)
   name_bytes = layout.functions.sum(name => text_bytes(name))
-  budget.reserve(overhead_bytes + name_bytes + sites.bytes_needed(layout.functions.size))
+  budget.reserve(overhead_bytes + name_bytes + site_bytes * layout.functions.size)
   budget.reserve(limits.bytes_needed())
   Tracer {
     layout,
     limits,
     allowance: budget,
     probes: [],
-    sites: Sites(layout.functions.size, []),
+    sites: make_sites(layout.functions.size, []),
     threads: make_threads(limits),
     slots: [0; max_steps],
   }
@@ -76,7 +76,7 @@ fn Tracer.position_of(self, name: Str) -> Size? {
 
 fn Tracer.rewire(edit self) {
   @probes.shrink_to_fit()
-  @sites = Sites(@layout.functions.size, @probes)
+  @sites = make_sites(@layout.functions.size, @probes)
 }
 
 // Fires the probes that are attached where this event happened. Show the tracer each of the
@@ -99,7 +99,7 @@ pub fn Tracer.observe(edit self, event: Event) {
   match event.kind {
     :entered => {
       @threads[thread].close_from(event.depth)
-      if @sites.is_followed[event.function] { @threads[thread].enter(event) }
+      if @sites[event.function].is_followed { @threads[thread].enter(event) }
       @fire(:on_entry, event, thread)
     }
     :returned(_) => {
@@ -125,7 +125,8 @@ fn Tracer.recover_from_gap(edit self, gap: Int) {
 }
 
 inline fn Tracer.fire(edit self, edge: Edge, event: Event, thread: Size) {
-  for position in @sites.probes_at(event.function, edge) {
+  site = @sites[event.function]
+  for position in if edge is :on_entry { site.on_entry[..] } else { site.on_return[..] } {
     @probes[position].fire(event, edit @threads[thread], edit @slots)
   }
 }
