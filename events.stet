@@ -16,6 +16,8 @@ pub type Time = Int where 0 <= it <= end_of_time
 pub data Layout { functions: List<Text>, cores: Count }
 
 pub type Kind =
+  // This comes just before the entry of a thread's first function.
+  | thread_started
   | entered
   | returned(Int)
   // The thread is gone, and its number may be used again. Calls that were open never return.
@@ -30,7 +32,7 @@ pub data Event {
   core: Size,
   thread: Size,
   function: Size,
-  depth: Size,  // How many calls are open around this one. It's 0 when a thread ends.
+  depth: Size,  // How many calls are open around this one. It's 0 when a thread starts or ends.
   registers: read Registers,
   memory: read Memory,
 }

@@ -132,6 +132,7 @@ fn Machine.execute(edit self, edit seat: Seat, observe: fn(Event)) -> Time? fail
   edit thread = @threads[seat.thread]
   if not thread.has_started {
     thread.has_started = true
+    thread.announce(:thread_started, seat, @memory, edit @event_count, observe)
     thread.announce(:entered, seat, @memory, edit @event_count, observe)
   }
 

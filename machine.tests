@@ -30,6 +30,7 @@ fn Machine.log_until(edit self, time: Time) -> List<Text> {
 
 fn Kind.word(self) -> Text {
   match self {
+    :thread_started => "start"
     :entered => "in"
     :returned(value) => "out {value}"
     :thread_ended => "end"
@@ -60,7 +61,7 @@ test "each call and return is announced, with its time and depth" {
   var machine = machine_for([])
   machine.spawn("factorial", [1])
   expect machine.log_until(100) == [
-    "0 c0 t0 d0 in",
+    "0 c0 t0 d0 start", "0 c0 t0 d0 in",
     "3 c0 t0 d1 in",
     "5 c0 t0 d1 out 1",
     "7 c0 t0 d0 out 1",

@@ -107,10 +107,8 @@ pub fn Tracer.observe(edit self, event: Event) {
       @fire(:on_return, event, thread)
       @threads[thread].close_from(event.depth)
     }
-    :thread_ended => {
-      @threads[thread].close_from(0)
-      @threads[thread].set_all_variables(0)
-    }
+    :thread_started => @threads[thread].set_all_variables(0)
+    :thread_ended => @threads[thread].close_from(0)
   }
 }
 

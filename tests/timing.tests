@@ -64,7 +64,7 @@ test "a call isn't paired across events that the tracer wasn't shown" {
   rig.machine.run_until(1010, _ => {})
   rig.run()
   expect rig.table("nest").ledger.dropped_for(:entry_not_seen) == 1
-  expect rig.tracer.snapshot().missed_events == 3
+  expect rig.tracer.snapshot().missed_events == 4
 }
 
 test "another simulator may unwind calls without returning from them" {

@@ -46,6 +46,16 @@ test "a value isn't trusted after events were missed" {
   expect rig.table("done").ledger.dropped_for(:unknown_variable) == 1
 }
 
+test "a thread that starts after missed events has known values" {
+  var rig = Rig()
+  rig.tracer.attach("calls", on_entry("pay").by("calls", variable("calls")))
+  rig.pay([(7, 1)])
+  rig.machine.spawn("pay", [7, 1])
+  rig.machine.run_until(rig.machine.now + 100, _ => {})
+  rig.pay([(7, 1), (7, 1)])
+  expect rig.counts("calls") == [[0, 3]]
+}
+
 test "a variable's room is free, and clean, once its probes are detached" {
   var rig = Rig(Limits { variables: 1 })
   rig.tracer.attach("note", on_entry("pay").set("old", argument(0)))
