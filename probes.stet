@@ -24,6 +24,7 @@ pub type Probe = probe.Probe
 pub type Edge = probe.Edge
 pub type Key = probe.Key
 pub type Action = probe.Action
+pub type Hold = probe.Hold
 pub type Scale = histogram.Scale
 
 pub type Snapshot = snapshot.Snapshot

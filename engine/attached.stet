@@ -1,7 +1,8 @@
 // A probe that has been compiled, and what it has gathered.
 
 import ../events { Event, Layout }
-import ./bytecode { Code, Slots }
+import ../values { Value }
+import ./bytecode { Code, Outcome, Slots }
 import ./compiler
 import ./ledger { Fate, Ledger }
 import ./probe { Edge, Probe }
@@ -24,7 +25,9 @@ internal data Plan {
   function: Size?,
   code: Code,
   variables: List<Variable>,
-  sets: Size?,  // The variable that gets the program's result.
+  sets: Size?,      // The variable that gets the program's result.
+  request: Size?,   // The function whose return the events are held for.
+  keep_code: Code,  // This runs on that return, and passes if they're to be kept.
   titles: List<Text>,
   shape: Shape,
 }
@@ -33,10 +36,14 @@ internal fn plan_for(name: Str, probe: Probe, layout: Layout, take variables: Va
     fails Refusal {
   var results = probe.keys.map(key => key.value)
   if probe.action is :histogram(value, _) | :set(_, value) { results.push(value) }
-  if probe.action is :set(_, _) and not probe.keys.is_empty() { fail :setter_has_no_table }
+  if probe.action is :set(_, _) and (probe.keys.size > 0 or probe.hold is not none) {
+    fail :setter_has_no_table
+  }
 
   sets = if probe.action is :set(target, _) { some(variables.number_for(target)) } else { none }
   code = compiler.compile(probe.edge, probe.filters, results, edit variables)
+  keep_filters: List<Value> = if probe.hold is some(hold) { [hold.keep_if] } else { [] }
+  keep_code = compiler.compile(:on_return, keep_filters, [], edit variables)
 
   Plan {
     name,
@@ -45,6 +52,8 @@ internal fn plan_for(name: Str, probe: Probe, layout: Layout, take variables: Va
     code,
     variables: variables.into_used(),
     sets,
+    request: if probe.hold is some(hold) { function_number(hold.request, layout) } else { none },
+    keep_code,
     titles: probe.keys.map(key => key.title),
     shape: Shape {
       cores: layout.cores,
@@ -62,20 +71,34 @@ fn function_number(name: Str, layout: Layout) -> Size fails Refusal {
 internal fn text_bytes(text: Str) -> Int { text.size + text_overhead_bytes }
 
 internal fn Plan.bytes_needed(self, layout: Layout) -> i128 {
-  site_bytes = place_bytes * if @function is none { layout.functions.size } else { 1 }
+  code_bytes = step_bytes * (@code.size + @keep_code.size)
+  places = if @function is none { layout.functions.size } else { 1 }
+  site_bytes = place_bytes * (places + Int(@request is not none))
   name_bytes = text_bytes(@name)
     + @titles.sum(title => text_bytes(title))
     + @variables.sum(variable => text_bytes(variable.name))
-  @shape.bytes_needed() + overhead_bytes + step_bytes * @code.size + site_bytes + name_bytes
+  @shape.bytes_needed() + overhead_bytes + code_bytes + site_bytes + name_bytes
 }
 
-internal type Attached { internal readonly plan: Plan, totals: Totals, ledger: Ledger }
+internal type Attached {
+  internal readonly plan: Plan,
+  totals: Totals,
+  ledger: Ledger,
+  verdict: Outcome = :rejected,  // What `judge` made of the request that's now returning.
+}
 
 internal fn Attached.new(take plan: Plan) -> Attached {
   Attached { totals: Totals(plan.shape), ledger: ledger.new(), plan }
 }
 
-internal fn Attached.fire(edit self, event: Event, edit thread: Thread, edit slots: Slots) {
+// `position` is this probe's own, in the tracer's list.
+internal fn Attached.fire(
+  edit self,
+  position: Size,
+  event: Event,
+  edit thread: Thread,
+  edit slots: Slots,
+) {
   fate = match bytecode.run(@plan.code, event, thread, edit slots) {
     :rejected => return
     :dropped(reason) => {
@@ -83,16 +106,46 @@ internal fn Attached.fire(edit self, event: Event, edit thread: Thread, edit slo
       if @plan.sets is some(variable) { thread.set_variable(variable, none) }
       Fate.dropped(reason)
     }
-    :passed => @act(event, edit thread, slots)
+    :passed => @act(position, event, edit thread, slots)
   }
 
   @ledger.add(fate)
 }
 
-inline fn Attached.act(edit self, event: Event, edit thread: Thread, results: [Int]) -> Fate {
-  variable = @plan.sets else return @tally(event.core, results)
-  if thread.set_variable(variable, results[0]) { :counted } else { :dropped(:too_many_threads) }
+inline fn Attached.act(
+  edit self,
+  position: Size,
+  event: Event,
+  edit thread: Thread,
+  slots: Slots,
+) -> Fate {
+  if @plan.sets is some(variable) {
+    if thread.set_variable(variable, slots[0]) { :counted } else { :dropped(:too_many_threads) }
+  } else if @plan.request is some(request) {
+    results = slots[..@plan.shape.result_count()]
+    if thread.hold(request, position, results) is some(reason) { :dropped(reason) } else { :held }
+  } else {
+    @tally(event.core, slots)
+  }
 }
+
+// Decides, at a request's return, what `settle` will do with the events that were held for it.
+internal fn Attached.judge(edit self, event: Event, thread: Thread, edit slots: Slots) {
+  @verdict = bytecode.run(@plan.keep_code, event, thread, edit slots)
+}
+
+internal fn Attached.settle(edit self, core: Size, results: [Int]) {
+  fate = match @verdict {
+    :passed => @tally(core, results)
+    :rejected => :discarded
+    :dropped(reason) => :dropped(reason)
+  }
+
+  @ledger.settle(fate)
+}
+
+// Reports that a held event will never be judged.
+internal fn Attached.abandon(edit self) { @ledger.settle(:dropped(:never_judged)) }
 
 fn Attached.tally(edit self, core: Size, results: [Int]) -> Fate {
   if @totals.add(core, results) { :counted } else { :dropped(:table_full) }

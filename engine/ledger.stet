@@ -9,19 +9,24 @@ pub table Reason   | explanation: Str {
   too_many_calls   | "had more open calls than Limits.open_calls"
   too_many_threads | "ran on a thread beyond Limits.threads"
   unknown_variable | "read a variable whose last change was lost"
+  no_request       | "weren't inside a request that was seen to begin"
+  hold_full        | "didn't fit in Limits.held_words"
+  never_judged     | "were still held when their request or their probe was cut off"
 }
 
-pub type Fate = counted | dropped(Reason)
+pub type Fate = counted | discarded | held | dropped(Reason)
 
 // An event whose filter couldn't be worked out might have matched, so it counts as a match that was
 // dropped.
 pub type Ledger {
   pub readonly matched: Int = 0,
   pub readonly counted: Int = 0,
+  pub readonly discarded: Int = 0,  // Held, and then not wanted.
+  pub readonly held: Int = 0,       // Still waiting for their requests to end.
   pub readonly dropped: Int = 0,
   drops: [Int; Reason.all.size] = [0; Reason.all.size],
 }
-  claim @matched == @counted + @dropped
+  claim @matched == @counted + @discarded + @held + @dropped
   claim @dropped == @drops.sum()
 
 pub fn Ledger.dropped_for(self, reason: Reason) -> Int { @drops[Int(reason)] }
@@ -32,9 +37,20 @@ internal fn Ledger.add(edit self, fate: Fate) {
   @matched += 1
   match fate {
     :counted => @counted += 1
+    :discarded => @discarded += 1
+    :held => @held += 1
     :dropped(reason) => {
       @dropped += 1
       @drops[Int(reason)] += 1
     }
   }
+}
+
+// Gives a held event its final fate.
+internal fn Ledger.settle(edit self, fate: Fate) {
+  require @held > 0
+
+  @held -= 1
+  @matched -= 1
+  @add(fate)
 }

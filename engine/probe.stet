@@ -1,13 +1,15 @@
 // The description of a probe, which is built up by a chain of calls.
 
 import ../events { Count }
-import ../values { Value }
+import ../values { Value, elapsed }
 import ./histogram { Scale }
 
 pub type Edge = on_entry | on_return
 pub data Key { title: Text, value: Value }
 
 pub type Action = count | histogram(Value, Scale) | set(Text, Value)
+
+pub data Hold { request: Text, keep_if: Value }
 
 // A probe with no function fires on all of them.
 pub data Probe {
@@ -17,6 +19,7 @@ pub data Probe {
   keys: List<Key> = [],
   max_groups: Count = 256,
   action: Action = :count,
+  hold: Hold? = none,
 }
 
 // Adds a filter. They're tried in order, so an earlier one can guard a later one.
@@ -43,4 +46,15 @@ pub fn Probe.histogram(take self, take value: Value, scale: Scale = :powers_of_t
 // value is unknown until it's next set, and events that read it are dropped too.
 pub fn Probe.set(take self, variable: Str, take value: Value) -> Probe {
   Probe { ..self, action: :set(variable, value) }
+}
+
+// Holds each event until its request returns, and keeps it only if the condition is true of that
+// return. The request is the thread's outermost open call of the function with this name.
+pub fn Probe.keep_if(take self, request: Str, take condition: Value) -> Probe {
+  Probe { ..self, hold: Hold { request, keep_if: condition } }
+}
+
+// Keeps an event only if its request takes more than this many cycles.
+pub fn Probe.keep_if_slower(take self, request: Str, cycles: Int) -> Probe {
+  @keep_if(request, elapsed().above(cycles))
 }

@@ -17,7 +17,8 @@ pub Refusal is Shown {
       :too_long => "the probe would take more than {max_steps} steps"
       :only_on_return => "a probe on an entry can't know how the call ends"
       :too_many_variables => "the probes would use more variables than Limits.variables"
-      :setter_has_no_table => "a probe that sets a variable has no table, so it can't have keys"
+      :setter_has_no_table =>
+        "a probe that sets a variable has no table, so it can't have keys or hold events"
       :unknown_function(name) => "no function is named {name}"
       :unknown_probe(name) => "no probe is named {name}"
       :repeated_probe(name) => "a probe named {name} is already attached"

@@ -7,11 +7,12 @@ import ./bytecode
 internal data Site {
   on_entry: List<Size> = [],
   on_return: List<Size> = [],
+  judges: List<Size> = [],    // The probes for which a call of this function is a request.
   is_followed: Bool = false,  // Whether a call has to be remembered from its entry.
 }
 
 // This leaves out the lists' items, since each probe pays for its own places in them.
-internal const site_bytes = 80
+internal const site_bytes = 104
 
 // Returns a site for each function.
 internal fn make_sites(function_count: Size, probes: [Attached]) -> List<Site> {
@@ -25,11 +26,17 @@ internal fn make_sites(function_count: Size, probes: [Attached]) -> List<Site> {
       places.push(position)
       if needs_entry { site.is_followed = true }
     }
+
+    if plan.request is some(request) {
+      sites[request].judges.push(position)
+      sites[request].is_followed = true
+    }
   }
 
   for edit site in sites {
     site.on_entry.shrink_to_fit()
     site.on_return.shrink_to_fit()
+    site.judges.shrink_to_fit()
   }
 
   sites

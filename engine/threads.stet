@@ -2,6 +2,7 @@
 
 import ../assembly { Registers, register_count }
 import ../events { Event, Time }
+import ./held { Held }
 import ./ledger { Reason }
 
 pub type Limit = Int where 0 <= it < 1 << 32
@@ -16,19 +17,30 @@ pub data Limits {
 
   // How many different variables the attached probes may name.
   variables: Limit = 8,
+
+  // Each thread's room for held events. One takes two words, and another for each key and value.
+  held_words: Limit = 512,
 }
 
 // Covers a thread's own record and the heap's bookkeeping for its lists.
 const overhead_bytes = 256
-const open_call_bytes = 96
+const open_call_bytes = 112
 const variable_bytes = 16
 
 internal fn Limits.bytes_needed(self) -> i128 {
-  each = overhead_bytes + open_call_bytes * @open_calls + variable_bytes * @variables
+  each =
+    overhead_bytes + open_call_bytes * @open_calls + variable_bytes * @variables + 8 * @held_words
   i128(@threads) * each + overhead_bytes
 }
 
-internal data OpenCall { function: Size, depth: Size, entered_at: Time, arguments: Registers }
+internal data OpenCall {
+  function: Size,
+  depth: Size,
+  entered_at: Time,
+  arguments: Registers,
+  held_from: Size = 0,       // Any events that wait for this call come after this many held words.
+  is_awaited: Bool = false,  // Whether any events have been held for this call.
+}
 
 internal type Thread {
   has_room: Bool,
@@ -38,18 +50,22 @@ internal type Thread {
   open: Size = 0,
 
   variables: List<Int?>,  // One is none if a change to it may have been lost.
+  held: Held,
 }
 
 // There's a record for each thread within the limit, and then one with no room, for all the rest.
 internal fn make_threads(limits: Limits) -> List<Thread> {
   blank = OpenCall { function: 0, depth: 0, entered_at: 0, arguments: [0; register_count] }
   List.filled_by(limits.threads + 1, number => {
-    if number == limits.threads { return Thread { has_room: false, calls: [], variables: [] } }
+    if number == limits.threads {
+      return Thread { has_room: false, calls: [], variables: [], held: Held(0) }
+    }
 
     Thread {
       has_room: true,
       calls: List.filled(limits.open_calls, blank),
       variables: List.filled(limits.variables, some(0)),
+      held: Held(limits.held_words),
     }
   })
 }
@@ -63,6 +79,7 @@ internal inline fn Thread.enter(edit self, event: Event) {
     depth: event.depth,
     entered_at: event.time,
     arguments: event.registers,
+    held_from: @held.used,
   }
 
   @open += 1
@@ -88,9 +105,41 @@ internal fn Thread.why_call_is_missing(self) -> Reason {
   }
 }
 
-// Forgets the calls that are at this depth or deeper.
-internal inline fn Thread.close_from(edit self, depth: Int) {
-  while @open > 0 and @calls[@open - 1].depth >= depth { @open -= 1 }
+// Holds an event for the outermost call of `request`, or says why it can't.
+internal inline fn Thread.hold(edit self, request: Size, probe: Size, results: [Int]) -> Reason? {
+  call = @calls[..@open].find_where(each => each.function == request) else {
+    reason = @why_call_is_missing()
+    return if reason is :entry_not_seen { :no_request } else { reason }
+  }
+
+  if not @held.add(probe, results) { return :hold_full }
+  @calls[call].is_awaited = true
+  none
+}
+
+// Forgets the calls that are at this depth or deeper. If events were held for one, `settle` is
+// shown its function and each event that was held since it began, and says whether that's now done.
+internal inline fn Thread.close_from(edit self, depth: Int, settle: fn(Size, Size, [Int]) -> Bool) {
+  while @open > 0 and @calls[@open - 1].depth >= depth {
+    @open -= 1
+    call = @calls[@open]
+    if call.is_awaited {
+      @held.sift(call.held_from, (probe, results) => {
+        if settle(call.function, probe, results) { none } else { probe }
+      })
+    }
+  }
+}
+
+// Lets go of a probe's held events, calling `abandon` for each, and moves the later probes down a
+// position.
+internal fn Thread.remove_probe(edit self, removed: Size, abandon: fn()) {
+  @held.sift(0, (probe, _) => {
+    if probe == removed { abandon() }
+    if probe == removed { none } else if probe > removed { probe - 1 } else { probe }
+  })
+
+  for edit call in @calls[..@open] { call.held_from = 0 }
 }
 
 internal inline fn Thread.variable(self, number: Size) -> Int? {

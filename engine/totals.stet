@@ -31,6 +31,9 @@ pub fn Shape.bytes_needed(self) -> i128 {
   groups.bytes_needed(@key_width, @max_groups) + i128(@cores) * @max_groups * cell_bytes
 }
 
+// How many of a probe's results `Totals.add` reads.
+pub fn Shape.result_count(self) -> Size { @key_width + Int(@scale is not none) }
+
 pub fn Totals.new(shape: Shape) -> Totals {
   cells = shape.cores * shape.max_groups
   Totals {

@@ -61,10 +61,12 @@ pub fn Tracer.attach(edit self, name: Str, probe: Probe) fails Refusal {
   @rewire()
 }
 
-// Removes a probe, gives its memory back, and returns its final results.
+// Removes a probe, gives its memory back, and returns its final results. Events that it was
+// still holding are reported as dropped.
 pub fn Tracer.detach(edit self, name: Str) -> ignorable Table fails Refusal {
   position = @position_of(name) else fail :unknown_probe(name)
-  probe = @probes.remove(position)
+  var probe = @probes.remove(position)
+  for edit thread in @threads { thread.remove_probe(position, () => probe.abandon()) }
   @allowance.release(probe.plan.bytes_needed(@layout))
   @rewire()
   probe.table()
@@ -98,17 +100,17 @@ pub fn Tracer.observe(edit self, event: Event) {
   thread = min(event.thread, @threads.size - 1)
   match event.kind {
     :entered => {
-      @threads[thread].close_from(event.depth)
+      @unwind(thread, event.depth)
       if @sites[event.function].is_followed { @threads[thread].enter(event) }
       @fire(:on_entry, event, thread)
     }
     :returned(_) => {
-      @threads[thread].close_from(event.depth + 1)
+      @unwind(thread, event.depth + 1)
       @fire(:on_return, event, thread)
-      @threads[thread].close_from(event.depth)
+      @finish_call(event, thread)
     }
     :thread_started => @threads[thread].set_all_variables(0)
-    :thread_ended => @threads[thread].close_from(0)
+    :thread_ended => @unwind(thread, 0)
   }
 }
 
@@ -116,16 +118,43 @@ pub fn Tracer.observe(edit self, event: Event) {
 // been due to change. A negative gap means that the machine was put back to an earlier state.
 fn Tracer.recover_from_gap(edit self, gap: Int) {
   if gap > 0 { @missed_events += gap }
-  for edit thread in @threads {
-    thread.close_from(0)
-    thread.set_all_variables(none)
+  for thread in 0..@threads.size {
+    @unwind(thread, 0)
+    @threads[thread].set_all_variables(none)
   }
+}
+
+// Closes the calls at this depth or deeper, which will never be seen to return.
+inline fn Tracer.unwind(edit self, thread: Size, depth: Int) {
+  edit probes = @probes
+  @threads[thread].close_from(depth, (request, position, _) => {
+    is_its_own = probes[position].plan.request == request
+    if is_its_own { probes[position].abandon() }
+    is_its_own
+  })
+}
+
+// Closes the call that's returning. If it's a request, its held events are kept or discarded.
+inline fn Tracer.finish_call(edit self, event: Event, thread: Size) {
+  call = @threads[thread].call_ending_at(event) else return @unwind(thread, event.depth)
+  if call.is_awaited {
+    for position in @sites[event.function].judges {
+      @probes[position].judge(event, @threads[thread], edit @slots)
+    }
+  }
+
+  edit probes = @probes
+  @threads[thread].close_from(event.depth, (request, position, results) => {
+    is_its_own = probes[position].plan.request == request
+    if is_its_own { probes[position].settle(event.core, results) }
+    is_its_own
+  })
 }
 
 inline fn Tracer.fire(edit self, edge: Edge, event: Event, thread: Size) {
   site = @sites[event.function]
   for position in if edge is :on_entry { site.on_entry[..] } else { site.on_return[..] } {
-    @probes[position].fire(event, edit @threads[thread], edit @slots)
+    @probes[position].fire(position, event, edit @threads[thread], edit @slots)
   }
 }
 
