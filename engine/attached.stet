@@ -4,6 +4,7 @@ import ../events { Event, Layout }
 import ../values { Value }
 import ./bytecode { Code, Outcome, Slots }
 import ./compiler
+import ./heap { block_bytes, text_bytes }
 import ./ledger { Fate, Ledger }
 import ./probe { Edge, Probe }
 import ./refusal { Refusal }
@@ -12,11 +13,10 @@ import ./threads { Thread }
 import ./totals { Shape, Totals }
 import ./variables { Variable, Variables }
 
-// Covers a probe's own record and the heap's bookkeeping for its lists.
+// Covers a probe's own record.
 const overhead_bytes = 1024
 const step_bytes = 16
-const place_bytes = 32          // A place in a site's list may be all that the list has.
-const text_overhead_bytes = 64  // This covers the record that holds the text too.
+const place_bytes = 32  // A place in a site's list may be all that the list has.
 
 // All that can be known of a probe before its memory is set aside.
 internal data Plan {
@@ -68,10 +68,8 @@ fn function_number(name: Str, layout: Layout) -> Size fails Refusal {
   layout.functions.find_where(each => each == name) else fail :unknown_function(name)
 }
 
-internal fn text_bytes(text: Str) -> Int { text.size + text_overhead_bytes }
-
 internal fn Plan.bytes_needed(self, layout: Layout) -> i128 {
-  code_bytes = step_bytes * (@code.size + @keep_code.size)
+  code_bytes = block_bytes(step_bytes * @code.size) + block_bytes(step_bytes * @keep_code.size)
   places = if @function is none { layout.functions.size } else { 1 }
   site_bytes = place_bytes * (places + Int(@request is not none))
   name_bytes = text_bytes(@name)

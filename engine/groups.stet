@@ -1,6 +1,7 @@
 // A hash table of fixed size that gives each distinct key a number, counting from 0.
 
 import ../events { Count }
+import ./heap { block_bytes }
 
 pub type Groups {
   width: Size,  // The words in a key.
@@ -23,7 +24,7 @@ pub fn Groups.new(width: Size, capacity: Count) -> Groups {
 }
 
 pub fn bytes_needed(width: Size, capacity: Count) -> i128 {
-  8 * i128(width) * capacity + 4 * cell_count(capacity)
+  block_bytes(8 * i128(width) * capacity) + block_bytes(4 * cell_count(capacity))
 }
 
 fn cell_count(capacity: Count) -> Int { 1 << (2 * capacity - 1).bit_width() }

@@ -12,7 +12,7 @@ internal data Site {
 }
 
 // This leaves out the lists' items, since each probe pays for its own places in them.
-internal const site_bytes = 104
+internal const site_bytes = 80
 
 // Returns a site for each function.
 internal fn make_sites(function_count: Size, probes: [Attached]) -> List<Site> {

@@ -2,6 +2,7 @@
 
 import ../assembly { Registers, register_count }
 import ../events { Event, Time }
+import ./heap { block_bytes }
 import ./held { Held }
 import ./ledger { Reason }
 
@@ -10,7 +11,7 @@ pub type Limit = Int where 0 <= it < 1 << 32
 // How a tracer's memory for threads is divided. It's all set aside when the tracer is made.
 pub data Limits {
   // Threads with lower numbers than this are remembered. The others can still be counted.
-  threads: Limit = 64,
+  threads: Limit = 32,
 
   // For each thread, how many calls can be timed at once. Only those that a probe needs take room.
   open_calls: Limit = 32,
@@ -22,15 +23,15 @@ pub data Limits {
   held_words: Limit = 512,
 }
 
-// Covers a thread's own record and the heap's bookkeeping for its lists.
-const overhead_bytes = 256
+const thread_bytes = 112
 const open_call_bytes = 112
 const variable_bytes = 16
 
 internal fn Limits.bytes_needed(self) -> i128 {
-  each =
-    overhead_bytes + open_call_bytes * @open_calls + variable_bytes * @variables + 8 * @held_words
-  i128(@threads) * each + overhead_bytes
+  each = block_bytes(open_call_bytes * @open_calls)
+    + block_bytes(variable_bytes * @variables)
+    + block_bytes(8 * @held_words)
+  block_bytes(thread_bytes * (@threads + 1)) + each * @threads
 }
 
 internal data OpenCall {

@@ -3,6 +3,7 @@
 
 import ../events { Count }
 import ./groups { Groups }
+import ./heap { block_bytes }
 import ./histogram { Histogram, Scale }
 
 // Without a scale, the events are only counted.
@@ -27,8 +28,10 @@ pub type Totals {
 pub data Row { key: List<Int>, count: Int, count_by_core: List<Int>, histogram: Histogram? = none }
 
 pub fn Shape.bytes_needed(self) -> i128 {
-  cell_bytes = if @scale is some(scale) { 8 + summary_bytes + 8 * scale.bucket_count() } else { 8 }
-  groups.bytes_needed(@key_width, @max_groups) + i128(@cores) * @max_groups * cell_bytes
+  cells = i128(@cores) * @max_groups
+  counting = groups.bytes_needed(@key_width, @max_groups) + block_bytes(8 * cells)
+  scale = @scale else return counting
+  counting + block_bytes(summary_bytes * cells) + block_bytes(8 * cells * scale.bucket_count())
 }
 
 // How many of a probe's results `Totals.add` reads.

@@ -1,7 +1,8 @@
 import ../events { Event, Layout }
 import ./allowance { Allowance }
-import ./attached { Attached, plan_for, text_bytes }
+import ./attached { Attached, plan_for }
 import ./bytecode { Slots, max_steps }
+import ./heap { block_bytes, text_bytes }
 import ./probe { Edge, Probe }
 import ./refusal { Refusal }
 import ./sites { Site, make_sites, site_bytes }
@@ -30,7 +31,7 @@ pub fn Tracer.new(layout: Layout, allowance: Size, limits: Limits = Limits {}) -
     fails Refusal {
   var budget = Allowance(allowance)
   name_bytes = layout.functions.sum(name => text_bytes(name))
-  budget.reserve(overhead_bytes + name_bytes + site_bytes * layout.functions.size)
+  budget.reserve(overhead_bytes + name_bytes + block_bytes(site_bytes * layout.functions.size))
   budget.reserve(limits.bytes_needed())
   Tracer {
     layout,

@@ -1,5 +1,5 @@
 import bytes
-import probes { Bucket, Refusal, Tracer, on_any_entry, on_entry, on_return }
+import probes { Bucket, Limits, Refusal, Tracer, on_any_entry, on_entry, on_return }
 import probes/events { Layout }
 import probes/values { function, load, register, return_value, thread }
 import ./rig { Rig }
@@ -52,12 +52,12 @@ test "detaching returns the results and the memory, and leaves other probes work
   var rig = Rig()
   rig.tracer.attach("first", on_entry("pay").by("thread", thread()))
   used = rig.tracer.allowance.used
-  rig.tracer.attach("second", on_return("pay").by("thread", thread()))
+  rig.tracer.attach("later", on_return("pay").by("thread", thread()))
   rig.pay([(7, 1)])
   expect rig.tracer.detach("first").ledger.counted == 1
-  expect rig.tracer.allowance.used == used + "second".size - "first".size
+  expect rig.tracer.allowance.used == used
   rig.pay([(7, 1)])
-  expect rig.counts("second") == [[0, 2]] and rig.tracer.snapshot().tables.size == 1
+  expect rig.counts("later") == [[0, 2]] and rig.tracer.snapshot().tables.size == 1
 }
 
 test "a refusal changes nothing" {
@@ -107,4 +107,17 @@ test "a sum is exact beyond the range of an Int" {
   rig.tracer.attach("sum", on_entry("pay").histogram(register(0), :linear(0, 10, 3)))
   rig.pay(List.filled(5, (Int.max_value(), 1)))
   expect rig.table("sum").rows[0].histogram?.sum == 5 * i128(Int.max_value())
+}
+
+test "large tracers take no more memory than they're charged, and not much less" {
+  functions = List.filled_by(each(1, 3000), n => "function {n}")
+  limits = each(Limits {}, Limits { threads: 1001, open_calls: 1, variables: 1, held_words: 1 })
+  var tracer = Tracer(Layout { functions, cores: 3 }, 1 << 26, limits)
+  var wide = on_any_entry().room_for(129).histogram(thread(), :linear(0, 1, 77))
+  for n in 0..100 { wide = wide.by("key {n}", thread()) }
+  tracer.attach("wide", wide.keep_if_slower("function 0", 1))
+  for n in 0..each(0, 300) { tracer.attach("{n}", on_return("function 0")) }
+
+  size = try bytes.memory_size(tracer)
+  expect size <= tracer.allowance.used <= 2 * size
 }

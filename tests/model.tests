@@ -1,0 +1,162 @@
+// Random programs run on several threads and cores while random probes come and go.
+
+import bytes
+import probes { Limits, Probe, Reason, Table, Tracer }
+import random { Rng }
+import probes/assembly { Function, Instruction, link }
+import probes/machine { Machine, Options }
+import probes/values { Value, argument, choose, elapsed, load, number, register, variable }
+import probes/words { Memory }
+import ./plain { Plain, PlainProbe }
+
+const names: List<Text> = ["f", "g", "h"]
+
+fn pick<T: Copy + Owned>(edit rng: Rng, choices: [T]) -> T { choices[rng.below(choices.size)] }
+
+// Each function takes the levels that are left, and a number. It may call any of them, or crash.
+fn random_function(edit rng: Rng, name: Str) -> Function {
+  var code: List<Instruction<Text>> = [
+    :jump_if(:r(0), "more"),
+    :ret(:r(1)),
+    :label("more"),
+    :compute(0, :r(0), :subtract, :n(1)),
+  ]
+
+  for _ in 0..4 {
+    code.push(match rng.below(12) {
+      0..=4 => :call(2, pick(edit rng, names), [:r(0), :r(1)])
+      5 | 6 => :work(:n(rng.below(40)))
+      7 => :sleep(:n(rng.below(40)))
+      8 => :store(:byte, :n(rng.below(4)), :r(1))
+      9 => :compute(2, :n(6), :divide, :r(1))
+      else => :compute(1, :r(1), :bit_xor, :n(rng.below(4)))
+    })
+  }
+
+  Function { name, code: code + [:ret(:r(2))] }
+}
+
+fn random_value(edit rng: Rng, is_return: Bool) -> Value {
+  match rng.below(if is_return { 14 } else { 11 }) {
+    0 => number(rng.below(3) - 1)
+    1 => :fact(pick(edit rng, [:time, :core, :thread, :function, :depth]))
+    2 => register(rng.below(3))
+    3 | 4 => argument(rng.below(2))
+    5 | 6 => variable(if rng.below(2) == 0 { "x" } else { "y" })
+    7 => load(random_value(edit rng, is_return), :byte)
+    8 | 9 => {
+      left = random_value(edit rng, is_return)
+      left.combine(pick(edit rng, [:add, :divide, :less]), random_value(edit rng, is_return))
+    }
+    10 => choose(argument(1), random_value(edit rng, is_return), 2)
+    11 => :fact(:return_value)
+    else => elapsed()
+  }
+}
+
+fn random_probe(edit rng: Rng) -> Probe {
+  is_return = rng.below(2) == 0
+  var probe = Probe { edge: if is_return { :on_return } else { :on_entry }, function: none }
+  if rng.below(2) == 0 { probe.function = pick(edit rng, names) }
+  if rng.below(3) == 0 { probe = probe.when(random_value(edit rng, is_return)) }
+  if rng.below(4) == 0 {
+    return probe.set(if rng.below(2) == 0 { "x" } else { "y" }, random_value(edit rng, is_return))
+  }
+
+  for _ in 0..rng.below(3) { probe = probe.by("key", random_value(edit rng, is_return)) }
+  if rng.below(2) == 0 {
+    value = random_value(edit rng, is_return)
+    probe =
+      probe.histogram(value, if rng.below(2) == 0 { :powers_of_two } else { :linear(1, 3, 4) })
+  }
+
+  request = pick(edit rng, names)
+  match rng.below(4) {
+    0 => probe = probe.keep_if(request, random_value(edit rng, true))
+    1 => probe = probe.keep_if_slower(request, rng.below(100))
+    else => {}
+  }
+
+  probe.room_for(1 + rng.below(8))
+}
+
+fn expect_same(real: Table, plain: PlainProbe, held: Int) {
+  ledger = real.ledger
+  expect ledger.matched == plain.matched and ledger.counted == plain.samples.size + plain.sets
+  expect ledger.discarded == plain.discarded and ledger.held == held
+  expect ledger.dropped == plain.drops.size
+  for reason in Reason.all {
+    expect ledger.dropped_for(reason) == plain.drops.count(each => each == reason)
+  }
+
+  expect real.rows.sum(row => row.count) == plain.samples.size
+  expect real.rows.map(row => (-row.count, row.key)).is_sorted()
+  for row in real.rows {
+    samples = plain.samples.filter(sample => sample.key == row.key)
+    expect row.count == samples.size and row.count > 0
+    for core, count in row.count_by_core {
+      expect count == samples.count(each => each.core == core)
+    }
+
+    expect (row.histogram is not none) == (plain.probe.action is :histogram(_, _))
+    histogram = row.histogram else continue
+    numbers = samples.map(sample => sample.value)
+    expect histogram.min == numbers.min() and histogram.max == numbers.max()
+    expect histogram.sum == numbers.sum() and histogram.buckets.sum(each => each.count) == row.count
+    for bucket in histogram.buckets {
+      expect bucket.count == numbers.count(n => bucket.low <= n <= bucket.high)
+    }
+  }
+}
+
+test "the tracer agrees with the plain one, keeps to its allowance, and changes nothing" (
+  seed: u32,
+) {
+  var rng = random.new(seed)
+  program = link(names.map(name => random_function(edit rng, name)))
+  options = Options { cores: 1 + rng.below(3), time_slice: 1 + rng.below(30) }
+  var watched = Machine(program, Memory(4, base: 0), options)
+  var alone = Machine(program, Memory(4, base: 0), options)
+
+  limits = Limits {
+    threads: pick(edit rng, [0, 2, 9, 9, 9]),
+    open_calls: pick(edit rng, [0, 2, 8, 8, 8]),
+    held_words: pick(edit rng, [0, 12, 200, 200]),
+  }
+
+  var tracer = Tracer(watched.layout(), 1 << 20, limits), plain = Plain(names, limits)
+  for _ in 0..20 {
+    name = "probe {rng.below(8)}"
+    if plain.probes.has(name) { expect_same(tracer.detach(name), plain.detach(name), 0) }
+
+    if rng.below(5) > 0 {
+      probe = random_probe(edit rng)
+      tracer.attach(name, probe)
+      plain.attach(name, probe)
+    }
+
+    function = pick(edit rng, names)
+    arguments: List<Int> = [rng.below(5), rng.below(6)]
+    expect watched.spawn(function, arguments) == alone.spawn(function, arguments)
+
+    until = watched.now + rng.below(150)
+    var seen = List<Text>(), unseen = List<Text>()
+    alone.run_until(
+      until,
+      event => unseen.push("{event.time} {event.thread} {event.registers[..]}"),
+    )
+    watched.run_until(until, event => {
+      tracer.observe(event)
+      plain.observe(event)
+      seen.push("{event.time} {event.thread} {event.registers[..]}")
+    })
+
+    expect seen == unseen and watched.memory == alone.memory
+    expect bytes.memory_size(tracer) is some(size) and size <= tracer.allowance.used
+    tables = tracer.snapshot().tables
+    expect tables.map(each => each.name) == plain.probes.keys()
+    for each in tables {
+      expect_same(each, plain.probes[each.name], plain.held(each.name))
+    }
+  }
+}

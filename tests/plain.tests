@@ -1,0 +1,228 @@
+// A slow and obvious tracer, written from the README and NOTES.md. It compiles nothing, keeps every
+// call on a full stack and every counted event in a list, and shares no logic with the real one.
+
+import probes { Limits, Probe, Reason }
+import probes/events { Event }
+import probes/values { Value }
+
+pub data Sample { key: List<Int>, value: Int, core: Int }
+
+pub data PlainProbe {
+  probe: Probe,
+  matched: Int = 0,
+  sets: Int = 0,
+  discarded: Int = 0,
+  samples: List<Sample> = [],
+  drops: List<Reason> = [],
+}
+
+data Waiting { probe: Text, key: List<Int>, value: Int }
+
+data Call {
+  name: Text,
+  entered_at: Int,
+  arguments: List<Int>,
+  is_remembered: Bool,
+  waiting: List<Waiting> = [],
+}
+
+data Thread { stack: List<Call> = [], variables: Map<Text, Int?> = Map() }
+
+pub type Plain {
+  functions: List<Text>,
+  limits: Limits,
+  threads: Map<Int, Thread>,
+  pub readonly probes: Map<Text, PlainProbe>,
+}
+
+pub fn Plain.new(functions: [Text], limits: Limits) -> Plain {
+  Plain { functions: copy functions, limits, threads: Map(), probes: Map() }
+}
+
+pub fn Plain.attach(edit self, name: Str, probe: Probe) { @probes[name] = PlainProbe { probe } }
+
+pub fn Plain.detach(edit self, name: Str) -> PlainProbe {
+  var last = copy @probes[name]
+  last.drops.grow_by(@held(name), :never_judged)
+  @probes.retain((other, _) => other != name)
+
+  named = @probes.values().flat_map(each => variables_of(each.probe))
+  for _, edit thread in @threads {
+    thread.variables.retain((variable, _) => named.has(variable))
+    for edit call in thread.stack { call.waiting.retain(event => event.probe != name) }
+  }
+
+  last
+}
+
+pub fn Plain.held(self, name: Str) -> Int {
+  @threads.values()
+    .sum(thread => thread.stack.sum(call => call.waiting.count(event => event.probe == name)))
+}
+
+pub fn Plain.observe(edit self, event: Event) {
+  name = copy @functions[event.function]
+  match event.kind {
+    :thread_started => @threads[event.thread] = Thread {}
+    :entered => {
+      is_remembered =
+        @lack_of_room(event) is none and @probes.any((_, each) => follows(each.probe, name))
+      call = Call {
+        name,
+        entered_at: event.time,
+        arguments: copy event.registers[..],
+        is_remembered,
+      }
+
+      @threads[event.thread].stack.push(call)
+      @fire_all(event)
+    }
+    :returned(_) => {
+      @fire_all(event)
+      for waiting in copy @innermost(event).waiting { @judge(waiting, event) }
+      @threads[event.thread].stack.pop()
+    }
+    :thread_ended => for call in @threads[event.thread].stack.take() {
+      for waiting in call.waiting { @probes[waiting.probe].drops.push(:never_judged) }
+    }
+  }
+}
+
+fn Plain.innermost(self, event: Event) -> Call {
+  @threads[event.thread].stack.last() else panic("no call")
+}
+
+fn Plain.lack_of_room(self, event: Event) -> Reason? {
+  if event.thread >= @limits.threads { return :too_many_threads }
+  remembered = @threads[event.thread].stack.count(call => call.is_remembered)
+  if remembered >= @limits.open_calls { :too_many_calls } else { none }
+}
+
+fn Plain.fire_all(edit self, event: Event) {
+  for name in @probes.keys() {
+    probe = copy @probes[name].probe
+    if (probe.edge is :on_entry) != (event.kind is :entered) { continue }
+    if probe.function is some(only) and only != @functions[event.function] { continue }
+
+    @fire(name, probe, event) catch reason {
+      @probes[name].drops.push(reason)
+      if probe.action is :set(variable, _) { @threads[event.thread].variables[variable] = none }
+    }
+  }
+}
+
+fn Plain.fire(edit self, name: Str, probe: Probe, event: Event) fails Reason {
+  @probes[name].matched += 1
+  if probe.filters.any(filter => @value(filter, event) == 0) {
+    @probes[name].matched -= 1
+    return
+  }
+
+  key = probe.keys.map(each => @value(each.value, event))
+  value = if probe.action is :histogram(wanted, _) | :set(_, wanted) {
+    @value(wanted, event)
+  } else {
+    0
+  }
+
+  if probe.action is :set(variable, _) {
+    if event.thread >= @limits.threads { fail :too_many_threads }
+    @threads[event.thread].variables[variable] = value
+    @probes[name].sets += 1
+  } else if probe.hold is some(hold) {
+    stack = @threads[event.thread].stack
+    request = stack.find_where(call => call.is_remembered and call.name == hold.request) else {
+      fail @lack_of_room(event) else :no_request
+    }
+
+    used = stack.sum(call => call.waiting.sum(waiting => words(@probes[waiting.probe].probe)))
+    if used + words(probe) > @limits.held_words { fail :hold_full }
+    @threads[event.thread].stack[request].waiting.push(Waiting { probe: name, key, value })
+  } else {
+    @probes[name].count(Sample { key, value, core: event.core })
+  }
+}
+
+fn Plain.judge(edit self, waiting: Waiting, event: Event) {
+  hold = copy @probes[waiting.probe].probe.hold else panic("it was held")
+  {
+    if @value(hold.keep_if, event) == 0 {
+      @probes[waiting.probe].discarded += 1
+    } else {
+      @probes[waiting.probe].count(Sample {
+        key: waiting.key,
+        value: waiting.value,
+        core: event.core,
+      })
+    }
+  } catch reason {
+    @probes[waiting.probe].drops.push(reason)
+  }
+}
+
+fn PlainProbe.count(edit self, sample: Sample) fails Reason {
+  keys = Set.of(@samples.map(each => each.key))
+  if not keys.has(sample.key) and keys.size >= @probe.max_groups { fail :table_full }
+  @samples.push(sample)
+}
+
+fn Plain.value(self, value: Value, event: Event) -> Int fails Reason {
+  match value {
+    :number(n) => n
+    :fact(:time) => event.time
+    :fact(:core) => event.core
+    :fact(:thread) => event.thread
+    :fact(:function) => event.function
+    :fact(:depth) => @threads[event.thread].stack.size - 1
+    :fact(:return_value) => if event.kind is :returned(n) { n } else { panic("not a return") }
+    :register(index) => event.registers[index]
+    :argument(index) if event.kind is :entered => event.registers[index]
+    :argument(index) => @remembered_call(event).arguments[index]
+    :elapsed => event.time - @remembered_call(event).entered_at
+    :variable(name) => {
+      if event.thread >= @limits.threads { fail :too_many_threads }
+      variables = @threads[event.thread].variables
+      if variables.has(name) { variables[name] else fail :unknown_variable } else { 0 }
+    }
+    :load(width, address) => event.memory.load(@value(address, event), width) else fail :bad_address
+    :apply(a, operator, b) =>
+      operator.apply(@value(a, event), @value(b, event)) else fail :bad_arithmetic
+    :choose(condition, a, b) => @value(if @value(condition, event) != 0 { a } else { b }, event)
+  }
+}
+
+fn Plain.remembered_call(self, event: Event) -> Call fails Reason {
+  call = @innermost(event)
+  if not call.is_remembered { fail @lack_of_room(event) else :entry_not_seen }
+  call
+}
+
+fn words(probe: Probe) -> Int { 2 + probe.keys.size + Int(probe.action is :histogram(_, _)) }
+
+fn follows(probe: Probe, function: Str) -> Bool {
+  if probe.hold is some(hold) and hold.request == function { return true }
+  is_here = probe.edge is :on_return and (probe.function else function) == function
+  is_here and leaves_of(probe).any(leaf => leaf is :elapsed | :argument(_))
+}
+
+fn variables_of(probe: Probe) -> List<Text> {
+  var all = leaves_of(probe)
+  if probe.hold is some(hold) { all.append(leaves(hold.keep_if)) }
+  if probe.action is :set(name, _) { all.push(:variable(name)) }
+  all.filter_map(leaf => if leaf is :variable(name) { some(copy name) } else { none })
+}
+
+fn leaves_of(probe: Probe) -> List<Value> {
+  var all = probe.filters + probe.keys.map(key => key.value)
+  if probe.action is :histogram(value, _) | :set(_, value) { all.push(value) }
+  all.flat_map(value => leaves(value))
+}
+
+fn leaves(value: Value) -> List<Value> {
+  match value {
+    :load(_, address) => leaves(address)
+    :apply(a, _, b) => leaves(a) + leaves(b)
+    :choose(a, b, c) => leaves(a) + leaves(b) + leaves(c)
+    else => [value]
+  }
+}
