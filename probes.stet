@@ -41,3 +41,6 @@ pub fn on_entry(function: Str) -> Probe { Probe { edge: :on_entry, function: fun
 pub fn on_return(function: Str) -> Probe { Probe { edge: :on_return, function: function } }
 pub fn on_any_entry() -> Probe { Probe { edge: :on_entry, function: none } }
 pub fn on_any_return() -> Probe { Probe { edge: :on_return, function: none } }
+
+// Draws a histogram as text, with a bar for each bucket.
+pub fn chart(shown: Histogram) -> Text { snapshot.chart(shown) }

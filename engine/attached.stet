@@ -18,6 +18,8 @@ const overhead_bytes = 1024
 const step_bytes = 16
 const place_bytes = 32  // A place in a site's list may be all that the list has.
 
+data Column { title: Text, is_function: Bool }
+
 // All that can be known of a probe before its memory is set aside.
 internal data Plan {
   name: Text,
@@ -28,7 +30,7 @@ internal data Plan {
   sets: Size?,      // The variable that gets the program's result.
   request: Size?,   // The function whose return the events are held for.
   keep_code: Code,  // This runs on that return, and passes if they're to be kept.
-  titles: List<Text>,
+  columns: List<Column>,
   shape: Shape,
 }
 
@@ -54,7 +56,10 @@ internal fn plan_for(name: Str, probe: Probe, layout: Layout, take variables: Va
     sets,
     request: if probe.hold is some(hold) { function_number(hold.request, layout) } else { none },
     keep_code,
-    titles: probe.keys.map(key => key.title),
+    columns: probe.keys.map(key => Column {
+      title: key.title,
+      is_function: key.value is :fact(:function),
+    }),
     shape: Shape {
       cores: layout.cores,
       key_width: probe.keys.size,
@@ -73,7 +78,7 @@ internal fn Plan.bytes_needed(self, layout: Layout) -> i128 {
   places = if @function is none { layout.functions.size } else { 1 }
   site_bytes = place_bytes * (places + Int(@request is not none))
   name_bytes = text_bytes(@name)
-    + @titles.sum(title => text_bytes(title))
+    + @columns.sum(column => text_bytes(column.title))
     + @variables.sum(variable => text_bytes(variable.name))
   @shape.bytes_needed() + overhead_bytes + code_bytes + site_bytes + name_bytes
 }
@@ -149,6 +154,18 @@ fn Attached.tally(edit self, core: Size, results: [Int]) -> Fate {
   if @totals.add(core, results) { :counted } else { :dropped(:table_full) }
 }
 
-internal fn Attached.table(self) -> Table {
-  Table { name: @plan.name, titles: @plan.titles, rows: @totals.rows(), ledger: @ledger }
+internal fn Attached.table(self, layout: Layout) -> Table {
+  var rows = @totals.rows()
+  for edit row in rows {
+    for at, word in row.key {
+      row.labels.push(if @plan.columns[at].is_function { layout.functions[word] } else { "{word}" })
+    }
+  }
+
+  Table {
+    name: @plan.name,
+    titles: @plan.columns.map(column => column.title),
+    rows,
+    ledger: @ledger,
+  }
 }

@@ -1,6 +1,8 @@
 // A copy of a tracer's results, with the cores merged.
 
-import ./ledger { Ledger }
+import unicode { Align }
+import ./histogram { Bucket, Histogram }
+import ./ledger { Ledger, Reason }
 import ./totals { Row }
 
 // One probe's results. The busiest row comes first, and ties are in order of key.
@@ -24,4 +26,88 @@ pub fn Table.row(self, key: [Int] = []) -> read Row? {
   from self
 
   @rows.first_where(row => row.key == key)
+}
+
+pub Snapshot is Shown {
+  fn text(self) -> Text {
+    var parts = @tables.map(each => each.text())
+    if @missed_events > 0 {
+      parts.push("The tracer wasn't shown {@missed_events.with_noun("event")}.\n")
+    }
+
+    parts.join("\n")
+  }
+}
+
+pub Table is Shown {
+  fn text(self) -> Text {
+    var out = "{@name}: {@ledger.matched} matched = {@ledger.counted} counted"
+    if @ledger.discarded > 0 { out.add(" + {@ledger.discarded} discarded") }
+    if @ledger.held > 0 { out.add(" + {@ledger.held} held") }
+    if @ledger.dropped > 0 { out.add(" + {@ledger.dropped} dropped") }
+    out.add("\n")
+
+    for reason in Reason.all {
+      count = @ledger.dropped_for(reason)
+      if count > 0 { out.add("  dropped {count} that {reason.explanation}\n") }
+    }
+
+    if not @rows.is_empty() { out.add(@grid()) }
+    out
+  }
+}
+
+fn Table.grid(self) -> Text {
+  var heading = @titles + ["count"]
+  if @rows[0].histogram is not none { heading += ["min", "mean", "p50", "p99", "max"] }
+
+  var lines: List<List<Text>> = [heading]
+  for row in @rows {
+    var cells = row.labels + ["{row.count}"]
+    if row.histogram is some(histogram) {
+      mean = histogram.sum.div_round(row.count, :half_even) else panic("a row has an event")
+      (median, high) = (histogram.percentile(50.0), histogram.percentile(99.0))
+      cells += ["{histogram.min}", "{mean}", "<={median}", "<={high}", "{histogram.max}"]
+    }
+
+    lines.push(cells)
+  }
+
+  indented(lines, List.filled_by(heading.size, at => if at < @titles.size {
+    :left
+  } else {
+    :right
+  }))
+}
+
+fn indented(lines: [List<Text>], alignments: [Align]) -> Text {
+  unicode.format_table(lines, alignments).lines().map(line => "  {line}\n").join("")
+}
+
+const longest_bar = 40
+
+// Draws a bar for each bucket. One that has any events is never drawn as empty.
+pub fn chart(histogram: Histogram) -> Text {
+  most = histogram.buckets.map(bucket => bucket.count).max() else return ""
+  lines: List<List<Text>> = histogram.buckets.map(bucket => {
+    length = if bucket.count == 0 {
+      0
+    } else {
+      Int((i128(bucket.count) * longest_bar - 1) / most) + 1
+    }
+
+    [range_text(bucket), "{bucket.count}", "#".repeat(length)]
+  })
+
+  indented(lines, [:right, :right])
+}
+
+fn range_text(bucket: Bucket) -> Text {
+  if bucket.low == bucket.high { return "{bucket.low}" }
+  if bucket.low == Int.min_value() { return "up to {bucket.high}" }
+  if bucket.high == Int.max_value() {
+    "{bucket.low} and up"
+  } else {
+    "{bucket.low} to {bucket.high}"
+  }
 }

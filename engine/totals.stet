@@ -25,7 +25,13 @@ pub type Totals {
 }
 
 // The events that had one key.
-pub data Row { key: List<Int>, count: Int, count_by_core: List<Int>, histogram: Histogram? = none }
+pub data Row {
+  key: List<Int>,
+  count: Int,
+  count_by_core: List<Int>,
+  histogram: Histogram? = none,
+  labels: List<Text> = [],  // The key as it's shown, with functions by name.
+}
 
 pub fn Shape.bytes_needed(self) -> i128 {
   cells = i128(@cores) * @max_groups

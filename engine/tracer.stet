@@ -70,7 +70,7 @@ pub fn Tracer.detach(edit self, name: Str) -> ignorable Table fails Refusal {
   for edit thread in @threads { thread.remove_probe(position, () => probe.abandon()) }
   @allowance.release(probe.plan.bytes_needed(@layout))
   @rewire()
-  probe.table()
+  probe.table(@layout)
 }
 
 fn Tracer.position_of(self, name: Str) -> Size? {
@@ -161,5 +161,5 @@ inline fn Tracer.fire(edit self, edge: Edge, event: Event, thread: Size) {
 
 // The totals since each probe was attached. They go on running.
 pub fn Tracer.snapshot(self) -> Snapshot {
-  Snapshot { tables: @probes.map(probe => probe.table()), missed_events: @missed_events }
+  Snapshot { tables: @probes.map(probe => probe.table(@layout)), missed_events: @missed_events }
 }
