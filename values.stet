@@ -12,7 +12,7 @@ pub type Value =
   | register(Register)
   | argument(Register)
   | elapsed
-  | variable(Text)
+  | variable(Text, Int?)
   | load(Width, Value)
   | apply(Value, Operator, Value)
   | choose(Value, Value, Value)
@@ -50,8 +50,12 @@ pub fn elapsed() -> Value { :elapsed }
 // An argument as it was passed, even on a return, when its register may have been overwritten.
 pub fn argument(index: Register) -> Value { :argument(index) }
 
-// This thread's value of a variable that probes share by name. It's 0 until a probe sets it.
-pub fn variable(name: Str) -> Value { :variable(name) }
+// This thread's value of a variable that probes share by name. If it hasn't been set, as in a
+// request that began before the probe that sets it was attached, the event is dropped.
+pub fn variable(name: Str) -> Value { :variable(name, none) }
+
+// The same, but with a value to use until it's set, as for a counter or a flag.
+pub fn variable_or(name: Str, initial: Int) -> Value { :variable(name, initial) }
 
 // What a register holds when the probe fires.
 pub fn register(index: Register) -> Value { :register(index) }

@@ -3,7 +3,7 @@
 import probes { Probe, Tracer, on_any_entry, on_any_return }
 import probes/assembly { Function, link }
 import probes/machine { Machine }
-import probes/values { argument, elapsed, function, variable }
+import probes/values { argument, elapsed, function, variable_or }
 import probes/words { Memory }
 
 const functions: List<Function> = [
@@ -44,7 +44,7 @@ fn main() {
   measure("no probes", [])
   measure("a filter that fails", on_both(probe => probe.when(function().above(9))))
   measure("a count by function", on_both(probe => probe.by("function", function())))
-  measure("a variable", on_both(probe => probe.set("n", variable("n").plus(1))))
+  measure("a variable", on_both(probe => probe.set("n", variable_or("n", 0).plus(1))))
 
   timing = on_any_return().by("function", function()).histogram(elapsed())
   measure("a histogram of times", [timing])

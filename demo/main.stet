@@ -6,7 +6,7 @@ import ./service { coupon_offset, merchant_offset }
 
 fn main() {
   var machine = service.start()
-  var tracer = Tracer(machine.layout(), allowance: 1 << 20)
+  var tracer = Tracer(machine.layout(), allowance: 2 << 20)
   machine.run_until(1_000_000, event => tracer.observe(event))
 
   Console.print("How long do payments take?\n")

@@ -10,4 +10,5 @@ test "the demo blames only the merchant whose bank stalls" {
     .filter(line => line.contains("call_bank"))
     .map(line => copy line)
   expect rows.size == 1 and rows[0].starts_with("  104 ")
+  expect not stdout.out.contains("\n  0 ")
 }

@@ -106,7 +106,7 @@ internal fn Attached.fire(
     :rejected => return
     :dropped(reason) => {
       // The old value would put later events under the wrong key.
-      if @plan.sets is some(variable) { thread.set_variable(variable, none) }
+      if @plan.sets is some(variable) { thread.set_variable(variable, :lost) }
       Fate.dropped(reason)
     }
     :passed => @act(position, event, edit thread, slots)
@@ -123,7 +123,11 @@ inline fn Attached.act(
   slots: Slots,
 ) -> Fate {
   if @plan.sets is some(variable) {
-    if thread.set_variable(variable, slots[0]) { :counted } else { :dropped(:too_many_threads) }
+    if thread.set_variable(variable, :known(slots[0])) {
+      :counted
+    } else {
+      :dropped(:too_many_threads)
+    }
   } else if @plan.request is some(request) {
     results = slots[..@plan.shape.result_count()]
     if thread.hold(request, position, results) is some(reason) { :dropped(reason) } else { :held }

@@ -20,7 +20,7 @@ pub type Step =
   | register(u8, Register)
   | saved_argument(u8, Register)
   | elapsed(u8)
-  | variable(u8, Size)
+  | variable(u8, Bool, Size)  // The Bool says whether the slot already has an initial value.
   | load(u8, Width)
   | apply(u8, Operator, u8)
   | apply_number(u8, Operator, Int)
@@ -58,8 +58,11 @@ internal fn run(code: Code, event: Event, thread: Thread, edit slots: Slots) -> 
         call = thread.call_ending_at(event) else return :dropped(thread.why_call_is_missing())
         slots[slot] = event.time - call.entered_at
       }
-      :variable(slot, number) => {
-        slots[slot] = thread.variable(number) else return :dropped(thread.why_variable_is_missing())
+      :variable(slot, has_initial, number) => match thread.variable(number) {
+        some(:known(value)) => slots[slot] = value
+        some(:unset) => if not has_initial { return :dropped(:unset_variable) }
+        some(:lost) => return :dropped(:lost_variable)
+        none => return :dropped(:too_many_threads)
       }
       :load(slot, width) => {
         slots[slot] = event.memory.load(slots[slot], width) else return :dropped(:bad_address)

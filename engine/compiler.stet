@@ -52,7 +52,10 @@ fn Compiler.add_value(edit self, value: Value, slot: u8) {
       if @edge is :on_entry { fail Refusal.only_on_return }
       @add(:elapsed(slot))
     }
-    :variable(name) => @add(:variable(slot, @variables.number_for(name)))
+    :variable(name, initial) => {
+      if initial is some(number) { @add(:number(slot, number)) }
+      @add(:variable(slot, initial is not none, @variables.number_for(name)))
+    }
     :load(width, address) => {
       @add_value(address, slot)
       @add(:load(slot, width))

@@ -29,7 +29,10 @@ fn compiled_answer(filters: [Value], results: [Value]) -> Answer {
   var variables = Variables([], max_steps)
   code = compile(:on_return, filters, results, edit variables)
   var thread = copy make_threads(Limits { threads: 1, variables: variables.used.size })[0]
-  for variable in variables.used { thread.set_variable(variable.number, variable.name.size) }
+  for variable in variables.used {
+    thread.set_variable(variable.number, :known(variable.name.size))
+  }
+
   thread.enter(Event { ..event, kind: :entered, time: 70, registers: arguments })
 
   var slots = [77; max_steps]
@@ -52,7 +55,7 @@ fn plain_value(value: Value) -> Int fails Reason {
     :register(index) => registers[index]
     :argument(index) => arguments[index]
     :elapsed => 30
-    :variable(name) => name.size
+    :variable(name, _) => name.size
     :load(width, address) => memory.load(plain_value(address), width) else fail :bad_address
     :apply(a, operator, b) =>
       operator.apply(plain_value(a), plain_value(b)) else fail :bad_arithmetic

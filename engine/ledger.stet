@@ -8,7 +8,8 @@ pub table Reason   | explanation: Str {
   entry_not_seen   | "returned from a call whose entry wasn't seen"
   too_many_calls   | "had more open calls than Limits.open_calls"
   too_many_threads | "ran on a thread beyond Limits.threads"
-  unknown_variable | "read a variable whose last change was lost"
+  unset_variable   | "read a variable that their thread hadn't set"
+  lost_variable    | "read a variable whose last change was lost"
   no_request       | "weren't inside a request that was seen to begin"
   hold_full        | "didn't fit in Limits.held_words"
   never_judged     | "were still held when their request or their probe was cut off"

@@ -43,7 +43,7 @@ pub fn Probe.histogram(take self, take value: Value, scale: Scale = :powers_of_t
 }
 
 // Sets a variable of the thread, and keeps no table. If such an event is dropped, the variable's
-// value is unknown until it's next set, and events that read it are dropped too.
+// value is lost until it's next set, and events that read it are dropped too.
 pub fn Probe.set(take self, variable: Str, take value: Value) -> Probe {
   Probe { ..self, action: :set(variable, value) }
 }

@@ -43,6 +43,9 @@ internal data OpenCall {
   is_awaited: Bool = false,  // Whether any events have been held for this call.
 }
 
+// A variable is `lost` if a change to it may have been missed.
+internal type Setting = unset | lost | known(Int)
+
 internal type Thread {
   has_room: Bool,
 
@@ -50,7 +53,7 @@ internal type Thread {
   calls: List<OpenCall>,
   open: Size = 0,
 
-  variables: List<Int?>,  // One is none if a change to it may have been lost.
+  variables: List<Setting>,
   held: Held,
 }
 
@@ -65,7 +68,7 @@ internal fn make_threads(limits: Limits) -> List<Thread> {
     Thread {
       has_room: true,
       calls: List.filled(limits.open_calls, blank),
-      variables: List.filled(limits.variables, some(0)),
+      variables: List.filled(limits.variables, Setting.unset),
       held: Held(limits.held_words),
     }
   })
@@ -143,18 +146,15 @@ internal fn Thread.remove_probe(edit self, removed: Size, abandon: fn()) {
   for edit call in @calls[..@open] { call.held_from = 0 }
 }
 
-internal inline fn Thread.variable(self, number: Size) -> Int? {
+// Returns none if this thread has no room for variables.
+internal inline fn Thread.variable(self, number: Size) -> Setting? {
   if @has_room { @variables[number] } else { none }
 }
 
-internal fn Thread.why_variable_is_missing(self) -> Reason {
-  if @has_room { :unknown_variable } else { :too_many_threads }
-}
-
 // Returns false if this thread has no room for variables.
-internal inline fn Thread.set_variable(edit self, number: Size, value: Int?) -> ignorable Bool {
+internal inline fn Thread.set_variable(edit self, number: Size, value: Setting) -> ignorable Bool {
   if @has_room { @variables[number] = value }
   @has_room
 }
 
-internal fn Thread.set_all_variables(edit self, value: Int?) { @variables.fill(value) }
+internal fn Thread.set_all_variables(edit self, value: Setting) { @variables.fill(value) }

@@ -55,7 +55,7 @@ pub fn Tracer.attach(edit self, name: Str, probe: Probe) fails Refusal {
   // A new variable may have the number of one whose probes were detached.
   for variable in plan.variables {
     if in_use.has(variable) { continue }
-    for edit thread in @threads { thread.set_variable(variable.number, 0) }
+    for edit thread in @threads { thread.set_variable(variable.number, :unset) }
   }
 
   @probes.push(Attached(plan))
@@ -110,7 +110,7 @@ pub fn Tracer.observe(edit self, event: Event) {
       @fire(:on_return, event, thread)
       @finish_call(event, thread)
     }
-    :thread_started => @threads[thread].set_all_variables(0)
+    :thread_started => @threads[thread].set_all_variables(:unset)
     :thread_ended => @unwind(thread, 0)
   }
 }
@@ -121,7 +121,7 @@ fn Tracer.recover_from_gap(edit self, gap: Int) {
   if gap > 0 { @missed_events += gap }
   for thread in 0..@threads.size {
     @unwind(thread, 0)
-    @threads[thread].set_all_variables(none)
+    @threads[thread].set_all_variables(:lost)
   }
 }
 

@@ -5,7 +5,9 @@ import probes { Limits, Probe, Reason, Table, Tracer }
 import random { Rng }
 import probes/assembly { Function, Instruction, link }
 import probes/machine { Machine, Options }
-import probes/values { Value, argument, choose, elapsed, load, number, register, variable }
+import probes/values {
+  Value, argument, choose, elapsed, load, number, register, variable, variable_or,
+}
 import probes/words { Memory }
 import ./plain { Plain, PlainProbe }
 
@@ -42,7 +44,8 @@ fn random_value(edit rng: Rng, is_return: Bool) -> Value {
     1 => :fact(pick(edit rng, [:time, :core, :thread, :function, :depth]))
     2 => register(rng.below(3))
     3 | 4 => argument(rng.below(2))
-    5 | 6 => variable(if rng.below(2) == 0 { "x" } else { "y" })
+    5 => variable(if rng.below(2) == 0 { "x" } else { "y" })
+    6 => variable_or(if rng.below(2) == 0 { "x" } else { "y" }, rng.below(2))
     7 => load(random_value(edit rng, is_return), :byte)
     8 | 9 => {
       left = random_value(edit rng, is_return)

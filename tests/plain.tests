@@ -179,10 +179,14 @@ fn Plain.value(self, value: Value, event: Event) -> Int fails Reason {
     :argument(index) if event.kind is :entered => event.registers[index]
     :argument(index) => @remembered_call(event).arguments[index]
     :elapsed => event.time - @remembered_call(event).entered_at
-    :variable(name) => {
+    :variable(name, initial) => {
       if event.thread >= @limits.threads { fail :too_many_threads }
       variables = @threads[event.thread].variables
-      if variables.has(name) { variables[name] else fail :unknown_variable } else { 0 }
+      if variables.has(name) {
+        variables[name] else fail :lost_variable
+      } else {
+        initial else fail :unset_variable
+      }
     }
     :load(width, address) => event.memory.load(@value(address, event), width) else fail :bad_address
     :apply(a, operator, b) =>
@@ -208,8 +212,8 @@ fn follows(probe: Probe, function: Str) -> Bool {
 fn variables_of(probe: Probe) -> List<Text> {
   var all = leaves_of(probe)
   if probe.hold is some(hold) { all.append(leaves(hold.keep_if)) }
-  if probe.action is :set(name, _) { all.push(:variable(name)) }
-  all.filter_map(leaf => if leaf is :variable(name) { some(copy name) } else { none })
+  if probe.action is :set(name, _) { all.push(:variable(name, none)) }
+  all.filter_map(leaf => if leaf is :variable(name, _) { some(copy name) } else { none })
 }
 
 fn leaves_of(probe: Probe) -> List<Value> {

@@ -1,5 +1,5 @@
 import probes { Limits, Refusal, on_any_entry, on_entry, on_return }
-import probes/values { argument, load, number, thread, variable }
+import probes/values { argument, load, number, thread, variable, variable_or }
 import ./rig { Rig }
 
 test "each thread has its own value, which lasts from one probe to the next" {
@@ -14,13 +14,24 @@ test "each thread has its own value, which lasts from one probe to the next" {
   expect rig.table("note").rows.is_empty() and rig.table("note").ledger.counted == 3
 }
 
-test "probes fire in the order that they were attached, and a new thread starts at 0" {
+test "probes fire in the order that they were attached, and a new thread starts afresh" {
   var rig = Rig()
-  rig.tracer.attach("before", on_entry("pay").by("calls", variable("calls")))
-  rig.tracer.attach("add", on_any_entry().set("calls", variable("calls").plus(1)))
-  rig.tracer.attach("after", on_entry("look_up").by("calls", variable("calls")))
+  rig.tracer.attach("before", on_entry("pay").by("calls", variable_or("calls", 0)))
+  rig.tracer.attach("add", on_any_entry().set("calls", variable_or("calls", 0).plus(1)))
+  rig.tracer.attach("after", on_entry("look_up").by("calls", variable_or("calls", 0)))
   for _ in 0..2 { rig.pay([(7, 1)]) }
   expect rig.counts("before") == [[0, 2]] and rig.counts("after") == [[2, 2]]
+}
+
+test "a request that began before its variable could be set is reported" {
+  var rig = Rig()
+  rig.machine.spawn("pay", [7, 500])
+  rig.run(10)
+  rig.tracer.attach("note", on_entry("pay").set("merchant", argument(0)))
+  rig.tracer.attach("done", on_return("pay").by("merchant", variable("merchant")))
+  rig.pay([(8, 1)])
+  expect rig.counts("done") == [[8, 1]]
+  expect rig.table("done").ledger.dropped_for(:unset_variable) == 1
 }
 
 test "a failed change doesn't leave the old value to be counted" {
@@ -31,7 +42,7 @@ test "a failed change doesn't leave the old value to be counted" {
   rig.pay([(4096, 1), (0, 1)])
   expect rig.counts("done") == [[0, 1]]
   expect rig.table("change").ledger.dropped_for(:bad_address) == 1
-  expect rig.table("done").ledger.dropped_for(:unknown_variable) == 1
+  expect rig.table("done").ledger.dropped_for(:lost_variable) == 1
 }
 
 test "a value isn't trusted after events were missed" {
@@ -43,12 +54,12 @@ test "a value isn't trusted after events were missed" {
   rig.machine.run_until(rig.machine.now + 10, _ => {})
   rig.run()
   expect rig.counts("done") == [[7, 1]]
-  expect rig.table("done").ledger.dropped_for(:unknown_variable) == 1
+  expect rig.table("done").ledger.dropped_for(:lost_variable) == 1
 }
 
 test "a thread that starts after missed events has known values" {
   var rig = Rig()
-  rig.tracer.attach("calls", on_entry("pay").by("calls", variable("calls")))
+  rig.tracer.attach("calls", on_entry("pay").by("calls", variable_or("calls", 0)))
   rig.pay([(7, 1)])
   rig.machine.spawn("pay", [7, 1])
   rig.machine.run_until(rig.machine.now + 100, _ => {})
@@ -62,7 +73,7 @@ test "a variable's room is free, and clean, once its probes are detached" {
   rig.machine.spawn("pay", [7, 500])
   rig.run(10)
 
-  reader = on_return("pay").by("new", variable("new"))
+  reader = on_return("pay").by("new", variable_or("new", 0))
   expect rig.tracer.attach("done", reader) fails Refusal.too_many_variables
   rig.tracer.detach("note")
   rig.tracer.attach("done", reader)
