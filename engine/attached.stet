@@ -142,6 +142,9 @@ internal fn Attached.judge(edit self, event: Event, thread: Thread, edit slots: 
 }
 
 internal fn Attached.settle(edit self, core: Size, results: [Int]) {
+  // Only a request that passed its test can put a held event in the table.
+  claim if @verdict is not :passed { identical(@totals, old @totals) }
+
   fate = match @verdict {
     :passed => @tally(core, results)
     :rejected => :discarded

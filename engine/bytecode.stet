@@ -44,6 +44,8 @@ internal fn run(code: Code, event: Event, thread: Thread, edit slots: Slots) -> 
 
   var next = 0
   while next < code.size {
+    decreases max(code.size - next, 0)  // So no step runs twice.
+
     step = code[next]
     next += 1
     match step {

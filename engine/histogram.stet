@@ -40,6 +40,10 @@ internal fn Scale.bucket_count(self) -> Size {
 }
 
 internal inline fn Scale.bucket_of(self, value: Int) -> Size {
+  claim result < @bucket_count()
+  claim @start_of(result) <= value
+  claim result + 1 == @bucket_count() or value < @start_of(result + 1)
+
   match self {
     :powers_of_two => if value < 0 { 0 } else { value.bit_width() + 1 }
     :linear(low, step, count) => {

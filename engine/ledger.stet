@@ -35,6 +35,11 @@ pub fn Ledger.dropped_for(self, reason: Reason) -> Int { @drops[Int(reason)] }
 internal fn new() -> Ledger { Ledger {} }
 
 internal fn Ledger.add(edit self, fate: Fate) {
+  claim @matched == old @matched + 1
+  claim @counted == old @counted + Int(fate is :counted)
+  claim @discarded == old @discarded + Int(fate is :discarded)
+  claim @held == old @held + Int(fate is :held)
+
   @matched += 1
   match fate {
     :counted => @counted += 1
@@ -50,6 +55,10 @@ internal fn Ledger.add(edit self, fate: Fate) {
 // Gives a held event its final fate.
 internal fn Ledger.settle(edit self, fate: Fate) {
   require @held > 0
+  claim @matched == old @matched
+  claim @counted == old @counted + Int(fate is :counted)
+  claim @discarded == old @discarded + Int(fate is :discarded)
+  claim @held == old @held - Int(fate is not :held)
 
   @held -= 1
   @matched -= 1

@@ -47,6 +47,9 @@ pub fn Tracer.new(layout: Layout, allowance: Size, limits: Limits = Limits {}) -
 // Compiles a probe and sets aside all the memory that it will ever need. Probes at the same place
 // fire in the order that they were attached.
 pub fn Tracer.attach(edit self, name: Str, probe: Probe) fails Refusal {
+  claim if fails { identical(self, old self) }
+  claim @allowance.total == old @allowance.total
+
   if @position_of(name) is not none { fail :repeated_probe(name) }
   in_use = @probes.flat_map(other => other.plan.variables)
   plan = plan_for(name, probe, @layout, Variables(in_use, @limits.variables))
