@@ -1,0 +1,85 @@
+// Runs the built package at sizes that the other tests don't reach.
+
+import probes { Limits, Refusal, Tracer, on_entry, on_return }
+import probes/assembly { Function, link }
+import probes/machine { Machine }
+import probes/values { argument, depth, elapsed, number }
+import probes/words { Memory }
+
+const functions: List<Function> = [
+  // repeat(n) calls leaf(n - 1), and so on down to leaf(0).
+  Function {
+    name: "repeat",
+    code: [
+      :label("next"),
+      :compute(0, :r(0), :subtract, :n(1)),
+      :call(1, "leaf", [:r(0)]),
+      :jump_if(:r(0), "next"),
+    ],
+  },
+  Function { name: "leaf", code: [] },
+  // nest(n) takes 4n + 2 cycles.
+  Function {
+    name: "nest",
+    code: [
+      :jump_if(:r(0), "more"),
+      :ret(:n(0)),
+      :label("more"),
+      :compute(0, :r(0), :subtract, :n(1)),
+      :call(0, "nest", [:r(0)]),
+    ],
+  },
+]
+
+data Wrong { what: Text }
+
+fn verify(is_right: Bool, what: Str) {
+  if not is_right { fail Wrong { what } }
+}
+
+fn more_keys_than_room() {
+  var simulated = Machine(link(functions), Memory(0))
+  var tracer = Tracer(simulated.layout(), 64 << 20)
+  tracer.attach("keys", on_entry("leaf").by("n", argument(0)).room_for(1_000_000))
+  for _ in 0..4 { simulated.spawn("repeat", [1_250_000]) }
+  simulated.run_until(1 << 40, event => tracer.observe(event))
+
+  keys = tracer.detach("keys")
+  verify(keys.rows.size == 1_000_000 and keys.rows.all(row => row.count == 4), "a million rows")
+  verify(keys.ledger.dropped_for(:table_full) == 1_000_000, "the keys that didn't fit")
+}
+
+fn deepest_recursion() {
+  var simulated = Machine(link(functions), Memory(0))
+  limits = Limits { threads: 1, open_calls: 10_000, held_words: 30_000 }
+  var tracer = Tracer(simulated.layout(), 4 << 20, limits)
+  error = elapsed().minus(argument(0).times(4).plus(2))
+  tracer.attach("errors", on_return("nest").by("error", error).keep_if("nest", depth().equals(0)))
+  simulated.spawn("nest", [9999])
+  simulated.run_until(1 << 40, event => tracer.observe(event))
+  verify(tracer.detach("errors").row([0])?.count == 10_000, "the time of every level")
+}
+
+fn many_threads() {
+  var simulated = Machine(link(functions), Memory(0))
+  limits = Limits { threads: 100_000, open_calls: 1, variables: 0, held_words: 0 }
+  var tracer = Tracer(simulated.layout(), 64 << 20, limits)
+  tracer.attach("times", on_return("repeat").histogram(elapsed()))
+  for _ in 0..100_000 { simulated.spawn("repeat", [3]) }
+  simulated.run_until(1 << 40, event => tracer.observe(event))
+  verify(tracer.detach("times").ledger.counted == 100_000, "every thread")
+}
+
+fn very_long_filter() {
+  var tracer = Tracer(Machine(link(functions), Memory(0)).layout(), 1 << 20), filter = number(0)
+  for _ in 0..1_000_000 { filter = filter.plus(1) }
+  tracer.attach("long", on_entry("leaf").when(filter)) catch Refusal.too_long { return }
+  fail Wrong { what: "a filter of a million steps" }
+}
+
+fn main() {
+  more_keys_than_room()
+  deepest_recursion()
+  many_threads()
+  very_long_filter()
+}
