@@ -14,3 +14,18 @@ SPEC.md is a brief, so these were decided here.
 5. The tracer never holds more memory than I allowed, however busy the program gets.
 6. A probe can't hang the program: it's short, and has no loops.
 7. A snapshot's totals are exactly those of all the cores together, and taking one disturbs nothing.
+
+## Other rules that a user would notice
+- An event whose filter can't be worked out counts as matched and dropped, since it might have matched.
+- Probes at the same place fire in the order that they were attached. Held events are judged after the probes on their request's return have fired.
+- A table's keys are shared by the cores, so a row is never partly counted because the table was full. The first keys to arrive get the rows.
+- A kept event counts on the core where its request returned.
+- A call is remembered only if some probe needed it when it was entered. So if a probe is attached in the middle of a recursive request, an inner call may be taken as the request.
+- An event that would be held outside any remembered request is dropped, and not discarded, since its request may have begun before the probe did.
+- Events that are still held when their thread crashes or their probe is detached are dropped.
+- A variable lasts while any attached probe names it, and starts unset in each new thread. If a change to it is dropped, reading it drops the event until it's set again.
+- For a probe that sets a variable, "counted" means that the variable was set.
+- If the tracer finds that it wasn't shown some events, the snapshot says how many. Open calls are forgotten, held events are dropped, and the running threads' variables are lost.
+- A percentile is an upper bound: the top of a bucket, or the maximum if that's lower.
+- `run_until` finishes each time slice that it starts, so some events may be later than the time that was asked for.
+- The machine gives a new thread the lowest free number. A bad address, an overflow or a stack overflow in the program ends only that thread.

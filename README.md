@@ -1,2 +1,88 @@
 # probes
-Attaches small filtered probes to a running simulated machine, and gathers counts and histograms inside a fixed memory allowance.
+Attaches small filtered probes to a running simulated machine, and gathers counts and histograms inside a fixed memory allowance. You describe a probe by a chain of calls. It's compiled to a short program with no loops, which updates per-core totals, and a snapshot merges those into tables.
+
+Add it to a program with `stet add DIR acme/probes`, where DIR is this folder and `acme` is any scope that you like.
+
+```stet
+import acme/probes { Tracer, on_entry, on_return }
+import acme/probes/assembly { Function, link }
+import acme/probes/machine { Machine }
+import acme/probes/values { argument, elapsed }
+import acme/probes/words { Memory }
+
+fn main() {
+  // pay(merchant, delay) calls a bank, which takes that long to answer.
+  program = link([
+    Function { name: "pay", code: [:call(0, "bank", [:r(0), :r(1)])] },
+    Function { name: "bank", code: [:sleep(:r(1))] },
+  ])
+
+  var machine = Machine(program, Memory(1024))
+  var tracer = Tracer(machine.layout(), allowance: 1 << 20)
+  tracer.attach("times", on_return("pay").by("merchant", argument(0)).histogram(elapsed()))
+  tracer.attach("slow", on_entry("bank").by("merchant", argument(0)).keep_if_slower("pay", 1000))
+
+  machine.spawn("pay", [7, 100])
+  machine.spawn("pay", [7, 200])
+  machine.spawn("pay", [8, 5000])
+  machine.run_until(10_000, event => tracer.observe(event))
+  Console.print(tracer.snapshot().text())
+}
+```
+```text
+times: 3 matched = 3 counted
+  merchant  count   min  mean     p50     p99   max
+  7             2   103   153   <=127   <=203   203
+  8             1  5003  5003  <=5003  <=5003  5003
+
+slow: 3 matched = 1 counted + 2 discarded
+  merchant  count
+  8             1
+```
+
+demo/main.stet tracks down the slow payments in a busy service, attaching and detaching probes as it runs. Build it with `stet build demo/main.stet -o tmp/demo`, and run tmp/demo.
+
+## Describing a probe
+Start with `on_entry(name)`, `on_return(name)`, `on_any_entry()` or `on_any_return()`. That alone counts events.
+
+| Call | What it adds |
+|-|-|
+| `.when(condition)` | A filter. An earlier one can guard a later one. |
+| `.by(title, value)` | A grouping key. |
+| `.room_for(rows)` | The most rows that the table can have, which is 256 by default. |
+| `.histogram(value)` | A histogram in each row, by powers of two or with `:linear(low, step, buckets)`. |
+| `.set(name, value)` | Sets a per-thread variable, in place of keeping a table. |
+| `.keep_if(request, condition)` | Holds each event until the enclosing call of `request` returns, and then keeps or discards it. |
+| `.keep_if_slower(request, cycles)` | The same, keeping it if that call took longer than `cycles`. |
+
+Values come from `probes/values`: `argument(n)`, `return_value()`, `elapsed()`, `register(n)`, `load(address)`, `variable(name)`, `variable_or(name, initial)`, `function()`, `thread()`, `core()`, `depth()`, `time()`, `number(n)` and `choose(condition, a, b)`. They combine as in `load(argument(0).plus(8)).above(500).and_also(elapsed().at_least(90))`. A probe's program may have 256 steps, which is about one for each of those calls.
+
+## Reading the results
+`tracer.snapshot()` has a `Table` for each probe, and `tracer.detach(name)` returns a probe's last one. A table has `rows`, each with a `key`, a `count`, a `count_by_core` and perhaps a `histogram`, which `chart` draws. Its `ledger` says what became of the events:
+
+    matched = counted + discarded + held + dropped
+
+`ledger.dropped_for(reason)` splits up the drops. The reasons include a bad address, an overflow, a full table, and a return whose entry came before the probe was attached.
+
+## Memory
+`Tracer(layout, allowance, limits)` sets aside memory for threads at once, and `attach` sets aside all that a probe will need, or fails with `over_allowance`. The default `Limits` take about 380 KB, for 32 threads with 32 timed calls, 8 variables and 512 words of held events each. A histogram by powers of two takes 560 bytes for each row on each core. Snapshots, and the scratch space of `attach` and `detach`, are outside the allowance.
+
+## The machine
+`probes/machine` runs programs written with `probes/assembly` on several cores. To watch a simulator of your own, give the tracer a `Layout`, and pass it each `Event` (`probes/events`).
+
+On one core of the development machine, bench/main.stet takes about 24 ns an event with no probes, most of it the simulation. A count or a histogram brings that to about 40 ns, and a table of a million rows to about 90 ns.
+
+## How it's checked
+**The compiler enforces** that a probe can't change the machine, since an event only lends its registers and memory for reading. It also checks that observing an event never allocates or frees.
+
+**Proved:**
+- A read of memory never panics, and gives a value exactly when all its bytes are at good addresses.
+- A probe's program always ends, and none of its steps runs twice.
+- A ledger always adds up, and its drops by reason add up to its drops. That every matching event reaches the ledger, with the right fate, is only tested.
+- Settling a held event changes the table only if the verdict was to keep it. Finding the request and reaching the verdict are only tested.
+- The bytes that are charged never exceed the allowance, and a refused `attach` changes nothing. That the charges cover the memory really used is only tested, against the standard library's estimate.
+- A value goes in a bucket that starts at or below it, and the next bucket starts above it.
+
+**Only tested:** the compiler of probes, the pairing of entries with returns, variables, the merging of cores, printing, and the machine itself. tests/model.tests runs random recursive programs on several threads while random probes come and go. It compares every row and ledger with a plain tracer's, and the watched machine with an unwatched one.
+
+**Checked at run time:** an event whose core or function isn't in the tracer's layout panics.
