@@ -1,0 +1,93 @@
+// What it means to give a probe the same part more than once.
+
+import probes { Probe, Refusal, Tracer, on_entry }
+import probes/assembly { Function, link }
+import probes/machine { Machine }
+import probes/values { argument, number }
+import probes/words { Memory }
+import ./rig { Rig }
+
+// README.md's program, in which pay(merchant, delay) calls a bank.
+fn bank_rig() -> Rig {
+  program = link([
+    Function { name: "pay", code: [:call(0, "bank", [:r(0), :r(1)])] },
+    Function { name: "bank", code: [:sleep(:r(1))] },
+  ])
+
+  simulated = Machine(program, Memory(1024))
+  Rig { tracer: Tracer(simulated.layout(), 1 << 20), machine: simulated }
+}
+
+// These take 103, 5003 and 5003 cycles.
+const payments: List<(Int, Int)> = [(7, 100), (7, 5000), (8, 5000)]
+
+fn by_merchant() -> Probe { on_entry("bank").by("merchant", argument(0)) }
+
+// Runs the payments under a probe named "p".
+fn watched_by(probe: Probe) -> Rig {
+  var rig = bank_rig()
+  rig.tracer.attach("p", probe)
+  rig.pay(payments)
+  rig
+}
+
+// The events that were matched, counted, discarded and dropped.
+fn fates(rig: Rig) -> (Int, Int, Int, Int) {
+  ledger = rig.table("p").ledger
+  (ledger.matched, ledger.counted, ledger.discarded, ledger.dropped)
+}
+
+// Expects a refusal that leaves the memory and the name free, and returns its message.
+fn refusal_of(probe: Probe) -> Text {
+  var rig = bank_rig(), message = ""
+  used = rig.tracer.allowance.used
+  rig.tracer.attach("p", probe) catch refusal { message = "{refusal}" }
+  expect message != "" and rig.tracer.allowance.used == used
+  expect rig.tracer.attach("p", by_merchant()) succeeds
+  message
+}
+
+test "an event is kept only if its request meets every condition, in either order" {
+  is_seven = argument(0).equals(7)
+  rig = watched_by(
+    each(
+      by_merchant().keep_if_slower("pay", 1000).keep_if("pay", is_seven),
+      by_merchant().keep_if("pay", is_seven).keep_if_slower("pay", 1000),
+    )
+  )
+
+  expect fates(rig) == (3, 1, 2, 0) and rig.counts("p") == [[7, 1]]
+}
+
+test "a condition for keeping guards those after it, and not those before" {
+  is_safe = argument(0).differs_from(8)
+  division = number(1).divided_by(number(8).minus(argument(0))).equals(1)
+
+  guarded = watched_by(by_merchant().keep_if("pay", is_safe).keep_if("pay", division))
+  expect fates(guarded) == (3, 2, 1, 0) and guarded.counts("p") == [[7, 2]]
+
+  unguarded = watched_by(by_merchant().keep_if("pay", division).keep_if("pay", is_safe))
+  expect fates(unguarded) == (3, 2, 0, 1) and unguarded.counts("p") == [[7, 2]]
+  expect unguarded.table("p").ledger.dropped_for(:bad_arithmetic) == 1
+}
+
+test "conditions that name different requests are refused" {
+  probe = by_merchant().keep_if_slower("pay", 1000).keep_if_slower("bank", 1000)
+  expect refusal_of(probe).contains("different requests, pay and bank")
+}
+
+// Each of these conditions takes 3 steps.
+fn slow_conditions(count: Int) -> Probe {
+  var probe = by_merchant()
+  for _ in 0..count { probe = probe.keep_if_slower("pay", 1000) }
+  probe
+}
+
+test "the conditions for keeping share 256 steps" {
+  var rig = bank_rig()
+  expect rig.tracer.attach("p", slow_conditions(each(86, 300))) fails Refusal.too_long
+
+  // A last condition of 4 steps makes exactly 256.
+  longest = watched_by(slow_conditions(84).keep_if("pay", argument(0).plus(1).equals(8)))
+  expect fates(longest) == (3, 1, 2, 0)
+}
