@@ -1,7 +1,7 @@
 // Random programs run on several threads and cores while random probes come and go.
 
 import bytes
-import probes { Limits, Probe, Reason, Table, Tracer }
+import probes { Limits, Reason, Table, Tracer }
 import random { Rng }
 import probes/assembly { Function, Instruction, link }
 import probes/machine { Machine, Options }
@@ -9,6 +9,7 @@ import probes/values {
   Value, argument, choose, elapsed, load, number, register, variable, variable_or,
 }
 import probes/words { Memory }
+import ./description { Description, Part }
 import ./plain { Plain, PlainProbe }
 
 const names: List<Text> = ["f", "g", "h"]
@@ -57,30 +58,48 @@ fn random_value(edit rng: Rng, is_return: Bool) -> Value {
   }
 }
 
-fn random_probe(edit rng: Rng) -> Probe {
-  is_return = rng.below(2) == 0
-  var probe = Probe { edge: if is_return { :on_return } else { :on_entry }, function: none }
-  if rng.below(2) == 0 { probe.function = pick(edit rng, names) }
-  if rng.below(3) == 0 { probe = probe.when(random_value(edit rng, is_return)) }
-  if rng.below(4) == 0 {
-    return probe.set(if rng.below(2) == 0 { "x" } else { "y" }, random_value(edit rng, is_return))
-  }
+fn random_histogram(edit rng: Rng, is_return: Bool) -> Part {
+  value = random_value(edit rng, is_return)
+  :histogram(value, if rng.below(2) == 0 { :powers_of_two } else { :linear(1, 3, 4) })
+}
 
-  for _ in 0..rng.below(3) { probe = probe.by("key", random_value(edit rng, is_return)) }
+fn random_set(edit rng: Rng, is_return: Bool) -> Part {
+  :set(if rng.below(2) == 0 { "x" } else { "y" }, random_value(edit rng, is_return))
+}
+
+// It usually names the given request.
+fn random_condition(edit rng: Rng, usual: Str) -> Part {
+  request: Text = if rng.below(10) == 0 { pick(edit rng, names) } else { usual }
   if rng.below(2) == 0 {
-    value = random_value(edit rng, is_return)
-    probe =
-      probe.histogram(value, if rng.below(2) == 0 { :powers_of_two } else { :linear(1, 3, 4) })
+    :keep_if(request, random_value(edit rng, true))
+  } else {
+    :keep_if_slower(request, rng.below(100))
+  }
+}
+
+// Parts may be repeated, and come in any order.
+fn random_description(edit rng: Rng) -> Description {
+  is_return = rng.below(2) == 0
+  function: Text? = if rng.below(2) == 0 { pick(edit rng, names) } else { none }
+  var parts = List<Part>()
+  for _ in 0..pick(edit rng, [0, 0, 0, 0, 1, 2]) {
+    parts.push(:when(random_value(edit rng, is_return)))
   }
 
-  request = pick(edit rng, names)
-  match rng.below(4) {
-    0 => probe = probe.keep_if(request, random_value(edit rng, true))
-    1 => probe = probe.keep_if_slower(request, rng.below(100))
-    else => {}
+  for _ in 0..rng.below(3) { parts.push(:room_for(1 + rng.below(8))) }
+  if rng.below(4) == 0 {
+    parts.push(random_set(edit rng, is_return))
+  } else {
+    for _ in 0..rng.below(3) { parts.push(:by(random_value(edit rng, is_return))) }
+    if rng.below(2) == 0 { parts.push(random_histogram(edit rng, is_return)) }
+    request = pick(edit rng, names)
+    for _ in 0..pick(edit rng, [0, 0, 0, 1, 1, 2, 3]) {
+      parts.push(random_condition(edit rng, request))
+    }
   }
 
-  probe.room_for(1 + rng.below(8))
+  rng.shuffle(edit parts)
+  Description { edge: if is_return { :on_return } else { :on_entry }, function, parts }
 }
 
 fn expect_same(real: Table, plain: PlainProbe, held: Int) {
@@ -101,7 +120,7 @@ fn expect_same(real: Table, plain: PlainProbe, held: Int) {
       expect count == samples.count(each => each.core == core)
     }
 
-    expect (row.histogram is not none) == (plain.probe.action is :histogram(_, _))
+    expect (row.histogram is not none) == (plain.probe.histograms.size > 0)
     histogram = row.histogram else continue
     numbers = samples.map(sample => sample.value)
     expect histogram.min == numbers.min() and histogram.max == numbers.max()
@@ -133,9 +152,16 @@ test "the tracer agrees with the plain one, keeps to its allowance, and changes 
     if plain.probes.has(name) { expect_same(tracer.detach(name), plain.detach(name), 0) }
 
     if rng.below(5) > 0 {
-      probe = random_probe(edit rng)
-      tracer.attach(name, probe)
-      plain.attach(name, probe)
+      description = random_description(edit rng)
+      asked = description.asked()
+      if asked.is_refused() {
+        used = tracer.allowance.used
+        expect tracer.attach(name, description.build()) fails _
+        expect tracer.allowance.used == used
+      } else {
+        tracer.attach(name, description.build())
+        plain.attach(name, asked)
+      }
     }
 
     function = pick(edit rng, names)

@@ -1,14 +1,15 @@
 // A slow and obvious tracer, written from the README and NOTES.md. It compiles nothing, keeps every
 // call on a full stack and every counted event in a list, and shares no logic with the real one.
 
-import probes { Limits, Probe, Reason }
+import probes { Limits, Reason }
 import probes/events { Event }
 import probes/values { Value }
+import ./description { Asked }
 
 pub data Sample { key: List<Int>, value: Int, core: Int }
 
 pub data PlainProbe {
-  probe: Probe,
+  probe: Asked,
   matched: Int = 0,
   sets: Int = 0,
   discarded: Int = 0,
@@ -39,7 +40,7 @@ pub fn Plain.new(functions: [Text], limits: Limits) -> Plain {
   Plain { functions: copy functions, limits, threads: Map(), probes: Map() }
 }
 
-pub fn Plain.attach(edit self, name: Str, probe: Probe) { @probes[name] = PlainProbe { probe } }
+pub fn Plain.attach(edit self, name: Str, probe: Asked) { @probes[name] = PlainProbe { probe } }
 
 pub fn Plain.detach(edit self, name: Str) -> PlainProbe {
   var last = copy @probes[name]
@@ -106,32 +107,29 @@ fn Plain.fire_all(edit self, event: Event) {
 
     @fire(name, probe, event) catch reason {
       @probes[name].drops.push(reason)
-      if probe.action is :set(variable, _) { @threads[event.thread].variables[variable] = none }
+      for (variable, _) in probe.sets { @threads[event.thread].variables[variable] = none }
     }
   }
 }
 
-fn Plain.fire(edit self, name: Str, probe: Probe, event: Event) fails Reason {
+fn Plain.fire(edit self, name: Str, probe: Asked, event: Event) fails Reason {
   @probes[name].matched += 1
   if probe.filters.any(filter => @value(filter, event) == 0) {
     @probes[name].matched -= 1
     return
   }
 
-  key = probe.keys.map(each => @value(each.value, event))
-  value = if probe.action is :histogram(wanted, _) | :set(_, wanted) {
-    @value(wanted, event)
-  } else {
-    0
-  }
+  key = probe.keys.map(each => @value(each, event))
+  value = if probe.histograms.first() is some((wanted, _)) { @value(wanted, event) } else { 0 }
 
-  if probe.action is :set(variable, _) {
+  if probe.sets.first() is some((variable, wanted)) {
+    setting = @value(wanted, event)
     if event.thread >= @limits.threads { fail :too_many_threads }
-    @threads[event.thread].variables[variable] = value
+    @threads[event.thread].variables[variable] = setting
     @probes[name].sets += 1
-  } else if probe.hold is some(hold) {
+  } else if probe.conditions.first() is some((awaited, _)) {
     stack = @threads[event.thread].stack
-    request = stack.find_where(call => call.is_remembered and call.name == hold.request) else {
+    request = stack.find_where(call => call.is_remembered and call.name == awaited) else {
       fail @lack_of_room(event) else :no_request
     }
 
@@ -144,9 +142,9 @@ fn Plain.fire(edit self, name: Str, probe: Probe, event: Event) fails Reason {
 }
 
 fn Plain.judge(edit self, waiting: Waiting, event: Event) {
-  hold = copy @probes[waiting.probe].probe.hold else panic("it was held")
+  conditions = copy @probes[waiting.probe].probe.conditions
   {
-    if @value(hold.keep_if, event) == 0 {
+    if conditions.any(((_, condition)) => @value(condition, event) == 0) {
       @probes[waiting.probe].discarded += 1
     } else {
       @probes[waiting.probe].count(Sample {
@@ -162,7 +160,7 @@ fn Plain.judge(edit self, waiting: Waiting, event: Event) {
 
 fn PlainProbe.count(edit self, sample: Sample) fails Reason {
   keys = Set.of(@samples.map(each => each.key))
-  if not keys.has(sample.key) and keys.size >= @probe.max_groups { fail :table_full }
+  if not keys.has(sample.key) and keys.size >= (@probe.rooms.last() else 256) { fail :table_full }
   @samples.push(sample)
 }
 
@@ -201,24 +199,25 @@ fn Plain.remembered_call(self, event: Event) -> Call fails Reason {
   call
 }
 
-fn words(probe: Probe) -> Int { 2 + probe.keys.size + Int(probe.action is :histogram(_, _)) }
+fn words(probe: Asked) -> Int { 2 + probe.keys.size + probe.histograms.size }
 
-fn follows(probe: Probe, function: Str) -> Bool {
-  if probe.hold is some(hold) and hold.request == function { return true }
+fn follows(probe: Asked, function: Str) -> Bool {
+  if probe.conditions.any(((request, _)) => request == function) { return true }
   is_here = probe.edge is :on_return and (probe.function else function) == function
   is_here and leaves_of(probe).any(leaf => leaf is :elapsed | :argument(_))
 }
 
-fn variables_of(probe: Probe) -> List<Text> {
+fn variables_of(probe: Asked) -> List<Text> {
   var all = leaves_of(probe)
-  if probe.hold is some(hold) { all.append(leaves(hold.keep_if)) }
-  if probe.action is :set(name, _) { all.push(:variable(name, none)) }
+  for (_, condition) in probe.conditions { all.append(leaves(condition)) }
+  for (name, _) in probe.sets { all.push(:variable(name, none)) }
   all.filter_map(leaf => if leaf is :variable(name, _) { some(copy name) } else { none })
 }
 
-fn leaves_of(probe: Probe) -> List<Value> {
-  var all = probe.filters + probe.keys.map(key => key.value)
-  if probe.action is :histogram(value, _) | :set(_, value) { all.push(value) }
+fn leaves_of(probe: Asked) -> List<Value> {
+  var all = probe.filters + probe.keys
+  for (value, _) in probe.histograms { all.push(value) }
+  for (_, value) in probe.sets { all.push(value) }
   all.flat_map(value => leaves(value))
 }
 
