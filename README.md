@@ -55,7 +55,13 @@ Start with `on_entry(name)`, `on_return(name)`, `on_any_entry()` or `on_any_retu
 | `.keep_if(request, condition)` | Holds each event until the enclosing call of `request` returns, and then keeps or discards it. |
 | `.keep_if_slower(request, cycles)` | The same, keeping it if that call took longer than `cycles`. |
 
-Values come from `probes/values`: `argument(n)`, `return_value()`, `elapsed()`, `register(n)`, `load(address)`, `variable(name)`, `variable_or(name, initial)`, `function()`, `thread()`, `core()`, `depth()`, `time()`, `number(n)` and `choose(condition, a, b)`. They combine as in `load(argument(0).plus(8)).above(500).and_also(elapsed().at_least(90))`. A probe's program may have 256 steps, which is about one for each of those calls.
+Some calls can be repeated:
+- **`when`:** an event has to pass every filter. They're tried in the order given.
+- **`by`:** each adds a key, in the order given.
+- **`keep_if` and `keep_if_slower`:** an event is kept only if every condition is true of its request's return. They're tried in the order given, so an earlier one can guard a later one. The first that's false discards the event, and if one that's reached can't be worked out, the event is dropped for that reason. If they name different requests, `attach` refuses the probe.
+- **`room_for`:** the last one counts.
+
+Values come from `probes/values`: `argument(n)`, `return_value()`, `elapsed()`, `register(n)`, `load(address)`, `variable(name)`, `variable_or(name, initial)`, `function()`, `thread()`, `core()`, `depth()`, `time()`, `number(n)` and `choose(condition, a, b)`. They combine as in `load(argument(0).plus(8)).above(500).and_also(elapsed().at_least(90))`. A probe's program may have 256 steps, which is about one for each of those calls. Its conditions for keeping have another 256 between them.
 
 ## Reading the results
 `tracer.snapshot()` has a `Table` for each probe, and `tracer.detach(name)` returns a probe's last one. A table has `rows`, each with a `key`, a `count`, a `count_by_core` and perhaps a `histogram`, which `chart` draws. Its `ledger` says what became of the events:

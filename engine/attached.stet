@@ -1,12 +1,11 @@
 // A probe that has been compiled, and what it has gathered.
 
 import ../events { Event, Layout }
-import ../values { Value }
 import ./bytecode { Code, Outcome, Slots }
 import ./compiler
 import ./heap { block_bytes, text_bytes }
 import ./ledger { Fate, Ledger }
-import ./probe { Edge, Probe }
+import ./probe { Edge, Hold, Probe }
 import ./refusal { Refusal }
 import ./snapshot { Table }
 import ./threads { Thread }
@@ -38,13 +37,14 @@ internal fn plan_for(name: Str, probe: Probe, layout: Layout, take variables: Va
     fails Refusal {
   var results = probe.keys.map(key => key.value)
   if probe.action is :histogram(value, _) | :set(_, value) { results.push(value) }
-  if probe.action is :set(_, _) and (probe.keys.size > 0 or probe.hold is not none) {
+  if probe.action is :set(_, _) and (probe.keys.size > 0 or probe.holds.size > 0) {
     fail :setter_has_no_table
   }
 
+  request = request_of(probe.holds)
   sets = if probe.action is :set(target, _) { some(variables.number_for(target)) } else { none }
   code = compiler.compile(probe.edge, probe.filters, results, edit variables)
-  keep_filters: List<Value> = if probe.hold is some(hold) { [hold.keep_if] } else { [] }
+  keep_filters = probe.holds.map(hold => hold.keep_if)
   keep_code = compiler.compile(:on_return, keep_filters, [], edit variables)
 
   Plan {
@@ -54,7 +54,7 @@ internal fn plan_for(name: Str, probe: Probe, layout: Layout, take variables: Va
     code,
     variables: variables.into_used(),
     sets,
-    request: if probe.hold is some(hold) { function_number(hold.request, layout) } else { none },
+    request: if request is some(wanted) { function_number(wanted, layout) } else { none },
     keep_code,
     columns: probe.keys.map(key => Column {
       title: key.title,
@@ -67,6 +67,16 @@ internal fn plan_for(name: Str, probe: Probe, layout: Layout, take variables: Va
       scale: if probe.action is :histogram(_, scale) { scale } else { none },
     },
   }
+}
+
+// An event is judged once, at one return, so all of its conditions must be about that request.
+fn request_of(holds: [Hold]) -> Text? fails Refusal {
+  first = try holds.first()
+  if holds.first_where(hold => hold.request != first.request) is some(other) {
+    fail :different_requests(first.request, other.request)
+  }
+
+  first.request
 }
 
 fn function_number(name: Str, layout: Layout) -> Size fails Refusal {

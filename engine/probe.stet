@@ -19,7 +19,7 @@ pub data Probe {
   keys: List<Key> = [],
   max_groups: Count = 256,
   action: Action = :count,
-  hold: Hold? = none,
+  holds: List<Hold> = [],
 }
 
 // Adds a filter. They're tried in order, so an earlier one can guard a later one.
@@ -50,8 +50,10 @@ pub fn Probe.set(take self, variable: Str, take value: Value) -> Probe {
 
 // Holds each event until its request returns, and keeps it only if the condition is true of that
 // return. The request is the thread's outermost open call of the function with this name.
+// Conditions add up and are tried in order, as filters are. They must all name the same request.
 pub fn Probe.keep_if(take self, request: Str, take condition: Value) -> Probe {
-  Probe { ..self, hold: Hold { request, keep_if: condition } }
+  @holds.push(Hold { request, keep_if: condition })
+  self
 }
 
 // Keeps an event only if its request takes more than this many cycles.

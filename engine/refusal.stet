@@ -6,6 +6,7 @@ pub type Refusal =
   | only_on_return
   | too_many_variables
   | setter_has_no_table
+  | different_requests(Text, Text)
   | unknown_function(Text)
   | unknown_probe(Text)
   | repeated_probe(Text)
@@ -19,6 +20,8 @@ pub Refusal is Shown {
       :too_many_variables => "the probes would use more variables than Limits.variables"
       :setter_has_no_table =>
         "a probe that sets a variable has no table, so it can't have keys or hold events"
+      :different_requests(first, other) =>
+        "the conditions for keeping name different requests, {first} and {other}"
       :unknown_function(name) => "no function is named {name}"
       :unknown_probe(name) => "no probe is named {name}"
       :repeated_probe(name) => "a probe named {name} is already attached"
