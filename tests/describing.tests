@@ -1,9 +1,9 @@
 // What it means to give a probe the same part more than once.
 
-import probes { Probe, Refusal, Tracer, on_entry }
+import probes { Probe, Refusal, Tracer, on_entry, on_return }
 import probes/assembly { Function, link }
 import probes/machine { Machine }
-import probes/values { argument, number }
+import probes/values { argument, elapsed, number, variable }
 import probes/words { Memory }
 import ./rig { Rig }
 
@@ -90,4 +90,37 @@ test "the conditions for keeping share 256 steps" {
   // A last condition of 4 steps makes exactly 256.
   longest = watched_by(slow_conditions(84).keep_if("pay", argument(0).plus(1).equals(8)))
   expect fates(longest) == (3, 1, 2, 0)
+}
+
+test "two variables take a probe each" {
+  both = on_entry("pay").set("merchant", argument(0)).set("delay", argument(1))
+  expect refusal_of(both).contains("use a probe for each")
+
+  var rig = bank_rig()
+  rig.tracer.attach("merchant", on_entry("pay").set("merchant", argument(0)))
+  rig.tracer.attach("delay", on_entry("pay").set("delay", argument(1)))
+  reader = on_entry("bank").by("merchant", variable("merchant")).by("delay", variable("delay"))
+  rig.tracer.attach("p", reader)
+  rig.pay(payments)
+  expect rig.counts("p") == [[7, 100, 1], [7, 5000, 1], [8, 5000, 1]]
+}
+
+test "two histograms, or a histogram and a variable, are refused in any order" {
+  // With a key too, the message is still the one that says what to do.
+  start = each(on_return("pay"), on_return("pay").by("merchant", argument(0)))
+  probe = each(
+    start.histogram(elapsed()).histogram(argument(0)),
+    start.histogram(elapsed()).set("merchant", argument(0)),
+    start.set("merchant", argument(0)).histogram(elapsed()),
+  )
+
+  expect refusal_of(probe).contains("use a probe for each")
+}
+
+test "the last room that's given is the one that counts" {
+  grown = watched_by(by_merchant().room_for(1).room_for(2))
+  expect fates(grown) == (3, 3, 0, 0) and grown.counts("p") == [[7, 2], [8, 1]]
+
+  shrunk = watched_by(by_merchant().room_for(2).room_for(1))
+  expect fates(shrunk) == (3, 2, 0, 1) and shrunk.counts("p") == [[7, 2]]
 }
