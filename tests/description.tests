@@ -70,5 +70,7 @@ pub fn Description.asked(self) -> Asked {
 
 // Whether README.md says that attaching is refused.
 pub fn Asked.is_refused(self) -> Bool {
-  Set.of(@conditions.map(((request, _)) => request)).size > 1
+  requests = Set.of(@conditions.map(((request, _)) => request))
+  needs_table = @keys.size > 0 or @conditions.size > 0
+  requests.size > 1 or @histograms.size + @sets.size > 1 or (@sets.size > 0 and needs_table)
 }

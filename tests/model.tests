@@ -98,6 +98,14 @@ fn random_description(edit rng: Rng) -> Description {
     }
   }
 
+  // Now and then it asks for more, whether or not that goes with the rest.
+  for _ in 0..pick(edit rng, [0, 0, 0, 0, 0, 0, 1, 2]) {
+    is_set = rng.below(2) == 0
+    parts.push(
+      if is_set { random_set(edit rng, is_return) } else { random_histogram(edit rng, is_return) }
+    )
+  }
+
   rng.shuffle(edit parts)
   Description { edge: if is_return { :on_return } else { :on_entry }, function, parts }
 }
@@ -152,16 +160,16 @@ test "the tracer agrees with the plain one, keeps to its allowance, and changes 
     if plain.probes.has(name) { expect_same(tracer.detach(name), plain.detach(name), 0) }
 
     if rng.below(5) > 0 {
-      description = random_description(edit rng)
-      asked = description.asked()
-      if asked.is_refused() {
+      var description = random_description(edit rng)
+      while description.asked().is_refused() {
         used = tracer.allowance.used
         expect tracer.attach(name, description.build()) fails _
         expect tracer.allowance.used == used
-      } else {
-        tracer.attach(name, description.build())
-        plain.attach(name, asked)
+        description = random_description(edit rng)
       }
+
+      tracer.attach(name, description.build())
+      plain.attach(name, description.asked())
     }
 
     function = pick(edit rng, names)
