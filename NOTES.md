@@ -14,6 +14,7 @@ SPEC.md is a brief, so these were decided here.
 5. The tracer never holds more memory than I allowed, however busy the program gets.
 6. A probe can't hang the program: it's short, and has no loops.
 7. A snapshot's totals are exactly those of all the cores together, and taking one disturbs nothing.
+8. Every filter, key, histogram, variable and condition for keeping that I give a probe takes effect, or attaching is refused and nothing changes.
 
 ## Other rules that a user would notice
 - An event whose filter can't be worked out counts as matched and dropped, since it might have matched.

@@ -61,6 +61,8 @@ Some calls can be repeated:
 - **`keep_if` and `keep_if_slower`:** an event is kept only if every condition is true of its request's return. They're tried in the order given, so an earlier one can guard a later one. The first that's false discards the event, and if one that's reached can't be worked out, the event is dropped for that reason. If they name different requests, `attach` refuses the probe.
 - **`room_for`:** the last one counts.
 
+`histogram` and `set` can't be repeated. A probe may have one histogram, or set one variable, or neither, and `attach` refuses one that asks for more. Use a probe for each. A probe that sets a variable has no table, so it's also refused if it has keys or conditions for keeping.
+
 Values come from `probes/values`: `argument(n)`, `return_value()`, `elapsed()`, `register(n)`, `load(address)`, `variable(name)`, `variable_or(name, initial)`, `function()`, `thread()`, `core()`, `depth()`, `time()`, `number(n)` and `choose(condition, a, b)`. They combine as in `load(argument(0).plus(8)).above(500).and_also(elapsed().at_least(90))`. A probe's program may have 256 steps, which is about one for each of those calls. Its conditions for keeping have another 256 between them.
 
 ## Reading the results

@@ -5,7 +5,7 @@ import ./bytecode { Code, Outcome, Slots }
 import ./compiler
 import ./heap { block_bytes, text_bytes }
 import ./ledger { Fate, Ledger }
-import ./probe { Edge, Hold, Probe }
+import ./probe { Action, Edge, Hold, Probe }
 import ./refusal { Refusal }
 import ./snapshot { Table }
 import ./threads { Thread }
@@ -35,14 +35,17 @@ internal data Plan {
 
 internal fn plan_for(name: Str, probe: Probe, layout: Layout, take variables: Variables) -> Plan
     fails Refusal {
+  if probe.actions.size > 1 { fail :too_many_actions }
+  action: read Action? = probe.actions.first()
+
   var results = probe.keys.map(key => key.value)
-  if probe.action is :histogram(value, _) | :set(_, value) { results.push(value) }
-  if probe.action is :set(_, _) and (probe.keys.size > 0 or probe.holds.size > 0) {
+  if action is some(:histogram(value, _) | :set(_, value)) { results.push(value) }
+  if action is some(:set(_, _)) and (probe.keys.size > 0 or probe.holds.size > 0) {
     fail :setter_has_no_table
   }
 
   request = request_of(probe.holds)
-  sets = if probe.action is :set(target, _) { some(variables.number_for(target)) } else { none }
+  sets = if action is some(:set(target, _)) { some(variables.number_for(target)) } else { none }
   code = compiler.compile(probe.edge, probe.filters, results, edit variables)
   keep_filters = probe.holds.map(hold => hold.keep_if)
   keep_code = compiler.compile(:on_return, keep_filters, [], edit variables)
@@ -64,7 +67,7 @@ internal fn plan_for(name: Str, probe: Probe, layout: Layout, take variables: Va
       cores: layout.cores,
       key_width: probe.keys.size,
       max_groups: if probe.keys.is_empty() { 1 } else { probe.max_groups },
-      scale: if probe.action is :histogram(_, scale) { scale } else { none },
+      scale: if action is some(:histogram(_, scale)) { scale } else { none },
     },
   }
 }

@@ -7,18 +7,19 @@ import ./histogram { Scale }
 pub type Edge = on_entry | on_return
 pub data Key { title: Text, value: Value }
 
-pub type Action = count | histogram(Value, Scale) | set(Text, Value)
+pub type Action = histogram(Value, Scale) | set(Text, Value)
 
 pub data Hold { request: Text, keep_if: Value }
 
-// A probe with no function fires on all of them.
+// A probe with no function fires on all of them, and one with no action counts its events. It has
+// all that it was asked for, even parts that don't go together, so that `attach` can refuse those.
 pub data Probe {
   edge: Edge,
   function: Text?,
   filters: List<Value> = [],
   keys: List<Key> = [],
   max_groups: Count = 256,
-  action: Action = :count,
+  actions: List<Action> = [],
   holds: List<Hold> = [],
 }
 
@@ -34,18 +35,22 @@ pub fn Probe.by(take self, title: Str, take value: Value) -> Probe {
   self
 }
 
-// Sets how many rows the table has room for. Once it's full, events with new keys are dropped.
+// Sets how many rows the table has room for. Once it's full, events with new keys are dropped. If
+// it's given twice, the last one counts.
 pub fn Probe.room_for(take self, max_groups: Count) -> Probe { Probe { ..self, max_groups } }
 
-// Keeps a histogram of a value in each row, with its exact minimum, maximum and sum.
+// Keeps a histogram of a value in each row, with its exact minimum, maximum and sum. A probe may
+// have one histogram, or set one variable.
 pub fn Probe.histogram(take self, take value: Value, scale: Scale = :powers_of_two) -> Probe {
-  Probe { ..self, action: :histogram(value, scale) }
+  @actions.push(:histogram(value, scale))
+  self
 }
 
 // Sets a variable of the thread, and keeps no table. If such an event is dropped, the variable's
 // value is lost until it's next set, and events that read it are dropped too.
 pub fn Probe.set(take self, variable: Str, take value: Value) -> Probe {
-  Probe { ..self, action: :set(variable, value) }
+  @actions.push(:set(variable, value))
+  self
 }
 
 // Holds each event until its request returns, and keeps it only if the condition is true of that

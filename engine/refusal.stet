@@ -5,6 +5,7 @@ pub type Refusal =
   | too_long
   | only_on_return
   | too_many_variables
+  | too_many_actions
   | setter_has_no_table
   | different_requests(Text, Text)
   | unknown_function(Text)
@@ -18,6 +19,8 @@ pub Refusal is Shown {
       :too_long => "the probe would take more than {max_steps} steps"
       :only_on_return => "a probe on an entry can't know how the call ends"
       :too_many_variables => "the probes would use more variables than Limits.variables"
+      :too_many_actions =>
+        "a probe can have only one histogram or set one variable, so use a probe for each"
       :setter_has_no_table =>
         "a probe that sets a variable has no table, so it can't have keys or hold events"
       :different_requests(first, other) =>
