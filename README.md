@@ -89,8 +89,9 @@ On one core of the development machine, bench/main.stet takes about 24 ns an eve
 - A ledger always adds up, and its drops by reason add up to its drops. That every matching event reaches the ledger, with the right fate, is only tested.
 - Settling a held event changes the table only if the verdict was to keep it. Finding the request and reaching the verdict are only tested.
 - The bytes that are charged never exceed the allowance, and a refused `attach` changes nothing. That the charges cover the memory really used is only tested, against the standard library's estimate.
+- `attach` refuses a probe that has more than one histogram or variable to set, or whose conditions for keeping name different requests. That the parts of an accepted probe all take effect is only tested.
 - A value goes in a bucket that starts at or below it, and the next bucket starts above it.
 
-**Only tested:** the compiler of probes, the pairing of entries with returns, variables, the merging of cores, printing, and the machine itself. tests/model.tests runs random recursive programs on several threads while random probes come and go. It compares every row and ledger with a plain tracer's, and the watched machine with an unwatched one.
+**Only tested:** the compiler of probes, the pairing of entries with returns, variables, the merging of cores, printing, and the machine itself. tests/model.tests runs random recursive programs on several threads while random probes come and go. Their parts are repeated and come in any order. It compares every row, ledger and refusal with those of a plain tracer, which reads the calls that described each probe, and the watched machine with an unwatched one.
 
 **Checked at run time:** an event whose core or function isn't in the tracer's layout panics.

@@ -35,6 +35,22 @@ internal data Plan {
 
 internal fn plan_for(name: Str, probe: Probe, layout: Layout, take variables: Variables) -> Plan
     fails Refusal {
+  // No histogram or variable is left out of the plan, and no condition is tried on the wrong call.
+  claim if succeeds {
+    every wanted in probe.actions {
+      match wanted {
+        :histogram(_, scale) => result.shape.scale == scale and result.sets is none
+        :set(_, _) => result.sets is not none
+      }
+    }
+  }
+
+  claim if succeeds {
+    every hold in probe.holds {
+      result.request is some(judged) and layout.functions[judged] == hold.request
+    }
+  }
+
   if probe.actions.size > 1 { fail :too_many_actions }
   action: read Action? = probe.actions.first()
 

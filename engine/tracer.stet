@@ -49,6 +49,8 @@ pub fn Tracer.new(layout: Layout, allowance: Size, limits: Limits = Limits {}) -
 pub fn Tracer.attach(edit self, name: Str, probe: Probe) fails Refusal {
   claim if fails { identical(self, old self) }
   claim @allowance.total == old @allowance.total
+  claim if probe.actions.size > 1 { fails }
+  claim if probe.holds.any(hold => hold.request != probe.holds[0].request) { fails }
 
   if @position_of(name) is not none { fail :repeated_probe(name) }
   in_use = @probes.flat_map(other => other.plan.variables)
