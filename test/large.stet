@@ -77,9 +77,18 @@ fn very_long_filter() {
   fail Wrong { what: "a filter of a million steps" }
 }
 
+fn very_many_conditions() {
+  var tracer = Tracer(Machine(link(functions), Memory(0)).layout(), 1 << 20)
+  var probe = on_entry("leaf")
+  for _ in 0..1_000_000 { probe = probe.keep_if_slower("repeat", 1) }
+  tracer.attach("many", probe) catch Refusal.too_long { return }
+  fail Wrong { what: "a million conditions for keeping" }
+}
+
 fn main() {
   more_keys_than_room()
   deepest_recursion()
   many_threads()
   very_long_filter()
+  very_many_conditions()
 }
