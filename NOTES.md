@@ -1,10 +1,7 @@
 # Notes
 
 ## Open questions
-SPEC.md is a brief, so these were decided here.
-- **What is a request?** Here it's the outermost call of a function that the probe names, on one thread. A request that hops between threads isn't followed.
-- **What does keeping an event mean?** Here it goes into its probe's counts or histogram. There's no separate log of events, but grouping by the time gives a row for each one.
-- **Do snapshots count against the allowance?** Here they don't, since they belong to the caller.
+- **What if a probe is attached in the middle of a recursive request?** A call is remembered only if some probe needed it when it was entered, so the outermost call may be unknown. An inner call is then taken as the request, and rule 4 holds of that call. To know better, the tracer would have to follow every call, with or without probes.
 
 ## Rules that must always hold
 1. Watching my program never changes what it does, even if a probe reads a bad address.
@@ -17,11 +14,12 @@ SPEC.md is a brief, so these were decided here.
 8. Every filter, key, histogram, variable and condition for keeping that I give a probe takes effect, or attaching is refused and nothing changes.
 
 ## Other rules that a user would notice
+- A request is the outermost call of the function that the probe names, on one thread. A request that hops between threads isn't followed.
+- A kept event goes into its probe's counts or histogram. There's no separate log of events, but grouping by the time gives a row for each one.
 - An event whose filter can't be worked out counts as matched and dropped, since it might have matched.
 - Probes at the same place fire in the order that they were attached. Held events are judged after the probes on their request's return have fired.
 - A table's keys are shared by the cores, so a row is never partly counted because the table was full. The first keys to arrive get the rows.
 - A kept event counts on the core where its request returned.
-- A call is remembered only if some probe needed it when it was entered. So if a probe is attached in the middle of a recursive request, an inner call may be taken as the request.
 - An event that would be held outside any remembered request is dropped, and not discarded, since its request may have begun before the probe did.
 - Events that are still held when their thread crashes or their probe is detached are dropped.
 - A variable lasts while any attached probe names it, and starts unset in each new thread. If a change to it is dropped, reading it drops the event until it's set again.
