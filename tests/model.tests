@@ -154,7 +154,8 @@ test "the tracer agrees with the plain one, keeps to its allowance, and changes 
     held_words: pick(edit rng, [0, 12, 200, 200]),
   }
 
-  var tracer = Tracer(watched.layout(), 1 << 20, limits), plain = Plain(names, limits)
+  // This fits 8 of the largest probes, whose histograms take about 450 KB with the default room.
+  var tracer = Tracer(watched.layout(), 8 << 20, limits), plain = Plain(names, limits)
   for _ in 0..20 {
     name = "probe {rng.below(8)}"
     if plain.probes.has(name) { expect_same(tracer.detach(name), plain.detach(name), 0) }
