@@ -19,6 +19,7 @@ internal fn Allowance.reserve(edit self, bytes: i128) fails Refusal {
 
 internal fn Allowance.release(edit self, bytes: i128) {
   require 0 <= bytes <= @used
+  claim @total == old @total and @used == old @used - bytes
 
   @used -= Int(bytes)
 }

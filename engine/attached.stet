@@ -114,13 +114,14 @@ internal fn Plan.bytes_needed(self, layout: Layout) -> i128 {
 
 internal type Attached {
   internal readonly plan: Plan,
+  internal readonly charge: Size,  // The bytes that were taken from the allowance for it.
   totals: Totals,
   ledger: Ledger,
   verdict: Outcome = :rejected,  // What `judge` made of the request that's now returning.
 }
 
-internal fn Attached.new(take plan: Plan) -> Attached {
-  Attached { totals: Totals(plan.shape), ledger: ledger.new(), plan }
+internal fn Attached.new(take plan: Plan, charge: Size) -> Attached {
+  Attached { totals: Totals(plan.shape), ledger: ledger.new(), plan, charge }
 }
 
 // `position` is this probe's own, in the tracer's list.

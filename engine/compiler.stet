@@ -36,6 +36,7 @@ internal fn compile(
 
 fn Compiler.add_value(edit self, value: Value, slot: u8) {
   max_depth max_steps  // Each level takes at least one step.
+  claim never fails Refusal.over_allowance(_, _)
 
   match value {
     :number(number) => @add(:number(slot, number))

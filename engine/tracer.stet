@@ -24,7 +24,10 @@ pub type Tracer {
   slots: Slots,
   next_sequence: Int? = none,
   missed_events: Int = 0,
+  base_bytes: ProofOnly<Size>,  // What was charged before any probe was attached.
 }
+  // Each attached probe is charged for once, and no other is.
+  claim @allowance.used == @base_bytes + @probes.sum(probe => probe.charge)
 
 // The allowance is in bytes. It fails if that's too little for a tracer with no probes.
 pub fn Tracer.new(layout: Layout, allowance: Size, limits: Limits = Limits {}) -> Tracer
@@ -36,6 +39,7 @@ pub fn Tracer.new(layout: Layout, allowance: Size, limits: Limits = Limits {}) -
   Tracer {
     layout,
     limits,
+    base_bytes: proof_only(budget.used),
     allowance: budget,
     probes: [],
     sites: make_sites(layout.functions.size, []),
@@ -48,14 +52,23 @@ pub fn Tracer.new(layout: Layout, allowance: Size, limits: Limits = Limits {}) -
 // fire in the order that they were attached.
 pub fn Tracer.attach(edit self, name: Str, probe: Probe) fails Refusal {
   claim if fails { identical(self, old self) }
-  claim @allowance.total == old @allowance.total
+  claim @allowance.total == old @allowance.total and @base_bytes == old @base_bytes
+  claim if succeeds {
+    @probes.last() is some(added)
+      and identical(@probes, old @probes + [added])
+      and @allowance.used == old @allowance.used + added.charge
+  }
+
+  claim if fails :over_allowance(needed, _) { @allowance.used + needed > @allowance.total }
+
   claim if probe.actions.size > 1 { fails }
   claim if probe.holds.any(hold => hold.request != probe.holds[0].request) { fails }
 
   if @position_of(name) is not none { fail :repeated_probe(name) }
   in_use = @probes.flat_map(other => other.plan.variables)
   plan = plan_for(name, probe, @layout, Variables(in_use, @limits.variables))
-  @allowance.reserve(plan.bytes_needed(@layout))
+  charge = plan.bytes_needed(@layout)
+  @allowance.reserve(charge)
 
   // A new variable may have the number of one whose probes were detached.
   for variable in plan.variables {
@@ -63,17 +76,26 @@ pub fn Tracer.attach(edit self, name: Str, probe: Probe) fails Refusal {
     for edit thread in @threads { thread.set_variable(variable.number, :unset) }
   }
 
-  @probes.push(Attached(plan))
+  @probes.push(Attached(plan, Int(charge)))
   @rewire()
 }
 
 // Removes a probe, gives its memory back, and returns its final results. Events that it was
 // still holding are reported as dropped.
 pub fn Tracer.detach(edit self, name: Str) -> ignorable Table fails Refusal {
+  spec found = (old self).position_of(name)
+
+  claim fails == (found is none)
+  claim if fails { identical(self, old self) }
+  claim @allowance.total == old @allowance.total and @base_bytes == old @base_bytes
+  claim if found is some(at) {
+    @allowance.used == old @allowance.used - (old @probes)[at].charge
+  }
+
   position = @position_of(name) else fail :unknown_probe(name)
   var probe = @probes.remove(position)
   for edit thread in @threads { thread.remove_probe(position, () => probe.abandon()) }
-  @allowance.release(probe.plan.bytes_needed(@layout))
+  @allowance.release(probe.charge)
   @rewire()
   probe.table(@layout)
 }
