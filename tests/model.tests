@@ -1,7 +1,7 @@
 // Random programs run on several threads and cores while random probes come and go.
 
 import bytes
-import probes { Limits, Reason, Table, Tracer }
+import probes { Limits, Reason, Refusal, Table, Tracer }
 import random { Rng }
 import probes/assembly { Function, Instruction, link }
 import probes/machine { Machine, Options }
@@ -139,6 +139,14 @@ fn expect_same(real: Table, plain: PlainProbe, held: Int) {
   }
 }
 
+fn expect_same_tables(tracer: Tracer, plain: Plain) {
+  tables = tracer.snapshot().tables
+  expect tables.map(each => each.name) == plain.probes.keys()
+  for each in tables {
+    expect_same(each, plain.probes[each.name], plain.held(each.name))
+  }
+}
+
 test "the tracer agrees with the plain one, keeps to its allowance, and changes nothing" (
   seed: u32,
 ) {
@@ -191,10 +199,53 @@ test "the tracer agrees with the plain one, keeps to its allowance, and changes 
 
     expect seen == unseen and watched.memory == alone.memory
     expect bytes.memory_size(tracer) is some(size) and size <= tracer.allowance.used
-    tables = tracer.snapshot().tables
-    expect tables.map(each => each.name) == plain.probes.keys()
-    for each in tables {
-      expect_same(each, plain.probes[each.name], plain.held(each.name))
+    expect_same_tables(tracer, plain)
+  }
+}
+
+// What a probe is charged when it's the only one.
+fn price_of(name: Str, description: Description, empty: Tracer) -> Int {
+  var tracer = copy empty
+  tracer.attach(name, description.build())
+  tracer.allowance.used - empty.allowance.used
+}
+
+test "a probe is refused just when it doesn't fit, and detaching makes room again" (seed: u32) {
+  var rng = random.new(seed)
+  var watched =
+    Machine(link(names.map(name => random_function(edit rng, name))), Memory(4, base: 0))
+  limits = Limits { threads: 4 }
+  roomy = Tracer(watched.layout(), 8 << 20, limits)
+
+  // A probe takes from 1.5 to 600 KB, so this has room for only a few.
+  room = rng.below(pick(edit rng, [8000, 40_000, 800_000]))
+  var tracer = Tracer(watched.layout(), roomy.allowance.used + room, limits)
+  var plain = Plain(names, limits), prices = Map<Text, Int>()
+  for _ in 0..30 {
+    name = "probe {rng.below(8)}"
+    description = random_description(edit rng)
+    if prices.swap_remove(name) is not none {
+      expect_same(tracer.detach(name), plain.detach(name), 0)
+    } else if not description.asked().is_refused() {
+      (price, free) = (price_of(name, description, roomy), room - prices.values().sum())
+      if price > free {
+        expect tracer.attach(name, description.build()) fails Refusal.over_allowance(needed, left)
+          and (needed == price and left == free)
+      } else {
+        tracer.attach(name, description.build())
+        plain.attach(name, description.asked())
+        prices[name] = price
+      }
     }
+
+    watched.spawn(pick(edit rng, names), [rng.below(4), rng.below(6)])
+    watched.run_until(watched.now + rng.below(150), event => {
+      tracer.observe(event)
+      plain.observe(event)
+    })
+
+    expect tracer.allowance.used == roomy.allowance.used + prices.values().sum()
+    expect bytes.memory_size(tracer) is some(size) and size <= tracer.allowance.used
+    expect_same_tables(tracer, plain)
   }
 }
