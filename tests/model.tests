@@ -4,6 +4,7 @@ import bytes
 import probes { Limits, Reason, Refusal, Table, Tracer }
 import random { Rng }
 import probes/assembly { Function, Instruction, link }
+import probes/events { Layout }
 import probes/machine { Machine, Options }
 import probes/values {
   Value, argument, choose, elapsed, load, number, register, variable, variable_or,
@@ -11,6 +12,7 @@ import probes/values {
 import probes/words { Memory }
 import ./description { Description, Part }
 import ./plain { Plain, PlainProbe }
+import ./unruly { Unruly }
 
 const names: List<Text> = ["f", "g", "h"]
 
@@ -110,6 +112,14 @@ fn random_description(edit rng: Rng) -> Description {
   Description { edge: if is_return { :on_return } else { :on_entry }, function, parts }
 }
 
+fn random_limits(edit rng: Rng) -> Limits {
+  Limits {
+    threads: pick(edit rng, [0, 2, 9, 9, 9]),
+    open_calls: pick(edit rng, [0, 2, 8, 8, 8]),
+    held_words: pick(edit rng, [0, 12, 200, 200]),
+  }
+}
+
 fn expect_same(real: Table, plain: PlainProbe, held: Int) {
   ledger = real.ledger
   expect ledger.matched == plain.matched and ledger.counted == plain.samples.size + plain.sets
@@ -140,6 +150,7 @@ fn expect_same(real: Table, plain: PlainProbe, held: Int) {
 }
 
 fn expect_same_tables(tracer: Tracer, plain: Plain) {
+  expect tracer.snapshot().missed_events == plain.missed
   tables = tracer.snapshot().tables
   expect tables.map(each => each.name) == plain.probes.keys()
   for each in tables {
@@ -156,11 +167,7 @@ test "the tracer agrees with the plain one, keeps to its allowance, and changes 
   var watched = Machine(program, Memory(4, base: 0), options)
   var alone = Machine(program, Memory(4, base: 0), options)
 
-  limits = Limits {
-    threads: pick(edit rng, [0, 2, 9, 9, 9]),
-    open_calls: pick(edit rng, [0, 2, 8, 8, 8]),
-    held_words: pick(edit rng, [0, 12, 200, 200]),
-  }
+  limits = random_limits(edit rng)
 
   // This fits 8 of the largest probes, whose histograms take about 450 KB with the default room.
   var tracer = Tracer(watched.layout(), 8 << 20, limits), plain = Plain(names, limits)
@@ -246,6 +253,42 @@ test "a probe is refused just when it doesn't fit, and detaching makes room agai
 
     expect tracer.allowance.used == roomy.allowance.used + prices.values().sum()
     expect bytes.memory_size(tracer) is some(size) and size <= tracer.allowance.used
+    expect_same_tables(tracer, plain)
+  }
+}
+
+test "the tracers agree when calls are unwound, events are missed and the machine is put back" (
+  seed: u32,
+) {
+  var rng = random.new(seed)
+  limits = random_limits(edit rng)
+  var tracer = Tracer(Layout { functions: names, cores: 2 }, 8 << 20, limits)
+  var plain = Plain(names, limits), simulator = Unruly {}, saved = Unruly {}
+  for _ in 0..30 {
+    name = "probe {rng.below(8)}"
+    description = random_description(edit rng)
+    if plain.probes.has(name) { expect_same(tracer.detach(name), plain.detach(name), 0) }
+    if not description.asked().is_refused() {
+      tracer.attach(name, description.build())
+      plain.attach(name, description.asked())
+    }
+
+    match rng.below(12) {
+      0 | 1 => for _ in 0..=rng.below(6) {
+        simulator.step(edit rng, _ => {})
+      }
+      2 => saved = simulator
+      3 => simulator = saved
+      else => {}
+    }
+
+    for _ in 0..=rng.below(30) {
+      simulator.step(edit rng, event => {
+        tracer.observe(event)
+        plain.observe(event)
+      })
+    }
+
     expect_same_tables(tracer, plain)
   }
 }

@@ -34,6 +34,8 @@ pub type Plain {
   limits: Limits,
   threads: Map<Int, Thread>,
   pub readonly probes: Map<Text, PlainProbe>,
+  last_sequence: Int? = none,
+  pub readonly missed: Int = 0,
 }
 
 pub fn Plain.new(functions: [Text], limits: Limits) -> Plain {
@@ -62,10 +64,17 @@ pub fn Plain.held(self, name: Str) -> Int {
 }
 
 pub fn Plain.observe(edit self, event: Event) {
+  if @last_sequence is some(last) and event.sequence != last + 1 {
+    @missed += max(event.sequence - last - 1, 0)
+    @forget_threads()
+  }
+
+  @last_sequence = event.sequence
   name = copy @functions[event.function]
   match event.kind {
     :thread_started => @threads[event.thread] = Thread {}
     :entered => {
+      @set_stack_size(event.thread, event.depth)
       is_remembered =
         @lack_of_room(event) is none and @probes.any((_, each) => follows(each.probe, name))
       call = Call {
@@ -79,13 +88,29 @@ pub fn Plain.observe(edit self, event: Event) {
       @fire_all(event)
     }
     :returned(_) => {
+      @set_stack_size(event.thread, event.depth + 1)
       @fire_all(event)
       for waiting in copy @innermost(event).waiting { @judge(waiting, event) }
       @threads[event.thread].stack.pop()
     }
-    :thread_ended => for call in @threads[event.thread].stack.take() {
-      for waiting in call.waiting { @probes[waiting.probe].drops.push(:never_judged) }
-    }
+    :thread_ended => @set_stack_size(event.thread, 0)
+  }
+}
+
+// Removes the calls that ended unseen, and adds those that began unseen.
+fn Plain.set_stack_size(edit self, thread: Int, size: Int) {
+  edit stack = @threads.get_or_insert(thread, Thread {}).stack
+  stack.grow_to(size, Call { name: "", entered_at: 0, arguments: [], is_remembered: false })
+  for call in stack.split_off(size) {
+    for waiting in call.waiting { @probes[waiting.probe].drops.push(:never_judged) }
+  }
+}
+
+fn Plain.forget_threads(edit self) {
+  named = @probes.values().flat_map(each => variables_of(each.probe))
+  for thread in 0..@limits.threads {
+    @set_stack_size(thread, 0)
+    for variable in named { @threads[thread].variables[variable] = none }
   }
 }
 
