@@ -32,13 +32,21 @@ pub type Ledger {
 
 pub fn Ledger.dropped_for(self, reason: Reason) -> Int { @drops[Int(reason)] }
 
+// One more event has matched, and has this fate and no other. A drop is under its own reason.
+internal spec fn Ledger.has_added(self, before: Ledger, fate: Fate) -> Bool {
+  @matched == before.matched + 1
+    and @counted == before.counted + Int(fate is :counted)
+    and @discarded == before.discarded + Int(fate is :discarded)
+    and @held == before.held + Int(fate is :held)
+    and every reason: Reason {
+      @dropped_for(reason) == before.dropped_for(reason) + Int(fate == :dropped(reason))
+    }
+}
+
 internal fn new() -> Ledger { Ledger {} }
 
 internal fn Ledger.add(edit self, fate: Fate) {
-  claim @matched == old @matched + 1
-  claim @counted == old @counted + Int(fate is :counted)
-  claim @discarded == old @discarded + Int(fate is :discarded)
-  claim @held == old @held + Int(fate is :held)
+  claim @has_added(old self, fate)
 
   @matched += 1
   match fate {
@@ -59,6 +67,9 @@ internal fn Ledger.settle(edit self, fate: Fate) {
   claim @counted == old @counted + Int(fate is :counted)
   claim @discarded == old @discarded + Int(fate is :discarded)
   claim @held == old @held - Int(fate is not :held)
+  claim every reason: Reason {
+    @dropped_for(reason) == (old self).dropped_for(reason) + Int(fate == :dropped(reason))
+  }
 
   @held -= 1
   @matched -= 1
