@@ -5,6 +5,7 @@ import ../events { Count }
 import ./groups { Groups }
 import ./heap { block_bytes }
 import ./histogram { Histogram, Scale }
+import ./samples { Sample, are_rows_of, cores_add_up, is_row_of, on_core, rows_add_up, with_key }
 
 // Without a scale, the events are only counted.
 pub data Shape { cores: Count, key_width: Size, max_groups: Count, scale: Scale? = none }
@@ -14,7 +15,7 @@ type Summary { min: Int = Int.max_value(), max: Int = Int.min_value(), sum: i128
 const summary_bytes = 32
 
 pub type Totals {
-  shape: Shape,
+  pub readonly shape: Shape,
   groups: Groups,
 
   // These have a cell for each core and group: all of the first core's, then the second's, and so
@@ -22,6 +23,43 @@ pub type Totals {
   counts: List<Int>,
   summaries: List<Summary>,
   buckets: List<Int>,
+
+  pub readonly samples: ProofOnly<List<Sample>>,  // Every event that has been added.
+}
+  claim @groups.capacity == @shape.max_groups and @groups.width == @shape.key_width
+  claim every sample in @samples {
+    0 <= sample.core < @shape.cores and @groups.known.has(sample.key)
+  }
+  claim every key in @groups.known { with_key(@samples, key).size > 0 }
+
+  // Each cell counts the events of one core and one key.
+  claim @counts.size == @shape.cores * @shape.max_groups
+  claim every core in 0..@shape.cores {
+    every group in 0..@shape.max_groups {
+      @counts.get(cell_of(@shape, core, group)) == @samples_in(core, group).size
+    }
+  }
+
+spec fn cell_of(shape: Shape, core: Int, group: Int) -> Int { core * shape.max_groups + group }
+
+spec fn Totals.samples_in(self, core: Int, group: Int) -> [Sample] {
+  key = @groups.known.get(group) else return []
+  on_core(with_key(@samples, key), core)
+}
+
+// The keys that have rows, in the order that they arrived.
+pub spec fn Totals.keys(self) -> [List<Int>] { @groups.known }
+
+pub spec fn Totals.has_room_for(self, key: [Int]) -> Bool {
+  @keys().has(key) or @keys().size < @shape.max_groups
+}
+
+pub spec fn Shape.sample(self, core: Int, results: [Int]) -> Sample {
+  Sample {
+    core,
+    key: results[..min(@key_width, results.size)],
+    value: if @scale is none { 0 } else { results.get(@key_width) else 0 },
+  }
 }
 
 // The events that had one key.
@@ -44,6 +82,8 @@ pub fn Shape.bytes_needed(self) -> i128 {
 pub fn Shape.result_count(self) -> Size { @key_width + Int(@scale is not none) }
 
 pub fn Totals.new(shape: Shape) -> Totals {
+  claim result.shape == shape and result.samples.is_empty()
+
   cells = shape.cores * shape.max_groups
   Totals {
     shape,
@@ -55,15 +95,34 @@ pub fn Totals.new(shape: Shape) -> Totals {
     } else {
       []
     },
+    samples: proof_only([]),
   }
 }
 
 // Adds an event, given its probe's results, which are its key and then any histogram's value.
 // Returns false if there's no room for its key.
 pub inline fn Totals.add(edit self, core: Size, results: [Int]) -> Bool {
+  require core < @shape.cores
+  spec sample = (old @shape).sample(core, results)
+
+  claim result == (old self).has_room_for(sample.key)
+  claim @samples == if result { old @samples + [sample] } else { old @samples }
+  claim @shape == old @shape
+
+  spec before = self
   group = @groups.find_or_add(results[..@shape.key_width]) else return false
-  cell = @cell(core, group)
+  cell = @shape.cell(core, group)
   @counts[cell] += 1
+  @samples = proof_only(@samples + [sample])
+  proof positions_differ(@shape.cores, @shape.max_groups, core, group)
+  prove every other_core in 0..@shape.cores {
+    every other in 0..@shape.max_groups {
+      @samples_in(other_core, other)
+        == before.samples_in(other_core, other)
+          + if other_core == core and other == group { [sample] } else { [] }
+    }
+  }
+
   if @shape.scale is some(scale) {
     value = results[@shape.key_width]
     @summaries[cell].merge(Summary { min: value, max: value, sum: value })
@@ -79,17 +138,32 @@ inline fn Summary.merge(edit self, other: Summary) {
   @sum += other.sum
 }
 
-fn Totals.cell(self, core: Size, group: Size) -> Size { core * @shape.max_groups + group }
+fn Shape.cell(self, core: Size, group: Size) -> Size { core * @max_groups + group }
 
 // Merges the cores. The busiest group comes first, and ties are in order of key.
 pub fn Totals.rows(self) -> List<Row> {
+  claim are_rows_of(result, @samples, @shape.cores)
+
   var rows = List.filled_by(@groups.size, group => @row(group))
+  prove every group in 0..rows.size { rows[group].key == @keys()[group] }
+  prove rows.map(row => row.key) == @keys()
+  prove every row in rows { is_row_of(row, with_key(@samples, row.key), @shape.cores) }
+  proof rows_add_up(@samples, rows)
+  prove every sample in @samples { rows.any(row => row.key == sample.key) }
+  prove rows.sum(row => row.count) == @samples.size
+  prove every key in @keys() { rows.count(row => row.key == key) == 1 }
+  prove are_rows_of(rows, @samples, @shape.cores)
   rows.sort_by(row => (-row.count, row.key[..]))
   rows
 }
 
 fn Totals.row(self, group: Size) -> Row {
-  count_by_core = List.filled_by(@shape.cores, core => @counts[@cell(core, group)])
+  proved require group < @groups.size
+  claim result.key == @keys()[group]
+  claim is_row_of(result, with_key(@samples, result.key), @shape.cores)
+
+  count_by_core = List.filled_by(@shape.cores, core => @counts[@shape.cell(core, group)])
+  proof cores_add_up(with_key(@samples, @keys()[group]), count_by_core)
   Row {
     key: copy @groups.key(group),
     count: count_by_core.sum(),
@@ -100,7 +174,7 @@ fn Totals.row(self, group: Size) -> Row {
 
 fn Totals.histogram(self, group: Size) -> Histogram? {
   scale = try @shape.scale
-  cells = List.filled_by(@shape.cores, core => @cell(core, group))
+  cells = List.filled_by(@shape.cores, core => @shape.cell(core, group))
   var all = Summary {}
   for cell in cells { all.merge(@summaries[cell]) }
 
@@ -111,4 +185,14 @@ fn Totals.histogram(self, group: Size) -> Histogram? {
   }
 
   histogram
+}
+
+// In a grid that's laid out row by row, each place has a position of its own.
+proof fn positions_differ(rows: Int, width: Int, row: Int, column: Int) {
+  require 0 <= column < width
+  claim every other_row in 0..rows {
+    every other in 0..width {
+      if other_row * width + other == row * width + column { other_row == row and other == column }
+    }
+  }
 }
