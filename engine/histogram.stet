@@ -39,10 +39,24 @@ internal fn Scale.bucket_count(self) -> Size {
   }
 }
 
+// Whether a value belongs in the bucket at this position.
+internal spec fn Scale.has(self, position: Int, value: Int) -> Bool {
+  match self {
+    :powers_of_two => if position <= 1 {
+      if position == 1 { value == 0 } else { value < 0 }
+    } else {
+      1 << (position - 2) <= value < 1 << (position - 1)
+    }
+    :linear(low, step, count) => (position == 0 or low + step * (position - 1) <= value)
+      and (position == count + 1 or value < low + step * position)
+  }
+}
+
 internal inline fn Scale.bucket_of(self, value: Int) -> Size {
   claim result < @bucket_count()
   claim @start_of(result) <= value
   claim result + 1 == @bucket_count() or value < @start_of(result + 1)
+  claim every position in 0..@bucket_count() { @has(position, value) == (position == result) }
 
   match self {
     :powers_of_two => if value < 0 { 0 } else { value.bit_width() + 1 }
@@ -58,6 +72,12 @@ internal inline fn Scale.bucket_of(self, value: Int) -> Size {
 
 // A bucket must be one that some Int falls in.
 internal fn Scale.bucket(self, position: Size, count: Int) -> Bucket {
+  require position < @bucket_count()
+  claim result.count == count
+  claim every value: Int {
+    (result.low <= value <= result.high) == @has(position, value)
+  }
+
   is_last = position + 1 == @bucket_count()
   next = if is_last { i128.max_value() } else { @start_of(position + 1) }
   Bucket { low: Int(@start_of(position)), high: Int(min(next - 1, Int.max_value())), count }
@@ -70,4 +90,10 @@ fn Scale.start_of(self, position: Size) -> i128 {
     :powers_of_two => if position == 1 { 0 } else { i128(1) << (position - 2) }
     :linear(low, step, _) => low + i128(step) * (position - 1)
   }
+}
+
+internal proof fn buckets_are_in_order(scale: Scale, a: Int, b: Int, first: Int, second: Int) {
+  require 0 <= first < scale.bucket_count(), 0 <= second < scale.bucket_count()
+  require a <= b, scale.has(first, a), scale.has(second, b)
+  claim first <= second
 }

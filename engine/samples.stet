@@ -1,7 +1,8 @@
 // What a table's rows ought to say, given a list of all the events that were counted. Only proofs
 // keep that list.
 
-import ./totals { Row }
+import ./histogram { Histogram, Scale }
+import ./totals { Row, Shape }
 
 // The value is the histogram's, or 0 if there's none.
 pub spec data Sample { core: Int, key: List<Int>, value: Int }
@@ -14,37 +15,41 @@ pub spec fn on_core(samples: [Sample], core: Int) -> [Sample] {
   samples.filter(sample => sample.core == core)
 }
 
+pub spec fn in_bucket(samples: [Sample], scale: Scale, position: Int) -> [Sample] {
+  samples.filter(sample => scale.has(position, sample.value))
+}
+
 // The row has each of these samples once, under its own core.
-pub spec fn is_row_of(row: Row, samples: [Sample], cores: Int) -> Bool {
+pub spec fn is_row_of(row: Row, samples: [Sample], shape: Shape) -> Bool {
+  opaque
+
   row.count == samples.size
-    and row.count_by_core.size == cores
-    and every core in 0..cores { row.count_by_core[core] == on_core(samples, core).size }
+    and row.count_by_core.size == shape.cores
+    and (every core, count in row.count_by_core { count == on_core(samples, core).size })
+    and if row.histogram is some(histogram) {
+      shape.scale is not none and is_histogram_of(histogram, samples)
+    } else {
+      shape.scale is none
+    }
+}
+
+// It has the exact least, greatest and sum, and each sample is counted in just one bucket.
+pub spec fn is_histogram_of(histogram: Histogram, samples: [Sample]) -> Bool {
+  histogram.sum == samples.sum(sample => sample.value)
+    and (every sample in samples { histogram.min <= sample.value <= histogram.max })
+    and samples.any(sample => sample.value == histogram.min)
+    and samples.any(sample => sample.value == histogram.max)
+    and histogram.buckets.sum(bucket => bucket.count) == samples.size
+    and every bucket in histogram.buckets {
+      bucket.count == samples.count(sample => bucket.low <= sample.value <= bucket.high)
+    }
 }
 
 // There's one row for each key that a sample has, and no other.
-pub spec fn are_rows_of(rows: [Row], samples: [Sample], cores: Int) -> Bool {
+pub spec fn are_rows_of(rows: [Row], samples: [Sample], shape: Shape) -> Bool {
   rows.sum(row => row.count) == samples.size
     and (every row in rows {
-      row.count > 0 and is_row_of(row, with_key(samples, row.key), cores)
+      row.count > 0 and is_row_of(row, with_key(samples, row.key), shape)
     })
     and (every sample in samples { rows.count(row => row.key == sample.key) == 1 })
-}
-
-pub proof fn cores_add_up(samples: [Sample], counts: [Int]) {
-  require every core, count in counts { count == on_core(samples, core).size }
-  claim counts.sum() == samples.count(sample => 0 <= sample.core < counts.size)
-
-  if counts.size > 0 { cores_add_up(samples, counts[..counts.size - 1]) }
-}
-
-pub proof fn rows_add_up(samples: [Sample], rows: [Row]) {
-  require every later in 0..rows.size {
-    every at in 0..later { rows[at].key != rows[later].key }
-  }
-
-  require every row in rows { row.count == with_key(samples, row.key).size }
-  claim rows.sum(row => row.count)
-    == samples.count(sample => rows.any(row => row.key == sample.key))
-
-  if rows.size > 0 { rows_add_up(samples, rows[..rows.size - 1]) }
 }

@@ -4,8 +4,10 @@
 import ../events { Count }
 import ./groups { Groups }
 import ./heap { block_bytes }
-import ./histogram { Histogram, Scale }
-import ./samples { Sample, are_rows_of, cores_add_up, is_row_of, on_core, rows_add_up, with_key }
+import ./histogram { Bucket, Histogram, Scale, buckets_are_in_order }
+import ./samples { Sample, are_rows_of, in_bucket, is_histogram_of, is_row_of, on_core, with_key }
+
+part proofs/totals
 
 // Without a scale, the events are only counted.
 pub data Shape { cores: Count, key_width: Size, max_groups: Count, scale: Scale? = none }
@@ -40,11 +42,47 @@ pub type Totals {
     }
   }
 
+  // If there's a scale, the cell's summary and its buckets have the same events.
+  claim if @shape.scale is not none {
+    every core in 0..@shape.cores {
+      every group in 0..@shape.max_groups {
+        @summaries.get(cell_of(@shape, core, group)) is some(summary)
+          and summary.is_of(@samples_in(core, group))
+      }
+    }
+  }
+  claim if @shape.scale is some(scale) {
+    every core in 0..@shape.cores {
+      every group in 0..@shape.max_groups {
+        has_buckets(@buckets, cell_of(@shape, core, group), scale, @samples_in(core, group))
+      }
+    }
+  }
+
+spec fn Summary.is_of(self, samples: [Sample]) -> Bool {
+  @sum == samples.sum(sample => sample.value)
+    and (every sample in samples { @min <= sample.value <= @max })
+    and (@min == Int.max_value() or samples.any(sample => sample.value == @min))
+    and (@max == Int.min_value() or samples.any(sample => sample.value == @max))
+}
+
+spec fn has_buckets(buckets: [Int], cell: Int, scale: Scale, samples: [Sample]) -> Bool {
+  opaque
+
+  every position in 0..scale.bucket_count() {
+    buckets.get(cell * scale.bucket_count() + position) == in_bucket(samples, scale, position).size
+  }
+}
+
 spec fn cell_of(shape: Shape, core: Int, group: Int) -> Int { core * shape.max_groups + group }
 
-spec fn Totals.samples_in(self, core: Int, group: Int) -> [Sample] {
+spec fn Totals.samples_of(self, group: Int) -> [Sample] {
   key = @groups.known.get(group) else return []
-  on_core(with_key(@samples, key), core)
+  with_key(@samples, key)
+}
+
+spec fn Totals.samples_in(self, core: Int, group: Int) -> [Sample] {
+  on_core(@samples_of(group), core)
 }
 
 // The keys that have rows, in the order that they arrived.
@@ -127,6 +165,27 @@ pub inline fn Totals.add(edit self, core: Size, results: [Int]) -> Bool {
     value = results[@shape.key_width]
     @summaries[cell].merge(Summary { min: value, max: value, sum: value })
     @buckets[cell * scale.bucket_count() + scale.bucket_of(value)] += 1
+    prove every other_core in 0..@shape.cores {
+      every other in 0..@shape.max_groups {
+        has_buckets(
+          @buckets,
+          cell_of(@shape, other_core, other),
+          scale,
+          @samples_in(other_core, other),
+        )
+      }
+    } by {
+      one_bucket_grows(
+        before.buckets,
+        @buckets,
+        scale,
+        sample,
+        cell,
+        scale.bucket_of(value),
+        cell_of(@shape, other_core, other),
+        before.samples_in(other_core, other),
+      )
+    }
   }
 
   true
@@ -142,17 +201,17 @@ fn Shape.cell(self, core: Size, group: Size) -> Size { core * @max_groups + grou
 
 // Merges the cores. The busiest group comes first, and ties are in order of key.
 pub fn Totals.rows(self) -> List<Row> {
-  claim are_rows_of(result, @samples, @shape.cores)
+  claim are_rows_of(result, @samples, @shape)
 
   var rows = List.filled_by(@groups.size, group => @row(group))
   prove every group in 0..rows.size { rows[group].key == @keys()[group] }
   prove rows.map(row => row.key) == @keys()
-  prove every row in rows { is_row_of(row, with_key(@samples, row.key), @shape.cores) }
+  prove every row in rows { is_row_of(row, with_key(@samples, row.key), @shape) }
   proof rows_add_up(@samples, rows)
   prove every sample in @samples { rows.any(row => row.key == sample.key) }
   prove rows.sum(row => row.count) == @samples.size
   prove every key in @keys() { rows.count(row => row.key == key) == 1 }
-  prove are_rows_of(rows, @samples, @shape.cores)
+  prove are_rows_of(rows, @samples, @shape)
   rows.sort_by(row => (-row.count, row.key[..]))
   rows
 }
@@ -160,7 +219,7 @@ pub fn Totals.rows(self) -> List<Row> {
 fn Totals.row(self, group: Size) -> Row {
   proved require group < @groups.size
   claim result.key == @keys()[group]
-  claim is_row_of(result, with_key(@samples, result.key), @shape.cores)
+  claim is_row_of(result, with_key(@samples, result.key), @shape)
 
   count_by_core = List.filled_by(@shape.cores, core => @counts[@shape.cell(core, group)])
   proof cores_add_up(with_key(@samples, @keys()[group]), count_by_core)
@@ -173,26 +232,68 @@ fn Totals.row(self, group: Size) -> Row {
 }
 
 fn Totals.histogram(self, group: Size) -> Histogram? {
-  scale = try @shape.scale
-  cells = List.filled_by(@shape.cores, core => @shape.cell(core, group))
-  var all = Summary {}
-  for cell in cells { all.merge(@summaries[cell]) }
+  proved require group < @groups.size
+  spec mine = @samples_of(group)
 
-  var histogram = Histogram { min: all.min, max: all.max, sum: all.sum, buckets: [] }
-  for position in scale.bucket_of(all.min)..=scale.bucket_of(all.max) {
-    count = cells.sum(cell => @buckets[cell * scale.bucket_count() + position])
-    histogram.buckets.push(scale.bucket(position, count))
+  claim (result is none) == (@shape.scale is none)
+  claim if result is some(merged) { is_histogram_of(merged, mine) }
+
+  scale = try @shape.scale
+  all = @summary(group)
+  (first, end) = (scale.bucket_of(all.min), scale.bucket_of(all.max) + 1)
+  proof buckets_cover(mine, scale, all.min, all.max)
+
+  var buckets = List<Bucket>()
+  for position in first..end {
+    invariant buckets.sum(bucket => bucket.count)
+      == range_list(first, position).sum(done => in_bucket(mine, scale, done).size)
+    invariant every bucket in buckets {
+      bucket.count == mine.count(sample => bucket.low <= sample.value <= bucket.high)
+    }
+
+    buckets.push(scale.bucket(position, @count_in_bucket(group, scale, position)))
   }
 
-  histogram
+  Histogram { min: all.min, max: all.max, sum: all.sum, buckets }
 }
 
-// In a grid that's laid out row by row, each place has a position of its own.
-proof fn positions_differ(rows: Int, width: Int, row: Int, column: Int) {
-  require 0 <= column < width
-  claim every other_row in 0..rows {
-    every other in 0..width {
-      if other_row * width + other == row * width + column { other_row == row and other == column }
-    }
+fn Totals.summary(self, group: Size) -> Summary {
+  proved require group < @groups.size, @shape.scale is not none
+  spec mine = @samples_of(group)
+
+  claim result.is_of(mine)
+
+  var all = Summary {}
+  for core in 0..@shape.cores {
+    invariant all.is_of(before_core(mine, core))
+
+    cell = @shape.cell(core, group)
+    prove @summaries[cell].is_of(on_core(mine, core))
+    proof one_more_core(mine, core)
+    all.merge(@summaries[cell])
   }
+
+  prove before_core(mine, @shape.cores) == mine
+  all
+}
+
+fn Totals.count_in_bucket(self, group: Size, scale: Scale, position: Size) -> Int {
+  proved require group < @groups.size, @shape.scale == scale, position < scale.bucket_count()
+  spec here = in_bucket(@samples_of(group), scale, position)
+
+  claim result == here.size
+
+  var count = 0
+  for core in 0..@shape.cores {
+    invariant count == before_core(here, core).size
+
+    cell = @shape.cell(core, group)
+    prove has_buckets(@buckets, cell, scale, on_core(@samples_of(group), core))
+    proof bucket_on_core(@samples_of(group), scale, position, core)
+    proof one_more_core(here, core)
+    count += @buckets[cell * scale.bucket_count() + position]
+  }
+
+  prove before_core(here, @shape.cores) == here
+  count
 }
