@@ -43,6 +43,17 @@ internal spec fn Ledger.has_added(self, before: Ledger, fate: Fate) -> Bool {
     }
 }
 
+// One held event now has this fate, and nothing else has changed.
+internal spec fn Ledger.has_settled(self, before: Ledger, fate: Fate) -> Bool {
+  @matched == before.matched
+    and @counted == before.counted + Int(fate is :counted)
+    and @discarded == before.discarded + Int(fate is :discarded)
+    and @held == before.held - Int(fate is not :held)
+    and every reason: Reason {
+      @dropped_for(reason) == before.dropped_for(reason) + Int(fate == :dropped(reason))
+    }
+}
+
 internal fn new() -> Ledger { Ledger {} }
 
 internal fn Ledger.add(edit self, fate: Fate) {
@@ -63,13 +74,7 @@ internal fn Ledger.add(edit self, fate: Fate) {
 // Gives a held event its final fate.
 internal fn Ledger.settle(edit self, fate: Fate) {
   require @held > 0
-  claim @matched == old @matched
-  claim @counted == old @counted + Int(fate is :counted)
-  claim @discarded == old @discarded + Int(fate is :discarded)
-  claim @held == old @held - Int(fate is not :held)
-  claim every reason: Reason {
-    @dropped_for(reason) == (old self).dropped_for(reason) + Int(fate == :dropped(reason))
-  }
+  claim @has_settled(old self, fate)
 
   @held -= 1
   @matched -= 1

@@ -188,5 +188,8 @@ inline fn Tracer.fire(edit self, edge: Edge, event: Event, thread: Size) {
 
 // The totals since each probe was attached. They go on running.
 pub fn Tracer.snapshot(self) -> Snapshot {
+  claim result.tables.size == @probes.size
+  claim every position, probe in @probes { probe.is_shown_by(result.tables[position]) }
+
   Snapshot { tables: @probes.map(probe => probe.table(@layout)), missed_events: @missed_events }
 }
