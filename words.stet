@@ -25,6 +25,8 @@ pub type Operator =
 // Returns none if there's no exact answer: for an overflow, a division by 0, or a shift outside 0
 // to 63.
 pub inline fn Operator.apply(self, left: Int, right: Int) -> Int? {
+  claim result == if @exactly(left, right) is some(n) and is_word(n) { some(n) } else { none }
+
   match self {
     :add => left.checked_add(right)
     :subtract => left.checked_sub(right)
@@ -44,6 +46,30 @@ pub inline fn Operator.apply(self, left: Int, right: Int) -> Int? {
   }
 }
 
+spec fn Operator.exactly(self, left: Int, right: Int) -> Int? {
+  require is_word(left), is_word(right)
+
+  match self {
+    :add => left + right
+    :subtract => left - right
+    :multiply => left * right
+    :divide => if right == 0 { none } else { left / right }
+    :remainder => if right == 0 { none } else { left - left / right * right }
+    :bit_and => left & right
+    :bit_or => left | right
+    :bit_xor => left ^ right
+    :shift_right => if 0 <= right < 64 { left.floor_div(1 << right) } else { none }
+    :equal => Int(left == right)
+    :not_equal => Int(left != right)
+    :less => Int(left < right)
+    :at_most => Int(not (right < left))
+    :greater => Int(right < left)
+    :at_least => Int(not (left < right))
+  }
+}
+
+pub spec fn is_word(n: Int) -> Bool { Int.min_value() <= n <= Int.max_value() }
+
 pub table Width | bytes: Size {
   byte          | 1
   two_bytes     | 2
@@ -62,6 +88,9 @@ pub fn Memory.new(size: Size, base: Size = 4096) -> Memory {
 // Returns none if any of the bytes is at a bad address. Only a whole word can be negative.
 pub fn Memory.load(self, address: Int, width: Width = :word) -> Int? {
   claim (result is not none) == @covers(address, width)
+  claim if result is some(word) {
+    word.floor_mod(1 << 64) == little_endian(@bytes[address - @base..address - @base + width.bytes])
+  }
 
   at = try @offset(address, width)
   match width {
