@@ -6,6 +6,7 @@ import ../events { Event }
 import ../values { Fact }
 import ../words { Operator, Width }
 import ./ledger { Reason }
+import ./meaning { Answer, Scene, applied, fact_of, loaded }
 import ./threads { Thread }
 
 pub const max_steps = 256
@@ -38,13 +39,64 @@ pub fn needs_entry(code: Code) -> Bool {
   code.any(step => step is :saved_argument(_, _) | :elapsed(_))
 }
 
+// What a program does. If it passes, the answer has all of the slots.
+internal spec fn execute(code: [Step], slots: [Int], event: Event, scene: Scene) -> Answer {
+  require slots.size == max_steps
+  decreases code.size
+
+  step = code.first() else return :passed(slots)
+  if step is :reject_if_zero(slot) and slots[slot] == 0 { return :rejected }
+  after = slots_after(step, slots, event, scene) catch reason { return :dropped(reason) }
+  execute(code[min(1 + skipped_by(step, slots), code.size)..], after, event, scene)
+}
+
+internal spec fn skipped_by(step: Step, slots: [Int]) -> Int {
+  require slots.size == max_steps
+
+  match step {
+    :skip(count) => count
+    :skip_if_zero(slot, count) if slots[slot] == 0 => count
+    else => 0
+  }
+}
+
+internal spec fn slots_after(step: Step, slots: [Int], event: Event, scene: Scene) -> [Int]
+    fails Reason {
+  require slots.size == max_steps
+  claim if succeeds { result.size == max_steps }
+
+  match step {
+    :number(slot, number) => slots.with_item_at(slot, number)
+    :fact(slot, fact) => slots.with_item_at(slot, fact_of(fact, event))
+    :register(slot, register) => slots.with_item_at(slot, event.registers[register])
+    :saved_argument(slot, register) => slots.with_item_at(slot, scene.argument(register))
+    :elapsed(slot) => slots.with_item_at(slot, scene.elapsed(event))
+    :variable(slot, has_initial, number) => slots.with_item_at(
+      slot,
+      scene.variable(number, if has_initial { some(slots[slot]) } else { none }),
+    )
+    :load(slot, width) => slots.with_item_at(slot, loaded(event, slots[slot], width))
+    :apply(slot, operator, other) =>
+      slots.with_item_at(slot, applied(slots[slot], operator, slots[other]))
+    :apply_number(slot, operator, number) =>
+      slots.with_item_at(slot, applied(slots[slot], operator, number))
+    :skip(_) | :skip_if_zero(_, _) | :reject_if_zero(_) => slots
+  }
+}
+
 internal fn run(code: Code, event: Event, thread: Thread, edit slots: Slots) -> Outcome {
+  spec scene = thread.scene(event)
+  spec answer = execute(code, old slots, event, scene)
+
+  claim result == answer.outcome()
+  claim if answer is :passed(after) { slots == after }
   claim terminates
   claim never allocates
 
   var next = 0
   while next < code.size {
     decreases max(code.size - next, 0)  // So no step runs twice.
+    invariant execute(code[min(next, code.size)..], slots, event, scene) == answer
 
     step = code[next]
     next += 1

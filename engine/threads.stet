@@ -5,6 +5,7 @@ import ../events { Event, Time }
 import ./heap { block_bytes }
 import ./held { Held }
 import ./ledger { Reason }
+import ./meaning { Entry, Scene }
 
 pub type Limit = Int where 0 <= it < 1 << 32
 
@@ -43,6 +44,10 @@ internal data OpenCall {
   is_awaited: Bool = false,  // Whether any events have been held for this call.
 }
 
+spec fn OpenCall.entry(self) -> Entry {
+  Entry { function: @function, depth: @depth, time: @entered_at, arguments: @arguments }
+}
+
 // A variable is `lost` if a change to it may have been missed.
 internal type Setting = unset | lost | known(Int)
 
@@ -55,6 +60,16 @@ internal type Thread {
 
   variables: List<Setting>,
   held: Held,
+}
+  claim @open <= @calls.size
+  claim @has_room or @variables.is_empty()
+
+internal spec fn Thread.scene(self, event: Event) -> Scene {
+  Scene {
+    entry: if @call_ending_at(event) is some(call) { some(call.entry()) } else { none },
+    why_not: @why_call_is_missing(),
+    variables: @variables,
+  }
 }
 
 // There's a record for each thread within the limit, and then one with no room, for all the rest.
