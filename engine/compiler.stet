@@ -1,11 +1,15 @@
 // Compiles a probe's values to bytecode. Slots are used as a stack: a value is worked out in its
 // own slot, with the help of those above it.
 
+import ../events { Event }
 import ../values { Value }
-import ./bytecode { Code, Step, max_steps }
+import ./bytecode { Code, Step, execute, max_steps }
+import ./meaning { Scene, answer_of, number_of, value_of, values_of }
 import ./probe { Edge }
 import ./refusal { Refusal }
-import ./variables { Variables }
+import ./variables { Variable, Variables }
+
+part proofs/compiler
 
 type Compiler { edge: Edge, variables: Variables, steps: Code = [] }
 
@@ -17,14 +21,39 @@ internal fn compile(
   results: [Value],
   edit variables: Variables,
 ) -> Code fails Refusal {
+  claim (old variables).used.is_prefix_of(variables.used)
+  claim if succeeds {
+    every names: List<Variable> {
+      if variables.used.is_prefix_of(names) { result == program_for(filters, results, edge, names) }
+    }
+  }
+
   var compiler = Compiler { edge, variables }
   {
-    for filter in filters {
+    for at, filter in filters {
+      invariant compiler.edge == edge and variables.used.is_prefix_of(compiler.variables.used)
+      invariant every names: List<Variable> {
+        if compiler.variables.used.is_prefix_of(names) {
+          compiler.steps + program_for(filters[at..], results, edge, names)
+            == program_for(filters, results, edge, names)
+        }
+      }
+
       compiler.add_value(filter, 0)
       compiler.add(:reject_if_zero(0))
     }
 
-    for slot, value in results { compiler.add_value(value, slot_at(slot)) }
+    for slot, value in results {
+      invariant compiler.edge == edge and variables.used.is_prefix_of(compiler.variables.used)
+      invariant every names: List<Variable> {
+        if compiler.variables.used.is_prefix_of(names) {
+          compiler.steps + steps_for_all(results[slot..], slot, edge, names)
+            == program_for(filters, results, edge, names)
+        }
+      }
+
+      compiler.add_value(value, slot_at(slot))
+    }
   } catch TooDeep(_) {
     fail Refusal.too_long
   }
@@ -37,6 +66,14 @@ internal fn compile(
 fn Compiler.add_value(edit self, value: Value, slot: u8) {
   max_depth max_steps  // Each level takes at least one step.
   claim never fails Refusal.over_allowance(_, _)
+  claim @edge == old @edge and (old @variables).used.is_prefix_of(@variables.used)
+  claim if succeeds {
+    every names: List<Variable> {
+      if @variables.used.is_prefix_of(names) {
+        @steps == old @steps + steps_for(value, slot, @edge, names)
+      }
+    }
+  }
 
   match value {
     :number(number) => @add(:number(slot, number))
