@@ -1,8 +1,9 @@
 import ../events { Event, Layout }
 import ./allowance { Allowance }
-import ./attached { Attached, plan_for }
+import ./attached { Attached }
 import ./bytecode { Slots, max_steps }
 import ./heap { block_bytes, text_bytes }
+import ./plan { plan_for }
 import ./probe { Edge, Probe }
 import ./refusal { Refusal }
 import ./sites { Site, make_sites, site_bytes }
