@@ -35,7 +35,7 @@ internal fn Attached.fire(
   edit thread: Thread,
   edit slots: Slots,
 ) {
-  fate = match bytecode.run(@plan.code, event, thread, edit slots) {
+  fate = match @plan.run(event, thread, edit slots) {
     :rejected => return
     :dropped(reason) => {
       // The old value would put later events under the wrong key.
@@ -72,7 +72,7 @@ inline fn act(
 
 // Decides, at a request's return, what `settle` will do with the events that were held for it.
 internal fn Attached.judge(edit self, event: Event, thread: Thread, edit slots: Slots) {
-  @verdict = bytecode.run(@plan.keep_code, event, thread, edit slots)
+  @verdict = @plan.judge(event, thread, edit slots)
 }
 
 internal fn Attached.settle(edit self, core: Size, results: [Int]) {

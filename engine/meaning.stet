@@ -37,6 +37,8 @@ internal spec fn answer_of(
   scene: Scene,
   names: [Variable],
 ) -> Answer {
+  claim if result is :passed(words) { words.size == results.size }
+
   if filters.size == 0 {
     return :passed(values_of(results, event, scene, names) catch reason { return :dropped(reason) })
   }

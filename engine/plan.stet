@@ -1,11 +1,13 @@
 // Checks a probe's description, and compiles it.
 
-import ../events { Layout }
-import ./bytecode { Code }
-import ./compiler
+import ../events { Event, Layout }
+import ./bytecode { Code, Outcome, Slots }
+import ./compiler { program_for, program_is_right }
 import ./heap { block_bytes, text_bytes }
+import ./meaning { Answer, Scene, answer_of, number_of }
 import ./probe { Action, Edge, Hold, Probe }
 import ./refusal { Refusal }
+import ./threads { Thread }
 import ./totals { Shape }
 import ./variables { Variable, Variables }
 
@@ -17,21 +19,66 @@ const place_bytes = 32  // A place in a site's list may be all that the list has
 internal data Column { title: Text, is_function: Bool }
 
 // All that can be known of a probe before its memory is set aside.
-internal data Plan {
-  name: Text,
-  edge: Edge,
-  function: Size?,
+internal type Plan {
+  internal readonly name: Text,
+  internal readonly probe: ProofOnly<Probe>,  // The description that it was made from.
+  internal readonly edge: Edge,
+  internal readonly function: Size?,
+  internal readonly variables: List<Variable>,
+  internal readonly sets: Size?,     // The variable that gets the program's result.
+  internal readonly request: Size?,  // The function whose return the events are held for.
+  internal readonly columns: List<Column>,
+  internal readonly shape: Shape,
   code: Code,
-  variables: List<Variable>,
-  sets: Size?,      // The variable that gets the program's result.
-  request: Size?,   // The function whose return the events are held for.
-  keep_code: Code,  // This runs on that return, and passes if they're to be kept.
-  columns: List<Column>,
-  shape: Shape,
+  keep_code: Code,  // This runs on the request's return, and passes if they're to be kept.
+}
+  claim @edge == @probe.edge
+  claim @code == program_for(@probe.filters, @probe.results(), @edge, @variables)
+  claim @keep_code == program_for(@probe.conditions(), [], :on_return, @variables)
+  claim @shape.result_count() + Int(@sets is not none) == @probe.results().size
+  claim @sets is none or @request is none
+
+// What the probe's own filters, keys and value make of an event.
+internal spec fn Plan.answer(self, event: Event, scene: Scene) -> Answer {
+  opaque
+
+  answer_of(@probe.filters, @probe.results(), event, scene, @variables)
+}
+
+// What all of its conditions for keeping make of a request's return.
+internal spec fn Plan.verdict(self, event: Event, scene: Scene) -> Outcome {
+  opaque
+
+  answer_of(@probe.conditions(), [], event, scene, @variables).outcome()
+}
+
+// It's attached where the description says, and has the table or the variable that was asked for.
+internal spec fn Plan.is_for(self, probe: Probe, layout: Layout) -> Bool {
+  @probe == probe
+    and names_function(@function, probe.function, layout)
+    and names_function(@request, probe.holds.first()?.request, layout)
+    and @shape.cores == layout.cores
+    and @shape.key_width == probe.keys.size
+    and (probe.keys.is_empty() or @shape.max_groups == probe.max_groups)
+    and match probe.actions.first() {
+      none => @shape.scale is none and @sets is none
+      some(:histogram(_, scale)) => @shape.scale == scale and @sets is none
+      some(:set(target, _)) => @sets == number_of(target, @variables)
+    }
+}
+
+spec fn names_function(number: Size?, name: Text?, layout: Layout) -> Bool {
+  if name is some(wanted) {
+    number is some(found) and layout.functions.get(found) == wanted
+  } else {
+    number is none
+  }
 }
 
 internal fn plan_for(name: Str, probe: Probe, layout: Layout, take variables: Variables) -> Plan
     fails Refusal {
+  claim if succeeds { result.name == name and result.is_for(probe, layout) }
+
   // No histogram or variable is left out of the plan, and no condition is tried on the wrong call.
   claim if succeeds {
     every wanted in probe.actions {
@@ -65,6 +112,7 @@ internal fn plan_for(name: Str, probe: Probe, layout: Layout, take variables: Va
 
   Plan {
     name,
+    probe: proof_only(probe),
     edge: probe.edge,
     function: if probe.function is some(wanted) { function_number(wanted, layout) } else { none },
     code,
@@ -98,6 +146,38 @@ fn request_of(holds: [Hold]) -> Text? fails Refusal {
 fn function_number(name: Str, layout: Layout) -> Size fails Refusal {
   layout.functions.find_where(each => each == name) else fail :unknown_function(name)
 }
+
+// If the event passes, the results are left in the first slots.
+internal inline fn Plan.run(self, event: Event, thread: Thread, edit slots: Slots) -> Outcome {
+  spec scene = thread.scene(event)
+  spec meant = @answer(event, scene)
+  spec is_its_edge = (@edge is :on_entry) == (event.kind is :entered)
+
+  claim if is_its_edge { result == meant.outcome() }
+  claim if is_its_edge and meant is :passed(results) {
+    results.size == @probe.results().size and results.is_prefix_of(slots)
+  }
+
+  proof if is_its_edge {
+    program_is_right(@probe.filters, @probe.results(), slots, @edge, event, scene, @variables)
+  }
+
+  bytecode.run(@code, event, thread, edit slots)
+}
+
+internal inline fn Plan.judge(self, event: Event, thread: Thread, edit slots: Slots) -> Outcome {
+  spec scene = thread.scene(event)
+
+  claim if event.kind is :returned(_) { result == @verdict(event, scene) }
+
+  proof if event.kind is :returned(_) {
+    program_is_right(@probe.conditions(), [], slots, :on_return, event, scene, @variables)
+  }
+
+  bytecode.run(@keep_code, event, thread, edit slots)
+}
+
+internal fn Plan.needs_entry(self) -> Bool { bytecode.needs_entry(@code) }
 
 internal fn Plan.bytes_needed(self, layout: Layout) -> i128 {
   code_bytes = block_bytes(step_bytes * @code.size) + block_bytes(step_bytes * @keep_code.size)

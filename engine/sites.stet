@@ -1,7 +1,6 @@
 // Which probes have work to do at each function.
 
 import ./attached { Attached }
-import ./bytecode
 
 // The lists have positions in the tracer's list of probes.
 internal data Site {
@@ -19,7 +18,7 @@ internal fn make_sites(function_count: Size, probes: [Attached]) -> List<Site> {
   var sites = List.filled(function_count, Site {})
   for position, probe in probes {
     plan = probe.plan
-    needs_entry = bytecode.needs_entry(plan.code)
+    needs_entry = plan.needs_entry()
     (first, end) = if plan.function is some(only) { (only, only + 1) } else { (0, function_count) }
     for edit site in sites[first..end] {
       edit places = if plan.edge is :on_entry { site.on_entry } else { site.on_return }

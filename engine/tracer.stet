@@ -57,6 +57,9 @@ pub fn Tracer.attach(edit self, name: Str, probe: Probe) fails Refusal {
   claim if succeeds {
     @probes.last() is some(added)
       and identical(@probes, old @probes + [added])
+      and added.plan.name == name
+      and added.plan.is_for(probe, @layout)
+      and added.ledger.matched == 0
       and @allowance.used == old @allowance.used + added.charge
   }
 
