@@ -59,10 +59,14 @@ internal type Thread {
   open: Size = 0,
 
   variables: List<Setting>,
-  held: Held,
+  internal readonly held: Held,
 }
   claim @open <= @calls.size
   claim @has_room or @variables.is_empty()
+  claim every at in 0..@open { @held.is_mark(@calls[at].held_from) }
+  claim every inner in 0..@open {
+    every outer in 0..inner { @calls[outer].held_from <= @calls[inner].held_from }
+  }
 
 internal spec fn Thread.scene(self, event: Event) -> Scene {
   Scene {
@@ -104,12 +108,18 @@ internal inline fn Thread.enter(edit self, event: Event) {
   @open += 1
 }
 
+internal inline fn Thread.innermost(self) -> read OpenCall? {
+  from self
+
+  @calls[..@open].last()
+}
+
 // The entry that belongs to a return. Deeper calls must have been closed. Matching on the depth
 // keeps a call whose entry wasn't seen from taking that of an outer call of the same function.
 internal inline fn Thread.call_ending_at(self, event: Event) -> read OpenCall? {
   from self
 
-  call = try @calls[..@open].last()
+  call = try @innermost()
   if call.depth == event.depth and call.function == event.function { call } else { none }
 }
 
@@ -136,28 +146,22 @@ internal inline fn Thread.hold(edit self, request: Size, probe: Size, results: [
   none
 }
 
-// Forgets the calls that are at this depth or deeper. If events were held for one, `settle` is
-// shown its function and each event that was held since it began, and says whether that's now done.
-internal inline fn Thread.close_from(edit self, depth: Int, settle: fn(Size, Size, [Int]) -> Bool) {
-  while @open > 0 and @calls[@open - 1].depth >= depth {
-    @open -= 1
-    call = @calls[@open]
-    if call.is_awaited {
-      @held.sift(call.held_from, (probe, results) => {
-        if settle(call.function, probe, results) { none } else { probe }
-      })
-    }
+// Forgets the innermost call. If it was awaited, the events that have been held since it began are
+// let go, for each probe that passes the test.
+internal inline fn Thread.close(edit self, waits_for_it: fn(Size) -> Bool) {
+  require @open > 0
+
+  @open -= 1
+  call = @calls[@open]
+  if call.is_awaited {
+    @held.retain(call.held_from, probe => not waits_for_it(probe))
   }
 }
 
-// Lets go of a probe's held events, calling `abandon` for each, and moves the later probes down a
-// position.
-internal fn Thread.remove_probe(edit self, removed: Size, abandon: fn()) {
-  @held.sift(0, (probe, _) => {
-    if probe == removed { abandon() }
-    if probe == removed { none } else if probe > removed { probe - 1 } else { probe }
-  })
-
+// Lets go of a probe's held events, and moves the later probes down a position.
+internal fn Thread.remove_probe(edit self, removed: Size) {
+  @held.retain(0, probe => probe != removed)
+  @held.renumber(removed)
   for edit call in @calls[..@open] { call.held_from = 0 }
 }
 

@@ -3,6 +3,7 @@ import ./allowance { Allowance }
 import ./attached { Attached }
 import ./bytecode { Slots, max_steps }
 import ./heap { block_bytes, text_bytes }
+import ./holding
 import ./plan { plan_for }
 import ./probe { Edge, Probe }
 import ./refusal { Refusal }
@@ -98,7 +99,8 @@ pub fn Tracer.detach(edit self, name: Str) -> ignorable Table fails Refusal {
 
   position = @position_of(name) else fail :unknown_probe(name)
   var probe = @probes.remove(position)
-  for edit thread in @threads { thread.remove_probe(position, () => probe.abandon()) }
+  for edit thread in @threads { thread.remove_probe(position) }
+  for _ in 0..probe.ledger.held { probe.abandon() }
   @allowance.release(probe.charge)
   @rewire()
   probe.table(@layout)
@@ -156,31 +158,13 @@ fn Tracer.recover_from_gap(edit self, gap: Int) {
   }
 }
 
-// Closes the calls at this depth or deeper, which will never be seen to return.
 inline fn Tracer.unwind(edit self, thread: Size, depth: Int) {
-  edit probes = @probes
-  @threads[thread].close_from(depth, (request, position, _) => {
-    is_its_own = probes[position].plan.request == request
-    if is_its_own { probes[position].abandon() }
-    is_its_own
-  })
+  holding.unwind(edit @threads[thread], edit @probes, depth)
 }
 
-// Closes the call that's returning. If it's a request, its held events are kept or discarded.
 inline fn Tracer.finish_call(edit self, event: Event, thread: Size) {
-  call = @threads[thread].call_ending_at(event) else return @unwind(thread, event.depth)
-  if call.is_awaited {
-    for position in @sites[event.function].judges {
-      @probes[position].judge(event, @threads[thread], edit @slots)
-    }
-  }
-
-  edit probes = @probes
-  @threads[thread].close_from(event.depth, (request, position, results) => {
-    is_its_own = probes[position].plan.request == request
-    if is_its_own { probes[position].settle(event.core, results) }
-    is_its_own
-  })
+  judges = @sites[event.function].judges
+  holding.finish_call(edit @threads[thread], edit @probes, judges, event, edit @slots)
 }
 
 inline fn Tracer.fire(edit self, edge: Edge, event: Event, thread: Size) {
