@@ -3,11 +3,18 @@
 import ../events { Event }
 import ./attached { Attached }
 import ./bytecode { Slots }
+import ./history { outside }
 import ./threads { Thread }
 
 // Closes the calls at this depth or deeper, which will never be seen to return.
 internal inline fn unwind(edit thread: Thread, edit probes: List<Attached>, depth: Int) {
+  claim thread.entries() == outside((old thread).entries(), depth)
+  claim thread.room_for_calls() == (old thread).room_for_calls()
+
   while thread.innermost() is some(call) and call.depth >= depth {
+    invariant outside(thread.entries(), depth) == outside((old thread).entries(), depth)
+    invariant thread.room_for_calls() == (old thread).room_for_calls()
+
     close(edit thread, edit probes, none)
   }
 }
@@ -20,6 +27,9 @@ internal inline fn finish_call(
   event: Event,
   edit slots: Slots,
 ) {
+  claim thread.entries() == outside((old thread).entries(), event.depth)
+  claim thread.room_for_calls() == (old thread).room_for_calls()
+
   call = thread.call_ending_at(event) else return unwind(edit thread, edit probes, event.depth)
   if call.is_awaited {
     for position in judges { probes[position].judge(event, thread, edit slots) }
@@ -30,6 +40,10 @@ internal inline fn finish_call(
 
 // Closes the innermost call. `core` is the one that it returned on, or none if it was cut off.
 inline fn close(edit thread: Thread, edit probes: List<Attached>, core: Size?) {
+  claim (old thread).open_calls().last() is some(closed)
+    and (old thread).open_calls() == thread.open_calls() + [closed]
+  claim thread.room_for_calls() == (old thread).room_for_calls()
+
   call = thread.innermost() else panic("a call is open")
   request = call.function
   if call.is_awaited {

@@ -4,6 +4,7 @@ import ../assembly { Registers, register_count }
 import ../events { Event, Time }
 import ./heap { block_bytes }
 import ./held { Held }
+import ./history { entry_of }
 import ./ledger { Reason }
 import ./meaning { Entry, Scene }
 
@@ -44,7 +45,7 @@ internal data OpenCall {
   is_awaited: Bool = false,  // Whether any events have been held for this call.
 }
 
-spec fn OpenCall.entry(self) -> Entry {
+internal spec fn OpenCall.entry(self) -> Entry {
   Entry { function: @function, depth: @depth, time: @entered_at, arguments: @arguments }
 }
 
@@ -65,8 +66,15 @@ internal type Thread {
   claim @has_room or @variables.is_empty()
   claim every at in 0..@open { @held.is_mark(@calls[at].held_from) }
   claim every inner in 0..@open {
-    every outer in 0..inner { @calls[outer].held_from <= @calls[inner].held_from }
+    every outer in 0..inner {
+      @calls[outer].depth < @calls[inner].depth
+        and @calls[outer].held_from <= @calls[inner].held_from
+    }
   }
+
+internal spec fn Thread.open_calls(self) -> [OpenCall] { @calls[..@open] }
+internal spec fn Thread.entries(self) -> [Entry] { @open_calls().map(call => call.entry()) }
+internal spec fn Thread.room_for_calls(self) -> Int { @calls.size }
 
 internal spec fn Thread.scene(self, event: Event) -> Scene {
   Scene {
@@ -78,6 +86,9 @@ internal spec fn Thread.scene(self, event: Event) -> Scene {
 
 // There's a record for each thread within the limit, and then one with no room, for all the rest.
 internal fn make_threads(limits: Limits) -> List<Thread> {
+  claim result.size == limits.threads + 1 and result[limits.threads].room_for_calls() == 0
+  claim every thread in result { thread.open_calls().is_empty() }
+
   blank = OpenCall { function: 0, depth: 0, entered_at: 0, arguments: [0; register_count] }
   List.filled_by(limits.threads + 1, number => {
     if number == limits.threads {
@@ -95,6 +106,11 @@ internal fn make_threads(limits: Limits) -> List<Thread> {
 
 // If there's no room, the call isn't remembered, and a probe that needs it reports that later.
 internal inline fn Thread.enter(edit self, event: Event) {
+  proved require every call in @open_calls() { call.depth < event.depth }
+  claim @entries()
+    == (old self).entries() + if old @open < @calls.size { [entry_of(event)] } else { [] }
+  claim @room_for_calls() == (old self).room_for_calls()
+
   if @open == @calls.size { return }
 
   @calls[@open] = OpenCall {
@@ -136,6 +152,8 @@ internal fn Thread.why_call_is_missing(self) -> Reason {
 
 // Holds an event for the outermost call of `request`, or says why it can't.
 internal inline fn Thread.hold(edit self, request: Size, probe: Size, results: [Int]) -> Reason? {
+  claim @entries() == (old self).entries() and @room_for_calls() == (old self).room_for_calls()
+
   call = @calls[..@open].find_where(each => each.function == request) else {
     reason = @why_call_is_missing()
     return if reason is :entry_not_seen { :no_request } else { reason }
@@ -150,6 +168,8 @@ internal inline fn Thread.hold(edit self, request: Size, probe: Size, results: [
 // let go, for each probe that passes the test.
 internal inline fn Thread.close(edit self, waits_for_it: fn(Size) -> Bool) {
   require @open > 0
+  claim @open_calls() == (old self).open_calls()[..old @open - 1]
+  claim @room_for_calls() == (old self).room_for_calls()
 
   @open -= 1
   call = @calls[@open]
@@ -160,6 +180,8 @@ internal inline fn Thread.close(edit self, waits_for_it: fn(Size) -> Bool) {
 
 // Lets go of a probe's held events, and moves the later probes down a position.
 internal fn Thread.remove_probe(edit self, removed: Size) {
+  claim @entries() == (old self).entries() and @room_for_calls() == (old self).room_for_calls()
+
   @held.retain(0, probe => probe != removed)
   @held.renumber(removed)
   for edit call in @calls[..@open] { call.held_from = 0 }

@@ -2,10 +2,12 @@ import ../events { Event, Layout }
 import ./allowance { Allowance }
 import ./attached { Attached }
 import ./bytecode { Slots, max_steps }
+import ./dispatch
 import ./heap { block_bytes, text_bytes }
+import ./history { Seen, open_entry, remembered_after, seen_of }
 import ./holding
 import ./plan { plan_for }
-import ./probe { Edge, Probe }
+import ./probe { Probe }
 import ./refusal { Refusal }
 import ./sites { Site, make_sites, site_bytes }
 import ./snapshot { Snapshot, Table }
@@ -27,9 +29,16 @@ pub type Tracer {
   next_sequence: Int? = none,
   missed_events: Int = 0,
   base_bytes: ProofOnly<Size>,  // What was charged before any probe was attached.
+  history: ProofOnly<List<Seen>> = proof_only([]),  // The events since the last gap.
 }
   // Each attached probe is charged for once, and no other is.
   claim @allowance.used == @base_bytes + @probes.sum(probe => probe.charge)
+
+  // Each call that's remembered is still open, and has its own entry.
+  claim @threads.size > 0 and @threads[@threads.size - 1].room_for_calls() == 0
+  claim every number, thread in @threads {
+    every entry in thread.entries() { open_entry(@history, number, entry.depth) == entry }
+  }
 
 // The allowance is in bytes. It fails if that's too little for a tracer with no probes.
 pub fn Tracer.new(layout: Layout, allowance: Size, limits: Limits = Limits {}) -> Tracer
@@ -115,6 +124,10 @@ fn Tracer.rewire(edit self) {
   @sites = make_sites(@layout.functions.size, @probes)
 }
 
+spec fn Tracer.is_gap_before(self, event: Event) -> Bool {
+  @next_sequence is some(expected) and event.sequence != expected
+}
+
 // Fires the probes that are attached where this event happened. Show the tracer each of the
 // machine's events in turn. If some are skipped, it says so, and forgets what it knew of each
 // thread.
@@ -122,6 +135,21 @@ pub fn Tracer.observe(edit self, event: Event) {
   require event.core < @layout.cores, event.function < @layout.functions.size
   claim never allocates
   claim never frees
+  claim @history
+    == (if (old self).is_gap_before(event) { [] } else { old @history }) + [seen_of(event)]
+
+  // A call that a probe needs is remembered until it's over, whatever other threads do.
+  claim @threads.size == old @threads.size
+  claim every number, thread in @threads {
+    earlier = if (old self).is_gap_before(event) { [] } else { (old @threads)[number].entries() }
+    is_needed = (old @sites).get(event.function)?.is_followed == true
+    thread.entries()
+      == if number == event.thread {
+        remembered_after(earlier, event, is_needed, (old @threads)[number].room_for_calls())
+      } else {
+        earlier
+      }
+  }
 
   if @next_sequence is some(expected) and event.sequence != expected {
     @recover_from_gap(event.sequence - expected)
@@ -129,49 +157,32 @@ pub fn Tracer.observe(edit self, event: Event) {
 
   @next_sequence = event.sequence + 1
 
-  // A simulator may unwind calls without returning from them, so each event first closes any that
-  // its depth shows to be over.
   thread = min(event.thread, @threads.size - 1)
-  match event.kind {
-    :entered => {
-      @unwind(thread, event.depth)
-      if @sites[event.function].is_followed { @threads[thread].enter(event) }
-      @fire(:on_entry, event, thread)
-    }
-    :returned(_) => {
-      @unwind(thread, event.depth + 1)
-      @fire(:on_return, event, thread)
-      @finish_call(event, thread)
-    }
-    :thread_started => @threads[thread].set_all_variables(:unset)
-    :thread_ended => @unwind(thread, 0)
-  }
+  dispatch.handle(event, @sites[event.function], edit @threads[thread], edit @probes, edit @slots)
+  @history = proof_only(@history + [seen_of(event)])
 }
 
 // Any call may have ended in the gap, and another just like it begun, and any variable may have
 // been due to change. A negative gap means that the machine was put back to an earlier state.
 fn Tracer.recover_from_gap(edit self, gap: Int) {
+  claim @history.is_empty() and @threads.size == old @threads.size
+  claim every number, thread in @threads {
+    thread.room_for_calls() == (old @threads)[number].room_for_calls()
+  }
+
   if gap > 0 { @missed_events += gap }
-  for thread in 0..@threads.size {
-    @unwind(thread, 0)
-    @threads[thread].set_all_variables(:lost)
+  for done, edit thread in @threads {
+    invariant every earlier in 0..done { @threads[earlier].entries().is_empty() }
+    invariant @threads.size == old @threads.size
+    invariant every number in 0..@threads.size {
+      @threads[number].room_for_calls() == (old @threads)[number].room_for_calls()
+    }
+
+    holding.unwind(edit thread, edit @probes, 0)
+    thread.set_all_variables(:lost)
   }
-}
 
-inline fn Tracer.unwind(edit self, thread: Size, depth: Int) {
-  holding.unwind(edit @threads[thread], edit @probes, depth)
-}
-
-inline fn Tracer.finish_call(edit self, event: Event, thread: Size) {
-  judges = @sites[event.function].judges
-  holding.finish_call(edit @threads[thread], edit @probes, judges, event, edit @slots)
-}
-
-inline fn Tracer.fire(edit self, edge: Edge, event: Event, thread: Size) {
-  site = @sites[event.function]
-  for position in if edge is :on_entry { site.on_entry[..] } else { site.on_return[..] } {
-    @probes[position].fire(position, event, edit @threads[thread], edit @slots)
-  }
+  @history = proof_only([])
 }
 
 // The totals since each probe was attached. They go on running.
