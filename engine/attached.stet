@@ -1,12 +1,16 @@
 // A probe that has been compiled, and what it has gathered.
 
 import ../events { Event, Layout }
+import ../words { is_word }
+import ./books { Books }
 import ./bytecode { Outcome, Slots }
-import ./ledger { Fate, Ledger }
+import ./held { HeldEvent }
+import ./ledger { Fate, Ledger, Reason }
+import ./meaning { Answer }
 import ./plan { Plan }
 import ./samples { are_rows_of, is_row_of, with_key }
 import ./snapshot { Table }
-import ./threads { Thread }
+import ./threads { Setting, Thread }
 import ./totals { Row, Totals }
 
 internal type Attached {
@@ -23,6 +27,57 @@ internal type Attached {
   // The events that the ledger calls counted are those in the table, if the probe has one.
   claim @totals.samples.size == if @plan.sets is none { @ledger.counted } else { 0 }
 
+internal spec fn Attached.books(self) -> Books {
+  Books {
+    matched: @ledger.matched,
+    counted: @ledger.counted,
+    discarded: @ledger.discarded,
+    held: @ledger.held,
+    drops: @ledger.drops_by_reason(),
+    samples: @totals.samples,
+  }
+}
+
+// An event that isn't rejected is entered once, with one fate. `obstacle` is why its thread has no
+// room for it, if the probe sets a variable or holds its events.
+internal spec fn books_after(
+  books: Books,
+  plan: Plan,
+  answer: Answer,
+  core: Int,
+  obstacle: Reason?,
+) -> Books {
+  entered = books.with_match()
+  match answer {
+    :rejected => books
+    :dropped(reason) => entered.plus(1, :dropped(reason))
+    :passed(_) if obstacle is some(reason) => entered.plus(1, :dropped(reason))
+    :passed(_) if plan.sets is not none => entered.plus(1, :counted)
+    :passed(_) if plan.request is not none => entered.plus(1, :held)
+    :passed(results) => entered.tallied(plan.shape.sample(core, results), plan.shape.max_groups)
+  }
+}
+
+internal spec fn obstacle_for(plan: Plan, thread: Thread) -> Reason? {
+  if plan.request is some(request) {
+    thread.obstacle_to_holding(request, plan.shape.result_count())
+  } else if plan.sets is not none and not thread.has_room {
+    :too_many_threads
+  } else {
+    none
+  }
+}
+
+internal spec fn variables_after(variables: [Setting], plan: Plan, answer: Answer) -> [Setting] {
+  number = plan.sets else return variables
+  if number >= variables.size { return variables }
+  match answer {
+    :rejected => variables
+    :passed([value]) if is_word(value) => variables.with_item_at(number, :known(value))
+    else => variables.with_item_at(number, :lost)
+  }
+}
+
 internal fn Attached.new(take plan: Plan, charge: Size) -> Attached {
   Attached { totals: Totals(plan.shape), ledger: ledger.new(), plan, charge }
 }
@@ -35,6 +90,29 @@ internal fn Attached.fire(
   edit thread: Thread,
   edit slots: Slots,
 ) {
+  spec plan = old @plan
+  spec answer = plan.answer(event, (old thread).scene(event))
+  spec obstacle = obstacle_for(plan, old thread)
+  spec is_its_edge = (plan.edge is :on_entry) == (event.kind is :entered)
+
+  claim if is_its_edge {
+    @books() == books_after((old self).books(), plan, answer, event.core, obstacle)
+  }
+
+  claim if is_its_edge {
+    thread.variables == variables_after(old thread.variables, plan, answer)
+  }
+
+  claim if is_its_edge {
+    thread.held.events()
+      == (old thread).held.events()
+        + if answer is :passed(results) and plan.request is not none and obstacle is none {
+          [HeldEvent { probe: position, results }]
+        } else {
+          []
+        }
+  }
+
   fate = match @plan.run(event, thread, edit slots) {
     :rejected => return
     :dropped(reason) => {
@@ -72,22 +150,19 @@ inline fn act(
 
 // Decides, at a request's return, what `settle` will do with the events that were held for it.
 internal fn Attached.judge(edit self, event: Event, thread: Thread, edit slots: Slots) {
+  claim if event.kind is :returned(_) { @verdict == @plan.verdict(event, thread.scene(event)) }
+  claim @books() == (old self).books()
+
   @verdict = @plan.judge(event, thread, edit slots)
 }
 
 internal fn Attached.settle(edit self, core: Size, results: [Int]) {
   require @plan.sets is none
   spec sample = (old @plan).shape.sample(core, results)
-  spec is_kept = old @verdict is :passed and (old @totals).has_room_for(sample.key)
 
   // Only a request that passed its test can put a held event in the table.
   claim if @verdict is not :passed { identical(@totals, old @totals) }
-  claim @totals.samples == old @totals.samples + if is_kept { [sample] } else { [] }
-  claim @ledger.has_settled(old @ledger, match old @verdict {
-    :passed => if is_kept { Fate.counted } else { Fate.dropped(:table_full) }
-    :rejected => Fate.discarded
-    :dropped(reason) => Fate.dropped(reason)
-  })
+  claim @books() == (old self).books().settled(@verdict, sample, @plan.shape.max_groups)
 
   fate = match @verdict {
     :passed => tally(edit @totals, core, results)
@@ -99,7 +174,11 @@ internal fn Attached.settle(edit self, core: Size, results: [Int]) {
 }
 
 // Reports that a held event will never be judged.
-internal fn Attached.abandon(edit self) { @ledger.settle(:dropped(:never_judged)) }
+internal fn Attached.abandon(edit self) {
+  claim @books() == (old self).books().abandoned(1)
+
+  @ledger.settle(:dropped(:never_judged))
+}
 
 fn tally(edit totals: Totals, core: Size, results: [Int]) -> Fate {
   if totals.add(core, results) { :counted } else { :dropped(:table_full) }

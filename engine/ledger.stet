@@ -32,6 +32,8 @@ pub type Ledger {
 
 pub fn Ledger.dropped_for(self, reason: Reason) -> Int { @drops[Int(reason)] }
 
+internal spec fn Ledger.drops_by_reason(self) -> [Int] { @drops }
+
 // One more event has matched, and has this fate and no other. A drop is under its own reason.
 internal spec fn Ledger.has_added(self, before: Ledger, fate: Fate) -> Bool {
   @matched == before.matched + 1

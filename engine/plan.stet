@@ -36,7 +36,7 @@ internal type Plan {
   claim @code == program_for(@probe.filters, @probe.results(), @edge, @variables)
   claim @keep_code == program_for(@probe.conditions(), [], :on_return, @variables)
   claim @shape.result_count() + Int(@sets is not none) == @probe.results().size
-  claim @sets is none or @request is none
+  claim @sets is none or (@request is none and @shape.result_count() == 0)
 
 // What the probe's own filters, keys and value make of an event.
 internal spec fn Plan.answer(self, event: Event, scene: Scene) -> Answer {

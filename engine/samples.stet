@@ -11,6 +11,17 @@ pub spec fn with_key(samples: [Sample], key: [Int]) -> [Sample] {
   samples.filter(sample => sample.key == key)
 }
 
+// The different keys, in the order that they arrived.
+pub spec fn keys_of(samples: [Sample]) -> [List<Int>] {
+  last = samples.last() else return []
+  earlier = keys_of(samples[..samples.size - 1])
+  if earlier.has(last.key) { earlier } else { earlier + [last.key] }
+}
+
+pub spec fn has_room_for(samples: [Sample], key: [Int], rows: Int) -> Bool {
+  keys_of(samples).has(key) or keys_of(samples).size < rows
+}
+
 pub spec fn on_core(samples: [Sample], core: Int) -> [Sample] {
   samples.filter(sample => sample.core == core)
 }

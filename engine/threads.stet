@@ -3,7 +3,7 @@
 import ../assembly { Registers, register_count }
 import ../events { Event, Time }
 import ./heap { block_bytes }
-import ./held { Held }
+import ./held { Held, HeldEvent }
 import ./history { entry_of }
 import ./ledger { Reason }
 import ./meaning { Entry, Scene }
@@ -53,13 +53,13 @@ internal spec fn OpenCall.entry(self) -> Entry {
 internal type Setting = unset | lost | known(Int)
 
 internal type Thread {
-  has_room: Bool,
+  internal readonly has_room: Bool,
 
   // The first `open` of these have been entered and haven't returned. The outermost is first.
   calls: List<OpenCall>,
   open: Size = 0,
 
-  variables: List<Setting>,
+  internal readonly variables: List<Setting>,
   internal readonly held: Held,
 }
   claim @open <= @calls.size
@@ -150,8 +150,21 @@ internal fn Thread.why_call_is_missing(self) -> Reason {
   }
 }
 
+internal spec fn Thread.obstacle_to_holding(self, request: Int, results: Int) -> Reason? {
+  if @entries().any(entry => entry.function == request) {
+    if @held.has_room_for(results) { none } else { :hold_full }
+  } else if @why_call_is_missing() is :entry_not_seen {
+    :no_request
+  } else {
+    @why_call_is_missing()
+  }
+}
+
 // Holds an event for the outermost call of `request`, or says why it can't.
 internal inline fn Thread.hold(edit self, request: Size, probe: Size, results: [Int]) -> Reason? {
+  claim result == (old self).obstacle_to_holding(request, results.size)
+  claim @held.events()
+    == (old @held).events() + if result is none { [HeldEvent { probe, results }] } else { [] }
   claim @entries() == (old self).entries() and @room_for_calls() == (old self).room_for_calls()
 
   call = @calls[..@open].find_where(each => each.function == request) else {

@@ -5,7 +5,10 @@ import ../events { Count }
 import ./groups { Groups }
 import ./heap { block_bytes }
 import ./histogram { Bucket, Histogram, Scale, buckets_are_in_order }
-import ./samples { Sample, are_rows_of, in_bucket, is_histogram_of, is_row_of, on_core, with_key }
+import ./samples {
+  Sample, are_rows_of, has_room_for, in_bucket, keys_of, is_histogram_of, is_row_of, on_core,
+  with_key,
+}
 
 part proofs/totals
 
@@ -32,6 +35,7 @@ pub type Totals {
   claim every sample in @samples {
     0 <= sample.core < @shape.cores and @groups.known.has(sample.key)
   }
+  claim @groups.known == keys_of(@samples)
   claim every key in @groups.known { with_key(@samples, key).size > 0 }
 
   // Each cell counts the events of one core and one key.
@@ -85,13 +89,6 @@ spec fn Totals.samples_in(self, core: Int, group: Int) -> [Sample] {
   on_core(@samples_of(group), core)
 }
 
-// The keys that have rows, in the order that they arrived.
-pub spec fn Totals.keys(self) -> [List<Int>] { @groups.known }
-
-pub spec fn Totals.has_room_for(self, key: [Int]) -> Bool {
-  @keys().has(key) or @keys().size < @shape.max_groups
-}
-
 pub spec fn Shape.sample(self, core: Int, results: [Int]) -> Sample {
   Sample {
     core,
@@ -143,7 +140,7 @@ pub inline fn Totals.add(edit self, core: Size, results: [Int]) -> Bool {
   require core < @shape.cores
   spec sample = (old @shape).sample(core, results)
 
-  claim result == (old self).has_room_for(sample.key)
+  claim result == has_room_for(old @samples, sample.key, @shape.max_groups)
   claim @samples == if result { old @samples + [sample] } else { old @samples }
   claim @shape == old @shape
 
@@ -204,13 +201,13 @@ pub fn Totals.rows(self) -> List<Row> {
   claim are_rows_of(result, @samples, @shape)
 
   var rows = List.filled_by(@groups.size, group => @row(group))
-  prove every group in 0..rows.size { rows[group].key == @keys()[group] }
-  prove rows.map(row => row.key) == @keys()
+  prove every group in 0..rows.size { rows[group].key == @groups.known[group] }
+  prove rows.map(row => row.key) == @groups.known
   prove every row in rows { is_row_of(row, with_key(@samples, row.key), @shape) }
   proof rows_add_up(@samples, rows)
   prove every sample in @samples { rows.any(row => row.key == sample.key) }
   prove rows.sum(row => row.count) == @samples.size
-  prove every key in @keys() { rows.count(row => row.key == key) == 1 }
+  prove every key in @groups.known { rows.count(row => row.key == key) == 1 }
   prove are_rows_of(rows, @samples, @shape)
   rows.sort_by(row => (-row.count, row.key[..]))
   rows
@@ -218,11 +215,11 @@ pub fn Totals.rows(self) -> List<Row> {
 
 fn Totals.row(self, group: Size) -> Row {
   proved require group < @groups.size
-  claim result.key == @keys()[group]
+  claim result.key == @groups.known[group]
   claim is_row_of(result, with_key(@samples, result.key), @shape)
 
   count_by_core = List.filled_by(@shape.cores, core => @counts[@shape.cell(core, group)])
-  proof cores_add_up(with_key(@samples, @keys()[group]), count_by_core)
+  proof cores_add_up(with_key(@samples, @groups.known[group]), count_by_core)
   Row {
     key: copy @groups.key(group),
     count: count_by_core.sum(),

@@ -1,0 +1,52 @@
+// All that a probe has gathered, and how one event ought to change that. Only proofs use this.
+
+import ./bytecode { Outcome }
+import ./ledger { Fate }
+import ./samples { Sample, has_room_for }
+
+internal spec data Books {
+  matched: Int,
+  counted: Int,
+  discarded: Int,
+  held: Int,
+  drops: List<Int>,  // By reason.
+  samples: List<Sample>,
+}
+
+internal spec fn Books.plus(self, count: Int, fate: Fate) -> Books {
+  match fate {
+    :counted => Books { ..self, counted: @counted + count }
+    :discarded => Books { ..self, discarded: @discarded + count }
+    :held => Books { ..self, held: @held + count }
+    :dropped(reason) => {
+      so_far = @drops.get(Int(reason)) else return self
+      Books { ..self, drops: @drops.with_item_at(Int(reason), so_far + count) }
+    }
+  }
+}
+
+internal spec fn Books.with_match(self) -> Books { Books { ..self, matched: @matched + 1 } }
+
+// The sample goes in a table with room for this many rows, or is reported.
+internal spec fn Books.tallied(self, sample: Sample, rows: Int) -> Books {
+  if has_room_for(@samples, sample.key, rows) {
+    Books { ..@plus(1, :counted), samples: @samples + [sample] }
+  } else {
+    @plus(1, :dropped(:table_full))
+  }
+}
+
+// A held event gets its final fate.
+internal spec fn Books.settled(self, verdict: Outcome, sample: Sample, rows: Int) -> Books {
+  rest = @plus(-1, :held)
+  match verdict {
+    :passed => rest.tallied(sample, rows)
+    :rejected => rest.plus(1, :discarded)
+    :dropped(reason) => rest.plus(1, :dropped(reason))
+  }
+}
+
+// This many held events will never be judged.
+internal spec fn Books.abandoned(self, count: Int) -> Books {
+  @plus(-count, :held).plus(count, :dropped(:never_judged))
+}
