@@ -60,7 +60,7 @@ internal spec fn books_after(
 
 internal spec fn obstacle_for(plan: Plan, thread: Thread) -> Reason? {
   if plan.request is some(request) {
-    thread.obstacle_to_holding(request, plan.shape.result_count())
+    thread.state().obstacle_to_holding(request, plan.shape.result_count())
   } else if plan.sets is not none and not thread.has_room {
     :too_many_threads
   } else {
@@ -91,7 +91,7 @@ internal fn Attached.fire(
   edit slots: Slots,
 ) {
   spec plan = old @plan
-  spec answer = plan.answer(event, (old thread).scene(event))
+  spec answer = plan.answer(event, (old thread).state().scene(event))
   spec obstacle = obstacle_for(plan, old thread)
   spec is_its_edge = (plan.edge is :on_entry) == (event.kind is :entered)
 
@@ -150,7 +150,10 @@ inline fn act(
 
 // Decides, at a request's return, what `settle` will do with the events that were held for it.
 internal fn Attached.judge(edit self, event: Event, thread: Thread, edit slots: Slots) {
-  claim if event.kind is :returned(_) { @verdict == @plan.verdict(event, thread.scene(event)) }
+  claim if event.kind is :returned(_) {
+    @verdict == @plan.verdict(event, thread.state().scene(event))
+  }
+
   claim @books() == (old self).books()
 
   @verdict = @plan.judge(event, thread, edit slots)

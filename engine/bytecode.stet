@@ -85,7 +85,7 @@ internal spec fn slots_after(step: Step, slots: [Int], event: Event, scene: Scen
 }
 
 internal fn run(code: Code, event: Event, thread: Thread, edit slots: Slots) -> Outcome {
-  spec scene = thread.scene(event)
+  spec scene = thread.state().scene(event)
   spec answer = execute(code, old slots, event, scene)
 
   claim result == answer.outcome()

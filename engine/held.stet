@@ -32,9 +32,7 @@ internal spec fn Held.is_same_before(self, before: Held, end: Int) -> Bool {
 
 internal spec fn Held.room(self) -> Int { @words.size }
 
-internal spec fn Held.has_room_for(self, results: Int) -> Bool {
-  @used + header_words + results <= @room()
-}
+internal spec fn words_for(results: Int) -> Int { header_words + results }
 
 internal fn Held.new(words: Size) -> Held {
   claim result.events().is_empty()
@@ -44,10 +42,13 @@ internal fn Held.new(words: Size) -> Held {
 
 // Returns false if there's no room.
 internal inline fn Held.add(edit self, probe: Size, results: [Int]) -> Bool {
-  claim result == (old self).has_room_for(results.size)
+  spec taken = (old self).events().sum(event => words_for(event.results.size))
+
+  claim result == (taken + words_for(results.size) <= @room())
   claim @events() == (old self).events() + if result { [HeldEvent { probe, results }] } else { [] }
   claim @is_same_before(old self, old @used)
 
+  proof records_fill(@words[..@used])
   end = @used + header_words + results.size
   if end > @words.size { return false }
 

@@ -149,7 +149,7 @@ fn function_number(name: Str, layout: Layout) -> Size fails Refusal {
 
 // If the event passes, the results are left in the first slots.
 internal inline fn Plan.run(self, event: Event, thread: Thread, edit slots: Slots) -> Outcome {
-  spec scene = thread.scene(event)
+  spec scene = thread.state().scene(event)
   spec meant = @answer(event, scene)
   spec is_its_edge = (@edge is :on_entry) == (event.kind is :entered)
 
@@ -166,7 +166,7 @@ internal inline fn Plan.run(self, event: Event, thread: Thread, edit slots: Slot
 }
 
 internal inline fn Plan.judge(self, event: Event, thread: Thread, edit slots: Slots) -> Outcome {
-  spec scene = thread.scene(event)
+  spec scene = thread.state().scene(event)
 
   claim if event.kind is :returned(_) { result == @verdict(event, scene) }
 

@@ -4,9 +4,9 @@ import ../assembly { Registers, register_count }
 import ../events { Event, Time }
 import ./heap { block_bytes }
 import ./held { Held, HeldEvent }
-import ./history { entry_of }
 import ./ledger { Reason }
-import ./meaning { Entry, Scene }
+import ./meaning { Entry }
+import ./state { State, is_open, request_of }
 
 pub type Limit = Int where 0 <= it < 1 << 32
 
@@ -65,6 +65,7 @@ internal type Thread {
   claim @open <= @calls.size
   claim @has_room or @variables.is_empty()
   claim every at in 0..@open { @held.is_mark(@calls[at].held_from) }
+  claim every at in 0..@open { not @calls[at].is_awaited or @is_outermost(at) }
   claim every inner in 0..@open {
     every outer in 0..inner {
       @calls[outer].depth < @calls[inner].depth
@@ -76,18 +77,44 @@ internal spec fn Thread.open_calls(self) -> [OpenCall] { @calls[..@open] }
 internal spec fn Thread.entries(self) -> [Entry] { @open_calls().map(call => call.entry()) }
 internal spec fn Thread.room_for_calls(self) -> Int { @calls.size }
 
-internal spec fn Thread.scene(self, event: Event) -> Scene {
-  Scene {
-    entry: if @call_ending_at(event) is some(call) { some(call.entry()) } else { none },
-    why_not: @why_call_is_missing(),
+internal spec fn Thread.state(self) -> State {
+  State {
+    has_room: @has_room,
+    room_for_calls: @calls.size,
+    room_for_words: @held.room(),
+    entries: @entries(),
     variables: @variables,
+    held: @held.events(),
   }
+}
+
+spec fn Thread.is_outermost(self, at: Int) -> Bool {
+  0 <= at < @calls.size and every outer in 0..at { @calls[outer].function != @calls[at].function }
+}
+
+// Each held event waits for the outermost open call of its probe's request, and closing that call
+// will find it.
+internal spec fn Thread.waits_for(self, requests: [Size?]) -> Bool {
+  (every event in @held.events() {
+    any at in 0..@open {
+      @calls[at].is_awaited and request_of(event, requests) == @calls[at].function
+    }
+  })
+    and every at in 0..@open {
+      if @is_outermost(at) {
+        every event in @held.events_before(@calls[at].held_from) {
+          request_of(event, requests) != @calls[at].function
+        }
+      }
+    }
 }
 
 // There's a record for each thread within the limit, and then one with no room, for all the rest.
 internal fn make_threads(limits: Limits) -> List<Thread> {
   claim result.size == limits.threads + 1 and result[limits.threads].room_for_calls() == 0
-  claim every thread in result { thread.open_calls().is_empty() }
+  claim every thread in result {
+    thread.open_calls().is_empty() and thread.held.events().is_empty()
+  }
 
   blank = OpenCall { function: 0, depth: 0, entered_at: 0, arguments: [0; register_count] }
   List.filled_by(limits.threads + 1, number => {
@@ -107,9 +134,10 @@ internal fn make_threads(limits: Limits) -> List<Thread> {
 // If there's no room, the call isn't remembered, and a probe that needs it reports that later.
 internal inline fn Thread.enter(edit self, event: Event) {
   proved require every call in @open_calls() { call.depth < event.depth }
-  claim @entries()
-    == (old self).entries() + if old @open < @calls.size { [entry_of(event)] } else { [] }
-  claim @room_for_calls() == (old self).room_for_calls()
+  claim @state() == (old self).state().entering(event)
+  claim every requests: List<Size?> {
+    if (old self).waits_for(requests) { @waits_for(requests) }
+  }
 
   if @open == @calls.size { return }
 
@@ -150,22 +178,23 @@ internal fn Thread.why_call_is_missing(self) -> Reason {
   }
 }
 
-internal spec fn Thread.obstacle_to_holding(self, request: Int, results: Int) -> Reason? {
-  if @entries().any(entry => entry.function == request) {
-    if @held.has_room_for(results) { none } else { :hold_full }
-  } else if @why_call_is_missing() is :entry_not_seen {
-    :no_request
-  } else {
-    @why_call_is_missing()
-  }
-}
-
 // Holds an event for the outermost call of `request`, or says why it can't.
 internal inline fn Thread.hold(edit self, request: Size, probe: Size, results: [Int]) -> Reason? {
-  claim result == (old self).obstacle_to_holding(request, results.size)
-  claim @held.events()
-    == (old @held).events() + if result is none { [HeldEvent { probe, results }] } else { [] }
-  claim @entries() == (old self).entries() and @room_for_calls() == (old self).room_for_calls()
+  spec before = (old self).state()
+
+  claim result == before.obstacle_to_holding(request, results.size)
+  claim @state()
+    == if result is none {
+      State { ..before, held: before.held + [HeldEvent { probe, results }] }
+    } else {
+      before
+    }
+
+  claim every requests: List<Size?> {
+    if (old self).waits_for(requests) and probe < requests.size and requests[probe] == request {
+      @waits_for(requests)
+    }
+  }
 
   call = @calls[..@open].find_where(each => each.function == request) else {
     reason = @why_call_is_missing()
@@ -177,23 +206,64 @@ internal inline fn Thread.hold(edit self, request: Size, probe: Size, results: [
   none
 }
 
-// Forgets the innermost call. If it was awaited, the events that have been held since it began are
-// let go, for each probe that passes the test.
+// Forgets the innermost call, and the events that were held for it. `waits_for_it` says whether a
+// probe's request is that call's function.
 internal inline fn Thread.close(edit self, waits_for_it: fn(Size) -> Bool) {
   require @open > 0
   claim @open_calls() == (old self).open_calls()[..old @open - 1]
   claim @room_for_calls() == (old self).room_for_calls()
+  claim every requests: List<Size?> {
+    if (old self).waits_for(requests)
+        and (every event in (old @held).events() {
+          waits_for_it(event.probe) == (request_of(event, requests) == @calls[@open].function)
+        }) {
+      @waits_for(requests) and @state() == (old self).state().leaving(@entries(), requests)
+    }
+  }
 
+  spec before = self
   @open -= 1
   call = @calls[@open]
   if call.is_awaited {
     @held.retain(call.held_from, probe => not waits_for_it(probe))
   }
+
+  prove every requests: List<Size?> {
+    if before.waits_for(requests)
+        and (every event in before.held.events() {
+          waits_for_it(event.probe) == (request_of(event, requests) == call.function)
+        }) {
+      @held.events()
+        == before.held.events().filter(event => is_open(@entries(), request_of(event, requests)))
+    }
+  } by {
+    all = before.held.events()
+    earlier = before.held.events_before(call.held_from)
+    prove every event in all {
+      is_open(@entries(), request_of(event, requests))
+        == not (call.is_awaited and waits_for_it(event.probe))
+    }
+
+    if call.is_awaited {
+      prove all == earlier + all[earlier.size..]
+      prove earlier.filter(event => is_open(@entries(), request_of(event, requests))) == earlier
+      prove all[earlier.size..].filter(event => is_open(@entries(), request_of(event, requests)))
+        == all[earlier.size..].filter(event => not waits_for_it(event.probe))
+    }
+  }
 }
 
 // Lets go of a probe's held events, and moves the later probes down a position.
 internal fn Thread.remove_probe(edit self, removed: Size) {
-  claim @entries() == (old self).entries() and @room_for_calls() == (old self).room_for_calls()
+  spec before = (old self).state()
+  spec others = before.held.filter(event => event.probe != removed)
+
+  claim @state() == State { ..before, held: others.map(event => event.renumbered(removed)) }
+  claim every requests: List<Size?> {
+    if (old self).waits_for(requests) and removed < requests.size {
+      @waits_for(requests.without(removed))
+    }
+  }
 
   @held.retain(0, probe => probe != removed)
   @held.renumber(removed)

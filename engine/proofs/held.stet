@@ -61,3 +61,10 @@ proof fn next_record(words: [Int], at: Int) {
   prove words[..end] == words[..at] + words[at..end]
   add_record(words[..at], words[at..end])
 }
+
+proof fn records_fill(words: [Int]) {
+  require are_records(words)
+  claim events_in(words).sum(event => words_for(event.results.size)) == words.size
+
+  if words.size > 0 { records_fill(words[header_words + words[1]..]) }
+}

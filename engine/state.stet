@@ -1,0 +1,77 @@
+// What the tracer knows of a thread, as plain lists, and how that ought to change. Only proofs use
+// this. `requests` has the request of each probe that holds its events, by the probe's position.
+
+import ../events { Event }
+import ./held { HeldEvent, words_for }
+import ./history { entry_of }
+import ./ledger { Reason }
+import ./meaning { Entry, Scene }
+import ./threads { Setting }
+
+internal spec data State {
+  has_room: Bool,
+  room_for_calls: Int,
+  room_for_words: Int,
+  entries: List<Entry>,  // The outermost is first.
+  variables: List<Setting>,
+  held: List<HeldEvent>,
+}
+
+internal spec fn is_open(entries: [Entry], request: Size?) -> Bool {
+  entries.any(entry => request is some(function) and entry.function == function)
+}
+
+internal spec fn request_of(event: HeldEvent, requests: [Size?]) -> Size? {
+  if event.probe < requests.size { requests[event.probe] } else { none }
+}
+
+internal spec fn State.held_by(self, position: Int) -> [HeldEvent] {
+  @held.filter(event => event.probe == position)
+}
+
+internal spec fn State.why_call_is_missing(self) -> Reason {
+  if not @has_room { return :too_many_threads }
+  if @entries.size == @room_for_calls { :too_many_calls } else { :entry_not_seen }
+}
+
+internal spec fn State.scene(self, event: Event) -> Scene {
+  Scene {
+    entry: if @entries.last() is some(last)
+        and last.depth == event.depth
+        and last.function == event.function {
+      some(last)
+    } else {
+      none
+    },
+    why_not: @why_call_is_missing(),
+    variables: @variables,
+  }
+}
+
+internal spec fn State.entering(self, event: Event) -> State {
+  if @entries.size < @room_for_calls {
+    State { ..self, entries: @entries + [entry_of(event)] }
+  } else {
+    self
+  }
+}
+
+// Only these calls are left open. An event is held for as long as any call of its request is.
+internal spec fn State.leaving(self, entries: [Entry], requests: [Size?]) -> State {
+  State {
+    ..self,
+    entries,
+    held: @held.filter(event => is_open(entries, request_of(event, requests))),
+  }
+}
+
+internal spec fn State.obstacle_to_holding(self, request: Size, results: Int) -> Reason? {
+  if is_open(@entries, request) {
+    used = @held.sum(event => words_for(event.results.size))
+    if used + words_for(results) <= @room_for_words { none } else { :hold_full }
+  } else if @why_call_is_missing() is :entry_not_seen {
+    :no_request
+  } else {
+    @why_call_is_missing()
+  }
+}
