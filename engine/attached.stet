@@ -27,6 +27,8 @@ internal type Attached {
   // The events that the ledger calls counted are those in the table, if the probe has one.
   claim @totals.samples.size == if @plan.sets is none { @ledger.counted } else { 0 }
 
+internal spec fn plans_of(probes: [Attached]) -> [Plan] { probes.map(probe => probe.plan) }
+
 internal spec fn Attached.books(self) -> Books {
   Books {
     matched: @ledger.matched,

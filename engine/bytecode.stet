@@ -36,7 +36,13 @@ pub type Outcome = passed | rejected | dropped(Reason)
 
 // Whether the program has to be told of the entry that belongs to its return.
 pub fn needs_entry(code: Code) -> Bool {
+  claim result == reads_entry(code)
+
   code.any(step => step is :saved_argument(_, _) | :elapsed(_))
+}
+
+internal spec fn reads_entry(steps: [Step]) -> Bool {
+  steps.count(step => step is :saved_argument(_, _) | :elapsed(_)) > 0
 }
 
 // What a program does. If it passes, the answer has all of the slots.

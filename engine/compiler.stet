@@ -3,8 +3,8 @@
 
 import ../events { Event }
 import ../values { Value }
-import ./bytecode { Code, Step, execute, max_steps }
-import ./meaning { Scene, answer_of, number_of, value_of, values_of }
+import ./bytecode { Code, Step, execute, max_steps, reads_entry }
+import ./meaning { Scene, answer_of, number_of, uses_entry, value_of, values_of }
 import ./probe { Edge }
 import ./refusal { Refusal }
 import ./variables { Variable, Variables }

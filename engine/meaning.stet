@@ -5,6 +5,7 @@ import ../values { Fact, Value }
 import ../words { Operator, Width, is_word }
 import ./bytecode { Outcome }
 import ./ledger { Reason }
+import ./probe { Edge }
 import ./threads { Setting }
 import ./variables { Variable }
 
@@ -76,6 +77,19 @@ internal spec fn value_of(value: Value, event: Event, scene: Scene, names: [Vari
     } else {
       value_of(if_false, event, scene, names)
     }
+  }
+}
+
+// Whether a value has the elapsed time in it, or on a return, an argument.
+internal spec fn uses_entry(value: Value, edge: Edge) -> Bool {
+  match value {
+    :elapsed => true
+    :argument(_) => edge is :on_return
+    :load(_, address) => uses_entry(address, edge)
+    :apply(left, _, right) => uses_entry(left, edge) or uses_entry(right, edge)
+    :choose(condition, if_true, if_false) =>
+      uses_entry(condition, edge) or uses_entry(if_true, edge) or uses_entry(if_false, edge)
+    :number(_) | :fact(_) | :register(_) | :variable(_, _) => false
   }
 }
 

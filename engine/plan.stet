@@ -4,7 +4,7 @@ import ../events { Event, Layout }
 import ./bytecode { Code, Outcome, Slots }
 import ./compiler { program_for, program_is_right }
 import ./heap { block_bytes, text_bytes }
-import ./meaning { Answer, Scene, answer_of, number_of }
+import ./meaning { Answer, Scene, answer_of, number_of, uses_entry }
 import ./probe { Action, Edge, Hold, Probe }
 import ./refusal { Refusal }
 import ./threads { Thread }
@@ -50,6 +50,23 @@ internal spec fn Plan.verdict(self, event: Event, scene: Scene) -> Outcome {
   opaque
 
   answer_of(@probe.conditions(), [], event, scene, @variables).outcome()
+}
+
+internal spec fn Plan.covers(self, function: Int) -> Bool { (@function else function) == function }
+
+internal spec fn Plan.is_at(self, edge: Edge, function: Int) -> Bool {
+  @edge == edge and @covers(function)
+}
+
+// Whether it needs the calls of this function to be remembered.
+internal spec fn Plan.follows(self, function: Int) -> Bool {
+  (@request is some(request) and request == function) or (@covers(function) and @reads_entry())
+}
+
+spec fn Plan.reads_entry(self) -> Bool {
+  opaque
+
+  (@probe.filters + @probe.results()).any(value => uses_entry(value, @edge))
 }
 
 // It's attached where the description says, and has the table or the variable that was asked for.
@@ -177,7 +194,11 @@ internal inline fn Plan.judge(self, event: Event, thread: Thread, edit slots: Sl
   bytecode.run(@keep_code, event, thread, edit slots)
 }
 
-internal fn Plan.needs_entry(self) -> Bool { bytecode.needs_entry(@code) }
+internal fn Plan.needs_entry(self) -> Bool {
+  claim result == @reads_entry()
+
+  bytecode.needs_entry(@code)
+}
 
 internal fn Plan.bytes_needed(self, layout: Layout) -> i128 {
   code_bytes = block_bytes(step_bytes * @code.size) + block_bytes(step_bytes * @keep_code.size)

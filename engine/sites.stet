@@ -1,6 +1,8 @@
 // Which probes have work to do at each function.
 
-import ./attached { Attached }
+import ./attached { Attached, plans_of }
+import ./plan { Plan }
+import ./probe { Edge }
 
 // The lists have positions in the tracer's list of probes.
 internal data Site {
@@ -10,33 +12,100 @@ internal data Site {
   is_followed: Bool = false,  // Whether a call has to be remembered from its entry.
 }
 
+internal spec fn Site.is_for(self, function: Int, plans: [Plan]) -> Bool {
+  are_all_at(@on_entry, :on_entry, function, plans)
+    and are_all_at(@on_return, :on_return, function, plans)
+    and (every position, plan in plans {
+      if plan.request is some(request) and request == function {
+        @judges.any(each => each == position)
+      }
+    })
+    and @is_followed == plans.any(plan => plan.follows(function))
+}
+
+// These are the positions of the probes that are attached here, each once and in order.
+internal spec fn are_all_at(positions: [Size], edge: Edge, function: Int, plans: [Plan]) -> Bool {
+  (every later in 0..positions.size {
+    every at in 0..later { positions[at] < positions[later] }
+  })
+    and (every position in positions {
+      position < plans.size and plans[position].is_at(edge, function)
+    })
+    and every position, plan in plans {
+      if plan.is_at(edge, function) { positions.any(each => each == position) }
+    }
+}
+
 // This leaves out the lists' items, since each probe pays for its own places in them.
 internal const site_bytes = 80
 
 // Returns a site for each function.
 internal fn make_sites(function_count: Size, probes: [Attached]) -> List<Site> {
+  spec plans = plans_of(probes)
+
+  claim result.size == function_count
+  claim every function, site in result { site.is_for(function, plans) }
+
   var sites = List.filled(function_count, Site {})
   for position, probe in probes {
-    plan = probe.plan
-    needs_entry = plan.needs_entry()
-    (first, end) = if plan.function is some(only) { (only, only + 1) } else { (0, function_count) }
-    for edit site in sites[first..end] {
-      edit places = if plan.edge is :on_entry { site.on_entry } else { site.on_return }
-      places.push(position)
-      if needs_entry { site.is_followed = true }
-    }
+    invariant sites.size == function_count
+    invariant every function, site in sites { site.is_for(function, plans[..position]) }
 
-    if plan.request is some(request) {
-      sites[request].judges.push(position)
-      sites[request].is_followed = true
+    spec before = sites
+    add_probe(edit sites, position, probe.plan)
+    prove every function in 0..function_count {
+      sites[function].is_for(function, plans[..=position])
+    } by {
+      one_more_plan(before[function], sites[function], function, plans[..position], probe.plan)
+      prove plans[..=position] == plans[..position] + [probe.plan]
     }
   }
 
+  spec wired = sites
   for edit site in sites {
+    invariant sites == wired
+
     site.on_entry.shrink_to_fit()
     site.on_return.shrink_to_fit()
     site.judges.shrink_to_fit()
   }
 
   sites
+}
+
+fn add_probe(edit sites: List<Site>, position: Size, plan: Plan) {
+  claim sites.size == old sites.size
+  claim every function, site in sites {
+    site.has_added((old sites)[function], function, position, plan)
+  }
+
+  needs_entry = plan.needs_entry()
+  (first, end) = if plan.function is some(only) { (only, only + 1) } else { (0, sites.size) }
+  for edit site in sites[first..end] {
+    edit places = if plan.edge is :on_entry { site.on_entry } else { site.on_return }
+    places.push(position)
+    if needs_entry { site.is_followed = true }
+  }
+
+  if plan.request is some(request) {
+    sites[request].judges.push(position)
+    sites[request].is_followed = true
+  }
+}
+
+spec fn Site.has_added(self, before: Site, function: Int, position: Size, plan: Plan) -> Bool {
+  @on_entry == before.on_entry + (if plan.is_at(:on_entry, function) { [position] } else { [] })
+    and @on_return
+      == before.on_return + (if plan.is_at(:on_return, function) { [position] } else { [] })
+    and @judges
+      == before.judges
+        + (if plan.request is some(request) and request == function { [position] } else { [] })
+    and @is_followed == (before.is_followed or plan.follows(function))
+}
+
+proof fn one_more_plan(before: Site, after: Site, function: Int, plans: [Plan], plan: Plan) {
+  require plans.size <= Size.max_items(),
+    before.is_for(function, plans),
+    after.has_added(before, function, Size(plans.size), plan)
+  claim after.is_for(function, plans + [plan])
 }

@@ -1,6 +1,6 @@
 import ../events { Event, Layout }
 import ./allowance { Allowance }
-import ./attached { Attached }
+import ./attached { Attached, plans_of }
 import ./bytecode { Slots, max_steps }
 import ./dispatch
 import ./heap { block_bytes, text_bytes }
@@ -33,6 +33,10 @@ pub type Tracer {
 }
   // Each attached probe is charged for once, and no other is.
   claim @allowance.used == @base_bytes + @probes.sum(probe => probe.charge)
+
+  // Each function's site has just the probes that are attached there.
+  claim @sites.size == @layout.functions.size
+  claim every function, site in @sites { site.is_for(function, plans_of(@probes)) }
 
   // Each call that's remembered is still open, and has its own entry.
   claim @threads.size > 0 and @threads[@threads.size - 1].room_for_calls() == 0
@@ -91,7 +95,7 @@ pub fn Tracer.attach(edit self, name: Str, probe: Probe) fails Refusal {
   }
 
   @probes.push(Attached(plan, Int(charge)))
-  @rewire()
+  rewire(edit @sites, edit @probes)
 }
 
 // Removes a probe, gives its memory back, and returns its final results. Events that it was
@@ -111,7 +115,7 @@ pub fn Tracer.detach(edit self, name: Str) -> ignorable Table fails Refusal {
   for edit thread in @threads { thread.remove_probe(position) }
   for _ in 0..probe.ledger.held { probe.abandon() }
   @allowance.release(probe.charge)
-  @rewire()
+  rewire(edit @sites, edit @probes)
   probe.table(@layout)
 }
 
@@ -119,9 +123,9 @@ fn Tracer.position_of(self, name: Str) -> Size? {
   @probes.find_where(probe => probe.plan.name == name)
 }
 
-fn Tracer.rewire(edit self) {
-  @probes.shrink_to_fit()
-  @sites = make_sites(@layout.functions.size, @probes)
+fn rewire(edit sites: List<Site>, edit probes: List<Attached>) {
+  probes.shrink_to_fit()
+  sites = make_sites(sites.size, probes)
 }
 
 spec fn Tracer.is_gap_before(self, event: Event) -> Bool {
@@ -142,7 +146,7 @@ pub fn Tracer.observe(edit self, event: Event) {
   claim @threads.size == old @threads.size
   claim every number, thread in @threads {
     earlier = if (old self).is_gap_before(event) { [] } else { (old @threads)[number].entries() }
-    is_needed = (old @sites).get(event.function)?.is_followed == true
+    is_needed = plans_of(@probes).any(plan => plan.follows(event.function))
     thread.entries()
       == if number == event.thread {
         remembered_after(earlier, event, is_needed, (old @threads)[number].room_for_calls())

@@ -8,6 +8,8 @@ internal spec fn program_for(
   edge: Edge,
   names: [Variable],
 ) -> [Step] {
+  claim reads_entry(result) == (filters + results).any(value => uses_entry(value, edge))
+
   if filters.size == 0 { return steps_for_all(results, 0, edge, names) }
   steps_for(filters[0], 0, edge, names)
     + [:reject_if_zero(0)]
@@ -15,6 +17,8 @@ internal spec fn program_for(
 }
 
 spec fn steps_for_all(wanted: [Value], slot: Int, edge: Edge, names: [Variable]) -> [Step] {
+  claim reads_entry(result) == wanted.any(value => uses_entry(value, edge))
+
   if wanted.size == 0 { return [] }
   steps_for(wanted[0], slot, edge, names) + steps_for_all(wanted[1..], slot + 1, edge, names)
 }
@@ -25,6 +29,7 @@ spec fn byte(n: Int) -> u8 {
 
 spec fn steps_for(value: Value, slot: Int, edge: Edge, names: [Variable]) -> [Step] {
   claim result.size > 0
+  claim reads_entry(result) == uses_entry(value, edge)
 
   here = byte(slot)
   match value {
