@@ -29,6 +29,17 @@ internal type Attached {
 
 internal spec fn plans_of(probes: [Attached]) -> [Plan] { probes.map(probe => probe.plan) }
 
+internal spec fn requests_of(probes: [Attached]) -> [Size?] {
+  probes.map(probe => probe.plan.request)
+}
+
+// They differ only in what they've gathered.
+internal spec fn are_same_probes(probes: [Attached], before: [Attached]) -> Bool {
+  probes.size == before.size and every position, probe in probes {
+    identical(probe.plan, before[position].plan) and probe.charge == before[position].charge
+  }
+}
+
 internal spec fn Attached.books(self) -> Books {
   Books {
     matched: @ledger.matched,
@@ -113,6 +124,14 @@ internal fn Attached.fire(
         } else {
           []
         }
+  }
+
+  claim every requests: List<Size?> {
+    if (old thread).waits_for(requests)
+        and position < requests.size
+        and requests[position] == plan.request {
+      thread.waits_for(requests)
+    }
   }
 
   fate = match @plan.run(event, thread, edit slots) {
@@ -225,4 +244,12 @@ internal spec fn Attached.is_shown_by(self, shown: Table) -> Bool {
     and identical(shown.ledger, @ledger)
     and are_rows_of(shown.rows, @totals.samples, @plan.shape)
     and (@plan.sets is not none or shown.rows.sum(row => row.count) == shown.ledger.counted)
+}
+
+internal proof fn nothing_else_differs(probes: [Attached], before: [Attached]) {
+  require are_same_probes(probes, before)
+  claim plans_of(probes) == plans_of(before) and requests_of(probes) == requests_of(before)
+  claim probes.sum(probe => probe.charge) == before.sum(probe => probe.charge)
+
+  if probes.size > 0 { nothing_else_differs(probes[1..], before[1..]) }
 }

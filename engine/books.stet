@@ -1,8 +1,10 @@
 // All that a probe has gathered, and how one event ought to change that. Only proofs use this.
 
 import ./bytecode { Outcome }
+import ./held { HeldEvent }
 import ./ledger { Fate }
 import ./samples { Sample, has_room_for }
+import ./totals { Shape }
 
 internal spec data Books {
   matched: Int,
@@ -44,6 +46,21 @@ internal spec fn Books.settled(self, verdict: Outcome, sample: Sample, rows: Int
     :rejected => rest.plus(1, :discarded)
     :dropped(reason) => rest.plus(1, :dropped(reason))
   }
+}
+
+internal spec fn Books.settled_all(
+  self,
+  verdict: Outcome,
+  events: [HeldEvent],
+  core: Int,
+  shape: Shape,
+) -> Books {
+  claim result.matched == @matched and result.held == @held - events.size
+  claim if verdict is not :passed { result.samples == @samples }
+
+  last = events.last() else return self
+  @settled_all(verdict, events[..events.size - 1], core, shape)
+    .settled(verdict, shape.sample(core, last.results), shape.max_groups)
 }
 
 // This many held events will never be judged.

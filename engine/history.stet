@@ -53,3 +53,7 @@ internal spec fn remembered_after(
     :thread_ended => []
   }
 }
+
+internal proof fn outside_twice(entries: [Entry], depth: Int) {
+  claim outside(outside(entries, depth + 1), depth) == outside(entries, depth)
+}

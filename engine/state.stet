@@ -29,6 +29,16 @@ internal spec fn State.held_by(self, position: Int) -> [HeldEvent] {
   @held.filter(event => event.probe == position)
 }
 
+// The events of one probe that are let go if only these calls are left open.
+internal spec fn State.let_go(
+  self,
+  position: Int,
+  request: Size?,
+  entries: [Entry],
+) -> [HeldEvent] {
+  if is_open(entries, request) { [] } else { @held_by(position) }
+}
+
 internal spec fn State.why_call_is_missing(self) -> Reason {
   if not @has_room { return :too_many_threads }
   if @entries.size == @room_for_calls { :too_many_calls } else { :entry_not_seen }
@@ -73,5 +83,25 @@ internal spec fn State.obstacle_to_holding(self, request: Size, results: Int) ->
     :no_request
   } else {
     @why_call_is_missing()
+  }
+}
+
+internal proof fn leaving_twice(state: State, first: [Entry], second: [Entry], requests: [Size?]) {
+  require second.is_prefix_of(first)
+  decreases state.held.size
+  claim state.leaving(first, requests).leaving(second, requests) == state.leaving(second, requests)
+  claim every position, request in requests {
+    state.leaving(first, requests).held_by(position)
+      == if is_open(first, request) { state.held_by(position) } else { [] }
+  }
+
+  if state.held.last() is some(last) {
+    rest = state.held[..state.held.size - 1]
+    prove state.held == rest + [last]
+    prove if is_open(second, request_of(last, requests)) {
+      is_open(first, request_of(last, requests))
+    }
+
+    leaving_twice(State { ..state, held: rest }, first, second, requests)
   }
 }

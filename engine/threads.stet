@@ -95,6 +95,8 @@ spec fn Thread.is_outermost(self, at: Int) -> Bool {
 // Each held event waits for the outermost open call of its probe's request, and closing that call
 // will find it.
 internal spec fn Thread.waits_for(self, requests: [Size?]) -> Bool {
+  opaque
+
   (every event in @held.events() {
     any at in 0..@open {
       @calls[at].is_awaited and request_of(event, requests) == @calls[at].function
@@ -103,7 +105,7 @@ internal spec fn Thread.waits_for(self, requests: [Size?]) -> Bool {
     and every at in 0..@open {
       if @is_outermost(at) {
         every event in @held.events_before(@calls[at].held_from) {
-          request_of(event, requests) != @calls[at].function
+          event.probe < requests.size and request_of(event, requests) != @calls[at].function
         }
       }
     }
@@ -277,8 +279,43 @@ internal inline fn Thread.variable(self, number: Size) -> Setting? {
 
 // Returns false if this thread has no room for variables.
 internal inline fn Thread.set_variable(edit self, number: Size, value: Setting) -> ignorable Bool {
+  claim every requests: List<Size?> { @waits_for(requests) == (old self).waits_for(requests) }
+
   if @has_room { @variables[number] = value }
   @has_room
 }
 
-internal fn Thread.set_all_variables(edit self, value: Setting) { @variables.fill(value) }
+internal fn Thread.set_all_variables(edit self, value: Setting) {
+  claim every requests: List<Size?> { @waits_for(requests) == (old self).waits_for(requests) }
+
+  @variables.fill(value)
+}
+
+// Closing a call lets go of just the events that were held for it, and those came after it began.
+internal proof fn what_is_let_go(thread: Thread, requests: [Size?]) {
+  require thread.waits_for(requests), thread.open_calls().size > 0
+
+  spec call = thread.open_calls()[thread.open_calls().size - 1]
+  spec outer = thread.entries()[..thread.entries().size - 1]
+
+  claim thread.held.is_mark(call.held_from)
+  claim if call.is_awaited {
+    every event in thread.held.events_before(call.held_from) {
+      request_of(event, requests) != call.function
+    }
+  }
+
+  claim every position, request in requests {
+    thread.state().let_go(position, request, outer)
+      == if call.is_awaited and request == call.function {
+        thread.state().held_by(position)
+      } else {
+        []
+      }
+  }
+}
+
+internal proof fn new_probe_holds_nothing(thread: Thread, requests: [Size?], request: Size?) {
+  require thread.waits_for(requests)
+  claim thread.waits_for(requests + [request]) and thread.state().held_by(requests.size).is_empty()
+}

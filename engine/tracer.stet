@@ -1,6 +1,6 @@
 import ../events { Event, Layout }
 import ./allowance { Allowance }
-import ./attached { Attached, plans_of }
+import ./attached { Attached, are_same_probes, plans_of, requests_of }
 import ./bytecode { Slots, max_steps }
 import ./dispatch
 import ./heap { block_bytes, text_bytes }
@@ -11,7 +11,7 @@ import ./probe { Probe }
 import ./refusal { Refusal }
 import ./sites { Site, make_sites, site_bytes }
 import ./snapshot { Snapshot, Table }
-import ./threads { Limits, Thread, make_threads }
+import ./threads { Limits, Thread, make_threads, new_probe_holds_nothing }
 import ./variables { Variables }
 
 // Covers the tracer's own record, most of which is its slots.
@@ -37,6 +37,9 @@ pub type Tracer {
   // Each function's site has just the probes that are attached there.
   claim @sites.size == @layout.functions.size
   claim every function, site in @sites { site.is_for(function, plans_of(@probes)) }
+
+  // Each held event waits for an open call of its probe's request.
+  claim every thread in @threads { thread.waits_for(requests_of(@probes)) }
 
   // Each call that's remembered is still open, and has its own entry.
   claim @threads.size > 0 and @threads[@threads.size - 1].room_for_calls() == 0
@@ -94,7 +97,13 @@ pub fn Tracer.attach(edit self, name: Str, probe: Probe) fails Refusal {
     for edit thread in @threads { thread.set_variable(variable.number, :unset) }
   }
 
+  spec requests = requests_of(@probes)
+  prove every thread in @threads { thread.waits_for(requests + [plan.request]) } by {
+    new_probe_holds_nothing(thread, requests, plan.request)
+  }
+
   @probes.push(Attached(plan, Int(charge)))
+  prove requests_of(@probes) == requests + [@probes[requests.size].plan.request]
   rewire(edit @sites, edit @probes)
 }
 
@@ -112,6 +121,7 @@ pub fn Tracer.detach(edit self, name: Str) -> ignorable Table fails Refusal {
 
   position = @position_of(name) else fail :unknown_probe(name)
   var probe = @probes.remove(position)
+  prove requests_of(@probes) == requests_of(old @probes).without(position)
   for edit thread in @threads { thread.remove_probe(position) }
   for _ in 0..probe.ledger.held { probe.abandon() }
   @allowance.release(probe.charge)
@@ -162,13 +172,16 @@ pub fn Tracer.observe(edit self, event: Event) {
   @next_sequence = event.sequence + 1
 
   thread = min(event.thread, @threads.size - 1)
+  spec before = @probes
   dispatch.handle(event, @sites[event.function], edit @threads[thread], edit @probes, edit @slots)
+  proof attached.nothing_else_differs(@probes, before)
   @history = proof_only(@history + [seen_of(event)])
 }
 
 // Any call may have ended in the gap, and another just like it begun, and any variable may have
 // been due to change. A negative gap means that the machine was put back to an earlier state.
 fn Tracer.recover_from_gap(edit self, gap: Int) {
+  claim are_same_probes(@probes, old @probes)
   claim @history.is_empty() and @threads.size == old @threads.size
   claim every number, thread in @threads {
     thread.room_for_calls() == (old @threads)[number].room_for_calls()
@@ -177,15 +190,18 @@ fn Tracer.recover_from_gap(edit self, gap: Int) {
   if gap > 0 { @missed_events += gap }
   for done, edit thread in @threads {
     invariant every earlier in 0..done { @threads[earlier].entries().is_empty() }
-    invariant @threads.size == old @threads.size
+    invariant @threads.size == old @threads.size and are_same_probes(@probes, old @probes)
+    invariant every each in @threads { each.waits_for(requests_of(old @probes)) }
     invariant every number in 0..@threads.size {
       @threads[number].room_for_calls() == (old @threads)[number].room_for_calls()
     }
 
+    proof attached.nothing_else_differs(@probes, old @probes)
     holding.unwind(edit thread, edit @probes, 0)
     thread.set_all_variables(:lost)
   }
 
+  proof attached.nothing_else_differs(@probes, old @probes)
   @history = proof_only([])
 }
 
