@@ -1,16 +1,14 @@
 // A probe that has been compiled, and what it has gathered.
 
 import ../events { Event, Layout }
-import ../words { is_word }
-import ./books { Books }
+import ./books { Books, books_of }
 import ./bytecode { Outcome, Slots }
-import ./held { HeldEvent }
-import ./ledger { Fate, Ledger, Reason }
-import ./meaning { Answer }
+import ./ledger { Fate, Ledger }
 import ./plan { Plan }
+import ./rules { books_after_firing, fires_on, requests_in, state_after_firing }
 import ./samples { are_rows_of, is_row_of, with_key }
 import ./snapshot { Table }
-import ./threads { Setting, Thread }
+import ./threads { Thread }
 import ./totals { Row, Totals }
 
 internal type Attached {
@@ -30,6 +28,8 @@ internal type Attached {
 internal spec fn plans_of(probes: [Attached]) -> [Plan] { probes.map(probe => probe.plan) }
 
 internal spec fn requests_of(probes: [Attached]) -> [Size?] {
+  claim result == requests_in(plans_of(probes))
+
   probes.map(probe => probe.plan.request)
 }
 
@@ -40,56 +40,7 @@ internal spec fn are_same_probes(probes: [Attached], before: [Attached]) -> Bool
   }
 }
 
-internal spec fn Attached.books(self) -> Books {
-  Books {
-    matched: @ledger.matched,
-    counted: @ledger.counted,
-    discarded: @ledger.discarded,
-    held: @ledger.held,
-    drops: @ledger.drops_by_reason(),
-    samples: @totals.samples,
-  }
-}
-
-// An event that isn't rejected is entered once, with one fate. `obstacle` is why its thread has no
-// room for it, if the probe sets a variable or holds its events.
-internal spec fn books_after(
-  books: Books,
-  plan: Plan,
-  answer: Answer,
-  core: Int,
-  obstacle: Reason?,
-) -> Books {
-  entered = books.with_match()
-  match answer {
-    :rejected => books
-    :dropped(reason) => entered.plus(1, :dropped(reason))
-    :passed(_) if obstacle is some(reason) => entered.plus(1, :dropped(reason))
-    :passed(_) if plan.sets is not none => entered.plus(1, :counted)
-    :passed(_) if plan.request is not none => entered.plus(1, :held)
-    :passed(results) => entered.tallied(plan.shape.sample(core, results), plan.shape.max_groups)
-  }
-}
-
-internal spec fn obstacle_for(plan: Plan, thread: Thread) -> Reason? {
-  if plan.request is some(request) {
-    thread.state().obstacle_to_holding(request, plan.shape.result_count())
-  } else if plan.sets is not none and not thread.has_room {
-    :too_many_threads
-  } else {
-    none
-  }
-}
-
-internal spec fn variables_after(variables: [Setting], plan: Plan, answer: Answer) -> [Setting] {
-  number = plan.sets else return variables
-  if number >= variables.size { return variables }
-  match answer {
-    :rejected => variables
-    :passed([value]) if is_word(value) => variables.with_item_at(number, :known(value))
-    else => variables.with_item_at(number, :lost)
-  }
-}
+internal spec fn Attached.books(self) -> Books { books_of(@ledger, @totals.samples) }
 
 internal fn Attached.new(take plan: Plan, charge: Size) -> Attached {
   Attached { totals: Totals(plan.shape), ledger: ledger.new(), plan, charge }
@@ -104,28 +55,11 @@ internal fn Attached.fire(
   edit slots: Slots,
 ) {
   spec plan = old @plan
-  spec answer = plan.answer(event, (old thread).state().scene(event))
-  spec obstacle = obstacle_for(plan, old thread)
-  spec is_its_edge = (plan.edge is :on_entry) == (event.kind is :entered)
+  spec before = (old thread).state()
 
-  claim if is_its_edge {
-    @books() == books_after((old self).books(), plan, answer, event.core, obstacle)
-  }
-
-  claim if is_its_edge {
-    thread.variables == variables_after(old thread.variables, plan, answer)
-  }
-
-  claim if is_its_edge {
-    thread.held.events()
-      == (old thread).held.events()
-        + if answer is :passed(results) and plan.request is not none and obstacle is none {
-          [HeldEvent { probe: position, results }]
-        } else {
-          []
-        }
-  }
-
+  proved require fires_on(plan, event)
+  claim @books() == books_after_firing((old self).books(), plan, before, event)
+  claim thread.state() == state_after_firing(before, plan, position, event)
   claim every requests: List<Size?> {
     if (old thread).waits_for(requests)
         and position < requests.size
@@ -171,9 +105,8 @@ inline fn act(
 
 // Decides, at a request's return, what `settle` will do with the events that were held for it.
 internal fn Attached.judge(edit self, event: Event, thread: Thread, edit slots: Slots) {
-  claim if event.kind is :returned(_) {
-    @verdict == @plan.verdict(event, thread.state().scene(event))
-  }
+  proved require event.kind is :returned(_)
+  claim @verdict == @plan.verdict(event, thread.state().scene(event))
 
   claim @books() == (old self).books()
 
@@ -204,12 +137,22 @@ internal fn Attached.abandon(edit self) {
   @ledger.settle(:dropped(:never_judged))
 }
 
+internal fn Attached.abandon_all(edit self) {
+  claim @books() == (old self).books().abandoned(max(old @ledger.held, 0))
+
+  for done in 0..@ledger.held {
+    invariant @books() == (old self).books().abandoned(done)
+
+    @abandon()
+  }
+}
+
 fn tally(edit totals: Totals, core: Size, results: [Int]) -> Fate {
   if totals.add(core, results) { :counted } else { :dropped(:table_full) }
 }
 
 internal fn Attached.table(self, layout: Layout) -> Table {
-  claim @is_shown_by(result)
+  claim is_table_of(result, @plan, @books())
 
   var rows = @totals.rows()
   spec plain = rows
@@ -238,12 +181,12 @@ internal fn Attached.table(self, layout: Layout) -> Table {
   }
 }
 
-// The table has this probe's ledger, and rows that add up to the events that the ledger counted.
-internal spec fn Attached.is_shown_by(self, shown: Table) -> Bool {
-  shown.name == @plan.name
-    and identical(shown.ledger, @ledger)
-    and are_rows_of(shown.rows, @totals.samples, @plan.shape)
-    and (@plan.sets is not none or shown.rows.sum(row => row.count) == shown.ledger.counted)
+// The table has the ledger of these books, and rows that add up to the events that it counted.
+internal spec fn is_table_of(shown: Table, plan: Plan, books: Books) -> Bool {
+  shown.name == plan.name
+    and books_of(shown.ledger, books.samples) == books
+    and are_rows_of(shown.rows, books.samples, plan.shape)
+    and (plan.sets is not none or shown.rows.sum(row => row.count) == shown.ledger.counted)
 }
 
 internal proof fn nothing_else_differs(probes: [Attached], before: [Attached]) {

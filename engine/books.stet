@@ -2,7 +2,7 @@
 
 import ./bytecode { Outcome }
 import ./held { HeldEvent }
-import ./ledger { Fate }
+import ./ledger { Fate, Ledger }
 import ./samples { Sample, has_room_for }
 import ./totals { Shape }
 
@@ -13,6 +13,17 @@ internal spec data Books {
   held: Int,
   drops: List<Int>,  // By reason.
   samples: List<Sample>,
+}
+
+internal spec fn books_of(ledger: Ledger, samples: [Sample]) -> Books {
+  Books {
+    matched: ledger.matched,
+    counted: ledger.counted,
+    discarded: ledger.discarded,
+    held: ledger.held,
+    drops: ledger.drops_by_reason(),
+    samples,
+  }
 }
 
 internal spec fn Books.plus(self, count: Int, fate: Fate) -> Books {

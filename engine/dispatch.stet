@@ -1,11 +1,15 @@
 // What one event does to its thread and to the probes.
 
 import ../events { Event }
-import ./attached { Attached, are_same_probes, plans_of, requests_of }
+import ./attached { Attached, are_same_probes, nothing_else_differs, plans_of, requests_of }
 import ./bytecode { Slots }
-import ./history { outside_twice, remembered_after }
 import ./holding { finish_call, unwind }
-import ./sites { Site }
+import ./plan { Plan }
+import ./rules {
+  books_after, books_after_firing, fires_on, state_after, state_after_all, state_before_probes,
+}
+import ./sites { Site, are_all_at }
+import ./state { State }
 import ./threads { Thread }
 
 // `site` is that of the event's function.
@@ -17,33 +21,43 @@ internal inline fn handle(
   edit slots: Slots,
 ) {
   spec before = (old thread).state()
+  spec plans = plans_of(old probes)
   spec requests = requests_of(old probes)
 
-  proved require thread.waits_for(requests), site.is_for(event.function, plans_of(probes))
+  proved require thread.waits_for(requests), site.is_for(event.function, plans)
   claim thread.waits_for(requests) and are_same_probes(probes, old probes)
-  claim thread.entries()
-    == remembered_after(before.entries, event, site.is_followed, before.room_for_calls)
-  claim thread.room_for_calls() == before.room_for_calls
+  claim thread.state() == state_after(before, plans, event)
+  claim every position, probe in old probes {
+    probes[position].books() == books_after(probe.books(), position, before, plans, event)
+  }
 
   // A simulator may unwind calls without returning from them, so each event first closes any that
   // its depth shows to be over.
   match event.kind {
     :entered => {
       unwind(edit thread, edit probes, event.depth)
-      prove requests_of(probes) == requests
+      proof nothing_else_differs(probes, old probes)
       if site.is_followed { thread.enter(event) }
+      prove thread.state() == state_before_probes(before, plans, event)
       fire_all(site.on_entry, event, edit thread, edit probes, edit slots)
     }
     :returned(_) => {
       unwind(edit thread, edit probes, event.depth + 1)
-      prove requests_of(probes) == requests
+      proof nothing_else_differs(probes, old probes)
+      prove thread.state() == state_before_probes(before, plans, event)
       fire_all(site.on_return, event, edit thread, edit probes, edit slots)
-      prove requests_of(probes) == requests
-      proof outside_twice(before.entries, event.depth)
+      proof nothing_else_differs(probes, old probes)
       finish_call(edit thread, edit probes, site.judges, event, edit slots)
     }
-    :thread_started => thread.set_all_variables(:unset)
-    :thread_ended => unwind(edit thread, edit probes, 0)
+    :thread_started => {
+      thread.set_all_variables(:unset)
+      proof none_fire(thread.state(), plans, 0, plans.size, event)
+    }
+    :thread_ended => {
+      unwind(edit thread, edit probes, 0)
+      prove thread.state() == state_before_probes(before, plans, event)
+      proof none_fire(thread.state(), plans, 0, plans.size, event)
+    }
   }
 }
 
@@ -54,18 +68,62 @@ inline fn fire_all(
   edit probes: List<Attached>,
   edit slots: Slots,
 ) {
+  spec before = (old thread).state()
+  spec plans = plans_of(old probes)
   spec requests = requests_of(old probes)
 
-  proved require thread.waits_for(requests)
+  proved require thread.waits_for(requests), event.kind is :entered | :returned(_)
+  proved require are_all_at(
+    positions,
+    if event.kind is :entered { :on_entry } else { :on_return },
+    event.function,
+    plans,
+  )
   claim thread.waits_for(requests) and are_same_probes(probes, old probes)
-  claim thread.entries() == (old thread).entries()
-  claim thread.room_for_calls() == (old thread).room_for_calls()
+  claim thread.state() == state_after_all(before, plans, plans.size, event)
+  claim have_fired(probes, old probes, plans.size, before, event)
 
-  for position in positions {
+  spec var done = 0
+  for at, position in positions {
+    invariant done == if at == 0 { 0 } else { positions[at - 1] + 1 }
     invariant thread.waits_for(requests) and are_same_probes(probes, old probes)
-    invariant thread.entries() == (old thread).entries()
-    invariant thread.room_for_calls() == (old thread).room_for_calls()
+    invariant thread.state() == state_after_all(before, plans, done, event)
+    invariant have_fired(probes, old probes, done, before, event)
 
+    prove every other in done..position { not fires_on(plans[other], event) }
+    proof none_fire(before, plans, done, position, event)
     probes[position].fire(position, event, edit thread, edit slots)
+    spec done = position + 1
   }
+
+  prove every other in done..plans.size { not fires_on(plans[other], event) }
+  proof none_fire(before, plans, done, plans.size, event)
+}
+
+// The first `count` probes have each had their turn, and the rest haven't.
+spec fn have_fired(
+  probes: [Attached],
+  before: [Attached],
+  count: Int,
+  state: State,
+  event: Event,
+) -> Bool {
+  probes.size == before.size and every position, probe in before {
+    found = state_after_all(state, plans_of(before), position, event)
+    probes[position].books()
+      == if position < count {
+        books_after_firing(probe.books(), probe.plan, found, event)
+      } else {
+        probe.books()
+      }
+  }
+}
+
+proof fn none_fire(state: State, plans: [Plan], start: Int, end: Int, event: Event) {
+  require 0 <= start <= end <= plans.size
+  require every position in start..end { not fires_on(plans[position], event) }
+  decreases end
+  claim state_after_all(state, plans, end, event) == state_after_all(state, plans, start, event)
+
+  if end > start { none_fire(state, plans, start, end - 1, event) }
 }

@@ -7,7 +7,7 @@ import ./bytecode { Slots }
 import ./held { Held, HeldEvent }
 import ./history { outside }
 import ./meaning { Entry }
-import ./plan { Plan }
+import ./rules { books_after_return }
 import ./state { State, leaving_twice, request_of }
 import ./threads { Thread }
 
@@ -45,20 +45,6 @@ internal spec fn have_abandoned(
     probe.books() == before[position].books()
       .abandoned(state.let_go(position, probe.plan.request, entries).size)
   }
-}
-
-// A return judges the events that were held for it, by all of their probe's conditions.
-internal spec fn books_after_return(
-  books: Books,
-  plan: Plan,
-  position: Int,
-  state: State,
-  event: Event,
-) -> Books {
-  events = state.let_go(position, plan.request, outside(state.entries, event.depth))
-  scene = state.scene(event)
-  if scene.entry is none { return books.abandoned(events.size) }
-  books.settled_all(plan.verdict(event, scene), events, event.core, plan.shape)
 }
 
 // Closes the call that's returning. If it's a request, its held events are kept or discarded.

@@ -168,29 +168,24 @@ fn function_number(name: Str, layout: Layout) -> Size fails Refusal {
 internal inline fn Plan.run(self, event: Event, thread: Thread, edit slots: Slots) -> Outcome {
   spec scene = thread.state().scene(event)
   spec meant = @answer(event, scene)
-  spec is_its_edge = (@edge is :on_entry) == (event.kind is :entered)
 
-  claim if is_its_edge { result == meant.outcome() }
-  claim if is_its_edge and meant is :passed(results) {
+  proved require (@edge is :on_entry) == (event.kind is :entered)
+  claim result == meant.outcome()
+  claim if meant is :passed(results) {
     results.size == @probe.results().size and results.is_prefix_of(slots)
   }
 
-  proof if is_its_edge {
-    program_is_right(@probe.filters, @probe.results(), slots, @edge, event, scene, @variables)
-  }
-
+  proof program_is_right(@probe.filters, @probe.results(), slots, @edge, event, scene, @variables)
   bytecode.run(@code, event, thread, edit slots)
 }
 
 internal inline fn Plan.judge(self, event: Event, thread: Thread, edit slots: Slots) -> Outcome {
   spec scene = thread.state().scene(event)
 
-  claim if event.kind is :returned(_) { result == @verdict(event, scene) }
+  proved require event.kind is :returned(_)
+  claim result == @verdict(event, scene)
 
-  proof if event.kind is :returned(_) {
-    program_is_right(@probe.conditions(), [], slots, :on_return, event, scene, @variables)
-  }
-
+  proof program_is_right(@probe.conditions(), [], slots, :on_return, event, scene, @variables)
   bytecode.run(@keep_code, event, thread, edit slots)
 }
 

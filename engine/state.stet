@@ -66,6 +66,19 @@ internal spec fn State.entering(self, event: Event) -> State {
   }
 }
 
+internal spec fn State.with_all_variables(self, setting: Setting) -> State {
+  State { ..self, variables: @variables.map(_ => setting) }
+}
+
+internal spec fn State.forgotten(self) -> State {
+  State { ..@with_all_variables(:lost), entries: [], held: [] }
+}
+
+internal spec fn State.without_probe(self, removed: Size) -> State {
+  others = @held.filter(event => event.probe != removed)
+  State { ..self, held: others.map(event => event.renumbered(removed)) }
+}
+
 // Only these calls are left open. An event is held for as long as any call of its request is.
 internal spec fn State.leaving(self, entries: [Entry], requests: [Size?]) -> State {
   State {

@@ -257,10 +257,7 @@ internal inline fn Thread.close(edit self, waits_for_it: fn(Size) -> Bool) {
 
 // Lets go of a probe's held events, and moves the later probes down a position.
 internal fn Thread.remove_probe(edit self, removed: Size) {
-  spec before = (old self).state()
-  spec others = before.held.filter(event => event.probe != removed)
-
-  claim @state() == State { ..before, held: others.map(event => event.renumbered(removed)) }
+  claim @state() == (old self).state().without_probe(removed)
   claim every requests: List<Size?> {
     if (old self).waits_for(requests) and removed < requests.size {
       @waits_for(requests.without(removed))
@@ -286,6 +283,7 @@ internal inline fn Thread.set_variable(edit self, number: Size, value: Setting) 
 }
 
 internal fn Thread.set_all_variables(edit self, value: Setting) {
+  claim @state() == (old self).state().with_all_variables(value)
   claim every requests: List<Size?> { @waits_for(requests) == (old self).waits_for(requests) }
 
   @variables.fill(value)

@@ -1,6 +1,8 @@
 import ../events { Event, Layout }
 import ./allowance { Allowance }
-import ./attached { Attached, are_same_probes, plans_of, requests_of }
+import ./attached {
+  Attached, are_same_probes, is_table_of, nothing_else_differs, plans_of, requests_of,
+}
 import ./bytecode { Slots, max_steps }
 import ./dispatch
 import ./heap { block_bytes, text_bytes }
@@ -9,10 +11,14 @@ import ./holding
 import ./plan { plan_for }
 import ./probe { Probe }
 import ./refusal { Refusal }
+import ./rules
 import ./sites { Site, make_sites, site_bytes }
 import ./snapshot { Snapshot, Table }
+import ./state { State }
 import ./threads { Limits, Thread, make_threads, new_probe_holds_nothing }
 import ./variables { Variables }
+
+part proofs/tracer
 
 // Covers the tracer's own record, most of which is its slots.
 const overhead_bytes = 4096
@@ -38,7 +44,9 @@ pub type Tracer {
   claim @sites.size == @layout.functions.size
   claim every function, site in @sites { site.is_for(function, plans_of(@probes)) }
 
-  // Each held event waits for an open call of its probe's request.
+  // A ledger's held events are those that the threads have, and each waits for an open call of its
+  // probe's request.
+  claim every position, probe in @probes { probe.ledger.held == held_by(@threads, position) }
   claim every thread in @threads { thread.waits_for(requests_of(@probes)) }
 
   // Each call that's remembered is still open, and has its own entry.
@@ -46,6 +54,12 @@ pub type Tracer {
   claim every number, thread in @threads {
     every entry in thread.entries() { open_entry(@history, number, entry.depth) == entry }
   }
+
+spec fn held_by(threads: [Thread], position: Int) -> Int {
+  claim result >= 0
+
+  threads.sum(thread => thread.state().held_by(position).size)
+}
 
 // The allowance is in bytes. It fails if that's too little for a tracer with no probes.
 pub fn Tracer.new(layout: Layout, allowance: Size, limits: Limits = Limits {}) -> Tracer
@@ -93,15 +107,18 @@ pub fn Tracer.attach(edit self, name: Str, probe: Probe) fails Refusal {
 
   // A new variable may have the number of one whose probes were detached.
   for variable in plan.variables {
+    invariant are_same_but_variables(@threads, old @threads, requests_of(@probes))
+
     if in_use.has(variable) { continue }
-    for edit thread in @threads { thread.set_variable(variable.number, :unset) }
+    for edit thread in @threads {
+      invariant are_same_but_variables(@threads, old @threads, requests_of(@probes))
+
+      thread.set_variable(variable.number, :unset)
+    }
   }
 
   spec requests = requests_of(@probes)
-  prove every thread in @threads { thread.waits_for(requests + [plan.request]) } by {
-    new_probe_holds_nothing(thread, requests, plan.request)
-  }
-
+  proof room_for_a_probe(@threads, old @threads, requests, plan.request)
   @probes.push(Attached(plan, Int(charge)))
   prove requests_of(@probes) == requests + [@probes[requests.size].plan.request]
   rewire(edit @sites, edit @probes)
@@ -119,11 +136,38 @@ pub fn Tracer.detach(edit self, name: Str) -> ignorable Table fails Refusal {
     @allowance.used == old @allowance.used - (old @probes)[at].charge
   }
 
+  // The last table reports what was still held, and the other probes keep all that they had.
+  claim if found is some(at) and succeeds {
+    last = (old @probes)[at]
+    is_table_of(result, last.plan, last.books().abandoned(last.ledger.held))
+      and identical(@probes, (old @probes).without(at))
+  }
+
   position = @position_of(name) else fail :unknown_probe(name)
   var probe = @probes.remove(position)
   prove requests_of(@probes) == requests_of(old @probes).without(position)
-  for edit thread in @threads { thread.remove_probe(position) }
-  for _ in 0..probe.ledger.held { probe.abandon() }
+  for done, edit thread in @threads {
+    invariant @threads.size == old @threads.size
+    invariant every number in 0..done {
+      @threads[number].state() == (old @threads)[number].state().without_probe(position)
+        and @threads[number].waits_for(requests_of(@probes))
+    }
+
+    invariant every number in done..@threads.size {
+      identical(@threads[number], (old @threads)[number])
+    }
+
+    thread.remove_probe(position)
+  }
+
+  prove every other in 0..@probes.size {
+    @probes[other].ledger.held == held_by(@threads, other)
+  } by {
+    others_move_down(@threads, old @threads, position, other)
+  }
+
+  prove probe.ledger.held == held_by(old @threads, position)
+  probe.abandon_all()
   @allowance.release(probe.charge)
   rewire(edit @sites, edit @probes)
   probe.table(@layout)
@@ -142,73 +186,133 @@ spec fn Tracer.is_gap_before(self, event: Event) -> Bool {
   @next_sequence is some(expected) and event.sequence != expected
 }
 
+// What's known of a thread as this event arrives, which after a gap is nothing.
+spec fn Tracer.state_at(self, event: Event, number: Int) -> State {
+  state = @threads[number.clamp(0, @threads.size - 1)].state()
+  if @is_gap_before(event) { state.forgotten() } else { state }
+}
+
 // Fires the probes that are attached where this event happened. Show the tracer each of the
 // machine's events in turn. If some are skipped, it says so, and forgets what it knew of each
 // thread.
 pub fn Tracer.observe(edit self, event: Event) {
   require event.core < @layout.cores, event.function < @layout.functions.size
+  spec plans = plans_of(old @probes)
+  spec state = (old self).state_at(event, event.thread)
+  spec is_gap = (old self).is_gap_before(event)
+
   claim never allocates
   claim never frees
-  claim @history
-    == (if (old self).is_gap_before(event) { [] } else { old @history }) + [seen_of(event)]
+  claim are_same_probes(@probes, old @probes) and @allowance.used == old @allowance.used
+  claim @history == (if is_gap { [] } else { old @history }) + [seen_of(event)]
 
-  // A call that a probe needs is remembered until it's over, whatever other threads do.
+  // The event's thread and every probe change just as rules.stet says, and no other thread does.
   claim @threads.size == old @threads.size
   claim every number, thread in @threads {
-    earlier = if (old self).is_gap_before(event) { [] } else { (old @threads)[number].entries() }
-    is_needed = plans_of(@probes).any(plan => plan.follows(event.function))
-    thread.entries()
-      == if number == event.thread {
-        remembered_after(earlier, event, is_needed, (old @threads)[number].room_for_calls())
+    thread.state()
+      == if number == min(event.thread, @threads.size - 1) {
+        rules.state_after(state, plans, event)
       } else {
-        earlier
+        (old self).state_at(event, number)
       }
   }
+
+  claim every position, probe in old @probes {
+    books = probe.books().abandoned(if is_gap { probe.ledger.held } else { 0 })
+    @probes[position].books() == rules.books_after(books, position, state, plans, event)
+  }
+
+  // A call that a probe needs is remembered until it's over.
+  claim @threads[min(event.thread, @threads.size - 1)].entries() == remembered_after(
+    state.entries,
+    event,
+    plans.any(plan => plan.follows(event.function)),
+    state.room_for_calls,
+  )
 
   if @next_sequence is some(expected) and event.sequence != expected {
     @recover_from_gap(event.sequence - expected)
   }
 
+  proof nothing_else_differs(@probes, old @probes)
+  proof rules.calls_are_remembered(state, plans, event)
   @next_sequence = event.sequence + 1
+  @handle(event)
+}
+
+inline fn Tracer.handle(edit self, event: Event) {
+  spec own = min(event.thread, old @threads.size - 1)
+  spec plans = plans_of(old @probes)
+  spec state = (old @threads)[own].state()
+
+  claim are_same_probes(@probes, old @probes) and @history == old @history + [seen_of(event)]
+  claim identical(@threads, (old @threads).with_item_at(own, @threads[own]))
+  claim @threads[own].state() == rules.state_after(state, plans, event)
+  claim every position, probe in old @probes {
+    @probes[position].books() == rules.books_after(probe.books(), position, state, plans, event)
+  }
 
   thread = min(event.thread, @threads.size - 1)
-  spec before = @probes
   dispatch.handle(event, @sites[event.function], edit @threads[thread], edit @probes, edit @slots)
-  proof attached.nothing_else_differs(@probes, before)
   @history = proof_only(@history + [seen_of(event)])
+
+  proof nothing_else_differs(@probes, old @probes)
+  proof rules.calls_are_remembered(state, plans, event)
+  prove every position in 0..@probes.size {
+    @probes[position].ledger.held == held_by(@threads, position)
+  } by {
+    rules.held_events_are_entered((old @probes)[position].books(), position, state, plans, event)
+    one_thread_changes(old @threads, own, @threads[own], position)
+  }
 }
 
 // Any call may have ended in the gap, and another just like it begun, and any variable may have
 // been due to change. A negative gap means that the machine was put back to an earlier state.
 fn Tracer.recover_from_gap(edit self, gap: Int) {
-  claim are_same_probes(@probes, old @probes)
-  claim @history.is_empty() and @threads.size == old @threads.size
-  claim every number, thread in @threads {
-    thread.room_for_calls() == (old @threads)[number].room_for_calls()
+  claim are_same_probes(@probes, old @probes) and @history.is_empty()
+  claim @threads.size == old @threads.size
+  claim every number, thread in old @threads {
+    @threads[number].state() == thread.state().forgotten()
+  }
+
+  claim every position, probe in old @probes {
+    @probes[position].books() == probe.books().abandoned(probe.ledger.held)
   }
 
   if gap > 0 { @missed_events += gap }
-  for done, edit thread in @threads {
-    invariant every earlier in 0..done { @threads[earlier].entries().is_empty() }
+  for done in 0..@threads.size {
     invariant @threads.size == old @threads.size and are_same_probes(@probes, old @probes)
-    invariant every each in @threads { each.waits_for(requests_of(old @probes)) }
-    invariant every number in 0..@threads.size {
-      @threads[number].room_for_calls() == (old @threads)[number].room_for_calls()
+    invariant every number in 0..done {
+      @threads[number].state() == (old @threads)[number].state().forgotten()
     }
 
-    proof attached.nothing_else_differs(@probes, old @probes)
-    holding.unwind(edit thread, edit @probes, 0)
-    thread.set_all_variables(:lost)
+    invariant every number in done..@threads.size {
+      identical(@threads[number], (old @threads)[number])
+    }
+
+    invariant every thread in @threads { thread.waits_for(requests_of(old @probes)) }
+    invariant every position, probe in old @probes {
+      @probes[position].books()
+        == probe.books().abandoned(held_by((old @threads)[..done], position))
+    }
+
+    proof nothing_else_differs(@probes, old @probes)
+    holding.unwind(edit @threads[done], edit @probes, 0)
+    prove @threads[done].entries().is_empty()
+    @threads[done].set_all_variables(:lost)
   }
 
-  proof attached.nothing_else_differs(@probes, old @probes)
+  proof nothing_else_differs(@probes, old @probes)
+  prove every position in 0..@probes.size { held_by(@threads, position) == 0 }
   @history = proof_only([])
 }
 
 // The totals since each probe was attached. They go on running.
 pub fn Tracer.snapshot(self) -> Snapshot {
   claim result.tables.size == @probes.size
-  claim every position, probe in @probes { probe.is_shown_by(result.tables[position]) }
+  claim every position, probe in @probes {
+    is_table_of(result.tables[position], probe.plan, probe.books())
+  }
 
   Snapshot { tables: @probes.map(probe => probe.table(@layout)), missed_events: @missed_events }
 }

@@ -1,0 +1,61 @@
+// How the count of a probe's held events follows the threads.
+
+part of tracer
+
+proof fn one_thread_changes(threads: [Thread], number: Int, changed: Thread, position: Int) {
+  require 0 <= number < threads.size
+  claim held_by(threads.with_item_at(number, changed), position)
+    == held_by(threads, position)
+      - threads[number].state().held_by(position).size
+      + changed.state().held_by(position).size
+}
+
+spec fn are_same_but_variables(threads: [Thread], before: [Thread], requests: [Size?]) -> Bool {
+  threads.size == before.size and every number, thread in threads {
+    thread.waits_for(requests)
+      and thread.state() == State { ..before[number].state(), variables: thread.variables }
+  }
+}
+
+proof fn room_for_a_probe(threads: [Thread], before: [Thread], requests: [Size?], request: Size?) {
+  require are_same_but_variables(threads, before, requests)
+  claim every thread in threads { thread.waits_for(requests + [request]) }
+  claim every position in 0..requests.size {
+    held_by(threads, position) == held_by(before, position)
+  }
+
+  claim held_by(threads, requests.size) == 0
+
+  if threads.size > 0 {
+    new_probe_holds_nothing(threads[0], requests, request)
+    room_for_a_probe(threads[1..], before[1..], requests, request)
+  }
+}
+
+proof fn others_move_down(threads: [Thread], before: [Thread], removed: Size, position: Int) {
+  require threads.size == before.size, position >= 0
+  require every number, thread in threads {
+    thread.state() == before[number].state().without_probe(removed)
+  }
+
+  claim held_by(threads, position)
+    == held_by(before, if position < removed { position } else { position + 1 })
+
+  if threads.size > 0 {
+    moves_down(before[0].state(), removed, position)
+    others_move_down(threads[1..], before[1..], removed, position)
+  }
+}
+
+proof fn moves_down(state: State, removed: Size, position: Int) {
+  require position >= 0
+  decreases state.held.size
+  claim state.without_probe(removed).held_by(position).size
+    == state.held_by(if position < removed { position } else { position + 1 }).size
+
+  if state.held.last() is some(last) {
+    rest = state.held[..state.held.size - 1]
+    prove state.held == rest + [last]
+    moves_down(State { ..state, held: rest }, removed, position)
+  }
+}

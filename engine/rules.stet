@@ -1,0 +1,150 @@
+// What one event ought to do to its thread and to each probe's books, going by the probes'
+// descriptions. Only proofs use this. `plans` has every attached probe, in order.
+
+import ../events { Event }
+import ../words { is_word }
+import ./books { Books }
+import ./held { HeldEvent }
+import ./history { outside, outside_twice, remembered_after }
+import ./ledger { Reason }
+import ./meaning { Answer, Entry }
+import ./plan { Plan }
+import ./state { State, leaving_twice }
+import ./threads { Setting }
+
+part proofs/rules
+
+// The calls that an event shows to be over are closed, the probes fire in turn, and then a return
+// closes its own call.
+internal spec fn state_after(state: State, plans: [Plan], event: Event) -> State {
+  fired = state_at_turn(state, plans, plans.size, event)
+  if event.kind is not :returned(_) { return fired }
+  fired.leaving(outside(fired.entries, event.depth), requests_in(plans))
+}
+
+internal spec fn books_after(
+  books: Books,
+  position: Int,
+  state: State,
+  plans: [Plan],
+  event: Event,
+) -> Books {
+  plan = plans.get(position) else return books
+  if event.kind is :thread_started { return books }
+
+  cut_off = state.let_go(position, plan.request, still_open(state.entries, event))
+  fired = books_after_firing(
+    books.abandoned(cut_off.size),
+    plan,
+    state_at_turn(state, plans, position, event),
+    event,
+  )
+  if event.kind is not :returned(_) { return fired }
+  books_after_return(fired, plan, position, state_at_turn(state, plans, plans.size, event), event)
+}
+
+// What the probe at this position finds, once those before it have fired.
+internal spec fn state_at_turn(state: State, plans: [Plan], position: Int, event: Event) -> State {
+  state_after_all(state_before_probes(state, plans, event), plans, position, event)
+}
+
+internal spec fn state_before_probes(state: State, plans: [Plan], event: Event) -> State {
+  if event.kind is :thread_started { return state.with_all_variables(:unset) }
+  unwound = state.leaving(still_open(state.entries, event), requests_in(plans))
+  is_followed = event.kind is :entered and plans.any(plan => plan.follows(event.function))
+  if is_followed { unwound.entering(event) } else { unwound }
+}
+
+internal spec fn still_open(entries: [Entry], event: Event) -> [Entry] {
+  match event.kind {
+    :thread_started => entries
+    :entered => outside(entries, event.depth)
+    :returned(_) => outside(entries, event.depth + 1)
+    :thread_ended => []
+  }
+}
+
+internal spec fn state_after_all(state: State, plans: [Plan], count: Int, event: Event) -> State {
+  claim result.entries == state.entries and result.room_for_calls == state.room_for_calls
+
+  plan = plans.get(count - 1) else return state
+  state_after_firing(state_after_all(state, plans, count - 1, event), plan, count - 1, event)
+}
+
+internal spec fn fires_on(plan: Plan, event: Event) -> Bool {
+  match event.kind {
+    :entered => plan.is_at(:on_entry, event.function)
+    :returned(_) => plan.is_at(:on_return, event.function)
+    :thread_started | :thread_ended => false
+  }
+}
+
+// An event that isn't rejected is entered once, with one fate.
+internal spec fn books_after_firing(books: Books, plan: Plan, state: State, event: Event) -> Books {
+  if not fires_on(plan, event) { return books }
+
+  entered = books.with_match()
+  match plan.answer(event, state.scene(event)) {
+    :rejected => books
+    :dropped(reason) => entered.plus(1, :dropped(reason))
+    :passed(_) if obstacle_for(plan, state) is some(reason) => entered.plus(1, :dropped(reason))
+    :passed(_) if plan.sets is not none => entered.plus(1, :counted)
+    :passed(_) if plan.request is not none => entered.plus(1, :held)
+    :passed(results) =>
+      entered.tallied(plan.shape.sample(event.core, results), plan.shape.max_groups)
+  }
+}
+
+internal spec fn state_after_firing(
+  state: State,
+  plan: Plan,
+  position: Int,
+  event: Event,
+) -> State {
+  if not (fires_on(plan, event) and 0 <= position <= Size.largest()) { return state }
+
+  answer = plan.answer(event, state.scene(event))
+  if plan.sets is some(number) {
+    return State { ..state, variables: variables_after(state.variables, number, answer) }
+  }
+
+  if plan.request is not none and answer is :passed(results) and obstacle_for(plan, state) is none {
+    State { ..state, held: state.held + [HeldEvent { probe: Size(position), results }] }
+  } else {
+    state
+  }
+}
+
+// Why a thread has no room for what a probe would set or hold.
+spec fn obstacle_for(plan: Plan, state: State) -> Reason? {
+  if plan.request is some(request) {
+    return state.obstacle_to_holding(request, plan.shape.result_count())
+  }
+
+  if plan.sets is not none and not state.has_room { :too_many_threads } else { none }
+}
+
+spec fn variables_after(variables: [Setting], number: Size, answer: Answer) -> [Setting] {
+  if number >= variables.size { return variables }
+  match answer {
+    :rejected => variables
+    :passed([value]) if is_word(value) => variables.with_item_at(number, :known(value))
+    else => variables.with_item_at(number, :lost)
+  }
+}
+
+// A return judges the events that were held for it, by all of their probe's conditions.
+internal spec fn books_after_return(
+  books: Books,
+  plan: Plan,
+  position: Int,
+  state: State,
+  event: Event,
+) -> Books {
+  events = state.let_go(position, plan.request, outside(state.entries, event.depth))
+  scene = state.scene(event)
+  if scene.entry is none { return books.abandoned(events.size) }
+  books.settled_all(plan.verdict(event, scene), events, event.core, plan.shape)
+}
+
+internal spec fn requests_in(plans: [Plan]) -> [Size?] { plans.map(plan => plan.request) }
