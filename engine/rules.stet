@@ -9,7 +9,7 @@ import ./history { outside, outside_twice, remembered_after }
 import ./ledger { Reason }
 import ./meaning { Answer, Entry }
 import ./plan { Plan }
-import ./state { State, leaving_twice }
+import ./state { State, is_open, leaving_twice }
 import ./threads { Setting }
 
 part proofs/rules

@@ -6,7 +6,7 @@ import ./attached {
 import ./bytecode { Slots, max_steps }
 import ./dispatch
 import ./heap { block_bytes, text_bytes }
-import ./history { Seen, open_entry, remembered_after, seen_of }
+import ./history { Seen, open_entry, outside, remembered_after, seen_of }
 import ./holding
 import ./plan { plan_for }
 import ./probe { Probe }
@@ -14,7 +14,7 @@ import ./refusal { Refusal }
 import ./rules
 import ./sites { Site, make_sites, site_bytes }
 import ./snapshot { Snapshot, Table }
-import ./state { State }
+import ./state { State, is_open }
 import ./threads { Limits, Thread, make_threads, new_probe_holds_nothing }
 import ./variables { Variables }
 
@@ -222,6 +222,27 @@ pub fn Tracer.observe(edit self, event: Event) {
     @probes[position].books() == rules.books_after(books, position, state, plans, event)
   }
 
+  // An event is matched once by each probe that's attached here and doesn't reject it.
+  claim every position, probe in old @probes {
+    scene = rules.state_at_turn(state, plans, position, event).scene(event)
+    is_match =
+      rules.fires_on(probe.plan, event) and probe.plan.answer(event, scene) is not :rejected
+    @probes[position].ledger.matched == probe.ledger.matched + Int(is_match)
+  }
+
+  // A probe that holds its events only adds to its table at the return of its request's outermost
+  // remembered call, and only if all of its conditions are true of that return.
+  claim every position, probe in old @probes {
+    scene = rules.state_at_turn(state, plans, plans.size, event).scene(event)
+    if probe.plan.request is some(request)
+        and @probes[position].totals.samples != probe.totals.samples {
+      event.kind is :returned(_)
+        and event.function == request
+        and not is_open(outside(state.entries, event.depth), request)
+        and probe.plan.verdict(event, scene) is :passed
+    }
+  }
+
   // A call that a probe needs is remembered until it's over.
   claim @threads[min(event.thread, @threads.size - 1)].entries() == remembered_after(
     state.entries,
@@ -236,8 +257,43 @@ pub fn Tracer.observe(edit self, event: Event) {
 
   proof nothing_else_differs(@probes, old @probes)
   proof rules.calls_are_remembered(state, plans, event)
+  spec ready = @probes
   @next_sequence = event.sequence + 1
   @handle(event)
+
+  prove every position in 0..plans.size {
+    rules.is_fair_change(
+      @probes[position].books(),
+      ready[position].books(),
+      position,
+      state,
+      plans,
+      event,
+    )
+  } by {
+    rules.changes_are_fair(ready[position].books(), position, state, plans, event)
+  }
+}
+
+// A probe is told of a return's entry just when that call was remembered, and it's the call's own.
+pub proof fn returns_are_paired(tracer: Tracer, event: Event, position: Int) {
+  spec state = tracer.state_at(event, event.thread)
+  spec plans = plans_of(tracer.probes)
+  spec told = rules.state_at_turn(state, plans, position, event).scene(event).entry
+
+  require event.kind is :returned(_)
+
+  claim if told is some(entry) {
+    not tracer.is_gap_before(event)
+      and open_entry(tracer.history, event.thread, event.depth) == entry
+      and entry.function == event.function
+  }
+
+  claim every entry in state.entries {
+    if entry.depth == event.depth and entry.function == event.function { told == entry }
+  }
+
+  rules.outside_is_in_order(state.entries, event.depth + 1)
 }
 
 inline fn Tracer.handle(edit self, event: Event) {

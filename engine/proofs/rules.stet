@@ -68,3 +68,72 @@ proof fn only_its_own_turn_holds(
     only_its_own_turn_holds(books, position, state, plans, count - 1, event)
   }
 }
+
+internal spec fn is_fair_change(
+  after: Books,
+  before: Books,
+  position: Int,
+  state: State,
+  plans: [Plan],
+  event: Event,
+) -> Bool {
+  plan = plans.get(position) else return false
+  first = state_at_turn(state, plans, position, event).scene(event)
+  last = state_at_turn(state, plans, plans.size, event).scene(event)
+  after.matched
+      == before.matched + Int(fires_on(plan, event) and plan.answer(event, first) is not :rejected)
+    and (plan.request is none
+      or after.samples == before.samples
+      or (event.kind is :returned(_)
+        and plan.request == event.function
+        and not is_open(outside(state.entries, event.depth), plan.request)
+        and plan.verdict(event, last) is :passed))
+}
+
+internal proof fn changes_are_fair(
+  books: Books,
+  position: Int,
+  state: State,
+  plans: [Plan],
+  event: Event,
+) {
+  require 0 <= position < plans.size <= Size.largest()
+  require every later in 0..state.entries.size {
+    every at in 0..later { state.entries[at].depth < state.entries[later].depth }
+  }
+
+  claim is_fair_change(
+    books_after(books, position, state, plans, event),
+    books,
+    position,
+    state,
+    plans,
+    event,
+  )
+
+  if event.kind is :returned(_) {
+    plan = plans[position]
+    open = still_open(state.entries, event)
+    ready = state_before_probes(state, plans, event)
+    fired = state_at_turn(state, plans, plans.size, event)
+    outside_twice(state.entries, event.depth)
+    leaving_lets_go(state, open, requests_in(plans), position)
+    only_its_own_turn_holds(books, position, ready, plans, plans.size, event)
+    prove if not is_open(open, plan.request) { fired.held_by(position).is_empty() }
+    prove if fired.scene(event).entry is some(entry) {
+      every each in open { each.depth < event.depth or each == entry }
+    } by {
+      outside_is_in_order(state.entries, event.depth + 1)
+    }
+  }
+}
+
+internal proof fn outside_is_in_order(entries: [Entry], depth: Int) {
+  require every later in 0..entries.size {
+    every at in 0..later { entries[at].depth < entries[later].depth }
+  }
+
+  claim outside(entries, depth).is_prefix_of(entries)
+
+  if entries.size > 0 { outside_is_in_order(entries[..entries.size - 1], depth) }
+}
