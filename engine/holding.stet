@@ -22,6 +22,7 @@ internal inline fn unwind(edit thread: Thread, edit probes: List<Attached>, dept
   claim have_abandoned(probes, old probes, before, thread.entries())
 
   while thread.innermost() is some(call) and call.depth >= depth {
+    decreases thread.entries().size
     invariant thread.waits_for(requests) and are_same_probes(probes, old probes)
     invariant outside(thread.entries(), depth) == outside(before.entries, depth)
     invariant thread.state() == before.leaving(thread.entries(), requests)

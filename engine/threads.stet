@@ -113,10 +113,7 @@ internal spec fn Thread.waits_for(self, requests: [Size?]) -> Bool {
 
 // There's a record for each thread within the limit, and then one with no room, for all the rest.
 internal fn make_threads(limits: Limits) -> List<Thread> {
-  claim result.size == limits.threads + 1 and result[limits.threads].room_for_calls() == 0
-  claim every thread in result {
-    thread.open_calls().is_empty() and thread.held.events().is_empty()
-  }
+  claim are_new_threads(result, limits)
 
   blank = OpenCall { function: 0, depth: 0, entered_at: 0, arguments: [0; register_count] }
   List.filled_by(limits.threads + 1, number => {
@@ -131,6 +128,21 @@ internal fn make_threads(limits: Limits) -> List<Thread> {
       held: Held(limits.held_words),
     }
   })
+}
+
+// Each has the room that the limits give it, and nothing in that room.
+internal spec fn are_new_threads(threads: [Thread], limits: Limits) -> Bool {
+  threads.size == limits.threads + 1 and every number, thread in threads {
+    has_room = number < limits.threads
+    thread.state() == State {
+      has_room,
+      room_for_calls: if has_room { limits.open_calls } else { 0 },
+      room_for_words: if has_room { limits.held_words } else { 0 },
+      entries: [],
+      variables: range_list(0, if has_room { limits.variables } else { 0 }).map(_ => Setting.unset),
+      held: [],
+    }
+  }
 }
 
 // If there's no room, the call isn't remembered, and a probe that needs it reports that later.

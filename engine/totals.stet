@@ -114,7 +114,7 @@ pub fn Shape.bytes_needed(self) -> i128 {
 }
 
 // How many of a probe's results `Totals.add` reads.
-pub fn Shape.result_count(self) -> Size { @key_width + Int(@scale is not none) }
+pub fn Shape.result_count(self) -> Int { @key_width + Int(@scale is not none) }
 
 pub fn Totals.new(shape: Shape) -> Totals {
   claim result.shape == shape and result.samples.is_empty()

@@ -15,7 +15,7 @@ import ./rules
 import ./sites { Site, make_sites, site_bytes }
 import ./snapshot { Snapshot, Table }
 import ./state { State, is_open }
-import ./threads { Limits, Thread, make_threads, new_probe_holds_nothing }
+import ./threads { Limits, Thread, are_new_threads, make_threads, new_probe_holds_nothing }
 import ./variables { Variables }
 
 part proofs/tracer
@@ -64,6 +64,12 @@ spec fn held_by(threads: [Thread], position: Int) -> Int {
 // The allowance is in bytes. It fails if that's too little for a tracer with no probes.
 pub fn Tracer.new(layout: Layout, allowance: Size, limits: Limits = Limits {}) -> Tracer
     fails Refusal {
+  claim if succeeds {
+    result.allowance.total == allowance
+      and result.probes.is_empty()
+      and are_new_threads(result.threads, limits)
+  }
+
   var budget = Allowance(allowance)
   name_bytes = layout.functions.sum(name => text_bytes(name))
   budget.reserve(overhead_bytes + name_bytes + block_bytes(site_bytes * layout.functions.size))
@@ -94,6 +100,8 @@ pub fn Tracer.attach(edit self, name: Str, probe: Probe) fails Refusal {
       and @allowance.used == old @allowance.used + added.charge
   }
 
+  claim are_same_but_variables(@threads, old @threads, requests_of(@probes))
+  claim @has_seen_the_same_as(old self)
   claim if fails :over_allowance(needed, _) { @allowance.used + needed > @allowance.total }
 
   claim if probe.actions.size > 1 { fails }
@@ -141,7 +149,13 @@ pub fn Tracer.detach(edit self, name: Str) -> ignorable Table fails Refusal {
     last = (old @probes)[at]
     is_table_of(result, last.plan, last.books().abandoned(last.ledger.held))
       and identical(@probes, (old @probes).without(at))
+      and @threads.size == old @threads.size
+      and every number, thread in old @threads {
+        @threads[number].state() == thread.state().without_probe(at)
+      }
   }
+
+  claim @has_seen_the_same_as(old self)
 
   position = @position_of(name) else fail :unknown_probe(name)
   var probe = @probes.remove(position)
@@ -182,6 +196,12 @@ fn rewire(edit sites: List<Site>, edit probes: List<Attached>) {
   sites = make_sites(sites.size, probes)
 }
 
+spec fn Tracer.has_seen_the_same_as(self, before: Tracer) -> Bool {
+  @history == before.history
+    and @next_sequence == before.next_sequence
+    and @missed_events == before.missed_events
+}
+
 spec fn Tracer.is_gap_before(self, event: Event) -> Bool {
   @next_sequence is some(expected) and event.sequence != expected
 }
@@ -203,6 +223,10 @@ pub fn Tracer.observe(edit self, event: Event) {
 
   claim never allocates
   claim never frees
+  claim terminates
+  claim @next_sequence == event.sequence + 1
+  claim @missed_events
+    == old @missed_events + max(event.sequence - (old @next_sequence else event.sequence), 0)
   claim are_same_probes(@probes, old @probes) and @allowance.used == old @allowance.used
   claim @history == (if is_gap { [] } else { old @history }) + [seen_of(event)]
 
@@ -326,6 +350,7 @@ inline fn Tracer.handle(edit self, event: Event) {
 // been due to change. A negative gap means that the machine was put back to an earlier state.
 fn Tracer.recover_from_gap(edit self, gap: Int) {
   claim are_same_probes(@probes, old @probes) and @history.is_empty()
+  claim @missed_events == old @missed_events + max(gap, 0)
   claim @threads.size == old @threads.size
   claim every number, thread in old @threads {
     @threads[number].state() == thread.state().forgotten()
@@ -365,7 +390,7 @@ fn Tracer.recover_from_gap(edit self, gap: Int) {
 
 // The totals since each probe was attached. They go on running.
 pub fn Tracer.snapshot(self) -> Snapshot {
-  claim result.tables.size == @probes.size
+  claim result.tables.size == @probes.size and result.missed_events == @missed_events
   claim every position, probe in @probes {
     is_table_of(result.tables[position], probe.plan, probe.books())
   }
