@@ -21,7 +21,9 @@ internal fn compile(
   results: [Value],
   edit variables: Variables,
 ) -> Code fails Refusal {
+  claim never fails :over_allowance(_, _)
   claim (old variables).used.is_prefix_of(variables.used)
+    and variables.in_use == old variables.in_use
   claim if succeeds {
     every names: List<Variable> {
       if variables.used.is_prefix_of(names) { result == program_for(filters, results, edge, names) }
@@ -31,6 +33,7 @@ internal fn compile(
   var compiler = Compiler { edge, variables }
   {
     for at, filter in filters {
+      invariant compiler.variables.in_use == variables.in_use
       invariant compiler.edge == edge and variables.used.is_prefix_of(compiler.variables.used)
       invariant every names: List<Variable> {
         if compiler.variables.used.is_prefix_of(names) {
@@ -44,6 +47,7 @@ internal fn compile(
     }
 
     for slot, value in results {
+      invariant compiler.variables.in_use == variables.in_use
       invariant compiler.edge == edge and variables.used.is_prefix_of(compiler.variables.used)
       invariant every names: List<Variable> {
         if compiler.variables.used.is_prefix_of(names) {
@@ -66,6 +70,7 @@ internal fn compile(
 fn Compiler.add_value(edit self, value: Value, slot: u8) {
   max_depth max_steps  // Each level takes at least one step.
   claim never fails Refusal.over_allowance(_, _)
+  claim @variables.in_use == old @variables.in_use
   claim @edge == old @edge and (old @variables).used.is_prefix_of(@variables.used)
   claim if succeeds {
     every names: List<Variable> {

@@ -9,7 +9,7 @@ import ./probe { Action, Edge, Hold, Probe }
 import ./refusal { Refusal }
 import ./threads { Thread }
 import ./totals { Shape }
-import ./variables { Variable, Variables }
+import ./variables { Variable, Variables, are_consistent }
 
 // Covers a probe's own record.
 const overhead_bytes = 1024
@@ -95,6 +95,8 @@ spec fn names_function(number: Size?, name: Text?, layout: Layout) -> Bool {
 internal fn plan_for(name: Str, probe: Probe, layout: Layout, take variables: Variables) -> Plan
     fails Refusal {
   claim if succeeds { result.name == name and result.is_for(probe, layout) }
+  claim never fails :over_allowance(_, _)
+  claim if succeeds { are_consistent(variables.in_use + result.variables) }
 
   // No histogram or variable is left out of the plan, and no condition is tried on the wrong call.
   claim if succeeds {

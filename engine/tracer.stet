@@ -8,7 +8,7 @@ import ./dispatch
 import ./heap { block_bytes, text_bytes }
 import ./history { Seen, open_entry, outside, remembered_after, seen_of }
 import ./holding
-import ./plan { plan_for }
+import ./plan { Plan, plan_for }
 import ./probe { Probe }
 import ./refusal { Refusal }
 import ./rules
@@ -16,7 +16,7 @@ import ./sites { Site, make_sites, site_bytes }
 import ./snapshot { Snapshot, Table }
 import ./state { State, is_open }
 import ./threads { Limits, Thread, are_new_threads, make_threads, new_probe_holds_nothing }
-import ./variables { Variables }
+import ./variables { Variable, Variables, are_consistent }
 
 part proofs/tracer
 
@@ -44,6 +44,9 @@ pub type Tracer {
   claim @sites.size == @layout.functions.size
   claim every function, site in @sites { site.is_for(function, plans_of(@probes)) }
 
+  // The probes mean the same variable just when they use the same name.
+  claim are_consistent(variables_of(plans_of(@probes)))
+
   // A ledger's held events are those that the threads have, and each waits for an open call of its
   // probe's request.
   claim every position, probe in @probes { probe.ledger.held == held_by(@threads, position) }
@@ -54,6 +57,8 @@ pub type Tracer {
   claim every number, thread in @threads {
     every entry in thread.entries() { open_entry(@history, number, entry.depth) == entry }
   }
+
+spec fn variables_of(plans: [Plan]) -> [Variable] { plans.flat_map(plan => plan.variables) }
 
 spec fn held_by(threads: [Thread], position: Int) -> Int {
   claim result >= 0
@@ -109,6 +114,7 @@ pub fn Tracer.attach(edit self, name: Str, probe: Probe) fails Refusal {
 
   if @position_of(name) is not none { fail :repeated_probe(name) }
   in_use = @probes.flat_map(other => other.plan.variables)
+  prove in_use == variables_of(plans_of(@probes))
   plan = plan_for(name, probe, @layout, Variables(in_use, @limits.variables))
   charge = plan.bytes_needed(@layout)
   @allowance.reserve(charge)
@@ -128,6 +134,7 @@ pub fn Tracer.attach(edit self, name: Str, probe: Probe) fails Refusal {
   spec requests = requests_of(@probes)
   proof room_for_a_probe(@threads, old @threads, requests, plan.request)
   @probes.push(Attached(plan, Int(charge)))
+  prove plans_of(@probes) == plans_of(old @probes) + [@probes[requests.size].plan]
   prove requests_of(@probes) == requests + [@probes[requests.size].plan.request]
   rewire(edit @sites, edit @probes)
 }
@@ -159,6 +166,10 @@ pub fn Tracer.detach(edit self, name: Str) -> ignorable Table fails Refusal {
 
   position = @position_of(name) else fail :unknown_probe(name)
   var probe = @probes.remove(position)
+  prove every variable in variables_of(plans_of(@probes)) {
+    variables_of(plans_of(old @probes)).has(variable)
+  }
+
   prove requests_of(@probes) == requests_of(old @probes).without(position)
   for done, edit thread in @threads {
     invariant @threads.size == old @threads.size
