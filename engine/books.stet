@@ -26,6 +26,15 @@ internal spec fn books_of(ledger: Ledger, samples: [Sample]) -> Books {
   }
 }
 
+internal spec fn Books.are_blank(self) -> Bool {
+  @matched == 0
+    and @counted == 0
+    and @discarded == 0
+    and @held == 0
+    and @drops.all(count => count == 0)
+    and @samples.is_empty()
+}
+
 internal spec fn Books.plus(self, count: Int, fate: Fate) -> Books {
   match fate {
     :counted => Books { ..self, counted: @counted + count }

@@ -71,6 +71,7 @@ pub fn Tracer.new(layout: Layout, allowance: Size, limits: Limits = Limits {}) -
     fails Refusal {
   claim if succeeds {
     result.allowance.total == allowance
+      and result.layout == layout
       and result.probes.is_empty()
       and are_new_threads(result.threads, limits)
   }
@@ -101,7 +102,7 @@ pub fn Tracer.attach(edit self, name: Str, probe: Probe) fails Refusal {
       and identical(@probes, old @probes + [added])
       and added.plan.name == name
       and added.plan.is_for(probe, @layout)
-      and added.ledger.matched == 0
+      and added.books().are_blank()
       and @allowance.used == old @allowance.used + added.charge
   }
 
