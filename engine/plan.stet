@@ -86,7 +86,9 @@ internal spec fn Plan.is_for(self, probe: Probe, layout: Layout) -> Bool {
 
 spec fn names_function(number: Size?, name: Text?, layout: Layout) -> Bool {
   if name is some(wanted) {
-    number is some(found) and layout.functions.get(found) == wanted
+    number is some(found)
+      and found < layout.functions.size
+      and every function, each in layout.functions { (each == wanted) == (function == found) }
   } else {
     number is none
   }
@@ -163,6 +165,7 @@ fn request_of(holds: [Hold]) -> Text? fails Refusal {
 }
 
 fn function_number(name: Str, layout: Layout) -> Size fails Refusal {
+  if layout.functions.count(each => each == name) > 1 { fail :ambiguous_function(name) }
   layout.functions.find_where(each => each == name) else fail :unknown_function(name)
 }
 

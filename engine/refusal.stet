@@ -9,6 +9,7 @@ pub type Refusal =
   | setter_has_no_table
   | different_requests(Text, Text)
   | unknown_function(Text)
+  | ambiguous_function(Text)
   | unknown_probe(Text)
   | repeated_probe(Text)
   | over_allowance(i128, Size)  // The bytes that were needed, and those that were free.
@@ -26,6 +27,7 @@ pub Refusal is Shown {
       :different_requests(first, other) =>
         "the conditions for keeping name different requests, {first} and {other}"
       :unknown_function(name) => "no function is named {name}"
+      :ambiguous_function(name) => "more than one function is named {name}"
       :unknown_probe(name) => "no probe is named {name}"
       :repeated_probe(name) => "a probe named {name} is already attached"
       :over_allowance(needed, free) =>

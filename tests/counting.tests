@@ -121,3 +121,11 @@ test "large tracers take no more memory than they're charged, and not much less"
   size = try bytes.memory_size(tracer)
   expect size <= tracer.allowance.used <= 2 * size
 }
+
+test "a name that two functions share is refused, since one of them would go uncounted" {
+  var tracer = Tracer(Layout { functions: ["init", "pay", "init"], cores: 1 }, 1 << 20)
+  probe = each(on_entry("init"), on_entry("pay").keep_if_slower("init", 1))
+  expect tracer.attach("one", probe) fails Refusal.ambiguous_function("init")
+  expect tracer.attach("other", on_entry("pay")) succeeds
+  expect tracer.attach("all", on_any_entry()) succeeds
+}

@@ -44,5 +44,6 @@ test "a chart shows gaps, open ends and rare values" {
 test "a refusal says what to change" {
   expect Refusal.over_allowance(900, 30).text()
     == "that needs 900 bytes, and the allowance has 30 left"
+  expect Refusal.ambiguous_function("init").text() == "more than one function is named init"
   expect LinkError.unknown_function("pya").text() == "no function is named pya"
 }
