@@ -156,17 +156,8 @@ internal fn Attached.table(self, layout: Layout) -> Table {
 
   var rows = @totals.rows()
   spec plain = rows
-  for at, edit row in rows {
-    invariant rows.size == plain.size
-    invariant every other in 0..rows.size {
-      rows[other] == Row { ..plain[other], labels: rows[other].labels }
-    }
+  for edit row in rows { row.labels = @plan.labels(row.key, layout) }
 
-    row.labels = @plan.labels(row.key, layout)
-  }
-
-  prove rows.map(row => row.key) == plain.map(row => row.key)
-  prove rows.map(row => row.count) == plain.map(row => row.count)
   prove every at in 0..rows.size {
     is_row_of(rows[at], with_key(@totals.samples, rows[at].key), @plan.shape)
   } by {

@@ -33,8 +33,6 @@ internal fn compile(
   var compiler = Compiler { edge, variables }
   {
     for at, filter in filters {
-      invariant compiler.variables.in_use == variables.in_use
-      invariant compiler.edge == edge and variables.used.is_prefix_of(compiler.variables.used)
       invariant every names: List<Variable> {
         if compiler.variables.used.is_prefix_of(names) {
           compiler.steps + program_for(filters[at..], results, edge, names)
@@ -47,8 +45,6 @@ internal fn compile(
     }
 
     for slot, value in results {
-      invariant compiler.variables.in_use == variables.in_use
-      invariant compiler.edge == edge and variables.used.is_prefix_of(compiler.variables.used)
       invariant every names: List<Variable> {
         if compiler.variables.used.is_prefix_of(names) {
           compiler.steps + steps_for_all(results[slot..], slot, edge, names)

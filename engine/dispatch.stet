@@ -38,7 +38,6 @@ internal inline fn handle(
       unwind(edit thread, edit probes, event.depth)
       proof nothing_else_differs(probes, old probes)
       if site.is_followed { thread.enter(event) }
-      prove thread.state() == state_before_probes(before, plans, event)
       fire_all(site.on_entry, event, edit thread, edit probes, edit slots)
     }
     :returned(_) => {
@@ -83,20 +82,18 @@ inline fn fire_all(
   claim thread.state() == state_after_all(before, plans, plans.size, event)
   claim have_fired(probes, old probes, plans.size, before, event)
 
-  spec var done = 0
-  for at, position in positions {
-    invariant done == if at == 0 { 0 } else { positions[at - 1] + 1 }
-    invariant thread.waits_for(requests) and are_same_probes(probes, old probes)
+  spec var done = 0  // The probes before this position have had their turn.
+  for position in positions {
     invariant thread.state() == state_after_all(before, plans, done, event)
     invariant have_fired(probes, old probes, done, before, event)
 
+    // The site leaves out only probes that wouldn't fire here.
     prove every other in done..position { not fires_on(plans[other], event) }
     proof none_fire(before, plans, done, position, event)
     probes[position].fire(position, event, edit thread, edit slots)
     spec done = position + 1
   }
 
-  prove every other in done..plans.size { not fires_on(plans[other], event) }
   proof none_fire(before, plans, done, plans.size, event)
 }
 

@@ -57,8 +57,6 @@ internal inline fn Held.add(edit self, probe: Size, results: [Int]) -> Bool {
   @words[@used + 1] = results.size
   @words[@used + header_words..end].copy_from(results)
   proof add_record(before, @words[@used..end])
-  prove @words[..end] == before + @words[@used..end]
-  prove every at in 0..=@used { @words[..at] == (old @words)[..at] }
   @used = end
   true
 }
@@ -126,9 +124,7 @@ internal fn Held.renumber(edit self, removed: Size) {
   spec all = @words[..@used]
   var at = 0
   while at < @used {
-    invariant 0 <= at <= @used and @used == all.size and @words.size == old @words.size
     invariant @words[at..@used] == all[at..]
-    invariant are_records(all[..at]) and are_records(@words[..at])
     invariant events_in(@words[..at])
       == events_in(all[..at]).map(event => event.renumbered(removed))
 
@@ -136,7 +132,6 @@ internal fn Held.renumber(edit self, removed: Size) {
     proof next_record(all, at)
     spec done = @words[..at]
     if @words[at] > removed { @words[at] -= 1 }
-    prove @words[..end] == done + @words[at..end]
     prove @words[at + header_words..end] == all[at + header_words..end]
     proof add_record(done, @words[at..end])
     at = end

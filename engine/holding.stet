@@ -126,7 +126,6 @@ inline fn close(edit thread: Thread, edit probes: List<Attached>, core: Size?) {
     settle_events(thread.held, call.held_from, request, edit probes, core)
   }
 
-  prove requests_of(probes) == requests
   thread.close(position => probes.get(position)?.plan.request == request)
 }
 

@@ -48,7 +48,6 @@ internal fn make_sites(function_count: Size, probes: [Attached]) -> List<Site> {
 
   var sites = List.filled(function_count, Site {})
   for position, probe in probes {
-    invariant sites.size == function_count
     invariant every function, site in sites { site.is_for(function, plans[..position]) }
 
     spec before = sites
@@ -57,14 +56,10 @@ internal fn make_sites(function_count: Size, probes: [Attached]) -> List<Site> {
       sites[function].is_for(function, plans[..=position])
     } by {
       one_more_plan(before[function], sites[function], function, plans[..position], probe.plan)
-      prove plans[..=position] == plans[..position] + [probe.plan]
     }
   }
 
-  spec wired = sites
   for edit site in sites {
-    invariant sites == wired
-
     site.on_entry.shrink_to_fit()
     site.on_return.shrink_to_fit()
     site.judges.shrink_to_fit()

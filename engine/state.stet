@@ -110,7 +110,6 @@ internal proof fn leaving_twice(state: State, first: [Entry], second: [Entry], r
 
   if state.held.last() is some(last) {
     rest = state.held[..state.held.size - 1]
-    prove state.held == rest + [last]
     prove if is_open(second, request_of(last, requests)) {
       is_open(first, request_of(last, requests))
     }

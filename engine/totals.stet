@@ -208,7 +208,6 @@ pub fn Totals.rows(self) -> List<Row> {
   prove every sample in @samples { rows.any(row => row.key == sample.key) }
   prove rows.sum(row => row.count) == @samples.size
   prove every key in @groups.known { rows.count(row => row.key == key) == 1 }
-  prove are_rows_of(rows, @samples, @shape)
   rows.sort_by(row => (-row.count, row.key[..]))
   rows
 }

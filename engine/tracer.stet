@@ -135,7 +135,6 @@ pub fn Tracer.attach(edit self, name: Str, probe: Probe) fails Refusal {
   spec requests = requests_of(@probes)
   proof room_for_a_probe(@threads, old @threads, requests, plan.request)
   @probes.push(Attached(plan, Int(charge)))
-  prove plans_of(@probes) == plans_of(old @probes) + [@probes[requests.size].plan]
   prove requests_of(@probes) == requests + [@probes[requests.size].plan.request]
   rewire(edit @sites, edit @probes)
 }
@@ -173,14 +172,9 @@ pub fn Tracer.detach(edit self, name: Str) -> ignorable Table fails Refusal {
 
   prove requests_of(@probes) == requests_of(old @probes).without(position)
   for done, edit thread in @threads {
-    invariant @threads.size == old @threads.size
     invariant every number in 0..done {
       @threads[number].state() == (old @threads)[number].state().without_probe(position)
         and @threads[number].waits_for(requests_of(@probes))
-    }
-
-    invariant every number in done..@threads.size {
-      identical(@threads[number], (old @threads)[number])
     }
 
     thread.remove_probe(position)

@@ -35,7 +35,6 @@ proof fn split_records(words: [Int], at: Int) {
 
   if at > 0 {
     size = header_words + words[1]
-    prove words[..at][size..] == words[size..][..at - size]
     split_records(words[size..], at - size)
   }
 }
@@ -44,8 +43,6 @@ proof fn add_record(words: [Int], record: [Int]) {
   require are_records(words), is_record(record)
   claim are_records(words + record)
   claim events_in(words + record) == events_in(words) + [first_event(record)]
-
-  split_records(words + record, words.size)
 }
 
 proof fn next_record(words: [Int], at: Int) {
@@ -58,7 +55,6 @@ proof fn next_record(words: [Int], at: Int) {
   claim events_in(words[..end]) == events_in(words[..at]) + [first_event(words[at..end])]
 
   split_records(words, at)
-  prove words[..end] == words[..at] + words[at..end]
   add_record(words[..at], words[at..end])
 }
 

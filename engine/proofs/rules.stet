@@ -69,6 +69,7 @@ proof fn only_its_own_turn_holds(
   }
 }
 
+// What the claims on Tracer.observe say of one probe's matches and its table.
 internal spec fn is_fair_change(
   after: Books,
   before: Books,

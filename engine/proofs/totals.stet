@@ -72,10 +72,6 @@ proof fn one_bucket_grows(
   require 0 <= at < before.size, after == before.with_item_at(at, before[at] + 1)
 
   claim has_buckets(after, other, scale, if other == cell { samples + [sample] } else { samples })
-
-  prove every each in 0..scale.bucket_count() {
-    (other * scale.bucket_count() + each == at) == (other == cell and each == position)
-  }
 }
 
 proof fn bucket_on_core(samples: [Sample], scale: Scale, position: Int, core: Int) {
@@ -95,10 +91,8 @@ proof fn buckets_cover(samples: [Sample], scale: Scale, least: Int, most: Int) {
   claim range_list(first, last + 1).sum(position => in_bucket(samples, scale, position).size)
     == samples.size
 
-  buckets_are_in_order(scale, least, most, first, last)
   buckets_add_up(samples, scale, first, last + 1)
   prove every sample in samples { first <= scale.bucket_of(sample.value) <= last } by {
     buckets_are_in_order(scale, least, sample.value, first, scale.bucket_of(sample.value))
-    buckets_are_in_order(scale, sample.value, most, scale.bucket_of(sample.value), last)
   }
 }

@@ -55,7 +55,6 @@ proof fn moves_down(state: State, removed: Size, position: Int) {
 
   if state.held.last() is some(last) {
     rest = state.held[..state.held.size - 1]
-    prove state.held == rest + [last]
     moves_down(State { ..state, held: rest }, removed, position)
   }
 }
