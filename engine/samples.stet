@@ -44,7 +44,8 @@ pub spec fn is_row_of(row: Row, samples: [Sample], shape: Shape) -> Bool {
     }
 }
 
-// It has the exact least, greatest and sum, and each sample is counted in just one bucket.
+// It has the exact least, greatest and sum. Each bucket counts the samples in its range, and those
+// counts add up to all of them.
 pub spec fn is_histogram_of(histogram: Histogram, samples: [Sample]) -> Bool {
   histogram.sum == samples.sum(sample => sample.value)
     and (every sample in samples { histogram.min <= sample.value <= histogram.max })
