@@ -57,6 +57,28 @@ test "an event outside any request is reported" {
   expect rig.table("slow").ledger.dropped_for(:no_request) == 1
 }
 
+test "an inner call isn't taken for a request whose beginning wasn't seen" {
+  var rig = Rig()
+  rig.machine.spawn("nest", [2])
+  if each(true, false) {
+    rig.run(10)
+  } else {
+    rig.machine.run_until(10, _ => {})
+  }
+
+  // The request is nest(2), which takes 310 cycles. Inside it, nest(1) takes 206.
+  rig.tracer.attach("slow", on_entry("nest").keep_if_slower("nest", 300))
+  rig.tracer.attach("ones", on_entry("nest").keep_if("nest", argument(0).equals(1)))
+  rig.run()
+  name = each("slow", "ones")
+  expect fates(rig, name) == (0, 0, 0, 2) and rig.table(name).ledger.dropped_for(:no_request) == 2
+
+  // The thread's next request is seen whole.
+  rig.machine.spawn("nest", [2])
+  rig.run()
+  expect fates(rig, "slow") == (3, 0, 0, 2) and fates(rig, "ones") == (0, 3, 0, 2)
+}
+
 test "what a crashed request held is reported, and isn't left for the next thread" {
   var rig = Rig()
   rig.tracer.attach("slow", on_entry("look_up").keep_if_slower("crash", 0))
