@@ -1,13 +1,14 @@
 // Random programs run on several threads and cores while random probes come and go.
 
 import bytes
-import probes { Limits, Reason, Refusal, Table, Tracer }
+import probes { Limits, Probe, Reason, Refusal, Table, Tracer, on_any_entry, on_any_return }
 import random { Rng }
 import probes/assembly { Function, Instruction, link }
 import probes/events { Layout }
 import probes/machine { Machine, Options }
 import probes/values {
-  Value, argument, choose, elapsed, load, number, register, variable, variable_or,
+  Value, argument, choose, depth, elapsed, load, number, register, thread, time, variable,
+  variable_or,
 }
 import probes/words { Memory }
 import ./description { Description, Part }
@@ -290,5 +291,44 @@ test "the tracers agree when calls are unwound, events are missed and the machin
     }
 
     expect_same_tables(tracer, plain)
+  }
+}
+
+// Two probes with a row for each event. Each keeps the events that the other discards.
+fn opposite_probes(edit rng: Rng) -> List<Probe> {
+  start = if rng.below(2) == 0 { on_any_entry() } else { on_any_return() }
+  listing = start.by("thread", thread()).by("time", time()).by("depth", depth()).room_for(4096)
+  condition = pick(edit rng, [elapsed().above(rng.below(200)), argument(0).above(rng.below(4))])
+  request = pick(edit rng, names)
+  [listing.keep_if(request, condition), listing.keep_if(request, condition.equals(0))]
+}
+
+test "a probe that comes late, or misses events, never judges one differently" (seed: u32) {
+  var rng = random.new(seed)
+  program = link(names.map(name => random_function(edit rng, name)))
+  var watched = Machine(program, Memory(4, base: 0), Options { time_slice: 1 + rng.below(30) })
+  var whole = Tracer(watched.layout(), 8 << 20, Limits { held_words: 4096 })
+  var partial = Tracer(watched.layout(), 8 << 20, random_limits(edit rng))
+  pair = opposite_probes(edit rng)
+  for at, probe in pair { whole.attach("{at}", probe) }
+
+  attached_at = rng.below(8)
+  for round in 0..12 {
+    if round == attached_at {
+      for at, probe in pair { partial.attach("{at}", probe) }
+    }
+
+    watched.spawn(pick(edit rng, names), [rng.below(5), rng.below(6)])
+    is_shown = rng.below(4) > 0
+    watched.run_until(watched.now + rng.below(100), event => {
+      whole.observe(event)
+      if is_shown { partial.observe(event) }
+    })
+  }
+
+  (all, seen) = (whole.snapshot().tables, partial.snapshot().tables)
+  for at in 0..2 {
+    expect seen[at].ledger.discarded == seen[1 - at].ledger.counted
+    for row in seen[at].rows { expect row.count <= (all[at].row(row.key)?.count else 0) }
   }
 }
