@@ -1,7 +1,7 @@
 # Notes
 
 ## Open questions
-- **What if a probe is attached in the middle of a recursive request?** A call is remembered only if some probe needed it when it was entered, so the outermost call may be unknown. An inner call is then taken as the request, and rule 4 holds of that call. To know better, the tracer would have to follow every call, with or without probes.
+- **Should another simulator have to give each event's `callers`?** They're optional, so that existing simulators still work. Without them, a recursive request that began unseen is judged by an inner call, against rule 4. Requiring them would close that.
 - **What if another simulator has several functions of one name?** A probe that uses the name is refused, since probing just the first would leave the others' events in no ledger. It could instead fire on all of them.
 
 ## Rules that must always hold
@@ -21,7 +21,7 @@
 - Probes at the same place fire in the order that they were attached. Held events are judged after the probes on their request's return have fired.
 - A table's keys are shared by the cores, so a row is never partly counted because the table was full. The first keys to arrive get the rows.
 - A kept event counts on the core where its request returned.
-- An event that would be held outside any remembered request is dropped, and not discarded, since its request may have begun before the probe did.
+- An event that would be held is dropped, and not discarded, if it's in no request or its request's entry wasn't remembered. That includes the inner calls of a recursive request that began before the probe did.
 - Events that are still held when their thread crashes, their request is unwound without returning, or their probe is detached are dropped.
 - A variable lasts while any attached probe names it, and starts unset in each new thread. If a change to it is dropped, reading it drops the event until it's set again.
 - For a probe that sets a variable, "counted" means that the variable was set.

@@ -33,6 +33,11 @@ pub data Event {
   thread: Size,
   function: Size,
   depth: Size,  // How many calls are open around this one. It's 0 when a thread starts or ends.
+
+  // The functions of those calls, outermost first. They show when a request began unseen. If a
+  // simulator leaves them out, the outermost call that was seen to begin is taken as the request.
+  callers: [Size] = [],
+
   registers: read Registers,
   memory: read Memory,
 }

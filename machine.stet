@@ -22,6 +22,7 @@ type Call { function: Size, next: Size, registers: Registers }
 type Thread {
   call: Call,
   callers: List<Call> = [],
+  caller_functions: List<Size> = [],  // The function of each caller, to lend to events.
   has_started: Bool = false,
   status: Status = :running,
 }
@@ -122,6 +123,7 @@ fn Machine.run_slice(edit self, edit seat: Seat, observe: fn(Event)) -> Time? {
   if ready_at is none {
     edit thread = @threads[seat.thread]
     thread.callers = []
+    thread.caller_functions = []
     thread.announce(:thread_ended, seat, @memory, edit @event_count, observe)
   }
 
@@ -193,6 +195,7 @@ fn Thread.value(self, operand: Operand) -> Int {
 fn Thread.enter(edit self, function: Size, start: Size, arguments: Arguments) {
   var callee = Call { function, next: start, registers: [0; register_count] }
   for register, argument in arguments { callee.registers[register] = @value(argument) }
+  @caller_functions.push(@call.function)
   @callers.push(replace(edit @call, callee))
 }
 
@@ -202,6 +205,7 @@ fn Thread.leave(edit self, value: Int, program: Program) {
     return
   }
 
+  @caller_functions.pop()
   :call(to, _, _) = program.code[@call.next - 1] else panic("a caller waits just after its call")
   @call.registers[to] = value
 }
@@ -222,6 +226,7 @@ inline fn Thread.announce(
     thread: seat.thread,
     function: @call.function,
     depth: @callers.size,
+    callers: @caller_functions,
     registers: @call.registers,
     memory,
   })

@@ -69,6 +69,18 @@ test "each call and return is announced, with its time and depth" {
   ]
 }
 
+test "an event has the functions of the calls around it, and a crash leaves none open" {
+  var machine = machine_for([:call(0, "factorial", [:n(1)]), :call(0, "factorial", [:n(21)])])
+  machine.spawn("main")
+  var seen = List<List<Size>>()
+  machine.run_until(1000, event => {
+    expect event.callers.size == event.depth
+    seen.push(copy event.callers)
+  })
+
+  expect seen[..7] == [[], [], [0], [0, 1], [0, 1], [0], [0]] and seen.last() == []
+}
+
 test "work keeps a core, and sleep gives it up" {
   var working = machine_for([:work(:n(50))], Options { cores: 1 })
   var sleeping = machine_for([:sleep(:n(50))], Options { cores: 1 })

@@ -97,7 +97,11 @@ inline fn act(
     }
   } else if plan.request is some(request) {
     results = slots[..plan.shape.result_count()]
-    if thread.hold(request, position, results) is some(reason) { :dropped(reason) } else { :held }
+    if thread.hold(request, event.callers, position, results) is some(reason) {
+      :dropped(reason)
+    } else {
+      :held
+    }
   } else {
     tally(edit totals, event.core, slots)
   }

@@ -87,7 +87,8 @@ internal spec fn books_after_firing(books: Books, plan: Plan, state: State, even
   match plan.answer(event, state.scene(event)) {
     :rejected => books
     :dropped(reason) => entered.plus(1, :dropped(reason))
-    :passed(_) if obstacle_for(plan, state) is some(reason) => entered.plus(1, :dropped(reason))
+    :passed(_) if obstacle_for(plan, state, event) is some(reason) =>
+      entered.plus(1, :dropped(reason))
     :passed(_) if plan.sets is not none => entered.plus(1, :counted)
     :passed(_) if plan.request is not none => entered.plus(1, :held)
     :passed(results) =>
@@ -108,7 +109,9 @@ internal spec fn state_after_firing(
     return State { ..state, variables: variables_after(state.variables, number, answer) }
   }
 
-  if plan.request is not none and answer is :passed(results) and obstacle_for(plan, state) is none {
+  if plan.request is not none
+      and answer is :passed(results)
+      and obstacle_for(plan, state, event) is none {
     State { ..state, held: state.held + [HeldEvent { probe: Size(position), results }] }
   } else {
     state
@@ -116,9 +119,9 @@ internal spec fn state_after_firing(
 }
 
 // Why a thread has no room for what a probe would set or hold.
-spec fn obstacle_for(plan: Plan, state: State) -> Reason? {
+spec fn obstacle_for(plan: Plan, state: State, event: Event) -> Reason? {
   if plan.request is some(request) {
-    return state.obstacle_to_holding(request, plan.shape.result_count())
+    return state.obstacle_to_holding(request, event.callers, plan.shape.result_count())
   }
 
   if plan.sets is not none and not state.has_room { :too_many_threads } else { none }

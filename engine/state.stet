@@ -88,8 +88,14 @@ internal spec fn State.leaving(self, entries: [Entry], requests: [Size?]) -> Sta
   }
 }
 
-internal spec fn State.obstacle_to_holding(self, request: Size, results: Int) -> Reason? {
-  if is_open(@entries, request) {
+internal spec fn State.obstacle_to_holding(
+  self,
+  request: Size,
+  callers: [Size],
+  results: Int,
+) -> Reason? {
+  if @entries.first_where(entry => entry.function == request) is some(first) {
+    if callers.find(request) is some(outermost) and outermost < first.depth { return :no_request }
     used = @held.sum(event => words_for(event.results.size))
     if used + words_for(results) <= @room_for_words { none } else { :hold_full }
   } else if @why_call_is_missing() is :entry_not_seen {

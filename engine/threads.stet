@@ -192,11 +192,24 @@ internal fn Thread.why_call_is_missing(self) -> Reason {
   }
 }
 
-// Holds an event for the outermost call of `request`, or says why it can't.
-internal inline fn Thread.hold(edit self, request: Size, probe: Size, results: [Int]) -> Reason? {
+// Holds an event for the outermost call of `request`, or says why it can't. `callers` are the
+// event's.
+internal inline fn Thread.hold(
+  edit self,
+  request: Size,
+  callers: [Size],
+  probe: Size,
+  results: [Int],
+) -> Reason? {
   spec before = (old self).state()
 
-  claim result == before.obstacle_to_holding(request, results.size)
+  claim result == before.obstacle_to_holding(request, callers, results.size)
+
+  // An event is never left to be judged by an inner call of its request.
+  claim if result is none and callers.find(request) is some(outermost) {
+    @entries().any(entry => entry.function == request and entry.depth <= outermost)
+  }
+
   claim @state()
     == if result is none {
       State { ..before, held: before.held + [HeldEvent { probe, results }] }
@@ -215,6 +228,8 @@ internal inline fn Thread.hold(edit self, request: Size, probe: Size, results: [
     return if reason is :entry_not_seen { :no_request } else { reason }
   }
 
+  // A call further out may have begun before any probe needed it, or among missed events.
+  if callers.first_items(@calls[call].depth).has(request) { return :no_request }
   if not @held.add(probe, results) { return :hold_full }
   @calls[call].is_awaited = true
   none

@@ -158,6 +158,11 @@ fn Plain.fire(edit self, name: Str, probe: Asked, event: Event) fails Reason {
       fail @lack_of_room(event) else :no_request
     }
 
+    if event.callers.find_where(each => @functions[each] == awaited) is some(outermost)
+        and outermost != request {
+      fail :no_request
+    }
+
     used = stack.sum(call => call.waiting.sum(waiting => words(@probes[waiting.probe].probe)))
     if used + words(probe) > @limits.held_words { fail :hold_full }
     @threads[event.thread].stack[request].waiting.push(Waiting { probe: name, key, value })

@@ -7,6 +7,7 @@ import probes/words { Memory }
 
 pub data Unruly {
   stacks: List<List<Size>> = [[], [], []],  // The functions that each thread has open.
+  gives_callers: Bool,
   sequence: Size = 0,
   time: Size = 0,
 }
@@ -50,6 +51,7 @@ fn Unruly.announce(edit self, kind: Kind, thread: Size, edit rng: Rng, observe: 
     thread,
     function: @stacks[thread][depth],
     depth,
+    callers: @stacks[thread][..if @gives_callers { depth } else { 0 }],
     registers,
     memory,
   })
