@@ -38,3 +38,18 @@ test "a percentile is the top of the bucket that reaches it" {
   expect [0.0, 90.0, 90.5, 99.0, 99.9, 100.0].map(p => histogram.percentile(p))
     == [7, 7, 31, 31, 40, 40]
 }
+
+// The fast events all took 1 cycle, and the slow ones 1000.
+fn fast_and_slow(fast: Int, slow: Int) -> Histogram {
+  buckets: List<Bucket> = [
+    Bucket { low: 1, high: 1, count: fast },
+    Bucket { low: 2, high: 1023, count: slow },
+  ]
+
+  Histogram { min: 1, max: 1000, sum: fast + 1000 * slow, buckets }
+}
+
+test "if just 1 event in 1000 is slow, the 99.9th percentile is fast" {
+  slow = each(40, 41)
+  expect fast_and_slow(999 * slow, slow).percentile(99.9) == 1
+}
