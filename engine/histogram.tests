@@ -53,3 +53,15 @@ test "if just 1 event in 1000 is slow, the 99.9th percentile is fast" {
   slow = each(40, 41)
   expect fast_and_slow(999 * slow, slow).percentile(99.9) == 1
 }
+
+type Share = Int where 1 <= it < 10_000
+type Batches = Int where 1 <= it <= 1_000_000
+
+test "a percentile is fast just when that share of the events is" (batches: Batches, from: Share) {
+  for share in from..min(from + 200, 10_000) {
+    (fast, slow) = (share * batches, (10_000 - share) * batches)
+    percent = F64(share) / 100.0
+    expect fast_and_slow(fast, slow).percentile(percent) == 1
+    expect fast_and_slow(fast - 1, slow + 1).percentile(percent) == 1000
+  }
+}
