@@ -22,11 +22,13 @@ pub data Histogram { min: Int, max: Int, sum: i128, buckets: List<Bucket> }
 pub fn Histogram.percentile(self, percent: F64) -> Int {
   require 0.0 <= percent <= 100.0
 
-  wanted = percent * F64(@buckets.sum(bucket => bucket.count)) / 100.0
+  total = F64(@buckets.sum(bucket => bucket.count))
   var seen = 0
   for bucket in @buckets {
     seen += bucket.count
-    if F64(seen) >= wanted { return min(bucket.high, @max) }
+
+    // This rounds just once, so a share of exactly 99.9% gives the same float as 99.9 does.
+    if 100.0 * F64(seen) / total >= percent { return min(bucket.high, @max) }
   }
 
   @max
