@@ -85,6 +85,14 @@ test "an allowance can be used to its last byte" {
   expect bytes.memory_size(exact) is some(size) and size <= exact.allowance.total
 }
 
+test "a tracer that's refused says how large an allowance it needs" {
+  layout = Layout { functions: ["pay"], cores: 2 }
+  size = Tracer(layout, 1 << 20).allowance.used
+  given = each(0, 100_000)
+  expect Tracer(layout, given) fails Refusal.over_allowance(needed, free)
+    and (needed == size and free == given)
+}
+
 test "a histogram merges the values from every core" {
   var rig = Rig()
   rig.tracer.attach("work", on_entry("pay").by("merchant", register(0)).histogram(register(1)))
