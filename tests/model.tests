@@ -258,6 +258,22 @@ test "a probe is refused just when it doesn't fit, and detaching makes room agai
   }
 }
 
+test "a new tracer is refused just when it doesn't fit, and names the least that would do" (
+  seed: u32,
+) {
+  var rng = random.new(seed)
+  functions = List.filled_by(rng.below(50), n => "function {n}")
+  (layout, limits) = (Layout { functions, cores: 1 + rng.below(4) }, random_limits(edit rng))
+  given = rng.below(pick(edit rng, [5000, 20_000, 80_000]))
+  tracer = Tracer(layout, given, limits) catch Refusal.over_allowance(needed, free) {
+    expect free == given and needed > given
+    expect Tracer(layout, Size(needed), limits).allowance.used == needed
+    return
+  }
+
+  expect tracer.allowance.used <= given
+}
+
 test "the tracers agree when calls are unwound, events are missed and the machine is put back" (
   seed: u32,
 ) {
