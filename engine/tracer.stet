@@ -78,8 +78,8 @@ pub fn Tracer.new(layout: Layout, allowance: Size, limits: Limits = Limits {}) -
 
   var budget = Allowance(allowance)
   name_bytes = layout.functions.sum(name => text_bytes(name))
-  budget.reserve(overhead_bytes + name_bytes + block_bytes(site_bytes * layout.functions.size))
-  budget.reserve(limits.bytes_needed())
+  layout_bytes = name_bytes + block_bytes(site_bytes * layout.functions.size)
+  budget.reserve(overhead_bytes + layout_bytes + limits.bytes_needed())
   Tracer {
     layout,
     limits,
