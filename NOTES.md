@@ -3,6 +3,8 @@
 ## Open questions
 - **Should another simulator have to give each event's `callers`?** They're optional, so that existing simulators still work. Without them, a recursive request that began unseen is judged by an inner call, against rule 4. Requiring them would close that.
 - **What if another simulator has several functions of one name?** A probe that uses the name is refused, since probing just the first would leave the others' events in no ledger. It could instead fire on all of them.
+- **Should a variable keep its value once no attached probe sets it?** It does, for as long as a probe reads it. So if the probe that notes the merchant is detached first, a long-lived thread files all its later payments under its last merchant, with no drop. The value could be marked as lost then, but a probe couldn't set it once and be detached.
+- **Should each table say that events were missed or replayed?** Only a snapshot has `missed_events`, so the table from `detach` can be short and not say so. Events before the first that the tracer sees aren't counted as missed, and those of a machine that's put back are counted again. Each table could have a count of such breaks.
 
 ## Rules that must always hold
 1. Watching my program never changes what it does, even if a probe reads a bad address.

@@ -63,7 +63,7 @@ Some calls can be repeated:
 
 `histogram` and `set` can't be repeated. A probe may have one histogram, or set one variable, or neither, and `attach` refuses one that asks for more. Use a probe for each. A probe that sets a variable has no table, so it's also refused if it has keys or conditions for keeping.
 
-Values come from `probes/values`: `argument(n)`, `return_value()`, `elapsed()`, `register(n)`, `load(address)`, `variable(name)`, `variable_or(name, initial)`, `function()`, `thread()`, `core()`, `depth()`, `time()`, `number(n)` and `choose(condition, a, b)`. They combine as in `load(argument(0).plus(8)).above(500).and_also(elapsed().at_least(90))`. A probe's program may have 256 steps, which is about one for each of those calls. Its conditions for keeping have another 256 between them.
+Values come from `probes/values`: `argument(n)`, `return_value()`, `elapsed()`, `register(n)`, `load(address)`, `variable(name)`, `variable_or(name, initial)`, `function()`, `thread()`, `core()`, `depth()`, `time()`, `number(n)` and `choose(condition, a, b)`. They combine as in `load(argument(0).plus(8)).above(500).and_also(elapsed().at_least(90))`. A probe's program may have 256 steps, which is about one for each of those calls, and four for `and_also` or `or_else`. Its conditions for keeping have another 256 between them.
 
 ## Reading the results
 `tracer.snapshot()` has a `Table` for each probe, and `tracer.detach(name)` returns a probe's last one. A table has `rows`, each with a `key`, a `count`, a `count_by_core` and perhaps a `histogram`, which `chart` draws. Its `ledger` says what became of the events:
@@ -78,7 +78,7 @@ Values come from `probes/values`: `argument(n)`, `return_value()`, `elapsed()`, 
 ## The machine
 `probes/machine` runs programs written with `probes/assembly` on several cores. To watch a simulator of your own, give the tracer a `Layout`, and pass it each `Event` (`probes/events`). Fill in `callers` if a request can recurse, or one that began before its probe was attached will be judged by an inner call. If several of its functions have the same name, `attach` refuses a probe that uses that name.
 
-On one core of the development machine, bench/main.stet takes about 24 ns an event with no probes, most of it the simulation. A count or a histogram brings that to about 40 ns, and a table of a million rows to about 90 ns.
+On one core of the development machine, bench/main.stet takes about 24 ns an event with no probes, most of it the simulation. A count or a histogram brings that to about 40 ns, and a table of a million rows to about 90 ns. Each `attach` or `detach` takes longer the more probes and functions there are, and attaching 10,000 probes takes over 10 s in all. To watch that many functions, use one `on_any_entry()` or `on_any_return()` with `function()` as a key. Each gap in the events takes time for every thread in `Limits`, so don't sample by skipping events.
 
 ## How it's checked
 **The compiler enforces** that a probe can't change the machine, since an event only lends its registers and memory for reading. It also checks that observing an event never allocates or frees.
@@ -88,12 +88,12 @@ On one core of the development machine, bench/main.stet takes about 24 ns an eve
 | What | Where the claims are | Where the proof stops |
 |-|-|-|
 | A probe works out the filters, keys and value that you described, in order, and drops an event for the first of them that has no answer. Arithmetic is exact, and a read of memory gives its bytes just when they're all at good addresses. | `Probe`'s methods, `Tracer.attach`, `Plan.run`, words.stet | That `on_entry`, `plus`, `and_also` and the like build what their names say is only tested. |
-| Each event goes once into the ledger of each probe that's attached there and doesn't reject it, and into no other. It has one fate, and a drop goes under its own reason. A ledger always adds up. | `Tracer.observe`, `Ledger` | Events that the tracer wasn't shown are only counted as missed, by their sequence numbers. |
+| Each event goes once into the ledger of each probe that's attached there and doesn't reject it, and into no other. It has one fate, and a drop goes under its own reason. A ledger always adds up. | `Tracer.observe`, `Ledger` | Events that the tracer wasn't shown are in no ledger. Those between two that it saw are counted in the snapshot's `missed_events`. |
 | A return is paired with its own entry, or with none. A call that a probe needs is remembered if there's room, and is then paired unless events were missed. | `returns_are_paired`, `Tracer.observe` | It goes by the threads and depths in the events. That the machine reports those rightly is only tested. |
 | A held event is judged at its request's return, and never at that of an inner call, by all of the probe's conditions. It's counted only if they're all true, and then always, unless the table is full. If the request or the probe is cut off, it's reported. A ledger's `held` is the number that the threads really have. | `Tracer`, `Tracer.observe`, `Tracer.detach`, `Thread.hold` | It goes by the events' `callers`, and without them by the outermost call that was remembered. That the machine reports them rightly is only tested. |
-| A snapshot has one row for each key that was counted. The row's count, its counts by core, and its histogram's least, greatest, sum and buckets are those of that key's events on all cores. The rows add up to the ledger's `counted`, except in a probe that sets a variable, which has none. | `Tracer.snapshot`, engine/samples.stet | The order of the rows, their titles and labels, percentiles and printing are only tested. |
+| A snapshot has one row for each key that was counted. The row's count, its counts by core, and its histogram's least, greatest, sum and count in each bucket are those of that key's events on all cores. The rows add up to the ledger's `counted`, except in a probe that sets a variable, which has none. | `Tracer.snapshot`, engine/samples.stet | That the buckets have the scale that you asked for, the order of the rows, their titles and labels, percentiles and printing are only tested. |
 | A variable is set and read on the event's own thread, with the probes in the order that they were attached. Probes share one just when they use the same name. | `Tracer`, `Tracer.observe` | That attaching clears a new variable, and leaves the others alone, is only tested. |
-| The bytes that are charged never exceed the allowance. Detaching gives back just what attaching took. A refusal changes nothing, and `attach` only says `over_allowance` if the charge doesn't fit. | `Allowance`, `Tracer.attach`, `Tracer.detach` | That the charges cover the memory really used is only tested, against the standard library's estimate. |
+| The bytes that are charged never exceed the allowance. Detaching gives back just what attaching took. A refusal changes nothing, and `attach` only says `over_allowance` if the bytes that it names don't fit. | `Allowance`, `Tracer.attach`, `Tracer.detach` | That a refusal names the real charge is only tested. So is that the charges cover the memory really used, against the standard library's estimate. |
 | `attach` refuses a probe that has more than one histogram or variable to set, whose conditions name different requests, or whose function isn't just one of the layout's. | `Tracer.attach` | That it accepts a good probe is only tested. |
 | Observing an event always ends, and no step of a probe's program runs twice. | `Tracer.observe`, `bytecode.run` | There's no proved limit on how long it takes. |
 
