@@ -1,4 +1,4 @@
-import probes { Limits, Refusal, on_any_entry, on_entry, on_return }
+import probes { Limits, Probe, Refusal, on_any_entry, on_entry, on_return }
 import probes/values { argument, load, number, thread, variable, variable_or }
 import ./rig { Rig }
 
@@ -94,4 +94,68 @@ test "a probe can't both set a variable and have keys" {
   var rig = Rig()
   probe = on_entry("pay").by("thread", thread()).set("x", thread())
   expect rig.tracer.attach("both", probe) fails Refusal.setter_has_no_table
+}
+
+const note: Probe = on_entry("pay").set("merchant", argument(0))
+
+// Attaches "note" and then "reader", and runs into the first call of the bank.
+fn noting_merchants(reader: Probe) -> Rig {
+  var rig = Rig.serving()
+  rig.tracer.attach("note", note)
+  rig.tracer.attach("reader", reader)
+  rig.run(50)
+  rig
+}
+
+// The reader's events that matched, were counted, and were dropped as unset.
+fn readings(rig: Rig) -> (Int, Int, Int) {
+  ledger = rig.table("reader").ledger
+  (ledger.matched, ledger.counted, ledger.dropped_for(:unset_variable))
+}
+
+test "later payments aren't filed under the last merchant that a detached probe noted" {
+  banks = on_entry("bank").by("merchant", variable("merchant"))
+
+  // An event that's held when its setter is detached keeps the key that it had.
+  var rig = noting_merchants(each(banks, banks.keep_if_slower("pay", 50)))
+  rig.tracer.detach("note")
+  rig.run()
+  expect readings(rig) == (3, 1, 2) and rig.counts("reader") == [[7, 1]]
+}
+
+test "a variable has its initial value again once its setter is detached" {
+  var rig = noting_merchants(on_entry("bank").by("merchant", variable_or("merchant", 0)))
+  rig.tracer.detach("note")
+  rig.run()
+  expect readings(rig) == (3, 3, 0) and rig.counts("reader") == [[0, 2], [7, 1]]
+}
+
+test "a setter is swapped without a break by attaching the new one first" {
+  var rig = noting_merchants(on_return("bank").by("merchant", variable("merchant")))
+  rig.tracer.attach("new note", note)
+  rig.tracer.detach("note")
+  rig.run()
+  expect readings(rig) == (3, 3, 0) and rig.counts("reader") == [[7, 1], [8, 1], [9, 1]]
+}
+
+test "attaching a setter again doesn't bring back its old values" {
+  var rig = noting_merchants(on_return("bank").by("merchant", variable("merchant")))
+  rig.tracer.detach("note")
+  rig.tracer.attach("note", note)
+  rig.run()
+  expect readings(rig) == (3, 2, 1) and rig.counts("reader") == [[8, 1], [9, 1]]
+}
+
+test "detaching a setter unsets its variable even where it was lost, and no other variable" {
+  var rig = Rig.serving()
+  rig.tracer.attach("note", on_entry("pay").set("merchant", load(0)))
+  rig.tracer.attach("other", on_entry("serve").set("shift", number(5)))
+  rig.tracer.attach(
+    "reader",
+    on_return("bank").by("merchant", variable_or("merchant", 0)).by("shift", variable("shift")),
+  )
+  rig.run(50)
+  rig.tracer.detach("note")
+  rig.run()
+  expect rig.counts("reader") == [[0, 5, 3]]
 }
