@@ -136,6 +136,15 @@ spec fn variables_after(variables: [Setting], number: Size, answer: Answer) -> [
   }
 }
 
+internal spec fn has_setter(number: Int, plans: [Plan]) -> Bool {
+  plans.any(plan => plan.sets is some(target) and target == number)
+}
+
+// Each variable that has a value is one that some probe sets.
+internal spec fn have_setters(variables: [Setting], plans: [Plan]) -> Bool {
+  every number, setting in variables { setting is not :known(_) or has_setter(number, plans) }
+}
+
 // A return judges the events that were held for it, by all of their probe's conditions.
 internal spec fn books_after_return(
   books: Books,

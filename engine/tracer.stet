@@ -47,6 +47,9 @@ pub type Tracer {
   // The probes mean the same variable just when they use the same name.
   claim are_consistent(variables_of(plans_of(@probes)))
 
+  // No thread has a value for a variable that no attached probe sets.
+  claim all_have_setters(@threads, plans_of(@probes))
+
   // A ledger's held events are those that the threads have, and each waits for an open call of its
   // probe's request.
   claim every position, probe in @probes { probe.ledger.held == held_by(@threads, position) }
@@ -59,6 +62,10 @@ pub type Tracer {
   }
 
 spec fn variables_of(plans: [Plan]) -> [Variable] { plans.flat_map(plan => plan.variables) }
+
+spec fn all_have_setters(threads: [Thread], plans: [Plan]) -> Bool {
+  every thread in threads { rules.have_setters(thread.variables, plans) }
+}
 
 spec fn held_by(threads: [Thread], position: Int) -> Int {
   claim result >= 0
@@ -123,10 +130,12 @@ pub fn Tracer.attach(edit self, name: Str, probe: Probe) fails Refusal {
   // A new variable may have the number of one whose probes were detached.
   for variable in plan.variables {
     invariant are_same_but_variables(@threads, old @threads, requests_of(@probes))
+    invariant all_have_setters(@threads, plans_of(@probes))
 
     if in_use.has(variable) { continue }
     for edit thread in @threads {
       invariant are_same_but_variables(@threads, old @threads, requests_of(@probes))
+      invariant all_have_setters(@threads, plans_of(@probes))
 
       thread.set_variable(variable.number, :unset)
     }
@@ -134,7 +143,9 @@ pub fn Tracer.attach(edit self, name: Str, probe: Probe) fails Refusal {
 
   spec requests = requests_of(@probes)
   proof room_for_a_probe(@threads, old @threads, requests, plan.request)
+  proof setters_stay(@threads, plans_of(@probes), plan)
   @probes.push(Attached(plan, Int(charge)))
+  prove plans_of(@probes) == plans_of(old @probes) + [@probes[requests.size].plan]
   prove requests_of(@probes) == requests + [@probes[requests.size].plan.request]
   rewire(edit @sites, edit @probes)
 }
@@ -186,6 +197,7 @@ pub fn Tracer.detach(edit self, name: Str) -> ignorable Table fails Refusal {
     others_move_down(@threads, old @threads, position, other)
   }
 
+  prove all_have_setters(@threads, plans_of(@probes))
   prove probe.ledger.held == held_by(old @threads, position)
   probe.abandon_all()
   @allowance.release(probe.charge)
@@ -326,6 +338,18 @@ pub proof fn returns_are_paired(tracer: Tracer, event: Event, position: Int) {
   rules.outside_is_in_order(state.entries, event.depth + 1)
 }
 
+// No probe's filter, key, value or condition for keeping finds a value in a variable that no
+// attached probe sets.
+pub proof fn values_have_setters(tracer: Tracer, event: Event, position: Int) {
+  spec state = tracer.state_at(event, event.thread)
+  spec plans = plans_of(tracer.probes)
+  spec told = rules.state_at_turn(state, plans, position, event).scene(event).variables
+
+  claim rules.have_setters(told, plans)
+
+  rules.only_setters_give_values(state, plans, position, event)
+}
+
 inline fn Tracer.handle(edit self, event: Event) {
   spec own = min(event.thread, old @threads.size - 1)
   spec plans = plans_of(old @probes)
@@ -344,6 +368,7 @@ inline fn Tracer.handle(edit self, event: Event) {
 
   proof nothing_else_differs(@probes, old @probes)
   proof rules.calls_are_remembered(state, plans, event)
+  proof rules.only_setters_give_values(state, plans, plans.size, event)
   prove every position in 0..@probes.size {
     @probes[position].ledger.held == held_by(@threads, position)
   } by {

@@ -50,8 +50,10 @@ pub fn Plain.detach(edit self, name: Str) -> PlainProbe {
   @probes.retain((other, _) => other != name)
 
   named = @probes.values().flat_map(each => variables_of(each.probe))
+  still_set = @probes.values().flat_map(each => variables_set_by(each.probe))
+  abandoned = variables_set_by(last.probe).filter(variable => not still_set.has(variable))
   for _, edit thread in @threads {
-    thread.variables.retain((variable, _) => named.has(variable))
+    thread.variables.retain((variable, _) => named.has(variable) and not abandoned.has(variable))
     for edit call in thread.stack { call.waiting.retain(event => event.probe != name) }
   }
 
@@ -243,6 +245,8 @@ fn variables_of(probe: Asked) -> List<Text> {
   for (name, _) in probe.sets { all.push(:variable(name, none)) }
   all.filter_map(leaf => if leaf is :variable(name, _) { some(copy name) } else { none })
 }
+
+fn variables_set_by(probe: Asked) -> List<Text> { probe.sets.map(((name, _)) => name) }
 
 fn leaves_of(probe: Asked) -> List<Value> {
   var all = probe.filters + probe.keys

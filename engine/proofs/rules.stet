@@ -12,6 +12,15 @@ internal proof fn calls_are_remembered(state: State, plans: [Plan], event: Event
   outside_twice(state.entries, event.depth)
 }
 
+// Whichever probe's turn it is, and when they've all fired, only setters have given values.
+internal proof fn only_setters_give_values(state: State, plans: [Plan], turn: Int, event: Event) {
+  require have_setters(state.variables, plans)
+  decreases max(turn, 0)
+  claim have_setters(state_at_turn(state, plans, turn, event).variables, plans)
+
+  if turn > 0 { only_setters_give_values(state, plans, turn - 1, event) }
+}
+
 // A probe's count of held events goes up and down with those that the thread has.
 internal proof fn held_events_are_entered(
   books: Books,

@@ -1,4 +1,4 @@
-// How the count of a probe's held events follows the threads.
+// How the tracer's claims about its threads follow each change.
 
 part of tracer
 
@@ -30,6 +30,11 @@ proof fn room_for_a_probe(threads: [Thread], before: [Thread], requests: [Size?]
     new_probe_holds_nothing(threads[0], requests, request)
     room_for_a_probe(threads[1..], before[1..], requests, request)
   }
+}
+
+proof fn setters_stay(threads: [Thread], plans: [Plan], added: Plan) {
+  require all_have_setters(threads, plans)
+  claim all_have_setters(threads, plans + [added])
 }
 
 proof fn others_move_down(threads: [Thread], before: [Thread], removed: Size, position: Int) {
