@@ -3,7 +3,6 @@
 ## Open questions
 - **Should another simulator have to give each event's `callers`?** They're optional, so that existing simulators still work. Without them, a recursive request that began unseen is judged by an inner call, against rule 4. Requiring them would close that.
 - **What if another simulator has several functions of one name?** A probe that uses the name is refused, since probing just the first would leave the others' events in no ledger. It could instead fire on all of them.
-- **Should a variable keep its value once no attached probe sets it?** It does, for as long as a probe reads it. So if the probe that notes the merchant is detached first, a long-lived thread files all its later payments under its last merchant, with no drop. The value could be marked as lost then, but a probe couldn't set it once and be detached.
 - **Should each table say that events were missed or replayed?** Only a snapshot has `missed_events`, so the table from `detach` can be short and not say so. Events before the first that the tracer sees aren't counted as missed, and those of a machine that's put back are counted again. Each table could have a count of such breaks.
 
 ## Rules that must always hold
@@ -15,6 +14,7 @@
 6. A probe can't hang the program: it's short, and has no loops.
 7. A snapshot's totals are exactly those of all the cores together, and taking one disturbs nothing.
 8. Every filter, key, histogram, variable and condition for keeping that I give a probe takes effect, or attaching is refused and nothing changes.
+9. An event never reads a value from a variable that no attached probe sets.
 
 ## Other rules that a user would notice
 - A request is the outermost call of the function that the probe names, on one thread. A request that hops between threads isn't followed.
@@ -25,7 +25,8 @@
 - A kept event counts on the core where its request returned.
 - An event that would be held is dropped, and not discarded, if it's in no request or its request's entry wasn't remembered. That includes the inner calls of a recursive request that began before the probe did.
 - Events that are still held when their thread crashes, their request is unwound without returning, or their probe is detached are dropped.
-- A variable lasts while any attached probe names it, and starts unset in each new thread. If a change to it is dropped, reading it drops the event until it's set again.
+- A variable takes one of `Limits.variables` while any attached probe names it, and starts unset in each new thread. If a change to it is dropped, reading it drops the event until it's set again or its last setter is detached.
+- A condition for keeping reads its variables when the request returns. So if their last setter is detached while an event is held, the condition finds them unset.
 - For a probe that sets a variable, "counted" means that the variable was set.
 - If the tracer finds that it wasn't shown some events, the snapshot says how many. Open calls are forgotten, held events are dropped, and the running threads' variables are lost.
 - A percentile is an upper bound: the top of a bucket, or the maximum if that's lower.

@@ -63,6 +63,8 @@ Some calls can be repeated:
 
 `histogram` and `set` can't be repeated. A probe may have one histogram, or set one variable, or neither, and `attach` refuses one that asks for more. Use a probe for each. A probe that sets a variable has no table, so it's also refused if it has keys or conditions for keeping.
 
+When the last attached probe that sets a variable is detached, the variable becomes unset in every thread, even where it was lost. `variable` then drops the event, and `variable_or` gives its initial value. Events that are already held keep their keys and values. To swap a setter without a break, attach the new one first.
+
 Values come from `probes/values`: `argument(n)`, `return_value()`, `elapsed()`, `register(n)`, `load(address)`, `variable(name)`, `variable_or(name, initial)`, `function()`, `thread()`, `core()`, `depth()`, `time()`, `number(n)` and `choose(condition, a, b)`. They combine as in `load(argument(0).plus(8)).above(500).and_also(elapsed().at_least(90))`. A probe's program may have 256 steps, which is about one for each of those calls, and four for `and_also` or `or_else`. Its conditions for keeping have another 256 between them.
 
 ## Reading the results
@@ -92,7 +94,7 @@ On one core of the development machine, bench/main.stet takes about 24 ns an eve
 | A return is paired with its own entry, or with none. A call that a probe needs is remembered if there's room, and is then paired unless events were missed. | `returns_are_paired`, `Tracer.observe` | It goes by the threads and depths in the events. That the machine reports those rightly is only tested. |
 | A held event is judged at its request's return, and never at that of an inner call, by all of the probe's conditions. It's counted only if they're all true, and then always, unless the table is full. If the request or the probe is cut off, it's reported. A ledger's `held` is the number that the threads really have. | `Tracer`, `Tracer.observe`, `Tracer.detach`, `Thread.hold` | It goes by the events' `callers`, and without them by the outermost call that was remembered. That the machine reports them rightly is only tested. |
 | A snapshot has one row for each key that was counted. The row's count, its counts by core, and its histogram's least, greatest, sum and count in each bucket are those of that key's events on all cores. The rows add up to the ledger's `counted`, except in a probe that sets a variable, which has none. | `Tracer.snapshot`, engine/samples.stet | That the buckets have the scale that you asked for, the order of the rows, their titles and labels, percentiles and printing are only tested. |
-| A variable is set and read on the event's own thread, with the probes in the order that they were attached. Probes share one just when they use the same name. | `Tracer`, `Tracer.observe` | That attaching clears a new variable, and leaves the others alone, is only tested. |
+| A variable is set and read on the event's own thread, with the probes in the order that they were attached. Probes share one just when they use the same name. No event reads a value from a variable that no attached probe sets. Detaching a variable's last setter unsets it in every thread, and detaching changes no other variable. | `Tracer`, `Tracer.observe`, `Tracer.detach`, `values_have_setters` | That attaching clears a new variable, and leaves the others alone, is only tested. |
 | The bytes that are charged never exceed the allowance. Detaching gives back just what attaching took. A refusal changes nothing, and `attach` only says `over_allowance` if the bytes that it names don't fit. | `Allowance`, `Tracer.attach`, `Tracer.detach` | That a refusal names the real charge is only tested. So is that the charges cover the memory really used, against the standard library's estimate. |
 | `attach` refuses a probe that has more than one histogram or variable to set, whose conditions name different requests, or whose function isn't just one of the layout's. | `Tracer.attach` | That it accepts a good probe is only tested. |
 | Observing an event always ends, and no step of a probe's program runs twice. | `Tracer.observe`, `bytecode.run` | There's no proved limit on how long it takes. |

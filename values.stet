@@ -51,7 +51,8 @@ pub fn elapsed() -> Value { :elapsed }
 pub fn argument(index: Register) -> Value { :argument(index) }
 
 // This thread's value of a variable that probes share by name. If it hasn't been set, as in a
-// request that began before the probe that sets it was attached, the event is dropped.
+// request that began before the probe that sets it was attached, the event is dropped. It's unset
+// again once the last probe that sets it is detached.
 pub fn variable(name: Str) -> Value { :variable(name, none) }
 
 // The same, but with a value to use until it's set, as for a counter or a flag.

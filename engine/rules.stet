@@ -1,5 +1,5 @@
-// What one event ought to do to its thread and to each probe's books, going by the probes'
-// descriptions. Only proofs use this. `plans` has every attached probe, in order.
+// What one event, or detaching a probe, ought to do to a thread and to each probe's books, going by
+// the probes' descriptions. Only proofs use this. `plans` has every attached probe, in order.
 
 import ../events { Event }
 import ../words { is_word }
@@ -143,6 +143,19 @@ internal spec fn has_setter(number: Int, plans: [Plan]) -> Bool {
 // Each variable that has a value is one that some probe sets.
 internal spec fn have_setters(variables: [Setting], plans: [Plan]) -> Bool {
   every number, setting in variables { setting is not :known(_) or has_setter(number, plans) }
+}
+
+// `plan` was at this position, and `others` are left. A variable's values go with its last setter.
+internal spec fn state_after_detaching(
+  state: State,
+  position: Size,
+  plan: Plan,
+  others: [Plan],
+) -> State {
+  rest = state.without_probe(position)
+  number = plan.sets else return rest
+  if has_setter(number, others) or number >= state.variables.size { return rest }
+  State { ..rest, variables: state.variables.with_item_at(number, :unset) }
 }
 
 // A return judges the events that were held for it, by all of their probe's conditions.

@@ -151,7 +151,8 @@ pub fn Tracer.attach(edit self, name: Str, probe: Probe) fails Refusal {
 }
 
 // Removes a probe, gives its memory back, and returns its final results. Events that it was
-// still holding are reported as dropped.
+// still holding are reported as dropped. If it's the last probe that sets a variable, that becomes
+// unset in every thread.
 pub fn Tracer.detach(edit self, name: Str) -> ignorable Table fails Refusal {
   spec found = (old self).position_of(name)
 
@@ -169,7 +170,8 @@ pub fn Tracer.detach(edit self, name: Str) -> ignorable Table fails Refusal {
       and identical(@probes, (old @probes).without(at))
       and @threads.size == old @threads.size
       and every number, thread in old @threads {
-        @threads[number].state() == thread.state().without_probe(at)
+        @threads[number].state()
+          == rules.state_after_detaching(thread.state(), at, last.plan, plans_of(@probes))
       }
   }
 
@@ -182,13 +184,20 @@ pub fn Tracer.detach(edit self, name: Str) -> ignorable Table fails Refusal {
   }
 
   prove requests_of(@probes) == requests_of(old @probes).without(position)
+  stale = variable_set_only_by(probe.plan, @probes)
   for done, edit thread in @threads {
     invariant every number in 0..done {
-      @threads[number].state() == (old @threads)[number].state().without_probe(position)
+      before = (old @threads)[number].state()
+      @threads[number].state()
+          == rules.state_after_detaching(before, position, probe.plan, plans_of(@probes))
         and @threads[number].waits_for(requests_of(@probes))
     }
 
+    spec found_state = thread.state()
     thread.remove_probe(position)
+    if stale is some(variable) { thread.set_variable(variable, :unset) }
+    prove thread.state()
+      == rules.state_after_detaching(found_state, position, probe.plan, plans_of(@probes))
   }
 
   prove every other in 0..@probes.size {
@@ -203,6 +212,18 @@ pub fn Tracer.detach(edit self, name: Str) -> ignorable Table fails Refusal {
   @allowance.release(probe.charge)
   rewire(edit @sites, edit @probes)
   probe.table(@layout)
+}
+
+fn variable_set_only_by(plan: Plan, others: [Attached]) -> Size? {
+  claim result
+    == if plan.sets is some(number) and rules.has_setter(number, plans_of(others)) {
+      none
+    } else {
+      plan.sets
+    }
+
+  variable = try plan.sets
+  if others.any(other => other.plan.sets == variable) { none } else { variable }
 }
 
 fn Tracer.position_of(self, name: Str) -> Size? {

@@ -159,3 +159,10 @@ test "detaching a setter unsets its variable even where it was lost, and no othe
   rig.run()
   expect rig.counts("reader") == [[0, 5, 3]]
 }
+
+test "a held event's condition doesn't read the value of a setter that was detached" {
+  var rig = noting_merchants(on_entry("bank").keep_if("pay", variable("merchant").equals(7)))
+  rig.tracer.detach("note")
+  rig.run()
+  expect readings(rig) == (3, 0, 3)
+}

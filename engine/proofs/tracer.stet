@@ -40,7 +40,7 @@ proof fn setters_stay(threads: [Thread], plans: [Plan], added: Plan) {
 proof fn others_move_down(threads: [Thread], before: [Thread], removed: Size, position: Int) {
   require threads.size == before.size, position >= 0
   require every number, thread in threads {
-    thread.state() == before[number].state().without_probe(removed)
+    thread.state().held == before[number].state().without_probe(removed).held
   }
 
   claim held_by(threads, position)
