@@ -97,7 +97,7 @@ inline fn act(
     }
   } else if plan.request is some(request) {
     results = slots[..plan.shape.result_count()]
-    if thread.hold(request, event.callers, position, results) is some(reason) {
+    if thread.hold(request, event, position, results) is some(reason) {
       :dropped(reason)
     } else {
       :held

@@ -192,22 +192,26 @@ internal fn Thread.why_call_is_missing(self) -> Reason {
   }
 }
 
-// Holds an event for the outermost call of `request`, or says why it can't. `callers` are the
-// event's.
+// Holds an event for the outermost call of `request`, or says why it can't.
 internal inline fn Thread.hold(
   edit self,
   request: Size,
-  callers: [Size],
+  event: Event,
   probe: Size,
   results: [Int],
 ) -> Reason? {
   spec before = (old self).state()
 
-  claim result == before.obstacle_to_holding(request, callers, results.size)
+  claim result == before.obstacle_to_holding(request, event.callers, results.size)
 
-  // An event is never left to be judged by an inner call of its request.
-  claim if result is none and callers.find(request) is some(outermost) {
-    @entries().any(entry => entry.function == request and entry.depth <= outermost)
+  // An event is never left to be judged by an inner call of its request, whatever calls are really
+  // open around it beyond those that it gives.
+  claim every left_out: List<Size> {
+    if result is none
+        and left_out.size == max(event.depth - event.callers.size, 0)
+        and (event.callers + left_out).find(request) is some(outermost) {
+      @entries().any(entry => entry.function == request and entry.depth <= outermost)
+    }
   }
 
   claim @state()
@@ -229,7 +233,7 @@ internal inline fn Thread.hold(
   }
 
   // A call further out may have begun before any probe needed it, or among missed events.
-  if callers.first_items(@calls[call].depth).has(request) { return :no_request }
+  if event.callers.first_items(@calls[call].depth).has(request) { return :no_request }
   if not @held.add(probe, results) { return :hold_full }
   @calls[call].is_awaited = true
   none

@@ -4,7 +4,7 @@ import bytes
 import probes { Limits, Probe, Reason, Refusal, Table, Tracer, on_any_entry, on_any_return }
 import random { Rng }
 import probes/assembly { Function, Instruction, link }
-import probes/events { Layout }
+import probes/events { Event, Layout }
 import probes/machine { Machine, Options }
 import probes/values {
   Value, argument, choose, depth, elapsed, load, number, register, thread, time, variable,
@@ -321,6 +321,8 @@ fn opposite_probes(edit rng: Rng) -> List<Probe> {
 }
 
 test "a probe that comes late, or misses events, never judges one differently" (seed: u32) {
+  // The probe may be given only the outermost of each event's callers, or none.
+  most_callers = each(Size.max_items(), 0, 1, 2)
   var rng = random.new(seed)
   program = link(names.map(name => random_function(edit rng, name)))
   var watched = Machine(program, Memory(4, base: 0), Options { time_slice: 1 + rng.below(30) })
@@ -339,7 +341,9 @@ test "a probe that comes late, or misses events, never judges one differently" (
     is_shown = rng.below(4) > 0
     watched.run_until(watched.now + rng.below(100), event => {
       whole.observe(event)
-      if is_shown { partial.observe(event) }
+      if is_shown {
+        partial.observe(Event { ..event, callers: event.callers.first_items(most_callers) })
+      }
     })
   }
 
