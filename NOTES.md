@@ -1,7 +1,6 @@
 # Notes
 
 ## Open questions
-- **Should another simulator have to give each event's `callers`?** They're optional, so that existing simulators still work. Without them, a recursive request that began unseen is judged by an inner call, against rule 4. Requiring them would close that.
 - **What if another simulator has several functions of one name?** A probe that uses the name is refused, since probing just the first would leave the others' events in no ledger. It could instead fire on all of them.
 - **Should each table say that events were missed or replayed?** Only a snapshot has `missed_events`, so the table from `detach` can be short and not say so. Events before the first that the tracer sees aren't counted as missed, and those of a machine that's put back are counted again. Each table could have a count of such breaks.
 
@@ -15,6 +14,7 @@
 7. A snapshot's totals are exactly those of all the cores together, and taking one disturbs nothing.
 8. Every filter, key, histogram, variable and condition for keeping that I give a probe takes effect, or attaching is refused and nothing changes.
 9. An event never reads a value from a variable that no attached probe sets.
+10. A held event is kept or discarded only by its request's outermost call, whether or not the simulator gives callers.
 
 ## Other rules that a user would notice
 - A request is the outermost call of the function that the probe names, on one thread. A request that hops between threads isn't followed.
@@ -24,6 +24,7 @@
 - A table's keys are shared by the cores, so a row is never partly counted because the table was full. The first keys to arrive get the rows.
 - A kept event counts on the core where its request returned.
 - An event that would be held is dropped, and not discarded, if it's in no request or its request's entry wasn't remembered. That includes the inner calls of a recursive request that began before the probe did.
+- An event is only dropped as `no_callers` if there's no other reason not to hold it, apart from `hold_full`. So if the callers that it does give show that its request began unseen, the reason is `no_request`.
 - Events that are still held when their thread crashes, their request is unwound without returning, or their probe is detached are dropped.
 - A variable takes one of `Limits.variables` while any attached probe names it, and starts unset in each new thread. If a change to it is dropped, reading it drops the event until it's set again or its last setter is detached.
 - A condition for keeping reads its variables when the request returns. So if their last setter is detached while an event is held, the condition finds them unset.

@@ -78,7 +78,7 @@ Values come from `probes/values`: `argument(n)`, `return_value()`, `elapsed()`, 
 `Tracer(layout, allowance, limits)` sets aside memory for threads at once, and `attach` sets aside all that a probe will need, or fails with `over_allowance`. The default `Limits` take about 380 KB, for 32 threads with 32 timed calls, 8 variables and 512 words of held events each. A histogram by powers of two takes 560 bytes for each row on each core. Snapshots, and the scratch space of `attach` and `detach`, are outside the allowance.
 
 ## The machine
-`probes/machine` runs programs written with `probes/assembly` on several cores. To watch a simulator of your own, give the tracer a `Layout`, and pass it each `Event` (`probes/events`). Fill in `callers` if a request can recurse, or one that began before its probe was attached will be judged by an inner call. If several of its functions have the same name, `attach` refuses a probe that uses that name.
+`probes/machine` runs programs written with `probes/assembly` on several cores. To watch a simulator of your own, give the tracer a `Layout`, and pass it each `Event` (`probes/events`). `callers` is optional, but `keep_if` and `keep_if_slower` need it: an event that would be held, and that gives fewer callers than its depth, is dropped as `no_callers`, even if the tracer saw its whole request. Probes that hold nothing don't need callers. If several of the simulator's functions have the same name, `attach` refuses a probe that uses that name.
 
 On one core of the development machine, bench/main.stet takes about 24 ns an event with no probes, most of it the simulation. A count or a histogram brings that to about 40 ns, and a table of a million rows to about 90 ns. Each `attach` or `detach` takes longer the more probes and functions there are, and attaching 10,000 probes takes over 10 s in all. To watch that many functions, use one `on_any_entry()` or `on_any_return()` with `function()` as a key. Each gap in the events takes time for every thread in `Limits`, so don't sample by skipping events.
 
@@ -92,7 +92,7 @@ On one core of the development machine, bench/main.stet takes about 24 ns an eve
 | A probe works out the filters, keys and value that you described, in order, and drops an event for the first of them that has no answer. Arithmetic is exact, and a read of memory gives its bytes just when they're all at good addresses. | `Probe`'s methods, `Tracer.attach`, `Plan.run`, words.stet | That `on_entry`, `plus`, `and_also` and the like build what their names say is only tested. |
 | Each event goes once into the ledger of each probe that's attached there and doesn't reject it, and into no other. It has one fate, and a drop goes under its own reason. A ledger always adds up. | `Tracer.observe`, `Ledger` | Events that the tracer wasn't shown are in no ledger. Those between two that it saw are counted in the snapshot's `missed_events`. |
 | A return is paired with its own entry, or with none. A call that a probe needs is remembered if there's room, and is then paired unless events were missed. | `returns_are_paired`, `Tracer.observe` | It goes by the threads and depths in the events. That the machine reports those rightly is only tested. |
-| A held event is judged at its request's return, and never at that of an inner call, by all of the probe's conditions. It's counted only if they're all true, and then always, unless the table is full. If the request or the probe is cut off, it's reported. A ledger's `held` is the number that the threads really have. | `Tracer`, `Tracer.observe`, `Tracer.detach`, `Thread.hold` | It goes by the events' `callers`, and without them by the outermost call that was remembered. That the machine reports them rightly is only tested. |
+| A held event is judged at its request's return, and never at that of an inner call, by all of the probe's conditions. An event that leaves out any of its callers isn't held. It's counted only if they're all true, and then always, unless the table is full. If the request or the probe is cut off, it's reported. A ledger's `held` is the number that the threads really have. | `Tracer`, `Tracer.observe`, `Tracer.detach`, `Thread.hold` | It goes by the events' depths and the `callers` that they give. That the machine reports them rightly is only tested. |
 | A snapshot has one row for each key that was counted. The row's count, its counts by core, and its histogram's least, greatest, sum and count in each bucket are those of that key's events on all cores. The rows add up to the ledger's `counted`, except in a probe that sets a variable, which has none. | `Tracer.snapshot`, engine/samples.stet | That the buckets have the scale that you asked for, the order of the rows, their titles and labels, percentiles and printing are only tested. |
 | A variable is set and read on the event's own thread, with the probes in the order that they were attached. Probes share one just when they use the same name. No event reads a value from a variable that no attached probe sets. Detaching a variable's last setter unsets it in every thread, and detaching changes no other variable. | `Tracer`, `Tracer.observe`, `Tracer.detach`, `values_have_setters` | That attaching clears a new variable, and leaves the others alone, is only tested. |
 | The bytes that are charged never exceed the allowance. Detaching gives back just what attaching took. A refusal changes nothing, and `attach` only says `over_allowance` if the bytes that it names don't fit. | `Allowance`, `Tracer.attach`, `Tracer.detach` | That a refusal names the real charge is only tested. So is that the charges cover the memory really used, against the standard library's estimate. |
@@ -103,6 +103,6 @@ These are about calls that return. Only words.stet, which has the reads of memor
 
 `Tracer.observe` is proved to do just what engine/rules.stet says, so read that to see exactly what's meant. It's written in terms of meaning.stet (values), state.stet (a thread) and books.stet (a probe's results), and history.stet says which entry is a return's own. None of those is compiled into your program.
 
-**Tested:** tests/model.tests runs random recursive programs on several threads while random probes come and go. Their parts are repeated and come in any order. It compares every row, ledger and refusal with those of a plain tracer, which reads the calls that described each probe, and the watched machine with an unwatched one. It also compares the tracers under an allowance that refuses some probes, and on a simulator that unwinds calls, hides events and goes back in time. A probe that's attached late or misses events is compared with one that sees them all. The machine itself is only tested.
+**Tested:** tests/model.tests runs random recursive programs on several threads while random probes come and go. Their parts are repeated and come in any order. It compares every row, ledger and refusal with those of a plain tracer, which reads the calls that described each probe, and the watched machine with an unwatched one. It also compares the tracers under an allowance that refuses some probes, and on a simulator that unwinds calls, leaves out callers, hides events and goes back in time. A probe that's attached late, misses events or isn't given all their callers is compared with one that sees them all. The machine itself is only tested.
 
 **Checked at run time:** an event whose core or function isn't in the tracer's layout panics.

@@ -34,8 +34,8 @@ pub data Event {
   function: Size,
   depth: Size,  // How many calls are open around this one. It's 0 when a thread starts or ends.
 
-  // The functions of those calls, outermost first. They show when a request began unseen. If a
-  // simulator leaves them out, the outermost call that was seen to begin is taken as the request.
+  // The functions of those calls, outermost first. They show when a request began unseen, so an
+  // event that gives fewer than its depth can't be held. Probes that hold nothing don't need them.
   callers: [Size] = [],
 
   registers: read Registers,

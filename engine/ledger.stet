@@ -11,6 +11,7 @@ pub table Reason   | explanation: Str {
   unset_variable   | "read a variable that their thread hadn't set"
   lost_variable    | "read a variable whose last change was lost"
   no_request       | "weren't inside a request that was seen to begin"
+  no_callers       | "didn't come with all their callers"
   hold_full        | "didn't fit in Limits.held_words"
   never_judged     | "were still held when their request or their probe was cut off"
 }

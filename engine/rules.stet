@@ -121,7 +121,7 @@ internal spec fn state_after_firing(
 // Why a thread has no room for what a probe would set or hold.
 spec fn obstacle_for(plan: Plan, state: State, event: Event) -> Reason? {
   if plan.request is some(request) {
-    return state.obstacle_to_holding(request, event.callers, plan.shape.result_count())
+    return state.obstacle_to_holding(request, event, plan.shape.result_count())
   }
 
   if plan.sets is not none and not state.has_room { :too_many_threads } else { none }

@@ -91,12 +91,16 @@ internal spec fn State.leaving(self, entries: [Entry], requests: [Size?]) -> Sta
 internal spec fn State.obstacle_to_holding(
   self,
   request: Size,
-  callers: [Size],
+  event: Event,
   results: Int,
 ) -> Reason? {
   if @entries.first_where(entry => entry.function == request) is some(first) {
-    if callers.find(request) is some(outermost) and outermost < first.depth { return :no_request }
-    used = @held.sum(event => words_for(event.results.size))
+    if event.callers.find(request) is some(outermost) and outermost < first.depth {
+      return :no_request
+    }
+
+    if event.callers.size < event.depth { return :no_callers }
+    used = @held.sum(each => words_for(each.results.size))
     if used + words_for(results) <= @room_for_words { none } else { :hold_full }
   } else if @why_call_is_missing() is :entry_not_seen {
     :no_request

@@ -202,7 +202,7 @@ internal inline fn Thread.hold(
 ) -> Reason? {
   spec before = (old self).state()
 
-  claim result == before.obstacle_to_holding(request, event.callers, results.size)
+  claim result == before.obstacle_to_holding(request, event, results.size)
 
   // An event is never left to be judged by an inner call of its request, whatever calls are really
   // open around it beyond those that it gives.
@@ -234,6 +234,7 @@ internal inline fn Thread.hold(
 
   // A call further out may have begun before any probe needed it, or among missed events.
   if event.callers.first_items(@calls[call].depth).has(request) { return :no_request }
+  if event.callers.size < event.depth { return :no_callers }
   if not @held.add(probe, results) { return :hold_full }
   @calls[call].is_awaited = true
   none

@@ -70,5 +70,13 @@ test "a slow request isn't judged by an inner call when a simulator gives no cal
 
 test "a request that was seen whole needs its events' callers too" {
   expect slow_calls(seen_whole, 1).ledger.counted == 1
-  expect reason_in(slow_calls(seen_whole, 0))?.name == "no_callers"
+  expect reason_in(slow_calls(seen_whole, 0)) == :no_callers
+}
+
+test "the other reasons for not holding an event come before no_callers, except hold_full" {
+  expect reason_in(slow_calls(seen_whole[1..], 0)) == :no_request
+  expect reason_in(slow_calls(begun_unseen, 1)) == :no_request
+  expect reason_in(slow_calls(seen_whole, 0, Limits { threads: 0 })) == :too_many_threads
+  expect reason_in(slow_calls(seen_whole, 0, Limits { open_calls: 0 })) == :too_many_calls
+  expect reason_in(slow_calls(seen_whole, 0, Limits { held_words: 0 })) == :no_callers
 }

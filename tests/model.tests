@@ -281,7 +281,8 @@ test "the tracers agree when calls are unwound, events are missed and the machin
   limits = random_limits(edit rng)
   var tracer = Tracer(Layout { functions: names, cores: 2 }, 8 << 20, limits)
   var plain = Plain(names, limits)
-  var simulator = Unruly { gives_callers: rng.below(2) == 0 }, saved = copy simulator
+  most_callers = if rng.below(2) == 0 { Size.max_items() } else { rng.below(3) }
+  var simulator = Unruly { most_callers }, saved = copy simulator
   for _ in 0..30 {
     name = "probe {rng.below(8)}"
     description = random_description(edit rng)

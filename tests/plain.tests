@@ -165,6 +165,8 @@ fn Plain.fire(edit self, name: Str, probe: Asked, event: Event) fails Reason {
       fail :no_request
     }
 
+    if event.callers.size < event.depth { fail :no_callers }
+
     used = stack.sum(call => call.waiting.sum(waiting => words(@probes[waiting.probe].probe)))
     if used + words(probe) > @limits.held_words { fail :hold_full }
     @threads[event.thread].stack[request].waiting.push(Waiting { probe: name, key, value })

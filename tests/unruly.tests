@@ -7,7 +7,7 @@ import probes/words { Memory }
 
 pub data Unruly {
   stacks: List<List<Size>> = [[], [], []],  // The functions that each thread has open.
-  gives_callers: Bool,
+  most_callers: Size,                       // An event gives no more of its callers than this.
   sequence: Size = 0,
   time: Size = 0,
 }
@@ -51,7 +51,7 @@ fn Unruly.announce(edit self, kind: Kind, thread: Size, edit rng: Rng, observe: 
     thread,
     function: @stacks[thread][depth],
     depth,
-    callers: @stacks[thread][..if @gives_callers { depth } else { 0 }],
+    callers: @stacks[thread][..min(depth, @most_callers)],
     registers,
     memory,
   })
