@@ -130,6 +130,11 @@ fn expect_same(real: Table, plain: PlainProbe, held: Int) {
     expect ledger.dropped_for(reason) == plain.drops.count(each => each == reason)
   }
 
+  warning =
+    "  the tracer wasn't shown {plain.missed.with_noun("event")} while this probe was attached"
+  warnings = real.text().lines().filter(line => line.contains("wasn't shown")).join("\n")
+  expect warnings == if plain.missed > 0 { warning } else { "" }
+
   expect real.rows.sum(row => row.count) == plain.samples.size
   expect real.rows.map(row => (-row.count, row.key)).is_sorted()
   for row in real.rows {

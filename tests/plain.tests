@@ -15,6 +15,7 @@ pub data PlainProbe {
   discarded: Int = 0,
   samples: List<Sample> = [],
   drops: List<Reason> = [],
+  missed: Int = 0,
 }
 
 data Waiting { probe: Text, key: List<Int>, value: Int }
@@ -67,7 +68,9 @@ pub fn Plain.held(self, name: Str) -> Int {
 
 pub fn Plain.observe(edit self, event: Event) {
   if @last_sequence is some(last) and event.sequence != last + 1 {
-    @missed += max(event.sequence - last - 1, 0)
+    gap = max(event.sequence - last - 1, 0)
+    @missed += gap
+    for _, edit probe in @probes { probe.missed += gap }
     @forget_threads()
   }
 
