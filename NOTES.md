@@ -1,8 +1,7 @@
 # Notes
 
 ## Open questions
-- **What if another simulator has several functions of one name?** A probe that uses the name is refused, since probing just the first would leave the others' events in no ledger. It could instead fire on all of them.
-- **Should each table say that events were missed or replayed?** Only a snapshot has `missed_events`, so the table from `detach` can be short and not say so. Events before the first that the tracer sees aren't counted as missed, and those of a machine that's put back are counted again. Each table could have a count of such breaks.
+None.
 
 ## Rules that must always hold
 1. Watching my program never changes what it does, even if a probe reads a bad address.
@@ -15,6 +14,7 @@
 8. Every filter, key, histogram, variable and condition for keeping that I give a probe takes effect, or attaching is refused and nothing changes.
 9. An event never reads a value from a variable that no attached probe sets.
 10. A held event is kept or discarded only by its request's outermost call, whether or not the simulator gives callers.
+11. A table says how many events the tracer found that it had missed while that probe was attached.
 
 ## Other rules that a user would notice
 - A request is the outermost call of the function that the probe names, on one thread. A request that hops between threads isn't followed.
@@ -29,7 +29,8 @@
 - A variable takes one of `Limits.variables` while any attached probe names it, and starts unset in each new thread. If a change to it is dropped, reading it drops the event until it's set again or its last setter is detached.
 - A condition for keeping reads its variables when the request returns. So if their last setter is detached while an event is held, the condition finds them unset.
 - For a probe that sets a variable, "counted" means that the variable was set.
-- If the tracer finds that it wasn't shown some events, the snapshot says how many. Open calls are forgotten, held events are dropped, and the running threads' variables are lost.
+- If the tracer finds that it wasn't shown some events, open calls are forgotten, held events are dropped, and the running threads' variables are lost, even those that no attached probe sets.
+- Events before the first that the tracer sees aren't missed events. A machine that's put back has its events counted again, and none as missed.
 - A percentile is an upper bound: the top of a bucket, or the maximum if that's lower.
 - `run_until` finishes each time slice that it starts, so some events may be later than the time that was asked for.
 - The machine gives a new thread the lowest free number. A bad address, an overflow or a stack overflow in the program ends only that thread.

@@ -74,6 +74,8 @@ Values come from `probes/values`: `argument(n)`, `return_value()`, `elapsed()`, 
 
 `ledger.dropped_for(reason)` splits up the drops. The reasons include a bad address, an overflow, a full table, and a return whose entry came before the probe was attached.
 
+Events that the tracer wasn't shown are in no ledger, so a table may be short if its `missed_events` isn't 0, and it then prints a line that says so. A gap is found at the first event after it, and its whole size is added for every probe that's attached at that moment. So a table doesn't have a gap that's still going on. A snapshot's own `missed_events` runs from the tracer's start.
+
 ## Memory
 `Tracer(layout, allowance, limits)` sets aside memory for threads at once, and `attach` sets aside all that a probe will need, or fails with `over_allowance`. The default `Limits` take about 380 KB, for 32 threads with 32 timed calls, 8 variables and 512 words of held events each. A histogram by powers of two takes 560 bytes for each row on each core. Snapshots, and the scratch space of `attach` and `detach`, are outside the allowance.
 
@@ -90,7 +92,8 @@ On one core of the development machine, bench/main.stet takes about 24 ns an eve
 | What | Where the claims are | Where the proof stops |
 |-|-|-|
 | A probe works out the filters, keys and value that you described, in order, and drops an event for the first of them that has no answer. Arithmetic is exact, and a read of memory gives its bytes just when they're all at good addresses. | `Probe`'s methods, `Tracer.attach`, `Plan.run`, words.stet | That `on_entry`, `plus`, `and_also` and the like build what their names say is only tested. |
-| Each event goes once into the ledger of each probe that's attached there and doesn't reject it, and into no other. It has one fate, and a drop goes under its own reason. A ledger always adds up. | `Tracer.observe`, `Ledger` | Events that the tracer wasn't shown are in no ledger. Those between two that it saw are counted in the snapshot's `missed_events`. |
+| Each event goes once into the ledger of each probe that's attached there and doesn't reject it, and into no other. It has one fate, and a drop goes under its own reason. A ledger always adds up. | `Tracer.observe`, `Ledger` | Events that the tracer wasn't shown are in no ledger. |
+| A table's `missed_events`, in a snapshot or from `detach`, is the sum of the gaps that were found while its probe was attached. A snapshot's own is the sum of them all. | `Tracer.attach`, `Tracer.observe`, `Tracer.snapshot`, `Tracer.detach` | It goes by the events' `sequence`, so it only has gaps between two events that were seen. Printing it is only tested. |
 | A return is paired with its own entry, or with none. A call that a probe needs is remembered if there's room, and is then paired unless events were missed. | `returns_are_paired`, `Tracer.observe` | It goes by the threads and depths in the events. That the machine reports those rightly is only tested. |
 | A held event is judged at its request's return, and never at that of an inner call, by all of the probe's conditions. An event that leaves out any of its callers isn't held. It's counted only if they're all true, and then always, unless the table is full. If the request or the probe is cut off, it's reported. A ledger's `held` is the number that the threads really have. | `Tracer`, `Tracer.observe`, `Tracer.detach`, `Thread.hold` | It goes by the events' depths and the `callers` that they give. That the machine reports them rightly is only tested. |
 | A snapshot has one row for each key that was counted. The row's count, its counts by core, and its histogram's least, greatest, sum and count in each bucket are those of that key's events on all cores. The rows add up to the ledger's `counted`, except in a probe that sets a variable, which has none. | `Tracer.snapshot`, engine/samples.stet | That the buckets have the scale that you asked for, the order of the rows, their titles and labels, percentiles and printing are only tested. |

@@ -14,6 +14,10 @@ import ./totals { Row, Totals }
 internal type Attached {
   internal readonly plan: Plan,
   internal readonly charge: Size,  // The bytes that were taken from the allowance for it.
+
+  // The tracer's count of missed events when this was attached, so a gap needn't visit each probe.
+  internal readonly missed_before: Int,
+
   internal readonly totals: Totals,
   internal readonly ledger: Ledger,
 
@@ -36,14 +40,16 @@ internal spec fn requests_of(probes: [Attached]) -> [Size?] {
 // They differ only in what they've gathered.
 internal spec fn are_same_probes(probes: [Attached], before: [Attached]) -> Bool {
   probes.size == before.size and every position, probe in probes {
-    identical(probe.plan, before[position].plan) and probe.charge == before[position].charge
+    identical(probe.plan, before[position].plan)
+      and probe.charge == before[position].charge
+      and probe.missed_before == before[position].missed_before
   }
 }
 
 internal spec fn Attached.books(self) -> Books { books_of(@ledger, @totals.samples) }
 
-internal fn Attached.new(take plan: Plan, charge: Size) -> Attached {
-  Attached { totals: Totals(plan.shape), ledger: ledger.new(), plan, charge }
+internal fn Attached.new(take plan: Plan, charge: Size, missed_before: Int) -> Attached {
+  Attached { totals: Totals(plan.shape), ledger: ledger.new(), plan, charge, missed_before }
 }
 
 // `position` is this probe's own, in the tracer's list.
@@ -155,8 +161,10 @@ fn tally(edit totals: Totals, core: Size, results: [Int]) -> Fate {
   if totals.add(core, results) { :counted } else { :dropped(:table_full) }
 }
 
-internal fn Attached.table(self, layout: Layout) -> Table {
+// `missed_so_far` is the tracer's count of missed events.
+internal fn Attached.table(self, layout: Layout, missed_so_far: Int) -> Table {
   claim is_table_of(result, @plan, @books())
+  claim result.missed_events == missed_so_far - @missed_before
 
   var rows = @totals.rows()
   spec plain = rows
@@ -173,6 +181,7 @@ internal fn Attached.table(self, layout: Layout) -> Table {
     titles: @plan.columns.map(column => column.title),
     rows,
     ledger: @ledger,
+    missed_events: missed_so_far - @missed_before,
   }
 }
 

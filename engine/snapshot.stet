@@ -6,7 +6,16 @@ import ./ledger { Ledger, Reason }
 import ./totals { Row }
 
 // One probe's results. The busiest row comes first, and ties are in order of key.
-pub data Table { name: Text, titles: List<Text>, rows: List<Row>, ledger: Ledger }
+pub data Table {
+  name: Text,
+  titles: List<Text>,
+  rows: List<Row>,
+  ledger: Ledger,
+
+  // The events in the gaps that the tracer found while this probe was attached. Any of them might
+  // have matched, and none is in the ledger.
+  missed_events: Int,
+}
 
 // The tables are in the order that their probes were attached.
 pub data Snapshot {
@@ -50,6 +59,11 @@ pub Table is Shown {
     for reason in Reason.all {
       count = @ledger.dropped_for(reason)
       if count > 0 { out.add("  dropped {count} that {reason.explanation}\n") }
+    }
+
+    if @missed_events > 0 {
+      missed = @missed_events.with_noun("event")
+      out.add("  the tracer wasn't shown {missed} while this probe was attached\n")
     }
 
     if not @rows.is_empty() { out.add(@grid()) }

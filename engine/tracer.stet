@@ -110,6 +110,7 @@ pub fn Tracer.attach(edit self, name: Str, probe: Probe) fails Refusal {
       and added.plan.name == name
       and added.plan.is_for(probe, @layout)
       and added.books().are_blank()
+      and @missed_by(added) == 0
       and @allowance.used == old @allowance.used + added.charge
   }
 
@@ -144,7 +145,7 @@ pub fn Tracer.attach(edit self, name: Str, probe: Probe) fails Refusal {
   spec requests = requests_of(@probes)
   proof room_for_a_probe(@threads, old @threads, requests, plan.request)
   proof setters_stay(@threads, plans_of(@probes), plan)
-  @probes.push(Attached(plan, Int(charge)))
+  @probes.push(Attached(plan, Int(charge), @missed_events))
   prove plans_of(@probes) == plans_of(old @probes) + [@probes[requests.size].plan]
   prove requests_of(@probes) == requests + [@probes[requests.size].plan.request]
   rewire(edit @sites, edit @probes)
@@ -167,6 +168,7 @@ pub fn Tracer.detach(edit self, name: Str) -> ignorable Table fails Refusal {
   claim if found is some(at) and succeeds {
     last = (old @probes)[at]
     is_table_of(result, last.plan, last.books().abandoned(last.ledger.held))
+      and result.missed_events == (old self).missed_by(last)
       and identical(@probes, (old @probes).without(at))
       and @threads.size == old @threads.size
       and every number, thread in old @threads {
@@ -211,7 +213,7 @@ pub fn Tracer.detach(edit self, name: Str) -> ignorable Table fails Refusal {
   probe.abandon_all()
   @allowance.release(probe.charge)
   rewire(edit @sites, edit @probes)
-  probe.table(@layout)
+  probe.table(@layout, @missed_events)
 }
 
 fn variable_set_only_by(plan: Plan, others: [Attached]) -> Size? {
@@ -241,6 +243,9 @@ spec fn Tracer.has_seen_the_same_as(self, before: Tracer) -> Bool {
     and @missed_events == before.missed_events
 }
 
+// What this probe's table would give as its missed events.
+spec fn Tracer.missed_by(self, probe: Attached) -> Int { @missed_events - probe.missed_before }
+
 spec fn Tracer.is_gap_before(self, event: Event) -> Bool {
   @next_sequence is some(expected) and event.sequence != expected
 }
@@ -259,13 +264,17 @@ pub fn Tracer.observe(edit self, event: Event) {
   spec plans = plans_of(old @probes)
   spec state = (old self).state_at(event, event.thread)
   spec is_gap = (old self).is_gap_before(event)
+  spec skipped = max(event.sequence - (old @next_sequence else event.sequence), 0)
 
   claim never allocates
   claim never frees
   claim terminates
   claim @next_sequence == event.sequence + 1
-  claim @missed_events
-    == old @missed_events + max(event.sequence - (old @next_sequence else event.sequence), 0)
+  claim @missed_events == old @missed_events + skipped
+  claim every position, probe in old @probes {
+    @missed_by(@probes[position]) == (old self).missed_by(probe) + skipped
+  }
+
   claim are_same_probes(@probes, old @probes) and @allowance.used == old @allowance.used
   claim @history == (if is_gap { [] } else { old @history }) + [seen_of(event)]
 
@@ -445,7 +454,11 @@ pub fn Tracer.snapshot(self) -> Snapshot {
   claim result.tables.size == @probes.size and result.missed_events == @missed_events
   claim every position, probe in @probes {
     is_table_of(result.tables[position], probe.plan, probe.books())
+      and result.tables[position].missed_events == @missed_by(probe)
   }
 
-  Snapshot { tables: @probes.map(probe => probe.table(@layout)), missed_events: @missed_events }
+  Snapshot {
+    tables: @probes.map(probe => probe.table(@layout, @missed_events)),
+    missed_events: @missed_events,
+  }
 }

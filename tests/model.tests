@@ -130,6 +130,7 @@ fn expect_same(real: Table, plain: PlainProbe, held: Int) {
     expect ledger.dropped_for(reason) == plain.drops.count(each => each == reason)
   }
 
+  expect real.missed_events == plain.missed
   warning =
     "  the tracer wasn't shown {plain.missed.with_noun("event")} while this probe was attached"
   warnings = real.text().lines().filter(line => line.contains("wasn't shown")).join("\n")
