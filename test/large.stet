@@ -2,8 +2,8 @@
 
 import probes { Limits, Refusal, Tracer, on_entry, on_return }
 import probes/assembly { Function, link }
-import probes/machine { Machine }
-import probes/values { argument, depth, elapsed, number }
+import probes/machine { Machine, Options }
+import probes/values { argument, depth, elapsed, number, variable_or }
 import probes/words { Memory }
 
 const functions: List<Function> = [
@@ -70,6 +70,30 @@ fn many_threads() {
   verify(tracer.detach("times").ledger.counted == 100_000, "every thread")
 }
 
+fn setter_of_many_threads() {
+  var simulated = Machine(link(functions), Memory(0), Options { cores: 4, time_slice: 10 })
+  limits = Limits { threads: 100_000, open_calls: 0, variables: 1, held_words: 0 }
+  var tracer = Tracer(simulated.layout(), 64 << 20, limits)
+  tracer.attach("note", on_entry("repeat").set("n", argument(0)))
+  tracer.attach("ends", on_return("repeat").by("n", variable_or("n", 0)))
+  for _ in 0..100_000 { simulated.spawn("repeat", [20]) }
+
+  // This gives every thread a time slice or two, which is too few for it to end.
+  simulated.run_until(400_000, event => tracer.observe(event))
+  verify(tracer.detach("note").ledger.counted == 100_000, "every thread's start")
+  simulated.run_until(1 << 40, event => tracer.observe(event))
+  verify(tracer.detach("ends").row([0])?.count == 100_000, "every thread's variable")
+}
+
+fn many_gaps_and_probes() {
+  var simulated = Machine(link(functions), Memory(0))
+  var tracer = Tracer(simulated.layout(), 64 << 20)
+  for at in 0..1000 { tracer.attach("{at}", on_entry("nest")) }
+  simulated.spawn("repeat", [1_000_000])
+  simulated.run_until(1 << 40, event => if event.sequence % 2 == 1 { tracer.observe(event) })
+  verify(tracer.snapshot().tables.all(each => each.missed_events == 1_000_001), "a million gaps")
+}
+
 fn very_long_filter() {
   var tracer = Tracer(Machine(link(functions), Memory(0)).layout(), 1 << 20), filter = number(0)
   for _ in 0..1_000_000 { filter = filter.plus(1) }
@@ -89,6 +113,8 @@ fn main() {
   more_keys_than_room()
   deepest_recursion()
   many_threads()
+  setter_of_many_threads()
+  many_gaps_and_probes()
   very_long_filter()
   very_many_conditions()
 }
