@@ -167,13 +167,10 @@ internal fn Attached.table(self, layout: Layout, missed_so_far: Int) -> Table {
   claim result.missed_events == missed_so_far - @missed_before
 
   var rows = @totals.rows()
-  spec plain = rows
   for edit row in rows { row.labels = @plan.labels(row.key, layout) }
 
   prove every at in 0..rows.size {
     is_row_of(rows[at], with_key(@totals.samples, rows[at].key), @plan.shape)
-  } by {
-    prove is_row_of(plain[at], with_key(@totals.samples, plain[at].key), @plan.shape)
   }
 
   Table {

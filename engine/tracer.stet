@@ -146,7 +146,6 @@ pub fn Tracer.attach(edit self, name: Str, probe: Probe) fails Refusal {
   proof room_for_a_probe(@threads, old @threads, requests, plan.request)
   proof setters_stay(@threads, plans_of(@probes), plan)
   @probes.push(Attached(plan, Int(charge), @missed_events))
-  prove plans_of(@probes) == plans_of(old @probes) + [@probes[requests.size].plan]
   prove requests_of(@probes) == requests + [@probes[requests.size].plan.request]
   rewire(edit @sites, edit @probes)
 }
@@ -188,18 +187,21 @@ pub fn Tracer.detach(edit self, name: Str) -> ignorable Table fails Refusal {
   prove requests_of(@probes) == requests_of(old @probes).without(position)
   stale = variable_set_only_by(probe.plan, @probes)
   for done, edit thread in @threads {
+    invariant every number in 0..done { @threads[number].waits_for(requests_of(@probes)) }
     invariant every number in 0..done {
-      before = (old @threads)[number].state()
-      @threads[number].state()
-          == rules.state_after_detaching(before, position, probe.plan, plans_of(@probes))
-        and @threads[number].waits_for(requests_of(@probes))
+      @threads[number].state() == rules.state_after_detaching(
+        (old @threads)[number].state(),
+        position,
+        probe.plan,
+        plans_of(@probes),
+      )
     }
 
-    spec found_state = thread.state()
+    spec before = (old @threads)[done].state()
     thread.remove_probe(position)
     if stale is some(variable) { thread.set_variable(variable, :unset) }
     prove thread.state()
-      == rules.state_after_detaching(found_state, position, probe.plan, plans_of(@probes))
+      == rules.state_after_detaching(before, position, probe.plan, plans_of(@probes))
   }
 
   prove every other in 0..@probes.size {
@@ -377,6 +379,7 @@ pub proof fn values_have_setters(tracer: Tracer, event: Event, position: Int) {
 
   claim rules.have_setters(told, plans)
 
+  // The tracer's claim covers the thread between events, and this carries it to each probe's turn.
   rules.only_setters_give_values(state, plans, position, event)
 }
 
