@@ -145,17 +145,9 @@ internal spec fn have_setters(variables: [Setting], plans: [Plan]) -> Bool {
   every number, setting in variables { setting is not :known(_) or has_setter(number, plans) }
 }
 
-// `plan` was at this position, and `others` are left. A variable's values go with its last setter.
-internal spec fn state_after_detaching(
-  state: State,
-  position: Size,
-  plan: Plan,
-  others: [Plan],
-) -> State {
-  rest = state.without_probe(position)
-  number = plan.sets else return rest
-  if has_setter(number, others) or number >= state.variables.size { return rest }
-  State { ..rest, variables: state.variables.with_item_at(number, :unset) }
+// The variable that's unset when this probe is detached and the others are left, if there is one.
+internal spec fn stale_variable(plan: Plan, others: [Plan]) -> Size? {
+  if plan.sets is some(number) and has_setter(number, others) { none } else { plan.sets }
 }
 
 // A return judges the events that were held for it, by all of their probe's conditions.

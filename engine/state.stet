@@ -70,6 +70,14 @@ internal spec fn State.with_all_variables(self, setting: Setting) -> State {
   State { ..self, variables: @variables.map(_ => setting) }
 }
 
+internal spec fn State.with_unset(self, variable: Size?) -> State {
+  if variable is some(number) and number < @variables.size {
+    State { ..self, variables: @variables.with_item_at(number, :unset) }
+  } else {
+    self
+  }
+}
+
 internal spec fn State.forgotten(self) -> State {
   State { ..@with_all_variables(:lost), entries: [], held: [] }
 }

@@ -287,9 +287,10 @@ internal inline fn Thread.close(edit self, waits_for_it: fn(Size) -> Bool) {
   }
 }
 
-// Lets go of a probe's held events, and moves the later probes down a position.
-internal fn Thread.remove_probe(edit self, removed: Size) {
-  claim @state() == (old self).state().without_probe(removed)
+// Lets go of a probe's held events, and moves the later probes down a position. `stale` is the
+// variable that only that probe set, if there is one.
+internal fn Thread.remove_probe(edit self, removed: Size, stale: Size?) {
+  claim @state() == (old self).state().without_probe(removed).with_unset(stale)
   claim every requests: List<Size?> {
     if (old self).waits_for(requests) and removed < requests.size {
       @waits_for(requests.without(removed))
@@ -299,6 +300,7 @@ internal fn Thread.remove_probe(edit self, removed: Size) {
   @held.retain(0, probe => probe != removed)
   @held.renumber(removed)
   for edit call in @calls[..@open] { call.held_from = 0 }
+  if stale is some(variable) { @set_variable(variable, :unset) }
 }
 
 // Returns none if this thread has no room for variables.

@@ -166,13 +166,13 @@ pub fn Tracer.detach(edit self, name: Str) -> ignorable Table fails Refusal {
   // The last table reports what was still held, and the other probes keep all that they had.
   claim if found is some(at) and succeeds {
     last = (old @probes)[at]
+    stale = rules.stale_variable(last.plan, plans_of(@probes))
     is_table_of(result, last.plan, last.books().abandoned(last.ledger.held))
       and result.missed_events == (old self).missed_by(last)
       and identical(@probes, (old @probes).without(at))
       and @threads.size == old @threads.size
       and every number, thread in old @threads {
-        @threads[number].state()
-          == rules.state_after_detaching(thread.state(), at, last.plan, plans_of(@probes))
+        @threads[number].state() == thread.state().without_probe(at).with_unset(stale)
       }
   }
 
@@ -187,21 +187,13 @@ pub fn Tracer.detach(edit self, name: Str) -> ignorable Table fails Refusal {
   prove requests_of(@probes) == requests_of(old @probes).without(position)
   stale = variable_set_only_by(probe.plan, @probes)
   for done, edit thread in @threads {
-    invariant every number in 0..done { @threads[number].waits_for(requests_of(@probes)) }
     invariant every number in 0..done {
-      @threads[number].state() == rules.state_after_detaching(
-        (old @threads)[number].state(),
-        position,
-        probe.plan,
-        plans_of(@probes),
-      )
+      @threads[number].state()
+          == (old @threads)[number].state().without_probe(position).with_unset(stale)
+        and @threads[number].waits_for(requests_of(@probes))
     }
 
-    spec before = (old @threads)[done].state()
-    thread.remove_probe(position)
-    if stale is some(variable) { thread.set_variable(variable, :unset) }
-    prove thread.state()
-      == rules.state_after_detaching(before, position, probe.plan, plans_of(@probes))
+    thread.remove_probe(position, stale)
   }
 
   prove every other in 0..@probes.size {
@@ -219,12 +211,7 @@ pub fn Tracer.detach(edit self, name: Str) -> ignorable Table fails Refusal {
 }
 
 fn variable_set_only_by(plan: Plan, others: [Attached]) -> Size? {
-  claim result
-    == if plan.sets is some(number) and rules.has_setter(number, plans_of(others)) {
-      none
-    } else {
-      plan.sets
-    }
+  claim result == rules.stale_variable(plan, plans_of(others))
 
   variable = try plan.sets
   if others.any(other => other.plan.sets == variable) { none } else { variable }
