@@ -93,9 +93,9 @@ On one core of the development machine, bench/main.stet takes about 24 ns an eve
 |-|-|-|
 | A probe works out the filters, keys and value that you described, in order, and drops an event for the first of them that has no answer. Arithmetic is exact, and a read of memory gives its bytes just when they're all at good addresses. | `Probe`'s methods, `Tracer.attach`, `Plan.run`, words.stet | That `on_entry`, `plus`, `and_also` and the like build what their names say is only tested. |
 | Each event goes once into the ledger of each probe that's attached there and doesn't reject it, and into no other. It has one fate, and a drop goes under its own reason. A ledger always adds up. | `Tracer.observe`, `Ledger` | Events that the tracer wasn't shown are in no ledger. |
-| A table's `missed_events`, in a snapshot or from `detach`, is the sum of the gaps that were found while its probe was attached. A snapshot's own is the sum of them all. | `Tracer.attach`, `Tracer.observe`, `Tracer.snapshot`, `Tracer.detach` | It goes by the events' `sequence`, so it only has gaps between two events that were seen. Printing it is only tested. |
+| A table's `missed_events`, in a snapshot or from `detach`, is the sum of the gaps that were found while its probe was attached. A snapshot's own is the sum of them all. | `Tracer`'s methods | It goes by the events' `sequence`, so it only has gaps between two events that were seen. Printing it is only tested. |
 | A return is paired with its own entry, or with none. A call that a probe needs is remembered if there's room, and is then paired unless events were missed. | `returns_are_paired`, `Tracer.observe` | It goes by the threads and depths in the events. That the machine reports those rightly is only tested. |
-| A held event is judged at its request's return, and never at that of an inner call, by all of the probe's conditions. An event that leaves out any of its callers isn't held. It's counted only if they're all true, and then always, unless the table is full. If the request or the probe is cut off, it's reported. A ledger's `held` is the number that the threads really have. | `Tracer`, `Tracer.observe`, `Tracer.detach`, `Thread.hold` | It goes by the events' depths and the `callers` that they give. That the machine reports them rightly is only tested. |
+| A held event is judged at its request's return, and never at that of an inner call, by all of the probe's conditions. It's counted only if they're all true, and then always, unless the table is full. If the request or the probe is cut off, it's reported. An event that leaves out any of its callers isn't held. A ledger's `held` is the number that the threads really have. | `Tracer`, `Tracer.observe`, `Tracer.detach`, `Thread.hold` | It goes by the events' depths and the `callers` that they give. That the machine reports them rightly is only tested. |
 | A snapshot has one row for each key that was counted. The row's count, its counts by core, and its histogram's least, greatest, sum and count in each bucket are those of that key's events on all cores. The rows add up to the ledger's `counted`, except in a probe that sets a variable, which has none. | `Tracer.snapshot`, engine/samples.stet | That the buckets have the scale that you asked for, the order of the rows, their titles and labels, percentiles and printing are only tested. |
 | A variable is set and read on the event's own thread, with the probes in the order that they were attached. Probes share one just when they use the same name. No event reads a value from a variable that no attached probe sets. Detaching a variable's last setter unsets it in every thread, and detaching changes no other variable. | `Tracer`, `Tracer.observe`, `Tracer.detach`, `values_have_setters` | That attaching clears a new variable, and leaves the others alone, is only tested. |
 | The bytes that are charged never exceed the allowance. Detaching gives back just what attaching took. A refusal changes nothing, and `attach` only says `over_allowance` if the bytes that it names don't fit. | `Allowance`, `Tracer.attach`, `Tracer.detach` | That a refusal names the real charge is only tested. So is that the charges cover the memory really used, against the standard library's estimate. |

@@ -80,6 +80,8 @@ pub fn Tracer.new(layout: Layout, allowance: Size, limits: Limits = Limits {}) -
     result.allowance.total == allowance
       and result.layout == layout
       and result.probes.is_empty()
+      and result.missed_events == 0
+      and result.next_sequence is none
       and are_new_threads(result.threads, limits)
   }
 
