@@ -11,14 +11,17 @@ None.
 5. The tracer never holds more memory than I allowed, however busy the program gets.
 6. A probe can't hang the program: it's short, and has no loops.
 7. A snapshot's totals are exactly those of all the cores together, and taking one disturbs nothing.
-8. Every filter, key, histogram, variable and condition for keeping that I give a probe takes effect, or attaching is refused and nothing changes.
+8. Every filter, key, histogram, variable, condition for keeping and list that I give a probe takes effect, or attaching is refused and nothing changes.
 9. An event never reads a value from a variable that no attached probe sets.
 10. A held event is kept or discarded only by its request's outermost call, whether or not the simulator gives callers.
 11. A table says how many events the tracer found that it had missed while that probe was attached.
+12. No qualifying request that's left out of a list took longer than one that's in it, and a list with room to spare leaves none out. A request qualifies if it began after the probe was attached, returned with no gap in the events between, met every condition for keeping, and has an event that the probe held or dropped as `hold_full`.
+13. A listed request shows only its own events, in order, and each of its matching events is either shown or counted in `not_shown`.
+14. Adding a list to a probe changes no row or ledger, its own or another probe's.
 
 ## Other rules that a user would notice
 - A request is the outermost call of the function that the probe names, on one thread. A request that hops between threads isn't followed.
-- A kept event goes into its probe's counts or histogram. There's no separate log of events, but grouping by the time gives a row for each one.
+- A kept event goes into its probe's counts or histogram. Only a list of the slowest requests shows single events, though grouping by the time gives a row for each one.
 - An event whose filter can't be worked out counts as matched and dropped, since it might have matched.
 - Probes at the same place fire in the order that they were attached. Held events are judged after the probes on their request's return have fired.
 - A table's keys are shared by the cores, so a row is never partly counted because the table was full. The first keys to arrive get the rows.
@@ -26,6 +29,8 @@ None.
 - An event that would be held is dropped, and not discarded, if it's in no request or its request's entry wasn't remembered. That includes the inner calls of a recursive request that began before the probe did.
 - An event is only dropped as `no_callers` if there's no other reason not to hold it, apart from `hold_full`. So if the callers that it does give show that its request began unseen, the reason is `no_request`.
 - Events that are still held when their thread crashes, their request is unwound without returning, or their probe is detached are dropped.
+- A request isn't listed if one of its conditions for keeping can't be worked out, or if `Limits.threads` or `Limits.open_calls` left no room to remember its entry.
+- A listed request's figures print without commas, as a row's do, and its heading says "cycles" even for 1. Each request's columns are as wide as its own events need.
 - A variable takes one of `Limits.variables` while any attached probe names it, and starts unset in each new thread. If a change to it is dropped, reading it drops the event until it's set again or its last setter is detached.
 - A condition for keeping reads its variables when the request returns. So if their last setter is detached while an event is held, the condition finds them unset.
 - For a probe that sets a variable, "counted" means that the variable was set.
