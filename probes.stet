@@ -25,10 +25,13 @@ pub type Edge = probe.Edge
 pub type Key = probe.Key
 pub type Action = probe.Action
 pub type Hold = probe.Hold
+pub type ListSize = probe.ListSize
 pub type Scale = histogram.Scale
 
 pub type Snapshot = snapshot.Snapshot
 pub type Table = snapshot.Table
+pub type ListedRequest = snapshot.ListedRequest
+pub type ListedEvent = snapshot.ListedEvent
 pub type Row = totals.Row
 pub type Histogram = histogram.Histogram
 pub type Bucket = histogram.Bucket

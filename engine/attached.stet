@@ -7,6 +7,7 @@ import ./ledger { Fate, Ledger }
 import ./plan { Plan }
 import ./rules { books_after_firing, fires_on, requests_in, state_after_firing }
 import ./samples { are_rows_of, is_row_of, with_key }
+import ./slowest { Slowest }
 import ./snapshot { Table }
 import ./threads { Thread }
 import ./totals { Row, Totals }
@@ -20,6 +21,7 @@ internal type Attached {
 
   internal readonly totals: Totals,
   internal readonly ledger: Ledger,
+  list: Slowest?,
 
   // What `judge` made of the request that's now returning.
   internal readonly verdict: Outcome = :rejected,
@@ -48,8 +50,15 @@ internal spec fn are_same_probes(probes: [Attached], before: [Attached]) -> Bool
 
 internal spec fn Attached.books(self) -> Books { books_of(@ledger, @totals.samples) }
 
-internal fn Attached.new(take plan: Plan, charge: Size, missed_before: Int) -> Attached {
-  Attached { totals: Totals(plan.shape), ledger: ledger.new(), plan, charge, missed_before }
+// `threads` is how many the tracer remembers.
+internal fn Attached.new(
+  take plan: Plan,
+  charge: Size,
+  missed_before: Int,
+  threads: Size,
+) -> Attached {
+  list = plan.list_size.map(size => Slowest(size, plan.shape.result_count(), threads))
+  Attached { totals: Totals(plan.shape), ledger: ledger.new(), list, plan, charge, missed_before }
 }
 
 // `position` is this probe's own, in the tracer's list.
@@ -85,6 +94,7 @@ internal fn Attached.fire(
   }
 
   @ledger.add(fate)
+  if edit @list is some(list) { list.note(event, fate, slots[..@plan.shape.result_count()]) }
 }
 
 inline fn act(
@@ -110,6 +120,16 @@ inline fn act(
     }
   } else {
     tally(edit totals, event.core, slots)
+  }
+}
+
+// Tells the list, if there is one, that this event begins or ends one of the probe's requests.
+internal fn Attached.mark_request(edit self, event: Event, thread: Thread, edit slots: Slots) {
+  edit list = @list else return
+  if event.kind is :entered {
+    list.begin(event)
+  } else {
+    list.end(event, @plan.judge(event, thread, edit slots) is :passed)
   }
 }
 
@@ -179,6 +199,7 @@ internal fn Attached.table(self, layout: Layout, missed_so_far: Int) -> Table {
     rows,
     ledger: @ledger,
     missed_events: missed_so_far - @missed_before,
+    slowest: @list?.requests(@plan, layout) else [],
   }
 }
 

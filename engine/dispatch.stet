@@ -38,6 +38,7 @@ internal inline fn handle(
       unwind(edit thread, edit probes, event.depth)
       proof nothing_else_differs(probes, old probes)
       if site.is_followed { thread.enter(event) }
+      mark_requests(site, event, thread, edit probes, edit slots)
       fire_all(site.on_entry, event, edit thread, edit probes, edit slots)
     }
     :returned(_) => {
@@ -46,6 +47,7 @@ internal inline fn handle(
       prove thread.state() == state_before_probes(before, plans, event)
       fire_all(site.on_return, event, edit thread, edit probes, edit slots)
       proof nothing_else_differs(probes, old probes)
+      mark_requests(site, event, thread, edit probes, edit slots)
       finish_call(edit thread, edit probes, site.judges, event, edit slots)
     }
     :thread_started => {
@@ -58,6 +60,19 @@ internal inline fn handle(
       proof none_fire(thread.state(), plans, 0, plans.size, event)
     }
   }
+}
+
+// A request's own entry and return are among its events, so this comes before the probes on an
+// entry fire, and after those on a return.
+inline fn mark_requests(
+  site: Site,
+  event: Event,
+  thread: Thread,
+  edit probes: List<Attached>,
+  edit slots: Slots,
+) {
+  if not (site.has_lists and thread.is_at_request(event)) { return }
+  for position in site.judges { probes[position].mark_request(event, thread, edit slots) }
 }
 
 inline fn fire_all(

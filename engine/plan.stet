@@ -5,8 +5,9 @@ import ./bytecode { Code, Outcome, Slots }
 import ./compiler { program_for, program_is_right }
 import ./heap { block_bytes, text_bytes }
 import ./meaning { Answer, Scene, answer_of, number_of, uses_entry }
-import ./probe { Action, Edge, Hold, Probe }
+import ./probe { Action, Edge, Hold, ListSize, Probe }
 import ./refusal { Refusal }
+import ./slowest
 import ./threads { Thread }
 import ./totals { Shape }
 import ./variables { Variable, Variables, are_consistent }
@@ -27,6 +28,7 @@ internal type Plan {
   internal readonly variables: List<Variable>,
   internal readonly sets: Size?,     // The variable that gets the program's result.
   internal readonly request: Size?,  // The function whose return the events are held for.
+  internal readonly list_size: ListSize?,
   internal readonly columns: List<Column>,
   internal readonly shape: Shape,
   code: Code,
@@ -141,6 +143,7 @@ internal fn plan_for(name: Str, probe: Probe, layout: Layout, take variables: Va
     sets,
     request: if request is some(wanted) { function_number(wanted, layout) } else { none },
     keep_code,
+    list_size: probe.lists.first(),
     columns: probe.keys.map(key => Column {
       title: key.title,
       is_function: key.value is :fact(:function),
@@ -200,14 +203,21 @@ internal fn Plan.needs_entry(self) -> Bool {
   bytecode.needs_entry(@code)
 }
 
-internal fn Plan.bytes_needed(self, layout: Layout) -> i128 {
+// `threads` is how many the tracer remembers.
+internal fn Plan.bytes_needed(self, layout: Layout, threads: Size) -> i128 {
   code_bytes = block_bytes(step_bytes * @code.size) + block_bytes(step_bytes * @keep_code.size)
   places = if @function is none { layout.functions.size } else { 1 }
   site_bytes = place_bytes * (places + Int(@request is not none))
   name_bytes = text_bytes(@name)
     + @columns.sum(column => text_bytes(column.title))
     + @variables.sum(variable => text_bytes(variable.name))
-  @shape.bytes_needed() + overhead_bytes + code_bytes + site_bytes + name_bytes
+  list_bytes = @list_size.map(size => slowest.bytes_needed(size, @shape.result_count(), threads))
+  @shape.bytes_needed()
+    + overhead_bytes
+    + code_bytes
+    + site_bytes
+    + name_bytes
+    + (list_bytes else 0)
 }
 
 internal fn Plan.labels(self, key: [Int], layout: Layout) -> List<Text> {

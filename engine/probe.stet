@@ -10,6 +10,7 @@ pub data Key { title: Text, value: Value }
 pub type Action = histogram(Value, Scale) | set(Text, Value)
 
 pub data Hold { request: Text, keep_if: Value }
+pub data ListSize { requests: Count, events: Count }
 
 // A probe with no function fires on all of them, and one with no action counts its events. It has
 // all that it was asked for, even parts that don't go together, so that `attach` can refuse those.
@@ -21,6 +22,7 @@ pub data Probe {
   max_groups: Count = 256,
   actions: List<Action> = [],
   holds: List<Hold> = [],
+  lists: List<ListSize> = [],
 }
 
 // What it works out for an event that passes its filters: its keys, and then its action's value.
@@ -92,4 +94,14 @@ pub fn Probe.keep_if_slower(take self, request: Str, cycles: Int) -> Probe {
   claim result == @keep_if(request, :apply(:elapsed, :greater, :number(cycles)))
 
   @keep_if(request, elapsed().above(cycles))
+}
+
+// Lists the slowest of the requests that meet every condition for keeping, each with its first few
+// events in order. The probe needs such a condition, and may have one list.
+pub fn Probe.list_slowest(take self, requests: Count, events: Count) -> Probe {
+  claim result.lists == @lists + [ListSize { requests, events }]
+  claim Probe { ..result, lists: @lists } == self
+
+  @lists.push(ListSize { requests, events })
+  self
 }

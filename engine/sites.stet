@@ -10,6 +10,7 @@ internal data Site {
   on_return: List<Size> = [],
   judges: List<Size> = [],    // The probes for which a call of this function is a request.
   is_followed: Bool = false,  // Whether a call has to be remembered from its entry.
+  has_lists: Bool = false,    // Whether any of the judges lists its slowest requests.
 }
 
 internal spec fn Site.is_for(self, function: Int, plans: [Plan]) -> Bool {
@@ -85,6 +86,7 @@ fn add_probe(edit sites: List<Site>, position: Size, plan: Plan) {
   if plan.request is some(request) {
     sites[request].judges.push(position)
     sites[request].is_followed = true
+    if plan.list_size is not none { sites[request].has_lists = true }
   }
 }
 

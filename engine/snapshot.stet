@@ -1,6 +1,7 @@
 // A copy of a tracer's results, with the cores merged.
 
 import unicode { Align }
+import ../events { Time }
 import ./histogram { Bucket, Histogram }
 import ./ledger { Ledger, Reason }
 import ./totals { Row }
@@ -15,6 +16,27 @@ pub data Table {
   // The events in the gaps that the tracer found while this probe was attached. Any of them might
   // have matched, and none is in the ledger.
   missed_events: Int,
+
+  // The longest comes first, and ties are in the order that their returns were seen. It's empty
+  // unless the probe has `list_slowest`.
+  slowest: List<ListedRequest> = [],
+}
+
+pub data ListedRequest {
+  thread: Size,
+  start: Time,
+  elapsed: Int,
+  events: List<ListedEvent>,  // The first that can be shown, in the order that they happened.
+  not_shown: Int,             // Its other matching events, which were dropped or came after those.
+}
+
+pub data ListedEvent {
+  after: Int,  // Cycles since the request began.
+  depth: Int,  // This is 0 for the request's own call.
+  function: Text,
+  key: List<Int>,
+  labels: List<Text>,  // The key as it's shown, with functions by name.
+  value: Int?,         // The histogram's, if the probe has one.
 }
 
 // The tables are in the order that their probes were attached.

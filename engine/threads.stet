@@ -181,6 +181,11 @@ internal inline fn Thread.call_ending_at(self, event: Event) -> read OpenCall? {
   if call.depth == event.depth and call.function == event.function { call } else { none }
 }
 
+// Whether this event enters or leaves the outermost remembered call of its function.
+internal fn Thread.is_at_request(self, event: Event) -> Bool {
+  @calls[..@open].first_where(call => call.function == event.function)?.depth == event.depth
+}
+
 // Outer calls were there when this one began, so if they fill the list now, they filled it then.
 internal fn Thread.why_call_is_missing(self) -> Reason {
   if not @has_room {

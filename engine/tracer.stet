@@ -127,7 +127,7 @@ pub fn Tracer.attach(edit self, name: Str, probe: Probe) fails Refusal {
   in_use = @probes.flat_map(other => other.plan.variables)
   prove in_use == variables_of(plans_of(@probes))
   plan = plan_for(name, probe, @layout, Variables(in_use, @limits.variables))
-  charge = plan.bytes_needed(@layout)
+  charge = plan.bytes_needed(@layout, @limits.threads)
   @allowance.reserve(charge)
 
   // A new variable may have the number of one whose probes were detached.
@@ -147,7 +147,7 @@ pub fn Tracer.attach(edit self, name: Str, probe: Probe) fails Refusal {
   spec requests = requests_of(@probes)
   proof room_for_a_probe(@threads, old @threads, requests, plan.request)
   proof setters_stay(@threads, plans_of(@probes), plan)
-  @probes.push(Attached(plan, Int(charge), @missed_events))
+  @probes.push(Attached(plan, Int(charge), @missed_events, @limits.threads))
   prove requests_of(@probes) == requests + [@probes[requests.size].plan.request]
   rewire(edit @sites, edit @probes)
 }

@@ -1,0 +1,82 @@
+// One probe's list of its slowest requests. It has its own copy of their events, and its own room,
+// so it neither needs nor changes what the threads hold.
+
+import ../events { Event, Layout }
+import ./ledger { Fate }
+import ./plan { Plan }
+import ./probe { ListSize }
+import ./ranking { Ranking }
+import ./snapshot { ListedEvent, ListedRequest }
+import ./transcript { Transcript }
+
+internal type Slowest {
+  // A thread has one request at a time, since a recursive one is only its outermost call. If that's
+  // cut off, its draft is left until the next begins. No other return can be taken for its own.
+  drafts: List<Transcript>,
+
+  ranking: Ranking,
+  listed: List<Transcript>,  // By the ranking's slots.
+}
+
+// `results` is how many the probe works out for an event.
+internal fn Slowest.new(size: ListSize, results: Size, threads: Size) -> Slowest {
+  blank = Transcript(size.events, results)
+  Slowest {
+    drafts: List.filled(threads, blank),
+    ranking: Ranking(size.requests),
+    listed: List.filled(size.requests, blank),
+  }
+}
+
+internal fn bytes_needed(size: ListSize, results: Size, threads: Size) -> i128 {
+  transcript.bytes_needed(threads, size.events, results)
+    + ranking.bytes_needed(size.requests)
+    + transcript.bytes_needed(size.requests, size.events, results)
+}
+
+internal fn Slowest.begin(edit self, entry: Event) { @drafts[entry.thread].open(entry) }
+
+// Takes note of an event that matched. Its results are only read if it can be shown.
+internal fn Slowest.note(edit self, event: Event, fate: Fate, results: [Int]) {
+  edit draft = @drafts.get(event.thread) else return
+  if not draft.is_open { return }
+  if fate is :held | :dropped(:hold_full) { draft.add(event, results) } else { draft.leave_out() }
+}
+
+// `is_kept` says whether the request that's returning met every condition for keeping.
+internal fn Slowest.end(edit self, event: Event, is_kept: Bool) {
+  edit draft = @drafts[event.thread]
+  qualifies = draft.is_open and draft.shown > 0 and is_kept
+  draft.close()
+  if qualifies and @ranking.offer(event.time - draft.start) is some(slot) {
+    swap(edit draft, edit @listed[slot])
+  }
+}
+
+internal fn Slowest.requests(self, plan: Plan, layout: Layout) -> List<ListedRequest> {
+  @ranking.slowest_first()
+    .map(place => request_in(@listed[place.slot], place.elapsed, plan, layout))
+}
+
+fn request_in(kept: Transcript, elapsed: Int, plan: Plan, layout: Layout) -> ListedRequest {
+  events = List.filled_by(kept.shown, number => {
+    line = kept.line(number)
+    key = line.results[..plan.shape.key_width]
+    ListedEvent {
+      after: line.after,
+      depth: line.depth,
+      function: layout.functions[line.function],
+      key,
+      labels: plan.labels(key, layout),
+      value: line.results.get(plan.shape.key_width),
+    }
+  })
+
+  ListedRequest {
+    thread: kept.thread,
+    start: kept.start,
+    elapsed,
+    events,
+    not_shown: kept.not_shown,
+  }
+}

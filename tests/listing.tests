@@ -1,0 +1,206 @@
+// Lists of the slowest requests.
+
+import probes {
+  Limits, ListedEvent, ListedRequest, Probe, Refusal, Table, Tracer, on_any_entry, on_any_return,
+  on_entry, on_return,
+}
+import probes/assembly { Function, Instruction, link }
+import probes/machine { Machine }
+import probes/values { argument, depth, elapsed, function, number, time, variable }
+import probes/words { Memory }
+import ./rig { Rig }
+
+const functions: List<Function> = [
+  Function { name: "pay", code: [:call(0, "bank", [:r(0), :r(1)])] },
+  Function { name: "bank", code: [:sleep(:r(1))] },
+  Function {
+    name: "retry",
+    code: [
+      :set(1, :n(5)),
+      :label("again"),
+      :call(0, "bank", [:n(7), :n(100)]),
+      :compute(1, :r(1), :subtract, :n(1)),
+      :jump_if(:r(1), "again"),
+    ],
+  },
+  // nest(n) calls nest(n - 1), or the bank if n is 0.
+  Function {
+    name: "nest",
+    code: [
+      :jump_if(:r(0), "more"),
+      :call(0, "bank", [:n(7), :n(100)]),
+      :ret(:n(0)),
+      :label("more"),
+      :compute(0, :r(0), :subtract, :n(1)),
+      :call(0, "nest", [:r(0)]),
+    ],
+  },
+]
+
+// No thread has started. serve() takes a payment with each delay, for merchants 7, 8 and so on.
+fn idle(delays: [Int] = [], limits: Limits = Limits {}) -> Rig {
+  code: List<Instruction<Text>> =
+    List.filled_by(delays.size, at => :call(0, "pay", [:n(7 + at), :n(delays[at])]))
+  simulated = Machine(link(functions + [Function { name: "serve", code }]), Memory(0))
+  Rig { tracer: Tracer(simulated.layout(), 1 << 20, limits), machine: simulated }
+}
+
+// With these delays, the payments begin at cycles 1, 305, 5,309 and 5,413.
+fn serving(delays: [Int] = [300, 5000, 100, 2000]) -> Rig {
+  var rig = idle(delays)
+  rig.machine.spawn("serve")
+  rig
+}
+
+fn unlisted() -> Probe {
+  on_any_return().by("merchant", argument(0)).histogram(elapsed()).keep_if_slower("pay", 200)
+}
+
+fn slow() -> Probe { unlisted().list_slowest(2, 10) }
+
+// Attaches the probe as "slow", and runs to the end.
+fn watch(take rig: Rig, probe: Probe) -> Table {
+  rig.tracer.attach("slow", probe)
+  rig.run()
+  rig.table("slow")
+}
+
+// Each listed payment's merchant, start and cycles.
+fn payments(shown: Table) -> List<(Int, Int, Int)> {
+  shown.slowest.map(request => (request.events[0].key[0], Int(request.start), request.elapsed))
+}
+
+fn calls(request: ListedRequest) -> List<Text> {
+  request.events.map(event => "{event.function} {event.depth}")
+}
+
+test "the slowest payments are listed with their calls, and the rest of the table is the same" {
+  shown = watch(serving(), slow())
+  expect payments(shown) == [(8, 305, 5003), (10, 5413, 2003)]
+  expect shown.slowest[0] == ListedRequest {
+    thread: 0,
+    start: 305,
+    elapsed: 5003,
+    events: [
+      ListedEvent { after: 5002, depth: 1, function: "bank", key: [8], labels: ["8"], value: 5001 },
+      ListedEvent { after: 5003, depth: 0, function: "pay", key: [8], labels: ["8"], value: 5003 },
+    ],
+    not_shown: 0,
+  }
+
+  expect watch(serving(), unlisted()) == Table { ..shown, slowest: [] }
+}
+
+test "a request needs to meet every condition, and to have an event" {
+  not_eight = slow().keep_if("pay", argument(0).differs_from(8))
+  expect payments(watch(serving(), not_eight)) == [(10, 5413, 2003), (7, 1, 303)]
+  expect payments(watch(serving(), slow().when(argument(0).equals(7)))) == [(7, 1, 303)]
+
+  // This can't be worked out for merchant 8.
+  broken = slow().keep_if("pay", number(9).divided_by(argument(0).minus(8)))
+  expect payments(watch(serving(), broken)) == [(10, 5413, 2003), (7, 1, 303)]
+}
+
+test "of requests that took as long, the first to return keeps its place" {
+  expect payments(watch(serving([300, 500, 500, 500]), slow())) == [(8, 305, 503), (9, 809, 503)]
+}
+
+test "neither held_words nor a full table keeps an event out of a list" {
+  (held_words, counted, table_full, hold_full) = each((6, 1, 1, 3), (0, 0, 0, 5))
+  var rig = idle(limits: Limits { held_words })
+  rig.machine.spawn("retry")
+  probe = on_entry("bank").by("time", time()).room_for(1).keep_if_slower("retry", 0)
+  shown = watch(rig, probe.list_slowest(1, 3))
+  expect shown.ledger.matched == 5 and shown.ledger.counted == counted
+  expect shown.ledger.dropped_for(:table_full) == table_full
+  expect shown.ledger.dropped_for(:hold_full) == hold_full
+
+  expect shown.slowest.map(each => (each.start, each.elapsed, each.not_shown)) == [(0, 522, 2)]
+  expect shown.slowest[0].events.map(event => event.after) == [2, 106, 210]
+}
+
+test "a recursive request is listed once, with only its own thread's events" {
+  var rig = idle()
+  for n in [1, 2] { rig.machine.spawn("nest", [n]) }
+  listed = watch(rig, on_any_entry().keep_if_slower("nest", 0).list_slowest(5, 10)).slowest
+  expect listed.map(request => (request.thread, request.not_shown)) == [(1, 0), (0, 0)]
+  expect calls(listed[0]) == ["nest 0", "nest 1", "nest 2", "bank 3"]
+  expect calls(listed[1]) == ["nest 0", "nest 1", "bank 2"]
+}
+
+fn dividing_by_depth() -> Probe {
+  key = number(1).divided_by(depth().minus(2))
+  on_any_return().by("key", key).keep_if_slower("pay", 200).list_slowest(1, 10)
+}
+
+test "a dropped event is counted as not shown" {
+  shown = watch(serving(), dividing_by_depth())
+  expect shown.ledger.dropped_for(:bad_arithmetic) == 4
+  expect payments(shown) == [(-1, 305, 5003)] and shown.slowest[0].not_shown == 1
+  expect shown.slowest[0].events == [
+    ListedEvent { after: 5003, depth: 0, function: "pay", key: [-1], labels: ["-1"], value: none },
+  ]
+}
+
+test "a request that began before the probe isn't listed, even if it's counted" {
+  var rig = serving()
+  rig.tracer.attach("times", on_return("pay").histogram(elapsed()))
+  rig.run(1000)
+  shown = watch(rig, slow())
+  expect shown.row([8])?.count == 1 and payments(shown) == [(10, 5413, 2003)]
+}
+
+test "nor is an inner call of such a request" {
+  var rig = idle()
+  if each(true, false) {
+    rig.tracer.attach("times", on_return("nest").histogram(elapsed()))
+  }
+
+  // The thread's first time slice ends a third of the way down.
+  rig.machine.spawn("nest", [1000])
+  rig.run(1)
+  expect watch(rig, on_any_entry().keep_if_slower("nest", 0).list_slowest(5, 10)).slowest.is_empty()
+}
+
+test "a request that's still running isn't listed" {
+  var rig = serving()
+  rig.tracer.attach("slow", slow())
+  rig.run(1000)
+  expect payments(rig.table("slow")) == [(7, 1, 303)]
+  expect payments(rig.tracer.detach("slow")) == [(7, 1, 303)]
+}
+
+test "a request with a gap in it isn't listed" {
+  var rig = serving()
+  rig.tracer.attach("slow", slow())
+  rig.run(5400)
+  rig.machine.run_until(5500, _ => {})
+  rig.run()
+  expect payments(rig.table("slow")) == [(8, 305, 5003), (7, 1, 303)]
+}
+
+test "a request is judged after every probe on its return, as its held events are" {
+  var rig = serving()
+  probe = on_entry("bank").by("call", function()).keep_if("pay", variable("merchant").equals(9))
+  rig.tracer.attach("slow", probe.list_slowest(4, 1))
+  rig.tracer.attach("note", on_return("pay").set("merchant", argument(0)))
+  rig.run()
+  expect rig.table("slow").slowest.map(each => (each.start, each.events[0].labels[0]))
+    == [(5309, "bank")]
+}
+
+test "a list's room is set aside by attach, and given back by detach" {
+  var rig = serving()
+  used = rig.tracer.allowance.used
+  huge = each(
+    unlisted().list_slowest(1_000_000, 1000),
+    unlisted().list_slowest(0xffff_ffff, 0xffff_ffff),
+  )
+  expect rig.tracer.attach("slow", huge) fails Refusal.over_allowance(_, _)
+  expect rig.tracer.allowance.used == used
+
+  rig.tracer.attach("slow", slow())
+  rig.run()
+  rig.tracer.detach("slow")
+  expect rig.tracer.allowance.used == used
+}
