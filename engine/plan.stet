@@ -127,6 +127,9 @@ internal fn plan_for(name: Str, probe: Probe, layout: Layout, take variables: Va
     fail :setter_has_no_table
   }
 
+  if probe.lists.size > 1 { fail :too_many_lists }
+  if probe.lists.size > 0 and probe.holds.is_empty() { fail :list_needs_condition }
+
   request = request_of(probe.holds)
   sets = if action is some(:set(target, _)) { some(variables.number_for(target)) } else { none }
   code = compiler.compile(probe.edge, probe.filters, results, edit variables)

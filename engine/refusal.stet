@@ -7,6 +7,8 @@ pub type Refusal =
   | too_many_variables
   | too_many_actions
   | setter_has_no_table
+  | list_needs_condition
+  | too_many_lists
   | different_requests(Text, Text)
   | unknown_function(Text)
   | ambiguous_function(Text)
@@ -24,6 +26,9 @@ pub Refusal is Shown {
         "a probe can have only one histogram or set one variable, so use a probe for each"
       :setter_has_no_table =>
         "a probe that sets a variable has no table, so it can't have keys or hold events"
+      :list_needs_condition =>
+        "a list of the slowest requests needs keep_if or keep_if_slower to say what a request is"
+      :too_many_lists => "a probe can have only one list of the slowest requests"
       :different_requests(first, other) =>
         "the conditions for keeping name different requests, {first} and {other}"
       :unknown_function(name) => "no function is named {name}"

@@ -204,3 +204,18 @@ test "a list's room is set aside by attach, and given back by detach" {
   rig.tracer.detach("slow")
   expect rig.tracer.allowance.used == used
 }
+
+test "a list needs a condition for keeping, and a probe may have only one" {
+  (probe, message) = each(
+    (on_entry("bank").list_slowest(1, 1), "needs keep_if or keep_if_slower"),
+    (on_entry("bank").set("x", time()).list_slowest(1, 1), "needs keep_if or keep_if_slower"),
+    (slow().list_slowest(2, 10), "only one list"),
+  )
+
+  var rig = serving()
+  used = rig.tracer.allowance.used
+  expect rig.tracer.attach("slow", probe) fails Refusal(refusal)
+    and refusal.text().contains(message)
+  expect rig.tracer.allowance.used == used
+  expect rig.tracer.attach("slow", slow()) succeeds
+}
