@@ -89,6 +89,7 @@ pub Table is Shown {
     }
 
     if not @rows.is_empty() { out.add(@grid()) }
+    for at, request in @slowest { out.add(request.call_by_call(at + 1, @titles)) }
     out
   }
 }
@@ -116,8 +117,30 @@ fn Table.grid(self) -> Text {
   }))
 }
 
-fn indented(lines: [List<Text>], alignments: [Align]) -> Text {
-  unicode.format_table(lines, alignments).lines().map(line => "  {line}\n").join("")
+fn ListedRequest.call_by_call(self, rank: Int, titles: [Text]) -> Text {
+  var heading: List<Text> = ["after", "depth", "call"] + titles
+  if @events.any(event => event.value is not none) { heading.push("value") }
+
+  var lines: List<List<Text>> = [heading]
+  for event in @events {
+    var cells: List<Text> = ["{event.after}", "{event.depth}", event.function] + event.labels
+    if event.value is some(value) { cells.push("{value}") }
+    lines.push(cells)
+  }
+
+  var out = "  slowest {rank}: {@elapsed} cycles on thread {@thread}, from cycle {@start}\n"
+  alignments: List<Align> = [:right, :right] + List.filled(1 + titles.size, Align.left) + [:right]
+  out.add(indented(lines, alignments, margin: "    "))
+  if @not_shown == 1 { out.add("    and 1 more event that isn't shown\n") }
+  if @not_shown > 1 {
+    out.add("    and {@not_shown} more events that aren't shown\n")
+  }
+
+  out
+}
+
+fn indented(lines: [List<Text>], alignments: [Align], margin: Str = "  ") -> Text {
+  unicode.format_table(lines, alignments).lines().map(line => "{margin}{line}\n").join("")
 }
 
 const longest_bar = 40

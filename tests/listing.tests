@@ -219,3 +219,49 @@ test "a list needs a condition for keeping, and a probe may have only one" {
   expect rig.tracer.allowance.used == used
   expect rig.tracer.attach("slow", slow()) succeeds
 }
+
+test "listed requests print after the rows" {
+  printed = watch(serving(), slow()).text()
+  expect printed == """
+    slow: 9 matched = 6 counted + 2 discarded + 1 dropped
+      dropped 1 that weren't inside a request that was seen to begin
+      merchant  count   min  mean     p50     p99   max
+      7             2   301   302   <=303   <=303   303
+      8             2  5001  5002  <=5003  <=5003  5003
+      10            2  2001  2002  <=2003  <=2003  2003
+      slowest 1: 5003 cycles on thread 0, from cycle 305
+        after  depth  call  merchant  value
+         5002      1  bank  8          5001
+         5003      0  pay   8          5003
+      slowest 2: 2003 cycles on thread 0, from cycle 5413
+        after  depth  call  merchant  value
+         2002      1  bank  10         2001
+         2003      0  pay   10         2003
+
+    """
+  expect watch(serving(), unlisted()).text().lines() == printed.lines()[..6]
+}
+
+test "a listed request says how many of its events aren't shown, even under no rows" {
+  expect watch(serving(), dividing_by_depth()).text().ends_with("""
+      slowest 1: 5003 cycles on thread 0, from cycle 305
+        after  depth  call  key
+         5003      0  pay   -1
+        and 1 more event that isn't shown
+
+    """)
+
+  var rig = idle(limits: Limits { held_words: 0 })
+  rig.machine.spawn("retry")
+  expect watch(rig, on_entry("bank").keep_if_slower("retry", 0).list_slowest(1, 3)).text() == """
+    slow: 5 matched = 0 counted + 5 dropped
+      dropped 5 that didn't fit in Limits.held_words
+      slowest 1: 522 cycles on thread 0, from cycle 0
+        after  depth  call
+            2      1  bank
+          106      1  bank
+          210      1  bank
+        and 2 more events that aren't shown
+
+    """
+}
