@@ -13,6 +13,7 @@ pub type Part =
   | set(Text, Value)
   | keep_if(Text, Value)
   | keep_if_slower(Text, Int)
+  | list_slowest(Count, Count)
 
 pub data Description { edge: Edge, function: Text?, parts: List<Part> }
 
@@ -33,6 +34,7 @@ pub fn Description.build(self) -> Probe {
       :set(name, value) => probe.set(name, value)
       :keep_if(request, condition) => probe.keep_if(request, condition)
       :keep_if_slower(request, cycles) => probe.keep_if_slower(request, cycles)
+      :list_slowest(requests, events) => probe.list_slowest(requests, events)
     }
   }
 
@@ -49,6 +51,7 @@ pub data Asked {
   histograms: List<(Value, Scale)> = [],
   sets: List<(Text, Value)> = [],
   conditions: List<(Text, Value)> = [],  // For keeping, each with its request.
+  lists: List<(Count, Count)> = [],      // The requests, and the events of each.
 }
 
 pub fn Description.asked(self) -> Asked {
@@ -62,6 +65,7 @@ pub fn Description.asked(self) -> Asked {
       :set(name, value) => asked.sets.push((name, value))
       :keep_if(request, condition) => asked.conditions.push((request, condition))
       :keep_if_slower(request, cycles) => asked.conditions.push((request, elapsed().above(cycles)))
+      :list_slowest(requests, events) => asked.lists.push((requests, events))
     }
   }
 
@@ -72,5 +76,6 @@ pub fn Description.asked(self) -> Asked {
 pub fn Asked.is_refused(self) -> Bool {
   requests = Set.of(@conditions.map(((request, _)) => request))
   needs_table = @keys.size > 0 or @conditions.size > 0
+  if @lists.size > 1 or (@lists.size > 0 and @conditions.is_empty()) { return true }
   requests.size > 1 or @histograms.size + @sets.size > 1 or (@sets.size > 0 and needs_table)
 }

@@ -80,6 +80,8 @@ fn random_condition(edit rng: Rng, usual: Str) -> Part {
   }
 }
 
+fn random_list(edit rng: Rng) -> Part { :list_slowest(1 + rng.below(4), 1 + rng.below(6)) }
+
 // Parts may be repeated, and come in any order.
 fn random_description(edit rng: Rng) -> Description {
   is_return = rng.below(2) == 0
@@ -99,6 +101,10 @@ fn random_description(edit rng: Rng) -> Description {
     for _ in 0..pick(edit rng, [0, 0, 0, 1, 1, 2, 3]) {
       parts.push(random_condition(edit rng, request))
     }
+
+    if parts.last() is some(:keep_if(_, _) | :keep_if_slower(_, _)) and rng.below(3) > 0 {
+      parts.push(random_list(edit rng))
+    }
   }
 
   // Now and then it asks for more, whether or not that goes with the rest.
@@ -109,6 +115,7 @@ fn random_description(edit rng: Rng) -> Description {
     )
   }
 
+  if rng.below(20) == 0 { parts.push(random_list(edit rng)) }
   rng.shuffle(edit parts)
   Description { edge: if is_return { :on_return } else { :on_entry }, function, parts }
 }
@@ -130,6 +137,7 @@ fn expect_same(real: Table, plain: PlainProbe, held: Int) {
     expect ledger.dropped_for(reason) == plain.drops.count(each => each == reason)
   }
 
+  expect real.slowest == plain.slowest()
   expect real.missed_events == plain.missed
   warning =
     "  the tracer wasn't shown {plain.missed.with_noun("event")} while this probe was attached"
@@ -315,6 +323,53 @@ test "the tracers agree when calls are unwound, events are missed and the machin
     }
 
     expect_same_tables(tracer, plain)
+  }
+}
+
+// It matches most events and keeps many requests, so that its list fills and changes.
+fn busy_description(edit rng: Rng) -> Description {
+  is_return = rng.below(2) == 0
+  parts: List<Part> = [
+    :by(random_value(edit rng, is_return)),
+    :room_for(1 + rng.below(3)),
+    :keep_if_slower(pick(edit rng, names), rng.below(20)),
+  ]
+
+  Description { edge: if is_return { :on_return } else { :on_entry }, function: none, parts }
+}
+
+test "busy lists agree with the plain tracer's, and change no row or ledger" (seed: u32) {
+  var rng = random.new(seed)
+  limits = random_limits(edit rng)
+  var tracer = Tracer(Layout { functions: names, cores: 2 }, 8 << 20, limits)
+  var unlisted = copy tracer, plain = Plain(names, limits)
+  var simulator = Unruly { most_callers: pick(edit rng, [2, 1000, 1000]) }
+  for _ in 0..12 {
+    name = "probe {rng.below(4)}"
+    if plain.probes.has(name) {
+      expect_same(tracer.detach(name), plain.detach(name), 0)
+      unlisted.detach(name)
+    }
+
+    var description = busy_description(edit rng)
+    unlisted.attach(name, description.build())
+    description.parts.push(random_list(edit rng))
+    tracer.attach(name, description.build())
+    plain.attach(name, description.asked())
+
+    for _ in 0..60 {
+      is_shown = rng.below(100) > 0
+      simulator.step(edit rng, event => if is_shown {
+        tracer.observe(event)
+        unlisted.observe(event)
+        plain.observe(event)
+      })
+    }
+
+    expect bytes.memory_size(tracer) is some(size) and size <= tracer.allowance.used
+    expect_same_tables(tracer, plain)
+    expect tracer.snapshot().tables.map(each => Table { ..each, slowest: [] })
+      == unlisted.snapshot().tables
   }
 }
 

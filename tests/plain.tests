@@ -1,8 +1,8 @@
 // A slow and obvious tracer, written from the README and NOTES.md. It compiles nothing, keeps every
 // call on a full stack and every counted event in a list, and shares no logic with the real one.
 
-import probes { Limits, Reason }
-import probes/events { Event }
+import probes { Limits, ListedEvent, ListedRequest, Reason }
+import probes/events { Event, Time }
 import probes/values { Value }
 import ./description { Asked }
 
@@ -16,16 +16,22 @@ pub data PlainProbe {
   samples: List<Sample> = [],
   drops: List<Reason> = [],
   missed: Int = 0,
+  qualified: List<ListedRequest> = [],  // In the order that they returned.
 }
 
 data Waiting { probe: Text, key: List<Int>, value: Int }
 
+data Matches { count: Int = 0, showable: List<ListedEvent> = [] }
+
 data Call {
   name: Text,
-  entered_at: Int,
+  entered_at: Time,
   arguments: List<Int>,
   is_remembered: Bool,
   waiting: List<Waiting> = [],
+
+  // For each probe that was attached when the call began, what has matched since.
+  matches: Map<Text, Matches> = Map(),
 }
 
 data Thread { stack: List<Call> = [], variables: Map<Text, Int?> = Map() }
@@ -55,7 +61,10 @@ pub fn Plain.detach(edit self, name: Str) -> PlainProbe {
   abandoned = variables_set_by(last.probe).filter(variable => not still_set.has(variable))
   for _, edit thread in @threads {
     thread.variables.retain((variable, _) => named.has(variable) and not abandoned.has(variable))
-    for edit call in thread.stack { call.waiting.retain(event => event.probe != name) }
+    for edit call in thread.stack {
+      call.waiting.retain(event => event.probe != name)
+      call.matches.swap_remove(name)
+    }
   }
 
   last
@@ -87,6 +96,7 @@ pub fn Plain.observe(edit self, event: Event) {
         entered_at: event.time,
         arguments: copy event.registers[..],
         is_remembered,
+        matches: Map.of(@probes.keys(), probe => (probe, Matches {})),
       }
 
       @threads[event.thread].stack.push(call)
@@ -96,6 +106,7 @@ pub fn Plain.observe(edit self, event: Event) {
       @set_stack_size(event.thread, event.depth + 1)
       @fire_all(event)
       for waiting in copy @innermost(event).waiting { @judge(waiting, event) }
+      for probe, matches in copy @innermost(event).matches { @consider(probe, matches, event) }
       @threads[event.thread].stack.pop()
     }
     :thread_ended => @set_stack_size(event.thread, 0)
@@ -135,9 +146,16 @@ fn Plain.fire_all(edit self, event: Event) {
     if (probe.edge is :on_entry) != (event.kind is :entered) { continue }
     if probe.function is some(only) and only != @functions[event.function] { continue }
 
+    matched = @probes[name].matched
     @fire(name, probe, event) catch reason {
       @probes[name].drops.push(reason)
       for (variable, _) in probe.sets { @threads[event.thread].variables[variable] = none }
+    }
+
+    for edit call in @threads[event.thread].stack {
+      if edit call.matches.get(name) is some(matches) {
+        matches.count += @probes[name].matched - matched
+      }
     }
   }
 }
@@ -158,7 +176,7 @@ fn Plain.fire(edit self, name: Str, probe: Asked, event: Event) fails Reason {
     @threads[event.thread].variables[variable] = setting
     @probes[name].sets += 1
   } else if probe.conditions.first() is some((awaited, _)) {
-    stack = @threads[event.thread].stack
+    stack = copy @threads[event.thread].stack
     request = stack.find_where(call => call.is_remembered and call.name == awaited) else {
       fail @lack_of_room(event) else :no_request
     }
@@ -169,6 +187,7 @@ fn Plain.fire(edit self, name: Str, probe: Asked, event: Event) fails Reason {
     }
 
     if event.callers.size < event.depth { fail :no_callers }
+    @show(name, key, if probe.histograms.is_empty() { none } else { value }, event)
 
     used = stack.sum(call => call.waiting.sum(waiting => words(@probes[waiting.probe].probe)))
     if used + words(probe) > @limits.held_words { fail :hold_full }
@@ -193,6 +212,52 @@ fn Plain.judge(edit self, waiting: Waiting, event: Event) {
   } catch reason {
     @probes[waiting.probe].drops.push(reason)
   }
+}
+
+// The event is about to be held, or dropped as hold_full.
+fn Plain.show(edit self, name: Str, key: [Int], value: Int?, event: Event) {
+  wanted = @probes[name].probe.keys
+  labels = List.filled_by(key.size, at => {
+    if wanted[at] is :fact(:function) { @functions[event.function] } else { "{key[at]}" }
+  })
+
+  for depth, edit call in @threads[event.thread].stack {
+    edit matches = call.matches.get(name) else continue
+    matches.showable.push(ListedEvent {
+      after: event.time - call.entered_at,
+      depth: event.depth - depth,
+      function: @functions[event.function],
+      key,
+      labels,
+      value,
+    })
+  }
+}
+
+// Whether the call that's returning qualifies for this probe's list.
+fn Plain.consider(edit self, name: Str, matches: Matches, event: Event) {
+  probe = copy @probes[name].probe
+  (_, most_events) = probe.lists.first() else return
+  outermost = @threads[event.thread].stack.find_where(call => call.name == probe.conditions[0].0)
+  if outermost != event.depth or matches.showable.is_empty() { return }
+  for (_, condition) in probe.conditions {
+    if (@value(condition, event) catch _ { return }) == 0 { return }
+  }
+
+  (start, events) = (@innermost(event).entered_at, matches.showable.first_items(most_events))
+  @probes[name].qualified.push(ListedRequest {
+    thread: event.thread,
+    start,
+    elapsed: event.time - start,
+    events,
+    not_shown: matches.count - events.size,
+  })
+}
+
+// The sort is stable, so ties stay in the order that they returned.
+pub fn PlainProbe.slowest(self) -> List<ListedRequest> {
+  (requests, _) = @probe.lists.first() else return []
+  copy @qualified.sorted_by(request => -request.elapsed).first_items(requests)
 }
 
 fn PlainProbe.count(edit self, sample: Sample) fails Reason {
