@@ -31,10 +31,16 @@ fn main() {
   machine.run_until(20_000_000, event => tracer.observe(event))
   Console.print(tracer.snapshot().text())
 
-  Console.print("It's merchant 104's bank. Lastly, a careless probe follows null pointers.\n")
+  Console.print("It's merchant 104's bank. What does one of those payments look like?\n")
+  calls = on_any_return().by("merchant", variable("merchant")).histogram(elapsed())
+  tracer.attach("worst payment", calls.keep_if_slower("handle_payment", 10_000).list_slowest(1, 20))
+  machine.run_until(25_000_000, event => tracer.observe(event))
+  Console.print(tracer.detach("worst payment").text())
+
+  Console.print("Lastly, a careless probe follows null pointers.\n")
   discount = load(load(argument(0).plus(coupon_offset)))
   tracer.attach("discounts", on_entry("handle_payment").by("percent", discount))
-  machine.run_until(21_000_000, event => tracer.observe(event))
+  machine.run_until(26_000_000, event => tracer.observe(event))
   Console.print(tracer.detach("discounts").text())
   Console.print(
     "The probes are using {tracer.allowance.used} of their {tracer.allowance.total} bytes."
