@@ -49,6 +49,7 @@ fn main() {
   timing = on_any_return().by("function", function()).histogram(elapsed())
   measure("a histogram of times", [timing])
   measure("the same, held", [timing.keep_if_slower("request", 50)])
+  measure("the same, listed", [timing.keep_if_slower("request", 50).list_slowest(10, 10)])
 
   key = argument(0).combine(:bit_and, 0xf_ffff)
   measure("a million groups", [on_any_entry().by("key", key).room_for(1 << 20)])

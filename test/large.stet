@@ -3,7 +3,7 @@
 import probes { Limits, Refusal, Tracer, on_entry, on_return }
 import probes/assembly { Function, link }
 import probes/machine { Machine, Options }
-import probes/values { argument, depth, elapsed, number, variable_or }
+import probes/values { argument, depth, elapsed, number, thread, variable_or }
 import probes/words { Memory }
 
 const functions: List<Function> = [
@@ -18,6 +18,18 @@ const functions: List<Function> = [
     ],
   },
   Function { name: "leaf", code: [] },
+  // slower(n) calls wait(0), and so on up to wait(n - 1).
+  Function {
+    name: "slower",
+    code: [
+      :label("next"),
+      :call(2, "wait", [:r(1)]),
+      :compute(1, :r(1), :add, :n(1)),
+      :compute(2, :r(1), :less, :r(0)),
+      :jump_if(:r(2), "next"),
+    ],
+  },
+  Function { name: "wait", code: [:work(:r(0))] },
   // nest(n) takes 4n + 2 cycles.
   Function {
     name: "nest",
@@ -94,6 +106,45 @@ fn many_gaps_and_probes() {
   verify(tracer.snapshot().tables.all(each => each.missed_events == 1_000_001), "a million gaps")
 }
 
+// Each request is the slowest yet, so each one changes the list.
+fn long_list() {
+  var simulated = Machine(link(functions), Memory(0))
+  var tracer = Tracer(simulated.layout(), 256 << 20)
+  tracer.attach("waits", on_entry("wait").keep_if_slower("wait", 0).list_slowest(1_000_000, 1))
+  simulated.spawn("slower", [2_000_000])
+  simulated.run_until(1 << 50, event => tracer.observe(event))
+  times = tracer.detach("waits").slowest.map(request => request.elapsed)
+  verify(times == List.filled_by(1_000_000, at => 2_000_000 - at), "a million listed requests")
+}
+
+fn long_request() {
+  var simulated = Machine(link(functions), Memory(0))
+  var tracer = Tracer(simulated.layout(), 128 << 20, Limits { threads: 1 })
+  leaves = on_entry("leaf").by("n", argument(0)).keep_if_slower("repeat", 0)
+  tracer.attach("leaves", leaves.list_slowest(1, 1_000_000))
+  simulated.spawn("repeat", [3_000_000])
+  simulated.run_until(1 << 40, event => tracer.observe(event))
+  last = tracer.detach("leaves")
+  keys = last.slowest[0].events.map(event => event.key[0])
+  verify(keys == List.filled_by(1_000_000, at => 2_999_999 - at), "a million events in order")
+  verify(last.text().ends_with("and 2000000 more events that aren't shown\n"), "the other events")
+}
+
+fn list_from_many_threads() {
+  var simulated = Machine(link(functions), Memory(0), Options { cores: 4, time_slice: 10 })
+  limits = Limits { threads: 100_000, open_calls: 1, variables: 0, held_words: 0 }
+  var tracer = Tracer(simulated.layout(), 128 << 20, limits)
+  leaves = on_entry("leaf").by("thread", thread()).keep_if_slower("repeat", 0)
+  tracer.attach("leaves", leaves.list_slowest(100_000, 4))
+  for _ in 0..100_000 { simulated.spawn("repeat", [6]) }
+  simulated.run_until(1 << 40, event => tracer.observe(event))
+  whole = tracer.detach("leaves").slowest.count(request => {
+    request.not_shown == 2 and request.events.count(event => event.key[0] == request.thread) == 4
+  })
+
+  verify(whole == 100_000, "every thread's own events")
+}
+
 fn very_long_filter() {
   var tracer = Tracer(Machine(link(functions), Memory(0)).layout(), 1 << 20), filter = number(0)
   for _ in 0..1_000_000 { filter = filter.plus(1) }
@@ -115,6 +166,9 @@ fn main() {
   many_threads()
   setter_of_many_threads()
   many_gaps_and_probes()
+  long_list()
+  long_request()
+  list_from_many_threads()
   very_long_filter()
   very_many_conditions()
 }
