@@ -38,7 +38,7 @@ pub type Groups {
     }
   }
 
-spec fn words_at(keys: [Int], width: Int, group: Int) -> [Int] {
+internal spec fn words_at(keys: [Int], width: Int, group: Int) -> [Int] {
   (start, end) = (group * width, (group + 1) * width)
   if 0 <= start <= end <= keys.size { keys[start..end] } else { [] }
 }

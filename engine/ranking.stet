@@ -81,7 +81,11 @@ internal fn Ranking.offer(edit self, elapsed: Int) -> Size? {
 
   claim @times == old @times + [elapsed] and @all().size == (old self).all().size
   claim every place in @all() {
-    if result == place.slot { place.is_taken and place.turn == turn } else { (old self).all().has(place) }
+    if result == place.slot {
+      place.is_taken and place.turn == turn
+    } else {
+      (old self).all().has(place)
+    }
   }
 
   last = @places.peek() else panic("a ranking has a place")
@@ -109,8 +113,11 @@ internal fn Ranking.slowest_first(self) -> List<Place> {
   prove every later in 0..taken.size {
     every at in 0..later { is_ahead(@times, taken[at].turn, taken[later].turn) }
   }
+
   prove every other in 0..@times.size {
-    taken.any(place => place.turn == other) or every place in taken { is_ahead(@times, place.turn, other) }
+    taken.any(place => place.turn == other)
+      or every place in taken { is_ahead(@times, place.turn, other) }
   }
+
   taken
 }
