@@ -4,8 +4,12 @@ import ../events { Event, Layout }
 import ./books { Books, books_of }
 import ./bytecode { Outcome, Slots }
 import ./ledger { Fate, Ledger }
+import ./listing { Listing, is_list_of }
 import ./plan { Plan }
-import ./rules { books_after_firing, fires_on, requests_in, state_after_firing }
+import ./rules {
+  books_after_firing, fires_on, listing_after_firing, listing_after_mark, requests_in,
+  state_after_firing,
+}
 import ./samples { are_rows_of, is_row_of, with_key }
 import ./slowest { Slowest }
 import ./snapshot { Table }
@@ -27,6 +31,7 @@ internal type Attached {
   internal readonly verdict: Outcome = :rejected,
 }
   claim @totals.shape == @plan.shape
+  claim if @list is some(kept) { @plan.list_size == kept.size } else { @plan.list_size is none }
 
   // The events that the ledger calls counted are those in the table, if the probe has one.
   claim @totals.samples.size == if @plan.sets is none { @ledger.counted } else { 0 }
@@ -49,6 +54,15 @@ internal spec fn are_same_probes(probes: [Attached], before: [Attached]) -> Bool
 }
 
 internal spec fn Attached.books(self) -> Books { books_of(@ledger, @totals.samples) }
+
+internal spec fn Attached.listing(self) -> Listing {
+  if @list is some(kept) { kept.listing() } else { Listing { drafts: [], qualified: [] } }
+}
+
+internal spec fn have_same_lists(probes: [Attached], before: [Attached]) -> Bool {
+  probes.size == before.size
+    and every position, probe in probes { probe.listing() == before[position].listing() }
+}
 
 // `threads` is how many the tracer remembers.
 internal fn Attached.new(
@@ -74,6 +88,7 @@ internal fn Attached.fire(
 
   proved require fires_on(plan, event)
   claim @books() == books_after_firing((old self).books(), plan, before, event)
+  claim @listing() == listing_after_firing((old self).listing(), plan, before, event)
   claim thread.state() == state_after_firing(before, plan, position, event)
   claim every requests: List<Size?> {
     if (old thread).waits_for(requests)
@@ -125,6 +140,10 @@ inline fn act(
 
 // Tells the list, if there is one, that this event begins or ends one of the probe's requests.
 internal fn Attached.mark_request(edit self, event: Event, thread: Thread, edit slots: Slots) {
+  proved require event.kind is :entered | :returned(_)
+  proved require @plan.request == event.function, thread.state().is_at_request(event)
+  claim @listing() == listing_after_mark((old self).listing(), @plan, thread.state(), event)
+
   edit list = @list else return
   if event.kind is :entered {
     list.begin(event)
@@ -184,6 +203,7 @@ fn tally(edit totals: Totals, core: Size, results: [Int]) -> Fate {
 // `missed_so_far` is the tracer's count of missed events.
 internal fn Attached.table(self, layout: Layout, missed_so_far: Int) -> Table {
   claim is_table_of(result, @plan, @books())
+  claim @has_listed(result, layout)
   claim result.missed_events == missed_so_far - @missed_before
 
   var rows = @totals.rows()
@@ -201,6 +221,12 @@ internal fn Attached.table(self, layout: Layout, missed_so_far: Int) -> Table {
     missed_events: missed_so_far - @missed_before,
     slowest: @list?.requests(@plan, layout) else [],
   }
+}
+
+// The table has this probe's slowest requests, or none if the probe has no list.
+internal spec fn Attached.has_listed(self, shown: Table, layout: Layout) -> Bool {
+  size = @plan.list_size else return shown.slowest.is_empty()
+  is_list_of(shown.slowest, @listing().qualified, size, @plan.shape.key_width, layout)
 }
 
 // The table has the ledger of these books, and rows that add up to the events that it counted.

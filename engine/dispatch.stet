@@ -6,7 +6,8 @@ import ./bytecode { Slots }
 import ./holding { finish_call, unwind }
 import ./plan { Plan }
 import ./rules {
-  books_after, books_after_firing, fires_on, state_after, state_after_all, state_before_probes,
+  books_after, books_after_firing, fires_on, listing_after, listing_after_firing,
+  listing_after_mark, state_after, state_after_all, state_before_probes,
 }
 import ./sites { Site, are_all_at }
 import ./state { State }
@@ -31,6 +32,10 @@ internal inline fn handle(
     probes[position].books() == books_after(probe.books(), position, before, plans, event)
   }
 
+  claim every position, probe in old probes {
+    probes[position].listing() == listing_after(probe.listing(), position, before, plans, event)
+  }
+
   // A simulator may unwind calls without returning from them, so each event first closes any that
   // its depth shows to be over.
   match event.kind {
@@ -39,6 +44,7 @@ internal inline fn handle(
       proof nothing_else_differs(probes, old probes)
       if site.is_followed { thread.enter(event) }
       mark_requests(site, event, thread, edit probes, edit slots)
+      proof nothing_else_differs(probes, old probes)
       fire_all(site.on_entry, event, edit thread, edit probes, edit slots)
     }
     :returned(_) => {
@@ -48,6 +54,7 @@ internal inline fn handle(
       fire_all(site.on_return, event, edit thread, edit probes, edit slots)
       proof nothing_else_differs(probes, old probes)
       mark_requests(site, event, thread, edit probes, edit slots)
+      proof nothing_else_differs(probes, old probes)
       finish_call(edit thread, edit probes, site.judges, event, edit slots)
     }
     :thread_started => {
@@ -71,8 +78,42 @@ inline fn mark_requests(
   edit probes: List<Attached>,
   edit slots: Slots,
 ) {
+  proved require site.is_for(event.function, plans_of(probes))
+  proved require event.kind is :entered | :returned(_)
+  claim are_same_probes(probes, old probes)
+  claim have_marked(probes, old probes, probes.size, thread.state(), event)
+
   if not (site.has_lists and thread.is_at_request(event)) { return }
-  for position in site.judges { probes[position].mark_request(event, thread, edit slots) }
+
+  spec var done = 0
+  for at, position in site.judges {
+    invariant done == if at == 0 { 0 } else { site.judges[at - 1] + 1 }
+    invariant are_same_probes(probes, old probes)
+    invariant have_marked(probes, old probes, done, thread.state(), event)
+
+    prove every other in done..position { probes[other].plan.request != event.function }
+    probes[position].mark_request(event, thread, edit slots)
+    spec done = position + 1
+  }
+}
+
+// The lists of the first `count` probes have been told of this event, and nothing else has changed.
+spec fn have_marked(
+  probes: [Attached],
+  before: [Attached],
+  count: Int,
+  state: State,
+  event: Event,
+) -> Bool {
+  probes.size == before.size and every position, probe in before {
+    probes[position].books() == probe.books()
+      and probes[position].listing()
+        == if position < count {
+          listing_after_mark(probe.listing(), probe.plan, state, event)
+        } else {
+          probe.listing()
+        }
+  }
 }
 
 inline fn fire_all(
@@ -123,11 +164,17 @@ spec fn have_fired(
   probes.size == before.size and every position, probe in before {
     found = state_after_all(state, plans_of(before), position, event)
     probes[position].books()
-      == if position < count {
-        books_after_firing(probe.books(), probe.plan, found, event)
-      } else {
-        probe.books()
-      }
+        == if position < count {
+          books_after_firing(probe.books(), probe.plan, found, event)
+        } else {
+          probe.books()
+        }
+      and probes[position].listing()
+        == if position < count {
+          listing_after_firing(probe.listing(), probe.plan, found, event)
+        } else {
+          probe.listing()
+        }
   }
 }
 

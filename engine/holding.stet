@@ -1,7 +1,7 @@
 // Closes a thread's calls, and decides what becomes of the events that were held for them.
 
 import ../events { Event }
-import ./attached { Attached, are_same_probes, requests_of }
+import ./attached { Attached, are_same_probes, have_same_lists, requests_of }
 import ./books { Books }
 import ./bytecode { Slots }
 import ./held { Held, HeldEvent }
@@ -18,12 +18,14 @@ internal inline fn unwind(edit thread: Thread, edit probes: List<Attached>, dept
 
   proved require thread.waits_for(requests)
   claim thread.waits_for(requests) and are_same_probes(probes, old probes)
+  claim have_same_lists(probes, old probes)
   claim thread.state() == before.leaving(outside(before.entries, depth), requests)
   claim have_abandoned(probes, old probes, before, thread.entries())
 
   while thread.innermost() is some(call) and call.depth >= depth {
     decreases thread.entries().size
     invariant thread.waits_for(requests) and are_same_probes(probes, old probes)
+    invariant have_same_lists(probes, old probes)
     invariant outside(thread.entries(), depth) == outside(before.entries, depth)
     invariant thread.state() == before.leaving(thread.entries(), requests)
     invariant have_abandoned(probes, old probes, before, thread.entries())
@@ -65,6 +67,7 @@ internal inline fn finish_call(
   }
 
   claim thread.waits_for(requests) and are_same_probes(probes, old probes)
+  claim have_same_lists(probes, old probes)
   claim thread.state() == before.leaving(outside(before.entries, event.depth), requests)
   claim every position, probe in probes {
     probe.books()
@@ -75,6 +78,7 @@ internal inline fn finish_call(
   if call.is_awaited {
     for done, position in judges {
       invariant are_same_probes(probes, old probes)
+      invariant have_same_lists(probes, old probes)
       invariant every other, probe in probes { probe.books() == (old probes)[other].books() }
       invariant every other in judges[..done] {
         other < probes.size
@@ -102,6 +106,7 @@ inline fn close(edit thread: Thread, edit probes: List<Attached>, core: Size?) {
 
   proved require thread.waits_for(requests)
   claim thread.waits_for(requests) and are_same_probes(probes, old probes)
+  claim have_same_lists(probes, old probes)
   claim before.entries.size > 0 and thread.entries() == before.entries[..before.entries.size - 1]
   claim thread.state() == before.leaving(thread.entries(), requests)
   claim every position, probe in old probes {
@@ -143,11 +148,13 @@ inline fn settle_events(
   }
 
   claim are_same_probes(probes, old probes)
+  claim have_same_lists(probes, old probes)
   claim have_settled(probes, old probes, held.events(), request, core)
 
   var at = start
   while at < held.used {
     invariant held.is_mark(at) and are_same_probes(probes, old probes)
+    invariant have_same_lists(probes, old probes)
     invariant every position, probe in probes { probe.verdict == (old probes)[position].verdict }
     invariant have_settled(probes, old probes, held.events_before(at), request, core)
 

@@ -39,6 +39,7 @@ internal spec fn answer_of(
   names: [Variable],
 ) -> Answer {
   claim if result is :passed(words) { words.size == results.size }
+  claim if result is :dropped(:hold_full) { scene.why_not is :hold_full }
 
   if filters.size == 0 {
     return :passed(values_of(results, event, scene, names) catch reason { return :dropped(reason) })
@@ -51,6 +52,7 @@ internal spec fn answer_of(
 internal spec fn values_of(wanted: [Value], event: Event, scene: Scene, names: [Variable]) -> [Int]
     fails Reason {
   claim if succeeds { result.size == wanted.size }
+  claim if fails :hold_full { scene.why_not is :hold_full }
 
   if wanted.size == 0 { return [] }
   [value_of(wanted[0], event, scene, names)] + values_of(wanted[1..], event, scene, names)
@@ -58,6 +60,8 @@ internal spec fn values_of(wanted: [Value], event: Event, scene: Scene, names: [
 
 internal spec fn value_of(value: Value, event: Event, scene: Scene, names: [Variable]) -> Int
     fails Reason {
+  claim if fails :hold_full { scene.why_not is :hold_full }
+
   match value {
     :number(number) => number
     :fact(fact) => fact_of(fact, event)

@@ -39,6 +39,7 @@ internal type Plan {
   claim @keep_code == program_for(@probe.conditions(), [], :on_return, @variables)
   claim @shape.result_count() + Int(@sets is not none) == @probe.results().size
   claim @sets is none or (@request is none and @shape.result_count() == 0)
+  claim @list_size is none or @request is not none
 
 // What the probe's own filters, keys and value make of an event.
 internal spec fn Plan.answer(self, event: Event, scene: Scene) -> Answer {
@@ -65,6 +66,11 @@ internal spec fn Plan.follows(self, function: Int) -> Bool {
   (@request is some(request) and request == function) or (@covers(function) and @reads_entry())
 }
 
+// Whether it lists the slowest calls of this function.
+internal spec fn Plan.lists(self, function: Int) -> Bool {
+  @list_size is not none and @request is some(request) and request == function
+}
+
 spec fn Plan.reads_entry(self) -> Bool {
   opaque
 
@@ -76,6 +82,7 @@ internal spec fn Plan.is_for(self, probe: Probe, layout: Layout) -> Bool {
   @probe == probe
     and names_function(@function, probe.function, layout)
     and names_function(@request, probe.holds.first()?.request, layout)
+    and @list_size == probe.lists.first()
     and @shape.cores == layout.cores
     and @shape.key_width == probe.keys.size
     and (probe.keys.is_empty() or @shape.max_groups == probe.max_groups)
@@ -102,7 +109,9 @@ internal fn plan_for(name: Str, probe: Probe, layout: Layout, take variables: Va
   claim never fails :over_allowance(_, _)
   claim if succeeds { are_consistent(variables.in_use + result.variables) }
 
-  // No histogram or variable is left out of the plan, and no condition is tried on the wrong call.
+  // No list, histogram or variable is left out of the plan, and no condition is tried on the wrong
+  // call.
+  claim if probe.lists.size > 1 or (probe.lists.size > 0 and probe.holds.is_empty()) { fails }
   claim if succeeds {
     every wanted in probe.actions {
       match wanted {

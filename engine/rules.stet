@@ -1,5 +1,6 @@
-// What one event, or detaching a probe, ought to do to a thread and to each probe's books, going by
-// the probes' descriptions. Only proofs use this. `plans` has every attached probe, in order.
+// What one event, or detaching a probe, ought to do to a thread and to each probe's books and list,
+// going by the probes' descriptions. Only proofs use this. `plans` has every attached probe, in
+// order.
 
 import ../events { Event }
 import ../words { is_word }
@@ -7,6 +8,7 @@ import ./books { Books }
 import ./held { HeldEvent }
 import ./history { outside, outside_twice, remembered_after }
 import ./ledger { Reason }
+import ./listing { Listing }
 import ./meaning { Answer, Entry }
 import ./plan { Plan }
 import ./state { State, is_open, leaving_twice }
@@ -162,6 +164,59 @@ internal spec fn books_after_return(
   scene = state.scene(event)
   if scene.entry is none { return books.abandoned(events.size) }
   books.settled_all(plan.verdict(event, scene), events, event.core, plan.shape)
+}
+
+// A request's story begins before the probes on its entry fire, and ends after those on its return.
+// None of the rules above reads a list, or whether a probe has one.
+internal spec fn listing_after(
+  listing: Listing,
+  position: Int,
+  state: State,
+  plans: [Plan],
+  event: Event,
+) -> Listing {
+  plan = plans.get(position) else return listing
+  found = state_at_turn(state, plans, position, event)
+  match event.kind {
+    :entered => {
+      begun = listing_after_mark(listing, plan, state_before_probes(state, plans, event), event)
+      listing_after_firing(begun, plan, found, event)
+    }
+    :returned(_) => {
+      fired = listing_after_firing(listing, plan, found, event)
+      listing_after_mark(fired, plan, state_at_turn(state, plans, plans.size, event), event)
+    }
+    :thread_started | :thread_ended => listing
+  }
+}
+
+// Only the outermost call of a probe's request begins or ends a story.
+internal spec fn listing_after_mark(
+  listing: Listing,
+  plan: Plan,
+  state: State,
+  event: Event,
+) -> Listing {
+  if not (plan.request == event.function and state.is_at_request(event)) { return listing }
+  if event.kind is :entered { return listing.begun(event) }
+  listing.ended(event, plan.verdict(event, state.scene(event)) is :passed)
+}
+
+// Every match is noted. It can be shown if it's held, or if only `held_words` keeps it from that.
+internal spec fn listing_after_firing(
+  listing: Listing,
+  plan: Plan,
+  state: State,
+  event: Event,
+) -> Listing {
+  if not fires_on(plan, event) or plan.request is none { return listing }
+
+  match plan.answer(event, state.scene(event)) {
+    :rejected => listing
+    :passed(results) if obstacle_for(plan, state, event) is none | some(:hold_full) =>
+      listing.noted(event, some(results))
+    :passed(_) | :dropped(_) => listing.noted(event, none)
+  }
 }
 
 internal spec fn requests_in(plans: [Plan]) -> [Size?] { plans.map(plan => plan.request) }

@@ -16,11 +16,8 @@ internal data Site {
 internal spec fn Site.is_for(self, function: Int, plans: [Plan]) -> Bool {
   are_all_at(@on_entry, :on_entry, function, plans)
     and are_all_at(@on_return, :on_return, function, plans)
-    and (every position, plan in plans {
-      if plan.request is some(request) and request == function {
-        @judges.any(each => each == position)
-      }
-    })
+    and are_all_judges(@judges, function, plans)
+    and @has_lists == plans.any(plan => plan.lists(function))
     and @is_followed == plans.any(plan => plan.follows(function))
 }
 
@@ -34,6 +31,21 @@ internal spec fn are_all_at(positions: [Size], edge: Edge, function: Int, plans:
     })
     and every position, plan in plans {
       if plan.is_at(edge, function) { positions.any(each => each == position) }
+    }
+}
+
+// These are the positions of the probes that have this request, each once and in order.
+internal spec fn are_all_judges(positions: [Size], function: Int, plans: [Plan]) -> Bool {
+  (every later in 0..positions.size {
+    every at in 0..later { positions[at] < positions[later] }
+  })
+    and (every position in positions {
+      position < plans.size and plans[position].request is some(request) and request == function
+    })
+    and every position, plan in plans {
+      if plan.request is some(request) and request == function {
+        positions.any(each => each == position)
+      }
     }
 }
 
@@ -97,6 +109,7 @@ spec fn Site.has_added(self, before: Site, function: Int, position: Size, plan: 
     and @judges
       == before.judges
         + (if plan.request is some(request) and request == function { [position] } else { [] })
+    and @has_lists == (before.has_lists or plan.lists(function))
     and @is_followed == (before.is_followed or plan.follows(function))
 }
 

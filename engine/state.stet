@@ -58,6 +58,14 @@ internal spec fn State.scene(self, event: Event) -> Scene {
   }
 }
 
+internal spec fn outermost_call(entries: [Entry], function: Int) -> Entry? {
+  entries.first_where(entry => entry.function == function)
+}
+
+internal spec fn State.is_at_request(self, event: Event) -> Bool {
+  outermost_call(@entries, event.function) is some(entry) and entry.depth == event.depth
+}
+
 internal spec fn State.entering(self, event: Event) -> State {
   if @entries.size < @room_for_calls {
     State { ..self, entries: @entries + [entry_of(event)] }

@@ -183,6 +183,8 @@ internal inline fn Thread.call_ending_at(self, event: Event) -> read OpenCall? {
 
 // Whether this event enters or leaves the outermost remembered call of its function.
 internal fn Thread.is_at_request(self, event: Event) -> Bool {
+  claim result == @state().is_at_request(event)
+
   @calls[..@open].first_where(call => call.function == event.function)?.depth == event.depth
 }
 

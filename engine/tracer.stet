@@ -1,7 +1,8 @@
 import ../events { Event, Layout }
 import ./allowance { Allowance }
 import ./attached {
-  Attached, are_same_probes, is_table_of, nothing_else_differs, plans_of, requests_of,
+  Attached, are_same_probes, have_same_lists, is_table_of, nothing_else_differs, plans_of,
+  requests_of,
 }
 import ./bytecode { Slots, max_steps }
 import ./dispatch
@@ -112,6 +113,7 @@ pub fn Tracer.attach(edit self, name: Str, probe: Probe) fails Refusal {
       and added.plan.name == name
       and added.plan.is_for(probe, @layout)
       and added.books().are_blank()
+      and added.listing().is_blank(if probe.lists.is_empty() { 0 } else { @limits.threads })
       and @missed_by(added) == 0
       and @allowance.used == old @allowance.used + added.charge
   }
@@ -121,6 +123,7 @@ pub fn Tracer.attach(edit self, name: Str, probe: Probe) fails Refusal {
   claim if fails :over_allowance(needed, _) { @allowance.used + needed > @allowance.total }
 
   claim if probe.actions.size > 1 { fails }
+  claim if probe.lists.size > 1 or (probe.lists.size > 0 and probe.holds.is_empty()) { fails }
   claim if probe.holds.any(hold => hold.request != probe.holds[0].request) { fails }
 
   if @position_of(name) is not none { fail :repeated_probe(name) }
@@ -170,6 +173,7 @@ pub fn Tracer.detach(edit self, name: Str) -> ignorable Table fails Refusal {
     last = (old @probes)[at]
     stale = rules.stale_variable(last.plan, plans_of(@probes))
     is_table_of(result, last.plan, last.books().abandoned(last.ledger.held))
+      and last.has_listed(result, @layout)
       and result.missed_events == (old self).missed_by(last)
       and identical(@probes, (old @probes).without(at))
       and @threads.size == old @threads.size
@@ -285,6 +289,11 @@ pub fn Tracer.observe(edit self, event: Event) {
     @probes[position].books() == rules.books_after(books, position, state, plans, event)
   }
 
+  claim every position, probe in old @probes {
+    @probes[position].listing()
+      == rules.listing_after(probe.listing(), position, state, plans, event)
+  }
+
   // An event is matched once by each probe that's attached here and doesn't reject it.
   claim every position, probe in old @probes {
     scene = rules.state_at_turn(state, plans, position, event).scene(event)
@@ -384,6 +393,11 @@ inline fn Tracer.handle(edit self, event: Event) {
     @probes[position].books() == rules.books_after(probe.books(), position, state, plans, event)
   }
 
+  claim every position, probe in old @probes {
+    @probes[position].listing()
+      == rules.listing_after(probe.listing(), position, state, plans, event)
+  }
+
   thread = min(event.thread, @threads.size - 1)
   dispatch.handle(event, @sites[event.function], edit @threads[thread], edit @probes, edit @slots)
   @history = proof_only(@history + [seen_of(event)])
@@ -403,6 +417,7 @@ inline fn Tracer.handle(edit self, event: Event) {
 // been due to change. A negative gap means that the machine was put back to an earlier state.
 fn Tracer.recover_from_gap(edit self, gap: Int) {
   claim are_same_probes(@probes, old @probes) and @history.is_empty()
+  claim have_same_lists(@probes, old @probes)
   claim @missed_events == old @missed_events + max(gap, 0)
   claim @threads.size == old @threads.size
   claim every number, thread in old @threads {
@@ -416,6 +431,7 @@ fn Tracer.recover_from_gap(edit self, gap: Int) {
   if gap > 0 { @missed_events += gap }
   for done in 0..@threads.size {
     invariant @threads.size == old @threads.size and are_same_probes(@probes, old @probes)
+    invariant have_same_lists(@probes, old @probes)
     invariant every number in 0..done {
       @threads[number].state() == (old @threads)[number].state().forgotten()
     }
@@ -446,6 +462,7 @@ pub fn Tracer.snapshot(self) -> Snapshot {
   claim result.tables.size == @probes.size and result.missed_events == @missed_events
   claim every position, probe in @probes {
     is_table_of(result.tables[position], probe.plan, probe.books())
+      and probe.has_listed(result.tables[position], @layout)
       and result.tables[position].missed_events == @missed_by(probe)
   }
 
