@@ -71,6 +71,8 @@ internal fn Attached.new(
   missed_before: Int,
   threads: Size,
 ) -> Attached {
+  claim result.listing().is_blank(if plan.list_size is none { 0 } else { threads })
+
   list = plan.list_size.map(size => Slowest(size, plan.shape.result_count(), threads))
   Attached { totals: Totals(plan.shape), ledger: ledger.new(), list, plan, charge, missed_before }
 }

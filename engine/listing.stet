@@ -2,9 +2,11 @@
 // proofs keep those.
 
 import ../events { Event, Layout }
+import ./meaning { Entry }
 import ./probe { ListSize }
 import ./ranking { are_slowest }
 import ./snapshot { ListedEvent, ListedRequest }
+import ./state { outermost_call }
 
 // An event that can be shown. Its time and depth are counted from its request's.
 internal spec data Sighting { after: Int, depth: Int, function: Int, results: List<Int> }
@@ -66,6 +68,15 @@ internal spec fn Listing.ended(self, event: Event, is_kept: Bool) -> Listing {
       @qualified
     },
   }
+}
+
+// If the thread is in a request, its draft isn't one that an earlier request left behind.
+internal spec fn Listing.is_current(self, thread: Int, entries: [Entry], request: Size?) -> Bool {
+  if not (0 <= thread < @drafts.size) { return true }
+  story = @drafts[thread] else return true
+  function = request else return true
+  entry = outermost_call(entries, function) else return true
+  story.thread == thread and story.start == entry.time and story.depth == entry.depth
 }
 
 // It has the slowest of the requests that qualified, in order, and each of them once.

@@ -6,12 +6,12 @@ import ../events { Event }
 import ../words { is_word }
 import ./books { Books }
 import ./held { HeldEvent }
-import ./history { outside, outside_twice, remembered_after }
+import ./history { entry_of, outside, outside_twice, remembered_after }
 import ./ledger { Reason }
 import ./listing { Listing }
 import ./meaning { Answer, Entry }
 import ./plan { Plan }
-import ./state { State, is_open, leaving_twice }
+import ./state { State, is_open, leaving_twice, outermost_call }
 import ./threads { Setting }
 
 part proofs/rules

@@ -9,6 +9,7 @@ import ./dispatch
 import ./heap { block_bytes, text_bytes }
 import ./history { Seen, open_entry, outside, remembered_after, seen_of }
 import ./holding
+import ./listing { Listing }
 import ./plan { Plan, plan_for }
 import ./probe { Probe }
 import ./refusal { Refusal }
@@ -61,6 +62,23 @@ pub type Tracer {
   claim every number, thread in @threads {
     every entry in thread.entries() { open_entry(@history, number, entry.depth) == entry }
   }
+
+  // What a list is writing down for a thread is about the request that the thread is in.
+  claim all_have_current_drafts(@probes, @threads)
+
+spec fn all_have_current_drafts(probes: [Attached], threads: [Thread]) -> Bool {
+  opaque
+
+  every probe in probes {
+    has_current_drafts(probe.listing(), probe.plan.request, threads)
+  }
+}
+
+spec fn has_current_drafts(listing: Listing, request: Size?, threads: [Thread]) -> Bool {
+  opaque
+
+  every number, thread in threads { listing.is_current(number, thread.entries(), request) }
+}
 
 spec fn variables_of(plans: [Plan]) -> [Variable] { plans.flat_map(plan => plan.variables) }
 
@@ -151,6 +169,7 @@ pub fn Tracer.attach(edit self, name: Str, probe: Probe) fails Refusal {
   proof room_for_a_probe(@threads, old @threads, requests, plan.request)
   proof setters_stay(@threads, plans_of(@probes), plan)
   @probes.push(Attached(plan, Int(charge), @missed_events, @limits.threads))
+  proof drafts_outlast_attaching(old @probes, @probes, old @threads, @threads)
   prove requests_of(@probes) == requests + [@probes[requests.size].plan.request]
   rewire(edit @sites, edit @probes)
 }
@@ -208,6 +227,7 @@ pub fn Tracer.detach(edit self, name: Str) -> ignorable Table fails Refusal {
     others_move_down(@threads, old @threads, position, other)
   }
 
+  proof drafts_outlast_detaching(old @probes, position, old @threads, @threads)
   prove all_have_setters(@threads, plans_of(@probes))
   prove probe.ledger.held == held_by(old @threads, position)
   probe.abandon_all()
@@ -410,6 +430,19 @@ inline fn Tracer.handle(edit self, event: Event) {
   } by {
     rules.held_events_are_entered((old @probes)[position].books(), position, state, plans, event)
     one_thread_changes(old @threads, own, @threads[own], position)
+  }
+
+  prove every position in 0..@probes.size {
+    has_current_drafts(@probes[position].listing(), plans[position].request, @threads)
+  } by {
+    one_draft_changes(
+      (old @probes)[position].listing(),
+      position,
+      old @threads,
+      @threads[own],
+      plans,
+      event,
+    )
   }
 }
 

@@ -147,3 +147,42 @@ internal proof fn outside_is_in_order(entries: [Entry], depth: Int) {
 
   if entries.size > 0 { outside_is_in_order(entries[..entries.size - 1], depth) }
 }
+
+// An event only changes its own thread's draft, and leaves that as the draft of its open request.
+internal proof fn drafts_stay_current(
+  listing: Listing,
+  position: Int,
+  state: State,
+  plans: [Plan],
+  event: Event,
+) {
+  require 0 <= position < plans.size
+  require every later in 0..state.entries.size {
+    every at in 0..later { state.entries[at].depth < state.entries[later].depth }
+  }
+
+  spec request = plans[position].request
+  spec after = listing_after(listing, position, state, plans, event)
+
+  require listing.is_current(event.thread, state.entries, request)
+
+  claim after.is_current(event.thread, state_after(state, plans, event).entries, request)
+  claim after.drafts.size == listing.drafts.size and every thread, draft in listing.drafts {
+    thread == event.thread or after.drafts[thread] == draft
+  }
+
+  calls_are_remembered(state, plans, event)
+  outer = outside(state.entries, event.depth)
+  outside_is_in_order(state.entries, event.depth)
+  if request is some(function) {
+    prove outermost_call(outer, function) is none
+      or outermost_call(outer, function) == outermost_call(state.entries, function)
+    prove listing.is_current(event.thread, outer, request)
+    prove outermost_call(outer + [entry_of(event)], function)
+      == if outermost_call(outer, function) is none and function == event.function {
+        some(entry_of(event))
+      } else {
+        outermost_call(outer, function)
+      }
+  }
+}

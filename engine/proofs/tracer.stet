@@ -63,3 +63,64 @@ proof fn moves_down(state: State, removed: Size, position: Int) {
     moves_down(State { ..state, held: rest }, removed, position)
   }
 }
+
+proof fn one_draft_changes(
+  listing: Listing,
+  position: Int,
+  threads: [Thread],
+  changed: Thread,
+  plans: [Plan],
+  event: Event,
+) {
+  require 0 <= position < plans.size, threads.size > 0
+
+  spec own = min(event.thread, threads.size - 1)
+  spec state = threads[own].state()
+  spec request = plans[position].request
+
+  require threads[threads.size - 1].room_for_calls() == 0
+  require changed.state() == rules.state_after(state, plans, event)
+  require has_current_drafts(listing, request, threads)
+
+  claim has_current_drafts(
+    rules.listing_after(listing, position, state, plans, event),
+    request,
+    threads.with_item_at(own, changed),
+  )
+
+  rules.calls_are_remembered(state, plans, event)
+  rules.drafts_stay_current(listing, position, state, plans, event)
+}
+
+proof fn drafts_outlast_detaching(
+  probes: [Attached],
+  removed: Size,
+  before: [Thread],
+  threads: [Thread],
+) {
+  require removed < probes.size, all_have_current_drafts(probes, before)
+  require threads.size == before.size
+  require every number, thread in threads { thread.entries() == before[number].entries() }
+  claim all_have_current_drafts(probes.without(removed), threads)
+
+  prove every probe in probes {
+    has_current_drafts(probe.listing(), probe.plan.request, threads)
+  }
+}
+
+proof fn drafts_outlast_attaching(
+  others: [Attached],
+  probes: [Attached],
+  before: [Thread],
+  threads: [Thread],
+) {
+  require probes.size == others.size + 1, identical(probes, others + [probes[others.size]])
+  require probes[others.size].listing().drafts.all(draft => draft is none)
+  require all_have_current_drafts(others, before), threads.size == before.size
+  require every number, thread in threads { thread.entries() == before[number].entries() }
+  claim all_have_current_drafts(probes, threads)
+
+  prove every probe in others {
+    has_current_drafts(probe.listing(), probe.plan.request, threads)
+  }
+}
