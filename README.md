@@ -40,7 +40,7 @@ slow: 3 matched = 1 counted + 2 discarded
   8             1
 ```
 
-demo/main.stet tracks down the slow payments in a busy service, attaching and detaching probes as it runs. Build it with `stet build demo/main.stet -o tmp/demo`, and run tmp/demo.
+demo/main.stet tracks down the slow payments in a busy service, attaching and detaching probes as it runs, and shows one of them call by call. Build it with `stet build demo/main.stet -o tmp/demo`, and run tmp/demo.
 
 ## Describing a probe
 Start with `on_entry(name)`, `on_return(name)`, `on_any_entry()` or `on_any_return()`. That alone counts events.
@@ -54,6 +54,7 @@ Start with `on_entry(name)`, `on_return(name)`, `on_any_entry()` or `on_any_retu
 | `.set(name, value)` | Sets a per-thread variable, in place of keeping a table. |
 | `.keep_if(request, condition)` | Holds each event until the enclosing call of `request` returns, and then keeps or discards it. |
 | `.keep_if_slower(request, cycles)` | The same, keeping it if that call took longer than `cycles`. |
+| `.list_slowest(requests, events)` | A list of the slowest requests that were kept, each with its first events in order. |
 
 Some calls can be repeated:
 - **`when`:** an event has to pass every filter. They're tried in the order given.
@@ -61,7 +62,7 @@ Some calls can be repeated:
 - **`keep_if` and `keep_if_slower`:** an event is kept only if every condition is true of its request's return. They're tried in the order given, so an earlier one can guard a later one. The first that's false discards the event, and if one that's reached can't be worked out, the event is dropped for that reason. If they name different requests, `attach` refuses the probe.
 - **`room_for`:** the last one counts.
 
-`histogram` and `set` can't be repeated. A probe may have one histogram, or set one variable, or neither, and `attach` refuses one that asks for more. Use a probe for each. A probe that sets a variable has no table, so it's also refused if it has keys or conditions for keeping.
+`histogram` and `set` can't be repeated. A probe may have one histogram, or set one variable, or neither, and `attach` refuses one that asks for more. Use a probe for each. A probe that sets a variable has no table, so it's also refused if it has keys or conditions for keeping. `list_slowest` can't be repeated either, and is refused on a probe with no condition for keeping.
 
 When the last attached probe that sets a variable is detached, the variable becomes unset in every thread, even where it was lost. `variable` then drops the event, and `variable_or` gives its initial value. Events that are already held keep their keys and values. To swap a setter without a break, attach the new one first.
 
@@ -76,8 +77,26 @@ Values come from `probes/values`: `argument(n)`, `return_value()`, `elapsed()`, 
 
 Events that the tracer wasn't shown are in no ledger, so a table may be short if its `missed_events` isn't 0, and it then prints a line that says so. A gap is found at the first event after it, and its whole size is added for every probe that's attached at that moment. So a table doesn't have a gap that's still going on. A snapshot's own `missed_events` runs from the tracer's start.
 
+## The slowest requests
+With `.list_slowest(requests, events)`, a table's `slowest` has the `requests` longest requests from all threads and cores, longest first. Of equals, the one whose return was seen first comes first, and keeps its place. A recursive request is its outermost call. A request qualifies if:
+- it began after the probe was attached, and has returned with no gap in the events between,
+- it met every condition for keeping, and
+- it has an event that can be shown, which is one that the probe held, or dropped as `hold_full`.
+
+Each has its `thread`, `start` and `elapsed`, and its first `events` that can be shown, as they were when they happened. `not_shown` counts all its other matching events, whether they came later or were dropped. An event has `after` and `depth`, both counted from the request's entry, its `function`'s name, a `key` and `labels` as a row has, and a `value` if the probe has a histogram.
+
+They print after the rows. In the program above, `on_any_return().by("merchant", argument(0)).room_for(4).histogram(elapsed()).keep_if_slower("pay", 1000).list_slowest(1, 10)` ends its table with:
+```text
+  slowest 1: 5003 cycles on thread 2, from cycle 0
+    after  depth  call  merchant  value
+     5002      1  bank  8          5001
+     5003      0  pay   8          5003
+```
+
 ## Memory
 `Tracer(layout, allowance, limits)` sets aside memory for threads at once, and `attach` sets aside all that a probe will need, or fails with `over_allowance`. The default `Limits` take about 380 KB, for 32 threads with 32 timed calls, 8 variables and 512 words of held events each. A histogram by powers of two takes 560 bytes for each row on each core. Snapshots, and the scratch space of `attach` and `detach`, are outside the allowance.
+
+A list has its own room, so `Limits.held_words` and a full table never keep an event out of it. It has room for `events` events in each of its `requests`, and as many again for each of `Limits.threads`, since any running request may turn out to be the slowest. An event takes 24 bytes, and 8 more for each key and for a histogram's value. Each of those requests and threads is also charged up to half as much again for the heap's rounding (4 KB at most), and under 200 bytes for its own record. So with one key, a histogram and the default 32 threads, `list_slowest(10, 100)` takes about 260 KB.
 
 ## The machine
 `probes/machine` runs programs written with `probes/assembly` on several cores. To watch a simulator of your own, give the tracer a `Layout`, and pass it each `Event` (`probes/events`). `callers` is optional, but `keep_if` and `keep_if_slower` need it: an event that would be held, and that gives fewer callers than its depth, is dropped as `no_callers`, even if the tracer saw its whole request. Probes that hold nothing don't need callers. If several of the simulator's functions have the same name, `attach` refuses a probe that uses that name.
@@ -97,15 +116,18 @@ On one core of the development machine, bench/main.stet takes about 24 ns an eve
 | A return is paired with its own entry, or with none. A call that a probe needs is remembered if there's room, and is then paired unless events were missed. | `returns_are_paired`, `Tracer.observe` | It goes by the threads and depths in the events. That the machine reports those rightly is only tested. |
 | A held event is judged at its request's return, and never at that of an inner call, by all of the probe's conditions. It's counted only if they're all true, and then always, unless the table is full. If the request or the probe is cut off, it's reported. An event that leaves out any of its callers isn't held. A ledger's `held` is the number that the threads really have. | `Tracer`, `Tracer.observe`, `Tracer.detach`, `Thread.hold` | It goes by the events' depths and the `callers` that they give. That the machine reports them rightly is only tested. |
 | A snapshot has one row for each key that was counted. The row's count, its counts by core, and its histogram's least, greatest, sum and count in each bucket are those of that key's events on all cores. The rows add up to the ledger's `counted`, except in a probe that sets a variable, which has none. | `Tracer.snapshot`, engine/samples.stet | That the buckets have the scale that you asked for, the order of the rows, their titles and labels, percentiles and printing are only tested. |
+| A list, in a snapshot or from `detach`, has the slowest of the requests that qualified, each once, longest first, and equals in the order that they returned. None that's left out took longer than one that's in it, and with room to spare none is left out. Other tables' lists are empty. | `Tracer.observe`, `Tracer.snapshot`, `Tracer.detach`, `Ranking`, engine/listing.stet | A request is taken to be the outermost call that the tracer remembers. That an inner call of one that began unseen is never listed follows from none of its events being held, and is only tested on its own. |
+| A listed request shows the first of its own thread's events that can be shown, from its entry to its return, in order and with the keys and values that they had. Each of its other matching events is counted in `not_shown`. Nothing is left over from a request that was cut off. | `Tracer`, `Tracer.observe`, `Transcript`, engine/listing.stet | Its events' `labels`, and printing, are only tested. |
+| A probe's rows and ledger follow the same rules whether or not it, or any other probe, has a list. | `Tracer.observe`, engine/rules.stet | That's because the rules for rows and ledgers never mention a list. Comparing two tracers, with lists and without, is only tested. |
 | A variable is set and read on the event's own thread, with the probes in the order that they were attached. Probes share one just when they use the same name. No event reads a value from a variable that no attached probe sets. Detaching a variable's last setter unsets it in every thread, and detaching changes no other variable. | `Tracer`, `Tracer.observe`, `Tracer.detach`, `values_have_setters` | That attaching clears a new variable, and leaves the others alone, is only tested. |
 | The bytes that are charged never exceed the allowance. Detaching gives back just what attaching took. A refusal changes nothing, and `attach` only says `over_allowance` if the bytes that it names don't fit. | `Allowance`, `Tracer.attach`, `Tracer.detach` | That a refusal names the real charge is only tested. So is that the charges cover the memory really used, against the standard library's estimate. |
-| `attach` refuses a probe that has more than one histogram or variable to set, whose conditions name different requests, or whose function isn't just one of the layout's. | `Tracer.attach` | That it accepts a good probe is only tested. |
+| `attach` refuses a probe that has more than one histogram or variable to set, more than one list, or a list and no condition for keeping. It also refuses one whose conditions name different requests, or whose function isn't just one of the layout's. | `Tracer.attach` | That it accepts a good probe is only tested. |
 | Observing an event always ends, and no step of a probe's program runs twice. | `Tracer.observe`, `bytecode.run` | There's no proved limit on how long it takes. |
 
 These are about calls that return. Only words.stet, which has the reads of memory, is proved never to panic. That the rest doesn't is only tested.
 
-`Tracer.observe` is proved to do just what engine/rules.stet says, so read that to see exactly what's meant. It's written in terms of meaning.stet (values), state.stet (a thread) and books.stet (a probe's results), and history.stet says which entry is a return's own. None of those is compiled into your program.
+`Tracer.observe` is proved to do just what engine/rules.stet says, so read that to see exactly what's meant. It's written in terms of meaning.stet (values), state.stet (a thread), books.stet (a probe's results) and listing.stet (its list), and history.stet says which entry is a return's own. None of those is compiled into your program.
 
-**Tested:** tests/model.tests runs random recursive programs on several threads while random probes come and go. Their parts are repeated and come in any order. It compares every row, ledger and refusal with those of a plain tracer, which reads the calls that described each probe, and the watched machine with an unwatched one. It also compares the tracers under an allowance that refuses some probes, and on a simulator that unwinds calls, leaves out callers, hides events and goes back in time. A probe that's attached late, misses events or isn't given all their callers is compared with one that sees them all. The machine itself is only tested.
+**Tested:** tests/model.tests runs random recursive programs on several threads while random probes come and go. Their parts are repeated and come in any order. It compares every row, ledger, list and refusal with those of a plain tracer, which reads the calls that described each probe, and the watched machine with an unwatched one. It also compares the tracers under an allowance that refuses some probes, and on a simulator that unwinds calls, leaves out callers, hides events and goes back in time. A probe that's attached late, misses events or isn't given all their callers is compared with one that sees them all. The machine itself is only tested.
 
 **Checked at run time:** an event whose core or function isn't in the tracer's layout panics.

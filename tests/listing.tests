@@ -205,6 +205,13 @@ test "a list's room is set aside by attach, and given back by detach" {
   expect rig.tracer.allowance.used == used
 }
 
+test "a list costs what README.md says" {
+  var with_list = idle(), without = idle()
+  with_list.tracer.attach("slow", unlisted().room_for(4).list_slowest(10, 100))
+  without.tracer.attach("slow", unlisted().room_for(4))
+  expect with_list.tracer.allowance.used - without.tracer.allowance.used == 258_960
+}
+
 test "a list needs a condition for keeping, and a probe may have only one" {
   (probe, message) = each(
     (on_entry("bank").list_slowest(1, 1), "needs keep_if or keep_if_slower"),
