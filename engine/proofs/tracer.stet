@@ -88,7 +88,6 @@ proof fn one_draft_changes(
     threads.with_item_at(own, changed),
   )
 
-  rules.calls_are_remembered(state, plans, event)
   rules.drafts_stay_current(listing, position, state, plans, event)
 }
 
