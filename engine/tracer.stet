@@ -169,6 +169,7 @@ pub fn Tracer.attach(edit self, name: Str, probe: Probe) fails Refusal {
   proof room_for_a_probe(@threads, old @threads, requests, plan.request)
   proof setters_stay(@threads, plans_of(@probes), plan)
   @probes.push(Attached(plan, Int(charge), @missed_events, @limits.threads))
+  proof one_more_charge(old @probes, @probes[requests.size])
   proof drafts_outlast_attaching(old @probes, @probes, old @threads, @threads)
   prove requests_of(@probes) == requests + [@probes[requests.size].plan.request]
   rewire(edit @sites, edit @probes)

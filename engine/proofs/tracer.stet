@@ -123,3 +123,9 @@ proof fn drafts_outlast_attaching(
     has_current_drafts(probe.listing(), probe.plan.request, threads)
   }
 }
+
+// This spares `attach` a long search.
+proof fn one_more_charge(probes: [Attached], added: Attached) {
+  claim (probes + [added]).sum(probe => probe.charge)
+    == probes.sum(probe => probe.charge) + added.charge
+}
