@@ -1,7 +1,7 @@
 # Notes
 
 ## Open questions
-None.
+- Should a restart's new ledger have the events that the probe is still holding? The ticket says that the ledger starts again from 0, and that the returned table is a snapshot's, which calls them held. Doing both would leave them with no fate, against rule 3. So they stay held, and the new ledger starts at `n matched = 0 counted + n held`, which is 0 if nothing is held. The other way to keep rule 3 is to report them as dropped, as `detach` does, but that would lose the calls of a stall that's going on at the restart.
 
 ## Rules that must always hold
 1. Watching my program never changes what it does, even if a probe reads a bad address.
@@ -14,10 +14,12 @@ None.
 8. Every filter, key, histogram, variable, condition for keeping and list that I give a probe takes effect, or attaching is refused and nothing changes.
 9. An event never reads a value from a variable that no attached probe sets.
 10. A held event is kept or discarded only by its request's outermost call, whether or not the simulator gives callers.
-11. A table says how many events the tracer found that it had missed while that probe was attached.
-12. No qualifying request that's left out of a list took longer than one that's in it, and a list with room to spare leaves none out. A request qualifies if it began after the probe was attached, returned with no gap in the events between, met every condition for keeping, and has an event that the probe held or dropped as `hold_full`.
+11. A table says how many events the tracer found that it had missed since that probe was attached or last restarted.
+12. No qualifying request that's left out of a list took longer than one that's in it, and a list with room to spare leaves none out. A request qualifies if it began after the probe was attached, returned since any restart of the probe and with no gap in the events between its entry and its return, met every condition for keeping, and has an event that the probe held or dropped as `hold_full`.
 13. A listed request shows only its own events, in order, and each of its matching events is either shown or counted in `not_shown`.
 14. Adding a list to a probe changes no row or ledger, its own or another probe's.
+15. Nothing that was counted before a restart shows in that probe's rows after it.
+16. A restart changes no variable, and no other probe's table.
 
 ## Other rules that a user would notice
 - A request is the outermost call of the function that the probe names, on one thread. A request that hops between threads isn't followed.
@@ -29,6 +31,7 @@ None.
 - An event that would be held is dropped, and not discarded, if it's in no request or its request's entry wasn't remembered. That includes the inner calls of a recursive request that began before the probe did.
 - An event is only dropped as `no_callers` if there's no other reason not to hold it, apart from `hold_full`. So if the callers that it does give show that its request began unseen, the reason is `no_request`.
 - Events that are still held when their thread crashes, their request is unwound without returning, or their probe is detached are dropped.
+- A request that's running when its probe is restarted is listed whole, with its events from before the restart too.
 - A request isn't listed if one of its conditions for keeping can't be worked out, or if `Limits.threads` or `Limits.open_calls` left no room to remember its entry.
 - A listed request's figures print without commas, as a row's do, and its heading says "cycles" even for 1. Each request's columns are as wide as its own events need.
 - A variable takes one of `Limits.variables` while any attached probe names it, and starts unset in each new thread. If a change to it is dropped, reading it drops the event until it's set again or its last setter is detached.
