@@ -128,6 +128,14 @@ pub inline fn Groups.find_or_add(edit self, key: [Int]) -> Size? {
   @size - 1
 }
 
+// Forgets every key. A key's words are only read once a cell has its group, so they can stay.
+pub fn Groups.clear(edit self) {
+  @cells.fill(0)
+  @size = 0
+  @known = proof_only([])
+  @places = proof_only([])
+}
+
 proof fn wraps_around(at: Size, size: Size) {
   require at < size, size & (size - 1) == 0
   claim (at + 1) & (size - 1) == if at + 1 == size { 0 } else { at + 1 } by bits

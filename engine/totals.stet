@@ -188,6 +188,15 @@ pub inline fn Totals.add(edit self, core: Size, results: [Int]) -> Bool {
   true
 }
 
+// Forgets every event and key.
+pub fn Totals.clear(edit self) {
+  @groups.clear()
+  @counts.fill(0)
+  @summaries.fill(Summary {})
+  @buckets.fill(0)
+  @samples = proof_only([])
+}
+
 inline fn Summary.merge(edit self, other: Summary) {
   @min = min(@min, other.min)
   @max = max(@max, other.max)
