@@ -98,6 +98,13 @@ internal fn Ranking.offer(edit self, elapsed: Int) -> Size? {
   place.slot
 }
 
+// Frees every place. It reuses the heap's own list, so that it doesn't allocate.
+internal fn Ranking.clear(edit self) {
+  var places = replace(edit @places, Heap()).into_list()
+  for slot, edit place in places { place = Place { slot } }
+  self = Ranking { places: Heap.of(places, is_behind) }
+}
+
 internal fn Ranking.slowest_first(self) -> List<Place> {
   claim are_slowest(result.map(place => place.turn), @times, @all().size)
   claim every place in result { place.is_taken and @all().has(place) }

@@ -16,3 +16,16 @@ test "the slots have the slowest requests so far, and of equals the earliest" (
     expect places.all(place => place.elapsed == times[turn_in_slot[place.slot]])
   }
 }
+
+test "once it's cleared, a ranking fills just as a new one does" (
+  room: Few,
+  earlier: List<Cycles>,
+  later: List<Cycles>,
+) {
+  var ranking = Ranking(room), fresh = Ranking(room)
+  for elapsed in earlier { _ = ranking.offer(elapsed) }
+  ranking.clear()
+
+  for elapsed in later { expect ranking.offer(elapsed) == fresh.offer(elapsed) }
+  expect ranking.slowest_first() == fresh.slowest_first()
+}
