@@ -20,7 +20,8 @@ internal type Attached {
   internal readonly plan: Plan,
   internal readonly charge: Size,  // The bytes that were taken from the allowance for it.
 
-  // The tracer's count of missed events when this was attached, so a gap needn't visit each probe.
+  // The tracer's count of missed events when this was attached or last restarted, so a gap needn't
+  // visit each probe.
   internal readonly missed_before: Int,
 
   internal readonly totals: Totals,
@@ -197,6 +198,15 @@ internal fn Attached.abandon_all(edit self) {
 
     @abandon()
   }
+}
+
+// Starts again from nothing but the events that are held. `missed_so_far` is the tracer's count of
+// missed events.
+internal fn Attached.restart(edit self, missed_so_far: Int) {
+  @totals.clear()
+  @ledger.restart()
+  if edit @list is some(list) { list.clear() }
+  @missed_before = missed_so_far
 }
 
 fn tally(edit totals: Totals, core: Size, results: [Int]) -> Fate {

@@ -74,6 +74,9 @@ internal fn Ledger.add(edit self, fate: Fate) {
   }
 }
 
+// Forgets the events that have had their final fate. Those that are held are still owed one.
+internal fn Ledger.restart(edit self) { self = Ledger { matched: @held, held: @held } }
+
 // Gives a held event its final fate.
 internal fn Ledger.settle(edit self, fate: Fate) {
   require @held > 0

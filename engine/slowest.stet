@@ -85,6 +85,12 @@ internal fn Slowest.end(edit self, event: Event, is_kept: Bool) {
   if @ranking.offer(elapsed) is some(slot) { swap(edit draft, edit @listed[slot]) }
 }
 
+// Empties the list. The drafts stay, so a request that's running can still be listed whole.
+internal fn Slowest.clear(edit self) {
+  @ranking.clear()
+  @qualified = proof_only([])
+}
+
 internal fn Slowest.requests(self, plan: Plan, layout: Layout) -> List<ListedRequest> {
   claim is_list_of(result, @listing().qualified, @size, plan.shape.key_width, layout)
 

@@ -13,8 +13,8 @@ pub data Table {
   rows: List<Row>,
   ledger: Ledger,
 
-  // The events in the gaps that the tracer found while this probe was attached. Any of them might
-  // have matched, and none is in the ledger.
+  // The events in the gaps that the tracer found since this probe was attached or last restarted.
+  // Any of them might have matched, and none is in the ledger.
   missed_events: Int,
 
   // The longest comes first, and ties are in the order that their returns were seen. It's empty

@@ -237,6 +237,15 @@ pub fn Tracer.detach(edit self, name: Str) -> ignorable Table fails Refusal {
   probe.table(@layout, @missed_events)
 }
 
+// Returns a probe's table as a snapshot would, and starts its rows, ledger, missed events and list
+// again. Events that it's holding stay held, so the new ledger begins with those.
+pub fn Tracer.restart(edit self, name: Str) -> ignorable Table fails Refusal {
+  position = @position_of(name) else fail :unknown_probe(name)
+  so_far = @probes[position].table(@layout, @missed_events)
+  @probes[position].restart(@missed_events)
+  so_far
+}
+
 fn variable_set_only_by(plan: Plan, others: [Attached]) -> Size? {
   claim result == rules.stale_variable(plan, plans_of(others))
 
@@ -491,7 +500,7 @@ fn Tracer.recover_from_gap(edit self, gap: Int) {
   @history = proof_only([])
 }
 
-// The totals since each probe was attached. They go on running.
+// The totals since each probe was attached or last restarted. They go on running.
 pub fn Tracer.snapshot(self) -> Snapshot {
   claim result.tables.size == @probes.size and result.missed_events == @missed_events
   claim every position, probe in @probes {
