@@ -1,4 +1,4 @@
-// Random programs run on several threads and cores while random probes come and go.
+// Random programs run on several threads and cores while random probes come, restart and go.
 
 import bytes
 import probes { Limits, Probe, Reason, Refusal, Table, Tracer, on_any_entry, on_any_return }
@@ -173,6 +173,17 @@ fn expect_same_tables(tracer: Tracer, plain: Plain) {
   }
 }
 
+// Restarts about one probe in four. The tables that this leaves are compared too.
+fn restart_some(edit rng: Rng, edit tracer: Tracer, edit plain: Plain) -> ignorable List<Text> {
+  chosen = plain.probes.keys().filter(_ => rng.below(4) == 0)
+  for name in chosen {
+    expect_same(tracer.restart(name), plain.restart(name), plain.held(name))
+  }
+
+  if not chosen.is_empty() { expect_same_tables(tracer, plain) }
+  chosen
+}
+
 test "the tracer agrees with the plain one, keeps to its allowance, and changes nothing" (
   seed: u32,
 ) {
@@ -222,6 +233,7 @@ test "the tracer agrees with the plain one, keeps to its allowance, and changes 
     expect seen == unseen and watched.memory == alone.memory
     expect bytes.memory_size(tracer) is some(size) and size <= tracer.allowance.used
     expect_same_tables(tracer, plain)
+    restart_some(edit rng, edit tracer, edit plain)
   }
 }
 
@@ -269,6 +281,7 @@ test "a probe is refused just when it doesn't fit, and detaching makes room agai
     expect tracer.allowance.used == roomy.allowance.used + prices.values().sum()
     expect bytes.memory_size(tracer) is some(size) and size <= tracer.allowance.used
     expect_same_tables(tracer, plain)
+    restart_some(edit rng, edit tracer, edit plain)
   }
 }
 
@@ -323,6 +336,7 @@ test "the tracers agree when calls are unwound, events are missed and the machin
     }
 
     expect_same_tables(tracer, plain)
+    restart_some(edit rng, edit tracer, edit plain)
   }
 }
 
@@ -370,6 +384,56 @@ test "busy lists agree with the plain tracer's, and change no row or ledger" (se
     expect_same_tables(tracer, plain)
     expect tracer.snapshot().tables.map(each => Table { ..each, slowest: [] })
       == unlisted.snapshot().tables
+    for restarted in restart_some(edit rng, edit tracer, edit plain) { unlisted.restart(restarted) }
+  }
+}
+
+// How many events had each final fate, counting a full table's drops with the counted ones, since a
+// restart makes room for those.
+fn fates(shown: Table) -> List<Int> {
+  ledger = shown.ledger
+  drops = Reason.all.filter(reason => reason is not :table_full)
+  [ledger.counted + ledger.dropped_for(:table_full), ledger.discarded, shown.missed_events]
+    + drops.map(reason => ledger.dropped_for(reason))
+}
+
+test "a probe's intervals add up to one long run, and the other probes can't tell" (seed: u32) {
+  var rng = random.new(seed)
+  var tracer = Tracer(Layout { functions: names, cores: 2 }, 8 << 20, random_limits(edit rng))
+  var attached = 0
+  while attached < 4 {
+    description = if rng.below(3) == 0 {
+      busy_description(edit rng)
+    } else {
+      random_description(edit rng)
+    }
+
+    if description.asked().is_refused() { continue }
+    tracer.attach("{attached}", description.build())
+    attached += 1
+  }
+
+  var steady = copy tracer, simulator = Unruly { most_callers: 1000 }, intervals = List<Table>()
+  chosen = rng.below(4)
+  for _ in 0..20 {
+    for _ in 0..rng.below(30) {
+      is_shown = rng.below(100) > 0
+      simulator.step(edit rng, event => if is_shown {
+        tracer.observe(event)
+        steady.observe(event)
+      })
+    }
+
+    intervals.push(tracer.restart("{chosen}"))
+    for at, whole in steady.snapshot().tables {
+      if at != chosen {
+        expect tracer.snapshot().tables[at] == whole
+        continue
+      }
+
+      expect tracer.snapshot().tables[at].ledger.held == whole.ledger.held
+      for fate, count in fates(whole) { expect intervals.sum(each => fates(each)[fate]) == count }
+    }
   }
 }
 

@@ -70,6 +70,13 @@ pub fn Plain.detach(edit self, name: Str) -> PlainProbe {
   last
 }
 
+// The events that are waiting go on waiting, and are all that the probe has matched from here on.
+pub fn Plain.restart(edit self, name: Str) -> PlainProbe {
+  so_far = copy @probes[name]
+  @probes[name] = PlainProbe { probe: so_far.probe, matched: @held(name) }
+  so_far
+}
+
 pub fn Plain.held(self, name: Str) -> Int {
   @threads.values()
     .sum(thread => thread.stack.sum(call => call.waiting.count(event => event.probe == name)))
