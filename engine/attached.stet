@@ -203,6 +203,11 @@ internal fn Attached.abandon_all(edit self) {
 // Starts again from nothing but the events that are held. `missed_so_far` is the tracer's count of
 // missed events.
 internal fn Attached.restart(edit self, missed_so_far: Int) {
+  claim never allocates
+  claim identical(@plan, old @plan) and @charge == old @charge and @missed_before == missed_so_far
+  claim @books().have_only_held(old @ledger.held)
+  claim @listing() == (old self).listing().restarted()
+
   @totals.clear()
   @ledger.restart()
   if edit @list is some(list) { list.clear() }

@@ -35,6 +35,11 @@ internal spec fn Books.are_blank(self) -> Bool {
     and @samples.is_empty()
 }
 
+// They have this many held events, and nothing else.
+internal spec fn Books.have_only_held(self, count: Int) -> Bool {
+  @matched == count and @held == count and Books { ..self, matched: 0, held: 0 }.are_blank()
+}
+
 internal spec fn Books.plus(self, count: Int, fate: Fate) -> Books {
   match fate {
     :counted => Books { ..self, counted: @counted + count }

@@ -130,6 +130,8 @@ pub inline fn Groups.find_or_add(edit self, key: [Int]) -> Size? {
 
 // Forgets every key. A key's words are only read once a cell has its group, so they can stay.
 pub fn Groups.clear(edit self) {
+  claim @size == 0 and @capacity == old @capacity and @width == old @width
+
   @cells.fill(0)
   @size = 0
   @known = proof_only([])

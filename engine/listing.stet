@@ -70,6 +70,9 @@ internal spec fn Listing.ended(self, event: Event, is_kept: Bool) -> Listing {
   }
 }
 
+// Only the requests that return from now on can qualify, including those that have begun.
+internal spec fn Listing.restarted(self) -> Listing { Listing { ..self, qualified: [] } }
+
 // If the thread is in a request, its draft isn't one that an earlier request left behind.
 internal spec fn Listing.is_current(self, thread: Int, entries: [Entry], request: Size?) -> Bool {
   if not (0 <= thread < @drafts.size) { return true }

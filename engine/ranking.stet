@@ -100,6 +100,8 @@ internal fn Ranking.offer(edit self, elapsed: Int) -> Size? {
 
 // Frees every place. It reuses the heap's own list, so that it doesn't allocate.
 internal fn Ranking.clear(edit self) {
+  claim @all().size == (old self).all().size and @times.is_empty()
+
   var places = replace(edit @places, Heap()).into_list()
   for slot, edit place in places { place = Place { slot } }
   self = Ranking { places: Heap.of(places, is_behind) }

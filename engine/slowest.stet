@@ -87,6 +87,8 @@ internal fn Slowest.end(edit self, event: Event, is_kept: Bool) {
 
 // Empties the list. The drafts stay, so a request that's running can still be listed whole.
 internal fn Slowest.clear(edit self) {
+  claim @listing() == (old self).listing().restarted()
+
   @ranking.clear()
   @qualified = proof_only([])
 }

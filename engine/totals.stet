@@ -190,6 +190,8 @@ pub inline fn Totals.add(edit self, core: Size, results: [Int]) -> Bool {
 
 // Forgets every event and key.
 pub fn Totals.clear(edit self) {
+  claim @shape == old @shape and @samples.is_empty()
+
   @groups.clear()
   @counts.fill(0)
   @summaries.fill(Summary {})

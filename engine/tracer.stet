@@ -240,9 +240,37 @@ pub fn Tracer.detach(edit self, name: Str) -> ignorable Table fails Refusal {
 // Returns a probe's table as a snapshot would, and starts its rows, ledger, missed events and list
 // again. Events that it's holding stay held, so the new ledger begins with those.
 pub fn Tracer.restart(edit self, name: Str) -> ignorable Table fails Refusal {
+  spec found = (old self).position_of(name)
+
+  claim if found is none { fails :unknown_probe(_) and identical(self, old self) } else { succeeds }
+
+  // It changes no variable, open call, held event or charge, and no other probe.
+  claim identical(self, Tracer { ..old self, probes: @probes })
+  claim @probes.size == old @probes.size and every position, probe in old @probes {
+    found == position or identical(@probes[position], probe)
+  }
+
+  claim if found is some(at) and succeeds {
+    before = (old @probes)[at]
+    is_table_of(result, before.plan, before.books())
+      and before.has_listed(result, @layout)
+      and result.missed_events == (old self).missed_by(before)
+  }
+
+  // Nothing that was counted is left, and no held event is forgotten.
+  claim if found is some(at) {
+    (before, after) = ((old @probes)[at], @probes[at])
+    identical(after.plan, before.plan)
+      and after.charge == before.charge
+      and after.books().have_only_held(held_by(@threads, at))
+      and after.listing() == before.listing().restarted()
+      and @missed_by(after) == 0
+  }
+
   position = @position_of(name) else fail :unknown_probe(name)
   so_far = @probes[position].table(@layout, @missed_events)
   @probes[position].restart(@missed_events)
+  proof drafts_outlast_restarting(old @probes, @probes, @threads)
   so_far
 }
 

@@ -124,6 +124,22 @@ proof fn drafts_outlast_attaching(
   }
 }
 
+proof fn drafts_outlast_restarting(before: [Attached], probes: [Attached], threads: [Thread]) {
+  require all_have_current_drafts(before, threads), probes.size == before.size
+  require every position, probe in probes {
+    probe.listing().drafts == before[position].listing().drafts
+      and probe.plan.request == before[position].plan.request
+  }
+
+  claim all_have_current_drafts(probes, threads)
+
+  prove every position, probe in probes {
+    has_current_drafts(probe.listing(), probe.plan.request, threads)
+  } by {
+    prove has_current_drafts(before[position].listing(), probe.plan.request, threads)
+  }
+}
+
 // This spares `attach` a long search.
 proof fn one_more_charge(probes: [Attached], added: Attached) {
   claim (probes + [added]).sum(probe => probe.charge)
