@@ -145,6 +145,44 @@ fn list_from_many_threads() {
   verify(whole == 100_000, "every thread's own events")
 }
 
+// The first million waits fill the table and the list, and the next million have other keys.
+fn restart_when_full() {
+  var simulated = Machine(link(functions), Memory(0))
+  var tracer = Tracer(simulated.layout(), 256 << 20)
+  waits = on_entry("wait").by("n", argument(0)).room_for(1_000_000).keep_if_slower("wait", 0)
+  tracer.attach("waits", waits.list_slowest(1_000_000, 1))
+  simulated.spawn("slower", [2_000_000])
+  var returns = 0, whole = 0
+  simulated.run_until(1 << 50, event => {
+    tracer.observe(event)
+    if event.kind is not :returned(_) or event.depth == 0 { return }
+    returns += 1
+    if returns % 1_000_000 > 0 { return }
+
+    full = tracer.restart("waits") catch _ { panic("it's attached") }
+    own = full.rows.count(row => returns - 1_000_000 <= row.key[0] < returns)
+    if own == 1_000_000 and full.slowest.size == 1_000_000 { whole += 1 }
+  })
+
+  verify(whole == 2 and tracer.detach("waits").slowest.is_empty(), "each interval's million keys")
+}
+
+// Many of the restarts come while every thread is holding events.
+fn restarts_over_many_threads() {
+  var simulated = Machine(link(functions), Memory(0), Options { cores: 4, time_slice: 10 })
+  limits = Limits { threads: 100_000, open_calls: 1, variables: 0, held_words: 12 }
+  var tracer = Tracer(simulated.layout(), 128 << 20, limits), counted = 0
+  tracer.attach("leaves", on_entry("leaf").keep_if_slower("repeat", 0).list_slowest(1, 6))
+  for _ in 0..100_000 { simulated.spawn("repeat", [6]) }
+  simulated.run_until(1 << 40, event => {
+    tracer.observe(event)
+    interval = tracer.restart("leaves") catch _ { panic("it's attached") }
+    counted += interval.ledger.counted
+  })
+
+  verify(counted == 600_000, "every held event, with a restart after each event")
+}
+
 fn very_long_filter() {
   var tracer = Tracer(Machine(link(functions), Memory(0)).layout(), 1 << 20), filter = number(0)
   for _ in 0..1_000_000 { filter = filter.plus(1) }
@@ -169,6 +207,8 @@ fn main() {
   long_list()
   long_request()
   list_from_many_threads()
+  restart_when_full()
+  restarts_over_many_threads()
   very_long_filter()
   very_many_conditions()
 }
