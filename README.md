@@ -77,9 +77,41 @@ Values come from `probes/values`: `argument(n)`, `return_value()`, `elapsed()`, 
 
 Events that the tracer wasn't shown are in no ledger, so a table may be short if its `missed_events` isn't 0, and it then prints a line that says so. A gap is found at the first event after it, and its whole size is added for every probe that's attached at that moment. So a table doesn't have a gap that's still going on. A snapshot's own `missed_events` runs from the tracer's start.
 
+## Reporting interval by interval
+`tracer.restart(name)` returns a probe's table as a snapshot would give it, and starts its rows, ledger, `missed_events` and list again from nothing. Its next table covers the time since then. It fails with `unknown_probe` if no probe has that name. To report every 4,000 cycles, replace the last two lines of `main` above with:
+```stet
+for end in [4000, 8000] {
+  machine.run_until(end, event => tracer.observe(event))
+  Console.print("Up to cycle {end}:")
+  for name in ["times", "slow"] { Console.print(tracer.restart(name).text()) }
+}
+```
+```text
+Up to cycle 4000:
+times: 2 matched = 2 counted
+  merchant  count  min  mean    p50    p99  max
+  7             2  103   153  <=127  <=203  203
+
+slow: 3 matched = 0 counted + 2 discarded + 1 held
+
+Up to cycle 8000:
+times: 1 matched = 1 counted
+  merchant  count   min  mean     p50     p99   max
+  8             1  5003  5003  <=5003  <=5003  5003
+
+slow: 1 matched = 1 counted
+  merchant  count
+  8             1
+```
+
+The probe keeps its place in the firing order and in snapshots, open calls go on being timed, and variables keep their values. A restart needs no room in the allowance. It clears all of the probe's room, so it takes longer with a large `room_for` or list.
+
+Events that are held at a restart stay held, as merchant 8's does here, and get their fate in the interval where their request ends. The new ledger begins with them, as matched and held. So over several intervals you can add up `counted`, `discarded` and `dropped`, but for `matched`, first take off the `held` of the interval before.
+
 ## The slowest requests
 With `.list_slowest(requests, events)`, a table's `slowest` has the `requests` longest requests from all threads and cores, longest first. Of equals, the one whose return was seen first comes first, and keeps its place. A recursive request is its outermost call. A request qualifies if:
 - it began after the probe was attached, and has returned with no gap in the events between,
+- it returned after the probe's last restart, if there was one,
 - it met every condition for keeping, and
 - it has an event that can be shown, which is one that the probe held, or dropped as `hold_full`.
 
@@ -94,7 +126,7 @@ They print after the rows. In the program above, `on_any_return().by("merchant",
 ```
 
 ## Memory
-`Tracer(layout, allowance, limits)` sets aside memory for threads at once, and `attach` sets aside all that a probe will need, or fails with `over_allowance`. The default `Limits` take about 380 KB, for 32 threads with 32 timed calls, 8 variables and 512 words of held events each. A histogram by powers of two takes 560 bytes for each row on each core. Snapshots, and the scratch space of `attach` and `detach`, are outside the allowance.
+`Tracer(layout, allowance, limits)` sets aside memory for threads at once, and `attach` sets aside all that a probe will need, or fails with `over_allowance`. The default `Limits` take about 380 KB, for 32 threads with 32 timed calls, 8 variables and 512 words of held events each. A histogram by powers of two takes 560 bytes for each row on each core. Snapshots, the tables that `restart` and `detach` return, and the scratch space of `attach` and `detach`, are outside the allowance.
 
 A list has its own room, so `Limits.held_words` and a full table never keep an event out of it. It has room for `events` events in each of its `requests`, and as many again for each of `Limits.threads`, since any running request may turn out to be the slowest. An event takes 24 bytes, and 8 more for each key and for a histogram's value. Each of those requests and threads is also charged up to half as much again for the heap's rounding (4 KB at most), and under 200 bytes for its own record. So with one key, a histogram and the default 32 threads, `list_slowest(10, 100)` takes about 260 KB.
 
@@ -104,22 +136,23 @@ A list has its own room, so `Limits.held_words` and a full table never keep an e
 On one core of the development machine, bench/main.stet takes about 24 ns an event with no probes, most of it the simulation. A count or a histogram brings that to about 40 ns, and a table of a million rows to about 90 ns. Each `attach` or `detach` takes longer the more probes and functions there are, and attaching 10,000 probes takes over 10 s in all. To watch that many functions, use one `on_any_entry()` or `on_any_return()` with `function()` as a key. Each gap in the events takes time for every thread in `Limits`, so don't sample by skipping events.
 
 ## How it's checked
-**The compiler enforces** that a probe can't change the machine, since an event only lends its registers and memory for reading. It also checks that observing an event never allocates or frees.
+**The compiler enforces** that a probe can't change the machine, since an event only lends its registers and memory for reading. It also checks that observing an event never allocates or frees, and that clearing a probe for a restart never allocates.
 
-**Proved,** for any order of attaching, detaching and observing, and any events that a simulator might give:
+**Proved,** for any order of attaching, restarting, detaching and observing, and any events that a simulator might give:
 
 | What | Where the claims are | Where the proof stops |
 |-|-|-|
 | A probe works out the filters, keys and value that you described, in order, and drops an event for the first of them that has no answer. Arithmetic is exact, and a read of memory gives its bytes just when they're all at good addresses. | `Probe`'s methods, `Tracer.attach`, `Plan.run`, words.stet | That `on_entry`, `plus`, `and_also` and the like build what their names say is only tested. |
 | Each event goes once into the ledger of each probe that's attached there and doesn't reject it, and into no other. It has one fate, and a drop goes under its own reason. A ledger always adds up. | `Tracer.observe`, `Ledger` | Events that the tracer wasn't shown are in no ledger. |
-| A table's `missed_events`, in a snapshot or from `detach`, is the sum of the gaps that were found while its probe was attached. A snapshot's own is the sum of them all. | `Tracer`'s methods | It goes by the events' `sequence`, so it only has gaps between two events that were seen. Printing it is only tested. |
+| A table's `missed_events`, in a snapshot or from `restart` or `detach`, is the sum of the gaps that were found since its probe was attached or last restarted. A snapshot's own is the sum of them all. | `Tracer`'s methods | It goes by the events' `sequence`, so it only has gaps between two events that were seen. Printing it is only tested. |
 | A return is paired with its own entry, or with none. A call that a probe needs is remembered if there's room, and is then paired unless events were missed. | `returns_are_paired`, `Tracer.observe` | It goes by the threads and depths in the events. That the machine reports those rightly is only tested. |
 | A held event is judged at its request's return, and never at that of an inner call, by all of the probe's conditions. It's counted only if they're all true, and then always, unless the table is full. If the request or the probe is cut off, it's reported. An event that leaves out any of its callers isn't held. A ledger's `held` is the number that the threads really have. | `Tracer`, `Tracer.observe`, `Tracer.detach`, `Thread.hold` | It goes by the events' depths and the `callers` that they give. That the machine reports them rightly is only tested. |
-| A snapshot has one row for each key that was counted. The row's count, its counts by core, and its histogram's least, greatest, sum and count in each bucket are those of that key's events on all cores. The rows add up to the ledger's `counted`, except in a probe that sets a variable, which has none. | `Tracer.snapshot`, engine/samples.stet | That the buckets have the scale that you asked for, the order of the rows, their titles and labels, percentiles and printing are only tested. |
-| A list, in a snapshot or from `detach`, has the slowest of the requests that qualified, each once, longest first, and equals in the order that they returned. None that's left out took longer than one that's in it, and with room to spare none is left out. Other tables' lists are empty. | `Tracer.observe`, `Tracer.snapshot`, `Tracer.detach`, `Ranking`, engine/listing.stet | A request is taken to be the outermost call that the tracer remembers. That an inner call of one that began unseen is never listed follows from none of its events being held, and is only tested on its own. |
+| A snapshot has one row for each key that was counted since the probe was attached or last restarted. The row's count, its counts by core, and its histogram's least, greatest, sum and count in each bucket are those of that key's events on all cores. The rows add up to the ledger's `counted`, except in a probe that sets a variable, which has none. | `Tracer.snapshot`, engine/samples.stet | That the buckets have the scale that you asked for, the order of the rows, their titles and labels, percentiles and printing are only tested. |
+| A list, in a snapshot or from `restart` or `detach`, has the slowest of the requests that qualified, each once, longest first, and equals in the order that they returned. None that's left out took longer than one that's in it, and with room to spare none is left out. Other tables' lists are empty. | `Tracer.observe`, `Tracer.snapshot`, `Tracer.detach`, `Ranking`, engine/listing.stet | A request is taken to be the outermost call that the tracer remembers. That an inner call of one that began unseen is never listed follows from none of its events being held, and is only tested on its own. |
 | A listed request shows the first of its own thread's events that can be shown, from its entry to its return, in order and with the keys and values that they had. Each of its other matching events is counted in `not_shown`. Nothing is left over from a request that was cut off. | `Tracer`, `Tracer.observe`, `Transcript`, engine/listing.stet | Its events' `labels`, and printing, are only tested. |
 | A probe's rows and ledger follow the same rules whether or not it, or any other probe, has a list. | `Tracer.observe`, engine/rules.stet | That's because the rules for rows and ledgers never mention a list. Comparing two tracers, with lists and without, is only tested. |
 | A variable is set and read on the event's own thread, with the probes in the order that they were attached. Probes share one just when they use the same name. No event reads a value from a variable that no attached probe sets. Detaching a variable's last setter unsets it in every thread, and detaching changes no other variable. | `Tracer`, `Tracer.observe`, `Tracer.detach`, `values_have_setters` | That attaching clears a new variable, and leaves the others alone, is only tested. |
+| `restart` returns the probe's rows, ledger, `missed_events` and list by the same rules as a snapshot. It leaves the probe with no rows, missed events or listed requests, and with only its held events in its ledger, so nothing that was counted before shows afterwards. It changes no variable, open call, held event or other probe, nor the probes' order or the bytes used. It fails just when no probe has the name, and then changes nothing. | `Tracer.restart` | That the table has a snapshot's titles, labels and order of rows is only tested. So is that a probe's intervals add up to one long run. |
 | The bytes that are charged never exceed the allowance. Detaching gives back just what attaching took. A refusal changes nothing, and `attach` only says `over_allowance` if the bytes that it names don't fit. | `Allowance`, `Tracer.attach`, `Tracer.detach` | That a refusal names the real charge is only tested. So is that the charges cover the memory really used, against the standard library's estimate. |
 | `attach` refuses a probe that has more than one histogram or variable to set, more than one list, or a list and no condition for keeping. It also refuses one whose conditions name different requests, or whose function isn't just one of the layout's. | `Tracer.attach` | That it accepts a good probe is only tested. |
 | Observing an event always ends, and no step of a probe's program runs twice. | `Tracer.observe`, `bytecode.run` | There's no proved limit on how long it takes. |
@@ -128,6 +161,6 @@ These are about calls that return. Only words.stet, which has the reads of memor
 
 `Tracer.observe` is proved to do just what engine/rules.stet says, so read that to see exactly what's meant. It's written in terms of meaning.stet (values), state.stet (a thread), books.stet (a probe's results) and listing.stet (its list), and history.stet says which entry is a return's own. None of those is compiled into your program.
 
-**Tested:** tests/model.tests runs random recursive programs on several threads while random probes come and go. Their parts are repeated and come in any order. It compares every row, ledger, list and refusal with those of a plain tracer, which reads the calls that described each probe, and the watched machine with an unwatched one. It also compares the tracers under an allowance that refuses some probes, and on a simulator that unwinds calls, leaves out callers, hides events and goes back in time. A probe that's attached late, misses events or isn't given all their callers is compared with one that sees them all. The machine itself is only tested.
+**Tested:** tests/model.tests runs random recursive programs on several threads while random probes come, restart and go. Their parts are repeated and come in any order. It compares every row, ledger, list and refusal with those of a plain tracer, which reads the calls that described each probe, and the watched machine with an unwatched one. It also compares the tracers under an allowance that refuses some probes, and on a simulator that unwinds calls, leaves out callers, hides events and goes back in time. A probe that's attached late, misses events or isn't given all their callers is compared with one that sees them all, and a tracer that restarts a probe with one that doesn't. The machine itself is only tested.
 
 **Checked at run time:** an event whose core or function isn't in the tracer's layout panics.
