@@ -142,22 +142,26 @@ On one core of the development machine, bench/main.stet takes about 24 ns an eve
 
 | What | Where the claims are | Where the proof stops |
 |-|-|-|
-| A probe works out the filters, keys and value that you described, in order, and drops an event for the first of them that has no answer. Arithmetic is exact, and a read of memory gives its bytes just when they're all at good addresses. | `Probe`'s methods, `Tracer.attach`, `Plan.run`, words.stet | That `on_entry`, `plus`, `and_also` and the like build what their names say is only tested. |
-| Each event goes once into the ledger of each probe that's attached there and doesn't reject it, and into no other. It has one fate, and a drop goes under its own reason. A ledger always adds up. | `Tracer.observe`, `Ledger` | Events that the tracer wasn't shown are in no ledger. |
-| A table's `missed_events`, in a snapshot or from `restart` or `detach`, is the sum of the gaps that were found since its probe was attached or last restarted. A snapshot's own is the sum of them all. | `Tracer`'s methods | It goes by the events' `sequence`, so it only has gaps between two events that were seen. Printing it is only tested. |
-| A return is paired with its own entry, or with none. A call that a probe needs is remembered if there's room, and is then paired unless events were missed. | `returns_are_paired`, `Tracer.observe` | It goes by the threads and depths in the events. That the machine reports those rightly is only tested. |
-| A held event is judged at its request's return, and never at that of an inner call, by all of the probe's conditions. It's counted only if they're all true, and then always, unless the table is full. If the request or the probe is cut off, it's reported. An event that leaves out any of its callers isn't held. A ledger's `held` is the number that the threads really have. | `Tracer`, `Tracer.observe`, `Tracer.detach`, `Thread.hold` | It goes by the events' depths and the `callers` that they give. That the machine reports them rightly is only tested. |
-| A snapshot has one row for each key that was counted since the probe was attached or last restarted. The row's count, its counts by core, and its histogram's least, greatest, sum and count in each bucket are those of that key's events on all cores. The rows add up to the ledger's `counted`, except in a probe that sets a variable, which has none. | `Tracer.snapshot`, engine/samples.stet | That the buckets have the scale that you asked for, the order of the rows, their titles and labels, percentiles and printing are only tested. |
-| A list, in a snapshot or from `restart` or `detach`, has the slowest of the requests that qualified, each once, longest first, and equals in the order that they returned. None that's left out took longer than one that's in it, and with room to spare none is left out. Other tables' lists are empty. | `Tracer.observe`, `Tracer.snapshot`, `Tracer.detach`, `Ranking`, engine/listing.stet | A request is taken to be the outermost call that the tracer remembers. That an inner call of one that began unseen is never listed follows from none of its events being held, and is only tested on its own. |
-| A listed request shows the first of its own thread's events that can be shown, from its entry to its return, in order and with the keys and values that they had. Each of its other matching events is counted in `not_shown`. Nothing is left over from a request that was cut off. | `Tracer`, `Tracer.observe`, `Transcript`, engine/listing.stet | Its events' `labels`, and printing, are only tested. |
-| A probe's rows and ledger follow the same rules whether or not it, or any other probe, has a list. | `Tracer.observe`, engine/rules.stet | That's because the rules for rows and ledgers never mention a list. Comparing two tracers, with lists and without, is only tested. |
-| A variable is set and read on the event's own thread, with the probes in the order that they were attached. Probes share one just when they use the same name. No event reads a value from a variable that no attached probe sets. Detaching a variable's last setter unsets it in every thread, and detaching changes no other variable. | `Tracer`, `Tracer.observe`, `Tracer.detach`, `values_have_setters` | That attaching clears a new variable, and leaves the others alone, is only tested. |
-| `restart` returns the probe's rows, ledger, `missed_events` and list by the same rules as a snapshot. It leaves the probe with no rows, missed events or listed requests, and with only its held events in its ledger, so nothing that was counted before shows afterwards. It changes no variable, open call, held event or other probe, nor the probes' order or the bytes used. It fails just when no probe has the name, and then changes nothing. | `Tracer.restart` | That the table has a snapshot's titles, labels and order of rows is only tested. So is that a probe's intervals add up to one long run. |
-| The bytes that are charged never exceed the allowance. Detaching gives back just what attaching took. A refusal changes nothing, and `attach` only says `over_allowance` if the bytes that it names don't fit. | `Allowance`, `Tracer.attach`, `Tracer.detach` | That a refusal names the real charge is only tested. So is that the charges cover the memory really used, against the standard library's estimate. |
-| `attach` refuses a probe that has more than one histogram or variable to set, more than one list, or a list and no condition for keeping. It also refuses one whose conditions name different requests, or whose function isn't just one of the layout's. | `Tracer.attach` | That it accepts a good probe is only tested. |
+| A probe works out the filters, keys and value that you described, in order, and drops the event at the first that can't be worked out. Arithmetic is exact. A read of memory gives the right bytes, or fails if any of them is at a bad address. | `Probe`'s methods, `Tracer.attach`, `Plan.run`, words.stet | That `on_entry`, `plus`, `and_also` and the like build what their names say is only tested. |
+| Each event goes once into the ledger of each probe that's attached there, unless that probe's filters reject it, and into no other. It has one fate, and a drop goes under its own reason. A ledger always adds up. | `Tracer.observe`, `Ledger` | Events that the tracer wasn't shown are in no ledger. One that's held at a restart is in the `matched` of both intervals. |
+| A table's `missed_events`, in a snapshot or from `restart` or `detach`, is the sum of the gaps that were found since its probe was attached or last restarted. A snapshot's own is the sum of them all. | `Tracer`'s methods | A gap is only found between two events that the tracer saw. |
+| A return is paired with its own entry, or with none. If an attached probe needs a call's entry, and `Limits` has room for it, it's remembered, and is then paired unless events were missed. | `returns_are_paired`, `Tracer.observe` | A call that was remembered for a probe keeps its room until it ends, even after that probe is detached. |
+| A held event is judged when its request returns, and never when an inner call does. It's counted if all of the probe's conditions are true and the table has room for its key, and not otherwise. If its request is cut off or its probe is detached, it's reported as dropped. An event that leaves out any of its callers isn't held. A ledger's `held` is the number of events that are really being held. | `Tracer`, `Tracer.observe`, `Tracer.detach`, `Thread.hold` | An event is only held if it fits in its thread's `Limits.held_words`, which all the probes share. If it doesn't, it's reported as dropped. |
+| A snapshot has one row for each key that was counted since the probe was attached or last restarted. The row's count, its counts by core, and its histogram's least, greatest, sum and count in each bucket are those of that key's events on all cores. The rows add up to the ledger's `counted`, except in a probe that sets a variable, which has none. | `Tracer.snapshot`, engine/samples.stet | That the buckets have the scale that you asked for is only tested. |
+| A list, in a snapshot or from `restart` or `detach`, has the slowest of the requests that qualified, each once, longest first, and equals in the order that they returned. None that's left out took longer than one that's in it, and with room to spare none is left out. Other tables' lists are empty. | `Tracer.observe`, `Tracer.snapshot`, `Tracer.detach`, `Ranking`, engine/listing.stet | A request that `Limits` left no room to remember doesn't qualify, however slow it was. If a recursive request began unseen, it's proved that none of its events is held, but only tested that none of its inner calls is listed as a request. |
+| A listed request shows the first of its own thread's events that can be shown, from its entry to its return, in order and with the keys and values that they had. Each of its other matching events is counted in `not_shown`. Nothing is left over from a request that was cut off. | `Tracer`, `Tracer.observe`, `Transcript`, engine/listing.stet | |
+| A probe's rows and ledger follow the same rules whether or not it, or any other probe, has a list. | `Tracer.observe`, engine/rules.stet | That a whole run gives the same rows and ledgers with lists and without is only tested. |
+| A variable is set and read on the event's own thread, with the probes in the order that they were attached. Probes share a variable if they use the same name, and not otherwise. No event reads a value from a variable that no attached probe sets. Detaching a variable's last setter unsets it in every thread, and detaching changes no other variable. | `Tracer`, `Tracer.observe`, `Tracer.detach`, `values_have_setters` | That attaching clears a new variable, and leaves the others alone, is only tested. |
+| `restart` returns the probe's rows, ledger, `missed_events` and list by the same rules as a snapshot. It leaves the probe with no rows, missed events or listed requests, and with only its held events in its ledger, so nothing that was counted before shows afterwards. It changes no variable, open call, held event or other probe, nor the probes' order or the bytes used. It only fails if it finds no probe with that name, and then it changes nothing. | `Tracer.restart` | That a probe's intervals add up to one long run is only tested. |
+| The bytes that are charged never exceed the allowance. Detaching gives back just what attaching took. A refusal changes nothing, and `attach` only says `over_allowance` if the bytes that it names don't fit. | `Allowance`, `Tracer.attach`, `Tracer.detach` | That a refusal names the real charge is only tested. So is that the charges cover the tracer's memory, as the standard library estimates it. The whole process can grow by more than the allowance: 6% more in one run with about 2,500 probes. |
+| `attach` refuses a probe that has more than one histogram or variable to set, more than one list, or a list and no condition for keeping. It also refuses one whose conditions name different requests, or that names a function that the layout doesn't have, or has twice. | `Tracer.attach` | That it accepts a good probe is only tested. |
 | Observing an event always ends, and no step of a probe's program runs twice. | `Tracer.observe`, `bytecode.run` | There's no proved limit on how long it takes. |
 
-These are about calls that return. Only words.stet, which has the reads of memory, is proved never to panic. That the rest doesn't is only tested.
+Several of those rules share these gaps:
+- **Names.** That `restart` and `detach` pick the probe that you named is only tested. The proofs say what they do with the probe that they pick. `Snapshot.table`, `Table.row` and the refusal of a repeated name are only tested too.
+- **What a table looks like.** The order of its rows, its titles, labels, means and percentiles, and all printing are only tested.
+- **The events.** The proofs go by each event's `sequence`, `time`, `thread`, `depth` and `callers`. That the machine reports those rightly is only tested.
+- **Panics.** The proofs say nothing of a call to this package that panics. Only words.stet, which has the arithmetic and the reads of memory, is proved never to panic. That the rest doesn't is only tested.
 
 `Tracer.observe` is proved to do just what engine/rules.stet says, so read that to see exactly what's meant. It's written in terms of meaning.stet (values), state.stet (a thread), books.stet (a probe's results) and listing.stet (its list), and history.stet says which entry is a return's own. None of those is compiled into your program.
 
