@@ -1,7 +1,7 @@
 # Notes
 
 ## Open questions
-- Should a restart's new ledger have the events that the probe is still holding? The ticket says that the ledger starts again from 0, and that the returned table is a snapshot's, which calls them held. Doing both would leave them with no fate, against rule 3. So they stay held, and the new ledger starts at `n matched = 0 counted + n held`, which is 0 if nothing is held. The other way to keep rule 3 is to report them as dropped, as `detach` does, but that would lose the calls of a stall that's going on at the restart.
+None.
 
 ## Rules that must always hold
 1. Watching my program never changes what it does, even if a probe reads a bad address.
