@@ -5,6 +5,7 @@ import probes/assembly { Function, link }
 import probes/machine { Machine }
 import probes/values { argument, elapsed, variable }
 import probes/words { Memory }
+import ./payments { heading, longest, times }
 import ./rig { Rig }
 
 // The payments begin at cycles 1, 305, 5,309 and 5,413.
@@ -31,22 +32,9 @@ fn serving(name: Str, probe: Probe, allowance: Size = 1 << 20) -> Rig {
   rig
 }
 
-fn Rig.run_to(edit self, time: Int) { @run(time - @machine.now) }
-
-fn times() -> Probe {
-  on_return("pay").by("merchant", argument(0)).histogram(elapsed())
-}
-
 fn slow() -> Probe {
   calls = on_any_return().by("merchant", argument(0)).histogram(elapsed())
   calls.keep_if_slower("pay", 200).list_slowest(2, 10)
-}
-
-fn heading(shown: Table) -> Text { shown.text().lines()[0] }
-
-// Each row's merchant and its longest time.
-fn longest(shown: Table) -> List<(Int, Int?)> {
-  shown.rows.map(row => (row.key[0], row.histogram?.max))
 }
 
 fn listed_merchants(shown: Table) -> List<Int> {

@@ -37,6 +37,8 @@ pub fn Rig.run(edit self, cycles: Int = 1_000_000) {
   @machine.run_until(@machine.now + cycles, event => tracer.observe(event))
 }
 
+pub fn Rig.run_to(edit self, time: Int) { @run(time - @machine.now) }
+
 // Starts a payment for each merchant and duration, and runs them all to their end.
 pub fn Rig.pay(edit self, payments: [(Int, Int)]) {
   for (merchant, cycles) in payments { @machine.spawn("pay", [merchant, cycles]) }
