@@ -20,6 +20,7 @@ None.
 14. Adding a list to a probe changes no row or ledger, its own or another probe's.
 15. Nothing that was counted before a restart shows in that probe's rows after it.
 16. A restart changes no variable, and no other probe's table.
+17. No call's time is ever negative, whatever events the tracer is shown.
 
 ## Other rules that a user would notice
 - A request is the outermost call of the function that the probe names, on one thread. A request that hops between threads isn't followed.

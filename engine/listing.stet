@@ -32,6 +32,10 @@ internal spec fn Listing.is_blank(self, threads: Int) -> Bool {
   @drafts.size == threads and @drafts.all(draft => draft is none) and @qualified.is_empty()
 }
 
+internal spec fn Listing.has_no_negative_time(self) -> Bool {
+  every request in @qualified { request.elapsed >= 0 }
+}
+
 internal spec fn story_from(entry: Event) -> Story {
   Story { thread: entry.thread, start: entry.time, depth: entry.depth, matched: 0, showable: [] }
 }

@@ -66,6 +66,9 @@ pub type Tracer {
   // What a list is writing down for a thread is about the request that the thread is in.
   claim all_have_current_drafts(@probes, @threads)
 
+  // No request has qualified for a list with a negative time.
+  claim every probe in @probes { probe.listing().has_no_negative_time() }
+
 spec fn all_have_current_drafts(probes: [Attached], threads: [Thread]) -> Bool {
   opaque
 
@@ -424,6 +427,14 @@ pub proof fn returns_are_paired(tracer: Tracer, event: Event, position: Int) {
   }
 
   rules.outside_is_in_order(state.entries, event.depth + 1)
+}
+
+// Whatever events came before, no probe is told of an entry that's later than this event.
+pub proof fn times_are_never_negative(tracer: Tracer, event: Event, position: Int) {
+  spec state = tracer.state_at(event, event.thread)
+  spec told = rules.state_at_turn(state, plans_of(tracer.probes), position, event).scene(event)
+
+  claim if told.entry is some(entry) { entry.time <= event.time }
 }
 
 // No probe's filter, key, value or condition for keeping finds a value in a variable that no

@@ -328,6 +328,7 @@ test "the tracers agree when calls are unwound, events are missed and the machin
       else => {}
     }
 
+    if rng.below(4) == 0 { simulator.rewind(rng.below(100)) }
     for _ in 0..=rng.below(30) {
       simulator.step(edit rng, event => {
         tracer.observe(event)

@@ -42,6 +42,7 @@ pub type Plain {
   threads: Map<Int, Thread>,
   pub readonly probes: Map<Text, PlainProbe>,
   last_sequence: Int? = none,
+  last_times: Map<Int, Time> = Map(),  // By thread, where there's one to compare with.
   pub readonly missed: Int = 0,
 }
 
@@ -90,6 +91,10 @@ pub fn Plain.observe(edit self, event: Event) {
     @forget_threads()
   }
 
+  if @last_times.get(event.thread) is some(last) and event.time < last { @forget_threads() }
+  if event.thread < @limits.threads { @last_times[event.thread] = event.time }
+  if event.kind is :thread_ended { @last_times.swap_remove(event.thread) }
+
   @last_sequence = event.sequence
   name = copy @functions[event.function]
   match event.kind {
@@ -130,6 +135,7 @@ fn Plain.set_stack_size(edit self, thread: Int, size: Int) {
 }
 
 fn Plain.forget_threads(edit self) {
+  @last_times.clear()
   named = @probes.values().flat_map(each => variables_of(each.probe))
   for thread in 0..@limits.threads {
     @set_stack_size(thread, 0)

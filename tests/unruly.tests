@@ -10,7 +10,11 @@ pub data Unruly {
   most_callers: Size,                       // An event gives no more of its callers than this.
   sequence: Size = 0,
   time: Size = 0,
+  leads: List<Size> = [0, 0, 0],  // How far each thread's own time is ahead of that.
 }
+
+// Time goes back, and the sequence runs on.
+pub fn Unruly.rewind(edit self, cycles: Size) { @time -= min(cycles, @time) }
 
 // Has one thread start, call, return or end, perhaps after unwinding some of its calls.
 pub fn Unruly.step(edit self, edit rng: Rng, observe: fn(Event)) {
@@ -20,7 +24,11 @@ pub fn Unruly.step(edit self, edit rng: Rng, observe: fn(Event)) {
 
   if open == 0 or rng.below(2) == 0 {
     @stacks[thread].push(rng.below(3))
-    if open == 0 { @announce(:thread_started, thread, edit rng, observe) }
+    if open == 0 {
+      @leads[thread] = rng.below(60)
+      @announce(:thread_started, thread, edit rng, observe)
+    }
+
     @announce(:entered, thread, edit rng, observe)
     return
   }
@@ -46,7 +54,7 @@ fn Unruly.announce(edit self, kind: Kind, thread: Size, edit rng: Rng, observe: 
   observe(Event {
     kind,
     sequence: @sequence,
-    time: @time,
+    time: @time + @leads[thread],
     core: rng.below(2),
     thread,
     function: @stacks[thread][depth],
