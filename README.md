@@ -77,6 +77,11 @@ Values come from `probes/values`: `argument(n)`, `return_value()`, `elapsed()`, 
 
 Events that the tracer wasn't shown are in no ledger, so a table may be short if its `missed_events` isn't 0, and it then prints a line that says so. A gap is found at the first event after it, and its whole size is added for every probe that's attached at that moment. So a table doesn't have a gap that's still going on. A snapshot's own `missed_events` runs from the tracer's start.
 
+## Putting a machine back
+The tracer takes the machine to have been put back to an earlier state if the events' sequence goes backwards, or if an event's time is earlier than that of the last event seen on its thread. Then on every thread, open calls are forgotten, held events are dropped and variables are lost. No event counts as missed. Equal times are fine. Times aren't compared across a thread's end, a gap or an earlier putting back, or on threads beyond `Limits.threads`.
+
+**Where the sequence and the time both run on, the tracer can't tell.** That can happen if a machine is put back, and runs unwatched to just the count of events where watching stopped. A return may then be paired with another call's entry, and get that call's arguments and a believable but wrong time. To stay clear of it, give the machine a new tracer when you put it back. To keep the old tracer, only put back a copy that was saved earlier in the run that it's now watching, and watch from the first event after that.
+
 ## Reporting interval by interval
 `tracer.restart(name)` returns a probe's table as a snapshot would give it, and starts its rows, ledger, `missed_events` and list again from nothing. Its next table covers the time since then. It fails with `unknown_probe` if no probe has that name. To report every 4,000 cycles, replace the last two lines of `main` above with:
 ```stet
@@ -145,7 +150,8 @@ On one core of the development machine, bench/main.stet takes about 24 ns an eve
 | A probe works out the filters, keys and value that you described, in order, and drops the event at the first that can't be worked out. Arithmetic is exact. A read of memory gives the right bytes, or fails if any of them is at a bad address. | `Probe`'s methods, `Tracer.attach`, `Plan.run`, words.stet | That `on_entry`, `plus`, `and_also` and the like build what their names say is only tested. |
 | Each event goes once into the ledger of each probe that's attached there, unless that probe's filters reject it, and into no other. It has one fate, and a drop goes under its own reason. A ledger always adds up. | `Tracer.observe`, `Ledger` | Events that the tracer wasn't shown are in no ledger. One that's held at a restart is in the `matched` of both intervals. |
 | A table's `missed_events`, in a snapshot or from `restart` or `detach`, is the sum of the gaps that were found since its probe was attached or last restarted. A snapshot's own is the sum of them all. | `Tracer`'s methods | A gap is only found between two events that the tracer saw. |
-| A return is paired with its own entry, or with none. If an attached probe needs a call's entry, and `Limits` has room for it, it's remembered, and is then paired unless events were missed. | `returns_are_paired`, `Tracer.observe` | A call that was remembered for a probe keeps its room until it ends, even after that probe is detached. |
+| A return is paired with its own entry, or with none. If an attached probe needs a call's entry, and `Limits` has room for it, it's remembered, and is then paired unless events were missed or the machine was put back. | `returns_are_paired`, `Tracer.observe` | A call that was remembered for a probe keeps its room until it ends, even after that probe is detached. A return's own entry is judged from the events that were seen, so this doesn't cover a putting back that they don't show. |
+| No call's time is negative, whether a probe reads it or a list shows it. If the sequence or a thread's time runs backwards, every thread's calls, held events and variables are given up, and no event counts as missed. | `times_are_never_negative`, `Tracer`, `Tracer.observe` | |
 | A held event is judged when its request returns, and never when an inner call does. It's counted if all of the probe's conditions are true and the table has room for its key, and not otherwise. If its request is cut off or its probe is detached, it's reported as dropped. An event that leaves out any of its callers isn't held. A ledger's `held` is the number of events that are really being held. | `Tracer`, `Tracer.observe`, `Tracer.detach`, `Thread.hold` | An event is only held if it fits in its thread's `Limits.held_words`, which all the probes share. If it doesn't, it's reported as dropped. |
 | A snapshot has one row for each key that was counted since the probe was attached or last restarted. The row's count, its counts by core, and its histogram's least, greatest, sum and count in each bucket are those of that key's events on all cores. The rows add up to the ledger's `counted`, except in a probe that sets a variable, which has none. | `Tracer.snapshot`, engine/samples.stet | That the buckets have the scale that you asked for is only tested. |
 | A list, in a snapshot or from `restart` or `detach`, has the slowest of the requests that qualified, each once, longest first, and equals in the order that they returned. None that's left out took longer than one that's in it, and with room to spare none is left out. Other tables' lists are empty. | `Tracer.observe`, `Tracer.snapshot`, `Tracer.detach`, `Ranking`, engine/listing.stet | A request that `Limits` left no room to remember doesn't qualify, however slow it was. If a recursive request began unseen, it's proved that none of its events is held, but only tested that none of its inner calls is listed as a request. |

@@ -32,6 +32,13 @@ internal spec fn open_entry(history: [Seen], thread: Int, depth: Int) -> Entry? 
   open_entry(history[..history.size - 1], thread, depth)
 }
 
+// The time of a thread's latest event, or 0 if it has had none or that was its end.
+internal spec fn last_time_on(history: [Seen], thread: Int) -> Int {
+  last = history.last() else return 0
+  if last.thread != thread { return last_time_on(history[..history.size - 1], thread) }
+  if last.kind is :thread_ended { 0 } else { last.call.time }
+}
+
 // The calls that are outside this depth.
 internal spec fn outside(entries: [Entry], depth: Int) -> [Entry] {
   entries.filter(entry => entry.depth < depth)

@@ -61,6 +61,9 @@ internal type Thread {
 
   internal readonly variables: List<Setting>,
   internal readonly held: Held,
+
+  // The time of its last event. It's 0, which no time is before, if there's none to compare with.
+  internal readonly last_time: Time = 0,
 }
   claim @open <= @calls.size
   claim @has_room or @variables.is_empty()
@@ -308,6 +311,13 @@ internal fn Thread.remove_probe(edit self, removed: Size, stale: Size?) {
   @held.renumber(removed)
   for edit call in @calls[..@open] { call.held_from = 0 }
   if stale is some(variable) { @set_variable(variable, :unset) }
+}
+
+internal inline fn Thread.set_last_time(edit self, time: Time) {
+  claim @state() == (old self).state()
+  claim every requests: List<Size?> { @waits_for(requests) == (old self).waits_for(requests) }
+
+  @last_time = time
 }
 
 // Returns none if this thread has no room for variables.

@@ -7,7 +7,7 @@ import ./attached {
 import ./bytecode { Slots, max_steps }
 import ./dispatch
 import ./heap { block_bytes, text_bytes }
-import ./history { Seen, open_entry, outside, remembered_after, seen_of }
+import ./history { Seen, last_time_on, open_entry, outside, remembered_after, seen_of }
 import ./holding
 import ./listing { Listing }
 import ./plan { Plan, plan_for }
@@ -58,9 +58,17 @@ pub type Tracer {
   claim every thread in @threads { thread.waits_for(requests_of(@probes)) }
 
   // Each call that's remembered is still open, and has its own entry.
-  claim @threads.size > 0 and @threads[@threads.size - 1].room_for_calls() == 0
+  claim @threads.size == @limits.threads + 1 and @threads[@threads.size - 1].room_for_calls() == 0
   claim every number, thread in @threads {
     every entry in thread.entries() { open_entry(@history, number, entry.depth) == entry }
+  }
+
+  // Each thread within the limit has the time of its last event, and no call began after that.
+  claim every number in 0..@limits.threads {
+    @threads[number].last_time == last_time_on(@history, number)
+  }
+  claim every number, thread in @threads {
+    every entry in thread.entries() { entry.time <= last_time_on(@history, number) }
   }
 
   // What a list is writing down for a thread is about the request that the thread is in.
@@ -302,8 +310,10 @@ spec fn Tracer.has_seen_the_same_as(self, before: Tracer) -> Bool {
 // What this probe's table would give as its missed events.
 spec fn Tracer.missed_by(self, probe: Attached) -> Int { @missed_events - probe.missed_before }
 
+// Whether this event shows that some were skipped, or that the machine was put back.
 spec fn Tracer.is_gap_before(self, event: Event) -> Bool {
-  @next_sequence is some(expected) and event.sequence != expected
+  (@next_sequence is some(expected) and event.sequence != expected)
+    or (event.thread < @limits.threads and event.time < last_time_on(@history, event.thread))
 }
 
 // What's known of a thread as this event arrives, which after a gap is nothing.
@@ -314,7 +324,8 @@ spec fn Tracer.state_at(self, event: Event, number: Int) -> State {
 
 // Fires the probes that are attached where this event happened. Show the tracer each of the
 // machine's events in turn. If some are skipped, it says so, and forgets what it knew of each
-// thread.
+// thread. It also forgets that if the sequence or a thread's time runs backwards, since the machine
+// must have been put back.
 pub fn Tracer.observe(edit self, event: Event) {
   require event.core < @layout.cores, event.function < @layout.functions.size
   spec plans = plans_of(old @probes)
@@ -386,6 +397,8 @@ pub fn Tracer.observe(edit self, event: Event) {
 
   if @next_sequence is some(expected) and event.sequence != expected {
     @recover_from_gap(event.sequence - expected)
+  } else if event.thread < @limits.threads and event.time < @threads[event.thread].last_time {
+    @recover_from_gap(0)
   }
 
   proof nothing_else_differs(@probes, old @probes)
@@ -455,6 +468,8 @@ inline fn Tracer.handle(edit self, event: Event) {
   spec plans = plans_of(old @probes)
   spec state = (old @threads)[own].state()
 
+  proved require event.thread >= @limits.threads
+    or last_time_on(@history, event.thread) <= event.time
   claim are_same_probes(@probes, old @probes) and @history == old @history + [seen_of(event)]
   claim identical(@threads, (old @threads).with_item_at(own, @threads[own]))
   claim @threads[own].state() == rules.state_after(state, plans, event)
@@ -469,6 +484,7 @@ inline fn Tracer.handle(edit self, event: Event) {
 
   thread = min(event.thread, @threads.size - 1)
   dispatch.handle(event, @sites[event.function], edit @threads[thread], edit @probes, edit @slots)
+  @threads[thread].set_last_time(if event.kind is :thread_ended { 0 } else { event.time })
   @history = proof_only(@history + [seen_of(event)])
 
   proof nothing_else_differs(@probes, old @probes)
@@ -493,10 +509,18 @@ inline fn Tracer.handle(edit self, event: Event) {
       event,
     )
   }
+
+  prove every position in 0..@probes.size {
+    @probes[position].listing().has_no_negative_time()
+  } by {
+    before = (old @probes)[position].listing()
+    prove has_current_drafts(before, plans[position].request, old @threads)
+    rules.listed_times_are_not_negative(before, position, state, plans, event)
+  }
 }
 
 // Any call may have ended in the gap, and another just like it begun, and any variable may have
-// been due to change. A negative gap means that the machine was put back to an earlier state.
+// been due to change. A gap of 0 or less means that the machine was put back to an earlier state.
 fn Tracer.recover_from_gap(edit self, gap: Int) {
   claim are_same_probes(@probes, old @probes) and @history.is_empty()
   claim have_same_lists(@probes, old @probes)
@@ -516,6 +540,7 @@ fn Tracer.recover_from_gap(edit self, gap: Int) {
     invariant have_same_lists(@probes, old @probes)
     invariant every number in 0..done {
       @threads[number].state() == (old @threads)[number].state().forgotten()
+        and @threads[number].last_time == 0
     }
 
     invariant every number in done..@threads.size {
@@ -532,6 +557,7 @@ fn Tracer.recover_from_gap(edit self, gap: Int) {
     holding.unwind(edit @threads[done], edit @probes, 0)
     prove @threads[done].entries().is_empty()
     @threads[done].set_all_variables(:lost)
+    @threads[done].set_last_time(0)
   }
 
   proof nothing_else_differs(@probes, old @probes)

@@ -186,3 +186,26 @@ internal proof fn drafts_stay_current(
       }
   }
 }
+
+// A request only qualifies at its own return, and its time runs from its own entry.
+internal proof fn listed_times_are_not_negative(
+  listing: Listing,
+  position: Int,
+  state: State,
+  plans: [Plan],
+  event: Event,
+) {
+  require 0 <= position < plans.size, listing.has_no_negative_time()
+  require listing.is_current(event.thread, state.entries, plans[position].request)
+  require every entry in state.entries { entry.time <= event.time }
+  require every later in 0..state.entries.size {
+    every at in 0..later { state.entries[at].depth < state.entries[later].depth }
+  }
+
+  claim listing_after(listing, position, state, plans, event).has_no_negative_time()
+
+  open = outside(state.entries, event.depth + 1)
+  outside_is_in_order(state.entries, event.depth + 1)
+  prove outermost_call(open, event.function) is none
+    or outermost_call(open, event.function) == outermost_call(state.entries, event.function)
+}
