@@ -1,6 +1,6 @@
 // README.md's payments and probes, with a few more functions around them.
 
-import probes { Limits, Probe, Table, Tracer, on_entry, on_return }
+import probes { Limits, Probe, Reason, Table, Tracer, on_entry, on_return }
 import probes/assembly { Function, link }
 import probes/machine { Machine }
 import probes/values { argument, elapsed }
@@ -36,4 +36,9 @@ pub fn heading(shown: Table) -> Text { shown.text().lines()[0] }
 // Each row's merchant and its longest time.
 pub fn longest(shown: Table) -> List<(Int, Int?)> {
   shown.rows.map(row => (row.key[0], row.histogram?.max))
+}
+
+// The reason for each event that was dropped, in the order that reasons are printed.
+pub fn drops(shown: Table) -> List<Reason> {
+  Reason.all.flat_map(reason => List.filled(shown.ledger.dropped_for(reason), reason))
 }
