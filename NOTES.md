@@ -21,6 +21,7 @@ None.
 15. Nothing that was counted before a restart shows in that probe's rows after it.
 16. A restart changes no variable, and no other probe's table.
 17. No call's time is ever negative, whatever events the tracer is shown.
+18. Only calls that an attached probe needs take room in `Limits.open_calls`.
 
 ## Other rules that a user would notice
 - A request is the outermost call of the function that the probe names, on one thread. A request that hops between threads isn't followed.

@@ -53,8 +53,13 @@ internal spec fn state_at_turn(state: State, plans: [Plan], position: Int, event
 internal spec fn state_before_probes(state: State, plans: [Plan], event: Event) -> State {
   if event.kind is :thread_started { return state.with_all_variables(:unset) }
   unwound = state.leaving(still_open(state.entries, event), requests_in(plans))
-  is_followed = event.kind is :entered and plans.any(plan => plan.follows(event.function))
+  is_followed = event.kind is :entered and is_needed(event.function, plans)
   if is_followed { unwound.entering(event) } else { unwound }
+}
+
+// Whether any of the probes needs the calls of this function to be remembered.
+internal spec fn is_needed(function: Int, plans: [Plan]) -> Bool {
+  plans.any(plan => plan.follows(function))
 }
 
 internal spec fn still_open(entries: [Entry], event: Event) -> [Entry] {

@@ -63,6 +63,9 @@ pub type Tracer {
     every entry in thread.entries() { open_entry(@history, number, entry.depth) == entry }
   }
 
+  // Only calls that an attached probe needs take room.
+  claim all_calls_are_needed(@threads, plans_of(@probes))
+
   // Each thread within the limit has the time of its last event, and no call began after that.
   claim every number in 0..@limits.threads {
     @threads[number].last_time == last_time_on(@history, number)
@@ -89,6 +92,12 @@ spec fn has_current_drafts(listing: Listing, request: Size?, threads: [Thread]) 
   opaque
 
   every number, thread in threads { listing.is_current(number, thread.entries(), request) }
+}
+
+spec fn all_calls_are_needed(threads: [Thread], plans: [Plan]) -> Bool {
+  every thread in threads {
+    every entry in thread.entries() { rules.is_needed(entry.function, plans) }
+  }
 }
 
 spec fn variables_of(plans: [Plan]) -> [Variable] { plans.flat_map(plan => plan.variables) }
@@ -391,7 +400,7 @@ pub fn Tracer.observe(edit self, event: Event) {
   claim @threads[min(event.thread, @threads.size - 1)].entries() == remembered_after(
     state.entries,
     event,
-    plans.any(plan => plan.follows(event.function)),
+    rules.is_needed(event.function, plans),
     state.room_for_calls,
   )
 

@@ -65,6 +65,7 @@ pub fn Plain.detach(edit self, name: Str) -> PlainProbe {
     for edit call in thread.stack {
       call.waiting.retain(event => event.probe != name)
       call.matches.swap_remove(name)
+      if not @probes.any((_, each) => follows(each.probe, call.name)) { call.is_remembered = false }
     }
   }
 

@@ -4,9 +4,9 @@ part of rules
 
 internal proof fn calls_are_remembered(state: State, plans: [Plan], event: Event) {
   spec after = state_after(state, plans, event)
-  spec is_needed = plans.any(plan => plan.follows(event.function))
+  spec is_followed = is_needed(event.function, plans)
 
-  claim after.entries == remembered_after(state.entries, event, is_needed, state.room_for_calls)
+  claim after.entries == remembered_after(state.entries, event, is_followed, state.room_for_calls)
   claim after.room_for_calls == state.room_for_calls
 
   outside_twice(state.entries, event.depth)
