@@ -66,6 +66,8 @@ Some calls can be repeated:
 
 When the last attached probe that sets a variable is detached, the variable becomes unset in every thread, even where it was lost. `variable` then drops the event, and `variable_or` gives its initial value. Events that are already held keep their keys and values. To swap a setter without a break, attach the new one first.
 
+A probe needs the open calls of its request, and of any function at whose return it reads `elapsed()` or an `argument`. Only calls that an attached probe needs take room in `Limits.open_calls`, so detaching forgets the others. A call that a remaining probe needs keeps its entry, its held events and its chance of being listed. One that had found no room stays untimed, and once there's room it counts as one whose entry wasn't seen. To swap a timer without a break, attach the new one first.
+
 Values come from `probes/values`: `argument(n)`, `return_value()`, `elapsed()`, `register(n)`, `load(address)`, `variable(name)`, `variable_or(name, initial)`, `function()`, `thread()`, `core()`, `depth()`, `time()`, `number(n)` and `choose(condition, a, b)`. They combine as in `load(argument(0).plus(8)).above(500).and_also(elapsed().at_least(90))`. A probe's program may have 256 steps, which is about one for each of those calls, and four for `and_also` or `or_else`. Its conditions for keeping have another 256 between them.
 
 ## Reading the results
@@ -150,7 +152,8 @@ On one core of the development machine, bench/main.stet takes about 24 ns an eve
 | A probe works out the filters, keys and value that you described, in order, and drops the event at the first that can't be worked out. Arithmetic is exact. A read of memory gives the right bytes, or fails if any of them is at a bad address. | `Probe`'s methods, `Tracer.attach`, `Plan.run`, words.stet | That `on_entry`, `plus`, `and_also` and the like build what their names say is only tested. |
 | Each event goes once into the ledger of each probe that's attached there, unless that probe's filters reject it, and into no other. It has one fate, and a drop goes under its own reason. A ledger always adds up. | `Tracer.observe`, `Ledger` | Events that the tracer wasn't shown are in no ledger. One that's held at a restart is in the `matched` of both intervals. |
 | A table's `missed_events`, in a snapshot or from `restart` or `detach`, is the sum of the gaps that were found since its probe was attached or last restarted. A snapshot's own is the sum of them all. | `Tracer`'s methods | A gap is only found between two events that the tracer saw. |
-| A return is paired with its own entry, or with none. If an attached probe needs a call's entry, and `Limits` has room for it, it's remembered, and is then paired unless events were missed or the machine was put back. | `returns_are_paired`, `Tracer.observe` | A call that was remembered for a probe keeps its room until it ends, even after that probe is detached. A return's own entry is judged from the events that were seen, so this doesn't cover a putting back that they don't show. |
+| A return is paired with its own entry, or with none. If an attached probe needs a call's entry, and `Limits` has room for it, it's remembered, and is then paired unless events were missed, the machine was put back or the last probe that needed it was detached. | `returns_are_paired`, `Tracer.observe` | A return's own entry is judged from the events that were seen, so this doesn't cover a putting back that they don't show. |
+| Only calls that an attached probe needs take room in `Limits.open_calls`. Detaching forgets the rest, and leaves the other probes their calls, held events and lists. | `Tracer`, `Tracer.detach` | Need goes by a call's function, so the inner calls of a recursive request take room too, as do calls whose returns a filter will reject. |
 | No call's time is negative, whether a probe reads it or a list shows it. If the sequence or a thread's time runs backwards, every thread's calls, held events and variables are given up, and no event counts as missed. | `times_are_never_negative`, `Tracer`, `Tracer.observe` | |
 | A held event is judged when its request returns, and never when an inner call does. It's counted if all of the probe's conditions are true and the table has room for its key, and not otherwise. If its request is cut off or its probe is detached, it's reported as dropped. An event that leaves out any of its callers isn't held. A ledger's `held` is the number of events that are really being held. | `Tracer`, `Tracer.observe`, `Tracer.detach`, `Thread.hold` | An event is only held if it fits in its thread's `Limits.held_words`, which all the probes share. If it doesn't, it's reported as dropped. |
 | A snapshot has one row for each key that was counted since the probe was attached or last restarted. The row's count, its counts by core, and its histogram's least, greatest, sum and count in each bucket are those of that key's events on all cores. The rows add up to the ledger's `counted`, except in a probe that sets a variable, which has none. | `Tracer.snapshot`, engine/samples.stet | That the buckets have the scale that you asked for is only tested. |

@@ -73,6 +73,7 @@ internal fn Attached.new(
   threads: Size,
 ) -> Attached {
   claim identical(result.plan, plan) and result.charge == charge
+  claim result.books().are_blank() and result.missed_before == missed_before
   claim result.listing().is_blank(if plan.list_size is none { 0 } else { threads })
 
   list = plan.list_size.map(size => Slowest(size, plan.shape.result_count(), threads))

@@ -157,6 +157,24 @@ internal spec fn stale_variable(plan: Plan, others: [Plan]) -> Size? {
   if plan.sets is some(number) and has_setter(number, others) { none } else { plan.sets }
 }
 
+// Detaching a probe lets go of its held events, its stale variable and the calls that none of the
+// others needs.
+internal spec fn state_after_detaching(
+  state: State,
+  position: Size,
+  stale: Size?,
+  others: [Plan],
+) -> State {
+  State {
+    ..state.without_probe(position).with_unset(stale),
+    entries: needed_calls(state.entries, others),
+  }
+}
+
+internal spec fn needed_calls(entries: [Entry], plans: [Plan]) -> [Entry] {
+  entries.filter(entry => is_needed(entry.function, plans))
+}
+
 // A return judges the events that were held for it, by all of their probe's conditions.
 internal spec fn books_after_return(
   books: Books,

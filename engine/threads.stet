@@ -313,6 +313,51 @@ internal fn Thread.remove_probe(edit self, removed: Size, stale: Size?) {
   if stale is some(variable) { @set_variable(variable, :unset) }
 }
 
+// Forgets the open calls whose functions don't pass the test, which frees their room.
+internal inline fn Thread.retain_calls(edit self, is_needed: fn(Int) -> Bool) {
+  spec before = (old self).state()
+
+  claim @state()
+    == State { ..before, entries: before.entries.filter(entry => is_needed(entry.function)) }
+  claim every requests: List<Size?> {
+    if (old self).waits_for(requests)
+        and (every entry in before.entries {
+          is_needed(entry.function) or every request in requests { request != entry.function }
+        }) {
+      @waits_for(requests)
+    }
+  }
+
+  spec all = @open_calls()
+  spec var sources: List<Int> = []  // Where each call that's kept came from.
+  var kept = 0
+  for at in 0..@open {
+    invariant kept == sources.size and kept <= at and @calls.size == old @calls.size
+    invariant every later in at..@open { @calls[later] == all[later] }
+    invariant every to, from in sources {
+      0 <= from < at and @calls[to] == all[from] and is_needed(all[from].function)
+    }
+
+    invariant every inner in 0..kept {
+      every outer in 0..inner { sources[outer] < sources[inner] }
+    }
+
+    invariant every from in 0..at {
+      if is_needed(all[from].function) { sources.has(from) }
+    }
+
+    invariant @calls[..kept].map(call => call.entry())
+      == before.entries[..at].filter(entry => is_needed(entry.function))
+
+    if not is_needed(@calls[at].function) { continue }
+    @calls[kept] = @calls[at]
+    spec sources = sources + [at]
+    kept += 1
+  }
+
+  @open = kept
+}
+
 internal inline fn Thread.set_last_time(edit self, time: Time) {
   claim @state() == (old self).state()
   claim every requests: List<Size?> { @waits_for(requests) == (old self).waits_for(requests) }

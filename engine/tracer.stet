@@ -60,7 +60,9 @@ pub type Tracer {
   // Each call that's remembered is still open, and has its own entry.
   claim @threads.size == @limits.threads + 1 and @threads[@threads.size - 1].room_for_calls() == 0
   claim every number, thread in @threads {
-    every entry in thread.entries() { open_entry(@history, number, entry.depth) == entry }
+    every entry in thread.entries() {
+      entry.function < @sites.size and open_entry(@history, number, entry.depth) == entry
+    }
   }
 
   // Only calls that an attached probe needs take room.
@@ -197,7 +199,7 @@ pub fn Tracer.attach(edit self, name: Str, probe: Probe) fails Refusal {
 
 // Removes a probe, gives its memory back, and returns its final results. Events that it was
 // still holding are reported as dropped. If it's the last probe that sets a variable, that becomes
-// unset in every thread.
+// unset in every thread. Open calls that no other probe needs are forgotten.
 pub fn Tracer.detach(edit self, name: Str) -> ignorable Table fails Refusal {
   spec found = (old self).position_of(name)
 
@@ -218,7 +220,8 @@ pub fn Tracer.detach(edit self, name: Str) -> ignorable Table fails Refusal {
       and identical(@probes, (old @probes).without(at))
       and @threads.size == old @threads.size
       and every number, thread in old @threads {
-        @threads[number].state() == thread.state().without_probe(at).with_unset(stale)
+        @threads[number].state()
+          == rules.state_after_detaching(thread.state(), at, stale, plans_of(@probes))
       }
   }
 
@@ -226,6 +229,7 @@ pub fn Tracer.detach(edit self, name: Str) -> ignorable Table fails Refusal {
 
   position = @position_of(name) else fail :unknown_probe(name)
   var probe = @probes.remove(position)
+  rewire(edit @sites, edit @probes)
   prove every variable in variables_of(plans_of(@probes)) {
     variables_of(plans_of(old @probes)).has(variable)
   }
@@ -234,12 +238,23 @@ pub fn Tracer.detach(edit self, name: Str) -> ignorable Table fails Refusal {
   stale = variable_set_only_by(probe.plan, @probes)
   for done, edit thread in @threads {
     invariant every number in 0..done {
-      @threads[number].state()
-          == (old @threads)[number].state().without_probe(position).with_unset(stale)
-        and @threads[number].waits_for(requests_of(@probes))
+      @threads[number].state() == rules.state_after_detaching(
+        (old @threads)[number].state(),
+        position,
+        stale,
+        plans_of(@probes),
+      ) and @threads[number].waits_for(requests_of(@probes))
     }
 
     thread.remove_probe(position, stale)
+    spec entries = thread.entries()
+    prove every entry in entries {
+      @sites[entry.function].is_followed == rules.is_needed(entry.function, plans_of(@probes))
+    }
+
+    thread.retain_calls(function => @sites[function].is_followed)
+    prove thread.entries() == rules.needed_calls(entries, plans_of(@probes))
+    prove thread.waits_for(requests_of(@probes))
   }
 
   prove every other in 0..@probes.size {
@@ -253,7 +268,6 @@ pub fn Tracer.detach(edit self, name: Str) -> ignorable Table fails Refusal {
   prove probe.ledger.held == held_by(old @threads, position)
   probe.abandon_all()
   @allowance.release(probe.charge)
-  rewire(edit @sites, edit @probes)
   probe.table(@layout, @missed_events)
 }
 
@@ -306,6 +320,9 @@ fn Tracer.position_of(self, name: Str) -> Size? {
 }
 
 fn rewire(edit sites: List<Site>, edit probes: List<Attached>) {
+  claim identical(probes, old probes) and sites.size == old sites.size
+  claim every function, site in sites { site.is_for(function, plans_of(probes)) }
+
   probes.shrink_to_fit()
   sites = make_sites(sites.size, probes)
 }

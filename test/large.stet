@@ -97,6 +97,21 @@ fn setter_of_many_threads() {
   verify(tracer.detach("ends").row([0])?.count == 100_000, "every thread's variable")
 }
 
+// Every thread's only room is taken by its call of `repeat`, until the first timer is detached.
+fn timer_of_many_threads() {
+  var simulated = Machine(link(functions), Memory(0), Options { cores: 4, time_slice: 10 })
+  limits = Limits { threads: 100_000, open_calls: 1, variables: 0, held_words: 0 }
+  var tracer = Tracer(simulated.layout(), 64 << 20, limits)
+  tracer.attach("outer", on_return("repeat").histogram(elapsed()))
+  for _ in 0..100_000 { simulated.spawn("repeat", [20]) }
+  simulated.run_until(400_000, event => tracer.observe(event))
+  verify(tracer.detach("outer").ledger.matched == 0, "that no thread has ended")
+
+  tracer.attach("inner", on_return("leaf").by("n", argument(0)))
+  simulated.run_until(1 << 40, event => tracer.observe(event))
+  verify(tracer.detach("inner").row([0])?.count == 100_000, "every thread's last call")
+}
+
 fn many_gaps_and_probes() {
   var simulated = Machine(link(functions), Memory(0))
   var tracer = Tracer(simulated.layout(), 64 << 20)
@@ -203,6 +218,7 @@ fn main() {
   deepest_recursion()
   many_threads()
   setter_of_many_threads()
+  timer_of_many_threads()
   many_gaps_and_probes()
   long_list()
   long_request()

@@ -209,3 +209,12 @@ internal proof fn listed_times_are_not_negative(
   prove outermost_call(open, event.function) is none
     or outermost_call(open, event.function) == outermost_call(state.entries, event.function)
 }
+
+internal proof fn needed_calls_stay(entries: [Entry], function: Int, plans: [Plan]) {
+  require is_needed(function, plans)
+  claim outermost_call(needed_calls(entries, plans), function) == outermost_call(entries, function)
+
+  if entries.size > 0 {
+    needed_calls_stay(entries[..entries.size - 1], function, plans)
+  }
+}

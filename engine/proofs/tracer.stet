@@ -99,11 +99,25 @@ proof fn drafts_outlast_detaching(
 ) {
   require removed < probes.size, all_have_current_drafts(probes, before)
   require threads.size == before.size
-  require every number, thread in threads { thread.entries() == before[number].entries() }
+  require every number, thread in threads {
+    thread.entries()
+      == rules.needed_calls(before[number].entries(), plans_of(probes.without(removed)))
+  }
+
   claim all_have_current_drafts(probes.without(removed), threads)
 
-  prove every probe in probes {
+  others = probes.without(removed)
+  prove every probe in others {
     has_current_drafts(probe.listing(), probe.plan.request, threads)
+  } by {
+    prove has_current_drafts(probe.listing(), probe.plan.request, before)
+    prove every number, thread in threads {
+      probe.listing().is_current(number, thread.entries(), probe.plan.request)
+    } by {
+      if probe.plan.request is some(request) {
+        rules.needed_calls_stay(before[number].entries(), request, plans_of(others))
+      }
+    }
   }
 }
 
