@@ -3,7 +3,7 @@
 import probes { Table, Tracer, on_entry }
 import probes/assembly { Function, link }
 import probes/machine { Machine }
-import probes/values { argument }
+import probes/values { argument, depth }
 import probes/words { Memory }
 
 const merchants = 300_000
@@ -27,16 +27,16 @@ fn pay(edit simulated: Machine, edit tracer: Tracer, first: Int, last: Int) {
   }
 }
 
-// How many of the later table's keys have a row in the earlier one, and the sum of those counts.
-fn look_up_each(later: Table, earlier: Table) -> (Int, Int) {
+// How many of one table's keys have a row in another, and the sum of those counts.
+fn look_up_each(wanted: Table, searched: Table) -> (Int, Int) {
   start = Clock.monotonic()
   var found = 0, total = 0
-  for row in later.rows {
+  for row in wanted.rows {
     verify(Clock.monotonic() - start < time_limit, "the time that the lookups took")
-    before = earlier.row(row.key) else continue
-    verify(before.key == row.key, "the key of the row that was found")
+    other = searched.row(row.key) else continue
+    verify(other.key == row.key, "the key of the row that was found")
     found += 1
-    total += before.count
+    total += other.count
   }
 
   (found, total)
@@ -56,4 +56,25 @@ fn two_snapshots() {
   verify(absent.all(key => earlier.row(key) is none), "the keys that have no row")
 }
 
-fn main() { two_snapshots() }
+// The keys have two parts, the counts run from 1 to 1,001, and half of each table's keys aren't in
+// the other.
+fn two_intervals() {
+  var simulated = new_machine()
+  var tracer = Tracer(simulated.layout(), 64 << 20)
+  probe = on_entry("pay").by("depth", depth()).by("account", argument(0).times(-4096))
+  tracer.attach("paid", probe.room_for(merchants))
+  pay(edit simulated, edit tracer, 1, merchants)
+  for last in 1..=1000 { pay(edit simulated, edit tracer, 1, last) }
+  earlier = tracer.restart("paid")
+  half = merchants / 2
+  pay(edit simulated, edit tracer, half + 1, half + merchants)
+  later = tracer.detach("paid")
+
+  verify(look_up_each(later, earlier) == (half, half), "the rows of a table from restart")
+  verify(look_up_each(earlier, later) == (half, half), "the rows of a table from detach")
+}
+
+fn main() {
+  two_snapshots()
+  two_intervals()
+}

@@ -1,0 +1,65 @@
+// Table.row finds the first row with a key, as a search from the top would.
+
+import probes { Row, Table, on_entry }
+import random { Rng }
+import probes/values { argument }
+import ./rig { Rig }
+
+// Its keys have up to two parts, each from 0 to 4.
+fn random_table(edit rng: Rng) -> Table {
+  var rig = Rig(), probe = on_entry("pay")
+  for part in 0..rng.below(3) { probe = probe.by("{part}", argument(part)) }
+  rig.tracer.attach("paid", probe)
+  rig.pay(List.filled_by(rng.below(30), _ => (rng.below(5), rng.below(5))))
+  match rng.below(3) {
+    0 => rig.table("paid")
+    1 => rig.tracer.restart("paid")
+    else => rig.tracer.detach("paid")
+  }
+}
+
+fn expect_right_answers(shown: Table) {
+  var keys: List<List<Int>> = [[], [0, 0, 0]]
+  for first in 0..=5 {
+    keys.push([first])
+    for second in 0..=5 { keys.push([first, second]) }
+  }
+
+  for key in keys {
+    expect shown.row(key) == shown.rows.first_where(row => row.key == key)
+  }
+}
+
+test "each key finds its own row, and any other finds none" (seed: u32) {
+  var rng = random.new(seed)
+  expect_right_answers(random_table(edit rng))
+}
+
+test "rows are still found once a caller has reordered, removed or added some" (seed: u32) {
+  var rng = random.new(seed)
+  var shown = random_table(edit rng)
+  match rng.below(4) {
+    0 => shown.rows.retain(row => row.count > 1)
+    1 => shown.rows.push(Row { key: [rng.below(6)], count: 99, count_by_core: [] })
+    else => {}
+  }
+
+  expect_right_answers(shown)
+  rng.shuffle(edit shown.rows)
+  expect_right_answers(shown)
+}
+
+test "a table that a caller builds equals the tracer's, and has the same answers" (seed: u32) {
+  var rng = random.new(seed)
+  made = random_table(edit rng)
+  built = Table {
+    name: made.name,
+    titles: made.titles,
+    rows: made.rows,
+    ledger: made.ledger,
+    missed_events: 0,
+  }
+
+  expect built == made
+  expect_right_answers(built)
+}
