@@ -8,6 +8,7 @@ import ./engine/histogram
 import ./engine/ledger
 import ./engine/probe
 import ./engine/refusal
+import ./engine/row_index
 import ./engine/snapshot
 import ./engine/threads
 import ./engine/totals
@@ -33,6 +34,7 @@ pub type Table = snapshot.Table
 pub type ListedRequest = snapshot.ListedRequest
 pub type ListedEvent = snapshot.ListedEvent
 pub type Row = totals.Row
+pub type RowIndex = row_index.RowIndex
 pub type Histogram = histogram.Histogram
 pub type Bucket = histogram.Bucket
 pub type Ledger = ledger.Ledger

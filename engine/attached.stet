@@ -6,6 +6,7 @@ import ./bytecode { Outcome, Slots }
 import ./ledger { Fate, Ledger }
 import ./listing { Listing, is_list_of }
 import ./plan { Plan }
+import ./row_index { RowIndex }
 import ./rules {
   books_after_firing, fires_on, listing_after_firing, listing_after_mark, requests_in,
   state_after_firing,
@@ -235,6 +236,7 @@ internal fn Attached.table(self, layout: Layout, missed_so_far: Int) -> Table {
   Table {
     name: @plan.name,
     titles: @plan.columns.map(column => column.title),
+    index: RowIndex(rows),
     rows,
     ledger: @ledger,
     missed_events: missed_so_far - @missed_before,

@@ -38,6 +38,8 @@ pub type Groups {
     }
   }
 
+type Search = found(Size) | vacant(Size)
+
 internal spec fn words_at(keys: [Int], width: Int, group: Int) -> [Int] {
   (start, end) = (group * width, (group + 1) * width)
   if 0 <= start <= end <= keys.size { keys[start..end] } else { [] }
@@ -82,15 +84,18 @@ pub fn Groups.key(self, group: Size) -> [Int] {
   @keys[group * @width..(group + 1) * @width]
 }
 
-// Returns none if the key is new and the table is full.
-pub inline fn Groups.find_or_add(edit self, key: [Int]) -> Size? {
-  require key.size == @width
-  claim (result is none) == (not (old @known).has(key) and old @size == @capacity)
-  claim if result is some(group) { group < @size and @known[group] == key }
-  claim @known
-    == if result is none or (old @known).has(key) { old @known } else { old @known + [key] }
-  claim @capacity == old @capacity and @width == old @width
+// Returns the key's group, or else the cell that it would take.
+inline fn Groups.search(self, key: [Int]) -> Search {
+  proved require key.size == @width
   claim terminates
+  claim match result {
+    :found(group) => group < @size and @known[group] == key
+    :vacant(cell) => not @known.has(key)
+      and @cells.get(cell) == 0
+      and every passed in 0..@cells.size {
+        if is_on_way(home_of(key, @cells.size), passed, cell) { @cells[passed] != 0 }
+      }
+  }
 
   mask = @cells.size - 1
   var at = hash(key) & mask
@@ -107,9 +112,34 @@ pub inline fn Groups.find_or_add(edit self, key: [Int]) -> Size? {
 
     group = Int(@cells[at]) - 1
     stored = @key(group)
-    if key.size.all_below(i => stored[i] == key[i]) { return group }
+    if key.size.all_below(i => stored[i] == key[i]) { return :found(group) }
     proof wraps_around(at, @cells.size)
     at = (at + 1) & mask
+  }
+
+  prove every group in 0..@size { @known[group] != key }
+  :vacant(at)
+}
+
+pub fn Groups.find(self, key: [Int]) -> Size? {
+  claim result == @known.find(key)
+
+  if key.size == @width and @search(key) is :found(group) { group } else { none }
+}
+
+// Returns none if the key is new and the table is full.
+pub inline fn Groups.find_or_add(edit self, key: [Int]) -> Size? {
+  require key.size == @width
+  claim (result is none) == (not (old @known).has(key) and old @size == @capacity)
+  claim if result is some(group) { group < @size and @known[group] == key }
+  claim @known
+    == if result is none or (old @known).has(key) { old @known } else { old @known + [key] }
+  claim @capacity == old @capacity and @width == old @width
+  claim terminates
+
+  at = match @search(key) {
+    :found(group) => return group
+    :vacant(cell) => cell
   }
 
   prove every group in 0..@size { @known[group] != key }
@@ -122,7 +152,7 @@ pub inline fn Groups.find_or_add(edit self, key: [Int]) -> Size? {
 
   prove words_at(@keys, @width, @size) == key
   @known = proof_only(@known + [key])
-  @places = proof_only(@places + [Size(at)])
+  @places = proof_only(@places + [at])
   @size += 1
   @cells[at] = u32(@size)
   @size - 1

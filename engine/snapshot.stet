@@ -4,6 +4,7 @@ import unicode { Align }
 import ../events { Time }
 import ./histogram { Bucket, Histogram }
 import ./ledger { Ledger, Reason }
+import ./row_index { RowIndex }
 import ./totals { Row }
 
 // One probe's results. The busiest row comes first, and ties are in order of key.
@@ -20,6 +21,8 @@ pub data Table {
   // The longest comes first, and ties are in the order that their returns were seen. It's empty
   // unless the probe has `list_slowest`.
   slowest: List<ListedRequest> = [],
+
+  index: RowIndex = RowIndex([]),  // Only `row` uses this. Leave it out of a table that you build.
 }
 
 pub data ListedRequest {
@@ -53,10 +56,12 @@ pub fn Snapshot.table(self, name: Str) -> read Table? {
   @tables.first_where(each => each.name == name)
 }
 
+// It's quick however many rows the tracer gave the table. It may miss a key that you've put in
+// place of another, so give such rows a new Table.
 pub fn Table.row(self, key: [Int] = []) -> read Row? {
   from self
 
-  @rows.first_where(row => row.key == key)
+  @rows[try @index.find(key, @rows)]
 }
 
 pub Snapshot is Shown {

@@ -35,12 +35,15 @@ test "each key finds its own row, and any other finds none" (seed: u32) {
   expect_right_answers(random_table(edit rng))
 }
 
-test "rows are still found once a caller has reordered, removed or added some" (seed: u32) {
+test "rows are still found once a caller has reordered, removed, added or renumbered them" (
+  seed: u32,
+) {
   var rng = random.new(seed)
   var shown = random_table(edit rng)
   match rng.below(4) {
     0 => shown.rows.retain(row => row.count > 1)
     1 => shown.rows.push(Row { key: [rng.below(6)], count: 99, count_by_core: [] })
+    2 => for edit row in shown.rows { row.key = row.key.map(part => part + 1) }
     else => {}
   }
 
