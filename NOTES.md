@@ -22,6 +22,7 @@
 16. A restart changes no variable, and no other probe's table.
 17. No call's time is ever negative, whatever events the tracer is shown.
 18. Only calls that an attached probe needs take room in `Limits.open_calls`.
+19. An event whose callers show that it's outside any request is never reported as one that a limit kept from being held.
 
 ## Other rules that a user would notice
 - A request is the outermost call of the function that the probe names, on one thread. A request that hops between threads isn't followed.

@@ -214,6 +214,12 @@ internal inline fn Thread.hold(
 
   claim result == before.obstacle_to_holding(request, event, results.size)
 
+  // An event whose callers show that it's outside any request is never blamed on a limit.
+  claim if event.callers.size >= event.depth
+      and not (event.callers + [event.function]).has(request) {
+    result == :no_request
+  }
+
   // An event is never left to be judged by an inner call of its request, whatever calls are really
   // open around it beyond those that it gives.
   claim every left_out: List<Size> {

@@ -190,6 +190,9 @@ fn Plain.fire(edit self, name: Str, probe: Asked, event: Event) fails Reason {
     @threads[event.thread].variables[variable] = setting
     @probes[name].sets += 1
   } else if probe.conditions.first() is some((awaited, _)) {
+    given = event.callers.map(each => @functions[each]) + [@functions[event.function]]
+    if event.callers.size >= event.depth and not given.has(awaited) { fail :no_request }
+
     stack = copy @threads[event.thread].stack
     request = stack.find_where(call => call.is_remembered and call.name == awaited) else {
       fail @lack_of_room(event) else :no_request
