@@ -75,7 +75,7 @@ Values come from `probes/values`: `argument(n)`, `return_value()`, `elapsed()`, 
 
     matched = counted + discarded + held + dropped
 
-`ledger.dropped_for(reason)` splits up the drops. The reasons include a bad address, an overflow, a full table, and a return whose entry came before the probe was attached.
+`ledger.dropped_for(reason)` splits up the drops. The reasons include a bad address, an overflow, a full table, and a return whose entry came before the probe was attached. If an event that would be held gives all its callers, and neither they nor its own function is the probe's request, it's dropped as `no_request`, whatever the `Limits` are. A filter, key or value that can't be worked out gives its own reason first.
 
 `table.row(key)` finds a row through an index, so it's quick in a table of any size from a snapshot, `restart` or `detach`. It searches the rows one by one in a table that you build, or whose rows you've reordered or changed in number. It may miss a key that you've put in place of another, so give such rows a new `Table`, leaving out `index`.
 
@@ -158,6 +158,7 @@ On one core of the development machine, bench/main.stet takes about 24 ns an eve
 | Only calls that an attached probe needs take room in `Limits.open_calls`. Detaching forgets the rest, and leaves the other probes their calls, held events and lists. | `Tracer`, `Tracer.detach` | Need goes by a call's function, so the inner calls of a recursive request take room too, as do calls whose returns a filter will reject. |
 | No call's time is negative, whether a probe reads it or a list shows it. If the sequence or a thread's time runs backwards, every thread's calls, held events and variables are given up, and no event counts as missed. | `times_are_never_negative`, `Tracer`, `Tracer.observe` | |
 | A held event is judged when its request returns, and never when an inner call does. It's counted if all of the probe's conditions are true and the table has room for its key, and not otherwise. If its request is cut off or its probe is detached, it's reported as dropped. An event that leaves out any of its callers isn't held. A ledger's `held` is the number of events that are really being held. | `Tracer`, `Tracer.observe`, `Tracer.detach`, `Thread.hold` | An event is only held if it fits in its thread's `Limits.held_words`, which all the probes share. If it doesn't, it's reported as dropped. |
+| An event that would be held, and whose callers show that it's outside any request, is dropped as `no_request`, and never for a limit. | `Thread.hold`, `Tracer.observe` | If a limit keeps its filter, key or value from being worked out, it's dropped for that first. |
 | A snapshot has one row for each key that was counted since the probe was attached or last restarted. The row's count, its counts by core, and its histogram's least, greatest, sum and count in each bucket are those of that key's events on all cores. The rows add up to the ledger's `counted`, except in a probe that sets a variable, which has none. | `Tracer.snapshot`, engine/samples.stet | That the buckets have the scale that you asked for is only tested. |
 | A list, in a snapshot or from `restart` or `detach`, has the slowest of the requests that qualified, each once, longest first, and equals in the order that they returned. None that's left out took longer than one that's in it, and with room to spare none is left out. Other tables' lists are empty. | `Tracer.observe`, `Tracer.snapshot`, `Tracer.detach`, `Ranking`, engine/listing.stet | A request that `Limits` left no room to remember doesn't qualify, however slow it was. If a recursive request began unseen, it's proved that none of its events is held, but only tested that none of its inner calls is listed as a request. |
 | A listed request shows the first of its own thread's events that can be shown, from its entry to its return, in order and with the keys and values that they had. Each of its other matching events is counted in `not_shown`. Nothing is left over from a request that was cut off. | `Tracer`, `Tracer.observe`, `Transcript`, engine/listing.stet | |

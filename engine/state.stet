@@ -110,6 +110,12 @@ internal spec fn State.obstacle_to_holding(
   event: Event,
   results: Int,
 ) -> Reason? {
+  opaque
+
+  if event.callers.size >= event.depth and not (event.callers + [event.function]).has(request) {
+    return :no_request
+  }
+
   if @entries.first_where(entry => entry.function == request) is some(first) {
     if event.callers.find(request) is some(outermost) and outermost < first.depth {
       return :no_request

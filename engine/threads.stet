@@ -245,8 +245,15 @@ internal inline fn Thread.hold(
 
   call = @calls[..@open].find_where(each => each.function == request) else {
     reason = @why_call_is_missing()
-    return if reason is :entry_not_seen { :no_request } else { reason }
+    return if reason is :entry_not_seen or is_outside(request, event) {
+      :no_request
+    } else {
+      reason
+    }
   }
+
+  // The call may be left from before a putting back that the tracer couldn't tell.
+  if is_outside(request, event) { return :no_request }
 
   // A call further out may have begun before any probe needed it, or among missed events.
   if event.callers.first_items(@calls[call].depth).has(request) { return :no_request }
@@ -254,6 +261,11 @@ internal inline fn Thread.hold(
   if not @held.add(probe, results) { return :hold_full }
   @calls[call].is_awaited = true
   none
+}
+
+// Whether the event itself shows that no call of this function is open.
+inline fn is_outside(request: Size, event: Event) -> Bool {
+  event.callers.size >= event.depth and event.function != request and not event.callers.has(request)
 }
 
 // Forgets the innermost call, and the events that were held for it. `waits_for_it` says whether a
