@@ -2,6 +2,7 @@
 
 import probes { on_entry, on_return }
 import probes/values { load }
+import ./payments { idle }
 import ./rig { Rig }
 
 // "calls" is attached, and then the tracer isn't shown the four events from cycle 50 to 150.
@@ -49,6 +50,34 @@ test "missed events are printed after a table's drops, and again at the end of a
       the tracer wasn't shown 4 events while this probe was attached
 
     The tracer wasn't shown 4 events.
+
+    """
+}
+
+test "a restarted table's line says that its missed events are those since the restart" {
+  var rig = idle()
+  rig.tracer.attach("paid", on_entry("pay"))
+  rig.machine.spawn("serve")
+  rig.run_to(50)
+  rig.machine.run_until(150, _ => {})
+  rig.run_to(250)
+  expect rig.tracer.restart("paid").text() == """
+    paid: 2 matched = 2 counted
+      the tracer found 4 events missing since this probe was attached or last restarted
+      count
+          2
+
+    """
+
+  rig.machine.run_until(1000, _ => {})
+  rig.pay([(7, 100)])
+  expect rig.tracer.snapshot().text() == """
+    paid: 1 matched = 1 counted
+      the tracer found 4 events missing since this probe was attached or last restarted
+      count
+          1
+
+    The tracer wasn't shown 8 events.
 
     """
 }
