@@ -139,9 +139,9 @@ fn expect_same(real: Table, plain: PlainProbe, held: Int) {
 
   expect real.slowest == plain.slowest()
   expect real.missed_events == plain.missed
-  warning =
-    "  the tracer wasn't shown {plain.missed.with_noun("event")} while this probe was attached"
-  warnings = real.text().lines().filter(line => line.contains("wasn't shown")).join("\n")
+  missed = if plain.missed == 1 { "1 event" } else { "{plain.missed} events" }
+  warning = "  the tracer found {missed} missing since this probe was attached or last restarted"
+  warnings = real.text().lines().filter(line => line.contains("the tracer")).join("\n")
   expect warnings == if plain.missed > 0 { warning } else { "" }
 
   expect real.rows.sum(row => row.count) == plain.samples.size
