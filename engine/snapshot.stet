@@ -90,7 +90,9 @@ pub Table is Shown {
 
     if @missed_events > 0 {
       missed = @missed_events.with_noun("event")
-      out.add("  the tracer wasn't shown {missed} while this probe was attached\n")
+      out.add(
+        "  the tracer found {missed} missing since this probe was attached or last restarted\n"
+      )
     }
 
     if not @rows.is_empty() { out.add(@grid()) }

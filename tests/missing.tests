@@ -24,7 +24,7 @@ test "a table that's short says so, and one that was attached after the gap does
   expect rig.table("late").text() == "late: 1 matched = 1 counted\n  count\n      1\n"
   expect rig.tracer.detach("calls").text() == """
     calls: 2 matched = 2 counted
-      the tracer wasn't shown 4 events while this probe was attached
+      the tracer found 4 events missing since this probe was attached or last restarted
       count
           2
 
@@ -47,7 +47,7 @@ test "missed events are printed after a table's drops, and again at the end of a
   expect rig.tracer.snapshot().text() == """
     words: 1 matched = 0 counted + 1 dropped
       dropped 1 that read a bad address
-      the tracer wasn't shown 4 events while this probe was attached
+      the tracer found 4 events missing since this probe was attached or last restarted
 
     The tracer wasn't shown 4 events.
 
