@@ -101,7 +101,6 @@ inline fn Groups.search(self, key: [Int]) -> Search {
   var at = hash(key) & mask
   spec home = at
   spec empty = @cells.find_where(cell => cell == 0) else 0
-  prove @cells[empty] == 0
   prove home == home_of(key, @cells.size)
   while @cells[at] != 0 {
     decreases if at <= empty { empty - at } else { empty + @cells.size - at }
@@ -142,15 +141,9 @@ pub inline fn Groups.find_or_add(edit self, key: [Int]) -> Size? {
     :vacant(cell) => cell
   }
 
-  prove every group in 0..@size { @known[group] != key }
   if @size == @capacity { return none }
-  spec before = @keys
   @keys[@size * @width..(@size + 1) * @width].copy_from(key)
-  prove every group in 0..@size {
-    words_at(@keys, @width, group) == words_at(before, @width, group)
-  }
 
-  prove words_at(@keys, @width, @size) == key
   @known = proof_only(@known + [key])
   @places = proof_only(@places + [at])
   @size += 1

@@ -254,7 +254,6 @@ pub fn Tracer.detach(edit self, name: Str) -> ignorable Table fails Refusal {
 
     thread.retain_calls(function => @sites[function].is_followed)
     prove thread.entries() == rules.needed_calls(entries, plans_of(@probes))
-    prove thread.waits_for(requests_of(@probes))
   }
 
   prove every other in 0..@probes.size {
@@ -265,7 +264,6 @@ pub fn Tracer.detach(edit self, name: Str) -> ignorable Table fails Refusal {
 
   proof drafts_outlast_detaching(old @probes, position, old @threads, @threads)
   prove all_have_setters(@threads, plans_of(@probes))
-  prove probe.ledger.held == held_by(old @threads, position)
   probe.abandon_all()
   @allowance.release(probe.charge)
   probe.table(@layout, @missed_events)

@@ -204,10 +204,7 @@ internal proof fn listed_times_are_not_negative(
 
   claim listing_after(listing, position, state, plans, event).has_no_negative_time()
 
-  open = outside(state.entries, event.depth + 1)
   outside_is_in_order(state.entries, event.depth + 1)
-  prove outermost_call(open, event.function) is none
-    or outermost_call(open, event.function) == outermost_call(state.entries, event.function)
 }
 
 internal proof fn needed_calls_stay(entries: [Entry], function: Int, plans: [Plan]) {

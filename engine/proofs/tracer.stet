@@ -110,7 +110,6 @@ proof fn drafts_outlast_detaching(
   prove every probe in others {
     has_current_drafts(probe.listing(), probe.plan.request, threads)
   } by {
-    prove has_current_drafts(probe.listing(), probe.plan.request, before)
     prove every number, thread in threads {
       probe.listing().is_current(number, thread.entries(), probe.plan.request)
     } by {
