@@ -419,6 +419,11 @@ pub fn Tracer.observe(edit self, event: Event) {
     state.room_for_calls,
   )
 
+  // This spares the last step a long search.
+  prove every later in 0..state.entries.size {
+    every at in 0..later { state.entries[at].depth < state.entries[later].depth }
+  }
+
   if @next_sequence is some(expected) and event.sequence != expected {
     @recover_from_gap(event.sequence - expected)
   } else if event.thread < @limits.threads and event.time < @threads[event.thread].last_time {
