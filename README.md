@@ -142,7 +142,7 @@ A list has its own room, so `Limits.held_words` and a full table never keep an e
 ## The machine
 `probes/machine` runs programs written with `probes/assembly` on several cores. To watch a simulator of your own, give the tracer a `Layout`, and pass it each `Event` (`probes/events`). `callers` is optional, but `keep_if` and `keep_if_slower` need it: an event that would be held, and that gives fewer callers than its depth, is dropped as `no_callers`, even if the tracer saw its whole request. Probes that hold nothing don't need callers. If several of the simulator's functions have the same name, `attach` refuses a probe that uses that name.
 
-On one core of the development machine, bench/main.stet takes about 24 ns an event with no probes, most of it the simulation. A count or a histogram brings that to about 40 ns, and a table of a million rows to about 90 ns. Each `attach` or `detach` takes longer the more probes and functions there are, and attaching 10,000 probes takes over 10 s in all. To watch that many functions, use one `on_any_entry()` or `on_any_return()` with `function()` as a key. Each gap in the events takes time for every thread in `Limits`, so don't sample by skipping events.
+On one core of the development machine, bench/main.stet takes about 24 ns an event with no probes, most of it the simulation. A count or a histogram brings that to about 40 ns, and a table of a million rows to about 90 ns. Each `attach` or `detach` takes longer the more probes and functions there are, and attaching 10,000 probes takes over 10 s in all. To watch that many functions, use one `on_any_entry()` or `on_any_return()` with `function()` as a key. Each gap in the events, or putting back, takes time for every thread in `Limits`, so don't sample by skipping events.
 
 ## How it's checked
 **The compiler enforces** that a probe can't change the machine, since an event only lends its registers and memory for reading. It also checks that observing an event never allocates or frees, and that clearing a probe for a restart never allocates.
@@ -156,7 +156,7 @@ On one core of the development machine, bench/main.stet takes about 24 ns an eve
 | A table's `missed_events`, in a snapshot or from `restart` or `detach`, is the sum of the gaps that were found since its probe was attached or last restarted. A snapshot's own is the sum of them all. | `Tracer`'s methods | A gap is only found between two events that the tracer saw. |
 | A return is paired with its own entry, or with none. If an attached probe needs a call's entry, and `Limits` has room for it, it's remembered, and is then paired unless events were missed, the machine was put back or the last probe that needed it was detached. | `returns_are_paired`, `Tracer.observe` | A return's own entry is judged from the events that were seen, so this doesn't cover a putting back that they don't show. |
 | Only calls that an attached probe needs take room in `Limits.open_calls`. Detaching forgets the rest, and leaves the other probes their calls, held events and lists. | `Tracer`, `Tracer.detach` | Need goes by a call's function, so the inner calls of a recursive request take room too, as do calls whose returns a filter will reject. |
-| No call's time is negative, whether a probe reads it or a list shows it. If the sequence or a thread's time runs backwards, every thread's calls, held events and variables are given up, and no event counts as missed. | `times_are_never_negative`, `Tracer`, `Tracer.observe` | |
+| No call's time is negative, whether a probe reads it or a list shows it. If the sequence or a thread's time shows that the machine was put back, as above, every thread's calls, held events and variables are given up, and no event counts as missed. | `times_are_never_negative`, `Tracer`, `Tracer.observe` | |
 | A held event is judged when its request returns, and never when an inner call does. It's counted if all of the probe's conditions are true and the table has room for its key, and not otherwise. If its request is cut off or its probe is detached, it's reported as dropped. An event that leaves out any of its callers isn't held. A ledger's `held` is the number of events that are really being held. | `Tracer`, `Tracer.observe`, `Tracer.detach`, `Thread.hold` | An event is only held if it fits in its thread's `Limits.held_words`, which all the probes share. If it doesn't, it's reported as dropped. |
 | An event that would be held, and whose callers show that it's outside any request, is dropped as `no_request`, and never for a limit. | `Thread.hold`, `Tracer.observe` | If a limit keeps its filter, key or value from being worked out, it's dropped for that first. |
 | A snapshot has one row for each key that was counted since the probe was attached or last restarted. The row's count, its counts by core, and its histogram's least, greatest, sum and count in each bucket are those of that key's events on all cores. The rows add up to the ledger's `counted`, except in a probe that sets a variable, which has none. | `Tracer.snapshot`, engine/samples.stet | That the buckets have the scale that you asked for is only tested. |
@@ -177,6 +177,6 @@ Several of those rules share these gaps:
 
 `Tracer.observe` is proved to do just what engine/rules.stet says, so read that to see exactly what's meant. It's written in terms of meaning.stet (values), state.stet (a thread), books.stet (a probe's results) and listing.stet (its list), and history.stet says which entry is a return's own. None of those is compiled into your program.
 
-**Tested:** tests/model.tests runs random recursive programs on several threads while random probes come, restart and go. Their parts are repeated and come in any order. It compares every row, ledger, list and refusal with those of a plain tracer, which reads the calls that described each probe, and the watched machine with an unwatched one. It also compares the tracers under an allowance that refuses some probes, and on a simulator that unwinds calls, leaves out callers, hides events and goes back in time. A probe that's attached late, misses events or isn't given all their callers is compared with one that sees them all, and a tracer that restarts a probe with one that doesn't. The machine itself is only tested.
+**Tested:** tests/model.tests runs random recursive programs on several threads while random probes come, restart and go. Their parts are repeated and come in any order. It compares every row, ledger, list and refusal with those of a plain tracer, which reads the calls that described each probe, and the watched machine with an unwatched one. It also compares the tracers under an allowance that refuses some probes, and on a simulator that unwinds calls, leaves out callers, hides events and goes back in time, with its sequence or without. A probe that's attached late, misses events or isn't given all their callers is compared with one that sees them all, and a tracer that restarts a probe with one that doesn't. `Table.row` is compared with a plain search, and test/lookups.stet times it on 300,000 rows. The machine itself is only tested.
 
 **Checked at run time:** an event whose core or function isn't in the tracer's layout panics.

@@ -112,6 +112,36 @@ fn timer_of_many_threads() {
   verify(tracer.detach("inner").row([0])?.count == 100_000, "every thread's last call")
 }
 
+// Every thread is in a call when the machine is put back, and only the time shows that it was.
+fn many_threads_put_back() {
+  var simulated = Machine(link(functions), Memory(0), Options { cores: 4, time_slice: 10 })
+  limits = Limits { threads: 100_000, open_calls: 1, variables: 0, held_words: 0 }
+  var tracer = Tracer(simulated.layout(), 64 << 20, limits), saved = copy simulated
+  tracer.attach("times", on_return("repeat").histogram(elapsed()))
+  simulated.run_until(10_000_000, _ => {})
+  for _ in 0..100_000 {
+    simulated.spawn("repeat", [20])
+    saved.spawn("repeat", [20])
+  }
+
+  simulated.run_until(10_400_000, event => tracer.observe(event))
+  saved.run_until(400_000, _ => {})
+  verify(saved.event_count == simulated.event_count, "that the sequence runs on")
+  saved.run_until(1 << 40, event => tracer.observe(event))
+  verify(tracer.detach("times").ledger.dropped_for(:entry_not_seen) == 100_000, "every lost entry")
+}
+
+// There's only room for the outermost 32 calls, and none of them is a request.
+fn deep_outside_a_request() {
+  var simulated = Machine(link(functions), Memory(0))
+  var tracer = Tracer(simulated.layout(), 1 << 20)
+  tracer.attach("times", on_return("nest").histogram(elapsed()))
+  tracer.attach("held", on_entry("nest").keep_if_slower("repeat", 0))
+  simulated.spawn("nest", [9999])
+  simulated.run_until(1 << 40, event => tracer.observe(event))
+  verify(tracer.detach("held").ledger.dropped_for(:no_request) == 10_000, "every level's reason")
+}
+
 fn many_gaps_and_probes() {
   var simulated = Machine(link(functions), Memory(0))
   var tracer = Tracer(simulated.layout(), 64 << 20)
@@ -219,6 +249,8 @@ fn main() {
   many_threads()
   setter_of_many_threads()
   timer_of_many_threads()
+  many_threads_put_back()
+  deep_outside_a_request()
   many_gaps_and_probes()
   long_list()
   long_request()
