@@ -1,7 +1,7 @@
 # Notes
 
 ## Open questions
-- Should a table's `rows` be read-only? `Table.row` uses an index, and can't notice every edit without reading every row. If a caller puts a new key in place of another, and leaves the first key and the number of rows as they were, `row` misses the new key. Read-only rows would rule that out, but programs that build, sort or filter a table would stop compiling. So they can still be edited, and README.md gives the limit.
+- Should a table's `rows` be read-only? In a table of over 256 rows, `Table.row` uses an index, and can't notice every edit without reading every row. It checks their number, and 256 of them. So if a caller puts new keys in place of just a few others, `row` may miss the new ones. Read-only rows would rule that out, but programs that build, sort or filter a table would stop compiling. So they can still be edited, and README.md gives the limit.
 
 ## Rules that must always hold
 1. Watching my program never changes what it does, even if a probe reads a bad address.

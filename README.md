@@ -77,7 +77,7 @@ Values come from `probes/values`: `argument(n)`, `return_value()`, `elapsed()`, 
 
 `ledger.dropped_for(reason)` splits up the drops. The reasons include a bad address, an overflow, a full table, and a return whose entry came before the probe was attached. If an event that would be held gives all its callers, and neither they nor its own function is the probe's request, it's dropped as `no_request`, whatever the `Limits` are. A filter, key or value that can't be worked out gives its own reason first.
 
-`table.row(key)` finds a row through an index, so it's quick in a table of any size from a snapshot, `restart` or `detach`. It searches the rows one by one in a table that you build, or whose rows you've reordered or changed in number. It may miss a key that you've put in place of another, so give such rows a new `Table`, leaving out `index`.
+`table.row(key)` is quick in a table of any size from a snapshot, `restart` or `detach`, since one with over 256 rows has an index. It searches the rows one by one in a table that you build, or if it sees that you've changed them. If you put new keys in place of just a few of an indexed table's, it may miss those, so give such rows a new `Table`, leaving out `index`.
 
 Events that the tracer wasn't shown are in no ledger, so a table may be short if its `missed_events` isn't 0, and it then prints a line that says so. A gap is found at the first event after it, and its whole size is added for every probe that's attached at that moment. So a table doesn't have a gap that's still going on. A snapshot's own `missed_events` runs from the tracer's start.
 

@@ -5,12 +5,13 @@ import random { Rng }
 import probes/values { argument }
 import ./rig { Rig }
 
-// Its keys have up to two parts, each from 0 to 4.
+// Its keys have up to two parts, each from 0 to 19. Some tables have enough rows to be indexed.
 fn random_table(edit rng: Rng) -> Table {
-  var rig = Rig(), probe = on_entry("pay")
-  for part in 0..rng.below(3) { probe = probe.by("{part}", argument(part)) }
+  var rig = Rig(), probe = on_entry("pay").room_for(400)
+  for part in 0..min(rng.below(4), 2) { probe = probe.by("{part}", argument(part)) }
   rig.tracer.attach("paid", probe)
-  rig.pay(List.filled_by(rng.below(30), _ => (rng.below(5), rng.below(5))))
+  (payments, span) = if rng.below(2) == 0 { (rng.below(30), 5) } else { (400 + rng.below(200), 20) }
+  rig.pay(List.filled_by(payments, _ => (rng.below(span), rng.below(span))))
   match rng.below(3) {
     0 => rig.table("paid")
     1 => rig.tracer.restart("paid")
@@ -20,9 +21,9 @@ fn random_table(edit rng: Rng) -> Table {
 
 fn expect_right_answers(shown: Table) {
   var keys: List<List<Int>> = [[], [0, 0, 0]]
-  for first in 0..=5 {
+  for first in 0..=20 {
     keys.push([first])
-    for second in 0..=5 { keys.push([first, second]) }
+    for second in 0..=20 { keys.push([first, second]) }
   }
 
   for key in keys {
@@ -65,4 +66,15 @@ test "a table that a caller builds equals the tracer's, and has the same answers
 
   expect built == made
   expect_right_answers(built)
+}
+
+test "renumbered rows are found even if the first key is what it was" {
+  var rig = Rig()
+  merchants = each(5, 256, 257, 1000)
+  rig.tracer.attach("paid", on_entry("pay").by("merchant", argument(0)).room_for(1000))
+  rig.pay(List.filled_by(merchants, merchant => (merchant, 0)))
+  var shown = rig.table("paid")
+  for edit row in shown.rows { row.key[0] -= 1 }
+  shown.rows.swap(0, 1)
+  expect shown.rows[0].key == [0] and shown.row([-1]) == shown.rows[1]
 }
