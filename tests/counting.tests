@@ -2,7 +2,7 @@ import bytes
 import probes { Bucket, Limits, Refusal, Tracer, on_any_entry, on_entry, on_return }
 import probes/events { Layout }
 import probes/values { function, load, register, return_value, thread }
-import ./rig { Rig }
+import ./helpers/rig { Rig }
 
 test "a probe counts the events that pass its filters, by its keys" {
   var rig = Rig()

@@ -5,7 +5,7 @@ import probes/assembly { Function, link }
 import probes/machine { Machine }
 import probes/values { argument, elapsed, number, variable }
 import probes/words { Memory }
-import ./rig { Rig }
+import ./helpers/rig { Rig }
 
 // README.md's program, in which pay(merchant, delay) calls a bank.
 fn bank_rig() -> Rig {

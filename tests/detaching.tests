@@ -2,8 +2,8 @@
 
 import probes { Limits, on_any_return, on_entry }
 import probes/values { elapsed }
-import ./payments { drops, heading, idle, longest, times }
-import ./rig { Rig }
+import ./helpers/payments { drops, heading, idle, longest, times }
+import ./helpers/rig { Rig }
 
 // "all" times every call, and serve() is about to run. Cycle 150 is inside its second payment.
 fn timing_all(limits: Limits = Limits {}) -> Rig {

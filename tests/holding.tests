@@ -1,6 +1,6 @@
 import probes { Limits, Refusal, on_any_entry, on_entry, on_return }
 import probes/values { argument, elapsed, load, return_value }
-import ./rig { Rig }
+import ./helpers/rig { Rig }
 
 // The events that were counted, discarded, held and dropped.
 fn fates(rig: Rig, name: Str) -> (Int, Int, Int, Int) {

@@ -8,7 +8,7 @@ import probes/assembly { Function, Instruction, link }
 import probes/machine { Machine }
 import probes/values { argument, depth, elapsed, function, number, time, variable }
 import probes/words { Memory }
-import ./rig { Rig }
+import ./helpers/rig { Rig }
 
 const functions: List<Function> = [
   Function { name: "pay", code: [:call(0, "bank", [:r(0), :r(1)])] },

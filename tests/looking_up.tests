@@ -3,7 +3,7 @@
 import probes { Row, Table, on_entry }
 import random { Rng }
 import probes/values { argument }
-import ./rig { Rig }
+import ./helpers/rig { Rig }
 
 // Its keys have up to two parts, each from 0 to 19. Some tables have enough rows to be indexed.
 fn random_table(edit rng: Rng) -> Table {

@@ -2,8 +2,8 @@
 
 import probes { on_entry, on_return }
 import probes/values { load }
-import ./payments { idle }
-import ./rig { Rig }
+import ./helpers/payments { idle }
+import ./helpers/rig { Rig }
 
 // "calls" is attached, and then the tracer isn't shown the four events from cycle 50 to 150.
 fn after_a_gap() -> Rig {

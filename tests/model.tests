@@ -11,9 +11,9 @@ import probes/values {
   variable_or,
 }
 import probes/words { Memory }
-import ./description { Description, Part }
-import ./plain { Plain, PlainProbe }
-import ./unruly { Unruly }
+import ./helpers/description { Description, Part }
+import ./helpers/plain { Plain, PlainProbe }
+import ./helpers/unruly { Unruly }
 
 const names: List<Text> = ["f", "g", "h"]
 

@@ -2,7 +2,7 @@
 
 import probes { Limits, Probe, Reason, Table, on_any_return, on_return }
 import probes/values { elapsed }
-import ./payments { drops, heading, idle, slow }
+import ./helpers/payments { drops, heading, idle, slow }
 
 fn watch_payment_and_refund(probe: Probe, limits: Limits) -> Table {
   var rig = idle(limits)

@@ -1,7 +1,7 @@
 // A saved machine is put back, and runs unwatched until its count of events is where it had been.
 
-import ./payments { heading, idle, longest, slow, times }
-import ./rig { Rig }
+import ./helpers/payments { heading, idle, longest, slow, times }
+import ./helpers/rig { Rig }
 
 // The first payments are watched from cycle 5,000 to 5,050. The machine is then put back to cycle
 // 0, and the others are only watched from cycle 50.

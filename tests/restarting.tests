@@ -5,8 +5,8 @@ import probes/assembly { Function, link }
 import probes/machine { Machine }
 import probes/values { argument, elapsed, variable }
 import probes/words { Memory }
-import ./payments { heading, longest, times }
-import ./rig { Rig }
+import ./helpers/payments { heading, longest, times }
+import ./helpers/rig { Rig }
 
 // The payments begin at cycles 1, 305, 5,309 and 5,413.
 const functions: List<Function> = [

@@ -1,7 +1,7 @@
 import probes { Refusal, chart, on_any_return, on_entry }
 import probes/assembly { LinkError }
 import probes/values { argument, core, depth, elapsed, function, load }
-import ./rig { Rig }
+import ./helpers/rig { Rig }
 
 test "a snapshot prints as tables, with functions by name and every drop explained" {
   var rig = Rig()

@@ -2,7 +2,7 @@ import probes { Limits, on_any_return, on_return }
 import probes/events { Event, Kind }
 import probes/values { argument, elapsed, register }
 import probes/words { Memory }
-import ./rig { Rig }
+import ./helpers/rig { Rig }
 
 // nest(0) takes 102 cycles, and each level around it adds 104.
 fn timing_nest(limits: Limits = Limits {}) -> Rig {

@@ -1,6 +1,6 @@
 import probes { Limits, Probe, Refusal, on_any_entry, on_entry, on_return }
 import probes/values { argument, load, number, thread, variable, variable_or }
-import ./rig { Rig }
+import ./helpers/rig { Rig }
 
 test "each thread has its own value, which lasts from one probe to the next" {
   var rig = Rig()
