@@ -1,33 +1,20 @@
 // What it means to give a probe the same part more than once.
 
-import probes { Probe, Refusal, Tracer, on_entry, on_return }
-import probes/assembly { Function, link }
-import probes/machine { Machine }
+import probes { Probe, Refusal, on_entry, on_return }
 import probes/values { argument, elapsed, number, variable }
-import probes/words { Memory }
+import ./helpers/payments { Payment, idle }
 import ./helpers/rig { Rig }
 
-// README.md's program, in which pay(merchant, delay) calls a bank.
-fn bank_rig() -> Rig {
-  program = link([
-    Function { name: "pay", code: [:call(0, "bank", [:r(0), :r(1)])] },
-    Function { name: "bank", code: [:sleep(:r(1))] },
-  ])
-
-  simulated = Machine(program, Memory(1024))
-  Rig { tracer: Tracer(simulated.layout(), 1 << 20), machine: simulated }
-}
-
 // These take 103, 5003 and 5003 cycles.
-const payments: List<(Int, Int)> = [(7, 100), (7, 5000), (8, 5000)]
+const three_payments: List<Payment> = [(7, 100), (7, 5000), (8, 5000)]
 
 fn by_merchant() -> Probe { on_entry("bank").by("merchant", argument(0)) }
 
 // Runs the payments under a probe named "p".
 fn watched_by(probe: Probe) -> Rig {
-  var rig = bank_rig()
+  var rig = idle()
   rig.tracer.attach("p", probe)
-  rig.pay(payments)
+  rig.pay(three_payments)
   rig
 }
 
@@ -39,7 +26,7 @@ fn fates(rig: Rig) -> (Int, Int, Int, Int) {
 
 // Expects a refusal that leaves the memory and the name free, and returns its message.
 fn refusal_of(probe: Probe) -> Text {
-  var rig = bank_rig(), message = ""
+  var rig = idle(), message = ""
   used = rig.tracer.allowance.used
   rig.tracer.attach("p", probe) catch refusal { message = "{refusal}" }
   expect message != "" and rig.tracer.allowance.used == used
@@ -84,7 +71,7 @@ fn slow_conditions(count: Int) -> Probe {
 }
 
 test "the conditions for keeping share 256 steps" {
-  var rig = bank_rig()
+  var rig = idle()
   expect rig.tracer.attach("p", slow_conditions(each(86, 300))) fails Refusal.too_long
 
   // A last condition of 4 steps makes exactly 256.
@@ -96,12 +83,12 @@ test "two variables take a probe each" {
   both = on_entry("pay").set("merchant", argument(0)).set("delay", argument(1))
   expect refusal_of(both).contains("use a probe for each")
 
-  var rig = bank_rig()
+  var rig = idle()
   rig.tracer.attach("merchant", on_entry("pay").set("merchant", argument(0)))
   rig.tracer.attach("delay", on_entry("pay").set("delay", argument(1)))
   reader = on_entry("bank").by("merchant", variable("merchant")).by("delay", variable("delay"))
   rig.tracer.attach("p", reader)
-  rig.pay(payments)
+  rig.pay(three_payments)
   expect rig.counts("p") == [[7, 100, 1], [7, 5000, 1], [8, 5000, 1]]
 }
 

@@ -2,14 +2,14 @@
 
 import probes { Limits, on_any_return, on_entry }
 import probes/values { elapsed }
-import ./helpers/payments { drops, heading, idle, longest, times }
+import ./helpers/payments { same_payments, serving, times }
+import ./helpers/tables { drops, heading, longest }
 import ./helpers/rig { Rig }
 
 // "all" times every call, and serve() is about to run. Cycle 150 is inside its second payment.
 fn timing_all(limits: Limits = Limits {}) -> Rig {
-  var rig = idle(limits)
+  var rig = serving(same_payments(3), limits)
   rig.tracer.attach("all", on_any_return().histogram(elapsed()))
-  rig.machine.spawn("serve")
   rig
 }
 

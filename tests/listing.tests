@@ -1,62 +1,12 @@
 // Lists of the slowest requests.
 
 import probes {
-  Limits, ListedEvent, ListedRequest, Probe, Refusal, Table, Tracer, on_any_entry, on_any_return,
-  on_entry, on_return,
+  Limits, ListedEvent, ListedRequest, Probe, Refusal, Table, on_any_entry, on_any_return, on_entry,
+  on_return,
 }
-import probes/assembly { Function, Instruction, link }
-import probes/machine { Machine }
 import probes/values { argument, depth, elapsed, function, number, time, variable }
-import probes/words { Memory }
+import ./helpers/payments { idle, listed_calls, serving, uneven_payments, unlisted_calls }
 import ./helpers/rig { Rig }
-
-const functions: List<Function> = [
-  Function { name: "pay", code: [:call(0, "bank", [:r(0), :r(1)])] },
-  Function { name: "bank", code: [:sleep(:r(1))] },
-  Function {
-    name: "retry",
-    code: [
-      :set(1, :n(5)),
-      :label("again"),
-      :call(0, "bank", [:n(7), :n(100)]),
-      :compute(1, :r(1), :subtract, :n(1)),
-      :jump_if(:r(1), "again"),
-    ],
-  },
-  // nest(n) calls nest(n - 1), or the bank if n is 0.
-  Function {
-    name: "nest",
-    code: [
-      :jump_if(:r(0), "more"),
-      :call(0, "bank", [:n(7), :n(100)]),
-      :ret(:n(0)),
-      :label("more"),
-      :compute(0, :r(0), :subtract, :n(1)),
-      :call(0, "nest", [:r(0)]),
-    ],
-  },
-]
-
-// No thread has started. serve() takes a payment with each delay, for merchants 7, 8 and so on.
-fn idle(delays: [Int] = [], limits: Limits = Limits {}) -> Rig {
-  code: List<Instruction<Text>> =
-    List.filled_by(delays.size, at => :call(0, "pay", [:n(7 + at), :n(delays[at])]))
-  simulated = Machine(link(functions + [Function { name: "serve", code }]), Memory(0))
-  Rig { tracer: Tracer(simulated.layout(), 1 << 20, limits), machine: simulated }
-}
-
-// With these delays, the payments begin at cycles 1, 305, 5,309 and 5,413.
-fn serving(delays: [Int] = [300, 5000, 100, 2000]) -> Rig {
-  var rig = idle(delays)
-  rig.machine.spawn("serve")
-  rig
-}
-
-fn unlisted() -> Probe {
-  on_any_return().by("merchant", argument(0)).histogram(elapsed()).keep_if_slower("pay", 200)
-}
-
-fn slow() -> Probe { unlisted().list_slowest(2, 10) }
 
 // Attaches the probe as "slow", and runs to the end.
 fn watch(take rig: Rig, probe: Probe) -> Table {
@@ -75,7 +25,7 @@ fn calls(request: ListedRequest) -> List<Text> {
 }
 
 test "the slowest payments are listed with their calls, and the rest of the table is the same" {
-  shown = watch(serving(), slow())
+  shown = watch(serving(uneven_payments), listed_calls())
   expect payments(shown) == [(8, 305, 5003), (10, 5413, 2003)]
   expect shown.slowest[0] == ListedRequest {
     thread: 0,
@@ -88,21 +38,23 @@ test "the slowest payments are listed with their calls, and the rest of the tabl
     not_shown: 0,
   }
 
-  expect watch(serving(), unlisted()) == Table { ..shown, slowest: [] }
+  expect watch(serving(uneven_payments), unlisted_calls()) == Table { ..shown, slowest: [] }
 }
 
 test "a request needs to meet every condition, and to have an event" {
-  not_eight = slow().keep_if("pay", argument(0).differs_from(8))
-  expect payments(watch(serving(), not_eight)) == [(10, 5413, 2003), (7, 1, 303)]
-  expect payments(watch(serving(), slow().when(argument(0).equals(7)))) == [(7, 1, 303)]
+  not_eight = listed_calls().keep_if("pay", argument(0).differs_from(8))
+  expect payments(watch(serving(uneven_payments), not_eight)) == [(10, 5413, 2003), (7, 1, 303)]
+  expect payments(watch(serving(uneven_payments), listed_calls().when(argument(0).equals(7))))
+    == [(7, 1, 303)]
 
   // This can't be worked out for merchant 8.
-  broken = slow().keep_if("pay", number(9).divided_by(argument(0).minus(8)))
-  expect payments(watch(serving(), broken)) == [(10, 5413, 2003), (7, 1, 303)]
+  broken = listed_calls().keep_if("pay", number(9).divided_by(argument(0).minus(8)))
+  expect payments(watch(serving(uneven_payments), broken)) == [(10, 5413, 2003), (7, 1, 303)]
 }
 
 test "of requests that took as long, the first to return keeps its place" {
-  expect payments(watch(serving([300, 500, 500, 500]), slow())) == [(8, 305, 503), (9, 809, 503)]
+  rig = serving([(7, 300), (8, 500), (9, 500), (10, 500)])
+  expect payments(watch(rig, listed_calls())) == [(8, 305, 503), (9, 809, 503)]
 }
 
 test "neither held_words nor a full table keeps an event out of a list" {
@@ -121,11 +73,11 @@ test "neither held_words nor a full table keeps an event out of a list" {
 
 test "a recursive request is listed once, with only its own thread's events" {
   var rig = idle()
-  for n in [1, 2] { rig.machine.spawn("nest", [n]) }
-  listed = watch(rig, on_any_entry().keep_if_slower("nest", 0).list_slowest(5, 10)).slowest
+  for n in [1, 2] { rig.machine.spawn("relay", [n]) }
+  listed = watch(rig, on_any_entry().keep_if_slower("relay", 0).list_slowest(5, 10)).slowest
   expect listed.map(request => (request.thread, request.not_shown)) == [(1, 0), (0, 0)]
-  expect calls(listed[0]) == ["nest 0", "nest 1", "nest 2", "bank 3"]
-  expect calls(listed[1]) == ["nest 0", "nest 1", "bank 2"]
+  expect calls(listed[0]) == ["relay 0", "relay 1", "relay 2", "bank 3"]
+  expect calls(listed[1]) == ["relay 0", "relay 1", "bank 2"]
 }
 
 fn dividing_by_depth() -> Probe {
@@ -134,7 +86,7 @@ fn dividing_by_depth() -> Probe {
 }
 
 test "a dropped event is counted as not shown" {
-  shown = watch(serving(), dividing_by_depth())
+  shown = watch(serving(uneven_payments), dividing_by_depth())
   expect shown.ledger.dropped_for(:bad_arithmetic) == 4
   expect payments(shown) == [(-1, 305, 5003)] and shown.slowest[0].not_shown == 1
   expect shown.slowest[0].events == [
@@ -143,36 +95,37 @@ test "a dropped event is counted as not shown" {
 }
 
 test "a request that began before the probe isn't listed, even if it's counted" {
-  var rig = serving()
+  var rig = serving(uneven_payments)
   rig.tracer.attach("times", on_return("pay").histogram(elapsed()))
   rig.run(1000)
-  shown = watch(rig, slow())
+  shown = watch(rig, listed_calls())
   expect shown.row([8])?.count == 1 and payments(shown) == [(10, 5413, 2003)]
 }
 
 test "nor is an inner call of such a request" {
   var rig = idle()
   if each(true, false) {
-    rig.tracer.attach("times", on_return("nest").histogram(elapsed()))
+    rig.tracer.attach("times", on_return("relay").histogram(elapsed()))
   }
 
   // The thread's first time slice ends a third of the way down.
-  rig.machine.spawn("nest", [1000])
+  rig.machine.spawn("relay", [1000])
   rig.run(1)
-  expect watch(rig, on_any_entry().keep_if_slower("nest", 0).list_slowest(5, 10)).slowest.is_empty()
+  expect watch(rig, on_any_entry().keep_if_slower("relay", 0).list_slowest(5, 10)).slowest
+    .is_empty()
 }
 
 test "a request that's still running isn't listed" {
-  var rig = serving()
-  rig.tracer.attach("slow", slow())
+  var rig = serving(uneven_payments)
+  rig.tracer.attach("slow", listed_calls())
   rig.run(1000)
   expect payments(rig.table("slow")) == [(7, 1, 303)]
   expect payments(rig.tracer.detach("slow")) == [(7, 1, 303)]
 }
 
 test "a request with a gap in it isn't listed" {
-  var rig = serving()
-  rig.tracer.attach("slow", slow())
+  var rig = serving(uneven_payments)
+  rig.tracer.attach("slow", listed_calls())
   rig.run(5400)
   rig.machine.run_until(5500, _ => {})
   rig.run()
@@ -180,7 +133,7 @@ test "a request with a gap in it isn't listed" {
 }
 
 test "a request is judged after every probe on its return, as its held events are" {
-  var rig = serving()
+  var rig = serving(uneven_payments)
   probe = on_entry("bank").by("call", function()).keep_if("pay", variable("merchant").equals(9))
   rig.tracer.attach("slow", probe.list_slowest(4, 1))
   rig.tracer.attach("note", on_return("pay").set("merchant", argument(0)))
@@ -190,16 +143,16 @@ test "a request is judged after every probe on its return, as its held events ar
 }
 
 test "a list's room is set aside by attach, and given back by detach" {
-  var rig = serving()
+  var rig = serving(uneven_payments)
   used = rig.tracer.allowance.used
   huge = each(
-    unlisted().list_slowest(1_000_000, 1000),
-    unlisted().list_slowest(0xffff_ffff, 0xffff_ffff),
+    unlisted_calls().list_slowest(1_000_000, 1000),
+    unlisted_calls().list_slowest(0xffff_ffff, 0xffff_ffff),
   )
   expect rig.tracer.attach("slow", huge) fails Refusal.over_allowance(_, _)
   expect rig.tracer.allowance.used == used
 
-  rig.tracer.attach("slow", slow())
+  rig.tracer.attach("slow", listed_calls())
   rig.run()
   rig.tracer.detach("slow")
   expect rig.tracer.allowance.used == used
@@ -207,8 +160,8 @@ test "a list's room is set aside by attach, and given back by detach" {
 
 test "a list costs what README.md says" {
   var with_list = idle(), without = idle()
-  with_list.tracer.attach("slow", unlisted().room_for(4).list_slowest(10, 100))
-  without.tracer.attach("slow", unlisted().room_for(4))
+  with_list.tracer.attach("slow", unlisted_calls().room_for(4).list_slowest(10, 100))
+  without.tracer.attach("slow", unlisted_calls().room_for(4))
   expect with_list.tracer.allowance.used - without.tracer.allowance.used == 258_960
 }
 
@@ -216,19 +169,19 @@ test "a list needs a condition for keeping, and a probe may have only one" {
   (probe, message) = each(
     (on_entry("bank").list_slowest(1, 1), "needs keep_if or keep_if_slower"),
     (on_entry("bank").set("x", time()).list_slowest(1, 1), "needs keep_if or keep_if_slower"),
-    (slow().list_slowest(2, 10), "only one list"),
+    (listed_calls().list_slowest(2, 10), "only one list"),
   )
 
-  var rig = serving()
+  var rig = serving(uneven_payments)
   used = rig.tracer.allowance.used
   expect rig.tracer.attach("slow", probe) fails Refusal(refusal)
     and refusal.text().contains(message)
   expect rig.tracer.allowance.used == used
-  expect rig.tracer.attach("slow", slow()) succeeds
+  expect rig.tracer.attach("slow", listed_calls()) succeeds
 }
 
 test "listed requests print after the rows" {
-  printed = watch(serving(), slow()).text()
+  printed = watch(serving(uneven_payments), listed_calls()).text()
   expect printed == """
     slow: 9 matched = 6 counted + 2 discarded + 1 dropped
       dropped 1 that weren't inside a request that was seen to begin
@@ -246,11 +199,11 @@ test "listed requests print after the rows" {
          2003      0  pay   10         2003
 
     """
-  expect watch(serving(), unlisted()).text().lines() == printed.lines()[..6]
+  expect watch(serving(uneven_payments), unlisted_calls()).text().lines() == printed.lines()[..6]
 }
 
 test "a listed request says how many of its events aren't shown, even under no rows" {
-  expect watch(serving(), dividing_by_depth()).text().ends_with("""
+  expect watch(serving(uneven_payments), dividing_by_depth()).text().ends_with("""
       slowest 1: 5003 cycles on thread 0, from cycle 305
         after  depth  call  key
          5003      0  pay   -1

@@ -2,12 +2,12 @@
 
 import probes { on_entry, on_return }
 import probes/values { load }
-import ./helpers/payments { idle }
+import ./helpers/payments { even_payments, same_payments, serving }
 import ./helpers/rig { Rig }
 
 // "calls" is attached, and then the tracer isn't shown the four events from cycle 50 to 150.
 fn after_a_gap() -> Rig {
-  var rig = Rig.serving()
+  var rig = serving(even_payments)
   rig.tracer.attach("calls", on_entry("bank"))
   rig.run(50)
   rig.machine.run_until(150, _ => {})
@@ -55,9 +55,8 @@ test "missed events are printed after a table's drops, and again at the end of a
 }
 
 test "a restarted table's line says that its missed events are those since the restart" {
-  var rig = idle()
+  var rig = serving(same_payments(3))
   rig.tracer.attach("paid", on_entry("pay"))
-  rig.machine.spawn("serve")
   rig.run_to(50)
   rig.machine.run_until(150, _ => {})
   rig.run_to(250)

@@ -2,7 +2,8 @@
 
 import probes { Limits, Probe, Reason, Table, on_any_return, on_return }
 import probes/values { elapsed }
-import ./helpers/payments { drops, heading, idle, slow }
+import ./helpers/payments { idle, slow }
+import ./helpers/tables { drops, heading }
 
 fn watch_payment_and_refund(probe: Probe, limits: Limits) -> Table {
   var rig = idle(limits)

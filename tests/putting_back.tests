@@ -1,11 +1,12 @@
 // A saved machine is put back, and runs unwatched until its count of events is where it had been.
 
-import ./helpers/payments { heading, idle, longest, slow, times }
+import ./helpers/payments { Payment, idle, slow, times }
+import ./helpers/tables { heading, longest }
 import ./helpers/rig { Rig }
 
 // The first payments are watched from cycle 5,000 to 5,050. The machine is then put back to cycle
 // 0, and the others are only watched from cycle 50.
-fn Rig.swap_payments(edit self, first: [(Int, Int)], others: [(Int, Int)]) {
+fn Rig.swap_payments(edit self, first: [Payment], others: [Payment]) {
   saved = copy @machine
   @run_to(5000)
   for (merchant, delay) in first { @machine.spawn("pay", [merchant, delay]) }

@@ -1,40 +1,16 @@
 // Starting a probe's totals afresh.
 
-import probes { Bucket, Probe, Refusal, Table, Tracer, on_any_return, on_entry, on_return }
-import probes/assembly { Function, link }
-import probes/machine { Machine }
+import probes { Bucket, Probe, Refusal, Table, on_entry, on_return }
 import probes/values { argument, elapsed, variable }
-import probes/words { Memory }
-import ./helpers/payments { heading, longest, times }
+import ./helpers/payments { listed_calls, serving, times, uneven_payments }
+import ./helpers/tables { heading, longest }
 import ./helpers/rig { Rig }
 
-// The payments begin at cycles 1, 305, 5,309 and 5,413.
-const functions: List<Function> = [
-  Function {
-    name: "serve",
-    code: [
-      :call(0, "pay", [:n(7), :n(300)]),
-      :call(0, "pay", [:n(8), :n(5000)]),
-      :call(0, "pay", [:n(9), :n(100)]),
-      :call(0, "pay", [:n(10), :n(2000)]),
-    ],
-  },
-  Function { name: "pay", code: [:call(0, "bank", [:r(0), :r(1)])] },
-  Function { name: "bank", code: [:sleep(:r(1))] },
-]
-
-// One thread is about to run serve(), with this probe attached.
-fn serving(name: Str, probe: Probe, allowance: Size = 1 << 20) -> Rig {
-  var simulated = Machine(link(functions), Memory(0))
-  simulated.spawn("serve")
-  var rig = Rig { tracer: Tracer(simulated.layout(), allowance), machine: simulated }
+// The uneven payments are about to be served, with this probe attached.
+fn probed_by(name: Str, probe: Probe, allowance: Size = 1 << 20) -> Rig {
+  var rig = serving(uneven_payments, allowance: allowance)
   rig.tracer.attach(name, probe)
   rig
-}
-
-fn slow() -> Probe {
-  calls = on_any_return().by("merchant", argument(0)).histogram(elapsed())
-  calls.keep_if_slower("pay", 200).list_slowest(2, 10)
 }
 
 fn listed_merchants(shown: Table) -> List<Int> {
@@ -42,8 +18,8 @@ fn listed_merchants(shown: Table) -> List<Int> {
 }
 
 test "a restart returns the table so far and starts another, even with no room to spare" {
-  used = serving("times", times()).tracer.allowance.used
-  var rig = serving("times", times(), each(1 << 20, used))
+  used = probed_by("times", times()).tracer.allowance.used
+  var rig = probed_by("times", times(), each(1 << 20, used))
   rig.run_to(1000)
   before = rig.table("times")
   expect rig.tracer.restart("times") == before
@@ -61,7 +37,7 @@ test "a restart returns the table so far and starts another, even with no room t
 }
 
 test "a histogram and the counts by core start again" {
-  var rig = serving("all", on_return("pay").histogram(elapsed()))
+  var rig = probed_by("all", on_return("pay").histogram(elapsed()))
   rig.run_to(5400)
   first = rig.tracer.restart("all").rows[0]
   expect first.count == 2 and first.count_by_core == [0, 1, 1, 0]
@@ -77,7 +53,7 @@ test "a histogram and the counts by core start again" {
 }
 
 test "a full table's room goes to the keys that come next" {
-  var rig = serving("times", times().room_for(1))
+  var rig = probed_by("times", times().room_for(1))
   rig.run_to(5400)
   first = rig.tracer.restart("times")
   expect heading(first) == "times: 2 matched = 1 counted + 1 dropped"
@@ -88,7 +64,7 @@ test "a full table's room goes to the keys that come next" {
 }
 
 test "a setter keeps its place, and its variable keeps its values" {
-  var rig = serving("note", on_entry("pay").set("merchant", argument(0)))
+  var rig = probed_by("note", on_entry("pay").set("merchant", argument(0)))
   rig.tracer.attach("banks", on_return("bank").by("merchant", variable("merchant")))
   rig.run_to(1000)
   expect heading(rig.tracer.restart("note")) == "note: 2 matched = 2 counted"
@@ -100,7 +76,7 @@ test "a setter keeps its place, and its variable keeps its values" {
 }
 
 test "a list fills again from the requests that return afterwards" {
-  var rig = serving("slow", slow())
+  var rig = probed_by("slow", listed_calls())
   rig.run_to(5400)
   first = rig.tracer.restart("slow")
   expect heading(first) == "slow: 4 matched = 4 counted" and listed_merchants(first) == [8, 7]
@@ -112,7 +88,7 @@ test "a list fills again from the requests that return afterwards" {
 }
 
 test "only the restarted probe's missed events start again" {
-  var rig = serving("first", on_entry("bank"))
+  var rig = probed_by("first", on_entry("bank"))
   rig.tracer.attach("second", on_entry("bank"))
   rig.run_to(1000)
   rig.machine.run_until(5400, _ => {})
@@ -127,7 +103,7 @@ test "only the restarted probe's missed events start again" {
 }
 
 test "a gap that's going on at a restart goes to the next table" {
-  var rig = serving("calls", on_entry("bank"))
+  var rig = probed_by("calls", on_entry("bank"))
   rig.run_to(1000)
   rig.machine.run_until(5400, _ => {})
   expect rig.tracer.restart("calls").missed_events == 0
@@ -136,8 +112,8 @@ test "a gap that's going on at a restart goes to the next table" {
 }
 
 test "restarting a probe that isn't attached changes nothing" {
-  used = serving("times", times()).tracer.allowance.used
-  var rig = serving("times", times(), used)
+  used = probed_by("times", times()).tracer.allowance.used
+  var rig = probed_by("times", times(), used)
   rig.run_to(1000)
   before = rig.tracer.snapshot()
   expect rig.tracer.restart("other") fails Refusal.unknown_probe("other")
@@ -147,7 +123,7 @@ test "restarting a probe that isn't attached changes nothing" {
 // At cycle 1,000, merchant 7's call of the bank has been counted, and merchant 8's is held.
 fn in_a_stall(cycles: Int) -> Rig {
   banks = on_entry("bank").by("merchant", argument(0)).when(argument(0).below(9))
-  var rig = serving("banks", banks.keep_if_slower("pay", cycles).list_slowest(2, 10))
+  var rig = probed_by("banks", banks.keep_if_slower("pay", cycles).list_slowest(2, 10))
   rig.run_to(1000)
   rig
 }

@@ -1,5 +1,6 @@
 import probes { Limits, Probe, Refusal, on_any_entry, on_entry, on_return }
 import probes/values { argument, load, number, thread, variable, variable_or }
+import ./helpers/payments { even_payments, serving }
 import ./helpers/rig { Rig }
 
 test "each thread has its own value, which lasts from one probe to the next" {
@@ -100,7 +101,7 @@ const note: Probe = on_entry("pay").set("merchant", argument(0))
 
 // Attaches "note" and then "reader", and runs into the first call of the bank.
 fn noting_merchants(reader: Probe) -> Rig {
-  var rig = Rig.serving()
+  var rig = serving(even_payments)
   rig.tracer.attach("note", note)
   rig.tracer.attach("reader", reader)
   rig.run(50)
@@ -147,7 +148,7 @@ test "attaching a setter again doesn't bring back its old values" {
 }
 
 test "detaching a setter unsets its variable even where it was lost, and no other variable" {
-  var rig = Rig.serving()
+  var rig = serving(even_payments)
   rig.tracer.attach("note", on_entry("pay").set("merchant", load(0)))
   rig.tracer.attach("other", on_entry("serve").set("shift", number(5)))
   rig.tracer.attach(

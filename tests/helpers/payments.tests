@@ -1,7 +1,7 @@
-// README.md's payments and probes, with a few more functions around them.
+// README.md's payment service and its probes, with a few more functions around them.
 
-import probes { Limits, Probe, Reason, Table, Tracer, on_entry, on_return }
-import probes/assembly { Function, link }
+import probes { Limits, Probe, Tracer, on_any_return, on_entry, on_return }
+import probes/assembly { Function, Instruction, link }
 import probes/machine { Machine }
 import probes/values { argument, elapsed }
 import probes/words { Memory }
@@ -13,14 +13,56 @@ const functions: List<Function> = [
   Function { name: "refund", code: [:call(0, "bank", [:r(0), :r(1)])] },
   Function { name: "bank", code: [:sleep(:r(1))] },
   Function { name: "work", code: [:work(:r(0))] },
-  // Its payments begin at cycles 1, 105 and 209.
-  Function { name: "serve", code: List.filled(3, :call(0, "pay", [:n(7), :n(100)])) },
+  // retry() calls the bank five times.
+  Function {
+    name: "retry",
+    code: [
+      :set(1, :n(5)),
+      :label("again"),
+      :call(0, "bank", [:n(7), :n(100)]),
+      :compute(1, :r(1), :subtract, :n(1)),
+      :jump_if(:r(1), "again"),
+    ],
+  },
+  // relay(n) calls relay(n - 1), or the bank if n is 0.
+  Function {
+    name: "relay",
+    code: [
+      :jump_if(:r(0), "more"),
+      :call(0, "bank", [:n(7), :n(100)]),
+      :ret(:n(0)),
+      :label("more"),
+      :compute(0, :r(0), :subtract, :n(1)),
+      :call(0, "relay", [:r(0)]),
+    ],
+  },
 ]
+
+// A merchant, and how long its bank takes to answer.
+pub type Payment = (Int, Int)
+
+// When they're served, these begin at cycles 1, 105 and 209.
+pub const even_payments: List<Payment> = [(7, 100), (8, 100), (9, 100)]
+
+// These begin at cycles 1, 305, 5,309 and 5,413.
+pub const uneven_payments: List<Payment> = [(7, 300), (8, 5000), (9, 100), (10, 2000)]
+
+// These are all for one merchant, and begin every 104 cycles from cycle 1.
+pub fn same_payments(count: Size) -> List<Payment> { List.filled(count, (7, 100)) }
 
 // No thread has been started, and no probe is attached.
 pub fn idle(limits: Limits = Limits {}) -> Rig {
-  simulated = Machine(link(functions), Memory(0))
+  simulated = Machine(link(functions), Memory(1024))
   Rig { tracer: Tracer(simulated.layout(), 1 << 20, limits), machine: simulated }
+}
+
+// One thread is about to run serve(), which makes these payments in turn.
+pub fn serving(payments: [Payment], limits: Limits = Limits {}, allowance: Size = 1 << 20) -> Rig {
+  code: List<Instruction<Text>> =
+    payments.map(((merchant, delay)) => :call(0, "pay", [:n(merchant), :n(delay)]))
+  var simulated = Machine(link(functions + [Function { name: "serve", code }]), Memory(1024))
+  simulated.spawn("serve")
+  Rig { tracer: Tracer(simulated.layout(), allowance, limits), machine: simulated }
 }
 
 pub fn times() -> Probe {
@@ -31,14 +73,9 @@ pub fn slow() -> Probe {
   on_entry("bank").by("merchant", argument(0)).keep_if_slower("pay", 1000)
 }
 
-pub fn heading(shown: Table) -> Text { shown.text().lines()[0] }
-
-// Each row's merchant and its longest time.
-pub fn longest(shown: Table) -> List<(Int, Int?)> {
-  shown.rows.map(row => (row.key[0], row.histogram?.max))
+// Times every call in the payments that take over 200 cycles.
+pub fn unlisted_calls() -> Probe {
+  on_any_return().by("merchant", argument(0)).histogram(elapsed()).keep_if_slower("pay", 200)
 }
 
-// The reason for each event that was dropped, in the order that reasons are printed.
-pub fn drops(shown: Table) -> List<Reason> {
-  Reason.all.flat_map(reason => List.filled(shown.ledger.dropped_for(reason), reason))
-}
+pub fn listed_calls() -> Probe { unlisted_calls().list_slowest(2, 10) }

@@ -54,24 +54,3 @@ pub fn Rig.table(self, name: Str) -> Table {
 pub fn Rig.counts(self, name: Str) -> List<List<Int>> {
   @table(name).rows.map(row => row.key + [row.count])
 }
-
-// serve() takes a payment for each of merchants 7, 8 and 9, and each waits 100 cycles for its bank.
-const service: List<Function> = [
-  Function {
-    name: "serve",
-    code: [
-      :call(0, "pay", [:n(7), :n(100)]),
-      :call(0, "pay", [:n(8), :n(100)]),
-      :call(0, "pay", [:n(9), :n(100)]),
-    ],
-  },
-  Function { name: "pay", code: [:call(0, "bank", [:r(0), :r(1)])] },
-  Function { name: "bank", code: [:sleep(:r(1))] },
-]
-
-// One thread is about to run serve(). At cycle 50, it will be inside the first call of its bank.
-pub fn Rig.serving() -> Rig {
-  var simulated = Machine(link(service), Memory(0))
-  simulated.spawn("serve")
-  Rig { tracer: Tracer(simulated.layout(), 1 << 20), machine: simulated }
-}
