@@ -2,15 +2,18 @@ import bytes
 import probes { Bucket, Limits, Refusal, Tracer, on_any_entry, on_entry, on_return }
 import probes/events { Layout }
 import probes/values { function, load, register, return_value, thread }
-import ./helpers/rig { Rig }
+import ./helpers/billing { billing }
 
 test "a probe counts the events that pass its filters, by its keys" {
-  var rig = Rig()
-  rig.tracer.attach("all", on_entry("pay"))
-  rig.tracer.attach("large", on_entry("pay").when(register(1).above(5)).by("merchant", register(0)))
-  rig.tracer.attach("results", on_return("pay").by("small", return_value().below(8)))
+  var rig = billing()
+  rig.tracer.attach("all", on_entry("bill"))
+  rig.tracer.attach(
+    "large",
+    on_entry("bill").when(register(1).above(5)).by("merchant", register(0)),
+  )
+  rig.tracer.attach("results", on_return("bill").by("small", return_value().below(8)))
   rig.tracer.attach("calls", on_any_entry().by("function", function()))
-  rig.pay([(7, 10), (8, 10), (7, 5), (7, 10)])
+  rig.run_each("bill", [(7, 10), (8, 10), (7, 5), (7, 10)])
 
   expect rig.counts("all") == [[4]]
   expect rig.counts("large") == [[7, 2], [8, 1]] and rig.table("large").ledger.matched == 3
@@ -20,20 +23,20 @@ test "a probe counts the events that pass its filters, by its keys" {
 }
 
 test "totals run on through a snapshot, from the moment that a probe is attached" {
-  var rig = Rig()
-  rig.pay([(7, 1)])
-  rig.tracer.attach("all", on_entry("pay"))
+  var rig = billing()
+  rig.run_each("bill", [(7, 1)])
+  rig.tracer.attach("all", on_entry("bill"))
   for count in 1..=3 {
-    rig.pay([(7, 1)])
+    rig.run_each("bill", [(7, 1)])
     expect rig.counts("all") == [[count]]
   }
 }
 
 test "a bad address in a filter or a key is reported, and the program carries on" {
-  var rig = Rig()
-  rig.tracer.attach("filter", on_entry("pay").when(load(register(0)).equals(0)))
-  rig.tracer.attach("key", on_entry("pay").by("word", load(register(0))))
-  rig.pay([(4096, 1), (0, 1), (-1, 1)])
+  var rig = billing()
+  rig.tracer.attach("filter", on_entry("bill").when(load(register(0)).equals(0)))
+  rig.tracer.attach("key", on_entry("bill").by("word", load(register(0))))
+  rig.run_each("bill", [(4096, 1), (0, 1), (-1, 1)])
 
   ledger = rig.table(each("filter", "key")).ledger
   expect (ledger.matched, ledger.counted, ledger.dropped_for(:bad_address)) == (3, 1, 2)
@@ -41,33 +44,33 @@ test "a bad address in a filter or a key is reported, and the program carries on
 }
 
 test "a full table still counts the keys that it has" {
-  var rig = Rig()
-  rig.tracer.attach("few", on_entry("pay").by("merchant", register(0)).room_for(2))
-  rig.pay([(1, 1), (2, 1), (3, 1), (1, 1), (3, 1)])
+  var rig = billing()
+  rig.tracer.attach("few", on_entry("bill").by("merchant", register(0)).room_for(2))
+  rig.run_each("bill", [(1, 1), (2, 1), (3, 1), (1, 1), (3, 1)])
   expect rig.counts("few") == [[1, 2], [2, 1]]
   expect rig.table("few").ledger.dropped_for(:table_full) == 2
 }
 
 test "detaching returns the results and the memory, and leaves other probes working" {
-  var rig = Rig()
-  rig.tracer.attach("first", on_entry("pay").by("thread", thread()))
+  var rig = billing()
+  rig.tracer.attach("first", on_entry("bill").by("thread", thread()))
   used = rig.tracer.allowance.used
-  rig.tracer.attach("later", on_return("pay").by("thread", thread()))
-  rig.pay([(7, 1)])
+  rig.tracer.attach("later", on_return("bill").by("thread", thread()))
+  rig.run_each("bill", [(7, 1)])
   expect rig.tracer.detach("first").ledger.counted == 1
   expect rig.tracer.allowance.used == used
-  rig.pay([(7, 1)])
+  rig.run_each("bill", [(7, 1)])
   expect rig.counts("later") == [[0, 2]] and rig.tracer.snapshot().tables.size == 1
 }
 
 test "a refusal changes nothing" {
-  var rig = Rig()
-  rig.tracer.attach("all", on_entry("pay"))
+  var rig = billing()
+  rig.tracer.attach("all", on_entry("bill"))
   before = copy rig.tracer
-  huge = on_entry("pay").by("thread", thread()).room_for(0xffff_ffff)
+  huge = on_entry("bill").by("thread", thread()).room_for(0xffff_ffff)
   expect rig.tracer.attach("huge", huge) fails Refusal.over_allowance(_, _)
-  expect rig.tracer.attach("all", on_return("pay")) fails Refusal.repeated_probe("all")
-  expect rig.tracer.attach("typo", on_entry("pya")) fails Refusal.unknown_function("pya")
+  expect rig.tracer.attach("all", on_return("bill")) fails Refusal.repeated_probe("all")
+  expect rig.tracer.attach("typo", on_entry("blil")) fails Refusal.unknown_function("blil")
   expect rig.tracer.detach("typo") fails Refusal.unknown_probe("typo")
   expect rig.tracer.snapshot() == before.snapshot()
   expect rig.tracer.allowance.used == before.allowance.used
@@ -94,9 +97,9 @@ test "a tracer that's refused says how large an allowance it needs" {
 }
 
 test "a histogram merges the values from every core" {
-  var rig = Rig()
-  rig.tracer.attach("work", on_entry("pay").by("merchant", register(0)).histogram(register(1)))
-  rig.pay([(7, 3), (7, 9), (8, 500), (7, 2)])
+  var rig = billing()
+  rig.tracer.attach("work", on_entry("bill").by("merchant", register(0)).histogram(register(1)))
+  rig.run_each("bill", [(7, 3), (7, 9), (8, 500), (7, 2)])
 
   table = rig.table("work")
   row = try table.row([7])
@@ -111,9 +114,9 @@ test "a histogram merges the values from every core" {
 }
 
 test "a sum is exact beyond the range of an Int" {
-  var rig = Rig()
-  rig.tracer.attach("sum", on_entry("pay").histogram(register(0), :linear(0, 10, 3)))
-  rig.pay(List.filled(5, (Int.max_value(), 1)))
+  var rig = billing()
+  rig.tracer.attach("sum", on_entry("bill").histogram(register(0), :linear(0, 10, 3)))
+  rig.run_each("bill", List.filled(5, (Int.max_value(), 1)))
   expect rig.table("sum").rows[0].histogram?.sum == 5 * i128(Int.max_value())
 }
 

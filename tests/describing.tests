@@ -14,7 +14,7 @@ fn by_merchant() -> Probe { on_entry("bank").by("merchant", argument(0)) }
 fn watched_by(probe: Probe) -> Rig {
   var rig = idle()
   rig.tracer.attach("p", probe)
-  rig.pay(three_payments)
+  rig.run_each("pay", three_payments)
   rig
 }
 
@@ -88,7 +88,7 @@ test "two variables take a probe each" {
   rig.tracer.attach("delay", on_entry("pay").set("delay", argument(1)))
   reader = on_entry("bank").by("merchant", variable("merchant")).by("delay", variable("delay"))
   rig.tracer.attach("p", reader)
-  rig.pay(three_payments)
+  rig.run_each("pay", three_payments)
   expect rig.counts("p") == [[7, 100, 1], [7, 5000, 1], [8, 5000, 1]]
 }
 

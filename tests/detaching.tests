@@ -3,8 +3,8 @@
 import probes { Limits, on_any_return, on_entry }
 import probes/values { elapsed }
 import ./helpers/payments { same_payments, serving, times }
-import ./helpers/tables { drops, heading, longest }
 import ./helpers/rig { Rig }
+import ./helpers/tables { drops, heading, longest }
 
 // "all" times every call, and serve() is about to run. Cycle 150 is inside its second payment.
 fn timing_all(limits: Limits = Limits {}) -> Rig {

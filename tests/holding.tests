@@ -1,5 +1,6 @@
 import probes { Limits, Refusal, on_any_entry, on_entry, on_return }
 import probes/values { argument, elapsed, load, return_value }
+import ./helpers/billing { billing }
 import ./helpers/rig { Rig }
 
 // The events that were counted, discarded, held and dropped.
@@ -8,23 +9,23 @@ fn fates(rig: Rig, name: Str) -> (Int, Int, Int, Int) {
   (ledger.counted, ledger.discarded, ledger.held, ledger.dropped)
 }
 
-// A payment takes 4 cycles more than its work.
+// A bill takes 4 cycles more than its work.
 fn holding_look_ups(limits: Limits = Limits {}) -> Rig {
-  var rig = Rig(limits)
+  var rig = billing(limits)
   probe = on_entry("look_up").by("merchant", argument(0))
-  rig.tracer.attach("slow", probe.keep_if_slower("pay", 104))
+  rig.tracer.attach("slow", probe.keep_if_slower("bill", 104))
   rig
 }
 
 test "an event is kept only if its request turns out slow" {
   var rig = holding_look_ups()
-  for payment in [(7, 99), (8, 100), (9, 101), (9, 5000)] { rig.pay([payment]) }
+  for bill in [(7, 99), (8, 100), (9, 101), (9, 5000)] { rig.run_each("bill", [bill]) }
   expect rig.counts("slow") == [[9, 2]] and fates(rig, "slow") == (2, 2, 0, 0)
 }
 
 test "an event isn't in the table while it's held" {
   var rig = holding_look_ups()
-  rig.machine.spawn("pay", [7, 5000])
+  rig.machine.spawn("bill", [7, 5000])
   rig.run(1000)
   expect rig.counts("slow").is_empty() and fates(rig, "slow") == (0, 0, 1, 0)
   rig.run()
@@ -32,7 +33,7 @@ test "an event isn't in the table while it's held" {
 }
 
 test "the fast inner calls of a slow recursive request are kept" {
-  var rig = Rig()
+  var rig = billing()
   rig.tracer.attach("slow", on_return("nest").by("cycles", elapsed()).keep_if_slower("nest", 300))
   for n in [1, 2] { rig.machine.spawn("nest", [n]) }
   rig.run()
@@ -42,9 +43,9 @@ test "the fast inner calls of a slow recursive request are kept" {
 test "probes with different requests and conditions don't disturb each other" {
   var rig = holding_look_ups()
   rig.tracer.attach("inner", on_entry("look_up").keep_if("look_up", argument(0).equals(7)))
-  rig.tracer.attach("result", on_entry("look_up").keep_if("pay", return_value().equals(8)))
-  rig.tracer.attach("broken", on_entry("look_up").keep_if("pay", load(0)))
-  rig.pay([(7, 1), (8, 1), (8, 1), (9, 5000)])
+  rig.tracer.attach("result", on_entry("look_up").keep_if("bill", return_value().equals(8)))
+  rig.tracer.attach("broken", on_entry("look_up").keep_if("bill", load(0)))
+  rig.run_each("bill", [(7, 1), (8, 1), (8, 1), (9, 5000)])
   expect rig.counts("slow") == [[9, 1]]
   expect fates(rig, "inner") == (1, 3, 0, 0) and fates(rig, "result") == (2, 2, 0, 0)
   expect rig.table("broken").ledger.dropped_for(:bad_address) == 4
@@ -58,7 +59,7 @@ test "an event outside any request is reported" {
 }
 
 test "an inner call isn't taken for a request whose beginning wasn't seen" {
-  var rig = Rig()
+  var rig = billing()
   rig.machine.spawn("nest", [2])
   if each(true, false) {
     rig.run(10)
@@ -80,7 +81,7 @@ test "an inner call isn't taken for a request whose beginning wasn't seen" {
 }
 
 test "what a crashed request held is reported, and isn't left for the next thread" {
-  var rig = Rig()
+  var rig = billing()
   rig.tracer.attach("slow", on_entry("look_up").keep_if_slower("crash", 0))
   for _ in 0..2 {
     rig.machine.spawn("crash")
@@ -92,7 +93,7 @@ test "what a crashed request held is reported, and isn't left for the next threa
 }
 
 test "a thread that fills its room takes none from the others" {
-  var rig = Rig(Limits { held_words: 6 })
+  var rig = billing(Limits { held_words: 6 })
   rig.tracer.attach("slow", on_any_entry().by("n", argument(0)).keep_if_slower("nest", 0))
   for n in [4, 1] { rig.machine.spawn("nest", [n]) }
   rig.run()
@@ -102,8 +103,8 @@ test "a thread that fills its room takes none from the others" {
 
 test "detaching reports what was held, and later probes keep their own" {
   var rig = holding_look_ups()
-  rig.tracer.attach("other", on_entry("pay").histogram(argument(1)).keep_if_slower("pay", 0))
-  rig.machine.spawn("pay", [7, 5000])
+  rig.tracer.attach("other", on_entry("bill").histogram(argument(1)).keep_if_slower("bill", 0))
+  rig.machine.spawn("bill", [7, 5000])
   rig.run(1000)
   ledger = rig.tracer.detach("slow").ledger
   expect ledger.held == 0 and ledger.dropped_for(:never_judged) == 1
@@ -112,11 +113,11 @@ test "detaching reports what was held, and later probes keep their own" {
 }
 
 test "a hold needs a real function, and a table to go into" {
-  var rig = Rig()
+  var rig = billing()
   expect rig.tracer.attach(
     "a",
-    on_entry("pay").keep_if_slower("pya", 1),
-  ) fails Refusal.unknown_function("pya")
-  setter = on_entry("pay").set("x", argument(0)).keep_if_slower("pay", 1)
+    on_entry("bill").keep_if_slower("blil", 1),
+  ) fails Refusal.unknown_function("blil")
+  setter = on_entry("bill").set("x", argument(0)).keep_if_slower("bill", 1)
   expect rig.tracer.attach("b", setter) fails Refusal.setter_has_no_table
 }

@@ -3,15 +3,15 @@
 import probes { Row, Table, on_entry }
 import random { Rng }
 import probes/values { argument }
-import ./helpers/rig { Rig }
+import ./helpers/billing { billing }
 
 // Its keys have up to two parts, each from 0 to 19. Some tables have enough rows to be indexed.
 fn random_table(edit rng: Rng) -> Table {
-  var rig = Rig(), probe = on_entry("pay").room_for(400)
+  var rig = billing(), probe = on_entry("bill").room_for(400)
   for part in 0..min(rng.below(4), 2) { probe = probe.by("{part}", argument(part)) }
   rig.tracer.attach("paid", probe)
-  (payments, span) = if rng.below(2) == 0 { (rng.below(30), 5) } else { (400 + rng.below(200), 20) }
-  rig.pay(List.filled_by(payments, _ => (rng.below(span), rng.below(span))))
+  (bills, span) = if rng.below(2) == 0 { (rng.below(30), 5) } else { (400 + rng.below(200), 20) }
+  rig.run_each("bill", List.filled_by(bills, _ => (rng.below(span), rng.below(span))))
   match rng.below(3) {
     0 => rig.table("paid")
     1 => rig.tracer.restart("paid")
@@ -69,10 +69,10 @@ test "a table that a caller builds equals the tracer's, and has the same answers
 }
 
 test "renumbered rows are found even if the first key is what it was" {
-  var rig = Rig()
+  var rig = billing()
   merchants = each(5, 256, 257, 1000)
-  rig.tracer.attach("paid", on_entry("pay").by("merchant", argument(0)).room_for(1000))
-  rig.pay(List.filled_by(merchants, merchant => (merchant, 0)))
+  rig.tracer.attach("paid", on_entry("bill").by("merchant", argument(0)).room_for(1000))
+  rig.run_each("bill", List.filled_by(merchants, merchant => (merchant, 0)))
   var shown = rig.table("paid")
   for edit row in shown.rows { row.key[0] -= 1 }
   shown.rows.swap(0, 1)

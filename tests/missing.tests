@@ -69,7 +69,7 @@ test "a restarted table's line says that its missed events are those since the r
     """
 
   rig.machine.run_until(1000, _ => {})
-  rig.pay([(7, 100)])
+  rig.run_each("pay", [(7, 100)])
   expect rig.tracer.snapshot().text() == """
     paid: 1 matched = 1 counted
       the tracer found 4 events missing since this probe was attached or last restarted

@@ -1,8 +1,8 @@
 // A saved machine is put back, and runs unwatched until its count of events is where it had been.
 
 import ./helpers/payments { Payment, idle, slow, times }
-import ./helpers/tables { heading, longest }
 import ./helpers/rig { Rig }
+import ./helpers/tables { heading, longest }
 
 // The first payments are watched from cycle 5,000 to 5,050. The machine is then put back to cycle
 // 0, and the others are only watched from cycle 50.

@@ -3,8 +3,8 @@
 import probes { Bucket, Probe, Refusal, Table, on_entry, on_return }
 import probes/values { argument, elapsed, variable }
 import ./helpers/payments { listed_calls, serving, times, uneven_payments }
-import ./helpers/tables { heading, longest }
 import ./helpers/rig { Rig }
+import ./helpers/tables { heading, longest }
 
 // The uneven payments are about to be served, with this probe attached.
 fn probed_by(name: Str, probe: Probe, allowance: Size = 1 << 20) -> Rig {

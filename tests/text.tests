@@ -1,18 +1,21 @@
 import probes { Refusal, chart, on_any_return, on_entry }
 import probes/assembly { LinkError }
 import probes/values { argument, core, depth, elapsed, function, load }
-import ./helpers/rig { Rig }
+import ./helpers/billing { billing }
 
 test "a snapshot prints as tables, with functions by name and every drop explained" {
-  var rig = Rig()
+  var rig = billing()
   rig.tracer.attach("times", on_any_return().by("function", function()).histogram(elapsed()))
   rig.tracer.attach("places", on_entry("look_up").by("core", core()).by("depth", depth()))
-  rig.tracer.attach("slow", on_entry("pay").by("word", load(argument(0))).keep_if_slower("pay", 50))
-  for payment in [(4096, 6), (0, 6), (4096, 96)] { rig.pay([payment]) }
+  rig.tracer.attach(
+    "slow",
+    on_entry("bill").by("word", load(argument(0))).keep_if_slower("bill", 50),
+  )
+  for bill in [(4096, 6), (0, 6), (4096, 96)] { rig.run_each("bill", [bill]) }
   expect rig.tracer.snapshot().text() == """
     times: 6 matched = 6 counted
       function  count  min  mean   p50    p99  max
-      pay           3   10    40  <=15  <=100  100
+      bill          3   10    40  <=15  <=100  100
       look_up       3    2     2   <=2    <=2    2
 
     places: 3 matched = 3 counted
@@ -29,9 +32,9 @@ test "a snapshot prints as tables, with functions by name and every drop explain
 }
 
 test "a chart shows gaps, open ends and rare values" {
-  var rig = Rig()
-  rig.tracer.attach("sizes", on_entry("pay").histogram(argument(0), :linear(0, 10, 2)))
-  rig.pay(List.filled(100, (5, 1)) + [(-1, 1), (20, 1)])
+  var rig = billing()
+  rig.tracer.attach("sizes", on_entry("bill").histogram(argument(0), :linear(0, 10, 2)))
+  rig.run_each("bill", List.filled(100, (5, 1)) + [(-1, 1), (20, 1)])
   expect chart(try rig.table("sizes").rows[0].histogram) == """
        up to -1    1  #
          0 to 9  100  ########################################

@@ -2,11 +2,12 @@ import probes { Limits, on_any_return, on_return }
 import probes/events { Event, Kind }
 import probes/values { argument, elapsed, register }
 import probes/words { Memory }
+import ./helpers/billing { billing }
 import ./helpers/rig { Rig }
 
 // nest(0) takes 102 cycles, and each level around it adds 104.
 fn timing_nest(limits: Limits = Limits {}) -> Rig {
-  var rig = Rig(limits)
+  var rig = billing(limits)
   rig.tracer.attach("nest", on_return("nest").by("n", argument(0)).by("cycles", elapsed()))
   rig
 }
@@ -20,14 +21,14 @@ test "each level of a recursion gets its own time and its own argument" {
 }
 
 test "a return sees the argument that was passed, and the register as it is now" {
-  var rig = Rig()
+  var rig = billing()
   rig.tracer.attach("both", on_return("look_up").by("was", argument(0)).by("is", register(0)))
-  rig.pay([(7, 1)])
+  rig.run_each("bill", [(7, 1)])
   expect rig.counts("both") == [[7, -1, 1]]
 }
 
 test "calls that began before the probe was attached are reported, and not given a time" {
-  var rig = Rig()
+  var rig = billing()
   rig.machine.spawn("nest", [3])
   rig.run(150)
   rig.tracer.attach("nest", on_return("nest").by("cycles", elapsed()))
@@ -68,7 +69,7 @@ test "a call isn't paired across events that the tracer wasn't shown" {
 }
 
 test "another simulator may unwind calls without returning from them" {
-  var rig = Rig()
+  var rig = billing()
   rig.tracer.attach("all", on_any_return().by("cycles", elapsed()))
   registers = [0; 8]
   memory = Memory(0)

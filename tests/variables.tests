@@ -1,57 +1,58 @@
 import probes { Limits, Probe, Refusal, on_any_entry, on_entry, on_return }
 import probes/values { argument, load, number, thread, variable, variable_or }
+import ./helpers/billing { billing }
 import ./helpers/payments { even_payments, serving }
 import ./helpers/rig { Rig }
 
 test "each thread has its own value, which lasts from one probe to the next" {
-  var rig = Rig()
-  rig.tracer.attach("note", on_entry("pay").set("merchant", argument(0)))
+  var rig = billing()
+  rig.tracer.attach("note", on_entry("bill").set("merchant", argument(0)))
   rig.tracer.attach(
     "done",
-    on_return("pay").by("thread", thread()).by("merchant", variable("merchant")),
+    on_return("bill").by("thread", thread()).by("merchant", variable("merchant")),
   )
-  rig.pay([(7, 300), (8, 200), (9, 100)])
+  rig.run_each("bill", [(7, 300), (8, 200), (9, 100)])
   expect rig.counts("done") == [[0, 7, 1], [1, 8, 1], [2, 9, 1]]
   expect rig.table("note").rows.is_empty() and rig.table("note").ledger.counted == 3
 }
 
 test "probes fire in the order that they were attached, and a new thread starts afresh" {
-  var rig = Rig()
-  rig.tracer.attach("before", on_entry("pay").by("calls", variable_or("calls", 0)))
+  var rig = billing()
+  rig.tracer.attach("before", on_entry("bill").by("calls", variable_or("calls", 0)))
   rig.tracer.attach("add", on_any_entry().set("calls", variable_or("calls", 0).plus(1)))
   rig.tracer.attach("after", on_entry("look_up").by("calls", variable_or("calls", 0)))
-  for _ in 0..2 { rig.pay([(7, 1)]) }
+  for _ in 0..2 { rig.run_each("bill", [(7, 1)]) }
   expect rig.counts("before") == [[0, 2]] and rig.counts("after") == [[2, 2]]
 }
 
 test "a request that began before its variable could be set is reported" {
-  var rig = Rig()
-  rig.machine.spawn("pay", [7, 500])
+  var rig = billing()
+  rig.machine.spawn("bill", [7, 500])
   rig.run(10)
-  rig.tracer.attach("note", on_entry("pay").set("merchant", argument(0)))
-  rig.tracer.attach("done", on_return("pay").by("merchant", variable("merchant")))
-  rig.pay([(8, 1)])
+  rig.tracer.attach("note", on_entry("bill").set("merchant", argument(0)))
+  rig.tracer.attach("done", on_return("bill").by("merchant", variable("merchant")))
+  rig.run_each("bill", [(8, 1)])
   expect rig.counts("done") == [[8, 1]]
   expect rig.table("done").ledger.dropped_for(:unset_variable) == 1
 }
 
 test "a failed change doesn't leave the old value to be counted" {
-  var rig = Rig()
-  rig.tracer.attach("start", on_entry("pay").set("owner", number(5)))
+  var rig = billing()
+  rig.tracer.attach("start", on_entry("bill").set("owner", number(5)))
   rig.tracer.attach("change", on_entry("look_up").set("owner", load(argument(0))))
-  rig.tracer.attach("done", on_return("pay").by("owner", variable("owner")))
-  rig.pay([(4096, 1), (0, 1)])
+  rig.tracer.attach("done", on_return("bill").by("owner", variable("owner")))
+  rig.run_each("bill", [(4096, 1), (0, 1)])
   expect rig.counts("done") == [[0, 1]]
   expect rig.table("change").ledger.dropped_for(:bad_address) == 1
   expect rig.table("done").ledger.dropped_for(:lost_variable) == 1
 }
 
 test "a value isn't trusted after events were missed" {
-  var rig = Rig()
-  rig.tracer.attach("note", on_entry("pay").set("merchant", argument(0)))
-  rig.tracer.attach("done", on_return("pay").by("merchant", variable("merchant")))
-  rig.pay([(7, 1)])
-  rig.machine.spawn("pay", [8, 500])
+  var rig = billing()
+  rig.tracer.attach("note", on_entry("bill").set("merchant", argument(0)))
+  rig.tracer.attach("done", on_return("bill").by("merchant", variable("merchant")))
+  rig.run_each("bill", [(7, 1)])
+  rig.machine.spawn("bill", [8, 500])
   rig.machine.run_until(rig.machine.now + 10, _ => {})
   rig.run()
   expect rig.counts("done") == [[7, 1]]
@@ -59,22 +60,22 @@ test "a value isn't trusted after events were missed" {
 }
 
 test "a thread that starts after missed events has known values" {
-  var rig = Rig()
-  rig.tracer.attach("calls", on_entry("pay").by("calls", variable_or("calls", 0)))
-  rig.pay([(7, 1)])
-  rig.machine.spawn("pay", [7, 1])
+  var rig = billing()
+  rig.tracer.attach("calls", on_entry("bill").by("calls", variable_or("calls", 0)))
+  rig.run_each("bill", [(7, 1)])
+  rig.machine.spawn("bill", [7, 1])
   rig.machine.run_until(rig.machine.now + 100, _ => {})
-  rig.pay([(7, 1), (7, 1)])
+  rig.run_each("bill", [(7, 1), (7, 1)])
   expect rig.counts("calls") == [[0, 3]]
 }
 
 test "a variable's room is free, and clean, once its probes are detached" {
-  var rig = Rig(Limits { variables: 1 })
-  rig.tracer.attach("note", on_entry("pay").set("old", argument(0)))
-  rig.machine.spawn("pay", [7, 500])
+  var rig = billing(Limits { variables: 1 })
+  rig.tracer.attach("note", on_entry("bill").set("old", argument(0)))
+  rig.machine.spawn("bill", [7, 500])
   rig.run(10)
 
-  reader = on_return("pay").by("new", variable_or("new", 0))
+  reader = on_return("bill").by("new", variable_or("new", 0))
   expect rig.tracer.attach("done", reader) fails Refusal.too_many_variables
   rig.tracer.detach("note")
   rig.tracer.attach("done", reader)
@@ -83,17 +84,17 @@ test "a variable's room is free, and clean, once its probes are detached" {
 }
 
 test "threads beyond the limit don't share variables" {
-  var rig = Rig(Limits { threads: 1 })
-  rig.tracer.attach("note", on_entry("pay").set("merchant", argument(0)))
-  rig.tracer.attach("done", on_return("pay").by("merchant", variable("merchant")))
-  rig.pay([(7, 1), (8, 1), (9, 1)])
+  var rig = billing(Limits { threads: 1 })
+  rig.tracer.attach("note", on_entry("bill").set("merchant", argument(0)))
+  rig.tracer.attach("done", on_return("bill").by("merchant", variable("merchant")))
+  rig.run_each("bill", [(7, 1), (8, 1), (9, 1)])
   expect rig.counts("done") == [[7, 1]]
   expect rig.table(each("note", "done")).ledger.dropped_for(:too_many_threads) == 2
 }
 
 test "a probe can't both set a variable and have keys" {
-  var rig = Rig()
-  probe = on_entry("pay").by("thread", thread()).set("x", thread())
+  var rig = billing()
+  probe = on_entry("bill").by("thread", thread()).set("x", thread())
   expect rig.tracer.attach("both", probe) fails Refusal.setter_has_no_table
 }
 

@@ -1,6 +1,6 @@
 // README.md's payment service and its probes, with a few more functions around them.
 
-import probes { Limits, Probe, Tracer, on_any_return, on_entry, on_return }
+import probes { Limits, Probe, on_any_return, on_entry, on_return }
 import probes/assembly { Function, Instruction, link }
 import probes/machine { Machine }
 import probes/values { argument, elapsed }
@@ -52,8 +52,7 @@ pub fn same_payments(count: Size) -> List<Payment> { List.filled(count, (7, 100)
 
 // No thread has been started, and no probe is attached.
 pub fn idle(limits: Limits = Limits {}) -> Rig {
-  simulated = Machine(link(functions), Memory(1024))
-  Rig { tracer: Tracer(simulated.layout(), 1 << 20, limits), machine: simulated }
+  Rig(Machine(link(functions), Memory(1024)), limits)
 }
 
 // One thread is about to run serve(), which makes these payments in turn.
@@ -62,7 +61,7 @@ pub fn serving(payments: [Payment], limits: Limits = Limits {}, allowance: Size 
     payments.map(((merchant, delay)) => :call(0, "pay", [:n(merchant), :n(delay)]))
   var simulated = Machine(link(functions + [Function { name: "serve", code }]), Memory(1024))
   simulated.spawn("serve")
-  Rig { tracer: Tracer(simulated.layout(), allowance, limits), machine: simulated }
+  Rig(simulated, limits, allowance)
 }
 
 pub fn times() -> Probe {

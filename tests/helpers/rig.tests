@@ -1,35 +1,16 @@
-// A small machine and a tracer for it, used as another package would use them.
+// A machine and a tracer for it, used as another package would use them.
 
 import probes { Limits, Table, Tracer }
-import probes/assembly { Function, link }
-import probes/machine { Machine, Options }
-import probes/words { Memory }
-
-const functions: List<Function> = [
-  // pay(merchant, cycles) looks the merchant up, works for that long, and returns the merchant.
-  Function { name: "pay", code: [:call(2, "look_up", [:r(0)]), :work(:r(1)), :ret(:r(0))] },
-  // This overwrites its argument.
-  Function { name: "look_up", code: [:set(0, :n(-1))] },
-  // nest(n) works for 100 cycles, and then calls nest(n - 1) unless n is 0.
-  Function {
-    name: "nest",
-    code: [
-      :work(:n(100)),
-      :jump_if(:r(0), "more"),
-      :ret(:n(0)),
-      :label("more"),
-      :compute(0, :r(0), :subtract, :n(1)),
-      :call(0, "nest", [:r(0)]),
-    ],
-  },
-  Function { name: "crash", code: [:call(0, "look_up", [:r(0)]), :load(0, :word, :n(0))] },
-]
+import probes/machine { Machine }
 
 pub data Rig { machine: Machine, tracer: Tracer }
 
-pub fn Rig.new(limits: Limits = Limits {}) -> Rig {
-  simulated = Machine(link(functions), Memory(64), Options { cores: 2, time_slice: 50 })
-  Rig { tracer: Tracer(simulated.layout(), 1 << 20, limits), machine: simulated }
+pub fn Rig.new(
+  take machine: Machine,
+  limits: Limits = Limits {},
+  allowance: Size = 1 << 20,
+) -> Rig {
+  Rig { tracer: Tracer(machine.layout(), allowance, limits), machine }
 }
 
 pub fn Rig.run(edit self, cycles: Int = 1_000_000) {
@@ -39,9 +20,9 @@ pub fn Rig.run(edit self, cycles: Int = 1_000_000) {
 
 pub fn Rig.run_to(edit self, time: Int) { @run(time - @machine.now) }
 
-// Starts a payment for each merchant and duration, and runs them all to their end.
-pub fn Rig.pay(edit self, payments: [(Int, Int)]) {
-  for (merchant, cycles) in payments { @machine.spawn("pay", [merchant, cycles]) }
+// Starts a thread in this function for each pair of arguments, and runs them all to their end.
+pub fn Rig.run_each(edit self, function: Str, pairs: [(Int, Int)]) {
+  for (first, second) in pairs { @machine.spawn(function, [first, second]) }
   @run()
 }
 
