@@ -3,7 +3,7 @@
 import probes { Probe, Refusal, on_entry, on_return }
 import probes/values { argument, elapsed, number, variable }
 import ./helpers/payments { Payment, idle }
-import ./helpers/rig { Rig }
+import ./helpers/rig { Fates, Rig }
 
 // These take 103, 5003 and 5003 cycles.
 const three_payments: List<Payment> = [(7, 100), (7, 5000), (8, 5000)]
@@ -16,12 +16,6 @@ fn watched_by(probe: Probe) -> Rig {
   rig.tracer.attach("p", probe)
   rig.run_each("pay", three_payments)
   rig
-}
-
-// The events that were matched, counted, discarded and dropped.
-fn fates(rig: Rig) -> (Int, Int, Int, Int) {
-  ledger = rig.table("p").ledger
-  (ledger.matched, ledger.counted, ledger.discarded, ledger.dropped)
 }
 
 // Expects a refusal that leaves the memory and the name free, and returns its message.
@@ -43,7 +37,8 @@ test "an event is kept only if its request meets every condition, in either orde
     )
   )
 
-  expect fates(rig) == (3, 1, 2, 0) and rig.counts("p") == [[7, 1]]
+  expect rig.fates("p") == Fates { matched: 3, counted: 1, discarded: 2 }
+  expect rig.counts("p") == [[7, 1]]
 }
 
 test "a condition for keeping guards those after it, and not those before" {
@@ -51,10 +46,12 @@ test "a condition for keeping guards those after it, and not those before" {
   division = number(1).divided_by(number(8).minus(argument(0))).equals(1)
 
   guarded = watched_by(by_merchant().keep_if("pay", is_safe).keep_if("pay", division))
-  expect fates(guarded) == (3, 2, 1, 0) and guarded.counts("p") == [[7, 2]]
+  expect guarded.fates("p") == Fates { matched: 3, counted: 2, discarded: 1 }
+  expect guarded.counts("p") == [[7, 2]]
 
   unguarded = watched_by(by_merchant().keep_if("pay", division).keep_if("pay", is_safe))
-  expect fates(unguarded) == (3, 2, 0, 1) and unguarded.counts("p") == [[7, 2]]
+  expect unguarded.fates("p") == Fates { matched: 3, counted: 2, dropped: 1 }
+  expect unguarded.counts("p") == [[7, 2]]
   expect unguarded.table("p").ledger.dropped_for(:bad_arithmetic) == 1
 }
 
@@ -76,7 +73,7 @@ test "the conditions for keeping share 256 steps" {
 
   // A last condition of 4 steps makes exactly 256.
   longest = watched_by(slow_conditions(84).keep_if("pay", argument(0).plus(1).equals(8)))
-  expect fates(longest) == (3, 1, 2, 0)
+  expect longest.fates("p") == Fates { matched: 3, counted: 1, discarded: 2 }
 }
 
 test "two variables take a probe each" {
@@ -106,8 +103,10 @@ test "two histograms, or a histogram and a variable, are refused in any order" {
 
 test "the last room that's given is the one that counts" {
   grown = watched_by(by_merchant().room_for(1).room_for(2))
-  expect fates(grown) == (3, 3, 0, 0) and grown.counts("p") == [[7, 2], [8, 1]]
+  expect grown.fates("p") == Fates { matched: 3, counted: 3 }
+  expect grown.counts("p") == [[7, 2], [8, 1]]
 
   shrunk = watched_by(by_merchant().room_for(2).room_for(1))
-  expect fates(shrunk) == (3, 2, 0, 1) and shrunk.counts("p") == [[7, 2]]
+  expect shrunk.fates("p") == Fates { matched: 3, counted: 2, dropped: 1 }
+  expect shrunk.counts("p") == [[7, 2]]
 }

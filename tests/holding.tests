@@ -1,13 +1,7 @@
 import probes { Limits, Refusal, on_any_entry, on_entry, on_return }
 import probes/values { argument, elapsed, load, return_value }
 import ./helpers/billing { billing }
-import ./helpers/rig { Rig }
-
-// The events that were counted, discarded, held and dropped.
-fn fates(rig: Rig, name: Str) -> (Int, Int, Int, Int) {
-  ledger = rig.table(name).ledger
-  (ledger.counted, ledger.discarded, ledger.held, ledger.dropped)
-}
+import ./helpers/rig { Fates, Rig }
 
 // A bill takes 4 cycles more than its work.
 fn holding_look_ups(limits: Limits = Limits {}) -> Rig {
@@ -20,16 +14,18 @@ fn holding_look_ups(limits: Limits = Limits {}) -> Rig {
 test "an event is kept only if its request turns out slow" {
   var rig = holding_look_ups()
   for bill in [(7, 99), (8, 100), (9, 101), (9, 5000)] { rig.run_each("bill", [bill]) }
-  expect rig.counts("slow") == [[9, 2]] and fates(rig, "slow") == (2, 2, 0, 0)
+  expect rig.counts("slow") == [[9, 2]]
+  expect rig.fates("slow") == Fates { matched: 4, counted: 2, discarded: 2 }
 }
 
 test "an event isn't in the table while it's held" {
   var rig = holding_look_ups()
   rig.machine.spawn("bill", [7, 5000])
   rig.run(1000)
-  expect rig.counts("slow").is_empty() and fates(rig, "slow") == (0, 0, 1, 0)
+  expect rig.counts("slow").is_empty()
+  expect rig.fates("slow") == Fates { matched: 1, held: 1 }
   rig.run()
-  expect fates(rig, "slow") == (1, 0, 0, 0)
+  expect rig.fates("slow") == Fates { matched: 1, counted: 1 }
 }
 
 test "the fast inner calls of a slow recursive request are kept" {
@@ -37,7 +33,8 @@ test "the fast inner calls of a slow recursive request are kept" {
   rig.tracer.attach("slow", on_return("nest").by("cycles", elapsed()).keep_if_slower("nest", 300))
   for n in [1, 2] { rig.machine.spawn("nest", [n]) }
   rig.run()
-  expect rig.counts("slow") == [[102, 1], [206, 1], [310, 1]] and fates(rig, "slow") == (3, 2, 0, 0)
+  expect rig.counts("slow") == [[102, 1], [206, 1], [310, 1]]
+  expect rig.fates("slow") == Fates { matched: 5, counted: 3, discarded: 2 }
 }
 
 test "probes with different requests and conditions don't disturb each other" {
@@ -47,7 +44,8 @@ test "probes with different requests and conditions don't disturb each other" {
   rig.tracer.attach("broken", on_entry("look_up").keep_if("bill", load(0)))
   rig.run_each("bill", [(7, 1), (8, 1), (8, 1), (9, 5000)])
   expect rig.counts("slow") == [[9, 1]]
-  expect fates(rig, "inner") == (1, 3, 0, 0) and fates(rig, "result") == (2, 2, 0, 0)
+  expect rig.fates("inner") == Fates { matched: 4, counted: 1, discarded: 3 }
+  expect rig.fates("result") == Fates { matched: 4, counted: 2, discarded: 2 }
   expect rig.table("broken").ledger.dropped_for(:bad_address) == 4
 }
 
@@ -72,12 +70,14 @@ test "an inner call isn't taken for a request whose beginning wasn't seen" {
   rig.tracer.attach("ones", on_entry("nest").keep_if("nest", argument(0).equals(1)))
   rig.run()
   name = each("slow", "ones")
-  expect fates(rig, name) == (0, 0, 0, 2) and rig.table(name).ledger.dropped_for(:no_request) == 2
+  expect rig.fates(name) == Fates { matched: 2, dropped: 2 }
+  expect rig.table(name).ledger.dropped_for(:no_request) == 2
 
   // The thread's next request is seen whole.
   rig.machine.spawn("nest", [2])
   rig.run()
-  expect fates(rig, "slow") == (3, 0, 0, 2) and fates(rig, "ones") == (0, 3, 0, 2)
+  expect rig.fates("slow") == Fates { matched: 5, counted: 3, dropped: 2 }
+  expect rig.fates("ones") == Fates { matched: 5, discarded: 3, dropped: 2 }
 }
 
 test "what a crashed request held is reported, and isn't left for the next thread" {
@@ -88,7 +88,7 @@ test "what a crashed request held is reported, and isn't left for the next threa
     rig.run()
   }
 
-  expect fates(rig, "slow") == (0, 0, 0, 2)
+  expect rig.fates("slow") == Fates { matched: 2, dropped: 2 }
   expect rig.table("slow").ledger.dropped_for(:never_judged) == 2
 }
 

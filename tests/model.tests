@@ -389,9 +389,9 @@ test "busy lists agree with the plain tracer's, and change no row or ledger" (se
   }
 }
 
-// How many events had each final fate, counting a full table's drops with the counted ones, since a
-// restart makes room for those.
-fn fates(shown: Table) -> List<Int> {
+// The counts that add up over a probe's intervals. A full table's drops go with the counted events,
+// since a restart makes room for those.
+fn additive_counts(shown: Table) -> List<Int> {
   ledger = shown.ledger
   drops = Reason.all.filter(reason => reason is not :table_full)
   [ledger.counted + ledger.dropped_for(:table_full), ledger.discarded, shown.missed_events]
@@ -433,7 +433,9 @@ test "a probe's intervals add up to one long run, and the other probes can't tel
       }
 
       expect tracer.snapshot().tables[at].ledger.held == whole.ledger.held
-      for fate, count in fates(whole) { expect intervals.sum(each => fates(each)[fate]) == count }
+      for which, count in additive_counts(whole) {
+        expect intervals.sum(each => additive_counts(each)[which]) == count
+      }
     }
   }
 }

@@ -35,3 +35,23 @@ pub fn Rig.table(self, name: Str) -> Table {
 pub fn Rig.counts(self, name: Str) -> List<List<Int>> {
   @table(name).rows.map(row => row.key + [row.count])
 }
+
+// A ledger's counts, by name.
+pub data Fates {
+  matched: Int,
+  counted: Int = 0,
+  discarded: Int = 0,
+  held: Int = 0,
+  dropped: Int = 0,
+}
+
+pub fn Rig.fates(self, name: Str) -> Fates {
+  ledger = @table(name).ledger
+  Fates {
+    matched: ledger.matched,
+    counted: ledger.counted,
+    discarded: ledger.discarded,
+    held: ledger.held,
+    dropped: ledger.dropped,
+  }
+}
