@@ -5,6 +5,7 @@ import probes/assembly { Function, link }
 import probes/machine { Machine, Options }
 import probes/values { argument, depth, elapsed, number, thread, variable_or }
 import probes/words { Memory }
+import ./helpers/checking { Wrong, verify }
 
 const functions: List<Function> = [
   // repeat(n) calls leaf(n - 1), and so on down to leaf(0).
@@ -42,12 +43,6 @@ const functions: List<Function> = [
     ],
   },
 ]
-
-data Wrong { what: Text }
-
-fn verify(is_right: Bool, what: Str) {
-  if not is_right { fail Wrong { what } }
-}
 
 fn more_keys_than_room() {
   var simulated = Machine(link(functions), Memory(0))

@@ -5,15 +5,10 @@ import probes/assembly { Function, link }
 import probes/machine { Machine }
 import probes/values { argument, depth }
 import probes/words { Memory }
+import ./helpers/checking { verify }
 
 const merchants = 300_000
 const time_limit = 5s
-
-data Wrong { what: Text }
-
-fn verify(is_right: Bool, what: Str) {
-  if not is_right { fail Wrong { what } }
-}
 
 fn new_machine() -> Machine {
   Machine(link([Function { name: "pay", code: [] }]), Memory(0))
