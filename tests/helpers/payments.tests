@@ -55,13 +55,18 @@ pub fn idle(limits: Limits = Limits {}) -> Rig {
   Rig(Machine(link(functions), Memory(1024)), limits)
 }
 
-// One thread is about to run serve(), which makes these payments in turn.
-pub fn serving(payments: [Payment], limits: Limits = Limits {}, allowance: Size = 1 << 20) -> Rig {
+// No thread has been started. The machine also has serve(), which makes these payments in turn.
+pub fn with_server(payments: [Payment]) -> Machine {
   code: List<Instruction<Text>> =
     payments.map(((merchant, delay)) => :call(0, "pay", [:n(merchant), :n(delay)]))
-  var simulated = Machine(link(functions + [Function { name: "serve", code }]), Memory(1024))
-  simulated.spawn("serve")
-  Rig(simulated, limits, allowance)
+  Machine(link(functions + [Function { name: "serve", code }]), Memory(1024))
+}
+
+// One thread is about to run serve(), and no probe is attached.
+pub fn serving(payments: [Payment], limits: Limits = Limits {}, allowance: Size = 1 << 20) -> Rig {
+  var rig = Rig(with_server(payments), limits, allowance)
+  rig.machine.spawn("serve")
+  rig
 }
 
 pub fn times() -> Probe {
