@@ -159,10 +159,10 @@ On one core of the development machine, bench/main.stet takes about 24 ns an eve
 | No call's time is negative, whether a probe reads it or a list shows it. If the sequence or a thread's time shows that the machine was put back, as above, every thread's calls, held events and variables are given up, and no event counts as missed. | `times_are_never_negative`, `Tracer`, `Tracer.observe` | |
 | A held event is judged when its request returns, and never when an inner call does. It's counted if all of the probe's conditions are true and the table has room for its key, and not otherwise. If its request is cut off or its probe is detached, it's reported as dropped. An event that leaves out any of its callers isn't held. A ledger's `held` is the number of events that are really being held. | `Tracer`, `Tracer.observe`, `Tracer.detach`, `Thread.hold` | An event is only held if it fits in its thread's `Limits.held_words`, which all the probes share. If it doesn't, it's reported as dropped. |
 | An event that would be held, and whose callers show that it's outside any request, is dropped as `no_request`, and never for a limit. | `Thread.hold`, `Tracer.observe` | If a limit keeps its filter, key or value from being worked out, it's dropped for that first. |
-| A snapshot has one row for each key that was counted since the probe was attached or last restarted. The row's count, its counts by core, and its histogram's least, greatest, sum and count in each bucket are those of that key's events on all cores. The rows add up to the ledger's `counted`, except in a probe that sets a variable, which has none. | `Tracer.snapshot`, engine/samples.stet | That the buckets have the scale that you asked for is only tested. |
-| A list, in a snapshot or from `restart` or `detach`, has the slowest of the requests that qualified, each once, longest first, and equals in the order that they returned. None that's left out took longer than one that's in it, and with room to spare none is left out. Other tables' lists are empty. | `Tracer.observe`, `Tracer.snapshot`, `Tracer.detach`, `Ranking`, engine/listing.stet | A request that `Limits` left no room to remember doesn't qualify, however slow it was. If a recursive request began unseen, it's proved that none of its events is held, but only tested that none of its inner calls is listed as a request. |
-| A listed request shows the first of its own thread's events that can be shown, from its entry to its return, in order and with the keys and values that they had. Each of its other matching events is counted in `not_shown`. Nothing is left over from a request that was cut off. | `Tracer`, `Tracer.observe`, `Transcript`, engine/listing.stet | |
-| A probe's rows and ledger follow the same rules whether or not it, or any other probe, has a list. | `Tracer.observe`, engine/rules.stet | That a whole run gives the same rows and ledgers with lists and without is only tested. |
+| A snapshot has one row for each key that was counted since the probe was attached or last restarted. The row's count, its counts by core, and its histogram's least, greatest, sum and count in each bucket are those of that key's events on all cores. The rows add up to the ledger's `counted`, except in a probe that sets a variable, which has none. | `Tracer.snapshot`, engine/spec/samples.stet | That the buckets have the scale that you asked for is only tested. |
+| A list, in a snapshot or from `restart` or `detach`, has the slowest of the requests that qualified, each once, longest first, and equals in the order that they returned. None that's left out took longer than one that's in it, and with room to spare none is left out. Other tables' lists are empty. | `Tracer.observe`, `Tracer.snapshot`, `Tracer.detach`, `Ranking`, engine/spec/listing.stet | A request that `Limits` left no room to remember doesn't qualify, however slow it was. If a recursive request began unseen, it's proved that none of its events is held, but only tested that none of its inner calls is listed as a request. |
+| A listed request shows the first of its own thread's events that can be shown, from its entry to its return, in order and with the keys and values that they had. Each of its other matching events is counted in `not_shown`. Nothing is left over from a request that was cut off. | `Tracer`, `Tracer.observe`, `Transcript`, engine/spec/listing.stet | |
+| A probe's rows and ledger follow the same rules whether or not it, or any other probe, has a list. | `Tracer.observe`, engine/spec/rules.stet | That a whole run gives the same rows and ledgers with lists and without is only tested. |
 | A variable is set and read on the event's own thread, with the probes in the order that they were attached. Probes share a variable if they use the same name, and not otherwise. No event reads a value from a variable that no attached probe sets. Detaching a variable's last setter unsets it in every thread, and detaching changes no other variable. | `Tracer`, `Tracer.observe`, `Tracer.detach`, `values_have_setters` | That attaching clears a new variable, and leaves the others alone, is only tested. |
 | `restart` returns the probe's rows, ledger, `missed_events` and list by the same rules as a snapshot. It leaves the probe with no rows, missed events or listed requests, and with only its held events in its ledger, so nothing that was counted before shows afterwards. It changes no variable, open call, held event or other probe, nor the probes' order or the bytes used. It only fails if it finds no probe with that name, and then it changes nothing. | `Tracer.restart` | That a probe's intervals add up to one long run is only tested. |
 | The bytes that are charged never exceed the allowance. Detaching gives back just what attaching took. A refusal changes nothing, and `attach` only says `over_allowance` if the bytes that it names don't fit. | `Allowance`, `Tracer.attach`, `Tracer.detach` | That a refusal names the real charge is only tested. So is that the charges cover the tracer's memory, as the standard library estimates it. The whole process can grow by more than the allowance: 6% more in one run with about 2,500 probes. |
@@ -175,7 +175,7 @@ Several of those rules share these gaps:
 - **The events.** The proofs go by each event's `sequence`, `time`, `thread`, `depth` and `callers`. That the machine reports those rightly is only tested.
 - **Panics.** The proofs say nothing of a call to this package that panics. Only words.stet, which has the arithmetic and the reads of memory, is proved never to panic. That the rest doesn't is only tested.
 
-`Tracer.observe` is proved to do just what engine/rules.stet says, so read that to see exactly what's meant. It's written in terms of meaning.stet (values), state.stet (a thread), books.stet (a probe's results) and listing.stet (its list), and history.stet says which entry is a return's own. None of those is compiled into your program.
+`Tracer.observe` is proved to do just what engine/spec/rules.stet says, so read that to see exactly what's meant. It's written in terms of meaning.stet (values), state.stet (a thread), books.stet (a probe's results) and listing.stet (its list), and history.stet says which entry is a return's own. None of those is compiled into your program.
 
 **Tested:** tests/model.tests runs random recursive programs on several threads while random probes come, restart and go. Their parts are repeated and come in any order. It compares every row, ledger, list and refusal with those of a plain tracer, which reads the calls that described each probe, and the watched machine with an unwatched one. It also compares the tracers under an allowance that refuses some probes, and on a simulator that unwinds calls, leaves out callers, hides events and goes back in time, with its sequence or without. A probe that's attached late, misses events or isn't given all their callers is compared with one that sees them all, and a tracer that restarts a probe with one that doesn't. `Table.row` is compared with a plain search, and test/lookups.stet times it on 300,000 rows. The machine itself is only tested.
 

@@ -1,19 +1,19 @@
 // A probe that has been compiled, and what it has gathered.
 
 import ../events { Event, Layout }
-import ./books { Books, books_of }
 import ./bytecode { Outcome, Slots }
 import ./ledger { Fate, Ledger }
-import ./listing { Listing, is_list_of }
 import ./plan { Plan }
 import ./row_index { RowIndex }
-import ./rules {
+import ./slowest { Slowest }
+import ./snapshot { Table }
+import ./spec/books { Books, books_of }
+import ./spec/listing { Listing, is_list_of }
+import ./spec/rules {
   books_after_firing, fires_on, listing_after_firing, listing_after_mark, requests_in,
   state_after_firing,
 }
-import ./samples { are_rows_of, is_row_of, with_key }
-import ./slowest { Slowest }
-import ./snapshot { Table }
+import ./spec/samples { are_rows_of, is_row_of, with_key }
 import ./threads { Thread }
 import ./totals { Row, Totals }
 

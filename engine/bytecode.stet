@@ -6,7 +6,7 @@ import ../events { Event }
 import ../values { Fact }
 import ../words { Operator, Width }
 import ./ledger { Reason }
-import ./meaning { Answer, Scene, applied, fact_of, loaded }
+import ./spec/meaning { Answer, Scene, applied, fact_of, loaded }
 import ./threads { Thread }
 
 pub const max_steps = 256

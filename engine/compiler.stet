@@ -4,9 +4,9 @@
 import ../events { Event }
 import ../values { Value }
 import ./bytecode { Code, Step, execute, max_steps, reads_entry }
-import ./meaning { Scene, answer_of, number_of, uses_entry, value_of, values_of }
 import ./probe { Edge }
 import ./refusal { Refusal }
+import ./spec/meaning { Scene, answer_of, number_of, uses_entry, value_of, values_of }
 import ./variables { Variable, Variables }
 
 part proofs/compiler

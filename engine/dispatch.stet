@@ -5,12 +5,12 @@ import ./attached { Attached, are_same_probes, nothing_else_differs, plans_of, r
 import ./bytecode { Slots }
 import ./holding { finish_call, unwind }
 import ./plan { Plan }
-import ./rules {
+import ./sites { Site, are_all_at }
+import ./spec/rules {
   books_after, books_after_firing, fires_on, listing_after, listing_after_firing,
   listing_after_mark, state_after, state_after_all, state_before_probes,
 }
-import ./sites { Site, are_all_at }
-import ./state { State }
+import ./spec/state { State }
 import ./threads { Thread }
 
 // `site` is that of the event's function.

@@ -2,13 +2,13 @@
 
 import ../events { Event }
 import ./attached { Attached, are_same_probes, have_same_lists, requests_of }
-import ./books { Books }
 import ./bytecode { Slots }
 import ./held { Held, HeldEvent }
-import ./history { outside }
-import ./meaning { Entry }
-import ./rules { books_after_return }
-import ./state { State, leaving_twice, request_of }
+import ./spec/books { Books }
+import ./spec/history { outside }
+import ./spec/meaning { Entry }
+import ./spec/rules { books_after_return }
+import ./spec/state { State, leaving_twice, request_of }
 import ./threads { Thread }
 
 // Closes the calls at this depth or deeper, which will never be seen to return.

@@ -4,10 +4,10 @@ import ../events { Event, Layout }
 import ./bytecode { Code, Outcome, Slots }
 import ./compiler { program_for, program_is_right }
 import ./heap { block_bytes, text_bytes }
-import ./meaning { Answer, Scene, answer_of, number_of, uses_entry }
 import ./probe { Action, Edge, Hold, ListSize, Probe }
 import ./refusal { Refusal }
 import ./slowest
+import ./spec/meaning { Answer, Scene, answer_of, number_of, uses_entry }
 import ./threads { Thread }
 import ./totals { Shape }
 import ./variables { Variable, Variables, are_consistent }

@@ -3,11 +3,11 @@
 
 import ../events { Event, Layout }
 import ./ledger { Fate }
-import ./listing { Listing, Qualified, is_list_of, tells }
 import ./plan { Plan }
 import ./probe { ListSize }
 import ./ranking { Ranking }
 import ./snapshot { ListedEvent, ListedRequest }
+import ./spec/listing { Listing, Qualified, is_list_of, tells }
 import ./transcript { Transcript }
 
 internal type Slowest {

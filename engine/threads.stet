@@ -5,8 +5,8 @@ import ../events { Event, Time }
 import ./heap { block_bytes }
 import ./held { Held, HeldEvent }
 import ./ledger { Reason }
-import ./meaning { Entry }
-import ./state { State, is_open, request_of }
+import ./spec/meaning { Entry }
+import ./spec/state { State, is_open, request_of }
 
 pub type Limit = Int where 0 <= it < 1 << 32
 

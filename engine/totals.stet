@@ -5,7 +5,7 @@ import ../events { Count }
 import ./groups { Groups }
 import ./heap { block_bytes }
 import ./histogram { Bucket, Histogram, Scale, buckets_are_in_order }
-import ./samples {
+import ./spec/samples {
   Sample, are_rows_of, has_room_for, in_bucket, keys_of, is_histogram_of, is_row_of, on_core,
   with_key,
 }

@@ -7,16 +7,16 @@ import ./attached {
 import ./bytecode { Slots, max_steps }
 import ./dispatch
 import ./heap { block_bytes, text_bytes }
-import ./history { Seen, last_time_on, open_entry, outside, remembered_after, seen_of }
 import ./holding
-import ./listing { Listing }
 import ./plan { Plan, plan_for }
 import ./probe { Probe }
 import ./refusal { Refusal }
-import ./rules
 import ./sites { Site, make_sites, site_bytes }
 import ./snapshot { Snapshot, Table }
-import ./state { State, is_open }
+import ./spec/history { Seen, last_time_on, open_entry, outside, remembered_after, seen_of }
+import ./spec/listing { Listing }
+import ./spec/rules
+import ./spec/state { State, is_open }
 import ./threads { Limits, Thread, are_new_threads, make_threads, new_probe_holds_nothing }
 import ./variables { Variable, Variables, are_consistent }
 

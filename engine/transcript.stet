@@ -3,7 +3,7 @@
 import ../events { Event, Time }
 import ./groups { words_at }
 import ./heap { block_bytes }
-import ./listing { Sighting, Story, story_from }
+import ./spec/listing { Sighting, Story, story_from }
 
 // An event is its time and its depth, both counted from the request's, its function, and then its
 // probe's results.

@@ -1,8 +1,8 @@
 // Gives numbers to the variables that a new probe names. A variable lasts for as long as some
 // attached probe names it.
 
-import ./meaning { number_of }
 import ./refusal { Refusal }
+import ./spec/meaning { number_of }
 
 internal data Variable { name: Text, number: Size }
 

@@ -1,8 +1,8 @@
 // What a table's rows ought to say, given a list of all the events that were counted. Only proofs
 // keep that list.
 
-import ./histogram { Histogram, Scale }
-import ./totals { Row, Shape }
+import ../histogram { Histogram, Scale }
+import ../totals { Row, Shape }
 
 // The value is the histogram's, or 0 if there's none.
 pub spec data Sample { core: Int, key: List<Int>, value: Int }

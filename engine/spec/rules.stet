@@ -2,29 +2,29 @@
 // going by the probes' descriptions. Only proofs use this. `plans` has every attached probe, in
 // order.
 
-import ../events { Event }
-import ../words { is_word }
+import ../../events { Event }
+import ../../words { is_word }
+import ../held { HeldEvent }
+import ../ledger { Reason }
+import ../plan { Plan }
+import ../threads { Setting }
 import ./books { Books }
-import ./held { HeldEvent }
 import ./history { entry_of, outside, outside_twice, remembered_after }
-import ./ledger { Reason }
 import ./listing { Listing }
 import ./meaning { Answer, Entry }
-import ./plan { Plan }
 import ./state { State, is_open, leaving_twice, outermost_call }
-import ./threads { Setting }
 
 part proofs/rules
 
 // The calls that an event shows to be over are closed, the probes fire in turn, and then a return
 // closes its own call.
-internal spec fn state_after(state: State, plans: [Plan], event: Event) -> State {
+pub spec fn state_after(state: State, plans: [Plan], event: Event) -> State {
   fired = state_at_turn(state, plans, plans.size, event)
   if event.kind is not :returned(_) { return fired }
   fired.leaving(outside(fired.entries, event.depth), requests_in(plans))
 }
 
-internal spec fn books_after(
+pub spec fn books_after(
   books: Books,
   position: Int,
   state: State,
@@ -46,11 +46,11 @@ internal spec fn books_after(
 }
 
 // What the probe at this position finds, once those before it have fired.
-internal spec fn state_at_turn(state: State, plans: [Plan], position: Int, event: Event) -> State {
+pub spec fn state_at_turn(state: State, plans: [Plan], position: Int, event: Event) -> State {
   state_after_all(state_before_probes(state, plans, event), plans, position, event)
 }
 
-internal spec fn state_before_probes(state: State, plans: [Plan], event: Event) -> State {
+pub spec fn state_before_probes(state: State, plans: [Plan], event: Event) -> State {
   if event.kind is :thread_started { return state.with_all_variables(:unset) }
   unwound = state.leaving(still_open(state.entries, event), requests_in(plans))
   is_followed = event.kind is :entered and is_needed(event.function, plans)
@@ -58,11 +58,11 @@ internal spec fn state_before_probes(state: State, plans: [Plan], event: Event) 
 }
 
 // Whether any of the probes needs the calls of this function to be remembered.
-internal spec fn is_needed(function: Int, plans: [Plan]) -> Bool {
+pub spec fn is_needed(function: Int, plans: [Plan]) -> Bool {
   plans.any(plan => plan.follows(function))
 }
 
-internal spec fn still_open(entries: [Entry], event: Event) -> [Entry] {
+pub spec fn still_open(entries: [Entry], event: Event) -> [Entry] {
   match event.kind {
     :thread_started => entries
     :entered => outside(entries, event.depth)
@@ -71,14 +71,14 @@ internal spec fn still_open(entries: [Entry], event: Event) -> [Entry] {
   }
 }
 
-internal spec fn state_after_all(state: State, plans: [Plan], count: Int, event: Event) -> State {
+pub spec fn state_after_all(state: State, plans: [Plan], count: Int, event: Event) -> State {
   claim result.entries == state.entries and result.room_for_calls == state.room_for_calls
 
   plan = plans.get(count - 1) else return state
   state_after_firing(state_after_all(state, plans, count - 1, event), plan, count - 1, event)
 }
 
-internal spec fn fires_on(plan: Plan, event: Event) -> Bool {
+pub spec fn fires_on(plan: Plan, event: Event) -> Bool {
   match event.kind {
     :entered => plan.is_at(:on_entry, event.function)
     :returned(_) => plan.is_at(:on_return, event.function)
@@ -87,7 +87,7 @@ internal spec fn fires_on(plan: Plan, event: Event) -> Bool {
 }
 
 // An event that isn't rejected is entered once, with one fate.
-internal spec fn books_after_firing(books: Books, plan: Plan, state: State, event: Event) -> Books {
+pub spec fn books_after_firing(books: Books, plan: Plan, state: State, event: Event) -> Books {
   if not fires_on(plan, event) { return books }
 
   entered = books.with_match()
@@ -103,12 +103,7 @@ internal spec fn books_after_firing(books: Books, plan: Plan, state: State, even
   }
 }
 
-internal spec fn state_after_firing(
-  state: State,
-  plan: Plan,
-  position: Int,
-  event: Event,
-) -> State {
+pub spec fn state_after_firing(state: State, plan: Plan, position: Int, event: Event) -> State {
   if not (fires_on(plan, event) and 0 <= position <= Size.largest()) { return state }
 
   answer = plan.answer(event, state.scene(event))
@@ -143,23 +138,23 @@ spec fn variables_after(variables: [Setting], number: Size, answer: Answer) -> [
   }
 }
 
-internal spec fn has_setter(number: Int, plans: [Plan]) -> Bool {
+pub spec fn has_setter(number: Int, plans: [Plan]) -> Bool {
   plans.any(plan => plan.sets is some(target) and target == number)
 }
 
 // Each variable that has a value is one that some probe sets.
-internal spec fn have_setters(variables: [Setting], plans: [Plan]) -> Bool {
+pub spec fn have_setters(variables: [Setting], plans: [Plan]) -> Bool {
   every number, setting in variables { setting is not :known(_) or has_setter(number, plans) }
 }
 
 // The variable that's unset when this probe is detached and the others are left, if there is one.
-internal spec fn stale_variable(plan: Plan, others: [Plan]) -> Size? {
+pub spec fn stale_variable(plan: Plan, others: [Plan]) -> Size? {
   if plan.sets is some(number) and has_setter(number, others) { none } else { plan.sets }
 }
 
 // Detaching a probe lets go of its held events, its stale variable and the calls that none of the
 // others needs.
-internal spec fn state_after_detaching(
+pub spec fn state_after_detaching(
   state: State,
   position: Size,
   stale: Size?,
@@ -171,12 +166,12 @@ internal spec fn state_after_detaching(
   }
 }
 
-internal spec fn needed_calls(entries: [Entry], plans: [Plan]) -> [Entry] {
+pub spec fn needed_calls(entries: [Entry], plans: [Plan]) -> [Entry] {
   entries.filter(entry => is_needed(entry.function, plans))
 }
 
 // A return judges the events that were held for it, by all of their probe's conditions.
-internal spec fn books_after_return(
+pub spec fn books_after_return(
   books: Books,
   plan: Plan,
   position: Int,
@@ -191,7 +186,7 @@ internal spec fn books_after_return(
 
 // A request's story begins before the probes on its entry fire, and ends after those on its return.
 // None of the rules above reads a list, or whether a probe has one.
-internal spec fn listing_after(
+pub spec fn listing_after(
   listing: Listing,
   position: Int,
   state: State,
@@ -214,7 +209,7 @@ internal spec fn listing_after(
 }
 
 // Only the outermost call of a probe's request begins or ends a story.
-internal spec fn listing_after_mark(
+pub spec fn listing_after_mark(
   listing: Listing,
   plan: Plan,
   state: State,
@@ -226,7 +221,7 @@ internal spec fn listing_after_mark(
 }
 
 // Every match is noted. It can be shown if it's held, or if only `held_words` keeps it from that.
-internal spec fn listing_after_firing(
+pub spec fn listing_after_firing(
   listing: Listing,
   plan: Plan,
   state: State,
@@ -242,4 +237,4 @@ internal spec fn listing_after_firing(
   }
 }
 
-internal spec fn requests_in(plans: [Plan]) -> [Size?] { plans.map(plan => plan.request) }
+pub spec fn requests_in(plans: [Plan]) -> [Size?] { plans.map(plan => plan.request) }

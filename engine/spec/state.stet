@@ -1,14 +1,14 @@
 // What the tracer knows of a thread, as plain lists, and how that ought to change. Only proofs use
 // this. `requests` has the request of each probe that holds its events, by the probe's position.
 
-import ../events { Event }
-import ./held { HeldEvent, words_for }
+import ../../events { Event }
+import ../held { HeldEvent, words_for }
+import ../ledger { Reason }
+import ../threads { Setting }
 import ./history { entry_of }
-import ./ledger { Reason }
 import ./meaning { Entry, Scene }
-import ./threads { Setting }
 
-internal spec data State {
+pub spec data State {
   has_room: Bool,
   room_for_calls: Int,
   room_for_words: Int,
@@ -17,34 +17,29 @@ internal spec data State {
   held: List<HeldEvent>,
 }
 
-internal spec fn is_open(entries: [Entry], request: Size?) -> Bool {
+pub spec fn is_open(entries: [Entry], request: Size?) -> Bool {
   entries.any(entry => request is some(function) and entry.function == function)
 }
 
-internal spec fn request_of(event: HeldEvent, requests: [Size?]) -> Size? {
+pub spec fn request_of(event: HeldEvent, requests: [Size?]) -> Size? {
   if event.probe < requests.size { requests[event.probe] } else { none }
 }
 
-internal spec fn State.held_by(self, position: Int) -> [HeldEvent] {
+pub spec fn State.held_by(self, position: Int) -> [HeldEvent] {
   @held.filter(event => event.probe == position)
 }
 
 // The events of one probe that are let go if only these calls are left open.
-internal spec fn State.let_go(
-  self,
-  position: Int,
-  request: Size?,
-  entries: [Entry],
-) -> [HeldEvent] {
+pub spec fn State.let_go(self, position: Int, request: Size?, entries: [Entry]) -> [HeldEvent] {
   if is_open(entries, request) { [] } else { @held_by(position) }
 }
 
-internal spec fn State.why_call_is_missing(self) -> Reason {
+pub spec fn State.why_call_is_missing(self) -> Reason {
   if not @has_room { return :too_many_threads }
   if @entries.size == @room_for_calls { :too_many_calls } else { :entry_not_seen }
 }
 
-internal spec fn State.scene(self, event: Event) -> Scene {
+pub spec fn State.scene(self, event: Event) -> Scene {
   Scene {
     entry: if @entries.last() is some(last)
         and last.depth == event.depth
@@ -58,15 +53,15 @@ internal spec fn State.scene(self, event: Event) -> Scene {
   }
 }
 
-internal spec fn outermost_call(entries: [Entry], function: Int) -> Entry? {
+pub spec fn outermost_call(entries: [Entry], function: Int) -> Entry? {
   entries.first_where(entry => entry.function == function)
 }
 
-internal spec fn State.is_at_request(self, event: Event) -> Bool {
+pub spec fn State.is_at_request(self, event: Event) -> Bool {
   outermost_call(@entries, event.function) is some(entry) and entry.depth == event.depth
 }
 
-internal spec fn State.entering(self, event: Event) -> State {
+pub spec fn State.entering(self, event: Event) -> State {
   if @entries.size < @room_for_calls {
     State { ..self, entries: @entries + [entry_of(event)] }
   } else {
@@ -74,11 +69,11 @@ internal spec fn State.entering(self, event: Event) -> State {
   }
 }
 
-internal spec fn State.with_all_variables(self, setting: Setting) -> State {
+pub spec fn State.with_all_variables(self, setting: Setting) -> State {
   State { ..self, variables: @variables.map(_ => setting) }
 }
 
-internal spec fn State.with_unset(self, variable: Size?) -> State {
+pub spec fn State.with_unset(self, variable: Size?) -> State {
   if variable is some(number) and number < @variables.size {
     State { ..self, variables: @variables.with_item_at(number, :unset) }
   } else {
@@ -86,17 +81,17 @@ internal spec fn State.with_unset(self, variable: Size?) -> State {
   }
 }
 
-internal spec fn State.forgotten(self) -> State {
+pub spec fn State.forgotten(self) -> State {
   State { ..@with_all_variables(:lost), entries: [], held: [] }
 }
 
-internal spec fn State.without_probe(self, removed: Size) -> State {
+pub spec fn State.without_probe(self, removed: Size) -> State {
   others = @held.filter(event => event.probe != removed)
   State { ..self, held: others.map(event => event.renumbered(removed)) }
 }
 
 // Only these calls are left open. An event is held for as long as any call of its request is.
-internal spec fn State.leaving(self, entries: [Entry], requests: [Size?]) -> State {
+pub spec fn State.leaving(self, entries: [Entry], requests: [Size?]) -> State {
   State {
     ..self,
     entries,
@@ -104,12 +99,7 @@ internal spec fn State.leaving(self, entries: [Entry], requests: [Size?]) -> Sta
   }
 }
 
-internal spec fn State.obstacle_to_holding(
-  self,
-  request: Size,
-  event: Event,
-  results: Int,
-) -> Reason? {
+pub spec fn State.obstacle_to_holding(self, request: Size, event: Event, results: Int) -> Reason? {
   opaque
 
   if event.callers.size >= event.depth and not (event.callers + [event.function]).has(request) {
@@ -131,7 +121,7 @@ internal spec fn State.obstacle_to_holding(
   }
 }
 
-internal proof fn leaving_twice(state: State, first: [Entry], second: [Entry], requests: [Size?]) {
+pub proof fn leaving_twice(state: State, first: [Entry], second: [Entry], requests: [Size?]) {
   require second.is_prefix_of(first)
   decreases state.held.size
   claim state.leaving(first, requests).leaving(second, requests) == state.leaving(second, requests)

@@ -1,15 +1,15 @@
 // Which entry is a return's own, given a list of the events that were seen. Only proofs keep it.
 
-import ../events { Event, Kind }
+import ../../events { Event, Kind }
 import ./meaning { Entry }
 
-internal spec data Seen { kind: Kind, thread: Int, call: Entry }
+pub spec data Seen { kind: Kind, thread: Int, call: Entry }
 
-internal spec fn seen_of(event: Event) -> Seen {
+pub spec fn seen_of(event: Event) -> Seen {
   Seen { kind: event.kind, thread: event.thread, call: entry_of(event) }
 }
 
-internal spec fn entry_of(event: Event) -> Entry {
+pub spec fn entry_of(event: Event) -> Entry {
   Entry {
     function: event.function,
     depth: event.depth,
@@ -21,7 +21,7 @@ internal spec fn entry_of(event: Event) -> Entry {
 // The entry of the call that a thread has open at this depth. It's the thread's latest entry at
 // that depth, unless the thread has since ended, or has entered or left a call at that depth or
 // outside it.
-internal spec fn open_entry(history: [Seen], thread: Int, depth: Int) -> Entry? {
+pub spec fn open_entry(history: [Seen], thread: Int, depth: Int) -> Entry? {
   last = history.last() else return none
   if last.thread == thread {
     if last.kind is :entered and last.call.depth == depth { return last.call }
@@ -33,20 +33,20 @@ internal spec fn open_entry(history: [Seen], thread: Int, depth: Int) -> Entry? 
 }
 
 // The time of a thread's latest event, or 0 if it has had none or that was its end.
-internal spec fn last_time_on(history: [Seen], thread: Int) -> Int {
+pub spec fn last_time_on(history: [Seen], thread: Int) -> Int {
   last = history.last() else return 0
   if last.thread != thread { return last_time_on(history[..history.size - 1], thread) }
   if last.kind is :thread_ended { 0 } else { last.call.time }
 }
 
 // The calls that are outside this depth.
-internal spec fn outside(entries: [Entry], depth: Int) -> [Entry] {
+pub spec fn outside(entries: [Entry], depth: Int) -> [Entry] {
   entries.filter(entry => entry.depth < depth)
 }
 
 // A call is remembered from its entry until it's over, and no longer. It's only left out if no
 // probe needs it or there's no room.
-internal spec fn remembered_after(
+pub spec fn remembered_after(
   entries: [Entry],
   event: Event,
   is_needed: Bool,
@@ -61,6 +61,6 @@ internal spec fn remembered_after(
   }
 }
 
-internal proof fn outside_twice(entries: [Entry], depth: Int) {
+pub proof fn outside_twice(entries: [Entry], depth: Int) {
   claim outside(outside(entries, depth + 1), depth) == outside(entries, depth)
 }

@@ -2,7 +2,7 @@
 
 part of rules
 
-internal proof fn calls_are_remembered(state: State, plans: [Plan], event: Event) {
+pub proof fn calls_are_remembered(state: State, plans: [Plan], event: Event) {
   spec after = state_after(state, plans, event)
   spec is_followed = is_needed(event.function, plans)
 
@@ -13,7 +13,7 @@ internal proof fn calls_are_remembered(state: State, plans: [Plan], event: Event
 }
 
 // Whichever probe's turn it is, and when they've all fired, only setters have given values.
-internal proof fn only_setters_give_values(state: State, plans: [Plan], turn: Int, event: Event) {
+pub proof fn only_setters_give_values(state: State, plans: [Plan], turn: Int, event: Event) {
   require have_setters(state.variables, plans)
   decreases max(turn, 0)
   claim have_setters(state_at_turn(state, plans, turn, event).variables, plans)
@@ -22,7 +22,7 @@ internal proof fn only_setters_give_values(state: State, plans: [Plan], turn: In
 }
 
 // A probe's count of held events goes up and down with those that the thread has.
-internal proof fn held_events_are_entered(
+pub proof fn held_events_are_entered(
   books: Books,
   position: Int,
   state: State,
@@ -79,7 +79,7 @@ proof fn only_its_own_turn_holds(
 }
 
 // What the claims on Tracer.observe say of one probe's matches and its table.
-internal spec fn is_fair_change(
+pub spec fn is_fair_change(
   after: Books,
   before: Books,
   position: Int,
@@ -100,7 +100,7 @@ internal spec fn is_fair_change(
         and plan.verdict(event, last) is :passed))
 }
 
-internal proof fn changes_are_fair(
+pub proof fn changes_are_fair(
   books: Books,
   position: Int,
   state: State,
@@ -138,7 +138,7 @@ internal proof fn changes_are_fair(
   }
 }
 
-internal proof fn outside_is_in_order(entries: [Entry], depth: Int) {
+pub proof fn outside_is_in_order(entries: [Entry], depth: Int) {
   require every later in 0..entries.size {
     every at in 0..later { entries[at].depth < entries[later].depth }
   }
@@ -149,7 +149,7 @@ internal proof fn outside_is_in_order(entries: [Entry], depth: Int) {
 }
 
 // An event only changes its own thread's draft, and leaves that as the draft of its open request.
-internal proof fn drafts_stay_current(
+pub proof fn drafts_stay_current(
   listing: Listing,
   position: Int,
   state: State,
@@ -188,7 +188,7 @@ internal proof fn drafts_stay_current(
 }
 
 // A request only qualifies at its own return, and its time runs from its own entry.
-internal proof fn listed_times_are_not_negative(
+pub proof fn listed_times_are_not_negative(
   listing: Listing,
   position: Int,
   state: State,
@@ -207,7 +207,7 @@ internal proof fn listed_times_are_not_negative(
   outside_is_in_order(state.entries, event.depth + 1)
 }
 
-internal proof fn needed_calls_stay(entries: [Entry], function: Int, plans: [Plan]) {
+pub proof fn needed_calls_stay(entries: [Entry], function: Int, plans: [Plan]) {
   require is_needed(function, plans)
   claim outermost_call(needed_calls(entries, plans), function) == outermost_call(entries, function)
 

@@ -1,12 +1,12 @@
 // All that a probe has gathered, and how one event ought to change that. Only proofs use this.
 
-import ./bytecode { Outcome }
-import ./held { HeldEvent }
-import ./ledger { Fate, Ledger }
+import ../bytecode { Outcome }
+import ../held { HeldEvent }
+import ../ledger { Fate, Ledger }
+import ../totals { Shape }
 import ./samples { Sample, has_room_for }
-import ./totals { Shape }
 
-internal spec data Books {
+pub spec data Books {
   matched: Int,
   counted: Int,
   discarded: Int,
@@ -15,7 +15,7 @@ internal spec data Books {
   samples: List<Sample>,
 }
 
-internal spec fn books_of(ledger: Ledger, samples: [Sample]) -> Books {
+pub spec fn books_of(ledger: Ledger, samples: [Sample]) -> Books {
   Books {
     matched: ledger.matched,
     counted: ledger.counted,
@@ -26,7 +26,7 @@ internal spec fn books_of(ledger: Ledger, samples: [Sample]) -> Books {
   }
 }
 
-internal spec fn Books.are_blank(self) -> Bool {
+pub spec fn Books.are_blank(self) -> Bool {
   @matched == 0
     and @counted == 0
     and @discarded == 0
@@ -36,11 +36,11 @@ internal spec fn Books.are_blank(self) -> Bool {
 }
 
 // They have this many held events, and nothing else.
-internal spec fn Books.have_only_held(self, count: Int) -> Bool {
+pub spec fn Books.have_only_held(self, count: Int) -> Bool {
   @matched == count and @held == count and Books { ..self, matched: 0, held: 0 }.are_blank()
 }
 
-internal spec fn Books.plus(self, count: Int, fate: Fate) -> Books {
+pub spec fn Books.plus(self, count: Int, fate: Fate) -> Books {
   match fate {
     :counted => Books { ..self, counted: @counted + count }
     :discarded => Books { ..self, discarded: @discarded + count }
@@ -52,10 +52,10 @@ internal spec fn Books.plus(self, count: Int, fate: Fate) -> Books {
   }
 }
 
-internal spec fn Books.with_match(self) -> Books { Books { ..self, matched: @matched + 1 } }
+pub spec fn Books.with_match(self) -> Books { Books { ..self, matched: @matched + 1 } }
 
 // The sample goes in a table with room for this many rows, or is reported.
-internal spec fn Books.tallied(self, sample: Sample, rows: Int) -> Books {
+pub spec fn Books.tallied(self, sample: Sample, rows: Int) -> Books {
   if has_room_for(@samples, sample.key, rows) {
     Books { ..@plus(1, :counted), samples: @samples + [sample] }
   } else {
@@ -64,7 +64,7 @@ internal spec fn Books.tallied(self, sample: Sample, rows: Int) -> Books {
 }
 
 // A held event gets its final fate.
-internal spec fn Books.settled(self, verdict: Outcome, sample: Sample, rows: Int) -> Books {
+pub spec fn Books.settled(self, verdict: Outcome, sample: Sample, rows: Int) -> Books {
   rest = @plus(-1, :held)
   match verdict {
     :passed => rest.tallied(sample, rows)
@@ -73,7 +73,7 @@ internal spec fn Books.settled(self, verdict: Outcome, sample: Sample, rows: Int
   }
 }
 
-internal spec fn Books.settled_all(
+pub spec fn Books.settled_all(
   self,
   verdict: Outcome,
   events: [HeldEvent],
@@ -89,6 +89,6 @@ internal spec fn Books.settled_all(
 }
 
 // This many held events will never be judged.
-internal spec fn Books.abandoned(self, count: Int) -> Books {
+pub spec fn Books.abandoned(self, count: Int) -> Books {
   @plus(-count, :held).plus(count, :dropped(:never_judged))
 }

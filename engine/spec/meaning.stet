@@ -1,27 +1,27 @@
 // What a probe's values mean, with no compiler in between. Only proofs use this.
 
-import ../events { Event }
-import ../values { Fact, Value }
-import ../words { Operator, Width, is_word }
-import ./bytecode { Outcome }
-import ./ledger { Reason }
-import ./probe { Edge }
-import ./threads { Setting }
-import ./variables { Variable }
+import ../../events { Event }
+import ../../values { Fact, Value }
+import ../../words { Operator, Width, is_word }
+import ../bytecode { Outcome }
+import ../ledger { Reason }
+import ../probe { Edge }
+import ../threads { Setting }
+import ../variables { Variable }
 
 // How a call began.
-internal spec data Entry { function: Int, depth: Int, time: Int, arguments: List<Int> }
+pub spec data Entry { function: Int, depth: Int, time: Int, arguments: List<Int> }
 
 // What a probe is told of its thread.
-internal spec data Scene {
+pub spec data Scene {
   entry: Entry?,    // That of the call that's returning.
   why_not: Reason,  // What to report if the entry is needed and there's none.
   variables: List<Setting>,
 }
 
-internal spec type Answer = passed(List<Int>) | rejected | dropped(Reason)
+pub spec type Answer = passed(List<Int>) | rejected | dropped(Reason)
 
-internal spec fn Answer.outcome(self) -> Outcome {
+pub spec fn Answer.outcome(self) -> Outcome {
   match self {
     :passed(_) => :passed
     :rejected => :rejected
@@ -31,7 +31,7 @@ internal spec fn Answer.outcome(self) -> Outcome {
 
 // The filters are tried in order, and then the results are worked out in order. The first filter
 // that's false or value that has no answer decides. `names` gives each variable its number.
-internal spec fn answer_of(
+pub spec fn answer_of(
   filters: [Value],
   results: [Value],
   event: Event,
@@ -49,7 +49,7 @@ internal spec fn answer_of(
   if first == 0 { :rejected } else { answer_of(filters[1..], results, event, scene, names) }
 }
 
-internal spec fn values_of(wanted: [Value], event: Event, scene: Scene, names: [Variable]) -> [Int]
+pub spec fn values_of(wanted: [Value], event: Event, scene: Scene, names: [Variable]) -> [Int]
     fails Reason {
   claim if succeeds { result.size == wanted.size }
   claim if fails :hold_full { scene.why_not is :hold_full }
@@ -58,7 +58,7 @@ internal spec fn values_of(wanted: [Value], event: Event, scene: Scene, names: [
   [value_of(wanted[0], event, scene, names)] + values_of(wanted[1..], event, scene, names)
 }
 
-internal spec fn value_of(value: Value, event: Event, scene: Scene, names: [Variable]) -> Int
+pub spec fn value_of(value: Value, event: Event, scene: Scene, names: [Variable]) -> Int
     fails Reason {
   claim if fails :hold_full { scene.why_not is :hold_full }
 
@@ -85,7 +85,7 @@ internal spec fn value_of(value: Value, event: Event, scene: Scene, names: [Vari
 }
 
 // Whether a value has the elapsed time in it, or on a return, an argument.
-internal spec fn uses_entry(value: Value, edge: Edge) -> Bool {
+pub spec fn uses_entry(value: Value, edge: Edge) -> Bool {
   match value {
     :elapsed => true
     :argument(_) => edge is :on_return
@@ -97,7 +97,7 @@ internal spec fn uses_entry(value: Value, edge: Edge) -> Bool {
   }
 }
 
-internal spec fn fact_of(fact: Fact, event: Event) -> Int {
+pub spec fn fact_of(fact: Fact, event: Event) -> Int {
   match fact {
     :time => event.time
     :core => event.core
@@ -108,17 +108,17 @@ internal spec fn fact_of(fact: Fact, event: Event) -> Int {
   }
 }
 
-internal spec fn Scene.argument(self, register: Int) -> Int fails Reason {
+pub spec fn Scene.argument(self, register: Int) -> Int fails Reason {
   entry = @entry else fail @why_not
   entry.arguments.get(register) else 0
 }
 
-internal spec fn Scene.elapsed(self, event: Event) -> Int fails Reason {
+pub spec fn Scene.elapsed(self, event: Event) -> Int fails Reason {
   entry = @entry else fail @why_not
   event.time - entry.time
 }
 
-internal spec fn Scene.variable(self, number: Int, initial: Int?) -> Int fails Reason {
+pub spec fn Scene.variable(self, number: Int, initial: Int?) -> Int fails Reason {
   match @variables.get(number) {
     some(:known(value)) => value
     some(:unset) => initial else fail :unset_variable
@@ -127,18 +127,18 @@ internal spec fn Scene.variable(self, number: Int, initial: Int?) -> Int fails R
   }
 }
 
-internal spec fn number_of(name: Str, names: [Variable]) -> Size {
+pub spec fn number_of(name: Str, names: [Variable]) -> Size {
   names.first_where(variable => variable.name == name)?.number else 0
 }
 
-internal spec fn loaded(event: Event, address: Int, width: Width) -> Int fails Reason {
+pub spec fn loaded(event: Event, address: Int, width: Width) -> Int fails Reason {
   opaque
 
   if not is_word(address) { fail :bad_address }
   event.memory.load(address, width) else fail :bad_address
 }
 
-internal spec fn applied(left: Int, operator: Operator, right: Int) -> Int fails Reason {
+pub spec fn applied(left: Int, operator: Operator, right: Int) -> Int fails Reason {
   opaque
 
   if not (is_word(left) and is_word(right)) { fail :bad_arithmetic }

@@ -1,47 +1,41 @@
 // What a probe's list ought to say, given all the events of every request that qualified. Only
 // proofs keep those.
 
-import ../events { Event, Layout }
+import ../../events { Event, Layout }
+import ../probe { ListSize }
+import ../ranking { are_slowest }
+import ../snapshot { ListedEvent, ListedRequest }
 import ./meaning { Entry }
-import ./probe { ListSize }
-import ./ranking { are_slowest }
-import ./snapshot { ListedEvent, ListedRequest }
 import ./state { outermost_call }
 
 // An event that can be shown. Its time and depth are counted from its request's.
-internal spec data Sighting { after: Int, depth: Int, function: Int, results: List<Int> }
+pub spec data Sighting { after: Int, depth: Int, function: Int, results: List<Int> }
 
 // A request's matching events so far.
-internal spec data Story {
-  thread: Int,
-  start: Int,
-  depth: Int,
-  matched: Int,
-  showable: List<Sighting>,
-}
+pub spec data Story { thread: Int, start: Int, depth: Int, matched: Int, showable: List<Sighting> }
 
-internal spec data Qualified { story: Story, elapsed: Int }
+pub spec data Qualified { story: Story, elapsed: Int }
 
 // A probe with no list has no drafts, so nothing ever changes this.
-internal spec data Listing {
+pub spec data Listing {
   drafts: List<Story?>,        // By thread.
   qualified: List<Qualified>,  // In the order that they returned.
 }
 
-internal spec fn Listing.is_blank(self, threads: Int) -> Bool {
+pub spec fn Listing.is_blank(self, threads: Int) -> Bool {
   @drafts.size == threads and @drafts.all(draft => draft is none) and @qualified.is_empty()
 }
 
-internal spec fn Listing.has_no_negative_time(self) -> Bool {
+pub spec fn Listing.has_no_negative_time(self) -> Bool {
   every request in @qualified { request.elapsed >= 0 }
 }
 
-internal spec fn story_from(entry: Event) -> Story {
+pub spec fn story_from(entry: Event) -> Story {
   Story { thread: entry.thread, start: entry.time, depth: entry.depth, matched: 0, showable: [] }
 }
 
 // One more event has matched. It has results just if it can be shown.
-internal spec fn Story.plus(self, event: Event, results: [Int]?) -> Story {
+pub spec fn Story.plus(self, event: Event, results: [Int]?) -> Story {
   counted = Story { ..self, matched: @matched + 1 }
   shown = results else return counted
   (after, depth) = (event.time - @start, event.depth - @depth)
@@ -49,19 +43,19 @@ internal spec fn Story.plus(self, event: Event, results: [Int]?) -> Story {
   Story { ..counted, showable: @showable + [sighting] }
 }
 
-internal spec fn Listing.begun(self, entry: Event) -> Listing {
+pub spec fn Listing.begun(self, entry: Event) -> Listing {
   if entry.thread >= @drafts.size { return self }
   Listing { ..self, drafts: @drafts.with_item_at(entry.thread, some(story_from(entry))) }
 }
 
-internal spec fn Listing.noted(self, event: Event, results: [Int]?) -> Listing {
+pub spec fn Listing.noted(self, event: Event, results: [Int]?) -> Listing {
   if event.thread >= @drafts.size { return self }
   story = @drafts[event.thread] else return self
   Listing { ..self, drafts: @drafts.with_item_at(event.thread, some(story.plus(event, results))) }
 }
 
 // `is_kept` says whether the request met every condition for keeping.
-internal spec fn Listing.ended(self, event: Event, is_kept: Bool) -> Listing {
+pub spec fn Listing.ended(self, event: Event, is_kept: Bool) -> Listing {
   if event.thread >= @drafts.size { return self }
   story = @drafts[event.thread] else return self
   Listing {
@@ -75,10 +69,10 @@ internal spec fn Listing.ended(self, event: Event, is_kept: Bool) -> Listing {
 }
 
 // Only the requests that return from now on can qualify, including those that have begun.
-internal spec fn Listing.restarted(self) -> Listing { Listing { ..self, qualified: [] } }
+pub spec fn Listing.restarted(self) -> Listing { Listing { ..self, qualified: [] } }
 
 // If the thread is in a request, its draft isn't one that an earlier request left behind.
-internal spec fn Listing.is_current(self, thread: Int, entries: [Entry], request: Size?) -> Bool {
+pub spec fn Listing.is_current(self, thread: Int, entries: [Entry], request: Size?) -> Bool {
   if not (0 <= thread < @drafts.size) { return true }
   story = @drafts[thread] else return true
   function = request else return true
@@ -87,7 +81,7 @@ internal spec fn Listing.is_current(self, thread: Int, entries: [Entry], request
 }
 
 // It has the slowest of the requests that qualified, in order, and each of them once.
-internal spec fn is_list_of(
+pub spec fn is_list_of(
   shown: [ListedRequest],
   qualified: [Qualified],
   size: ListSize,
@@ -108,7 +102,7 @@ internal spec fn is_list_of(
 }
 
 // It shows as many of the story's events as it has room for, and counts all its other matches.
-internal spec fn tells(
+pub spec fn tells(
   shown: ListedRequest,
   story: Story,
   room: Int,
