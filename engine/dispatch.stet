@@ -42,7 +42,7 @@ internal inline fn handle(
     :entered => {
       unwind(edit thread, edit probes, event.depth)
       proof nothing_else_differs(probes, old probes)
-      if site.is_followed { thread.enter(event) }
+      if site.is_needed { thread.enter(event) }
       mark_requests(site, event, thread, edit probes, edit slots)
       proof nothing_else_differs(probes, old probes)
       fire_all(site.on_entry, event, edit thread, edit probes, edit slots)

@@ -62,7 +62,7 @@ internal spec fn Plan.is_at(self, edge: Edge, function: Int) -> Bool {
 }
 
 // Whether it needs the calls of this function to be remembered.
-internal spec fn Plan.follows(self, function: Int) -> Bool {
+internal spec fn Plan.needs(self, function: Int) -> Bool {
   (@request is some(request) and request == function) or (@covers(function) and @reads_entry())
 }
 

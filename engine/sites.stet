@@ -3,14 +3,15 @@
 import ./attached { Attached, plans_of }
 import ./plan { Plan }
 import ./probe { Edge }
+import ./spec/rules
 
 // The lists have positions in the tracer's list of probes.
 internal data Site {
   on_entry: List<Size> = [],
   on_return: List<Size> = [],
-  judges: List<Size> = [],    // The probes for which a call of this function is a request.
-  is_followed: Bool = false,  // Whether a call has to be remembered from its entry.
-  has_lists: Bool = false,    // Whether any of the judges lists its slowest requests.
+  judges: List<Size> = [],  // The probes for which a call of this function is a request.
+  is_needed: Bool = false,  // Whether any probe needs its calls to be remembered.
+  has_lists: Bool = false,  // Whether any of the judges lists its slowest requests.
 }
 
 internal spec fn Site.is_for(self, function: Int, plans: [Plan]) -> Bool {
@@ -18,7 +19,7 @@ internal spec fn Site.is_for(self, function: Int, plans: [Plan]) -> Bool {
     and are_all_at(@on_return, :on_return, function, plans)
     and are_all_judges(@judges, function, plans)
     and @has_lists == plans.any(plan => plan.lists(function))
-    and @is_followed == plans.any(plan => plan.follows(function))
+    and @is_needed == rules.is_needed(function, plans)
 }
 
 // These are the positions of the probes that are attached here, each once and in order.
@@ -92,12 +93,12 @@ fn add_probe(edit sites: List<Site>, position: Size, plan: Plan) {
   for edit site in sites[first..end] {
     edit places = if plan.edge is :on_entry { site.on_entry } else { site.on_return }
     places.push(position)
-    if needs_entry { site.is_followed = true }
+    if needs_entry { site.is_needed = true }
   }
 
   if plan.request is some(request) {
     sites[request].judges.push(position)
-    sites[request].is_followed = true
+    sites[request].is_needed = true
     if plan.list_size is not none { sites[request].has_lists = true }
   }
 }
@@ -110,7 +111,7 @@ spec fn Site.has_added(self, before: Site, function: Int, position: Size, plan: 
       == before.judges
         + (if plan.request is some(request) and request == function { [position] } else { [] })
     and @has_lists == (before.has_lists or plan.lists(function))
-    and @is_followed == (before.is_followed or plan.follows(function))
+    and @is_needed == (before.is_needed or plan.needs(function))
 }
 
 proof fn one_more_plan(before: Site, after: Site, function: Int, plans: [Plan], plan: Plan) {

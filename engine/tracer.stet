@@ -249,10 +249,10 @@ pub fn Tracer.detach(edit self, name: Str) -> ignorable Table fails Refusal {
     thread.remove_probe(position, stale)
     spec entries = thread.entries()
     prove every entry in entries {
-      @sites[entry.function].is_followed == rules.is_needed(entry.function, plans_of(@probes))
+      @sites[entry.function].is_needed == rules.is_needed(entry.function, plans_of(@probes))
     }
 
-    thread.retain_calls(function => @sites[function].is_followed)
+    thread.retain_calls(function => @sites[function].is_needed)
     prove thread.entries() == rules.needed_calls(entries, plans_of(@probes))
   }
 

@@ -53,13 +53,16 @@ pub spec fn state_at_turn(state: State, plans: [Plan], position: Int, event: Eve
 pub spec fn state_before_probes(state: State, plans: [Plan], event: Event) -> State {
   if event.kind is :thread_started { return state.with_all_variables(:unset) }
   unwound = state.leaving(still_open(state.entries, event), requests_in(plans))
-  is_followed = event.kind is :entered and is_needed(event.function, plans)
-  if is_followed { unwound.entering(event) } else { unwound }
+  if event.kind is :entered and is_needed(event.function, plans) {
+    unwound.entering(event)
+  } else {
+    unwound
+  }
 }
 
 // Whether any of the probes needs the calls of this function to be remembered.
 pub spec fn is_needed(function: Int, plans: [Plan]) -> Bool {
-  plans.any(plan => plan.follows(function))
+  plans.any(plan => plan.needs(function))
 }
 
 pub spec fn still_open(entries: [Entry], event: Event) -> [Entry] {

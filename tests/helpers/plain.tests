@@ -65,7 +65,7 @@ pub fn Plain.detach(edit self, name: Str) -> PlainProbe {
     for edit call in thread.stack {
       call.waiting.retain(event => event.probe != name)
       call.matches.swap_remove(name)
-      if not @probes.any((_, each) => follows(each.probe, call.name)) { call.is_remembered = false }
+      if not @probes.any((_, each) => needs(each.probe, call.name)) { call.is_remembered = false }
     }
   }
 
@@ -103,7 +103,7 @@ pub fn Plain.observe(edit self, event: Event) {
     :entered => {
       @set_stack_size(event.thread, event.depth)
       is_remembered =
-        @lack_of_room(event) is none and @probes.any((_, each) => follows(each.probe, name))
+        @lack_of_room(event) is none and @probes.any((_, each) => needs(each.probe, name))
       call = Call {
         name,
         entered_at: event.time,
@@ -320,7 +320,7 @@ fn Plain.remembered_call(self, event: Event) -> Call fails Reason {
 
 fn words(probe: Asked) -> Int { 2 + probe.keys.size + probe.histograms.size }
 
-fn follows(probe: Asked, function: Str) -> Bool {
+fn needs(probe: Asked, function: Str) -> Bool {
   if probe.conditions.any(((request, _)) => request == function) { return true }
   is_here = probe.edge is :on_return and (probe.function else function) == function
   is_here and leaves_of(probe).any(leaf => leaf is :elapsed | :argument(_))

@@ -4,9 +4,13 @@ part of rules
 
 pub proof fn calls_are_remembered(state: State, plans: [Plan], event: Event) {
   spec after = state_after(state, plans, event)
-  spec is_followed = is_needed(event.function, plans)
 
-  claim after.entries == remembered_after(state.entries, event, is_followed, state.room_for_calls)
+  claim after.entries == remembered_after(
+    state.entries,
+    event,
+    is_needed(event.function, plans),
+    state.room_for_calls,
+  )
   claim after.room_for_calls == state.room_for_calls
 
   outside_twice(state.entries, event.depth)
