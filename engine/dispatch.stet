@@ -5,7 +5,7 @@ import ./attached { Attached, are_same_probes, nothing_else_differs, plans_of, r
 import ./bytecode { Slots }
 import ./holding { finish_call, unwind }
 import ./plan { Plan }
-import ./sites { Site, are_all_at }
+import ./sites { Site, are_all_with }
 import ./spec/rules {
   books_after, books_after_firing, fires_on, listing_after, listing_after_firing,
   listing_after_mark, state_after, state_after_all, state_before_probes,
@@ -128,9 +128,9 @@ inline fn fire_all(
   spec requests = requests_of(old probes)
 
   proved require thread.waits_for(requests), event.kind is :entered | :returned(_)
-  proved require are_all_at(
+  proved require are_all_with(
     positions,
-    if event.kind is :entered { :on_entry } else { :on_return },
+    :fires(if event.kind is :entered { :on_entry } else { :on_return }),
     event.function,
     plans,
   )

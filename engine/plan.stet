@@ -61,14 +61,18 @@ internal spec fn Plan.is_at(self, edge: Edge, function: Int) -> Bool {
   @edge == edge and @covers(function)
 }
 
+internal spec fn Plan.has_request(self, function: Int) -> Bool {
+  @request is some(request) and request == function
+}
+
 // Whether it needs the calls of this function to be remembered.
 internal spec fn Plan.needs(self, function: Int) -> Bool {
-  (@request is some(request) and request == function) or (@covers(function) and @reads_entry())
+  @has_request(function) or (@covers(function) and @reads_entry())
 }
 
 // Whether it lists the slowest calls of this function.
 internal spec fn Plan.lists(self, function: Int) -> Bool {
-  @list_size is not none and @request is some(request) and request == function
+  @list_size is not none and @has_request(function)
 }
 
 spec fn Plan.reads_entry(self) -> Bool {

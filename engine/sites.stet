@@ -15,38 +15,33 @@ internal data Site {
 }
 
 internal spec fn Site.is_for(self, function: Int, plans: [Plan]) -> Bool {
-  are_all_at(@on_entry, :on_entry, function, plans)
-    and are_all_at(@on_return, :on_return, function, plans)
-    and are_all_judges(@judges, function, plans)
+  are_all_with(@on_entry, :fires(:on_entry), function, plans)
+    and are_all_with(@on_return, :fires(:on_return), function, plans)
+    and are_all_with(@judges, :judges, function, plans)
     and @has_lists == plans.any(plan => plan.lists(function))
     and @is_needed == rules.is_needed(function, plans)
 }
 
-// These are the positions of the probes that are attached here, each once and in order.
-internal spec fn are_all_at(positions: [Size], edge: Edge, function: Int, plans: [Plan]) -> Bool {
-  (every later in 0..positions.size {
-    every at in 0..later { positions[at] < positions[later] }
-  })
-    and (every position in positions {
-      position < plans.size and plans[position].is_at(edge, function)
-    })
-    and every position, plan in plans {
-      if plan.is_at(edge, function) { positions.any(each => each == position) }
-    }
+// Which of a site's lists a probe may be in.
+internal spec type Role = fires(Edge) | judges
+
+spec fn has_role(plan: Plan, role: Role, function: Int) -> Bool {
+  match role {
+    :fires(edge) => plan.is_at(edge, function)
+    :judges => plan.has_request(function)
+  }
 }
 
-// These are the positions of the probes that have this request, each once and in order.
-internal spec fn are_all_judges(positions: [Size], function: Int, plans: [Plan]) -> Bool {
+// These are the positions of the probes that have this role here, each once and in order.
+internal spec fn are_all_with(positions: [Size], role: Role, function: Int, plans: [Plan]) -> Bool {
   (every later in 0..positions.size {
     every at in 0..later { positions[at] < positions[later] }
   })
     and (every position in positions {
-      position < plans.size and plans[position].request is some(request) and request == function
+      position < plans.size and has_role(plans[position], role, function)
     })
     and every position, plan in plans {
-      if plan.request is some(request) and request == function {
-        positions.any(each => each == position)
-      }
+      if has_role(plan, role, function) { positions.any(each => each == position) }
     }
 }
 
@@ -107,9 +102,7 @@ spec fn Site.has_added(self, before: Site, function: Int, position: Size, plan: 
   @on_entry == before.on_entry + (if plan.is_at(:on_entry, function) { [position] } else { [] })
     and @on_return
       == before.on_return + (if plan.is_at(:on_return, function) { [position] } else { [] })
-    and @judges
-      == before.judges
-        + (if plan.request is some(request) and request == function { [position] } else { [] })
+    and @judges == before.judges + (if plan.has_request(function) { [position] } else { [] })
     and @has_lists == (before.has_lists or plan.lists(function))
     and @is_needed == (before.is_needed or plan.needs(function))
 }
