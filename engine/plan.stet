@@ -143,7 +143,7 @@ internal fn plan_for(name: Str, probe: Probe, layout: Layout, take variables: Va
   if probe.lists.size > 1 { fail :too_many_lists }
   if probe.lists.size > 0 and probe.holds.is_empty() { fail :list_needs_condition }
 
-  request = request_of(probe.holds)
+  request = shared_request(probe.holds)
   sets = if action is some(:set(target, _)) { some(variables.number_for(target)) } else { none }
   code = compiler.compile(probe.edge, probe.filters, results, edit variables)
   keep_filters = probe.holds.map(hold => hold.keep_if)
@@ -174,7 +174,7 @@ internal fn plan_for(name: Str, probe: Probe, layout: Layout, take variables: Va
 }
 
 // An event is judged once, at one return, so all of its conditions must be about that request.
-fn request_of(holds: [Hold]) -> Text? fails Refusal {
+fn shared_request(holds: [Hold]) -> Text? fails Refusal {
   first = try holds.first()
   if holds.first_where(hold => hold.request != first.request) is some(other) {
     fail :different_requests(first.request, other.request)
