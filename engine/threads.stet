@@ -202,7 +202,7 @@ internal fn Thread.why_call_is_missing(self) -> Reason {
   }
 }
 
-// Holds an event for the outermost call of `request`, or says why it can't.
+// Holds an event for the outermost call of `request`, or gives the first reason that it can't.
 internal inline fn Thread.hold(
   edit self,
   request: Size,
@@ -243,28 +243,28 @@ internal inline fn Thread.hold(
     }
   }
 
-  call = @calls[..@open].find_where(each => each.function == request) else {
-    reason = @why_call_is_missing()
-    return if reason is :entry_not_seen or is_outside(request, event) {
-      :no_request
-    } else {
-      reason
-    }
-  }
-
-  // The call may be left from before a putting back that the tracer couldn't tell.
-  if is_outside(request, event) { return :no_request }
-
-  // A call further out may have begun before any probe needed it, or among missed events.
-  if event.callers.first_items(@calls[call].depth).has(request) { return :no_request }
+  found = @calls[..@open].find_where(each => each.function == request)
+  if @is_unseen(request, found, event) or callers_rule_out(request, event) { return :no_request }
+  call = found else return @why_call_is_missing()  // By now, this is one of the limits.
   if event.callers.size < event.depth { return :no_callers }
   if not @held.add(probe, results) { return :hold_full }
   @calls[call].is_awaited = true
   none
 }
 
-// Whether the event itself shows that no call of this function is open.
-inline fn is_outside(request: Size, event: Event) -> Bool {
+// Whether no request was seen to begin around this event, through no fault of a limit. `found` is
+// the position of the request's outermost remembered call.
+inline fn Thread.is_unseen(self, request: Size, found: Size?, event: Event) -> Bool {
+  call = found else return @why_call_is_missing() is :entry_not_seen
+
+  // A call further out may have begun before any probe needed it, or among missed events.
+  event.callers.first_items(@calls[call].depth).has(request)
+}
+
+// Whether the event itself shows that no call of the request is open. That overrides a remembered
+// call, which may be left from before a putting back that the tracer couldn't tell. It may read
+// every caller, so it's only asked if `is_unseen` hasn't settled the matter.
+inline fn callers_rule_out(request: Size, event: Event) -> Bool {
   event.callers.size >= event.depth and event.function != request and not event.callers.has(request)
 }
 
