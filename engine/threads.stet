@@ -315,10 +315,40 @@ internal inline fn Thread.close(edit self, waits_for_it: fn(Size) -> Bool) {
   }
 }
 
-// Lets go of a probe's held events, and moves the later probes down a position. `stale` is the
-// variable that only that probe set, if there is one.
-internal fn Thread.remove_probe(edit self, removed: Size, stale: Size?) {
-  claim @state() == (old self).state().without_probe(removed).with_unset(stale)
+// Does all that detaching the probe at this position means for one thread. `stale` is the variable
+// that only that probe set, and `is_needed` says whether another probe needs a function's calls.
+internal inline fn Thread.detach(
+  edit self,
+  removed: Size,
+  stale: Size?,
+  is_needed: fn(Int) -> Bool,
+) {
+  spec before = (old self).state()
+
+  claim @state() == State {
+    ..before.without_probe(removed).with_unset(stale),
+    entries: before.entries.filter(entry => is_needed(entry.function)),
+  }
+
+  claim every requests: List<Size?> {
+    if (old self).waits_for(requests)
+        and removed < requests.size
+        and (every entry in before.entries {
+          is_needed(entry.function)
+            or every request in requests.without(removed) { request != entry.function }
+        }) {
+      @waits_for(requests.without(removed))
+    }
+  }
+
+  @remove_events_of(removed)
+  if stale is some(variable) { @set_variable(variable, :unset) }
+  @retain_calls(is_needed)
+}
+
+// Lets go of a probe's held events, and moves those of the later probes down a position.
+fn Thread.remove_events_of(edit self, removed: Size) {
+  claim @state() == (old self).state().without_probe(removed)
   claim every requests: List<Size?> {
     if (old self).waits_for(requests) and removed < requests.size {
       @waits_for(requests.without(removed))
@@ -327,12 +357,14 @@ internal fn Thread.remove_probe(edit self, removed: Size, stale: Size?) {
 
   @held.retain(0, probe => probe != removed)
   @held.renumber(removed)
+
+  // The events that are left have moved, so a call's `held_from` may now be in the middle of one,
+  // or past some that wait for it. 0 is always right, and only makes closing the call search more.
   for edit call in @calls[..@open] { call.held_from = 0 }
-  if stale is some(variable) { @set_variable(variable, :unset) }
 }
 
 // Forgets the open calls whose functions don't pass the test, which frees their room.
-internal inline fn Thread.retain_calls(edit self, is_needed: fn(Int) -> Bool) {
+inline fn Thread.retain_calls(edit self, is_needed: fn(Int) -> Bool) {
   spec before = (old self).state()
 
   claim @state()

@@ -246,13 +246,12 @@ pub fn Tracer.detach(edit self, name: Str) -> ignorable Table fails Refusal {
       ) and @threads[number].waits_for(requests_of(@probes))
     }
 
-    thread.remove_probe(position, stale)
     spec entries = thread.entries()
     prove every entry in entries {
       @sites[entry.function].is_needed == rules.is_needed(entry.function, plans_of(@probes))
     }
 
-    thread.retain_calls(function => @sites[function].is_needed)
+    thread.detach(position, stale, function => @sites[function].is_needed)
     prove thread.entries() == rules.needed_calls(entries, plans_of(@probes))
   }
 
