@@ -37,7 +37,9 @@ pub type Tracer {
   next_sequence: Int? = none,
   missed_events: Int = 0,
   base_bytes: ProofOnly<Size>,  // What was charged before any probe was attached.
-  history: ProofOnly<List<Seen>> = proof_only([]),  // The events since the last gap.
+
+  // The events since the last gap or putting back.
+  history: ProofOnly<List<Seen>> = proof_only([]),
 }
   // Each attached probe is charged for once, and no other is.
   claim @allowance.used == @base_bytes + @probes.sum(probe => probe.charge)
@@ -333,16 +335,25 @@ spec fn Tracer.has_seen_the_same_as(self, before: Tracer) -> Bool {
 // What this probe's table would give as its missed events.
 spec fn Tracer.missed_by(self, probe: Attached) -> Int { @missed_events - probe.missed_before }
 
-// Whether this event shows that some were skipped, or that the machine was put back.
-spec fn Tracer.is_gap_before(self, event: Event) -> Bool {
-  (@next_sequence is some(expected) and event.sequence != expected)
+// How many events were missed just before this one.
+spec fn Tracer.gap_before(self, event: Event) -> Int {
+  max(event.sequence - (@next_sequence else event.sequence), 0)
+}
+
+// Whether this event shows that the machine was put back to an earlier state.
+spec fn Tracer.is_put_back_before(self, event: Event) -> Bool {
+  (@next_sequence is some(expected) and event.sequence < expected)
     or (event.thread < @limits.threads and event.time < last_time_on(@history, event.thread))
 }
 
-// What's known of a thread as this event arrives, which after a gap is nothing.
+spec fn Tracer.loses_track_at(self, event: Event) -> Bool {
+  @gap_before(event) > 0 or @is_put_back_before(event)
+}
+
+// What's known of a thread as this event arrives, which is nothing if the tracer has lost track.
 spec fn Tracer.state_at(self, event: Event, number: Int) -> State {
   state = @threads[number.clamp(0, @threads.size - 1)].state()
-  if @is_gap_before(event) { state.forgotten() } else { state }
+  if @loses_track_at(event) { state.forgotten() } else { state }
 }
 
 // Fires the probes that are attached where this event happened. Show the tracer each of the
@@ -353,20 +364,20 @@ pub fn Tracer.observe(edit self, event: Event) {
   require event.core < @layout.cores, event.function < @layout.functions.size
   spec plans = plans_of(old @probes)
   spec state = (old self).state_at(event, event.thread)
-  spec is_gap = (old self).is_gap_before(event)
-  spec skipped = max(event.sequence - (old @next_sequence else event.sequence), 0)
+  spec has_lost_track = (old self).loses_track_at(event)
+  spec gap = (old self).gap_before(event)
 
   claim never allocates
   claim never frees
   claim terminates
   claim @next_sequence == event.sequence + 1
-  claim @missed_events == old @missed_events + skipped
+  claim @missed_events == old @missed_events + gap
   claim every position, probe in old @probes {
-    @missed_by(@probes[position]) == (old self).missed_by(probe) + skipped
+    @missed_by(@probes[position]) == (old self).missed_by(probe) + gap
   }
 
   claim are_same_probes(@probes, old @probes) and @allowance.used == old @allowance.used
-  claim @history == (if is_gap { [] } else { old @history }) + [seen_of(event)]
+  claim @history == (if has_lost_track { [] } else { old @history }) + [seen_of(event)]
 
   // The event's thread and every probe change just as rules.stet says, and no other thread does.
   claim @threads.size == old @threads.size
@@ -380,7 +391,7 @@ pub fn Tracer.observe(edit self, event: Event) {
   }
 
   claim every position, probe in old @probes {
-    books = probe.books().abandoned(if is_gap { probe.ledger.held } else { 0 })
+    books = probe.books().abandoned(if has_lost_track { probe.ledger.held } else { 0 })
     @probes[position].books() == rules.books_after(books, position, state, plans, event)
   }
 
@@ -424,9 +435,11 @@ pub fn Tracer.observe(edit self, event: Event) {
   }
 
   if @next_sequence is some(expected) and event.sequence != expected {
-    @recover_from_gap(event.sequence - expected)
-  } else if event.thread < @limits.threads and event.time < @threads[event.thread].last_time {
-    @recover_from_gap(0)
+    // The sequence jumps forward after a gap, and back after a putting back, which misses nothing.
+    if event.sequence > expected { @missed_events += event.sequence - expected }
+    @forget_threads()
+  } else if @time_runs_backwards(event) {
+    @forget_threads()
   }
 
   proof nothing_else_differs(@probes, old @probes)
@@ -458,7 +471,7 @@ pub proof fn returns_are_paired(tracer: Tracer, event: Event, position: Int) {
   require event.kind is :returned(_)
 
   claim if told is some(entry) {
-    not tracer.is_gap_before(event)
+    not tracer.loses_track_at(event)
       and open_entry(tracer.history, event.thread, event.depth) == entry
       and entry.function == event.function
   }
@@ -547,12 +560,17 @@ inline fn Tracer.handle(edit self, event: Event) {
   }
 }
 
-// Any call may have ended in the gap, and another just like it begun, and any variable may have
-// been due to change. A gap of 0 or less means that the machine was put back to an earlier state.
-fn Tracer.recover_from_gap(edit self, gap: Int) {
+// This shows a putting back even if the sequence runs on.
+inline fn Tracer.time_runs_backwards(self, event: Event) -> Bool {
+  event.thread < @limits.threads and event.time < @threads[event.thread].last_time
+}
+
+// After a gap or a putting back, any call may have ended, and another just like it begun, and any
+// variable may have been due to change.
+fn Tracer.forget_threads(edit self) {
   claim are_same_probes(@probes, old @probes) and @history.is_empty()
   claim have_same_lists(@probes, old @probes)
-  claim @missed_events == old @missed_events + max(gap, 0)
+  claim @missed_events == old @missed_events
   claim @threads.size == old @threads.size
   claim every number, thread in old @threads {
     @threads[number].state() == thread.state().forgotten()
@@ -562,7 +580,6 @@ fn Tracer.recover_from_gap(edit self, gap: Int) {
     @probes[position].books() == probe.books().abandoned(probe.ledger.held)
   }
 
-  if gap > 0 { @missed_events += gap }
   for done in 0..@threads.size {
     invariant @threads.size == old @threads.size and are_same_probes(@probes, old @probes)
     invariant have_same_lists(@probes, old @probes)
