@@ -114,7 +114,9 @@ internal spec fn Thread.waits_for(self, requests: [Size?]) -> Bool {
     }
 }
 
-// There's a record for each thread within the limit, and then one with no room, for all the rest.
+// There's a record for each thread within the limit, and then a spare one that all the rest share.
+// That lets their events take the same path as any other's. The spare has no room, so one thread
+// never finds another's calls, variables or held events in it.
 internal fn make_threads(limits: Limits) -> List<Thread> {
   claim are_new_threads(result, limits)
 
@@ -131,6 +133,19 @@ internal fn make_threads(limits: Limits) -> List<Thread> {
       held: Held(limits.held_words),
     }
   })
+}
+
+internal spec fn spare_record(threads: [Thread]) -> Int { threads.size - 1 }
+
+// The position of the record that a thread with this number uses: its own, or else the spare.
+internal spec fn record_of(threads: [Thread], number: Int) -> Int {
+  min(number, spare_record(threads))
+}
+
+internal inline fn find_record(threads: [Thread], number: Size) -> Int {
+  claim result == record_of(threads, number)
+
+  min(number, threads.size - 1)
 }
 
 // Each has the room that the limits give it, and nothing in that room.

@@ -17,7 +17,10 @@ import ./spec/history { Seen, last_time_on, open_entry, outside, remembered_afte
 import ./spec/listing { Listing }
 import ./spec/rules
 import ./spec/state { State, is_open }
-import ./threads { Limits, Thread, are_new_threads, make_threads, new_probe_holds_nothing }
+import ./threads {
+  Limits, Thread, are_new_threads, find_record, make_threads, new_probe_holds_nothing, record_of,
+  spare_record,
+}
 import ./variables { Variable, Variables, are_consistent }
 
 part proofs/tracer
@@ -32,7 +35,7 @@ pub type Tracer {
   pub readonly allowance: Allowance,
   probes: List<Attached>,
   sites: List<Site>,
-  threads: List<Thread>,
+  threads: List<Thread>,  // By number, and then a spare for those beyond the limit.
   slots: Slots,
   next_sequence: Int? = none,
   missed_events: Int = 0,
@@ -59,8 +62,11 @@ pub type Tracer {
   claim every position, probe in @probes { probe.ledger.held == held_by(@threads, position) }
   claim every thread in @threads { thread.waits_for(requests_of(@probes)) }
 
+  // The threads beyond the limit share the spare record, so it can't remember any call.
+  claim @threads.size == @limits.threads + 1
+    and @threads[spare_record(@threads)].room_for_calls() == 0
+
   // Each call that's remembered is still open, and has its own entry.
-  claim @threads.size == @limits.threads + 1 and @threads[@threads.size - 1].room_for_calls() == 0
   claim every number, thread in @threads {
     every entry in thread.entries() {
       entry.function < @sites.size and open_entry(@history, number, entry.depth) == entry
@@ -352,7 +358,7 @@ spec fn Tracer.loses_track_at(self, event: Event) -> Bool {
 
 // What's known of a thread as this event arrives, which is nothing if the tracer has lost track.
 spec fn Tracer.state_at(self, event: Event, number: Int) -> State {
-  state = @threads[number.clamp(0, @threads.size - 1)].state()
+  state = @threads[record_of(@threads, max(number, 0))].state()
   if @loses_track_at(event) { state.forgotten() } else { state }
 }
 
@@ -383,7 +389,7 @@ pub fn Tracer.observe(edit self, event: Event) {
   claim @threads.size == old @threads.size
   claim every number, thread in @threads {
     thread.state()
-      == if number == min(event.thread, @threads.size - 1) {
+      == if number == record_of(@threads, event.thread) {
         rules.state_after(state, plans, event)
       } else {
         (old self).state_at(event, number)
@@ -422,7 +428,7 @@ pub fn Tracer.observe(edit self, event: Event) {
   }
 
   // A call that a probe needs is remembered until it's over.
-  claim @threads[min(event.thread, @threads.size - 1)].entries() == remembered_after(
+  claim @threads[record_of(@threads, event.thread)].entries() == remembered_after(
     state.entries,
     event,
     rules.is_needed(event.function, plans),
@@ -505,7 +511,7 @@ pub proof fn values_have_setters(tracer: Tracer, event: Event, position: Int) {
 }
 
 inline fn Tracer.handle(edit self, event: Event) {
-  spec own = min(event.thread, old @threads.size - 1)
+  spec own = record_of(old @threads, event.thread)
   spec plans = plans_of(old @probes)
   spec state = (old @threads)[own].state()
 
@@ -523,7 +529,7 @@ inline fn Tracer.handle(edit self, event: Event) {
       == rules.listing_after(probe.listing(), position, state, plans, event)
   }
 
-  thread = min(event.thread, @threads.size - 1)
+  thread = find_record(@threads, event.thread)
   dispatch.handle(event, @sites[event.function], edit @threads[thread], edit @probes, edit @slots)
   @threads[thread].set_last_time(if event.kind is :thread_ended { 0 } else { event.time })
   @history = proof_only(@history + [seen_of(event)])

@@ -74,11 +74,11 @@ proof fn one_draft_changes(
 ) {
   require 0 <= position < plans.size, threads.size > 0
 
-  spec own = min(event.thread, threads.size - 1)
+  spec own = record_of(threads, event.thread)
   spec state = threads[own].state()
   spec request = plans[position].request
 
-  require threads[threads.size - 1].room_for_calls() == 0
+  require threads[spare_record(threads)].room_for_calls() == 0
   require changed.state() == rules.state_after(state, plans, event)
   require has_current_drafts(listing, request, threads)
 
