@@ -13,7 +13,9 @@ import ./probe { Probe }
 import ./refusal { Refusal }
 import ./sites { Site, make_sites, site_bytes }
 import ./snapshot { Snapshot, Table }
-import ./spec/history { Seen, last_time_on, open_entry, outside, remembered_after, seen_of }
+import ./spec/history {
+  Seen, are_in_order, last_time_on, open_entry, outside, remembered_after, seen_of,
+}
 import ./spec/listing { Listing }
 import ./spec/rules
 import ./spec/state { State, is_open }
@@ -436,9 +438,7 @@ pub fn Tracer.observe(edit self, event: Event) {
   )
 
   // This spares the last step a long search.
-  prove every later in 0..state.entries.size {
-    every at in 0..later { state.entries[at].depth < state.entries[later].depth }
-  }
+  prove are_in_order(state.entries)
 
   if @next_sequence is some(expected) and event.sequence != expected {
     // The sequence jumps forward after a gap, and back after a putting back, which misses nothing.

@@ -39,6 +39,13 @@ pub spec fn last_time_on(history: [Seen], thread: Int) -> Int {
   if last.kind is :thread_ended { 0 } else { last.call.time }
 }
 
+// Each call is deeper than those before it.
+pub spec fn are_in_order(entries: [Entry]) -> Bool {
+  every later in 0..entries.size {
+    every at in 0..later { entries[at].depth < entries[later].depth }
+  }
+}
+
 // The calls that are outside this depth.
 pub spec fn outside(entries: [Entry], depth: Int) -> [Entry] {
   entries.filter(entry => entry.depth < depth)

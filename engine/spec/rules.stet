@@ -9,7 +9,7 @@ import ../ledger { Reason }
 import ../plan { Plan }
 import ../threads { Setting }
 import ./books { Books }
-import ./history { entry_of, outside, outside_twice, remembered_after }
+import ./history { are_in_order, entry_of, outside, outside_twice, remembered_after }
 import ./listing { Listing }
 import ./meaning { Answer, Entry }
 import ./state { State, is_open, leaving_twice, outermost_call }

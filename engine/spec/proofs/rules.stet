@@ -112,9 +112,7 @@ pub proof fn changes_are_fair(
   event: Event,
 ) {
   require 0 <= position < plans.size <= Size.largest()
-  require every later in 0..state.entries.size {
-    every at in 0..later { state.entries[at].depth < state.entries[later].depth }
-  }
+  require are_in_order(state.entries)
 
   claim is_fair_change(
     books_after(books, position, state, plans, event),
@@ -143,9 +141,7 @@ pub proof fn changes_are_fair(
 }
 
 pub proof fn outside_is_in_order(entries: [Entry], depth: Int) {
-  require every later in 0..entries.size {
-    every at in 0..later { entries[at].depth < entries[later].depth }
-  }
+  require are_in_order(entries)
 
   claim outside(entries, depth).is_prefix_of(entries)
 
@@ -161,9 +157,7 @@ pub proof fn drafts_stay_current(
   event: Event,
 ) {
   require 0 <= position < plans.size
-  require every later in 0..state.entries.size {
-    every at in 0..later { state.entries[at].depth < state.entries[later].depth }
-  }
+  require are_in_order(state.entries)
 
   spec request = plans[position].request
   spec after = listing_after(listing, position, state, plans, event)
@@ -202,9 +196,7 @@ pub proof fn listed_times_are_not_negative(
   require 0 <= position < plans.size, listing.has_no_negative_time()
   require listing.is_current(event.thread, state.entries, plans[position].request)
   require every entry in state.entries { entry.time <= event.time }
-  require every later in 0..state.entries.size {
-    every at in 0..later { state.entries[at].depth < state.entries[later].depth }
-  }
+  require are_in_order(state.entries)
 
   claim listing_after(listing, position, state, plans, event).has_no_negative_time()
 
