@@ -25,7 +25,7 @@ import ./threads {
 }
 import ./variables { Variable, Variables, are_consistent }
 
-part proofs/tracer
+part spec/tracer, spec/theorems, proofs/tracer
 
 // Covers the tracer's own record, most of which is its slots.
 const overhead_bytes = 4096
@@ -91,38 +91,6 @@ pub type Tracer {
 
   // No request has qualified for a list with a negative time.
   claim every probe in @probes { probe.listing().has_no_negative_time() }
-
-spec fn all_have_current_drafts(probes: [Attached], threads: [Thread]) -> Bool {
-  opaque
-
-  every probe in probes {
-    has_current_drafts(probe.listing(), probe.plan.request, threads)
-  }
-}
-
-spec fn has_current_drafts(listing: Listing, request: Size?, threads: [Thread]) -> Bool {
-  opaque
-
-  every number, thread in threads { listing.is_current(number, thread.entries(), request) }
-}
-
-spec fn all_calls_are_needed(threads: [Thread], plans: [Plan]) -> Bool {
-  every thread in threads {
-    every entry in thread.entries() { rules.is_needed(entry.function, plans) }
-  }
-}
-
-spec fn variables_of(plans: [Plan]) -> [Variable] { plans.flat_map(plan => plan.variables) }
-
-spec fn all_have_setters(threads: [Thread], plans: [Plan]) -> Bool {
-  every thread in threads { rules.have_setters(thread.variables, plans) }
-}
-
-spec fn held_by(threads: [Thread], position: Int) -> Int {
-  claim result >= 0
-
-  threads.sum(thread => thread.state().held_by(position).size)
-}
 
 // The allowance is in bytes. It fails if that's too little for a tracer with no probes.
 pub fn Tracer.new(layout: Layout, allowance: Size, limits: Limits = Limits {}) -> Tracer
@@ -334,36 +302,6 @@ fn rewire(edit sites: List<Site>, edit probes: List<Attached>) {
   sites = make_sites(sites.size, probes)
 }
 
-spec fn Tracer.has_seen_the_same_as(self, before: Tracer) -> Bool {
-  @history == before.history
-    and @next_sequence == before.next_sequence
-    and @missed_events == before.missed_events
-}
-
-// What this probe's table would give as its missed events.
-spec fn Tracer.missed_by(self, probe: Attached) -> Int { @missed_events - probe.missed_before }
-
-// How many events were missed just before this one.
-spec fn Tracer.gap_before(self, event: Event) -> Int {
-  max(event.sequence - (@next_sequence else event.sequence), 0)
-}
-
-// Whether this event shows that the machine was put back to an earlier state.
-spec fn Tracer.is_put_back_before(self, event: Event) -> Bool {
-  (@next_sequence is some(expected) and event.sequence < expected)
-    or (event.thread < @limits.threads and event.time < last_time_on(@history, event.thread))
-}
-
-spec fn Tracer.loses_track_at(self, event: Event) -> Bool {
-  @gap_before(event) > 0 or @is_put_back_before(event)
-}
-
-// What's known of a thread as this event arrives, which is nothing if the tracer has lost track.
-spec fn Tracer.state_at(self, event: Event, number: Int) -> State {
-  state = @threads[record_of(@threads, max(number, 0))].state()
-  if @loses_track_at(event) { state.forgotten() } else { state }
-}
-
 // Fires the probes that are attached where this event happened. Show the tracer each of the
 // machine's events in turn. If some are skipped, it says so, and forgets what it knew of each
 // thread. It also forgets that if the sequence or a thread's time runs backwards, since the machine
@@ -466,48 +404,6 @@ pub fn Tracer.observe(edit self, event: Event) {
   } by {
     rules.changes_are_fair(ready[position].books(), position, state, plans, event)
   }
-}
-
-// A probe is told of a return's entry just when that call was remembered, and it's the call's own.
-pub proof fn returns_are_paired(tracer: Tracer, event: Event, position: Int) {
-  spec state = tracer.state_at(event, event.thread)
-  spec plans = plans_of(tracer.probes)
-  spec told = rules.state_at_turn(state, plans, position, event).scene(event).entry
-
-  require event.kind is :returned(_)
-
-  claim if told is some(entry) {
-    not tracer.loses_track_at(event)
-      and open_entry(tracer.history, event.thread, event.depth) == entry
-      and entry.function == event.function
-  }
-
-  claim every entry in state.entries {
-    if entry.depth == event.depth and entry.function == event.function { told == entry }
-  }
-
-  rules.outside_is_in_order(state.entries, event.depth + 1)
-}
-
-// Whatever events came before, no probe is told of an entry that's later than this event.
-pub proof fn times_are_never_negative(tracer: Tracer, event: Event, position: Int) {
-  spec state = tracer.state_at(event, event.thread)
-  spec told = rules.state_at_turn(state, plans_of(tracer.probes), position, event).scene(event)
-
-  claim if told.entry is some(entry) { entry.time <= event.time }
-}
-
-// No probe's filter, key, value or condition for keeping finds a value in a variable that no
-// attached probe sets.
-pub proof fn values_have_setters(tracer: Tracer, event: Event, position: Int) {
-  spec state = tracer.state_at(event, event.thread)
-  spec plans = plans_of(tracer.probes)
-  spec told = rules.state_at_turn(state, plans, position, event).scene(event).variables
-
-  claim rules.have_setters(told, plans)
-
-  // The tracer's claim covers the thread between events, and this carries it to each probe's turn.
-  rules.only_setters_give_values(state, plans, position, event)
 }
 
 inline fn Tracer.handle(edit self, event: Event) {

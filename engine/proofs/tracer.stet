@@ -10,13 +10,6 @@ proof fn one_thread_changes(threads: [Thread], number: Int, changed: Thread, pos
       + changed.state().held_by(position).size
 }
 
-spec fn are_same_but_variables(threads: [Thread], before: [Thread], requests: [Size?]) -> Bool {
-  threads.size == before.size and every number, thread in threads {
-    thread.waits_for(requests)
-      and thread.state() == State { ..before[number].state(), variables: thread.variables }
-  }
-}
-
 proof fn room_for_a_probe(threads: [Thread], before: [Thread], requests: [Size?], request: Size?) {
   require are_same_but_variables(threads, before, requests)
   claim every thread in threads { thread.waits_for(requests + [request]) }
