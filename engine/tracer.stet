@@ -20,6 +20,7 @@ import ./spec/history {
   Seen, are_in_order, last_time_on, open_entry, outside, remembered_after, seen_of,
 }
 import ./spec/listing { Listing }
+import ./spec/meaning { Entry }
 import ./spec/rules
 import ./spec/state { State, is_open }
 import ./threads {

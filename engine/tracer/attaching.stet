@@ -90,37 +90,19 @@ pub fn Tracer.detach(edit self, name: Str) -> ignorable Table fails Refusal {
   position = @position_of(name) else fail :unknown_probe(name)
   var probe = @probes.remove(position)
   rewire(edit @sites, edit @probes)
-  prove every variable in variables_of(plans_of(@probes)) {
-    variables_of(plans_of(old @probes)).has(variable)
-  }
+  proof one_probe_fewer(old @probes, position)
 
-  prove requests_of(@probes) == requests_of(old @probes).without(position)
   stale = variable_set_only_by(probe.plan, @probes)
   for done, edit thread in @threads {
     invariant every number in 0..done {
-      @threads[number].state() == rules.state_after_detaching(
-        (old @threads)[number].state(),
-        position,
-        stale,
-        plans_of(@probes),
-      ) and @threads[number].waits_for(requests_of(@probes))
+      has_detached(@threads[number], (old @threads)[number], position, stale, @probes)
     }
 
-    spec entries = thread.entries()
-    prove every entry in entries {
-      @sites[entry.function].is_needed == rules.is_needed(entry.function, plans_of(@probes))
-    }
-
+    proof sites_show_needed_calls(@sites, plans_of(@probes), thread.entries())
     thread.detach(position, stale, function => @sites[function].is_needed)
-    prove thread.entries() == rules.needed_calls(entries, plans_of(@probes))
   }
 
-  prove every other in 0..@probes.size {
-    @probes[other].ledger.held == held_by(@threads, other)
-  } by {
-    others_move_down(@threads, old @threads, position, other)
-  }
-
+  proof ledgers_outlast_detaching(old @probes, position, old @threads, @threads)
   proof drafts_outlast_detaching(old @probes, position, old @threads, @threads)
   prove all_have_setters(@threads, plans_of(@probes))
   probe.abandon_all()

@@ -91,19 +91,7 @@ pub fn Tracer.observe(edit self, event: Event) {
   spec ready = @probes
   @next_sequence = event.sequence + 1
   @handle(event)
-
-  prove every position in 0..plans.size {
-    rules.is_fair_change(
-      @probes[position].books(),
-      ready[position].books(),
-      position,
-      state,
-      plans,
-      event,
-    )
-  } by {
-    rules.changes_are_fair(ready[position].books(), position, state, plans, event)
-  }
+  proof all_changes_are_fair(ready, @probes, state, plans, event)
 }
 
 inline fn Tracer.handle(edit self, event: Event) {
@@ -133,33 +121,8 @@ inline fn Tracer.handle(edit self, event: Event) {
   proof nothing_else_differs(@probes, old @probes)
   proof rules.calls_are_remembered(state, plans, event)
   proof rules.only_setters_give_values(state, plans, plans.size, event)
-  prove every position in 0..@probes.size {
-    @probes[position].ledger.held == held_by(@threads, position)
-  } by {
-    rules.held_events_are_entered((old @probes)[position].books(), position, state, plans, event)
-    one_thread_changes(old @threads, own, @threads[own], position)
-  }
-
-  prove every position in 0..@probes.size {
-    has_current_drafts(@probes[position].listing(), plans[position].request, @threads)
-  } by {
-    one_draft_changes(
-      (old @probes)[position].listing(),
-      position,
-      old @threads,
-      @threads[own],
-      plans,
-      event,
-    )
-  }
-
-  prove every position in 0..@probes.size {
-    @probes[position].listing().has_no_negative_time()
-  } by {
-    before = (old @probes)[position].listing()
-    prove has_current_drafts(before, plans[position].request, old @threads)
-    rules.listed_times_are_not_negative(before, position, state, plans, event)
-  }
+  proof ledgers_follow_event(old @probes, @probes, old @threads, @threads[own], event)
+  proof lists_follow_event(old @probes, @probes, old @threads, @threads[own], event)
 }
 
 // This shows a putting back even if the sequence runs on.
@@ -183,22 +146,9 @@ fn Tracer.forget_threads(edit self) {
   }
 
   for done in 0..@threads.size {
-    invariant @threads.size == old @threads.size and are_same_probes(@probes, old @probes)
-    invariant have_same_lists(@probes, old @probes)
-    invariant every number in 0..done {
-      @threads[number].state() == (old @threads)[number].state().forgotten()
-        and @threads[number].last_time == 0
-    }
-
-    invariant every number in done..@threads.size {
-      identical(@threads[number], (old @threads)[number])
-    }
-
-    invariant every thread in @threads { thread.waits_for(requests_of(old @probes)) }
-    invariant every position, probe in old @probes {
-      @probes[position].books()
-        == probe.books().abandoned(held_by((old @threads)[..done], position))
-    }
+    invariant are_same_probes(@probes, old @probes) and have_same_lists(@probes, old @probes)
+    invariant are_forgotten_up_to(done, @threads, old @threads, requests_of(old @probes))
+    invariant have_abandoned_all_of((old @threads)[..done], @probes, old @probes)
 
     proof nothing_else_differs(@probes, old @probes)
     holding.unwind(edit @threads[done], edit @probes, 0)
