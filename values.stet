@@ -19,7 +19,8 @@ pub type Value =
 
 pub type Fact = time | core | thread | function | depth | return_value
 
-// Lets a plain Int stand wherever a Value does.
+// Lets a plain Int stand for a Value where a function takes a Term, as `plus` and `load` do. Where
+// one takes a Value, write `number(n)`, as in `.set("flag", number(1))`.
 pub trait Term { value(self) -> Value }
 
 pub Value is Term {
