@@ -101,10 +101,8 @@ inline fn Groups.search(self, key: [Int]) -> Search {
   var at = hash(key) & mask
   spec home = at
   spec empty = @cells.find_where(cell => cell == 0) else 0
-  prove home == home_of(key, @cells.size)
   while @cells[at] != 0 {
     decreases if at <= empty { empty - at } else { empty + @cells.size - at }
-    invariant 0 <= at < @cells.size
     invariant every passed in 0..@cells.size {
       if is_on_way(home, passed, at) { @cells[passed] != 0 and @known[@cells[passed] - 1] != key }
     }

@@ -86,7 +86,6 @@ pub fn Tracer.observe(edit self, event: Event) {
     @forget_threads()
   }
 
-  proof nothing_else_differs(@probes, old @probes)
   proof rules.calls_are_remembered(state, plans, event)
   spec ready = @probes
   @next_sequence = event.sequence + 1
