@@ -23,12 +23,12 @@
 - A percentile is an upper bound: the top of a bucket, or the maximum if that's lower.
 
 ### Requests
-- A request is the outermost call of the function that the probe names, on one thread. A request that hops between threads isn't followed.
-- Held events are judged after the probes on their request's return have fired, and a condition for keeping reads its variables then. So if their last setter is detached while an event is held, the condition finds them unset.
+- A request that hops between threads isn't followed.
+- If a variable's last setter is detached while an event is held, the event's conditions for keeping find the variable unset.
+- A request that's unwound without returning is cut off, as one that crashes is.
 - A kept event counts on the core where its request returned.
 - An event that would be held is dropped, and not discarded, if its request's entry wasn't remembered. That includes the inner calls of a recursive request that began before the probe did.
 - An event is only dropped as `no_callers` if there's no other reason not to hold it, apart from `hold_full`. So if the callers that it does give show that its request began unseen, the reason is `no_request`.
-- Events that are still held when their thread crashes, their request is unwound without returning, or their probe is detached are dropped.
 
 ### Lists
 - A request that's running when its probe is restarted is listed whole, with its events from before the restart too.
@@ -37,10 +37,9 @@
 
 ### Variables
 - A variable takes one of `Limits.variables` while any attached probe names it, and starts unset in each new thread.
-- A variable is lost if a change to it is dropped. A gap in the events loses all of the running threads' variables, even those that no attached probe sets, along with their open calls and held events. Reading a lost variable drops the event, until it's set again or its last setter is detached.
+- A variable is lost if a change to it is dropped. A gap loses even the variables that no attached probe sets.
 - For a probe that sets a variable, "counted" means that the variable was set.
 
 ### The machine
 - `run_until` finishes each time slice that it starts, so some events may be later than the time that was asked for.
 - The machine gives a new thread the lowest free number. A bad address, an overflow or a stack overflow in the program ends only that thread.
-- A machine that's put back has its events counted again.
